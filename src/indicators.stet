@@ -1,0 +1,79 @@
+// The things that are looked up. Each has one spelling, so that no rule can be dodged by another.
+import addr
+import json { Json }
+import unicode
+import ./punycode
+
+const max_domain_bytes = 253  // These two limits are DNS's.
+const max_label_bytes = 63
+
+const label_bytes = ascii_set_where(c => c is 'a'..='z' | '0'..='9' | '-' | '_')
+
+pub type Kind = address | domain | hash
+
+pub Kind is Json
+
+pub type Indicator { pub readonly kind: Kind, pub readonly value: Text }
+
+// Reads text that is one indicator and nothing else.
+pub fn Indicator.parse(text: Str) -> Indicator? {
+  word = fold(text.trim())
+  parse_address(word) else parse_hash(word) else parse_domain(word)
+}
+
+pub fn Indicator.address(self) -> addr.Addr? {
+  if @kind is :address { addr.parse(@value) } else { none }
+}
+
+// Removes the differences that a resolver ignores: case, compatibility forms such as full-width
+// letters, and invisible characters. The functions below take text that has been through this.
+pub fn fold(text: Str) -> Text {
+  if text.is_ascii() { return text.lower_ascii() }
+
+  visible = Text.from_chars(text.char_list().filter(c => not unicode.is_default_ignorable(c)))
+  unicode.nfc(unicode.lower_simple(unicode.nfkc(visible))).replace("。", ".")
+}
+
+// An IPv6 address that wraps an IPv4 one is taken as that address.
+pub fn parse_address(word: Str) -> Indicator? {
+  address = try (addr.parse(word) else parse_padded_ipv4(word))
+  Indicator { kind: :address, value: "{address.destination()}" }
+}
+
+// Some logs line up their columns, as in 010.000.002.015.
+fn parse_padded_ipv4(word: Str) -> addr.Addr? {
+  var octets = List<u8>()
+  for part in word.split('.') {
+    if part.size > 3 { return none }
+    octets.push(try u8.of(try part.parse_digits(10)))
+  }
+
+  if octets.size == 4 { addr.from_bytes(octets) } else { none }
+}
+
+// The sizes are those of MD5, SHA-1, SHA-256 and SHA-512.
+pub fn parse_hash(word: Str) -> Indicator? {
+  is_hash = word.size is 32 | 40 | 64 | 128 and word.bytes.all(c => c.to_digit(16) is not none)
+  if is_hash { Indicator { kind: :hash, value: word } } else { none }
+}
+
+pub fn parse_domain(word: Str) -> Indicator? {
+  name = try ascii_name(word)
+  (_, some(ending)) = name.cut_last('.') else return none
+  is_top_level =
+    ending.starts_with("xn--") or (ending.size >= 2 and ending.bytes.all(c => c.is_letter()))
+  if is_top_level { Indicator { kind: :domain, value: name } } else { none }
+}
+
+// Returns a name of one or more labels as DNS spells it, or none if DNS couldn't hold it.
+pub fn ascii_name(word: Str) -> Text? {
+  if word.char_count() > max_domain_bytes + 1 { return none }
+
+  labels = word.trim_suffix(".").split('.').map(label => punycode.ascii_label(label))
+  name = labels.join(".")
+  if name.size <= max_domain_bytes and labels.all(label => is_label(label)) { name } else { none }
+}
+
+fn is_label(label: Str) -> Bool {
+  1 <= label.size <= max_label_bytes and label.bytes.all(c => label_bytes.has(c))
+}

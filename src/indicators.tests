@@ -1,0 +1,38 @@
+fn read(text: Str) -> Text {
+  indicator = Indicator.parse(text) else return "nothing"
+  "{indicator.kind} {indicator.value}"
+}
+
+test "an address has one spelling" {
+  expect read(each("192.0.2.1", "192.000.002.001", "::FFFF:192.0.2.1", "64:ff9b::c000:201"))
+    == "address 192.0.2.1"
+  expect read("2001:0DB8:0:0:0:0:0:0001") == "address 2001:db8::1"
+}
+
+test "a domain has one spelling" {
+  expect read(each("Evil.TEST", "evil.test.", "ｅｖｉｌ。test", "ev\u{200b}il.test"))
+    == "domain evil.test"
+  expect read(each("BÜCHER.test", "bu\u{308}cher.test", "XN--bcher-kva.test"))
+    == "domain xn--bcher-kva.test"
+}
+
+test "a hash is in lower case, and has the size of a known digest" {
+  size = each(31, 32, 40, 41, 64, 128)
+  expect read("A".repeat(size))
+    == if size is 31 | 41 { "nothing" } else { "hash {"a".repeat(size)}" }
+}
+
+test "near misses aren't indicators" {
+  expect read(each("", ".", "host", "1.2.3", "1.2.3.256", "v1.2", "e.g", "a..test", "a b.test"))
+    == "nothing"
+  expect read("{"a".repeat(64)}.test") == "nothing"
+  expect read("{"a.".repeat(125)}test") == "nothing"
+}
+
+test "an indicator's value reads back as itself" (name: Text, high: u64, low: u64) {
+  for text in ["{name}.test", "{addr.Addr.v6(high, low)}"] {
+    if Indicator.parse(text) is some(indicator) {
+      expect Indicator.parse(indicator.value) == indicator
+    }
+  }
+}
