@@ -1,0 +1,68 @@
+const md5 = "44d88612fea8a8f36de82e1278abb02f"
+
+fn found(text: Str) -> Text { extract(text).map(indicator => indicator.value).join(" ") }
+
+test "indicators are found in prose, once each and in order" {
+  expect found("Beacon to EVIL.test (192.0.2.7), then evil.test. File: {md5.upper_ascii()}!")
+    == "evil.test 192.0.2.7 {md5}"
+  expect found("evil.test...and bad.test-related, _worse.test_") == "evil.test bad.test worse.test"
+  expect found("访问evil.test了。Bücher.test") == "evil.test xn--bcher-kva.test"
+}
+
+test "disguised names are found whole" {
+  expect found(
+    each(
+      "a.b[.]test",
+      "a(.)b[DOT]test",
+      "a.b [.] test",
+      "hxxps[://]a[.]b[.]test/x",
+      `a\.b\.test`,
+      "a.b\u{ad}.test",
+      "a%2Eb%252etest",
+      `first\na.b.test`,
+      "like '%a.b.test%'",
+    )
+  ) == "a.b.test"
+  expect found("like '%acme.test%'") == "acme.test"
+}
+
+test "addresses are found beside labels, ports and each other" {
+  expect found("src:192.0.2.1:443 192.0.2.2-192.0.2.3 dst=192.0.2.4/443")
+    == "192.0.2.1 192.0.2.2 192.0.2.3 192.0.2.4"
+  expect found("[2001:DB8::1]:443 ip:2001:db8::2 2001:db8::3: 2001:db8::.")
+    == "2001:db8::1 2001:db8::2 2001:db8::3 2001:db8::"
+}
+
+test "only the host of a URL, a mail address or a share counts" {
+  expect found(
+    each(
+      "https://ann.lee:[REDACTED]@wiki.test:8443/merger.plans/{md5}?host=192.0.2.1",
+      "https://wiki.test/the%20merger.plans",
+      "wiki.test?page=merger.plans",
+      "<ann.lee+news@wiki.test>",
+      `\\wiki.test\reports.final`,
+      `{"url":"https:\/\/wiki.test\/merger.plans"}`,
+    )
+  ) == "wiki.test"
+  expect found("http://wiki/commit/{md5}") == ""
+}
+
+test "a URL inside another is found" {
+  expect found("https://safe.test/?u=https%3A%2F%2Fevil.test%2Fx") == "safe.test evil.test"
+}
+
+test "a file's name isn't a domain, but may have a hash in it" {
+  expect found(`payroll.XLSX /home/ann.lee/run.sh C:\Users\ann.lee\a.exe`) == ""
+  expect found(each("{md5}.exe", "/tmp/md5_{md5}", `C:\temp\{md5}.bin`.replace(`{md5}`, md5)))
+    == md5
+}
+
+test "times, versions and code aren't indicators" {
+  expect found("at 12:30:45, e.g. v1.2.3 or 1.2.3.4.5, add::face :: 00:1a:2b:3c:4d:5e 100%") == ""
+}
+
+test "whatever surrounds an indicator, it's found in its one spelling" (before: Text, after: Text) {
+  all = extract("{before} evil.test {after}")
+  expect all.any(indicator => indicator.value.contains("evil.test"))
+  expect all.all(indicator => Indicator.parse(indicator.value) == indicator)
+}
