@@ -1,0 +1,100 @@
+// What may never be sent outside: the internal domains and networks, and whatever a case has
+// marked.
+import addr
+import ./extraction
+import ./indicators { Indicator }
+
+// A name is a domain, an address, a hash or a single word, spelled as an indicator would be.
+pub type Mark = name(Text) | network(addr.Net)
+
+// Returns the marks that cover what someone wrote, or none if nothing in it could be matched.
+pub fn parse_marks(text: Str) -> List<Mark>? {
+  written = indicators.fold(text.trim().trim_prefix("*").trim_prefix("."))
+  if written.contains("/") and addr.parse_net_masked(written) is some(network) {
+    return [:network(network)]
+  }
+
+  var marks: List<Mark> = extraction.extract(written).map(found => :name(found.value))
+  if indicators.ascii_name(written) is some(name) { marks.push_unique(:name(name)) }
+  if marks.is_empty() { none } else { marks }
+}
+
+pub type Secrets { names: Set<List<u8>> = Set(), networks: Set<addr.Net> = Set() }
+
+pub fn Secrets.of(marks: [Mark]) -> Secrets {
+  claim every mark in marks { result.has(mark) }
+
+  var secrets = Secrets {}
+  for mark in marks { secrets.add(mark) }
+  secrets
+}
+
+pub fn Secrets.add(edit self, mark: Mark) {
+  claim @has(mark)
+  claim every earlier: Mark {
+    if (old self).has(earlier) { @has(earlier) }
+  }
+
+  match mark {
+    :name(name) => _ = @names.add(copy name.bytes)
+    :network(network) => _ = @networks.add(network)
+  }
+}
+
+pub spec fn Secrets.has(self, mark: Mark) -> Bool {
+  match mark {
+    :name(name) => @names.has(name.bytes)
+    :network(network) => @networks.has(network)
+  }
+}
+
+// A name is hidden wherever it stands between punctuation, because sending
+// "db.corp.test.evil.test" gives away as much as sending "db.corp.test" does.
+pub fn Secrets.hides(self, indicator: Indicator) -> Bool {
+  claim every mark: Mark {
+    if @has(mark) and covers(mark, indicator) { result }
+  }
+
+  if indicator.address() is some(address) {
+    if address.scope() is :private | :loopback | :link_local | :unspecified { return true }
+    if @networks.any(network => network.contains(address)) { return true }
+  }
+
+  @has_name_in(indicator.value.bytes)
+}
+
+// This is the least that a mark has to hide: itself, what's under it, or what's in its network.
+pub spec fn covers(mark: Mark, indicator: Indicator) -> Bool {
+  match mark {
+    :name(name) => is_at_or_under(indicator.value.bytes, name.bytes)
+    :network(network) => indicator.address() is some(address) and network.contains(address)
+  }
+}
+
+spec fn is_at_or_under(value: [u8], name: [u8]) -> Bool {
+  start = value.size - name.size
+  name.size > 0
+    and start >= 0
+    and value[start..] == name
+    and (start == 0 or value[start - 1] == '.')
+}
+
+fn Secrets.has_name_in(self, value: [u8]) -> Bool {
+  claim result == any start in 0..value.size {
+    is_break(value, start - 1) and any end in start + 1..=value.size {
+      is_break(value, end) and @names.has(value[start..end])
+    }
+  }
+
+  for start in 0..value.size {
+    if not is_break(value, start - 1) { continue }
+    for end in start + 1..=value.size {
+      if is_break(value, end) and @names.has(value[start..end]) { return true }
+    }
+  }
+
+  false
+}
+
+// Returns whether a word can't go on through this offset, which may be just outside the value.
+fn is_break(value: [u8], at: Int) -> Bool { value.get(at) is none | some('.' | '-' | '_' | ':') }

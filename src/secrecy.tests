@@ -1,0 +1,35 @@
+fn is_hidden(text: Str, by: Str) -> Bool {
+  secrets = Secrets.of(parse_marks(by) else panic("the mark is valid"))
+  secrets.hides(Indicator.parse(text) else panic("the indicator is valid"))
+}
+
+test "a domain hides itself and all that's under it, however either is written" {
+  expect is_hidden(
+    each("corp.test", "DB.corp.test.", "a.b.ｃｏｒｐ.test"),
+    by: each("corp.test", " .Corp.Test", "*.corp.test", "corp[.]test", "https://corp.test/x"),
+  )
+  expect is_hidden(each("www.bücher.test", "xn--bcher-kva.test"), by: "BÜCHER.test")
+  expect is_hidden("xn--fiq228c.test", by: "中文.test")
+}
+
+test "a name is hidden inside another" {
+  expect is_hidden(each("db.corp.test.evil.test", "vpn-corp.test-login.test"), by: "corp.test")
+  expect is_hidden("203.0.113.7.wildcard.test", by: "203.0.113.7")
+  expect is_hidden("bluebird-files.test", by: "Bluebird")
+}
+
+test "a name that's only similar isn't hidden" {
+  expect not is_hidden(each("notcorp.test", "corp.testing", "other.test"), by: "corp.test")
+  expect not is_hidden("corp.test", by: "db.corp.test")
+  expect not is_hidden("203.0.113.70", by: "203.0.113.7")
+}
+
+test "a network hides its addresses, and private ones need no mark" {
+  expect is_hidden(each("198.51.100.9", "::ffff:198.51.100.9"), by: "198.51.100.1/24")
+  expect not is_hidden("198.51.101.9", by: "198.51.100.0/24")
+  expect is_hidden(each("10.1.2.3", "127.0.0.1", "169.254.0.1", "fd00::1"), by: "corp.test")
+}
+
+test "a mark that could match nothing is refused" {
+  expect parse_marks(each("", "*", "two words")) is none
+}
