@@ -1,0 +1,85 @@
+// One service's allowance of calls. Nobody knows just when the service counts a call, so it counts
+// here from when it starts until a whole period after it has ended.
+import json { Json }
+import time
+
+pub type Priority = urgent | routine
+
+pub Priority is Json
+
+pub type Period = time.Seconds where it > 0s
+
+// A service allows `calls` in any `per_seconds`, and the last few of them are for urgent cases.
+pub data Limit is Json { calls: Size, per_seconds: Period, reserved_for_urgent: Size = 0 }
+  where reserved_for_urgent <= calls, "reserves more calls than it has"
+
+pub type Quota {
+  pub readonly limit: Limit,
+  pub readonly running: Size = 0,
+  pub readonly recent: Deque<MonotonicTime>,             // when each call that still counts ended
+  pub readonly history: ProofOnly<List<MonotonicTime>>,  // when every call ended
+  expired: ProofOnly<List<MonotonicTime>> = proof_only([]),
+  pub readonly now: MonotonicTime = MonotonicTime.distant_past(),
+}
+  // No call is forgotten until its period is over.
+  claim @history == @expired + @recent.items()
+  claim every end in @expired { end + @limit.per_seconds <= @now }
+
+// `earlier` has the times at which the calls of earlier runs ended.
+pub fn Quota.new(limit: Limit, earlier: [MonotonicTime]) -> Quota {
+  claim result.limit == limit and result.running == 0 and is_permutation(result.history, earlier)
+
+  ends = earlier.sorted()
+  Quota { limit, history: proof_only(ends), recent: Deque.of(ends) }
+}
+
+// The calls that the service may have seen within the last period, from the whole history.
+pub spec fn Quota.used(self) -> Int {
+  @running + @history.count(end => end + @limit.per_seconds > @now)
+}
+
+pub fn Quota.advance(edit self, now: MonotonicTime) {
+  claim @now == max(old @now, now)
+  claim @history == old @history and @running == old @running and @limit == old @limit
+
+  @now = max(@now, now)
+  while @recent.first() is some(end) and end + @limit.per_seconds <= @now {
+    @expired = proof_only(@expired + [end])
+    @recent.pop_front()
+  }
+}
+
+pub fn Quota.has_room(self, priority: Priority) -> Bool {
+  claim if result { @used() < @limit.calls }
+  claim if result and priority is :routine { @limit.calls - @used() > @limit.reserved_for_urgent }
+
+  left = @limit.calls - @running - @recent.size
+  match priority {
+    :urgent => left > 0
+    :routine => left > @limit.reserved_for_urgent
+  }
+}
+
+// Counts a call that's about to start, or returns false if there's no room for it.
+pub fn Quota.try_spend(edit self, priority: Priority) -> Bool {
+  claim result == (old self).has_room(priority)
+  claim @used() == (old self).used() + if result { 1 } else { 0 }
+  claim @limit == old @limit
+
+  if not @has_room(priority) { return false }
+  @running += 1
+  true
+}
+
+// A call goes on counting however it ended, since even one that timed out may have arrived.
+pub fn Quota.finish(edit self) {
+  require @running > 0
+  claim @running == old @running - 1 and @history == old @history + [@now]
+
+  @running -= 1
+  @recent.push_back(@now)
+  @history = proof_only(@history + [@now])
+}
+
+// Returns when the oldest call stops counting.
+pub fn Quota.next_refill(self) -> MonotonicTime? { (try @recent.first()) + @limit.per_seconds }
