@@ -1,0 +1,25 @@
+const entries = """
+  # Seen last week
+  EVIL.test
+  *.bad.test   # and whatever is under it
+
+  198.51.100.0/24
+  44D88612FEA8A8F36DE82E1278ABB02F
+  """
+
+fn is_listed(text: Str) -> Bool {
+  list = KnownList.parse("blocked", :malicious, 100, entries)
+  list.has(Indicator.parse(text) else panic("the indicator is valid"))
+}
+
+test "a list has its entries, and what its patterns and networks cover" {
+  expect is_listed(
+    each("evil.test", "a.b.bad.test", "198.51.100.200", "44d88612fea8a8f36de82e1278abb02f")
+  )
+  expect not is_listed(each("www.evil.test", "bad.test", "notbad.test", "198.51.101.1"))
+}
+
+test "an entry that can't be read is refused, with its line" {
+  text = "evil.test\n{each("evil", "*.", "198.51.100.1/24", "a.test b.test")}\n"
+  expect KnownList.parse("blocked", :malicious, 100, text) fails BadEntry { line_number: 2 }
+}
