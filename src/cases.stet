@@ -1,0 +1,68 @@
+// Reads a case from its line of JSON.
+import json { Json }
+import time
+import ./extraction
+import ./indicators { Indicator }
+import ./quotas { Priority }
+import ./secrecy { Mark }
+
+pub data Case { id: Text, priority: Priority, time_allowed: Duration, indicators: List<Indicator> }
+
+pub data Rejection { case: Text?, reason: Text }
+
+// What a line of input comes to. Its marks hold even if its case is rejected.
+pub data Arrival { marks: List<Mark>, outcome: Outcome }
+
+pub type Outcome = accepted(Case) | rejected(Rejection)
+
+type TimeAllowed = time.Seconds where it > 0s, "must be more than 0"
+
+data Written is Json {
+  id: Text,
+  priority: Priority = :routine,
+  deadline_seconds: TimeAllowed,
+  text: Text,
+  confidential: Bool = false,
+  confidential_names: List<Text> = [],
+}
+
+pub fn parse(line: [u8]) -> Arrival {
+  // This is strict, or a misspelled "confidential" would go unnoticed.
+  written = json.decode_strict<Written>(line) catch e { return reject(line, "{e}") }
+
+  found = extraction.extract(written.text)
+  var marks = if written.confidential { marks_of(found) } else { List<Mark>() }
+  for name in written.confidential_names {
+    marks += secrecy.parse_marks(name)
+      else return reject(line, "{json.quote(name)} isn't a name, an address, a network or a hash")
+  }
+
+  case = Case {
+    id: written.id,
+    priority: written.priority,
+    time_allowed: written.deadline_seconds,
+    indicators: found,
+  }
+
+  Arrival { marks, outcome: :accepted(case) }
+}
+
+fn marks_of(found: [Indicator]) -> List<Mark> { found.map(indicator => :name(indicator.value)) }
+
+// Salvages what marks it can, since another case may mention the same names.
+fn reject(line: [u8], reason: Str) -> Arrival {
+  doc = json.parse(line) catch _ {
+    return Arrival { marks: [], outcome: :rejected(Rejection { case: none, reason }) }
+  }
+
+  var marks = List<Mark>()
+  if doc.at("confidential").as_bool() == true {
+    marks += marks_of(extraction.extract(doc.at("text").as_text() else ""))
+  }
+
+  for name in doc.at("confidential_names").decode<List<Text>>() catch _ { List<Text>() } {
+    marks += secrecy.parse_marks(name) else []
+  }
+
+  Arrival { marks, outcome: :rejected(Rejection { case: doc.at("id").as_text(), reason }) }
+}

@@ -1,0 +1,44 @@
+fn marked(line: Str) -> List<Text> {
+  parse(line).marks.map(mark => match mark {
+    :name(name) => copy name
+    :network(network) => "{network}"
+  })
+}
+
+test "a case is routine and has no marks unless it says so" {
+  arrival = parse(`{"id":"C-1","deadline_seconds":1.5,"text":"see Evil[.]test"}`)
+  expect arrival.marks.is_empty()
+  expect arrival.outcome is :accepted(case)
+    and (case.id, case.priority, case.time_allowed) == ("C-1", :routine, 1.5s)
+    and case.indicators.map(indicator => indicator.value) == ["evil.test"]
+}
+
+test "a case marks the names that it lists, or all that it has" {
+  start = `{"id":"C-1","deadline_seconds":5,"text":"a.test 192.0.2.1",`
+  expect marked(start + `"confidential":true}`) == ["a.test", "192.0.2.1"]
+  expect marked(start + `"confidential_names":["B.test","192.0.2.0/24"]}`)
+    == ["b.test", "192.0.2.0/24"]
+}
+
+test "a case with a mistake is rejected by its id" {
+  rest = each(
+    `"deadline_seconds":0}`,
+    `"priority":"urgent"}`,
+    `"deadline_seconds":5,"priority":"high"}`,
+    `"deadline_seconds":5,"confidental":true}`,
+    `"deadline_seconds":5,"confidential":null}`,
+    `"deadline_seconds":5,"confidential_names":["two words"]}`,
+  )
+  expect parse(`{"id":"C-1","text":"a.test",` + rest).outcome is :rejected(rejection)
+    and rejection.case == "C-1"
+}
+
+test "a line that isn't a case is rejected without one" {
+  line = each("[]", `{"id":`, `{"confidential":true,"confidential":false}`)
+  expect parse(line).outcome is :rejected(rejection) and rejection.case is none
+}
+
+test "a rejected case's marks still hold" {
+  expect marked(`{"text":"a.test","confidential":true,"confidential_names":["?","b.test"]}`)
+    == ["a.test", "b.test"]
+}
