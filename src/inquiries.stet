@@ -1,0 +1,238 @@
+// All that's known about one indicator, and which service to ask about it next. The cases that
+// mention the indicator share one inquiry.
+import json { Json }
+import sorted { SortedSet }
+import time
+import ./indicators { Indicator, Kind }
+import ./lists { KnownList }
+import ./quotas { Priority }
+import ./verdicts { Opinion, Tally, Trust }
+
+const first_retry_delay = 1s
+const longest_retry_delay = 1m
+
+// A new case starts a failed lookup over, but not this soon, or a burst would drain the quota.
+const rest_after_failure = 1m
+
+pub type CaseNumber = distinct Int
+pub type Positive = Int where it >= 1
+type Delay = time.Seconds where it >= 0s, "can't be negative"
+
+// What the scheduling needs to know about an outside service.
+pub data Profile is Json {
+  name: Text,
+  kinds: List<Kind> = Kind.all,
+  trust: Trust,
+  delay_seconds: Delay = 1s,  // how long it usually takes to answer
+  quota: quotas.Limit,
+  max_attempts: Positive = 3,
+  max_parallel: Positive = 4,
+}
+
+// How a call ended. Trying again may help after any failure but `refused`.
+pub type Reply = answer(Opinion) | timed_out | unavailable | refused
+
+pub type Setback = timed_out | failed | quota_exhausted
+
+pub type Progress =
+  | inapplicable
+  | withheld
+  | waiting(not_before: MonotonicTime)
+  | running
+  | answered(Opinion)
+  | given_up(at: MonotonicTime)
+
+// One service's part in an inquiry. From `hurry_at` on, it doesn't wait for the other services.
+pub data Lookup {
+  service: Frozen<Profile>,
+  progress: Progress,
+  setback: Setback? = none,
+  attempts: Size = 0,
+  hurry_at: MonotonicTime = MonotonicTime.distant_future(),
+}
+
+pub data Listing { list: Text, says: Opinion, trust: Trust }
+
+// A case that can't be reported until the verdict is settled or its deadline comes.
+pub data Waiter { case: CaseNumber, priority: Priority, deadline: MonotonicTime }
+
+pub type Inquiry {
+  pub readonly indicator: Indicator,
+  pub readonly listings: List<Listing>,
+  pub readonly lookups: List<Lookup>,  // one for each service, with the most useful first
+  pub readonly first_answer_at: MonotonicTime? = none,
+  waiters: SortedSet<(MonotonicTime, CaseNumber)> = SortedSet.new(),
+  urgent_waiters: Set<CaseNumber> = Set(),
+}
+
+pub fn Inquiry.new(
+  indicator: Indicator,
+  known: [KnownList],
+  services: [Frozen<Profile>],
+) -> Inquiry {
+  listings = known.filter_map(list => if list.has(indicator) {
+    Listing { list: list.name, says: list.says, trust: list.trust }
+  } else {
+    none
+  })
+
+  lookups = services.map(service => Lookup {
+    service,
+    progress: if service.kinds.has(indicator.kind) {
+      :waiting(MonotonicTime.distant_past())
+    } else {
+      :inapplicable
+    },
+  })
+
+  Inquiry { indicator, listings, lookups }
+}
+
+pub fn Inquiry.tally(self) -> Tally {
+  claim result.harmless
+    == @listed_trust(:harmless) + @trust_where(progress => progress == :answered(:harmless))
+  claim result.malicious
+    == @listed_trust(:malicious) + @trust_where(progress => progress == :answered(:malicious))
+  claim result.awaited == @trust_where(progress => progress is :waiting(_) | :running)
+  claim result.lost == @trust_where(progress => progress is :withheld | :given_up(_))
+
+  var tally = Tally {}
+  for listing in @listings { tally.add(listing.says, listing.trust) }
+  for lookup in @lookups {
+    match lookup.progress {
+      :inapplicable => {}
+      :answered(opinion) => tally.add(opinion, lookup.service.trust)
+      :waiting(_) | :running => tally.awaited += lookup.service.trust
+      :withheld | :given_up(_) => tally.lost += lookup.service.trust
+    }
+  }
+
+  tally
+}
+
+spec fn Inquiry.listed_trust(self, says: Opinion) -> Int {
+  @listings.sum(listing => if listing.says == says { listing.trust } else { 0 })
+}
+
+spec fn Inquiry.trust_where(self, counts: fn(Progress) -> Bool) -> Int {
+  @lookups.sum(lookup => if counts(lookup.progress) { lookup.service.trust } else { 0 })
+}
+
+// ## The cases that wait
+
+pub fn Inquiry.add_waiter(edit self, waiter: Waiter, now: MonotonicTime) {
+  for edit lookup in @lookups {
+    hurry_at = now + patience(waiter.deadline - now, lookup.service.delay_seconds)
+    lookup.hurry_at = if @waiters.is_empty() { hurry_at } else { min(lookup.hurry_at, hurry_at) }
+    if lookup.progress is :given_up(at) and now - at >= rest_after_failure {
+      (lookup.progress, lookup.attempts, lookup.setback) = (:waiting(now), 0, none)
+    }
+  }
+
+  _ = @waiters.add((waiter.deadline, waiter.case))
+  if waiter.priority is :urgent { @urgent_waiters.add(waiter.case) }
+}
+
+// A service waits its turn for half of the time that it can spare. If it's too slow for the
+// deadline anyway, it waits for half of the case's time, and may still bring a supplement.
+fn patience(time_allowed: Duration, delay: Duration) -> Duration {
+  if delay < time_allowed { (time_allowed - delay) / 2 } else { time_allowed / 2 }
+}
+
+pub fn Inquiry.remove_waiter(edit self, waiter: Waiter) {
+  _ = @waiters.remove((waiter.deadline, waiter.case))
+  @urgent_waiters.swap_remove(waiter.case)
+}
+
+pub fn Inquiry.waiting_cases(self) -> List<CaseNumber> { @waiters.iter().map(((_, case)) => case) }
+
+pub fn Inquiry.priority(self) -> Priority {
+  if @urgent_waiters.is_empty() { :routine } else { :urgent }
+}
+
+// ## Choosing whom to ask
+
+// Services are asked one at a time, since each answer may make the rest needless. One that's out
+// of quota is still wanted in case it refills, but doesn't hold up the next.
+pub fn Inquiry.wants(self, service: Size, now: MonotonicTime) -> Bool {
+  require service < @lookups.size
+  claim if result {
+    not @tally().is_settled() and @lookups[service].progress is :waiting(_)
+  }
+
+  lookup = @lookups[service]
+  if not lookup.is_ready(now) or @waiters.is_empty() or @tally().is_settled() { return false }
+
+  is_behind_another =
+    @lookups[..service].any(better => better.is_ready(now) and better.setback != :quota_exhausted)
+  now >= lookup.hurry_at or not (is_behind_another or @has_running_call())
+}
+
+fn Lookup.is_ready(self, now: MonotonicTime) -> Bool {
+  @progress is :waiting(not_before) and not_before <= now
+}
+
+pub fn Inquiry.has_running_call(self) -> Bool {
+  @lookups.any(lookup => lookup.progress is :running)
+}
+
+// Returns the next time at which `wants` may change by itself.
+pub fn Inquiry.next_change(self, now: MonotonicTime) -> MonotonicTime? {
+  if @waiters.is_empty() { return none }
+
+  var times = List<MonotonicTime>()
+  for lookup in @lookups {
+    if lookup.progress is :waiting(not_before) { times.extend([not_before, lookup.hurry_at]) }
+  }
+
+  times.filter(time => time > now).min()
+}
+
+// ## What happens to a lookup
+
+pub fn Inquiry.withhold(edit self) {
+  for edit lookup in @lookups {
+    if lookup.progress is :waiting(_) { lookup.progress = :withheld }
+  }
+}
+
+pub fn Inquiry.note_no_quota(edit self, service: Size) {
+  @lookups[service].setback = :quota_exhausted
+}
+
+pub fn Inquiry.start(edit self, service: Size) {
+  edit lookup = @lookups[service]
+  (lookup.progress, lookup.setback) = (:running, none)
+  lookup.attempts += 1
+}
+
+pub fn Inquiry.finish(edit self, service: Size, reply: Reply, now: MonotonicTime) {
+  require service < @lookups.size
+
+  // Only an answer is ever taken for one.
+  claim match reply {
+    :answer(opinion) => @lookups[service].progress == :answered(opinion)
+    else => @lookups[service].progress is :waiting(_) | :given_up(_)
+  }
+
+  edit lookup = @lookups[service]
+  if reply is :answer(opinion) {
+    lookup.progress = :answered(opinion)
+    @first_answer_at = @first_answer_at else now
+    return
+  }
+
+  lookup.setback = if reply is :timed_out { :timed_out } else { :failed }
+  may_retry = reply is not :refused and lookup.attempts < lookup.service.max_attempts
+  lookup.progress = if may_retry {
+    :waiting(now + retry_delay(lookup.attempts))
+  } else {
+    :given_up(now)
+  }
+}
+
+fn retry_delay(attempts: Size) -> Duration {
+  var delay = first_retry_delay
+  for _ in 1..attempts { delay = min(delay * 2, longest_retry_delay) }
+  delay
+}
