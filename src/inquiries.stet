@@ -3,6 +3,7 @@
 import json { Json }
 import sorted { SortedSet }
 import time
+import ./backlogs { Usefulness }
 import ./indicators { Indicator, Kind }
 import ./lists { KnownList }
 import ./quotas { Priority }
@@ -166,6 +167,17 @@ pub fn Inquiry.wants(self, service: Size, now: MonotonicTime) -> Bool {
   is_behind_another =
     @lookups[..service].any(better => better.is_ready(now) and better.setback != :quota_exhausted)
   now >= lookup.hurry_at or not (is_behind_another or @has_running_call())
+}
+
+// Only call this for a service that's wanted.
+pub fn Inquiry.usefulness(self, service: Size) -> Usefulness {
+  (deadline, _) = @waiters.first() else panic("a wanted service has a case waiting for it")
+  Usefulness {
+    priority: @priority(),
+    case_count: @waiters.size(),
+    could_settle: @tally().could_be_settled_by(@lookups[service].service.trust),
+    deadline,
+  }
 }
 
 fn Lookup.is_ready(self, now: MonotonicTime) -> Bool {

@@ -82,3 +82,12 @@ test "an inquiry is urgent only while an urgent case waits, and idle when none d
   inquiry.remove_waiter(routine_case)
   expect inquiry.wanted() == []
 }
+
+test "a lookup's usefulness counts every case that waits for it" {
+  var inquiry = inquiry_at([200, 60])
+  deadline = start + 5s
+  inquiry.add_waiter(Waiter { case: CaseNumber(2), priority: :urgent, deadline }, start)
+  expect inquiry.usefulness(0)
+    == Usefulness { priority: :urgent, case_count: 2, could_settle: true, deadline }
+  expect not inquiry.usefulness(1).could_settle
+}
