@@ -1,0 +1,70 @@
+// What the analysts are told.
+import json { Json }
+import ./cases { Rejection }
+import ./indicators { Kind }
+import ./inquiries { Inquiry, Lookup }
+import ./verdicts { Opinion, Verdict }
+
+pub type Message = report(Report) | rejection(Rejection)
+
+pub Message is Json { tag = :member("type") }
+
+pub data Report { case: Text, verdict: Verdict, indicators: List<Finding> }
+
+pub data Finding { kind: Kind, value: Text, verdict: Verdict, evidence: List<Evidence> }
+
+pub data Evidence { source: Text, says: Opinion, why: Reason? = none }
+
+// Why a source says "unknown".
+pub type Reason =
+  | no_record
+  | withheld
+  | timed_out
+  | failed
+  | quota_exhausted
+  | pending
+  | not_needed
+  | not_asked
+
+pub fn finding(inquiry: Inquiry) -> Finding {
+  claim result.verdict == inquiry.tally().verdict()
+
+  tally = inquiry.tally()
+  listed = inquiry.listings.map(listing => Evidence { source: listing.list, says: listing.says })
+  Finding {
+    kind: inquiry.indicator.kind,
+    value: inquiry.indicator.value,
+    verdict: tally.verdict(),
+    evidence: listed + inquiry.lookups.filter_map(lookup => evidence(lookup, tally.is_settled())),
+  }
+}
+
+fn evidence(lookup: Lookup, is_settled: Bool) -> Evidence? {
+  claim (result is none) == (lookup.progress is :inapplicable)
+
+  // A service says just what it answered. If it didn't answer, it says "unknown", with a reason.
+  claim if result is some(shown) {
+    if lookup.progress is :answered(opinion) {
+      shown.says == opinion
+    } else {
+      shown.says is :unknown and shown.why is not none
+    }
+  }
+
+  source = lookup.service.name
+  why: Reason = match lookup.progress {
+    :inapplicable => return none
+    :answered(:unknown) => :no_record
+    :answered(says) => return Evidence { source, says }
+    :withheld => :withheld
+    :running => :pending
+    :waiting(_) | :given_up(_) => match lookup.setback {
+      some(:timed_out) => :timed_out
+      some(:failed) => :failed
+      some(:quota_exhausted) => :quota_exhausted
+      none => if is_settled { :not_needed } else { :not_asked }
+    }
+  }
+
+  Evidence { source, says: :unknown, why }
+}
