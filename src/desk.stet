@@ -1,0 +1,214 @@
+// Runs the cases: shares their inquiries, spends the quotas and reports. It does no I/O. The worker
+// tells it the time and what has happened, and then calls `step` to learn what to do.
+import ./agendas { Agenda }
+import ./backlogs { Backlog, InquiryId }
+import ./cases { Case }
+import ./gate { Gate, Permit }
+import ./indicators { Indicator }
+import ./inquiries { CaseNumber, Inquiry, Profile, Reply, Waiter }
+import ./lists { KnownList }
+import ./reports { Message, Report }
+import ./secrecy { Mark }
+import ./verdicts
+
+pub unique data Call { inquiry: InquiryId, permit: Permit }
+
+pub data Outcome { inquiry: InquiryId, service: Size, reply: Reply }
+
+pub unique data Actions { calls: List<Call> = [], messages: List<Message> = [] }
+
+type CaseFile { id: Text, waiter: Waiter, inquiries: List<InquiryId>, unsettled: Set<InquiryId> }
+
+pub unique type Desk {
+  known: List<KnownList>,
+  services: List<Frozen<Profile>>,
+  pub readonly gate: Gate,
+  backlogs: List<Backlog>,
+  now: MonotonicTime,
+  files: Map<CaseNumber, CaseFile> = Map(),
+  inquiries: Map<InquiryId, Inquiry> = Map(),
+  by_indicator: Map<Indicator, InquiryId> = Map(),
+  deadlines: Agenda<CaseNumber> = Agenda.new(),  // of the cases that are yet to be reported
+  reviews: Agenda<InquiryId> = Agenda.new(),
+  messages: List<Message> = [],
+  last_number: Int = 0,
+}
+
+// The services have to be in the order in which they're to be asked, as the gate's quotas are.
+pub fn Desk.new(
+  take known: List<KnownList>,
+  services: [Profile],
+  take gate: Gate,
+  now: MonotonicTime,
+) -> Desk {
+  require services.size == gate.quotas.size
+
+  var desk = Desk {
+    known,
+    services: services.map(service => Frozen.of(service)),
+    gate,
+    backlogs: services.map(_ => Backlog()),
+    now,
+  }
+
+  desk.advance(now)
+  desk
+}
+
+// ## What the worker tells it
+
+pub fn Desk.advance(edit self, now: MonotonicTime) {
+  @now = now
+  @gate.advance(now)
+}
+
+pub fn Desk.mark(edit self, mark: Mark) { @gate.mark(mark) }
+
+pub fn Desk.accept(edit self, case: Case) {
+  number = CaseNumber(@next_number())
+  waiter = Waiter { case: number, priority: case.priority, deadline: @now + case.time_allowed }
+  ids = case.indicators.map(indicator => @inquiry_about(indicator))
+  @files[number] = CaseFile { id: case.id, waiter, inquiries: ids, unsettled: Set.of(ids) }
+  @deadlines.set(number, waiter.deadline)
+  if ids.is_empty() { @report(number) }
+
+  for id in ids {
+    is_hidden = @gate.secrets.hides(@inquiry(id).indicator)
+    now = @now
+    edit inquiry = @inquiry(id)
+    inquiry.add_waiter(waiter, now)
+    if is_hidden { inquiry.withhold() }
+    @review(id)
+  }
+}
+
+pub fn Desk.record(edit self, outcome: Outcome) {
+  @gate.finish(outcome.service)
+  now = @now
+  @inquiry(outcome.inquiry).finish(outcome.service, outcome.reply, now)
+  @review(outcome.inquiry)
+}
+
+// ## What it tells the worker
+
+pub fn Desk.step(edit self) -> Actions {
+  while @deadlines.pop_due(@now) is some(number) { @report(number) }
+  while @reviews.pop_due(@now) is some(id) { @review(id) }
+
+  var calls = List<Call>()
+  for service in 0..@services.size {
+    @start_calls(service, edit calls)
+    @warn_of_no_quota(service)
+  }
+
+  Actions { calls, messages: replace(edit @messages, []) }
+}
+
+// Returns when `step` next has something to do, if nothing happens before then.
+pub fn Desk.next_step_at(self) -> MonotonicTime? {
+  var times: List<MonotonicTime?> = [@deadlines.next_time(), @reviews.next_time()]
+  for service, backlog in @backlogs {
+    if backlog.most_useful() is not none { times.push(@gate.quotas[service].next_refill()) }
+  }
+
+  times.filter_map(time => time).min()
+}
+
+// Returns whether every case has been reported and every call has ended.
+pub fn Desk.is_idle(self) -> Bool {
+  @deadlines.next_time() is none and @gate.quotas.all(quota => quota.running == 0)
+}
+
+// ## Inquiries
+
+fn Desk.next_number(edit self) -> Int {
+  @last_number += 1
+  @last_number
+}
+
+fn Desk.inquiry(self, id: InquiryId) -> edit Inquiry {
+  @inquiries.get(id) else panic("an inquiry is kept while a case or a call refers to it")
+}
+
+fn Desk.inquiry_about(edit self, indicator: Indicator) -> InquiryId {
+  if @by_indicator.get(indicator) is some(id) { return id }
+
+  id = InquiryId(@next_number())
+  @inquiries[id] = Inquiry(indicator, @known, @services)
+  @by_indicator[indicator] = id
+  id
+}
+
+// Brings the cases, the backlogs and the timers into line with an inquiry. Call it after every
+// change to one.
+fn Desk.review(edit self, id: InquiryId) {
+  if @inquiry(id).tally().is_settled() {
+    for number in @inquiry(id).waiting_cases() {
+      @stop_waiting(number, id)
+      if @file(number).unsettled.is_empty() { @report(number) }
+    }
+  }
+
+  for service in 0..@services.size {
+    if @inquiry(id).wants(service, @now) {
+      was_warned = @inquiry(id).lookups[service].setback == :quota_exhausted
+      usefulness = @inquiry(id).usefulness(service)
+      @backlogs[service].put(id, usefulness, was_warned)
+    } else {
+      @backlogs[service].remove(id)
+    }
+  }
+
+  @reviews.set(id, @inquiry(id).next_change(@now))
+}
+
+// ## Calls
+
+fn Desk.start_calls(edit self, service: Size, edit calls: List<Call>) {
+  while @gate.quotas[service].running < @services[service].max_parallel {
+    id = @backlogs[service].most_useful() else return
+    match take @gate.request(service, @inquiry(id).indicator, @inquiry(id).priority()) {
+      :granted(permit) => {
+        @inquiry(id).start(service)
+        calls.push(Call { inquiry: id, permit })
+      }
+      :withheld => @inquiry(id).withhold()  // It was marked while it waited.
+      :no_room => return
+    }
+
+    @review(id)
+  }
+}
+
+// Lets the inquiries that this service has no room for move on to the next.
+fn Desk.warn_of_no_quota(edit self, service: Size) {
+  while @backlogs[service].least_useful_unwarned() is some(id) {
+    if @gate.quotas[service].has_room(@inquiry(id).priority()) { return }
+    @inquiry(id).note_no_quota(service)
+    @review(id)
+  }
+}
+
+// ## Reports
+
+fn Desk.file(self, number: CaseNumber) -> edit CaseFile {
+  @files.get(number) else panic("a case is kept while an inquiry or a timer refers to it")
+}
+
+fn Desk.stop_waiting(edit self, number: CaseNumber, id: InquiryId) {
+  waiter = @file(number).waiter
+  @inquiry(id).remove_waiter(waiter)
+  @file(number).unsettled.swap_remove(id)
+}
+
+fn Desk.report(edit self, number: CaseNumber) {
+  findings = @file(number).inquiries.map(id => reports.finding(@inquiry(id)))
+  verdict = verdicts.worst(findings.map(finding => finding.verdict))
+  @messages.push(:report(Report { case: @file(number).id, verdict, indicators: findings }))
+  @deadlines.set(number, none)
+
+  for id in @file(number).unsettled.keys() {
+    @stop_waiting(number, id)
+    @review(id)
+  }
+}

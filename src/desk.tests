@@ -1,0 +1,142 @@
+import ./extraction
+import ./quotas { Limit, Priority, Quota }
+
+const start = MonotonicTime.distant_past() + 24h
+const plenty = Limit { calls: 100, per_seconds: 1h }
+
+// A desk, with the calls that it has under way and all that it has said.
+unique type Bench { desk: Desk, running: List<Call> = [], said: List<Message> = [] }
+
+fn Bench.new(services: [Profile]) -> Bench {
+  gate = Gate.new([:name("corp.test")], services.map(service => Quota.new(service.quota, [])))
+  Bench { desk: Desk([], services, gate, start) }
+}
+
+fn service(name: Str, trust: verdicts.Trust, quota: Limit = plenty) -> Profile {
+  Profile { name, trust, quota }
+}
+
+fn Bench.add(
+  edit self,
+  id: Str,
+  text: Str,
+  priority: Priority = :routine,
+  time_allowed: Duration = 1m,
+) {
+  @desk.accept(Case { id, priority, time_allowed, indicators: extraction.extract(text) })
+}
+
+// Returns the calls that this step started, such as "alpha a.test, beta b.test".
+fn Bench.step(edit self) -> Text {
+  Actions { calls, messages } = take @desk.step()
+  started = calls.map(call => @label(call)).join(", ")
+  @running.append(calls)
+  @said.append(messages)
+  started
+}
+
+fn Bench.label(self, call: Call) -> Text {
+  "{@desk.services[call.permit.service].name} {call.permit.indicator.value}"
+}
+
+fn Bench.reply(edit self, to: Str, reply: Reply) -> Text {
+  call = @running.remove(@running.find_where(call => @label(call) == to) else panic("no such call"))
+  @desk.record(Outcome { inquiry: call.inquiry, service: call.permit.service, reply })
+  @step()
+}
+
+// Steps only when the desk asks to, as the worker does.
+fn Bench.wait(edit self, time: Duration) -> Text {
+  end = @desk.now + time
+  var started = List<Text>()
+  while @desk.next_step_at() is some(next) and next <= end {
+    @desk.advance(next)
+    started.push(@step())
+  }
+
+  @desk.advance(end)
+  started.filter(calls => not calls.is_empty()).join(", ")
+}
+
+// Returns what has been said since the last call, such as "C-1 unknown (timed_out)".
+fn Bench.news(edit self) -> Text {
+  replace(edit @said, [])
+    .map(message => match message {
+      :report(report) => "{report.case} {report.verdict} ({evidence_of(report.indicators)})"
+      :rejection(_) => panic("a desk rejects nothing")
+    })
+    .join(", ")
+}
+
+fn evidence_of(findings: [reports.Finding]) -> Text {
+  findings
+    .flat_map(finding => finding.evidence.map(each => each.why?.name else each.says.name))
+    .join(" ")
+}
+
+test "cases share a lookup, while it runs and afterward" {
+  var bench = Bench([service("alpha", 100)])
+  bench.add("C-1", "a.test")
+  expect bench.step() == "alpha a.test"
+  bench.add("C-2", "A[.]test")
+  expect bench.step() == "" and bench.reply("alpha a.test", :answer(:harmless)) == ""
+  bench.add("C-3", "a.test")
+  expect bench.step() == "" and bench.desk.is_idle()
+  expect bench.news() == "C-1 harmless (harmless), C-2 harmless (harmless), C-3 harmless (harmless)"
+}
+
+test "a case is reported as soon as more answers couldn't change it" {
+  var bench = Bench([service("alpha", 200), service("beta", 50)])
+  bench.add("C-1", "a.test db.corp.test")
+  bench.add("empty", "nothing here")
+  expect bench.step() == "alpha a.test" and bench.news() == "empty unknown ()"
+  expect bench.reply("alpha a.test", :answer(:malicious)) == ""
+  expect bench.news() == "C-1 malicious (malicious not_needed withheld withheld)"
+}
+
+test "at its deadline a case gets what's known, and no more calls start" {
+  var bench = Bench([service("alpha", 200), service("beta", 100)])
+  bench.add("C-1", "a.test")
+  expect bench.step() == "alpha a.test" and bench.wait(30s) == "beta a.test"
+  expect bench.reply("beta a.test", :answer(:harmless)) + bench.wait(30s - 1us) + bench.news() == ""
+  expect bench.wait(1us) == "" and bench.news() == "C-1 unknown (pending harmless)"
+  expect bench.reply("alpha a.test", :timed_out) + bench.wait(1h) == "" and bench.desk.is_idle()
+}
+
+test "a scarce quota goes to the urgent case, and then to what most cases need" {
+  var bench = Bench([service("alpha", 100, Limit { calls: 2, per_seconds: 1h })])
+  bench.add("C-1", "lone.test common.test")
+  bench.add("C-2", "common.test")
+  bench.add("C-3", "urgent.test", :urgent)
+  expect bench.step() == "alpha urgent.test, alpha common.test"
+}
+
+test "a routine case leaves the reserve alone, and turns to the next service" {
+  reserved = Limit { calls: 1, per_seconds: 1h, reserved_for_urgent: 1 }
+  var bench = Bench([service("alpha", 200, reserved), service("beta", 100)])
+  bench.add("routine", "a.test")
+  expect bench.step() == "beta a.test"
+  expect bench.reply("beta a.test", :answer(:harmless)) + bench.wait(1m) == ""
+  expect bench.news() == "routine unknown (quota_exhausted harmless)"
+  bench.add("urgent", "a.test", :urgent)
+  expect bench.step() == "alpha a.test"
+}
+
+test "retries use up the quota, and go on when it refills" {
+  var bench = Bench([service("alpha", 100, Limit { calls: 2, per_seconds: 20s })])
+  bench.add("C-1", "a.test")
+  expect bench.step() == "alpha a.test"
+  expect bench.reply("alpha a.test", :timed_out) == "" and bench.wait(1s) == "alpha a.test"
+  expect bench.reply("alpha a.test", :timed_out) + bench.wait(18s) == ""
+  expect bench.wait(1s) == "alpha a.test" and bench.reply("alpha a.test", :timed_out) == ""
+  expect bench.news() == "C-1 unknown (timed_out)"
+}
+
+test "a name that's marked while it waits for a busy service is never sent" {
+  var bench = Bench([Profile { ..service("alpha", 100), max_parallel: 1 }])
+  bench.add("C-1", "a.test mail.partner.test")
+  expect bench.step() == "alpha a.test"
+  bench.desk.mark(:name("partner.test"))
+  expect bench.reply("alpha a.test", :answer(:harmless)) == ""
+  expect bench.news() == "C-1 unknown (harmless withheld)"
+}
