@@ -7,9 +7,9 @@ import ./gate { Gate, Permit }
 import ./indicators { Indicator }
 import ./inquiries { CaseNumber, Inquiry, Profile, Reply, Waiter }
 import ./lists { KnownList }
-import ./reports { Message, Report }
+import ./reports { Message, Report, Supplement }
 import ./secrecy { Mark }
-import ./verdicts
+import ./verdicts { Verdict }
 
 pub unique data Call { inquiry: InquiryId, permit: Permit }
 
@@ -17,7 +17,13 @@ pub data Outcome { inquiry: InquiryId, service: Size, reply: Reply }
 
 pub unique data Actions { calls: List<Call> = [], messages: List<Message> = [] }
 
-type CaseFile { id: Text, waiter: Waiter, inquiries: List<InquiryId>, unsettled: Set<InquiryId> }
+type CaseFile {
+  id: Text,
+  waiter: Waiter,
+  inquiries: List<InquiryId>,
+  unsettled: Set<InquiryId>,
+  is_reported: Bool = false,
+}
 
 pub unique type Desk {
   known: List<KnownList>,
@@ -76,6 +82,7 @@ pub fn Desk.accept(edit self, case: Case) {
     is_hidden = @gate.secrets.hides(@inquiry(id).indicator)
     now = @now
     edit inquiry = @inquiry(id)
+    inquiry.followers.add(number)
     inquiry.add_waiter(waiter, now)
     if is_hidden { inquiry.withhold() }
     @review(id)
@@ -84,9 +91,13 @@ pub fn Desk.accept(edit self, case: Case) {
 
 pub fn Desk.record(edit self, outcome: Outcome) {
   @gate.finish(outcome.service)
-  now = @now
-  @inquiry(outcome.inquiry).finish(outcome.service, outcome.reply, now)
-  @review(outcome.inquiry)
+  (id, now) = (outcome.inquiry, @now)
+  was = @verdict(id)
+  @inquiry(id).finish(outcome.service, outcome.reply, now)
+
+  // This comes first, so that a case that the review reports isn't told the same thing twice.
+  if @verdict(id) != was { @supplement(id, was) }
+  @review(id)
 }
 
 // ## What it tells the worker
@@ -129,6 +140,8 @@ fn Desk.next_number(edit self) -> Int {
 fn Desk.inquiry(self, id: InquiryId) -> edit Inquiry {
   @inquiries.get(id) else panic("an inquiry is kept while a case or a call refers to it")
 }
+
+fn Desk.verdict(self, id: InquiryId) -> Verdict { @inquiry(id).tally().verdict() }
 
 fn Desk.inquiry_about(edit self, indicator: Indicator) -> InquiryId {
   if @by_indicator.get(indicator) is some(id) { return id }
@@ -205,10 +218,23 @@ fn Desk.report(edit self, number: CaseNumber) {
   findings = @file(number).inquiries.map(id => reports.finding(@inquiry(id)))
   verdict = verdicts.worst(findings.map(finding => finding.verdict))
   @messages.push(:report(Report { case: @file(number).id, verdict, indicators: findings }))
+  @file(number).is_reported = true
   @deadlines.set(number, none)
 
   for id in @file(number).unsettled.keys() {
     @stop_waiting(number, id)
     @review(id)
+  }
+}
+
+fn Desk.supplement(edit self, id: InquiryId, was: Verdict) {
+  indicator = reports.finding(@inquiry(id))
+  for number in @inquiry(id).followers.keys() {
+    file = @file(number)
+    if not file.is_reported { continue }
+
+    verdict = verdicts.worst(file.inquiries.map(each => @verdict(each)))
+    supplement = Supplement { case: file.id, verdict, was, indicator }
+    @messages.push(:supplement(supplement))
   }
 }

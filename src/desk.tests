@@ -63,6 +63,7 @@ fn Bench.news(edit self) -> Text {
   replace(edit @said, [])
     .map(message => match message {
       :report(report) => "{report.case} {report.verdict} ({evidence_of(report.indicators)})"
+      :supplement(late) => "{late.case} now {late.verdict}: {late.indicator.value} was {late.was}"
       :rejection(_) => panic("a desk rejects nothing")
     })
     .join(", ")
@@ -139,4 +140,25 @@ test "a name that's marked while it waits for a busy service is never sent" {
   bench.desk.mark(:name("partner.test"))
   expect bench.reply("alpha a.test", :answer(:harmless)) == ""
   expect bench.news() == "C-1 unknown (harmless withheld)"
+}
+
+test "a late answer brings a supplement only if it changes a verdict" {
+  var bench = Bench([service("alpha", 100)])
+  bench.add("hasty", "a.test b.test", time_allowed: 1s)
+  bench.add("patient", "a.test")
+  expect bench.step() == "alpha a.test, alpha b.test" and bench.wait(2s) == ""
+  expect bench.news() == "hasty unknown (pending pending)"
+  expect bench.reply("alpha b.test", :answer(:unknown)) + bench.news() == ""
+  expect bench.reply("alpha a.test", :answer(:malicious)) == ""
+  expect bench.news() == "hasty now malicious: a.test was unknown, patient malicious (malicious)"
+}
+
+test "an urgent case's lookup brings a supplement to a routine one that had no quota" {
+  reserved = Limit { calls: 1, per_seconds: 1h, reserved_for_urgent: 1 }
+  var bench = Bench([service("alpha", 100, reserved)])
+  bench.add("routine", "a.test")
+  expect bench.step() + bench.wait(5m) == "" and bench.news() == "routine unknown (quota_exhausted)"
+  bench.add("urgent", "a.test", :urgent)
+  expect bench.step() == "alpha a.test" and bench.reply("alpha a.test", :answer(:harmless)) == ""
+  expect bench.news() == "routine now harmless: a.test was unknown, urgent harmless (harmless)"
 }

@@ -62,6 +62,7 @@ pub type Inquiry {
   pub readonly listings: List<Listing>,
   pub readonly lookups: List<Lookup>,  // one for each service, with the most useful first
   pub readonly first_answer_at: MonotonicTime? = none,
+  pub followers: Set<CaseNumber> = Set(),  // every case that shares it, reported or not
   waiters: SortedSet<(MonotonicTime, CaseNumber)> = SortedSet.new(),
   urgent_waiters: Set<CaseNumber> = Set(),
 }

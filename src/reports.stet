@@ -5,11 +5,14 @@ import ./indicators { Kind }
 import ./inquiries { Inquiry, Lookup }
 import ./verdicts { Opinion, Verdict }
 
-pub type Message = report(Report) | rejection(Rejection)
+pub type Message = report(Report) | supplement(Supplement) | rejection(Rejection)
 
 pub Message is Json { tag = :member("type") }
 
 pub data Report { case: Text, verdict: Verdict, indicators: List<Finding> }
+
+// `verdict` is the case's as it now stands, and `was` is the indicator's before the late answer.
+pub data Supplement { case: Text, verdict: Verdict, was: Verdict, indicator: Finding }
 
 pub data Finding { kind: Kind, value: Text, verdict: Verdict, evidence: List<Evidence> }
 
