@@ -30,11 +30,13 @@ pub unique type Desk {
   services: List<Frozen<Profile>>,
   pub readonly gate: Gate,
   backlogs: List<Backlog>,
+  memory: Duration,  // how long an answer is reused, and a reported case is followed
   now: MonotonicTime,
   files: Map<CaseNumber, CaseFile> = Map(),
   inquiries: Map<InquiryId, Inquiry> = Map(),
   by_indicator: Map<Indicator, InquiryId> = Map(),
   deadlines: Agenda<CaseNumber> = Agenda.new(),  // of the cases that are yet to be reported
+  closings: Agenda<CaseNumber> = Agenda.new(),   // of the cases that have been reported
   reviews: Agenda<InquiryId> = Agenda.new(),
   messages: List<Message> = [],
   last_number: Int = 0,
@@ -45,15 +47,17 @@ pub fn Desk.new(
   take known: List<KnownList>,
   services: [Profile],
   take gate: Gate,
+  memory: Duration,
   now: MonotonicTime,
 ) -> Desk {
-  require services.size == gate.quotas.size
+  require services.size == gate.quotas.size and memory > 0s
 
   var desk = Desk {
     known,
     services: services.map(service => Frozen.of(service)),
     gate,
     backlogs: services.map(_ => Backlog()),
+    memory,
     now,
   }
 
@@ -105,6 +109,7 @@ pub fn Desk.record(edit self, outcome: Outcome) {
 pub fn Desk.step(edit self) -> Actions {
   while @deadlines.pop_due(@now) is some(number) { @report(number) }
   while @reviews.pop_due(@now) is some(id) { @review(id) }
+  while @closings.pop_due(@now) is some(number) { @close(number) }
 
   var calls = List<Call>()
   for service in 0..@services.size {
@@ -117,7 +122,11 @@ pub fn Desk.step(edit self) -> Actions {
 
 // Returns when `step` next has something to do, if nothing happens before then.
 pub fn Desk.next_step_at(self) -> MonotonicTime? {
-  var times: List<MonotonicTime?> = [@deadlines.next_time(), @reviews.next_time()]
+  var times: List<MonotonicTime?> = [
+    @deadlines.next_time(),
+    @reviews.next_time(),
+    @closings.next_time(),
+  ]
   for service, backlog in @backlogs {
     if backlog.most_useful() is not none { times.push(@gate.quotas[service].next_refill()) }
   }
@@ -143,13 +152,18 @@ fn Desk.inquiry(self, id: InquiryId) -> edit Inquiry {
 
 fn Desk.verdict(self, id: InquiryId) -> Verdict { @inquiry(id).tally().verdict() }
 
+// A stale inquiry goes on serving the cases that it has, but gets no new ones.
 fn Desk.inquiry_about(edit self, indicator: Indicator) -> InquiryId {
-  if @by_indicator.get(indicator) is some(id) { return id }
+  if @by_indicator.get(indicator) is some(id) and not @is_stale(id) { return id }
 
   id = InquiryId(@next_number())
   @inquiries[id] = Inquiry(indicator, @known, @services)
   @by_indicator[indicator] = id
   id
+}
+
+fn Desk.is_stale(self, id: InquiryId) -> Bool {
+  @inquiry(id).first_answer_at is some(time) and @now - time >= @memory
 }
 
 // Brings the cases, the backlogs and the timers into line with an inquiry. Call it after every
@@ -220,6 +234,7 @@ fn Desk.report(edit self, number: CaseNumber) {
   @messages.push(:report(Report { case: @file(number).id, verdict, indicators: findings }))
   @file(number).is_reported = true
   @deadlines.set(number, none)
+  @closings.set(number, @now + @memory)
 
   for id in @file(number).unsettled.keys() {
     @stop_waiting(number, id)
@@ -236,5 +251,21 @@ fn Desk.supplement(edit self, id: InquiryId, was: Verdict) {
     verdict = verdicts.worst(file.inquiries.map(each => @verdict(each)))
     supplement = Supplement { case: file.id, verdict, was, indicator }
     @messages.push(:supplement(supplement))
+  }
+}
+
+// Forgets a reported case, and the inquiries that only it followed.
+fn Desk.close(edit self, number: CaseNumber) {
+  ids = @file(number).inquiries
+  if ids.any(id => @inquiry(id).has_running_call()) { return @closings.set(number, @now + @memory) }
+
+  @files.swap_remove(number)
+  for id in ids {
+    @inquiry(id).followers.swap_remove(number)
+    if not @inquiry(id).followers.is_empty() { continue }
+
+    indicator = @inquiry(id).indicator
+    if @by_indicator.get(indicator) == id { @by_indicator.swap_remove(indicator) }
+    @inquiries.swap_remove(id)
   }
 }

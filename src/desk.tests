@@ -2,6 +2,7 @@ import ./extraction
 import ./quotas { Limit, Priority, Quota }
 
 const start = MonotonicTime.distant_past() + 24h
+const memory = 10m
 const plenty = Limit { calls: 100, per_seconds: 1h }
 
 // A desk, with the calls that it has under way and all that it has said.
@@ -9,7 +10,7 @@ unique type Bench { desk: Desk, running: List<Call> = [], said: List<Message> = 
 
 fn Bench.new(services: [Profile]) -> Bench {
   gate = Gate.new([:name("corp.test")], services.map(service => Quota.new(service.quota, [])))
-  Bench { desk: Desk([], services, gate, start) }
+  Bench { desk: Desk([], services, gate, memory, start) }
 }
 
 fn service(name: Str, trust: verdicts.Trust, quota: Limit = plenty) -> Profile {
@@ -161,4 +162,28 @@ test "an urgent case's lookup brings a supplement to a routine one that had no q
   bench.add("urgent", "a.test", :urgent)
   expect bench.step() == "alpha a.test" and bench.reply("alpha a.test", :answer(:harmless)) == ""
   expect bench.news() == "routine now harmless: a.test was unknown, urgent harmless (harmless)"
+}
+
+test "an old answer isn't reused, however often it's needed" {
+  var bench = Bench([service("alpha", 100)])
+  bench.add("C-1", "a.test")
+  expect bench.step() == "alpha a.test" and bench.reply("alpha a.test", :answer(:harmless)) == ""
+  expect bench.wait(memory - 1s) == ""
+  bench.add("C-2", "a.test")
+  expect bench.step() + bench.wait(1s) == ""
+  bench.add("C-3", "a.test")
+  expect bench.step() == "alpha a.test"
+}
+
+test "a case is followed until its last call ends, and then forgotten" {
+  var bench = Bench([service("alpha", 100)])
+  bench.add("C-1", "a.test")
+  expect bench.step() == "alpha a.test" and bench.wait(1h) == ""
+  expect bench.reply("alpha a.test", :answer(:malicious)) + bench.wait(memory) == ""
+  expect bench.news() == "C-1 unknown (pending), C-1 now malicious: a.test was unknown"
+  expect bench.desk.remembers_nothing()
+}
+
+fn Desk.remembers_nothing(self) -> Bool {
+  @files.size + @inquiries.size + @by_indicator.size == 0 and @next_step_at() is none
 }
