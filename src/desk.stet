@@ -95,6 +95,8 @@ pub fn Desk.accept(edit self, case: Case) {
 
 pub fn Desk.record(edit self, outcome: Outcome) {
   @gate.finish(outcome.service)
+  if outcome.reply is :over_quota(pause) { @gate.pause(outcome.service, pause) }
+
   (id, now) = (outcome.inquiry, @now)
   was = @verdict(id)
   @inquiry(id).finish(outcome.service, outcome.reply, now)

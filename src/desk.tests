@@ -187,3 +187,12 @@ test "a case is followed until its last call ends, and then forgotten" {
 fn Desk.remembers_nothing(self) -> Bool {
   @files.size + @inquiries.size + @by_indicator.size == 0 and @next_step_at() is none
 }
+
+test "a service that says it has had too many calls gets none until its pause is over" {
+  var bench = Bench([service("alpha", 100)])
+  bench.add("C-1", "a.test", time_allowed: 10s)
+  expect bench.step() == "alpha a.test" and bench.reply("alpha a.test", :over_quota(30s)) == ""
+  bench.add("C-2", "b.test", :urgent)
+  expect bench.step() + bench.wait(29s) == "" and bench.wait(1s) == "alpha b.test"
+  expect bench.news() == "C-1 unknown (quota_exhausted)"
+}

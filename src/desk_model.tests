@@ -49,7 +49,13 @@ type Step =
   | wait(Seconds)
   | mark_c
 
-data Sent { service: Int, name: Text, ended: MonotonicTime? = none, answer: Opinion? = none }
+data Sent {
+  service: Int,
+  name: Text,
+  ended: MonotonicTime? = none,
+  answer: Opinion? = none,
+  paused_until: MonotonicTime = start,
+}
 
 data Submitted {
   names: List<Text>,
@@ -96,7 +102,8 @@ fn Referee.may_call(self, service: Int, name: Str) -> Bool {
     call => call.service == service and (call.ended else @now) + quota.per_seconds > @now
   )
   kept = if waiting.any(case => case.priority is :urgent) { 0 } else { quota.reserved_for_urgent }
-  waiting.size > 0 and not @hidden.has(name) and used + kept < quota.calls
+  is_paused = @sent.any(call => call.service == service and call.paused_until > @now)
+  waiting.size > 0 and not is_paused and not @hidden.has(name) and used + kept < quota.calls
 }
 
 fn Referee.check_call(edit self, call: Call) {
@@ -166,6 +173,7 @@ fn Referee.reply(edit self, choice: u8, reply: Reply) {
   (position, outcome) = @running.remove(Int(choice) % @running.size)
   @sent[position].ended = @now
   if reply is :answer(opinion) { @sent[position].answer = opinion }
+  if reply is :over_quota(pause) { @sent[position].paused_until = @now + pause }
   @desk.record(Outcome { ..outcome, reply })
 }
 

@@ -72,3 +72,9 @@ pub fn Gate.finish(edit self, service: Size) {
 
   @quotas[service].finish()
 }
+
+pub fn Gate.pause(edit self, service: Size, time: Duration) {
+  claim identical(@secrets, old @secrets)
+
+  @quotas[service].pause(time)
+}

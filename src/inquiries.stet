@@ -31,7 +31,7 @@ pub data Profile is Json {
 }
 
 // How a call ended. Trying again may help after any failure but `refused`.
-pub type Reply = answer(Opinion) | timed_out | unavailable | refused
+pub type Reply = answer(Opinion) | timed_out | over_quota(pause: Duration) | unavailable | refused
 
 pub type Setback = timed_out | failed | quota_exhausted
 
@@ -235,7 +235,12 @@ pub fn Inquiry.finish(edit self, service: Size, reply: Reply, now: MonotonicTime
     return
   }
 
-  lookup.setback = if reply is :timed_out { :timed_out } else { :failed }
+  lookup.setback = match reply {
+    :timed_out => :timed_out
+    :over_quota(_) => :quota_exhausted
+    :answer(_) | :unavailable | :refused => :failed
+  }
+
   may_retry = reply is not :refused and lookup.attempts < lookup.service.max_attempts
   lookup.progress = if may_retry {
     :waiting(now + retry_delay(lookup.attempts))

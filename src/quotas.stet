@@ -19,6 +19,7 @@ pub type Quota {
   pub readonly recent: Deque<MonotonicTime>,             // when each call that still counts ended
   pub readonly history: ProofOnly<List<MonotonicTime>>,  // when every call ended
   expired: ProofOnly<List<MonotonicTime>> = proof_only([]),
+  paused_until: MonotonicTime = MonotonicTime.distant_past(),
   pub readonly now: MonotonicTime = MonotonicTime.distant_past(),
 }
   // No call is forgotten until its period is over.
@@ -53,6 +54,8 @@ pub fn Quota.has_room(self, priority: Priority) -> Bool {
   claim if result { @used() < @limit.calls }
   claim if result and priority is :routine { @limit.calls - @used() > @limit.reserved_for_urgent }
 
+  if @now < @paused_until { return false }
+
   left = @limit.calls - @running - @recent.size
   match priority {
     :urgent => left > 0
@@ -81,5 +84,10 @@ pub fn Quota.finish(edit self) {
   @history = proof_only(@history + [@now])
 }
 
-// Returns when the oldest call stops counting.
-pub fn Quota.next_refill(self) -> MonotonicTime? { (try @recent.first()) + @limit.per_seconds }
+// Allows no call for this long, because the service says that it has had too many.
+pub fn Quota.pause(edit self, time: Duration) { @paused_until = max(@paused_until, @now + time) }
+
+// Returns when a pause ends, or else when the oldest call stops counting.
+pub fn Quota.next_refill(self) -> MonotonicTime? {
+  if @now < @paused_until { @paused_until } else { (try @recent.first()) + @limit.per_seconds }
+}
