@@ -1,13 +1,172 @@
-// These tests run the real main on a simulated machine.
-import server/scenarios { CommandResult, run_command, write_file }
+// These tests run the real main against fake services, on a simulated machine.
+import json
+import server/scenarios {
+  CommandResult, FakeResponse, HostProcess, PeerRequest, Peers, peer_address, run_command, set_peer,
+  start_command, wait, write_file,
+}
+import ./reports
 
 with scenarios
 
 const command = "--setup setup"
 
+// ## The fake services
+
+data Seen { service: Text, value: Text, at: Moment }
+
+// Each takes a second to answer, and judges a name by how it begins.
+shared type FakeServices { seen: List<Seen> = [] }
+
+FakeServices is Peers {
+  fn respond(edit self, request: PeerRequest) -> FakeResponse {
+    ["GET", _, value] = request.route else panic("only lookups are sent")
+    @seen.push(Seen { service: request.peer, value, at: request.at })
+
+    // Nothing confidential arrives, and no quota is exceeded.
+    expect not value.contains("corp.test") and not value.contains("secret")
+    expect @seen.count(call => call.service == request.peer and request.at - call.at < 1h) <= 5
+    expect request.header("authorization")
+      == if request.peer == "alpha" { some("Bearer placeholder") } else { none }
+
+    verdict = if value.starts_with("evil") { "malicious" } else { "harmless" }
+    FakeResponse { body: `{"verdict":"` + verdict + `"}`, delay_ms: 1000 }
+  }
+}
+
+with Peers = FakeServices {}
+
+fn asked() -> List<Text> {
+  Peers.seen.map(call => "{call.service} {call.value}").sorted()
+}
+
+// ## Running the worker
+
+const config = `
+  {
+    "internal": ["corp.test"],
+    "lists": [{"name": "blocked", "file": "blocked.txt", "says": "malicious", "trust": 1000}],
+    "services": [
+      {"name": "beta", "url": "BETA", "trust": 50, "kinds": ["domain"],
+       "quota": {"calls": 5, "per_seconds": 3600}},
+      {"name": "alpha", "url": "ALPHA", "trust": 200, "token_file": "alpha.token",
+       "quota": {"calls": 5, "per_seconds": 3600, "reserved_for_urgent": 2}}
+    ]
+  }
+  `
+
+fn with_worker(scene: fn()) {
+  addressed = config.replace("ALPHA", peer_address("alpha")).replace("BETA", peer_address("beta"))
+  files: [(Str, [u8])] = [
+    ("setup/config.json", addressed),
+    ("setup/blocked.txt", "listed.test\n"),
+    ("setup/alpha.token", "placeholder\n"),
+  ]
+  scenarios.run(main, autostart: false, files: files, scene)
+}
+
+// `more` has any other fields, each after a comma.
+fn case_line(id: Str, text: Str, seconds: Int = 60, more: Str = "") -> Text {
+  "\{\"id\":\"{id}\",\"deadline_seconds\":{seconds},\"text\":\"{text}\"{more}}\n"
+}
+
+const urgent = `,"priority":"urgent"`
+
+fn messages_in(output: Str) -> List<reports.Message> {
+  output.lines()
+    .map(line => json.decode<reports.Message>(line) catch e { panic("bad output: {e}") })
+}
+
+fn digest(output: Str) -> List<Text> {
+  messages_in(output).map(message => match message {
+    :report(report) => "{report.case} {report.verdict}"
+    :supplement(late) => "{late.case} now {late.verdict}"
+    :rejection(rejected) => "line {rejected.line} rejected"
+  })
+}
+
+// ## Tests
+
+test "cases share their lookups, which run at the same time" {
+  with_worker(() => {
+    process = start_command(command)
+    process.type_text(
+      case_line("C-1", "evil.test 192.0.2.1 listed.test") + case_line("C-2", "good.test 192.0.2.1")
+    )
+    wait(1.5s)
+    expect digest(process.stdout()).sorted() == ["C-1 malicious", "C-2 harmless"]
+    expect asked() == ["alpha 192.0.2.1", "alpha evil.test", "alpha good.test"]
+
+    process.close_input()
+    expect process.wait_for_exit(1s) == 0 and process.stderr() == ""
+  })
+}
+
+test "a mark keeps a name inside, for the other cases too" {
+  with_worker(() => {
+    input = case_line("C-1", "www.secret.test DB.corp[.]test 10.0.0.1 evil.test")
+      + case_line("C-2", "secret.test listed.test", more: `,"confidential":true`)
+    expect digest(run_command(command, input: input).stdout) == ["C-2 malicious", "C-1 malicious"]
+    expect asked() == ["alpha evil.test"]
+  })
+}
+
+test "a slow answer misses the deadline, and comes as a supplement" {
+  with_worker(() => {
+    set_peer("alpha", :slow(5s))
+    process = start_command(command)
+    process.type_text(case_line("C-1", "evil.test", seconds: 4))
+    process.close_input()
+    wait(3.9s)
+    expect process.stdout() == ""
+    wait(0.2s)
+    expect digest(process.stdout()) == ["C-1 suspicious"]
+    expect process.wait_for_exit(5s) == 0
+    expect digest(process.stdout()) == ["C-1 suspicious", "C-1 now malicious"]
+  })
+}
+
+test "a service that hangs is unknown, and its retries use up the routine calls" {
+  with_worker(() => {
+    set_peer("alpha", :stall)
+    process = start_command(command)
+    process.type_text(case_line("C-1", "good.test"))
+    wait(40s)
+    expect digest(process.stdout()) == ["C-1 unknown"]
+    expect process.stdout().contains(`{"source":"alpha","says":"unknown","why":"timed_out"}`)
+    expect not process.stderr().contains("good.test")
+
+    set_peer("alpha", :ok)
+    process.type_text(case_line("C-2", "192.0.2.2") + case_line("C-3", "192.0.2.3", more: urgent))
+    process.close_input()
+    expect process.wait_for_exit(2m) == 0
+    expect digest(process.stdout()) == ["C-1 unknown", "C-3 harmless", "C-2 unknown"]
+    expect process.stdout().contains(`{"source":"alpha","says":"unknown","why":"quota_exhausted"}`)
+  })
+}
+
+test "a bad line is rejected, and the rest are served" {
+  with_worker(() => {
+    run = run_command(
+      command,
+      input: "nonsense\n\n" + case_line("C-1", "listed.test") + `{"id":"C-2"}`,
+    )
+    expect digest(run.stdout).sorted() == ["C-1 malicious", "line 1 rejected", "line 4 rejected"]
+    expect (run.exit_code, run.stderr) == (1, "enrich: rejected 2 lines\n")
+  })
+}
+
+test "the worker stops when nobody reads its reports" {
+  with_worker(() => {
+    process = start_command(command)
+    process.close_output()
+    process.type_text(case_line("C-1", "listed.test"))
+    expect process.wait_for_exit(1m) == 3
+  })
+}
+
 // Runs the command with this config, and returns what it complains of.
-fn complaint(config: Str) -> Text {
-  write_file("setup/config.json", config)
+fn complaint(text: Str) -> Text {
+  write_file("setup/config.json", text)
   run = run_command(command)
   expect run.stdout == "" and run.exit_code == if run.stderr.is_empty() { 0 } else { 2 }
   run.stderr
@@ -21,7 +180,7 @@ test "a mistake in the setup is explained, and nothing runs" {
   scenarios.run(main, autostart: false, files: files, () => {
     start = `{"internal":["corp.test"],`
     expect complaint(start + `"services":[{` + "{service},{quota}}]}") == ""
-    for (config, expected) in [
+    for (text, expected) in [
       (`{}`, "internal"),
       (`{"internal":["two words"]}`, "isn't a domain or a network"),
       (start + `"list":[]}`, "list"),
@@ -48,7 +207,7 @@ test "a mistake in the setup is explained, and nothing runs" {
         "alpha: url isn't",
       ),
     ] {
-      expect complaint(config).contains(expected)
+      expect complaint(text).contains(expected)
     }
   })
 }

@@ -1,11 +1,10 @@
 // What the analysts are told.
 import json { Json }
-import ./cases { Rejection }
 import ./indicators { Kind }
 import ./inquiries { Inquiry, Lookup }
 import ./verdicts { Opinion, Verdict }
 
-pub type Message = report(Report) | supplement(Supplement) | rejection(Rejection)
+pub type Message = report(Report) | supplement(Supplement) | rejection(Rejected)
 
 pub Message is Json { tag = :member("type") }
 
@@ -13,6 +12,8 @@ pub data Report { case: Text, verdict: Verdict, indicators: List<Finding> }
 
 // `verdict` is the case's as it now stands, and `was` is the indicator's before the late answer.
 pub data Supplement { case: Text, verdict: Verdict, was: Verdict, indicator: Finding }
+
+pub data Rejected { line: Int, case: Text?, reason: Text }
 
 pub data Finding { kind: Kind, value: Text, verdict: Verdict, evidence: List<Evidence> }
 

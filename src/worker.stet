@@ -1,0 +1,116 @@
+// Does several things at once: one task reads cases, one for each call waits for its service, and
+// one owns the desk and hears from the others.
+import io
+import json
+import queue
+import tasks
+import ./cases
+import ./desk { Actions, Call, Desk, Outcome }
+import ./reports { Message, Rejected }
+import ./services { Endpoint }
+
+type Event = line(number: Int, List<u8>) | end_of_input(problem: Text?) | outcome(Outcome)
+
+// Neither queue has a limit. Reading ahead lets a mark or an urgent case take effect soonest, and
+// the desk already limits the calls.
+shared port Events = queue.Queue<Event> { handle }
+shared port Calls = queue.Queue<Call> { handle }
+
+fn events(take request: queue.Request<Event>) -> queue.Response<Event> { Events.handle(request) }
+fn calls(take request: queue.Request<Call>) -> queue.Response<Call> { Calls.handle(request) }
+
+pub data Summary { rejected: Int = 0, input_problem: Text? = none }
+
+pub data OutputLost { reason: Text }
+
+unique type Worker { desk: Desk, summary: Summary = Summary {}, has_more_input: Bool = true }
+
+// Returns once the input has ended, every case has been reported and every call has ended.
+pub fn run(take desk: Desk, endpoints: [Endpoint]) -> Summary {
+  var worker = Worker { desk }
+  with Events = queue.Queue<Event>.new(tasks.unlimited),
+      Calls = queue.Queue<Call>.new(tasks.unlimited) {
+    tasks.cancel_when(
+      () => worker.coordinate(),
+      () => { _ = tasks.all(read_input, () => make_calls(endpoints)) },
+    )
+  }
+
+  worker.summary
+}
+
+// A put fails only when the worker is stopping, and then nobody needs the event.
+fn announce(take event: Event) { _ = queue.put(events, event) }
+
+fn read_input() {
+  var number = 0
+  io.each_stdin_line(line => {
+    number += 1
+    if not line.trim().is_empty() { announce(:line(number, copy line)) }
+  }) catch e {
+    return announce(:end_of_input("{e.unquoted()}"))
+  }
+
+  announce(:end_of_input(none))
+}
+
+fn make_calls(endpoints: [Endpoint]) {
+  tasks.workers(
+    max_tasks: tasks.unlimited,
+    () => queue.pop(calls),
+    call => {
+      Call { inquiry, permit } = take call
+      service = permit.service
+      announce(:outcome(Outcome { inquiry, service, reply: services.ask(endpoints, permit) }))
+    },
+  )
+}
+
+fn Worker.coordinate(edit self) {
+  while @has_more_input or not @desk.is_idle() {
+    time_left = if @desk.next_step_at() is some(time) { time - Clock.monotonic() } else { forever }
+    _ = tasks.limit_waits(time_left, () => queue.wait_for_item(events))
+    @handle_round()
+  }
+}
+
+// Everything that has arrived is taken in before any call is chosen.
+fn Worker.handle_round(edit self) {
+  @desk.advance(Clock.monotonic())
+  var rejections = List<Message>()
+  for event in take queue.drain(events) { @take_in(event, edit rejections) }
+
+  Actions { calls: to_make, messages } = take @desk.step()
+  for call in take to_make { _ = queue.put(calls, call) }
+  deliver(rejections + messages)
+}
+
+fn Worker.take_in(edit self, take event: Event, edit rejections: List<Message>) {
+  match take event {
+    :outcome(outcome) => @desk.record(outcome)
+    :end_of_input(problem) => (@has_more_input, @summary.input_problem) = (false, problem)
+    :line(number, line) => {
+      arrival = cases.parse(line)
+      for mark in arrival.marks { @desk.mark(mark) }
+      match arrival.outcome {
+        :accepted(case) => @desk.accept(case)
+        :rejected(rejection) => {
+          @summary.rejected += 1
+          rejections.push(:rejection(Rejected {
+            line: number,
+            case: rejection.case,
+            reason: rejection.reason,
+          }))
+        }
+      }
+    }
+  }
+}
+
+fn deliver(messages: [Message]) {
+  if messages.is_empty() { return }
+
+  var lines = ""
+  for message in messages { lines.add("{json.encode(message)}\n") }
+  io.write_stdout(lines) catch e { fail OutputLost { reason: "{e.unquoted()}" } }
+}
