@@ -1,4 +1,4 @@
-// enrich --setup FOLDER < CASES
+// enrich --setup FOLDER --state FOLDER < CASES
 import cli
 import client
 import io
@@ -6,27 +6,33 @@ import settings
 import system
 import ./desk { Desk }
 import ./gate { Gate }
-import ./quotas { Quota }
+import ./ledger { Ledger, LedgerError }
 import ./setup { Config, Setup }
-import ./worker
+import ./worker { OutputLost }
 
 // Adds reputation information to the security cases on standard input.
-data Options { setup: cli.File }
+data Options {
+  setup: cli.File,  // has config.json, and the lists and tokens that it names
+  state: cli.File,  // where the marks and the spent quotas are kept
+}
 
-Options is cli.Cli { setup as "--setup FOLDER" }
+Options is cli.Cli { setup as "--setup FOLDER", state as "--state FOLDER" }
 
 fn report_error(exit_code: u8, message: Str) -> u8 {
   io.report(exit_code, "enrich: {system.unquoted_line(message)}")
 }
 
-fn serve(take ready: Setup) -> u8 {
-  gate = Gate.new(ready.internal, ready.profiles.map(profile => Quota.new(profile.quota, [])))
+fn serve(take ready: Setup, take ledger: Ledger) -> u8 {
+  gate = Gate.new(ready.internal + ledger.marks(), ledger.quotas())
   desk = Desk(take ready.known, ready.profiles, gate, ready.memory, Clock.monotonic())
 
   // The client's own log would have the indicators in it.
   summary = with Http = client.new_pool(quiet: true) {
-    worker.run(desk, ready.endpoints) catch e {
-      return report_error(3, "output was lost: {e.reason}")
+    worker.run(desk, ledger, ready.endpoints) catch e {
+      return match e {
+        OutputLost(lost) => report_error(3, "output was lost: {lost.reason}")
+        LedgerError(unsaved) => report_error(3, "can't save the state: {unsaved.reason}")
+      }
     }
   }
 
@@ -47,6 +53,9 @@ fn main() -> u8 {
   }
 
   ready = setup.prepare(config, options.setup.path()) catch e { return report_error(2, e.reason) }
+  ledger = Ledger.open(options.state.path(), ready.profiles) catch e {
+    return report_error(2, "can't use the state folder: {e.reason}")
+  }
 
-  serve(ready)
+  serve(ready, ledger)
 }

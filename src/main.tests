@@ -2,13 +2,14 @@
 import json
 import server/scenarios {
   CommandResult, FakeResponse, HostProcess, PeerRequest, Peers, peer_address, run_command, set_peer,
-  start_command, wait, write_file,
+  start_command, wait, move_clock, power_loss, read_file, set_disk_fault, set_peer_deadline,
+  write_file,
 }
 import ./reports
 
 with scenarios
 
-const command = "--setup setup"
+const command = "--setup setup --state state"
 
 // ## The fake services
 
@@ -161,6 +162,93 @@ test "the worker stops when nobody reads its reports" {
     process.close_output()
     process.type_text(case_line("C-1", "listed.test"))
     expect process.wait_for_exit(1m) == 3
+  })
+}
+
+test "a restart forgets no mark and no call, and the quota still refills" {
+  with_worker(() => {
+    marking = case_line(
+      "C-1",
+      "192.0.2.1 192.0.2.2 192.0.2.3",
+      more: `,"confidential_names":["secret.test","198.51.100.0/24"]`,
+    )
+    expect digest(run_command(command, input: marking).stdout) == ["C-1 harmless"]
+    power_loss()
+
+    // However often it's restarted, the calls count for an hour and no longer.
+    later = case_line("C-2", "www.secret.test 198.51.100.7 192.0.2.4", seconds: 2)
+    for _ in 0..5 {
+      wait(11m)
+      expect run_command(command, input: later).exit_code == 0 and asked().size == 3
+    }
+
+    wait(6m)
+    expect run_command(command, input: later).exit_code == 0
+    expect asked()[3..] == ["alpha 192.0.2.4"]
+  })
+}
+
+test "a clock that's set back doesn't lock the quota up for longer than its period" {
+  with_worker(() => {
+    move_clock(1000h)
+    expect run_command(command, input: case_line("C-1", "192.0.2.1 192.0.2.2 192.0.2.3")).exit_code
+      == 0
+    move_clock(-1000h)
+    Peers.seen.clear()
+    run = run_command(command, input: case_line("C-2", "192.0.2.4", seconds: 30))
+    expect digest(run.stdout) == ["C-2 unknown"]
+    wait(61m)
+    expect digest(run_command(command, input: case_line("C-3", "192.0.2.4")).stdout)
+      == ["C-3 harmless"]
+  })
+}
+
+test "whatever fails, no quota is exceeded and no reported case's mark is lost" {
+  with_worker(() => {
+    first = case_line("C-1", "192.0.2.1 192.0.2.2", more: `,"confidential_names":["secret.test"]`)
+    output = simulate(() => run_command(command, input: first).stdout)
+    mentions = if output.contains("C-1") { "secret.test" } else { "" }
+    expect run_command(
+      command,
+      input: case_line("C-2", "{mentions} 192.0.2.3 192.0.2.4 192.0.2.5"),
+    ).exit_code == 0
+    expect asked().size <= 3
+
+    // The fake checks the whole quota.
+    last = case_line("C-3", "192.0.2.6 192.0.2.7 192.0.2.8", more: urgent)
+    expect run_command(command, input: last).exit_code == 0
+    expect asked().count(call => call >= "alpha 192.0.2.6") >= 2
+  })
+}
+
+test "no call is made that can't be saved first" {
+  with_worker(() => {
+    process = start_command(command)
+    wait(1s)
+    set_disk_fault(:full)
+    process.type_text(case_line("C-1", "evil.test"))
+    expect process.wait_for_exit(1m) == 3 and process.stderr().contains("can't save the state")
+    expect asked().is_empty()
+  })
+}
+
+test "a second worker can't share the state" {
+  with_worker(() => {
+    _ = start_command(command)
+    wait(1s)
+    expect run_command(command) == CommandResult {
+      exit_code: 2,
+      stderr: "enrich: can't use the state folder: another worker is using it\n",
+    }
+  })
+}
+
+test "a damaged state file stops the worker, and is left as it is" {
+  with_worker(() => {
+    file = each("state/marks.json", "state/calls.json")
+    write_file(file, `{"mar`)
+    run = run_command(command, input: case_line("C-1", "evil.test"))
+    expect run.exit_code == 2 and run.stderr.contains("is damaged") and read_file(file) == `{"mar`
   })
 }
 

@@ -1,11 +1,14 @@
 // What may never be sent outside: the internal domains and networks, and whatever a case has
 // marked.
 import addr
+import json { Json }
 import ./extraction
 import ./indicators { Indicator }
 
 // A name is a domain, an address, a hash or a single word, spelled as an indicator would be.
 pub type Mark = name(Text) | network(addr.Net)
+
+pub Mark is Json
 
 // Returns the marks that cover what someone wrote, or none if nothing in it could be matched.
 pub fn parse_marks(text: Str) -> List<Mark>? {

@@ -6,6 +6,7 @@ import queue
 import tasks
 import ./cases
 import ./desk { Actions, Call, Desk, Outcome }
+import ./ledger { Ledger }
 import ./reports { Message, Rejected }
 import ./services { Endpoint }
 
@@ -23,11 +24,16 @@ pub data Summary { rejected: Int = 0, input_problem: Text? = none }
 
 pub data OutputLost { reason: Text }
 
-unique type Worker { desk: Desk, summary: Summary = Summary {}, has_more_input: Bool = true }
+unique type Worker {
+  desk: Desk,
+  ledger: Ledger,
+  summary: Summary = Summary {},
+  has_more_input: Bool = true,
+}
 
 // Returns once the input has ended, every case has been reported and every call has ended.
-pub fn run(take desk: Desk, endpoints: [Endpoint]) -> Summary {
-  var worker = Worker { desk }
+pub fn run(take desk: Desk, take ledger: Ledger, endpoints: [Endpoint]) -> Summary {
+  var worker = Worker { desk, ledger }
   with Events = queue.Queue<Event>.new(tasks.unlimited),
       Calls = queue.Queue<Call>.new(tasks.unlimited) {
     tasks.cancel_when(
@@ -76,13 +82,21 @@ fn Worker.coordinate(edit self) {
 
 // Everything that has arrived is taken in before any call is chosen.
 fn Worker.handle_round(edit self) {
+  // A call is on the disk before it's made, so that a crash can't hand its quota back.
+  claim before hand_out(_) { last Ledger.save returned _ }
+
   @desk.advance(Clock.monotonic())
   var rejections = List<Message>()
   for event in take queue.drain(events) { @take_in(event, edit rejections) }
 
   Actions { calls: to_make, messages } = take @desk.step()
-  for call in take to_make { _ = queue.put(calls, call) }
+  @ledger.save(@desk.gate.quotas)
+  hand_out(to_make)
   deliver(rejections + messages)
+}
+
+fn hand_out(take to_make: List<Call>) {
+  for call in take to_make { _ = queue.put(calls, call) }
 }
 
 fn Worker.take_in(edit self, take event: Event, edit rejections: List<Message>) {
@@ -91,7 +105,11 @@ fn Worker.take_in(edit self, take event: Event, edit rejections: List<Message>) 
     :end_of_input(problem) => (@has_more_input, @summary.input_problem) = (false, problem)
     :line(number, line) => {
       arrival = cases.parse(line)
-      for mark in arrival.marks { @desk.mark(mark) }
+      for mark in arrival.marks {
+        @desk.mark(mark)
+        @ledger.add_mark(mark)
+      }
+
       match arrival.outcome {
         :accepted(case) => @desk.accept(case)
         :rejected(rejection) => {

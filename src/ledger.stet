@@ -1,0 +1,132 @@
+// What has to outlast the process: the confidential marks, and the calls that still count against
+// a quota. Each is in its own file, which is only ever replaced whole.
+import io
+import json { Json }
+import ./inquiries { Profile }
+import ./quotas { Quota }
+import ./secrecy { Mark }
+
+// Calls are saved in batches, so that the file stays small whatever the quota. Their times are
+// rounded up, so after a restart a call may count for this much of a period too long.
+const batches_per_period = 100
+
+data SavedMarks { marks: Set<Mark> = Set() }
+data SavedCalls { by_service: Map<Text, Usage> = Map() }
+data Usage { running: Size = 0, ended: List<Batch> = [] }
+data Batch { by: Moment, calls: Size }
+
+SavedMarks is Json { is_saved = true }
+SavedCalls is Json { is_saved = true }
+
+pub data LedgerError { reason: Text }
+
+// One instant on both clocks. Converting by the same one both ways gives back the very time that
+// was saved, so restarts don't round it up again and again.
+data Anchor { wall: Moment, monotonic: MonotonicTime }
+
+pub unique type Ledger {
+  folder: Path,
+  lock: io.Lock,
+  anchor: Anchor,
+  services: List<Profile>,
+  saved_marks: SavedMarks,
+  has_new_marks: Bool = false,
+  saved_calls: SavedCalls,
+}
+
+pub fn Ledger.open(folder: Path, services: [Profile]) -> Ledger {
+  io.make_private_folders(folder) catch e { fail LedgerError { reason: "{e.unquoted()}" } }
+
+  // Two workers would each spend the whole quota.
+  lock = io.lock("{folder}/", 0s) catch e {
+    fail LedgerError {
+      reason: if e.reason is :busy { "another worker is using it" } else { "{e.unquoted()}" },
+    }
+  }
+
+  Ledger {
+    folder,
+    lock,
+    anchor: Anchor.now(),
+    services,
+    saved_marks: load<SavedMarks>(folder, "marks.json") else SavedMarks {},
+    saved_calls: load<SavedCalls>(folder, "calls.json") else SavedCalls {},
+  }
+}
+
+fn Anchor.now() -> Anchor { Anchor { wall: Clock.now(), monotonic: Clock.monotonic() } }
+
+fn Anchor.to_wall(self, time: MonotonicTime) -> Moment { @wall + (time - @monotonic) }
+
+// A damaged file is an error, since starting afresh would lift every mark or refill every quota.
+fn load<T: Json + Owned>(folder: Path, name: Str) -> T? {
+  contents = io.read("{folder}/{name}") catch e {
+    if e.reason is :missing { return none }
+    fail LedgerError { reason: "{e.unquoted()}" }
+  }
+
+  json.decode_saved<T>(contents) catch e { fail LedgerError { reason: "{name} is damaged: {e}" } }
+}
+
+fn store(folder: Path, name: Str, contents: Str) {
+  io.save_private("{folder}/{name}", contents) catch e {
+    fail LedgerError { reason: "{e.unquoted()}" }
+  }
+}
+
+pub fn Ledger.marks(self) -> List<Mark> { @saved_marks.marks.keys() }
+
+// Returns each service's quota, less the calls of earlier runs.
+pub fn Ledger.quotas(self) -> List<Quota> {
+  @services.map(service => {
+    usage = @saved_calls.by_service.get(service.name) else Usage {}
+
+    // A call that was under way when the last run stopped has ended by now, and so has one that
+    // seems to be in the future.
+    var ends = List<MonotonicTime>()
+    for batch in usage.ended + [Batch { by: @anchor.wall, calls: usage.running }] {
+      ends.grow_by(batch.calls, @anchor.monotonic - max(@anchor.wall - batch.by, 0s))
+    }
+
+    Quota.new(service.quota, ends)
+  })
+}
+
+// The mark is stored by the next `save`.
+pub fn Ledger.add_mark(edit self, mark: Mark) {
+  if @saved_marks.marks.add(mark) { @has_new_marks = true }
+}
+
+// Stores whatever has changed. It keeps the calls of a service that has left the config, in case it
+// comes back.
+pub fn Ledger.save(edit self, quotas: [Quota]) {
+  if @has_new_marks { store(@folder, "marks.json", json.encode(@saved_marks)) }
+  @has_new_marks = false
+
+  // The clocks part if the date is corrected or the machine sleeps.
+  now = Anchor.now()
+  if (@anchor.to_wall(now.monotonic) - now.wall).abs() > 1s { @anchor = now }
+
+  var calls = @saved_calls
+  for position, service in @services {
+    calls.by_service[service.name] = usage_of(quotas[position], @anchor)
+  }
+
+  if calls != @saved_calls { store(@folder, "calls.json", json.encode(calls)) }
+  @saved_calls = calls
+}
+
+fn usage_of(quota: Quota, anchor: Anchor) -> Usage {
+  step = max(quota.limit.per_seconds / batches_per_period, 1ms)
+  var ended = List<Batch>()
+  for end in quota.recent {
+    time = anchor.to_wall(end)
+    if edit ended.last() is some(batch) and time <= batch.by {
+      batch.calls += 1
+    } else {
+      ended.push(Batch { by: time.round_up(step), calls: 1 })
+    }
+  }
+
+  Usage { running: quota.running, ended }
+}
