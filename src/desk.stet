@@ -122,6 +122,12 @@ pub fn Desk.step(edit self) -> Actions {
   Actions { calls, messages: replace(edit @messages, []) }
 }
 
+// Reports every open case with what's known, and starts no calls.
+pub fn Desk.wind_up(edit self) -> List<Message> {
+  while @deadlines.pop_due(MonotonicTime.distant_future()) is some(number) { @report(number) }
+  replace(edit @messages, [])
+}
+
 // Returns when `step` next has something to do, if nothing happens before then.
 pub fn Desk.next_step_at(self) -> MonotonicTime? {
   var times: List<MonotonicTime?> = [

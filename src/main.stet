@@ -3,6 +3,7 @@ import cli
 import client
 import io
 import settings
+import sockets
 import system
 import ./desk { Desk }
 import ./gate { Gate }
@@ -22,7 +23,11 @@ fn report_error(exit_code: u8, message: Str) -> u8 {
   io.report(exit_code, "enrich: {system.unquoted_line(message)}")
 }
 
-fn serve(take ready: Setup, take ledger: Ledger) -> u8 {
+fn serve(take ready: Setup, state: Path) -> u8 {
+  ledger = Ledger.open(state, ready.profiles) catch e {
+    return report_error(2, "can't use the state folder: {e.reason}")
+  }
+
   gate = Gate.new(ready.internal + ledger.marks(), ledger.quotas())
   desk = Desk(take ready.known, ready.profiles, gate, ready.memory, Clock.monotonic())
 
@@ -53,9 +58,10 @@ fn main() -> u8 {
   }
 
   ready = setup.prepare(config, options.setup.path()) catch e { return report_error(2, e.reason) }
-  ledger = Ledger.open(options.state.path(), ready.profiles) catch e {
-    return report_error(2, "can't use the state folder: {e.reason}")
-  }
+  (exit_code, received) =
+    sockets.until_signal([:int, :term, :hup], 5s, () => serve(ready, options.state.path()))
 
-  serve(ready, ledger)
+  // Shells expect a program to end by the signal that it received.
+  if received is some(signal) { Signals.exit_with_signal(signal) }
+  exit_code
 }

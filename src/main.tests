@@ -221,14 +221,28 @@ test "whatever fails, no quota is exceeded and no reported case's mark is lost" 
   })
 }
 
-test "no call is made that can't be saved first" {
+test "if the state can't be saved, no call is made and no case is reported" {
   with_worker(() => {
     process = start_command(command)
     wait(1s)
     set_disk_fault(:full)
-    process.type_text(case_line("C-1", "evil.test"))
+    process.type_text(
+      case_line("C-1", "evil.test") + case_line("C-2", "secret.test", more: `,"confidential":true`)
+    )
     expect process.wait_for_exit(1m) == 3 and process.stderr().contains("can't save the state")
-    expect asked().is_empty()
+    expect asked().is_empty() and process.stdout() == ""
+  })
+}
+
+test "at a signal, the open cases get what's known" {
+  with_worker(() => {
+    set_peer("alpha", :stall)
+    process = start_command(command)
+    process.type_text(case_line("C-1", "listed.test good.test") + case_line("C-2", "good.test"))
+    wait(2s)
+    process.signal(:term)
+    expect process.wait_for_exit(1s) == 143 and process.stderr() == ""
+    expect digest(process.stdout()) == ["C-1 malicious", "C-2 unknown"]
   })
 }
 

@@ -31,7 +31,8 @@ unique type Worker {
   has_more_input: Bool = true,
 }
 
-// Returns once the input has ended, every case has been reported and every call has ended.
+// Returns once the input has ended, every case has been reported and every call has ended. If
+// it's canceled, it first reports the open cases with what's known.
 pub fn run(take desk: Desk, take ledger: Ledger, endpoints: [Endpoint]) -> Summary {
   var worker = Worker { desk, ledger }
   with Events = queue.Queue<Event>.new(tasks.unlimited),
@@ -76,23 +77,40 @@ fn Worker.coordinate(edit self) {
   while @has_more_input or not @desk.is_idle() {
     time_left = if @desk.next_step_at() is some(time) { time - Clock.monotonic() } else { forever }
     _ = tasks.limit_waits(time_left, () => queue.wait_for_item(events))
-    @handle_round()
+    if tasks.is_canceled() { return tasks.uncanceled(forever, () => @wind_up()) }
+
+    // A signal mustn't cut a save or a report short.
+    tasks.uncanceled(forever, () => @handle_round())
   }
 }
 
 // Everything that has arrived is taken in before any call is chosen.
 fn Worker.handle_round(edit self) {
-  // A call is on the disk before it's made, so that a crash can't hand its quota back.
+  // Saving comes first, so that a crash can't hand back a call or lose a reported case's marks.
   claim before hand_out(_) { last Ledger.save returned _ }
+  claim before deliver(_) { last Ledger.save returned _ }
 
-  @desk.advance(Clock.monotonic())
-  var rejections = List<Message>()
-  for event in take queue.drain(events) { @take_in(event, edit rejections) }
-
+  rejections = @take_in_events()
   Actions { calls: to_make, messages } = take @desk.step()
   @ledger.save(@desk.gate.quotas)
   hand_out(to_make)
   deliver(rejections + messages)
+}
+
+fn Worker.wind_up(edit self) {
+  claim before deliver(_) { last Ledger.save returned _ }
+
+  rejections = @take_in_events()
+  @ledger.save(@desk.gate.quotas)
+  deliver(rejections + @desk.wind_up())
+}
+
+// Returns the messages about any lines that were rejected.
+fn Worker.take_in_events(edit self) -> List<Message> {
+  var rejections = List<Message>()
+  @desk.advance(Clock.monotonic())
+  for event in take queue.drain(events) { @take_in(event, edit rejections) }
+  rejections
 }
 
 fn hand_out(take to_make: List<Call>) {
