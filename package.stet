@@ -5,3 +5,8 @@ limits src/main.stet
   may read $--setup
   may edit $--state
   may connect to config
+
+  // A request leaves only through services.ask, which takes one of the gate's permits.
+  only src/services may use web.Client.send
+  only src/services, src/main may use network
+  only src/main may use src/gate.Gate.new

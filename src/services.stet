@@ -1,4 +1,4 @@
-// The calls to the outside services. No other module uses the network.
+// The calls to the outside services. No other module sends a request.
 import json { Json }
 import web
 import ./gate { Permit }
