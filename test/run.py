@@ -1,0 +1,131 @@
+#!/usr/bin/env python3
+"""Runs the built worker, $PROGRAM, against real services on $PORT: in real time, and under load."""
+import collections
+import http.server
+import json
+import os
+import pathlib
+import signal
+import subprocess
+import threading
+import time
+
+seen = []  # (service, value) for each request that has arrived
+
+
+class Services(http.server.BaseHTTPRequestHandler):
+    """Judges a name by how it begins. The service is the first part of the path."""
+
+    protocol_version = "HTTP/1.1"
+    disable_nagle_algorithm = True
+
+    def do_GET(self):
+        _, service, _, value = self.path.split("/")
+        seen.append((service, value))
+        if value.startswith("drop"):
+            self.close_connection = True
+            return
+        if value.startswith("evil-slow"):
+            time.sleep(4)
+        body = json.dumps({"verdict": "malicious" if value.startswith("evil") else "harmless"}).encode()
+        self.send_response(200)
+        self.send_header("Content-Length", str(len(body)))
+        self.end_headers()
+        self.wfile.write(body)
+
+    def log_message(self, *_):
+        pass
+
+
+def service(name, trust, calls, reserved=0):
+    return {
+        "name": name,
+        "url": f"http://127.0.0.1:{os.environ['PORT']}/{name}",
+        "trust": trust,
+        "quota": {"calls": calls, "per_seconds": 3600, "reserved_for_urgent": reserved},
+    }
+
+
+def start(name, services):
+    """Starts a worker with its own setup and state, which are kept for the next one of that name."""
+    seen.clear()
+    setup = pathlib.Path(name, "setup")
+    setup.mkdir(parents=True, exist_ok=True)
+    (setup / "config.json").write_text(json.dumps({"internal": ["corp.test"], "services": services}))
+    command = [os.environ["PROGRAM"], "--setup", setup, "--state", f"{name}/state"]
+    return subprocess.Popen(command, stdin=subprocess.PIPE, stdout=subprocess.PIPE, text=True)
+
+
+def case(id, text, seconds=60, **more):
+    return json.dumps({"id": id, "deadline_seconds": seconds, "text": text, **more}) + "\n"
+
+
+def send(worker, line):
+    worker.stdin.write(line)
+    worker.stdin.flush()
+
+
+def hear(worker):
+    message = json.loads(worker.stdout.readline())
+    return message["type"], message["case"], message["verdict"]
+
+
+def finish(worker, lines):
+    output, _ = worker.communicate("".join(lines), timeout=100)
+    assert worker.returncode == 0, worker.returncode
+    return [json.loads(line) for line in output.splitlines()]
+
+
+def test_deadline_and_supplement():
+    worker = start("late", [service("alpha", 100, 10)])
+    send(worker, case("slow", "evil-slow.test", seconds=2) + case("quick", "good.test"))
+    assert hear(worker) == ("report", "quick", "harmless")
+    assert hear(worker) == ("report", "slow", "unknown")
+    assert hear(worker) == ("supplement", "slow", "malicious")
+    worker.send_signal(signal.SIGTERM)
+    assert worker.wait(10) == -signal.SIGTERM
+
+
+def test_every_request_is_counted():
+    # The first call leaves an idle connection, on which a client might repeat a dropped request.
+    alpha = service("alpha", 100, 3)
+    worker = start("counted", [alpha])
+    send(worker, case("first", "good.test"))
+    assert hear(worker) == ("report", "first", "harmless")
+    send(worker, case("second", "drop.test", seconds=5))
+    assert hear(worker) == ("report", "second", "unknown")
+    assert [value for _, value in seen] == ["good.test", "drop.test", "drop.test"], seen
+    worker.kill()
+    worker.wait()
+
+    [report] = finish(start("counted", [alpha]), [case("third", "other.test", seconds=0.5)])
+    assert report["indicators"][0]["evidence"][0]["why"] == "quota_exhausted" and not seen, report
+
+
+def test_flood():
+    count = 20_000
+    lines = [
+        case(f"{n}", f"evil.test evil-{n % 100}.test host-{n}.test pc-{n}.corp.test", seconds=10)
+        for n in range(count)
+    ]
+    lines.append(case("urgent", "evil-urgent.test", priority="urgent"))
+    lines.append(case("huge", " ".join(f"secret-{n}.test" for n in range(50_000)), confidential=True))
+    messages = finish(start("flood", [service("alpha", 200, 300, 50), service("beta", 50, 200)]), lines)
+
+    reports = [message for message in messages if message["type"] == "report"]
+    assert sorted(report["case"] for report in reports) == sorted(json.loads(line)["id"] for line in lines)
+    verdicts = {message["case"]: message["verdict"] for message in messages}
+    assert verdicts["urgent"] == "malicious" and verdicts["huge"] == "unknown"
+    assert all(verdicts[f"{n}"] == "malicious" for n in range(count))
+
+    assert len(seen) == len(set(seen)), "a lookup wasn't shared"
+    assert not any("corp" in value or "secret" in value for _, value in seen)
+    routine_calls = collections.Counter(name for name, value in seen if value != "evil-urgent.test")
+    assert routine_calls["alpha"] <= 250 and routine_calls["beta"] <= 200, routine_calls
+
+
+server = http.server.ThreadingHTTPServer(("127.0.0.1", int(os.environ["PORT"])), Services)
+threading.Thread(target=server.serve_forever, daemon=True).start()
+test_deadline_and_supplement()
+test_every_request_is_counted()
+test_flood()
