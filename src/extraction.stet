@@ -117,12 +117,10 @@ fn in_words(text: Str) -> List<Indicator> {
     .flat_map(word => in_word(word.trim_chars(punctuation)))
 }
 
-// Wide letters end a word, because Chinese and Japanese put no spaces around a name.
+// A letter of a script with no case ends a word, because Chinese, Thai and others put no spaces
+// around a name. The combining accents are those of Latin, Greek and Cyrillic.
 fn is_in_word(c: Char) -> Bool {
-  if Int(c) < 128 { return c is 'a'..='z' | '0'..='9' | '.' | '-' | '_' | ':' }
-
-  unicode.category(c) is :nonspacing_mark | :spacing_mark
-    or ((unicode.is_letter(c) or unicode.is_digit(c)) and unicode.char_width(c) < 2)
+  c is '0'..='9' | '.' | '-' | '_' | ':' | '\u{300}'..='\u{36f}' or unicode.is_lower(c)
 }
 
 // A colon may be part of an IPv6 address, or may come after a label or before a port.

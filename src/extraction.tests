@@ -26,6 +26,11 @@ test "disguised names are found whole" {
   expect found("like '%acme.test%'") == "acme.test"
 }
 
+test "a name isn't cut by a typographic hyphen, or joined to the prose around it" {
+  expect found(each("my\u{2011}db.corp.test", "ไปที่my-db.corp.testแล้ว", "בmy-db.corp.test"))
+    == "my-db.corp.test"
+}
+
 test "addresses are found beside labels, ports and each other" {
   expect found("src:192.0.2.1:443 192.0.2.2-192.0.2.3 dst=192.0.2.4/443")
     == "192.0.2.1 192.0.2.2 192.0.2.3 192.0.2.4"

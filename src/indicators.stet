@@ -31,7 +31,9 @@ pub fn fold(text: Str) -> Text {
   if text.is_ascii() { return text.lower_ascii() }
 
   visible = Text.from_chars(text.char_list().filter(c => not unicode.is_default_ignorable(c)))
-  unicode.nfc(unicode.lower_simple(unicode.nfkc(visible))).replace("。", ".")
+  unicode.nfc(unicode.lower_simple(unicode.nfkc(visible)))
+    .replace("。", ".")
+    .replace("\u{2010}", "-")
 }
 
 // An IPv6 address that wraps an IPv4 one is taken as that address.
