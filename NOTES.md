@@ -18,3 +18,34 @@
 5. No call is wasted: cases share a lookup, and asking stops once the remaining answers couldn't
    change the verdict.
 6. Every case gets one report, by its deadline, and a supplement if a late answer changes a verdict.
+
+## Other rules
+
+### Finding indicators
+- Of a URL or a mail address only the host is looked up, since the rest may be an internal host's secrets. So nothing is taken from after `host/`, except the host of another URL.
+- A dotted word is a domain unless it ends like a file's name, so a bare `ann.lee` is looked up.
+- International domains are looked up as Punycode. In a case's text, one in a script with no capitals, such as Chinese or Arabic, is recognized only in its `xn--` form.
+- An IPv6 address that wraps an IPv4 one counts as that address, and `010.0.0.1` is decimal.
+- A case with no indicators is unknown. Two cases with the same id are separate cases.
+
+### Confidentiality
+- A marked or internal name also hides any name that has it between punctuation, such as `corp.example.evil.example`, but not `notcorp.example`.
+- Only the two fields mark a case. Words in its text, such as "TLP:RED", don't.
+- A mark takes effect when its line is taken in, even for lookups that are already queued, and is on the disk before its case is reported. A rejected case's marks hold too, where they can be read.
+- A withheld service counts as a missing answer, so a list has to outweigh all the services to make an internal name harmless.
+- The log never names an indicator.
+
+### Spending calls
+- A deadline is counted from when the worker takes the case in. After it, no call starts for that case.
+- An indicator goes to one service at a time, the most trusted first and then the quickest. One that's out of quota or waiting to retry doesn't hold up the next.
+- A service stops waiting for the others after half of the time it can spare (the case's time less its delay), or half of the case's time if it can spare none.
+- A service's next call goes to an urgent case, then to the indicator that most cases wait for, then to one that the answer could settle, and then to the earliest deadline.
+- A case waits until its deadline for a quota to refill.
+- A call counts from its start until a period after its end. After a restart it may count 1% of a period longer, and one that was under way counts from the restart.
+- Timeouts, lost connections, 5xx and 429 are retried after 1 s, and then twice as long each time, up to a minute. A lookup that's been given up starts over for a case that comes a minute or more later.
+- A 429 pauses its service for its Retry-After, or a minute. Pauses and answers don't outlast a restart.
+- A service's quota is saved under its name, so renaming it starts the count afresh.
+
+### The state folder
+- Only one worker at a time can use it, and a damaged file there stops the worker from starting.
+- A worker that can't save stops at once, with no more calls or reports.
