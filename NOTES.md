@@ -24,6 +24,7 @@
 ### Finding indicators
 - Of a URL or a mail address only the host is looked up, since the rest may be an internal host's secrets. So nothing is taken from after `host/`, except the host of another URL.
 - A dotted word is a domain unless it ends like a file's name, so a bare `ann.lee` is looked up.
+- A name is taken whole or not at all. One whose last label can't be a top-level domain, such as `db.prod.k8s`, is skipped.
 - International domains are looked up as Punycode. In a case's text, one in a script with no capitals, such as Chinese or Arabic, is recognized only in its `xn--` form.
 - An IPv6 address that wraps an IPv4 one counts as that address, and `010.0.0.1` is decimal.
 - A case with no indicators is unknown. Two cases with the same id are separate cases.

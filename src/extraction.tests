@@ -31,6 +31,11 @@ test "a name isn't cut by a typographic hyphen, or joined to the prose around it
     == "my-db.corp.test"
 }
 
+test "a name goes on through a disguised dot with spaces, so that no fragment is sent" {
+  expect found("db.prod (dot) corp.test") == "db.prod.corp.test"
+  expect found(each("evil.test (dot) a", "db.prod [.] k8s")) == ""
+}
+
 test "addresses are found beside labels, ports and each other" {
   expect found("src:192.0.2.1:443 192.0.2.2-192.0.2.3 dst=192.0.2.4/443")
     == "192.0.2.1 192.0.2.2 192.0.2.3 192.0.2.4"
@@ -67,7 +72,10 @@ test "times, versions and code aren't indicators" {
 }
 
 test "whatever surrounds an indicator, it's found in its one spelling" (before: Text, after: Text) {
+  // The spaces around a disguised dot don't end a name, so the words "and" keep it apart.
+  expect extract("{before} and evil.test and {after}")
+    .any(indicator => indicator.value == "evil.test")
+
   all = extract("{before} evil.test {after}")
-  expect all.any(indicator => indicator.value.contains("evil.test"))
   expect all.all(indicator => Indicator.parse(indicator.value) == indicator)
 }
