@@ -1,13 +1,7 @@
 # Notes
 
 ## Open questions about the spec
-- **How far does a confidential mark reach?** The spec says "never", so a mark holds for every case
-  from then on, and nothing lifts it. It can't recall a lookup that an earlier case has already sent.
-- **Is a verdict an indicator's or a case's?** Each indicator has one, and asking stops for each by
-  itself. One malicious indicator doesn't stop the lookups for the rest of its case.
-- **Do urgent calls come out of the reserve first?** No: the reserve is the last calls of a quota,
-  whoever spent the others. That's the reading that keeps the most for urgent cases.
-- **The spec names no formats or services,** so the ones in README.md are ours.
+None.
 
 ## Rules that must always hold
 1. Nothing that's marked confidential or is under an internal domain is ever sent outside, however
@@ -30,6 +24,7 @@
 - A case with no indicators is unknown. Two cases with the same id are separate cases.
 
 ### Confidentiality
+- A mark holds for every case from then on, and nothing lifts it. It can't recall a lookup that an earlier case has already sent.
 - A marked or internal name also hides any name that has it between punctuation, such as `corp.example.evil.example`, but not `notcorp.example`.
 - Only the two fields mark a case. Words in its text, such as "TLP:RED", don't.
 - A mark takes effect when its line is taken in, even for lookups that are already queued, and is on the disk before its case is reported. A rejected case's marks hold too, where they can be read.
@@ -37,6 +32,8 @@
 - The log never names an indicator.
 
 ### Spending calls
+- Each indicator has its own verdict, and asking stops for each by itself. One malicious indicator doesn't stop the lookups for the rest of its case.
+- The reserve is the last calls of a quota, whoever spent the others, so urgent calls don't come out of it first.
 - A deadline is counted from when the worker takes the case in. After it, no call starts for that case.
 - An indicator goes to one service at a time, the most trusted first and then the quickest. One that's out of quota or waiting to retry doesn't hold up the next.
 - A service stops waiting for the others after half of the time it can spare (the case's time less its delay), or half of the case's time if it can spare none.
