@@ -57,6 +57,12 @@ test "only the host of a URL, a mail address or a share counts" {
   expect found("http://wiki/commit/{md5}") == ""
 }
 
+test "a fragment ends a URL's host, but only if the URL has a scheme" {
+  expect found("https://wiki.corp.example#secret.project") == "wiki.corp.example"
+  expect found("https://evil.example#@good.example") == "evil.example"
+  expect found("203.0.113.9#53 a.test#b.test") == "203.0.113.9 a.test b.test"
+}
+
 test "a URL inside another is found" {
   expect found("https://safe.test/?u=https%3A%2F%2Fevil.test%2Fx") == "safe.test evil.test"
 }
