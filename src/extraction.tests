@@ -85,3 +85,44 @@ test "whatever surrounds an indicator, it's found in its one spelling" (before: 
   all = extract("{before} evil.test {after}")
   expect all.all(indicator => Indicator.parse(indicator.value) == indicator)
 }
+
+// ## Drawn URLs
+
+table User       | text: Str {
+  nobody         | ""
+  named          | "ann.lee@"
+  with_password  | "ann.lee:pass.word@"
+  with_an_escape | "ann.lee:pass%23word@"
+}
+
+table Host  | text: Str            | value: Str {
+  domain    | "Wiki.test"          | "wiki.test"
+  with_port | "wiki[.]test:8443"   | "wiki.test"
+  ipv4      | "192.0.2.1:80"       | "192.0.2.1"
+  ipv6      | "[2001:db8::1]:8443" | "2001:db8::1"
+  word      | "wiki"               | ""
+}
+
+table Opener | text: Str {
+  path       | "/"
+  query      | "?"
+  fragment   | "#"
+}
+
+table Bit  | text: Str {
+  name     | "secret.project"
+  address  | "203.0.113.9"
+  hash     | "44d88612fea8a8f36de82e1278abb02f"
+  at       | "@"
+  equals   | "="
+  and_sign | "&"
+  slash    | "/x"
+  question | "?"
+  pound    | "#"
+  space    | "%20"
+}
+
+test "a URL gives just its host" (user: User, host: Host, opener: Opener, rest: List<Bit>) {
+  tail = rest.map(bit => bit.text).join("")
+  expect found("https://{user.text}{host.text}{opener.text}{tail}") == host.value
+}
