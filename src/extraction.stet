@@ -30,6 +30,7 @@ const file_endings = Set.of(
 )
 
 const host_ends = ascii_set("/?")
+const host_ends_with_scheme = ascii_set("/?#")
 const joiners = ascii_set("-_")
 const punctuation = ascii_set(".-_")
 
@@ -40,8 +41,9 @@ pub fn extract(text: Str) -> List<Indicator> {
 
   for phrase in unicode.split_where(plain, c => ends_phrase(c)) {
     for line in resolve_backslashes(phrase).words() {
-      for position, location in indicators.fold(decode_percents(line)).split_text("://") {
-        found.extend(in_location(location, is_url: position > 0))
+      for position, location in indicators.fold(decode_percents(mask_users(line)))
+          .split_text("://") {
+        found.extend(in_location(location, has_scheme: position > 0))
       }
     }
   }
@@ -59,6 +61,26 @@ fn resolve_backslashes(phrase: Str) -> Text {
   if has_drive or phrase.contains(`\\`) { return phrase.replace(`\`, "/") }
 
   phrase.replace(`\n`, " ").replace(`\r`, " ").replace(`\t`, " ")
+}
+
+// A user or a password spells # as %23. Decoded, it would end the host, and the user's name would
+// be taken for one.
+fn mask_users(line: Str) -> Text {
+  if not line.contains("%23") { return line }
+
+  var masked = ""
+  for position, location in line.split_text("://") {
+    if position == 0 {
+      masked.add(location)
+      continue
+    }
+
+    host_end = location.find_in(host_ends_with_scheme) else location.size
+    user_end = location[..host_end].find_last('@') else 0
+    masked.add("://{location[..user_end].replace("%23", "_")}{location[user_end..]}")
+  }
+
+  masked
 }
 
 // Decodes each run of %XX escapes that spells UTF-8, however many times it was encoded.
@@ -100,12 +122,12 @@ fn hex_byte_at(text: Str, at: Int) -> u8? {
 
 // Of a URL or a mail address only the host counts, since its user and path may be an internal
 // host's secrets. A file's path has no domains in it, but the file may be named for its hash.
-fn in_location(location: Str, is_url: Bool) -> List<Indicator> {
+fn in_location(location: Str, has_scheme: Bool) -> List<Indicator> {
   rest = location.trim_prefix("//").trim_prefix("?")
-  host_end = rest.find_in(host_ends) else rest.size
+  host_end = rest.find_in(if has_scheme { host_ends_with_scheme } else { host_ends }) else rest.size
   (before, after_user) = rest[..host_end].cut_last('@')
   found = in_words(after_user else before)
-  if is_url or found.any(indicator => indicator.kind is not :hash) { return found }
+  if has_scheme or found.any(indicator => indicator.kind is not :hash) { return found }
 
   found + in_words(rest[host_end..]).filter(indicator => indicator.kind is not :domain)
 }

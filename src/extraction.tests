@@ -63,6 +63,12 @@ test "a fragment ends a URL's host, but only if the URL has a scheme" {
   expect found("203.0.113.9#53 a.test#b.test") == "203.0.113.9 a.test b.test"
 }
 
+test "an escaped # ends a host, but not a user" {
+  expect found("https://wiki.test%23secret.project") == "wiki.test"
+  expect found("u=https%3A%2F%2Fevil.test%23@good.test") == "evil.test"
+  expect found("https://good.test%23@evil.test") == "evil.test"
+}
+
 test "a URL inside another is found" {
   expect found("https://safe.test/?u=https%3A%2F%2Fevil.test%2Fx") == "safe.test evil.test"
 }
