@@ -313,3 +313,80 @@ test "a mistake in the setup is explained, and nothing runs" {
     }
   })
 }
+
+// ## Private URLs
+
+// The service has no quota, so `quota_exhausted` shows what would have been sent.
+fn with_no_quota(scene: fn()) {
+  service = `{"name":"rep","url":"http://127.0.0.1:9/rep","trust":100,`
+    + `"quota":{"calls":0,"per_seconds":86400}}`
+  no_quota = `{"internal":["corp.example"],"services":[` + service + "]}"
+  files: [(Str, [u8])] = [("setup/config.json", no_quota)]
+  scenarios.run(main, autostart: false, files: files, scene)
+}
+
+// Returns each report's indicators, such as "a.example withheld, b.example quota_exhausted".
+fn fates(input: Str) -> List<Text> {
+  run = run_command(command, input: input)
+  expect run.exit_code == 0
+  messages_in(run.stdout).map(message => {
+    :report(report) = message else panic("only reports are expected")
+    report.indicators.map(each => "{each.value} {each.evidence[0].why?.name else ""}").join(", ")
+  })
+}
+
+test "nothing is taken from a private URL but its host" {
+  with_no_quota(() => {
+    session = "https://wiki.corp.example/login;jsessionid=44d88612fea8a8f36de82e1278abb02f"
+    expect fates(case_line("A", session)) == ["wiki.corp.example withheld"]
+
+    search = "See https://siem.corp.example/app#/?cols=a,b&query='ann.lee' about evil.example"
+    expect fates(case_line("B", search))
+      == ["siem.corp.example withheld, evil.example quota_exhausted"]
+
+    fragments =
+      "https://wiki.corp.example#secret.project https://evil.example#@good.example 203.0.113.9#53"
+    expect fates(case_line("C", fragments))
+      == ["wiki.corp.example withheld, evil.example quota_exhausted, 203.0.113.9 quota_exhausted"]
+  })
+}
+
+test "a mark makes a URL private in its own case, and after a restart" {
+  with_no_quota(() => {
+    own = "hxxps://deal.merger[.]example/a,price.list http://10.0.0.5:8080/a|ann.lee"
+      + " hr.corp.example?who=a;bob.smith"
+    expect fates(case_line("D", own, more: `,"confidential_names":["merger.example"]`))
+      == ["deal.merger.example withheld, 10.0.0.5 withheld, hr.corp.example withheld"]
+
+    later = `{\"url\":\"https://merger.example/a,price.list\",\"dst\":\"evil.example\"}`
+      + " <https://go.corp.example/r;ann.lee?to=https://bad.example/x,bob.smith>203.0.113.9"
+    expect fates(case_line("E", later)) == [
+      "merger.example withheld, evil.example quota_exhausted, go.corp.example withheld, "
+        + "bad.example quota_exhausted, 203.0.113.9 quota_exhausted",
+    ]
+  })
+}
+
+test "outside a private URL, a log's columns are still divided" {
+  with_no_quota(() => {
+    columns = "https://good.example/a,evil.example pc-7.corp.example,bad.example"
+      + " 10.0.0.5/51234,203.0.113.9/443 https://wiki.corp.example;192.0.2.7"
+    expect fates(case_line("F", columns)) == [
+      "good.example quota_exhausted, evil.example quota_exhausted, pc-7.corp.example withheld, "
+        + "bad.example quota_exhausted, 10.0.0.5 withheld, 203.0.113.9 quota_exhausted, "
+        + "wiki.corp.example withheld, 192.0.2.7 quota_exhausted",
+    ]
+  })
+}
+
+test "a confidential case marks even what follows a private URL's comma" {
+  with_no_quota(() => {
+    input = case_line(
+      "G",
+      "https://wiki.corp.example/a,secret.example",
+      more: `,"confidential":true`,
+    ) + case_line("H", "secret.example")
+    expect fates(input)
+      == ["wiki.corp.example withheld, secret.example withheld", "secret.example withheld"]
+  })
+}
