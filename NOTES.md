@@ -1,7 +1,11 @@
 # Notes
 
 ## Open questions about the spec
-None.
+- **Does a URL inside a private one need a scheme?** We say yes. In `wiki.corp.example/a,ann.lee/x`,
+  `ann.lee/x` could be a URL, but it could as well be a person's name, so it isn't taken.
+- **Can a private URL with no scheme begin in the middle of a path or a query?** We say yes, as in
+  `https://good.example/?to=hr.corp.example/a,ann.lee`. So a folder that's named for an internal host,
+  as in `/var/www/wiki.corp.example/a,evil.example`, hides what follows it too.
 
 ## Rules that must always hold
 1. Nothing that's marked confidential or is under an internal domain is ever sent outside, however
@@ -12,17 +16,26 @@ None.
 5. No call is wasted: cases share a lookup, and asking stops once the remaining answers couldn't
    change the verdict.
 6. Every case gets one report, by its deadline, and a supplement if a late answer changes a verdict.
+7. Nothing is sent outside because it stood in a private URL's path, query or fragment, except
+   another URL's host.
+8. What stands before or after a private URL is still found.
 
 ## Other rules
 
 ### Finding indicators
-- Of a URL or a mail address only the host is looked up, since the rest may be an internal host's secrets. So nothing is taken from after `host/`, except the host of another URL.
+- Of a URL or a mail address only the host is looked up, since the rest may be an internal host's secrets. So nothing is taken from after `host/` until the URL ends, except the host of another URL.
 - In a URL with a scheme, `%23` ends the host as `#` does, unless it's in the user or the password: `https://ann:p%23ss@a.example` gives `a.example`.
 - A dotted word is a domain unless it ends like a file's name, so a bare `ann.lee` is looked up.
 - A name is taken whole or not at all. One whose last label can't be a top-level domain, such as `db.prod.k8s`, is skipped.
 - International domains are looked up as Punycode. In a case's text, one in a script with no capitals, such as Chinese or Arabic, is recognized only in its `xn--` form.
 - An IPv6 address that wraps an IPv4 one counts as that address, and `010.0.0.1` is decimal.
 - A case with no indicators is unknown. Two cases with the same id are separate cases.
+
+### Private URLs
+- A domain with a port, as in `hr.corp.example:8443/a`, is a URL with no scheme too. A share, such as `\\fs.corp.example\a`, isn't a URL.
+- A host that isn't an indicator, as in `http://intranet/` or `db.corp.k8s/`, makes its URL private only if it's internal or marked.
+- The host of a URL inside a private one is one word, and ends at `&`. If anything but a port follows its colon, it may be a user's name, and is skipped.
+- Compatibility forms are read as the plain characters, so a full-width `＜` ends a URL, and so does a lone accent such as `´`, which becomes a space and a combining accent.
 
 ### Confidentiality
 - A mark holds for every case from then on, and nothing lifts it. It can't recall a lookup that an earlier case has already sent.

@@ -32,6 +32,30 @@ Each line of standard input is a JSON object. A line with a mistake or an unknow
 | `confidential` | If true, marks every indicator in the case |
 | `confidential_names` | Domains, addresses, networks, hashes or single words to mark |
 
+## URLs
+Only a URL's host is looked up. A link to one of your own systems may hold logins and people's
+names, so it's read with more care:
+
+1. A URL is private if its host would be withheld when its case is taken in, counting that case's
+   own marks. A domain followed by `/` or `?` is a URL even with no scheme. An address needs one.
+2. Once a private URL's path, query or fragment has begun, the URL runs on through `,`, `;`, `|` and
+   `'`. It ends at white space, `"`, `<` or `>`. Nothing is taken from it but its host and the host
+   of another URL inside it, which needs a scheme.
+3. Rule 2 doesn't apply in a case whose `confidential` is true, where all that's found is marked.
+4. In any URL with a scheme, `#` ends the host, as `/` does. So `https://evil.example#@good.example`
+   gives `evil.example`.
+
+In all other text those four characters divide a log's columns, so
+`https://good.example/a,evil.example` gives both names.
+
+**The limit** is that text can't always show where a URL ends. With `corp.example` internal:
+- A column that follows a private URL may be missed. `https://wiki.corp.example/a,evil.example`
+  gives only the first name, so put a space or a `"` between them.
+- If a private URL itself has white space, `"`, `<` or `>` in it, what follows is ordinary text and
+  may be sent. `https://wiki.corp.example/?q="ann.lee"` sends `ann.lee`. A log's `\n`, `\r` and `\t`
+  count as white space, but escapes such as `%20` and `%22` don't end a URL.
+- A mark that comes in a later case doesn't make an earlier case's URL private.
+
 ## Reports
 A case gets one `report`, as soon as its verdicts are settled or else at its deadline. Each later
 answer that changes an indicator's verdict brings a `supplement`.
@@ -78,6 +102,8 @@ The compiler ensures that every request needs a permit, which can't be copied. T
   more calls. Taking the calls that it had queued off the queues is only tested.
 - In each round of work, the state's save succeeds before any call starts or any report is written.
   What's saved, and reading it back after a crash, are only tested.
+
+The rules for URLs are only tested, by examples and by generated texts whose parts are known.
 
 Sharing, the order of usefulness, deadlines, supplements and retries are only tested: by examples,
 by generated stories with an independent referee, against simulated services and failing disks, and

@@ -4,7 +4,7 @@ import time
 import ./extraction
 import ./indicators { Indicator }
 import ./quotas { Priority }
-import ./secrecy { Mark }
+import ./secrecy { Mark, Secrets }
 
 pub data Case { id: Text, priority: Priority, time_allowed: Duration, indicators: List<Indicator> }
 
@@ -26,17 +26,29 @@ data Written is Json {
   confidential_names: List<Text> = [],
 }
 
-pub fn parse(line: [u8]) -> Arrival {
+// `secrets` has what was withheld before this line came.
+pub fn parse(line: [u8], secrets: Secrets) -> Arrival {
   // This is strict, or a misspelled "confidential" would go unnoticed.
   written = json.decode_strict<Written>(line) catch e { return reject(line, "{e}") }
 
-  found = extraction.extract(written.text)
-  var marks = if written.confidential { marks_of(found) } else { List<Mark>() }
+  var named = List<Mark>()
   for name in written.confidential_names {
-    marks += secrecy.parse_marks(name)
+    named += secrecy.parse_marks(name)
       else return reject(line, "{json.quote(name)} isn't a name, an address, a network or a hash")
   }
 
+  // A confidential case skips nothing, since a name that it didn't find wouldn't be marked.
+  own = Secrets.of(named)
+  found = if written.confidential {
+    extraction.extract(written.text)
+  } else {
+    extraction.extract_for_lookup(
+      written.text,
+      host => secrets.hides_host(host) or own.hides_host(host),
+    )
+  }
+
+  marks = if written.confidential { marks_of(found) + named } else { named }
   case = Case {
     id: written.id,
     priority: written.priority,

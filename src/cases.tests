@@ -1,12 +1,14 @@
+fn read(line: Str) -> Arrival { parse(line, Secrets.of([])) }
+
 fn marked(line: Str) -> List<Text> {
-  parse(line).marks.map(mark => match mark {
+  read(line).marks.map(mark => match mark {
     :name(name) => copy name
     :network(network) => "{network}"
   })
 }
 
 test "a case is routine and has no marks unless it says so" {
-  arrival = parse(`{"id":"C-1","deadline_seconds":1.5,"text":"see Evil[.]test"}`)
+  arrival = read(`{"id":"C-1","deadline_seconds":1.5,"text":"see Evil[.]test"}`)
   expect arrival.marks.is_empty()
   expect arrival.outcome is :accepted(case)
     and (case.id, case.priority, case.time_allowed) == ("C-1", :routine, 1.5s)
@@ -29,13 +31,13 @@ test "a case with a mistake is rejected by its id" {
     `"deadline_seconds":5,"confidential":null}`,
     `"deadline_seconds":5,"confidential_names":["two words"]}`,
   )
-  expect parse(`{"id":"C-1","text":"a.test",` + rest).outcome is :rejected(rejection)
+  expect read(`{"id":"C-1","text":"a.test",` + rest).outcome is :rejected(rejection)
     and rejection.case == "C-1"
 }
 
 test "a line that isn't a case is rejected without one" {
   line = each("[]", `{"id":`, `{"confidential":true,"confidential":false}`)
-  expect parse(line).outcome is :rejected(rejection) and rejection.case is none
+  expect read(line).outcome is :rejected(rejection) and rejection.case is none
 }
 
 test "a rejected case's marks still hold" {

@@ -31,19 +31,27 @@ const file_endings = Set.of(
 
 const host_ends = ascii_set("/?")
 const host_ends_with_scheme = ascii_set("/?#")
+const dividers = ascii_set(",;|'")  // These divide a log's columns, but may also be in a URL.
 const joiners = ascii_set("-_")
 const punctuation = ascii_set(".-_")
 
-// Returns each indicator once, in the order that they first appear.
-pub fn extract(text: Str) -> List<Indicator> {
+// Returns each indicator once, in the order that they first appear. No URL counts as private, so
+// this is for text that's being marked.
+pub fn extract(text: Str) -> List<Indicator> { extract_for_lookup(text, _ => false) }
+
+// The same, but takes only hosts from a private URL, which is one whose host is withheld.
+pub fn extract_for_lookup(text: Str, is_withheld: fn(Str) -> Bool) -> List<Indicator> {
   var plain = indicators.fold(text), found = Set<Indicator>()
   for (disguise, meaning) in disguises { plain = plain.replace(disguise, meaning) }
 
-  for phrase in unicode.split_where(plain, c => ends_phrase(c)) {
-    for line in resolve_backslashes(phrase).words() {
-      for position, location in indicators.fold(decode_percents(mask_users(line)))
-          .split_text("://") {
-        found.extend(in_location(location, has_scheme: position > 0))
+  for stretch in unicode.split_where(plain, c => ends_url(c)) {
+    var is_in_private_url = false
+    for phrase in stretch.split_in(dividers) {
+      // The backslashes of a share are read as slashes, but don't make it a URL.
+      needs_scheme = is_windows_path(phrase) and phrase.find_in(host_ends) is none
+      for line_number, line in resolve_backslashes(phrase).split_text(" ") {
+        if line_number > 0 { is_in_private_url = false }
+        found.extend(in_line(line, needs_scheme, edit is_in_private_url, is_withheld))
       }
     }
   }
@@ -51,17 +59,40 @@ pub fn extract(text: Str) -> List<Indicator> {
   found.keys()
 }
 
-fn ends_phrase(c: Char) -> Bool {
-  c.is_space() or c is '"' | '\'' | '<' | '>' | ',' | ';' | '|'
+// A private URL that begins in this line takes up the rest of it.
+fn in_line(
+  line: Str,
+  needs_scheme: Bool,
+  edit is_in_private_url: Bool,
+  is_withheld: fn(Str) -> Bool,
+) -> List<Indicator> {
+  decoded = indicators.fold(decode_percents(mask_users(line)))
+  locations = decoded.split_text("://")
+  var found = List<Indicator>()
+  for position, location in locations {
+    has_scheme = position > 0
+    if not is_in_private_url {
+      end = private_host_end(location, has_scheme, needs_scheme, is_withheld)
+      found += in_location(location[..(end else location.size)], has_scheme)
+      is_in_private_url = end is not none
+    } else if has_scheme and ends_with_scheme(locations[position - 1]) {
+      found += in_inner_host(location)
+    }
+  }
+
+  found
 }
+
+fn ends_url(c: Char) -> Bool { c.is_space() or c is '"' | '<' | '>' }
 
 // In a Windows path a backslash is a slash. Elsewhere it may begin a log's escape for whitespace.
 fn resolve_backslashes(phrase: Str) -> Text {
-  has_drive = phrase.slice(1, 3) == `:\`
-  if has_drive or phrase.contains(`\\`) { return phrase.replace(`\`, "/") }
+  if is_windows_path(phrase) { return phrase.replace(`\`, "/") }
 
   phrase.replace(`\n`, " ").replace(`\r`, " ").replace(`\t`, " ")
 }
+
+fn is_windows_path(phrase: Str) -> Bool { phrase.slice(1, 3) == `:\` or phrase.contains(`\\`) }
 
 // A user or a password spells # as %23. Decoded, it would end the host, and the user's name would
 // be taken for one.
@@ -123,13 +154,19 @@ fn hex_byte_at(text: Str, at: Int) -> u8? {
 // Of a URL or a mail address only the host counts, since its user and path may be an internal
 // host's secrets. A file's path has no domains in it, but the file may be named for its hash.
 fn in_location(location: Str, has_scheme: Bool) -> List<Indicator> {
-  rest = location.trim_prefix("//").trim_prefix("?")
-  host_end = rest.find_in(if has_scheme { host_ends_with_scheme } else { host_ends }) else rest.size
-  (before, after_user) = rest[..host_end].cut_last('@')
-  found = in_words(after_user else before)
+  (host, host_end) = find_host(location, has_scheme)
+  found = in_words(host)
   if has_scheme or found.any(indicator => indicator.kind is not :hash) { return found }
 
-  found + in_words(rest[host_end..]).filter(indicator => indicator.kind is not :domain)
+  found + in_words(location[host_end..]).filter(indicator => indicator.kind is not :domain)
+}
+
+// Returns the host, with any port, and the offset at which it ends.
+fn find_host(location: Str, has_scheme: Bool) -> (Str, Int) {
+  rest = location.trim_prefix("//").trim_prefix("?")
+  size = rest.find_in(if has_scheme { host_ends_with_scheme } else { host_ends }) else rest.size
+  (before, after_user) = rest[..size].cut_last('@')
+  (after_user else before, location.size - rest.size + size)
 }
 
 fn in_words(text: Str) -> List<Indicator> {
@@ -180,4 +217,78 @@ fn in_name(name: Str) -> List<Indicator> {
 fn addresses_and_hashes(name: Str) -> List<Indicator> {
   name.split_in(joiners)
     .filter_map(part => indicators.parse_address(part) else indicators.parse_hash(part))
+}
+
+// ## Private URLs
+
+// Returns the offset at which a private URL's path, query or fragment begins, if one does.
+fn private_host_end(
+  location: Str,
+  has_scheme: Bool,
+  needs_scheme: Bool,
+  is_withheld: fn(Str) -> Bool,
+) -> Int? {
+  var start = 0
+  if has_scheme {
+    (host, end) = find_host(location, has_scheme)
+    if end == location.size { return none }
+    if is_private_host(host, is_withheld) { return end }
+    start = end + 1
+  }
+
+  if needs_scheme { return none }
+
+  // A URL with no scheme may begin anywhere, as in "href=//corp.test/" or "/r?to=corp.test/".
+  while location[start..].find_in(host_ends) is some(size) {
+    end = start + size
+    if domain_at_end(location[start..end]) is some(domain) and is_withheld(domain) { return end }
+    start = end + 1
+  }
+
+  none
+}
+
+// A host may be withheld without being an indicator, as a marked word is.
+fn is_private_host(host: Str, is_withheld: fn(Str) -> Bool) -> Bool {
+  in_words(host).any(indicator => is_withheld(indicator.value))
+    or (indicators.ascii_name(without_port(host)) is some(name) and is_withheld(name))
+}
+
+// Returns the domain that the text ends with, before any port. An internal one may have any last
+// label, as "corp.k8s" does.
+fn domain_at_end(text: Str) -> Text? {
+  if not text.has('.') { return none }
+
+  word = try unicode.split_where(without_port(text), c => c == ':' or not is_in_word(c)).last()
+  name = try indicators.ascii_name((try word.split_text("..").last()).trim_chars(punctuation))
+  (_, some(ending)) = name.cut_last('.') else return none
+  if ending[0].is_letter() and not file_endings.has(ending) { name } else { none }
+}
+
+fn without_port(host: Str) -> Str {
+  (before, after) = host.cut_last(':')
+  if after is some(port) and is_port(port) { before } else { host }
+}
+
+fn is_port(text: Str) -> Bool { text.parse_digits(10) is not none }
+
+// A single letter is a drive's, as in `D:\\ann.lee`.
+fn ends_with_scheme(text: Str) -> Bool {
+  text.size >= 2 and text.bytes.last_items(2).all(c => c.is_letter() or c.is_digit())
+}
+
+// What follows an inner URL's host may be the private URL's again, as in
+// "bad.test&by=ann@lee.test". So this takes one word, from one argument.
+fn in_inner_host(location: Str) -> List<Indicator> {
+  argument = unicode.split_where(location, c => c == '&' or ends_url(c))[0]
+  (host, _) =
+    find_host(argument[..(argument.find_in(dividers) else argument.size)], has_scheme: true)
+  word = unicode.split_where(host, c => not is_in_word(c)).first_where(run => not run.is_empty())
+    else return []
+  if indicators.parse_address(word) is some(address) { return [address] }
+
+  // Anything but a port after the colon is a password that was cut short, and the name is a user's.
+  (name, after) = word.cut_text("..").0.trim_suffix(":").cut(':')
+  if after is some(rest) and not is_port(rest.cut(':').0.trim_chars(punctuation)) { return [] }
+  in_name(name.trim_chars(punctuation))
 }

@@ -2,6 +2,7 @@
 // rules for private URLs in README.md.
 import json
 import ./cases
+import ./secrecy { Secrets }
 
 const md5 = "44d88612fea8a8f36de82e1278abb02f"
 
@@ -10,7 +11,8 @@ const md5 = "44d88612fea8a8f36de82e1278abb02f"
 fn taken(text: Str, is_confidential: Bool = false) -> List<Text> {
   line = `{"id":"C-1","deadline_seconds":5,"confidential_names":["merger.test","198.51.100.0/24"],`
     + "\"confidential\":{is_confidential},\"text\":{json.quote(text)}}"
-  :accepted(case) = cases.parse(line).outcome else panic("the case is valid")
+  internal = Secrets.of([:name("corp.test"), :name("intranet")])
+  :accepted(case) = cases.parse(line, internal).outcome else panic("the case is valid")
   case.indicators.map(indicator => indicator.value)
 }
 

@@ -66,6 +66,13 @@ pub fn Secrets.hides(self, indicator: Indicator) -> Bool {
   @has_name_in(indicator.value.bytes)
 }
 
+// A URL's host is spelled as an indicator would be, but may be a name that isn't one.
+pub fn Secrets.hides_host(self, host: Str) -> Bool {
+  if indicators.parse_address(host) is some(address) { return @hides(address) }
+
+  @has_name_in(host.bytes)
+}
+
 // This is the least that a mark has to hide: itself, what's under it, or what's in its network.
 pub spec fn covers(mark: Mark, indicator: Indicator) -> Bool {
   match mark {

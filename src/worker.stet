@@ -122,7 +122,7 @@ fn Worker.take_in(edit self, take event: Event, edit rejections: List<Message>) 
     :outcome(outcome) => @desk.record(outcome)
     :end_of_input(problem) => (@has_more_input, @summary.input_problem) = (false, problem)
     :line(number, line) => {
-      arrival = cases.parse(line)
+      arrival = cases.parse(line, @desk.gate.secrets)
       for mark in arrival.marks {
         @desk.mark(mark)
         @ledger.add_mark(mark)
