@@ -124,8 +124,16 @@ def test_flood():
     assert routine_calls["alpha"] <= 250 and routine_calls["beta"] <= 200, routine_calls
 
 
+def test_huge_private_url():
+    tail = "".join(f"secret-{n}.test/,;|'to=https://inner.test&by=" for n in range(200_000))
+    text = f"before.test,https://wiki.corp.test/{tail} after.test"
+    finish(start("private", [service("alpha", 100, 10)]), [case("link", text)])
+    assert sorted(value for _, value in seen) == ["after.test", "before.test", "inner.test"], seen
+
+
 server = http.server.ThreadingHTTPServer(("127.0.0.1", int(os.environ["PORT"])), Services)
 threading.Thread(target=server.serve_forever, daemon=True).start()
 test_deadline_and_supplement()
 test_every_request_is_counted()
 test_flood()
+test_huge_private_url()
