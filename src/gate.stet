@@ -10,24 +10,47 @@ pub type Decision = granted(Permit) | withheld | no_room
 
 // A service is known by its position in `quotas`.
 pub unique type Gate { pub readonly secrets: Secrets, pub readonly quotas: List<Quota> }
+  // Nothing lifts a mark, changes a service's limit or takes back a call that has been counted.
+  claim every method { @follows(old self) }
+
+pub spec fn Gate.follows(self, earlier: Gate) -> Bool {
+  @quotas.size == earlier.quotas.size
+    and (every service, quota in @quotas {
+      quota.limit == earlier.quotas[service].limit
+        and quota.spent() >= earlier.quotas[service].spent()
+    })
+    and (every mark: Mark {
+      if earlier.secrets.has(mark) { @secrets.has(mark) }
+    })
+}
+
+spec fn Gate.changes_only(self, service: Int, earlier: Gate) -> Bool {
+  @quotas.size == earlier.quotas.size and every other, quota in @quotas {
+    other == service or identical(quota, earlier.quotas[other])
+  }
+}
 
 pub fn Gate.new(marks: [Mark], take quotas: List<Quota>) -> Gate {
   claim every mark in marks { result.secrets.has(mark) }
+  claim identical(result.quotas, old quotas)
 
   Gate { secrets: Secrets.of(marks), quotas }
 }
 
 pub fn Gate.mark(edit self, mark: Mark) {
   claim @secrets.has(mark)
-  claim every earlier: Mark {
-    if (old self).secrets.has(earlier) { @secrets.has(earlier) }
-  }
+  claim identical(@quotas, old @quotas)
 
   @secrets.add(mark)
 }
 
 pub fn Gate.advance(edit self, now: MonotonicTime) {
   claim identical(@secrets, old @secrets)
+  claim every service, quota in @quotas {
+    quota.keeps_count_of((old @quotas)[service])
+      and quota.paused_until == (old @quotas)[service].paused_until
+      and quota.now == max((old @quotas)[service].now, now)
+  }
 
   for edit quota in @quotas { quota.advance(now) }
 }
@@ -39,7 +62,9 @@ pub fn Gate.request(
   priority: Priority,
 ) -> Decision {
   require service < @quotas.size
-  claim identical(@secrets, old @secrets)
+  claim identical(@secrets, old @secrets) and @changes_only(service, old self)
+  claim if result is not :granted(_) { identical(@quotas[service], (old @quotas)[service]) }
+  claim (result is :withheld) == @secrets.hides(indicator)
   claim (result is :granted(_))
     == (not @secrets.hides(indicator) and (old @quotas)[service].has_room(priority))
   claim if result is :granted(permit) {
@@ -57,6 +82,9 @@ pub fn Gate.request(
   claim if result is :granted(_) {
     quota = @quotas[service]
     quota.used() == (old @quotas)[service].used() + 1
+      and quota.running == (old @quotas)[service].running + 1
+      and quota.history == (old @quotas)[service].history
+      and quota.now == (old @quotas)[service].now
       and quota.used() <= quota.limit.calls
       and (priority is :urgent
         or quota.limit.calls - quota.used() >= quota.limit.reserved_for_urgent)
@@ -68,13 +96,28 @@ pub fn Gate.request(
 }
 
 pub fn Gate.finish(edit self, service: Size) {
-  claim identical(@secrets, old @secrets)
+  claim identical(@secrets, old @secrets) and @changes_only(service, old self)
+
+  // The call goes on counting, from now.
+  claim {
+    (quota, before) = (@quotas[service], (old @quotas)[service])
+    quota.running == before.running - 1
+      and quota.history == before.history + [before.now]
+      and quota.now == before.now
+      and quota.paused_until == before.paused_until
+  }
 
   @quotas[service].finish()
 }
 
 pub fn Gate.pause(edit self, service: Size, time: Duration) {
-  claim identical(@secrets, old @secrets)
+  claim identical(@secrets, old @secrets) and @changes_only(service, old self)
+  claim {
+    (quota, before) = (@quotas[service], (old @quotas)[service])
+    quota.keeps_count_of(before)
+      and quota.now == before.now
+      and quota.paused_until == max(before.paused_until, before.now + time)
+  }
 
   @quotas[service].pause(time)
 }

@@ -19,12 +19,16 @@ pub type Quota {
   pub readonly recent: Deque<MonotonicTime>,             // when each call that still counts ended
   pub readonly history: ProofOnly<List<MonotonicTime>>,  // when every call ended
   expired: ProofOnly<List<MonotonicTime>> = proof_only([]),
-  paused_until: MonotonicTime = MonotonicTime.distant_past(),
+  pub readonly paused_until: MonotonicTime = MonotonicTime.distant_past(),
   pub readonly now: MonotonicTime = MonotonicTime.distant_past(),
 }
   // No call is forgotten until its period is over.
   claim @history == @expired + @recent.items()
   claim every end in @expired { end + @limit.per_seconds <= @now }
+
+  // The limit is fixed, the clock never goes back, and no call that has been counted is taken back.
+  claim every method { @limit == old @limit and @now >= old @now }
+  claim every method { @spent() >= (old self).spent() }
 
 // `earlier` has the times at which the calls of earlier runs ended.
 pub fn Quota.new(limit: Limit, earlier: [MonotonicTime]) -> Quota {
@@ -34,25 +38,53 @@ pub fn Quota.new(limit: Limit, earlier: [MonotonicTime]) -> Quota {
   Quota { limit, history: proof_only(ends), recent: Deque.of(ends) }
 }
 
+// Every call that has ever been counted.
+pub spec fn Quota.spent(self) -> Int { @running + @history.size }
+
 // The calls that the service may have seen within the last period, from the whole history.
 pub spec fn Quota.used(self) -> Int {
   @running + @history.count(end => end + @limit.per_seconds > @now)
 }
 
+pub spec fn Quota.keeps_count_of(self, earlier: Quota) -> Bool {
+  @limit == earlier.limit and @running == earlier.running and @history == earlier.history
+}
+
+spec fn is_in_order(times: [MonotonicTime]) -> Bool {
+  every later in 0..times.size {
+    every earlier in 0..later { times[earlier] <= times[later] }
+  }
+}
+
 pub fn Quota.advance(edit self, now: MonotonicTime) {
   claim @now == max(old @now, now)
-  claim @history == old @history and @running == old @running and @limit == old @limit
+  claim @keeps_count_of(old self) and @paused_until == old @paused_until
+
+  // No call counts for longer than its period.
+  claim if is_in_order(@history) { @running + @recent.size == @used() }
 
   @now = max(@now, now)
   while @recent.first() is some(end) and end + @limit.per_seconds <= @now {
     @expired = proof_only(@expired + [end])
     @recent.pop_front()
   }
+
+  // If the oldest call that's left still counts, so do all the later ones.
+  prove if is_in_order(@history) {
+    every end in @recent.items() { end + @limit.per_seconds > @now }
+  }
 }
 
 pub fn Quota.has_room(self, priority: Priority) -> Bool {
   claim if result { @used() < @limit.calls }
   claim if result and priority is :routine { @limit.calls - @used() > @limit.reserved_for_urgent }
+  claim if result { @now >= @paused_until }
+
+  // Only a pause or the calls that still count can stand in a call's way.
+  claim if not result and @now >= @paused_until {
+    kept = if priority is :urgent { 0 } else { @limit.reserved_for_urgent }
+    @running + @recent.size + kept >= @limit.calls
+  }
 
   if @now < @paused_until { return false }
 
@@ -67,7 +99,8 @@ pub fn Quota.has_room(self, priority: Priority) -> Bool {
 pub fn Quota.try_spend(edit self, priority: Priority) -> Bool {
   claim result == (old self).has_room(priority)
   claim @used() == (old self).used() + if result { 1 } else { 0 }
-  claim @limit == old @limit
+  claim @running == old @running + if result { 1 } else { 0 }
+  claim identical(self, Quota { ..old self, running: @running })
 
   if not @has_room(priority) { return false }
   @running += 1
@@ -78,6 +111,7 @@ pub fn Quota.try_spend(edit self, priority: Priority) -> Bool {
 pub fn Quota.finish(edit self) {
   require @running > 0
   claim @running == old @running - 1 and @history == old @history + [@now]
+  claim @now == old @now and @paused_until == old @paused_until
 
   @running -= 1
   @recent.push_back(@now)
@@ -85,7 +119,12 @@ pub fn Quota.finish(edit self) {
 }
 
 // Allows no call for this long, because the service says that it has had too many.
-pub fn Quota.pause(edit self, time: Duration) { @paused_until = max(@paused_until, @now + time) }
+pub fn Quota.pause(edit self, time: Duration) {
+  claim @paused_until == max(old @paused_until, @now + time)
+  claim identical(self, Quota { ..old self, paused_until: @paused_until })
+
+  @paused_until = max(@paused_until, @now + time)
+}
 
 // Returns when a pause ends, or else when the oldest call stops counting.
 pub fn Quota.next_refill(self) -> MonotonicTime? {
