@@ -5,6 +5,8 @@ import ./secrecy { Mark, Secrets }
 
 // Allows one request to one service, and has already been counted against its quota.
 pub unique type Permit { pub readonly service: Size, pub readonly indicator: Indicator }
+  // There's no such thing as a permit for a private address.
+  claim if @indicator.address() is some(address) { not secrecy.is_private(address) }
 
 pub type Decision = granted(Permit) | withheld | no_room
 

@@ -58,6 +58,8 @@ pub fn Secrets.hides(self, indicator: Indicator) -> Bool {
     if @has(mark) and covers(mark, indicator) { result }
   }
 
+  claim if indicator.address() is some(address) and is_private(address) { result }
+
   if indicator.address() is some(address) {
     if address.scope() is :private | :loopback | :link_local | :unspecified { return true }
     if @networks.any(network => network.contains(address)) { return true }
@@ -78,6 +80,21 @@ pub spec fn covers(mark: Mark, indicator: Indicator) -> Bool {
   match mark {
     :name(name) => is_at_or_under(indicator.value.bytes, name.bytes)
     :network(network) => indicator.address() is some(address) and network.contains(address)
+  }
+}
+
+// These ranges are from the RFCs, and don't depend on the library that the code asks.
+pub spec fn is_private(address: addr.Addr) -> Bool {
+  match address {
+    :v4(bits) => {
+      (first, second) = (bits / 0x100_0000, bits / 0x1_0000 % 256)
+      bits == 0
+        or first is 10 | 127
+        or (first == 172 and 16 <= second <= 31)
+        or (first, second) is (192, 168) | (169, 254)
+    }
+    :v6(high, low) =>
+      (high == 0 and low <= 1) or high / 0x1_0000_0000_0000 is 0xfc00..=0xfdff | 0xfe80..=0xfebf
   }
 }
 

@@ -33,3 +33,38 @@ test "a network hides its addresses, and private ones need no mark" {
 test "a mark that could match nothing is refused" {
   expect parse_marks(each("", "*", "two words")) is none
 }
+
+test "the private ranges end where they should" {
+  inside = each(
+    "0.0.0.0",
+    "10.0.0.0",
+    "10.255.255.255",
+    "127.255.255.255",
+    "169.254.255.255",
+    "172.16.0.0",
+    "172.31.255.255",
+    "192.168.0.0",
+    "::",
+    "::1",
+    "fc00::",
+    "fdff::1",
+    "fe80::",
+    "febf::1",
+  )
+  expect is_hidden(inside, by: "corp.test")
+}
+
+test "the addresses beside the private ranges may be sent" {
+  outside = each(
+    "9.255.255.255",
+    "11.0.0.0",
+    "128.0.0.0",
+    "169.255.0.0",
+    "172.15.255.255",
+    "172.32.0.0",
+    "192.169.0.0",
+    "fbff::1",
+    "fe00::1",
+  )
+  expect not is_hidden(outside, by: "corp.test")
+}
