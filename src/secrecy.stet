@@ -34,9 +34,7 @@ pub fn Secrets.of(marks: [Mark]) -> Secrets {
 
 pub fn Secrets.add(edit self, mark: Mark) {
   claim @has(mark)
-  claim every earlier: Mark {
-    if (old self).has(earlier) { @has(earlier) }
-  }
+  claim every other: Mark { @has(other) == ((old self).has(other) or other == mark) }
 
   match mark {
     :name(name) => _ = @names.add(copy name.bytes)
@@ -60,19 +58,31 @@ pub fn Secrets.hides(self, indicator: Indicator) -> Bool {
 
   claim if indicator.address() is some(address) and is_private(address) { result }
 
-  if indicator.address() is some(address) {
-    if address.scope() is :private | :loopback | :link_local | :unspecified { return true }
-    if @networks.any(network => network.contains(address)) { return true }
-  }
+  @hides_host(indicator.value)
+}
 
-  @has_name_in(indicator.value.bytes)
+// A URL is private just when its host would be withheld.
+pub proof fn hosts_are_judged_as_indicators(secrets: Secrets, indicator: Indicator) {
+  claim secrets.hides_host(indicator.value) == secrets.hides(indicator)
 }
 
 // A URL's host is spelled as an indicator would be, but may be a name that isn't one.
 pub fn Secrets.hides_host(self, host: Str) -> Bool {
-  if indicators.parse_address(host) is some(address) { return @hides(address) }
+  claim result
+    == ((addr.parse(host) is some(address) and @hides_address(address))
+      or @names_part_of(host.bytes))
+
+  if addr.parse(host) is some(address) and @hides_address(address) { return true }
 
   @has_name_in(host.bytes)
+}
+
+fn Secrets.hides_address(self, address: addr.Addr) -> Bool {
+  claim result
+    == (is_private(address.destination()) or any network in @networks { network.contains(address) })
+
+  address.scope() is :private | :loopback | :link_local | :unspecified
+    or @networks.any(network => network.contains(address))
 }
 
 // This is the least that a mark has to hide: itself, what's under it, or what's in its network.
@@ -106,12 +116,19 @@ spec fn is_at_or_under(value: [u8], name: [u8]) -> Bool {
     and (start == 0 or value[start - 1] == '.')
 }
 
-fn Secrets.has_name_in(self, value: [u8]) -> Bool {
-  claim result == any start in 0..value.size {
-    is_break(value, start - 1) and any end in start + 1..=value.size {
-      is_break(value, end) and @names.has(value[start..end])
+// Whether a marked name stands in the value, with punctuation or nothing on each side of it.
+spec fn Secrets.names_part_of(self, value: [u8]) -> Bool {
+  any start in 0..value.size {
+    (start == 0 or is_punctuation(value[start - 1])) and any end in start + 1..=value.size {
+      (end == value.size or is_punctuation(value[end])) and @names.has(value[start..end])
     }
   }
+}
+
+spec fn is_punctuation(byte: u8) -> Bool { byte is '.' | '-' | '_' | ':' }
+
+fn Secrets.has_name_in(self, value: [u8]) -> Bool {
+  claim result == @names_part_of(value)
 
   for start in 0..value.size {
     if not is_break(value, start - 1) { continue }
