@@ -28,6 +28,13 @@ data Written is Json {
 
 // `secrets` has what was withheld before this line came.
 pub fn parse(line: [u8], secrets: Secrets) -> Arrival {
+  // A confidential case marks every indicator that it has.
+  claim if json.decode_strict<Written>(line) returns written {
+    if written.confidential and result.outcome is :accepted(case) {
+      every indicator in case.indicators { result.marks.has(:name(indicator.value)) }
+    }
+  }
+
   // This is strict, or a misspelled "confidential" would go unnoticed.
   written = json.decode_strict<Written>(line) catch e { return reject(line, "{e}") }
 

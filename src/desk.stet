@@ -41,6 +41,8 @@ pub unique type Desk {
   messages: List<Message> = [],
   last_number: Int = 0,
 }
+  // The gate is never swapped for one with fewer marks or fresh quotas.
+  claim every method except [inquiry, file] { @gate.follows(old @gate) }
 
 // The services have to be in the order in which they're to be asked, as the gate's quotas are.
 pub fn Desk.new(
@@ -72,7 +74,11 @@ pub fn Desk.advance(edit self, now: MonotonicTime) {
   @gate.advance(now)
 }
 
-pub fn Desk.mark(edit self, mark: Mark) { @gate.mark(mark) }
+pub fn Desk.mark(edit self, mark: Mark) {
+  claim @gate.secrets.has(mark)
+
+  @gate.mark(mark)
+}
 
 pub fn Desk.accept(edit self, case: Case) {
   number = CaseNumber(@next_number())
@@ -109,6 +115,8 @@ pub fn Desk.record(edit self, outcome: Outcome) {
 // ## What it tells the worker
 
 pub fn Desk.step(edit self) -> Actions {
+  claim every call in result.calls { not (old @gate).secrets.hides(call.permit.indicator) }
+
   while @deadlines.pop_due(@now) is some(number) { @report(number) }
   while @reviews.pop_due(@now) is some(id) { @review(id) }
   while @closings.pop_due(@now) is some(number) { @close(number) }

@@ -14,6 +14,7 @@ pub type Kind = address | domain | hash
 pub Kind is Json
 
 pub type Indicator { pub readonly kind: Kind, pub readonly value: Text }
+  claim not @value.is_empty()
 
 // Reads text that is one indicator and nothing else.
 pub fn Indicator.parse(text: Str) -> Indicator? {

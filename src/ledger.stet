@@ -33,6 +33,11 @@ pub unique type Ledger {
   has_new_marks: Bool = false,
   saved_calls: SavedCalls,
 }
+  claim every method {
+    every mark: Mark {
+      if (old self).has(mark) { @has(mark) }
+    }
+  }
 
 pub fn Ledger.open(folder: Path, services: [Profile]) -> Ledger {
   io.make_private_folders(folder) catch e { fail LedgerError { reason: "{e.unquoted()}" } }
@@ -92,8 +97,12 @@ pub fn Ledger.quotas(self) -> List<Quota> {
   })
 }
 
+pub spec fn Ledger.has(self, mark: Mark) -> Bool { @saved_marks.marks.has(mark) }
+
 // The mark is stored by the next `save`.
 pub fn Ledger.add_mark(edit self, mark: Mark) {
+  claim @has(mark) and @has_new_marks == (old @has_new_marks or not (old self).has(mark))
+
   if @saved_marks.marks.add(mark) { @has_new_marks = true }
 }
 

@@ -93,6 +93,11 @@ pub spec fn covers(mark: Mark, indicator: Indicator) -> Bool {
   }
 }
 
+// So an indicator of a confidential case is hidden by the mark that it leaves.
+pub proof fn a_mark_covers_its_own_name(indicator: Indicator) {
+  claim covers(:name(indicator.value), indicator)
+}
+
 // These ranges are from the RFCs, and don't depend on the library that the code asks.
 pub spec fn is_private(address: addr.Addr) -> Bool {
   match address {

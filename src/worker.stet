@@ -118,6 +118,19 @@ fn hand_out(take to_make: List<Call>) {
 }
 
 fn Worker.take_in(edit self, take event: Event, edit rejections: List<Message>) {
+  // A line's marks reach the gate and the ledger, even if it's rejected.
+  claim if old event is :line(_, line) {
+    every mark in cases.parse(line, (old @desk).gate.secrets).marks {
+      @desk.gate.secrets.has(mark) and @ledger.has(mark)
+    }
+  }
+
+  // They're in force before its case is taken in.
+  claim before Desk.accept(desk, _) {
+    last cases.parse returned arrival
+      and every mark in arrival.marks { desk.gate.secrets.has(mark) }
+  }
+
   match take event {
     :outcome(outcome) => @desk.record(outcome)
     :end_of_input(problem) => (@has_more_input, @summary.input_problem) = (false, problem)
