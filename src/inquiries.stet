@@ -66,12 +66,23 @@ pub type Inquiry {
   waiters: SortedSet<(MonotonicTime, CaseNumber)> = SortedSet.new(),
   urgent_waiters: Set<CaseNumber> = Set(),
 }
+  // An answer only ever comes from a call's reply.
+  claim every method except [finish] {
+    every service in 0..@lookups.size { has_no_new_answer(@lookups, old @lookups, service) }
+  }
+
+spec fn has_no_new_answer(later: [Lookup], earlier: [Lookup], service: Int) -> Bool {
+  progress = later.get(service)?.progress
+  progress is not some(:answered(_)) or progress == earlier.get(service)?.progress
+}
 
 pub fn Inquiry.new(
   indicator: Indicator,
   known: [KnownList],
   services: [Frozen<Profile>],
 ) -> Inquiry {
+  claim every lookup in result.lookups { lookup.progress is not :answered(_) }
+
   listings = known.filter_map(list => if list.has(indicator) {
     Listing { list: list.name, says: list.says, trust: list.trust }
   } else {
@@ -226,6 +237,10 @@ pub fn Inquiry.finish(edit self, service: Size, reply: Reply, now: MonotonicTime
   claim match reply {
     :answer(opinion) => @lookups[service].progress == :answered(opinion)
     else => @lookups[service].progress is :waiting(_) | :given_up(_)
+  }
+
+  claim every other in 0..@lookups.size {
+    other == service or has_no_new_answer(@lookups, old @lookups, other)
   }
 
   edit lookup = @lookups[service]

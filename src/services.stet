@@ -35,6 +35,14 @@ fn interpret(sent: web.SendResult, now: Moment) -> Reply {
   // Only a 200 can say that something is harmless.
   claim if result is :answer(:harmless) { sent is :response(response) and response.status == 200 }
 
+  // A failure is never taken for an answer, not even for "no record".
+  claim if result is :answer(opinion) {
+    sent is :response(response)
+      and (response.status == 200 or (response.status == 404 and opinion is :unknown))
+  }
+
+  claim if sent is :timed_out { result is :timed_out }
+
   match sent {
     :response(response) => match response.status {
       200 => :answer((response.parse_json<Answer>() catch _ { return :refused }).verdict)

@@ -71,6 +71,7 @@ fn weigh(score: Int, missing: Int) -> Verdict {
 pub fn worst(verdicts: [Verdict]) -> Verdict {
   claim (result is :harmless) == (verdicts.size > 0 and verdicts.all(each => each is :harmless))
   claim (result is :malicious) == verdicts.has(:malicious)
+  claim (result is :suspicious) == (verdicts.has(:suspicious) and not verdicts.has(:malicious))
 
   if verdicts.has(:malicious) { return :malicious }
   if verdicts.has(:suspicious) { return :suspicious }
