@@ -95,8 +95,10 @@ pub fn Desk.accept(edit self, case: Case) {
     inquiry.followers.add(number)
     inquiry.add_waiter(waiter, now)
     if is_hidden { inquiry.withhold() }
-    @review(id)
   }
+
+  // A review may report an earlier case, which has to show all that this one has changed.
+  for id in ids { @review(id) }
 }
 
 pub fn Desk.record(edit self, outcome: Outcome) {

@@ -196,3 +196,15 @@ test "a service that says it has had too many calls gets none until its pause is
   expect bench.step() + bench.wait(29s) == "" and bench.wait(1s) == "alpha b.test"
   expect bench.news() == "C-1 unknown (quota_exhausted)"
 }
+
+test "a case that's settled by another's arrival shows all that was withheld" {
+  var bench = Bench([service("alpha", 100, Limit { calls: 0, per_seconds: 1h })])
+  bench.desk.known.push(KnownList.parse("blocked", :malicious, 1000, "b.partner.test"))
+  bench.add("C-1", "a.partner.test b.partner.test")
+  expect bench.step() + bench.news() == ""
+  bench.desk.mark(:name("partner.test"))
+  bench.add("C-2", "a.partner.test b.partner.test")
+  expect bench.step() == ""
+  expect bench.news()
+    == "C-1 malicious (withheld malicious withheld), C-2 malicious (withheld malicious withheld)"
+}

@@ -8,7 +8,7 @@ import ./indicators { Indicator, Kind }
 import ./inquiries { Profile, Reply }
 import ./lists { KnownList }
 import ./quotas { Limit, Priority, Quota }
-import ./reports { Evidence, Finding, Message }
+import ./reports { Evidence, Finding, Message, Reason, Report, Supplement }
 import ./secrecy
 import ./verdicts { Opinion, Verdict }
 
@@ -85,28 +85,158 @@ type Step =
   | wait(Seconds)
   | mark(Secret)
 
+// ## One name's search
+
+type Standing =
+  | ready(from: MonotonicTime)
+  | running
+  | answered(Opinion)
+  | given_up(MonotonicTime)
+  | withheld
+
+data Ask {
+  service: Int,
+  standing: Standing = :ready(start),
+  attempts: Int = 0,
+  setback: Reason? = none,
+  hurry_at: MonotonicTime = start,
+}
+
+// There's an ask for each service that takes the name's kind. `waiters` has the cases' positions.
+data Search { name: Name, asks: List<Ask>, waiters: List<Int> = [] }
+
+fn Search.new(name: Name) -> Search {
+  asks = List.filled_by(services.size, service => Ask { service })
+  Search { name, asks: asks.filter(ask => services[ask.service].kinds.has(name.kind)) }
+}
+
+fn Search.ask(self, service: Int) -> edit Ask {
+  @asks.first_where(ask => ask.service == service) else panic("the service takes this kind")
+}
+
+fn Ask.says(self) -> Opinion? {
+  if @standing is :answered(opinion) { opinion } else { none }
+}
+
+fn Ask.is_ready(self, now: MonotonicTime) -> Bool { @standing is :ready(from) and from <= now }
+
+fn weight(says: Opinion, trust: Int) -> Int {
+  match says {
+    :malicious => trust
+    :harmless => -trust
+    :unknown => 0
+  }
+}
+
+// The score if every service that hasn't answered were to say `rest`.
+fn Search.score(self, rest: Opinion) -> Int {
+  @name.rosters().sum(roster => weight(roster.says, roster.trust))
+    + @asks.sum(ask => weight(ask.says() else rest, services[ask.service].trust))
+}
+
+fn Search.verdict(self) -> Verdict {
+  if @score(:malicious) <= -100 { return :harmless }
+  score = @score(:unknown)
+  if score >= 100 { :malicious } else if score > 0 { :suspicious } else { :unknown }
+}
+
+// The verdict if every service that may still answer were to say the same.
+fn Search.ending(take self, says: Opinion) -> Verdict {
+  for edit ask in @asks {
+    if ask.standing is :ready(_) | :running { ask.standing = :answered(says) }
+  }
+
+  @verdict()
+}
+
+fn Search.is_settled(self) -> Bool { @ending(:malicious) == @ending(:harmless) }
+
+fn Search.could_be_settled_by(self, service: Int) -> Bool {
+  Opinion.all.any(says => {
+    var after = copy self
+    after.ask(service).standing = :answered(says)
+    after.is_settled()
+  })
+}
+
+fn Search.withhold(edit self) {
+  for edit ask in @asks {
+    if ask.standing is :ready(_) { ask.standing = :withheld }
+  }
+}
+
+fn Search.join(edit self, case: Int, time_allowed: Duration, now: MonotonicTime) {
+  for edit ask in @asks {
+    spare = time_allowed - services[ask.service].delay_seconds
+    hurry_at = now + (if spare > 0s { spare } else { time_allowed }) / 2
+    if @waiters.is_empty() or hurry_at < ask.hurry_at { ask.hurry_at = hurry_at }
+    if ask.standing is :given_up(at) and at + 1m <= now {
+      ask = Ask { service: ask.service, hurry_at: ask.hurry_at }
+    }
+  }
+
+  @waiters.push(case)
+}
+
+fn Search.is_turn_of(self, service: Int, now: MonotonicTime) -> Bool {
+  ask = @asks.first_where(ask => ask.service == service) else return false
+  is_held_up = @asks.any(other => {
+    other.standing is :running
+      or (other.service < service and other.is_ready(now) and other.setback != :quota_exhausted)
+  })
+
+  @waiters.size > 0 and ask.is_ready(now) and (now >= ask.hurry_at or not is_held_up)
+}
+
+fn Ask.end(edit self, reply: Reply, now: MonotonicTime) {
+  @setback = match reply {
+    :answer(opinion) => {
+      @standing = :answered(opinion)
+      return
+    }
+    :timed_out => :timed_out
+    :over_quota(_) => :quota_exhausted
+    :unavailable | :refused => :failed
+  }
+
+  is_last = reply is :refused or @attempts == services[@service].max_attempts
+  @standing = if is_last { :given_up(now) } else { :ready(now + 1s * 2.pow(@attempts - 1)) }
+}
+
+fn Search.why(self, ask: Ask) -> Reason? {
+  match ask.standing {
+    :answered(says) => if says is :unknown { :no_record } else { none }
+    :running => :pending
+    :withheld => :withheld
+    :ready(_) | :given_up(_) => ask.setback
+      else if @is_settled() { :not_needed } else { :not_asked }
+  }
+}
+
 // ## What the referee knows
 
 data Sent {
   service: Int,
-  name: Name,
+  search: Int,
   ended: MonotonicTime? = none,
-  answer: Opinion? = none,
+  is_answered: Bool = false,
   paused_until: MonotonicTime = start,
 }
 
 data Submitted {
-  names: List<Name>,
+  searches: List<Int>,
   priority: Priority,
   deadline: MonotonicTime,
   told: Map<Name, Verdict>? = none,
 }
 
+// Cases, searches and calls are known by their positions in these lists.
 unique type Referee {
   desk: Desk,
   now: MonotonicTime = start,
   secrets: List<Secret> = [:internal, :private],
   cases: List<Submitted> = [],
+  searches: List<Search> = [],
   sent: List<Sent> = [],
   running: List<(Int, Outcome)> = [],  // each with its position in `sent`
 }
@@ -126,155 +256,208 @@ fn Referee.is_hidden(self, name: Name) -> Bool {
   name.secret is some(secret) and @secrets.has(secret)
 }
 
-fn Referee.answer(self, service: Int, name: Name) -> Opinion? {
-  @sent.last_where(call => call.service == service and call.name == name)?.answer
-}
-
-fn weight(says: Opinion, trust: Int) -> Int {
-  match says {
-    :malicious => trust
-    :harmless => -trust
-    :unknown => 0
-  }
-}
-
-// The score if every service that hasn't answered were to say `rest`.
-fn Referee.score(self, name: Name, rest: Opinion) -> Int {
-  var score = name.rosters().sum(roster => weight(roster.says, roster.trust))
-  for service, profile in services {
-    if profile.kinds.has(name.kind) {
-      score += weight(@answer(service, name) else rest, profile.trust)
-    }
-  }
-
-  score
-}
-
-fn Referee.verdict(self, name: Name) -> Verdict {
-  if @score(name, :malicious) <= -100 { return :harmless }
-  score = @score(name, :unknown)
-  if score >= 100 { :malicious } else if score > 0 { :suspicious } else { :unknown }
-}
-
 fn Referee.case_verdict(self, case: Submitted) -> Verdict {
-  case.names.map(name => @verdict(name)).max_by(verdict => Int(verdict)) else :unknown
+  case.searches.map(at => @searches[at].verdict()).max_by(verdict => Int(verdict)) else :unknown
 }
 
-fn Referee.is_beyond_doubt(self, name: Name) -> Bool {
-  @score(name, :harmless) >= 100 or @score(name, :malicious) <= -100
+fn Referee.is_urgent(self, search: Search) -> Bool {
+  search.waiters.any(case => @cases[case].priority is :urgent)
 }
 
-fn Referee.may_call(self, service: Int, name: Name) -> Bool {
-  waiting = @cases.filter(case => case.told is none and case.names.has(name))
+fn Referee.has_room(self, service: Int, search: Search) -> Bool {
   quota = services[service].quota
   used = @sent.count(
     call => call.service == service and (call.ended else @now) + quota.per_seconds > @now
   )
-  kept = if waiting.any(case => case.priority is :urgent) { 0 } else { quota.reserved_for_urgent }
+  kept = if @is_urgent(search) { 0 } else { quota.reserved_for_urgent }
   is_paused = @sent.any(call => call.service == service and call.paused_until > @now)
-  waiting.size > 0
-    and services[service].kinds.has(name.kind)
-    and not is_paused
-    and not @is_hidden(name)
-    and used + kept < quota.calls
+  not is_paused and used + kept < quota.calls
 }
 
 // ## The calls
 
-fn Referee.check_call(edit self, call: Call) {
-  (service, name) = (call.permit.service, Name.written(call.permit.indicator.value))
-  expect @may_call(service, name)
+// Returns the search that the service has to be asked about now, if there is one.
+fn Referee.most_useful(self, service: Int) -> Int? {
+  running = @running.count(((_, outcome)) => outcome.service == service)
+  if running == services[service].max_parallel { return none }
+
+  List
+    .filled_by(@searches.size, at => at)
+    .filter(at => {
+      search = @searches[at]
+      search.is_turn_of(service, @now)
+        and not @is_hidden(search.name)
+        and @has_room(service, search)
+    })
+    .min_by(at => {
+      search = @searches[at]
+      (
+        not @is_urgent(search),
+        -search.waiters.size,
+        not search.could_be_settled_by(service),
+        search.waiters.map(case => @cases[case].deadline).min() else start,
+      )
+    })
+}
+
+// The desk has to make just these calls, in this order.
+fn Referee.check_calls(edit self, calls: [Call]) {
+  var made = 0
+  for service in 0..services.size {
+    while @most_useful(service) is some(at) {
+      expect calls.get(made) is some(call)
+        and (call.permit.service, call.permit.indicator.value) == (service, @searches[at].name.text)
+      @start_call(at, calls[made])
+      made += 1
+    }
+
+    for at in 0..@searches.size {
+      if @searches[at].is_turn_of(service, @now) and not @has_room(service, @searches[at]) {
+        @searches[at].ask(service).setback = :quota_exhausted
+      }
+    }
+  }
+
+  expect made == calls.size
+}
+
+fn Referee.start_call(edit self, at: Int, call: Call) {
+  service = call.permit.service
 
   // Nothing is asked twice, or once its verdict is beyond doubt.
-  expect @answer(service, name) is none
-  expect not @sent.any(
-    other => other.service == service and other.name == name and other.ended is none
-  )
-  expect not @is_beyond_doubt(name)
+  earlier = @sent.filter(other => other.service == service and other.search == at)
+  expect earlier.all(other => other.ended is not none and not other.is_answered)
+  expect @searches[at].score(:harmless) < 100 and @searches[at].score(:malicious) > -100
 
   @running.push((@sent.size, Outcome { inquiry: call.inquiry, service, reply: :refused }))
-  @sent.push(Sent { service, name })
-  expect @running.count(((_, other)) => other.service == service) <= services[service].max_parallel
+  @sent.push(Sent { service, search: at })
+  edit ask = @searches[at].ask(service)
+  ask = Ask { ..ask, standing: :running, attempts: ask.attempts + 1, setback: none }
 }
 
 // ## The reports
 
 fn Referee.check_message(edit self, message: Message) {
   match message {
-    :report(report) => {
-      number = report.case.to_int() else panic("an id is a position")
-      case = @cases[number]
-      expect case.told is none and @now <= case.deadline
-      expect report.verdict == @case_verdict(case)
-      expect report.indicators.map(finding => Name.written(finding.value)) == case.names
-      for finding in report.indicators { @check_finding(finding) }
-      @cases[number].told =
-        Map.of(report.indicators, each => (Name.written(each.value), each.verdict))
-    }
-    :supplement(late) => {
-      number = late.case.to_int() else panic("an id is a position")
-      expect late.verdict == @case_verdict(@cases[number])
-      @check_finding(late.indicator)
-
-      name = Name.written(late.indicator.value)
-      edit told = @cases[number].told else panic("a supplement comes after its report")
-      expect told.get(name) == late.was and late.was != late.indicator.verdict
-      told[name] = late.indicator.verdict
-    }
+    :report(report) => @check_report(report)
+    :supplement(late) => @check_supplement(late)
     :rejection(_) => panic("a desk rejects nothing")
   }
 }
 
-// The evidence has each list that has the name, and then each service that takes its kind.
-fn Referee.check_finding(self, finding: Finding) {
-  name = Name.written(finding.value)
-  expect finding.kind == name.kind and finding.verdict == @verdict(name)
+fn Referee.check_report(edit self, report: Report) {
+  number = report.case.to_int() else panic("an id is a position")
+  case = @cases[number]
+  expect case.told is none and @now <= case.deadline
+  expect @now == case.deadline or @awaited_by(number).all(search => @may_be_settled(search))
+  expect report.verdict == @case_verdict(case) and report.indicators.size == case.searches.size
+  for position, at in case.searches { @check_finding(report.indicators[position], @searches[at]) }
 
-  var expected = name.rosters().map(roster => (copy roster.name, roster.says))
-  for service, profile in services {
-    if profile.kinds.has(name.kind) {
-      expected.push((profile.name, @answer(service, name) else :unknown))
-    }
-  }
-
-  expect finding.evidence.map(each => (copy each.source, each.says)) == expected
-  expect finding.evidence.all(each => (each.why is not none) == (each.says is :unknown))
+  @cases[number].told = Map.of(report.indicators, each => (Name.written(each.value), each.verdict))
+  for edit search in @searches { search.waiters.retain(waiter => waiter != number) }
 }
 
-fn Referee.check_case(self, case: Submitted) {
-  for name in case.names {
-    if case.told is some(told) {
-      expect told.get(name) == @verdict(name)
-    } else if @running.is_empty() and not @sent.any(call => call.name == name) {
-      // The desk doesn't sit idle while it could make a first call that's needed.
-      for service in 0..services.size {
-        expect @is_beyond_doubt(name) or not @may_call(service, name)
-      }
+fn Referee.check_supplement(edit self, late: Supplement) {
+  number = late.case.to_int() else panic("an id is a position")
+  name = Name.written(late.indicator.value)
+  at = @cases[number].searches.first_where(at => @searches[at].name == name)
+    else panic("a supplement is about one of its case's names")
+  expect late.verdict == @case_verdict(@cases[number])
+  @check_finding(late.indicator, @searches[at])
+
+  edit told = @cases[number].told else panic("a supplement comes after its report")
+  expect told.get(name) == late.was and late.was != late.indicator.verdict
+  told[name] = late.indicator.verdict
+}
+
+fn Referee.awaited_by(self, case: Int) -> List<Search> {
+  @searches.filter(search => search.waiters.has(case))
+}
+
+// The desk learns that a waiting name has been marked when its turn comes, which may be never.
+fn Referee.may_be_settled(self, take search: Search) -> Bool {
+  if @is_hidden(search.name) { search.withhold() }
+  search.is_settled()
+}
+
+// The evidence has each list that has the name, and then each service that takes its kind.
+fn Referee.check_finding(self, finding: Finding, search: Search) {
+  name = search.name
+  expect (finding.kind, finding.value, finding.verdict) == (name.kind, name.text, search.verdict())
+
+  var expected = name.rosters().map(roster => Evidence { source: roster.name, says: roster.says })
+  for ask in search.asks {
+    // If the name was marked while it waited, the desk may or may not have withheld it yet.
+    var why = search.why(ask)
+    if ask.standing is :ready(_) and @is_hidden(name) {
+      why = finding.evidence.get(expected.size)?.why
+      expect why is some(reason) and reason is not :no_record | :pending
     }
+
+    expected.push(Evidence {
+      source: services[ask.service].name,
+      says: ask.says() else :unknown,
+      why,
+    })
   }
 
-  expect case.told is not none or @now < case.deadline
+  expect finding.evidence == expected
+}
+
+fn Referee.check_case(self, number: Int) {
+  case = @cases[number]
+  if case.told is some(told) {
+    for at in case.searches {
+      expect told.get(@searches[at].name) == @searches[at].verdict()
+    }
+  } else {
+    expect @now < case.deadline and not @awaited_by(number).is_empty()
+  }
 }
 
 // ## Playing a story
 
 fn Referee.step(edit self) {
+  for edit search in @searches {
+    if not search.waiters.is_empty() and search.is_settled() { search.waiters.clear() }
+  }
+
   Actions { calls, messages } = take @desk.step()
   for message in messages { @check_message(message) }
-  for call in calls { @check_call(call) }
-  for case in @cases { @check_case(case) }
+  @check_calls(calls)
+  for number in 0..@cases.size { @check_case(number) }
+}
+
+fn Referee.search_for(edit self, name: Name) -> Int {
+  if @searches.find_last_where(search => search.name == name) is some(at) { return at }
+
+  @searches.push(Search(name))
+  @searches.size - 1
 }
 
 fn Referee.add(edit self, names: [Name], priority: Priority, time_allowed: Duration) {
   indicators = names.map(name => Indicator.parse(name.text) else panic("the name is valid"))
   @desk.accept(Case { id: "{@cases.size}", priority, time_allowed, indicators })
-  @cases.push(Submitted { names, priority, deadline: @now + time_allowed })
+
+  searches = names.map(name => @search_for(name))
+  for at in searches {
+    @searches[at].join(@cases.size, time_allowed, @now)
+    if @is_hidden(@searches[at].name) { @searches[at].withhold() }
+  }
+
+  @cases.push(Submitted { searches, priority, deadline: @now + time_allowed })
 }
 
+// The worker sleeps until the desk asks for a step, so nothing may come due before then.
 fn Referee.wait(edit self, time: Duration) {
   end = @now + time
   while @now < end {
-    @now = min(@desk.next_step_at() else end, end)
+    next = min(@desk.next_step_at() else end, end)
+    expect next > @now
+    @now = next - 1us
+    for service in 0..services.size { expect @most_useful(service) is none }
+
+    @now = next
     @desk.advance(@now)
     @step()
   }
@@ -284,9 +467,9 @@ fn Referee.reply(edit self, choice: u8, reply: Reply) {
   if @running.is_empty() { return }
 
   (position, outcome) = @running.remove(Int(choice) % @running.size)
-  @sent[position].ended = @now
-  if reply is :answer(opinion) { @sent[position].answer = opinion }
+  (@sent[position].ended, @sent[position].is_answered) = (@now, reply is :answer(_))
   if reply is :over_quota(pause) { @sent[position].paused_until = @now + pause }
+  @searches[@sent[position].search].ask(outcome.service).end(reply, @now)
   @desk.record(Outcome { ..outcome, reply })
 }
 
