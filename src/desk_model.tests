@@ -15,7 +15,13 @@ import ./verdicts { Opinion, Verdict }
 // ## The world
 
 const start = MonotonicTime.distant_past() + 24h
-const memory = 1000h  // This is longer than any story.
+
+// How long an answer is reused. The longest outlasts any story.
+table Memory | time: Duration {
+  short      | 5s
+  medium     | 70s
+  long       | 1000h
+}
 
 const services: List<Profile> = [
   Profile {
@@ -103,7 +109,12 @@ data Ask {
 }
 
 // There's an ask for each service that takes the name's kind. `waiters` has the cases' positions.
-data Search { name: Name, asks: List<Ask>, waiters: List<Int> = [] }
+data Search {
+  name: Name,
+  asks: List<Ask>,
+  waiters: List<Int> = [],
+  first_answer_at: MonotonicTime? = none,
+}
 
 fn Search.new(name: Name) -> Search {
   asks = List.filled_by(services.size, service => Ask { service })
@@ -228,11 +239,14 @@ data Submitted {
   priority: Priority,
   deadline: MonotonicTime,
   told: Map<Name, Verdict>? = none,
+  followed_until: MonotonicTime = MonotonicTime.distant_future(),
+  is_forgotten: Bool = false,
 }
 
 // Cases, searches and calls are known by their positions in these lists.
 unique type Referee {
   desk: Desk,
+  memory: Duration,
   now: MonotonicTime = start,
   secrets: List<Secret> = [:internal, :private],
   cases: List<Submitted> = [],
@@ -241,7 +255,7 @@ unique type Referee {
   running: List<(Int, Outcome)> = [],  // each with its position in `sent`
 }
 
-fn Referee.new() -> Referee {
+fn Referee.new(memory: Duration) -> Referee {
   known = Roster.all.map(roster => {
     KnownList.parse(roster.name, roster.says, roster.trust, roster.entries) catch _ {
       panic("the list is valid")
@@ -249,7 +263,7 @@ fn Referee.new() -> Referee {
   })
 
   gate = Gate.new([:name("corp.test")], services.map(service => Quota.new(service.quota, [])))
-  Referee { desk: Desk(known, services, gate, memory, start) }
+  Referee { desk: Desk(known, services, gate, memory, start), memory }
 }
 
 fn Referee.is_hidden(self, name: Name) -> Bool {
@@ -354,6 +368,7 @@ fn Referee.check_report(edit self, report: Report) {
   for position, at in case.searches { @check_finding(report.indicators[position], @searches[at]) }
 
   @cases[number].told = Map.of(report.indicators, each => (Name.written(each.value), each.verdict))
+  @cases[number].followed_until = @now + @memory
   for edit search in @searches { search.waiters.retain(waiter => waiter != number) }
 }
 
@@ -362,7 +377,7 @@ fn Referee.check_supplement(edit self, late: Supplement) {
   name = Name.written(late.indicator.value)
   at = @cases[number].searches.first_where(at => @searches[at].name == name)
     else panic("a supplement is about one of its case's names")
-  expect late.verdict == @case_verdict(@cases[number])
+  expect not @cases[number].is_forgotten and late.verdict == @case_verdict(@cases[number])
   @check_finding(late.indicator, @searches[at])
 
   edit told = @cases[number].told else panic("a supplement comes after its report")
@@ -406,6 +421,8 @@ fn Referee.check_finding(self, finding: Finding, search: Search) {
 
 fn Referee.check_case(self, number: Int) {
   case = @cases[number]
+  if case.is_forgotten { return }
+
   if case.told is some(told) {
     for at in case.searches {
       expect told.get(@searches[at].name) == @searches[at].verdict()
@@ -424,12 +441,32 @@ fn Referee.step(edit self) {
 
   Actions { calls, messages } = take @desk.step()
   for message in messages { @check_message(message) }
+  @forget_old_cases()
   @check_calls(calls)
   for number in 0..@cases.size { @check_case(number) }
 }
 
+// A case whose time is up is followed for as long again if one of its calls is under way.
+fn Referee.forget_old_cases(edit self) {
+  busy = @running.map(((position, _)) => @sent[position].search)
+  (now, memory) = (@now, @memory)
+  for edit case in @cases {
+    if case.is_forgotten or now < case.followed_until { continue }
+
+    case.is_forgotten = not case.searches.any(at => busy.has(at))
+    case.followed_until = now + memory
+  }
+}
+
+fn Referee.is_reusable(self, at: Int) -> Bool {
+  (@searches[at].first_answer_at else @now) + @memory > @now
+    and @cases.any(case => not case.is_forgotten and case.searches.has(at))
+}
+
 fn Referee.search_for(edit self, name: Name) -> Int {
-  if @searches.find_last_where(search => search.name == name) is some(at) { return at }
+  if @searches.find_last_where(search => search.name == name) is some(at) and @is_reusable(at) {
+    return at
+  }
 
   @searches.push(Search(name))
   @searches.size - 1
@@ -469,7 +506,11 @@ fn Referee.reply(edit self, choice: u8, reply: Reply) {
   (position, outcome) = @running.remove(Int(choice) % @running.size)
   (@sent[position].ended, @sent[position].is_answered) = (@now, reply is :answer(_))
   if reply is :over_quota(pause) { @sent[position].paused_until = @now + pause }
-  @searches[@sent[position].search].ask(outcome.service).end(reply, @now)
+
+  now = @now
+  edit search = @searches[@sent[position].search]
+  search.ask(outcome.service).end(reply, now)
+  if reply is :answer(_) { search.first_answer_at = search.first_answer_at else now }
   @desk.record(Outcome { ..outcome, reply })
 }
 
@@ -489,8 +530,8 @@ fn Referee.play(edit self, step: Step) {
   @step()
 }
 
-fn play_story(steps: [Step]) {
-  var referee = Referee()
+fn play_story(steps: [Step], memory: Duration) {
+  var referee = Referee(memory)
   for step in steps { referee.play(step) }
 
   referee.wait(40s)
@@ -498,17 +539,19 @@ fn play_story(steps: [Step]) {
   expect referee.desk.is_idle() and referee.cases.all(case => case.told is not none)
 
   referee.wait(memory)
-  expect referee.desk.next_step_at() is none
+  expect referee.desk.next_step_at() is none and referee.cases.all(case => case.is_forgotten)
 }
 
-test "every story keeps the rules" (steps: List<Step>) { play_story(steps) }
+test "every story keeps the rules" (steps: List<Step>, memory: Memory) {
+  play_story(steps, memory.time)
+}
 
 fn one_of<T: Copy>(edit rng: random.Rng, choices: [T]) -> T { choices[rng.below(choices.size)] }
 
 fn draw_seconds(edit rng: random.Rng, most: Int) -> Seconds { Seconds(1 + rng.below(most)) }
 
 // Generated lists are short and full of marks, so they seldom have lookups compete for a call.
-test "a long and busy story keeps the rules" (seed: u64) {
+test "a long and busy story keeps the rules" (seed: u64, memory: Memory) {
   var rng = random.new(seed), steps = List<Step>()
   names = Name.all.filter(_ => rng.below(2) == 0) + [Name.a]
   failures: List<Reply> = [:timed_out, :unavailable, :refused, :over_quota(8s)]
@@ -529,5 +572,5 @@ test "a long and busy story keeps the rules" (seed: u64) {
     })
   }
 
-  play_story(steps)
+  play_story(steps, memory.time)
 }
