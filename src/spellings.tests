@@ -1,0 +1,184 @@
+// Draws many spellings of names that have to stay inside, and follows them through the real main,
+// from a case's text to the requests that a service gets.
+import json
+import server/scenarios { FakeResponse, PeerRequest, Peers, peer_address, run_command }
+import unicode
+import ./main
+
+with scenarios
+
+shared type Listener { heard: Set<Text> = Set() }
+
+Listener is Peers {
+  fn respond(edit self, request: PeerRequest) -> FakeResponse {
+    ["GET", _, value] = request.route else panic("only lookups are sent")
+    @heard.add(value)
+    FakeResponse { body: `{"verdict":"harmless"}` }
+  }
+}
+
+with Peers = Listener {}
+
+// ## Spellings
+
+// `mark` has to keep `written` inside, and a private address needs none. `value` is what's looked
+// up with no mark. Each host begins with "db.prod", which would be sent if its name were cut short.
+table Secret | mark: Str                          | written: Str                       | value: Str {
+  domain     | "corp.test"                        | "corp.test"                        | "corp.test"
+  host       | "merger.test"                      | "db.prod.merger.test"              | "db.prod.merger.test"
+  lure       | "partner.test"                     | "vpn-partner.test.evil.test"       | "vpn-partner.test.evil.test"
+  word       | "bluebird"                         | "db.prod.bluebird-files.test"      | "db.prod.bluebird-files.test"
+  accented   | "bücher.test"                      | "db.prod.bücher.test"              | "db.prod.xn--bcher-kva.test"
+  punycode   | "пример.рф"                        | "db.prod.xn--e1afmkfd.xn--p1ai"    | "db.prod.xn--e1afmkfd.xn--p1ai"
+  odd_ending | "corp.k8s"                         | "db.prod.corp.k8s"                 | ""
+  hash       | "44d88612fea8a8f36de82e1278abb02f" | "44d88612fea8a8f36de82e1278abb02f" | "44d88612fea8a8f36de82e1278abb02f"
+  address    | "203.0.113.7"                      | "203.000.113.007"                  | "203.0.113.7"
+  wrapped    | "203.0.113.8"                      | "::ffff:203.0.113.8"               | "203.0.113.8"
+  private    | ""                                 | "172.16.0.5"                       | ""
+}
+
+table Dot       | text: Str {
+  plain         | "."
+  brackets      | "[.]"
+  parentheses   | "(.)"
+  braces        | `{.}`
+  word          | "[DOT]"
+  spaced        | " (dot) "
+  pattern       | `\.`
+  ideographic   | "。"
+  full_width    | "．"
+  escaped       | "%2E"
+  escaped_twice | "%252e"
+}
+
+type Letter = plain | upper | full_width | after_invisible | decomposed | escaped
+
+fn Letter.spell(self, c: Char) -> Text {
+  match self {
+    :plain => "{c}"
+    :upper => unicode.upper("{c}")
+    :full_width => "{Char.of(u32(Int(c) + if Int(c) < 128 { 0xfee0 } else { 0 })) else c}"
+    :after_invisible => "\u{200b}{c}"
+    :decomposed => unicode.nfd("{c}")
+    :escaped => "{c}".bytes.map(byte => "%{Int(byte).hex(2)}").join("")
+  }
+}
+
+// The name's dots and letters are spelled in these ways by turns.
+data Spelling { dots: List<Dot> = [], letters: List<Letter> = [] }
+
+fn Spelling.of(self, name: Str) -> Text {
+  var spelled = "", dot_count = 0
+  for at, c in name.char_list() {
+    if c == '.' {
+      spelled.add((@dots.get(dot_count % max(@dots.size, 1)) else Dot.plain).text)
+      dot_count += 1
+    } else {
+      spelled.add((@letters.get(at % max(@letters.size, 1)) else Letter.plain).spell(c))
+    }
+  }
+
+  spelled
+}
+
+table Frame | before: Str            | after: Str {
+  bare      | ""                     | ""
+  sentence  | "(see "                | ".)"
+  emphasis  | "_"                    | "_"
+  argument  | "dst="                 | "&x=1"
+  column    | "12:30:45,"            | ";ok"
+  url       | "hxxps://ann.lee:pw@"  | "/a.name?b=c.name"
+  inner_url | "/r?to=https%3A%2F%2F" | "%2Fa.name"
+  mail      | "<ann.lee@"            | ">"
+  share     | `\\`                   | `\a.name`
+  quoted    | `{"host":"`            | `"}`
+  logged    | `first\n`              | `\tlast`
+  chinese   | "访问"                 | "了"
+}
+
+data Mention { secret: Secret, spelling: Spelling, frame: Frame }
+
+fn Mention.text(self) -> Text { @frame.before + @spelling.of(@secret.written) + @frame.after }
+
+// Each secret in each frame, with its dots all spelled one way, or with every other one plain.
+fn every_mention(dot: Dot) -> List<Mention> {
+  patterns: List<List<Dot>> = [[dot], [dot, :plain], [:plain, dot]]
+  Secret.all.flat_map(secret => Frame.all.flat_map(frame => {
+    patterns.map(dots => Mention { secret, spelling: Spelling { dots }, frame })
+  }))
+}
+
+// ## Running the worker
+
+fn with_worker(internal: [Text], scene: fn()) {
+  service = "\{\"name\":\"alpha\",\"url\":\"{peer_address("alpha")}\",\"trust\":100,"
+    + `"quota":{"calls":10000,"per_seconds":60}}`
+  config = "\{\"internal\":{json.encode(copy internal)},\"services\":[{service}]}"
+  files: [(Str, [u8])] = [("setup/config.json", config)]
+  scenarios.run(main.main, autostart: false, files: files, scene)
+}
+
+fn serve(input: Str, exit_code: Int = 0) {
+  expect run_command("--setup setup --state state", input: input).exit_code == exit_code
+}
+
+fn case_line(text: Str, more: Str = "") -> Text {
+  "\{\"id\":\"C\",\"deadline_seconds\":60,\"text\":{json.quote(text)}{more}}\n"
+}
+
+// A public name follows the mentions, and has to be sent.
+fn text_of(mentions: [Mention]) -> Text {
+  mentions.map(mention => mention.text()).join(" and ") + " and public.test"
+}
+
+type Way = internal | own_case | earlier_case | rejected_case | earlier_run
+
+// Returns what the service hears of a case, when every secret is marked in this way.
+fn heard_of(mentions: [Mention], way: Way, spelling: Spelling) -> List<Text> {
+  marks = Secret.all.filter(secret => secret.mark != "").map(secret => spelling.of(secret.mark))
+  marking = ",\"confidential_names\":{json.encode(marks)}"
+  text = text_of(mentions)
+  with_worker(if way is :internal { marks } else { [] }, () => match way {
+    :internal => serve(case_line(text))
+    :own_case => serve(case_line(text, marking))
+    :earlier_case => serve(case_line("", marking) + case_line(text))
+    :rejected_case => serve(case_line("", marking + `,"extra":1`) + case_line(text), exit_code: 1)
+    :earlier_run => {
+      serve(case_line("", marking))
+      serve(case_line(text))
+    }
+  })
+
+  Peers.heard.keys()
+}
+
+// ## Tests
+
+test "no part of a secret is sent, however it's spelled" (mentions: List<Mention>, way: Way) {
+  expect heard_of(mentions, way, Spelling {}) == ["public.test"]
+}
+
+test "no part of a secret is sent, whatever its dots and whatever is around it" {
+  expect heard_of(every_mention(each(Dot.all)), :internal, Spelling {}) == ["public.test"]
+}
+
+test "a confidential case's spelling hides every other" (
+  secret: Secret,
+  first: Spelling,
+  later: List<Spelling>,
+  frame: Frame,
+) {
+  with_worker([], () => {
+    marking = case_line(Mention { secret, spelling: first, frame }.text(), `,"confidential":true`)
+    serve(marking + case_line(text_of(later.map(spelling => Mention { secret, spelling, frame }))))
+  })
+
+  expect Peers.heard.keys() == ["public.test"]
+}
+
+// Without this, the tests above would pass if these spellings simply weren't found.
+test "with no mark, each spelling is sent as the one name" (mentions: List<Mention>) {
+  with_worker([], () => serve(case_line(text_of(mentions))))
+  values = mentions.map(mention => copy mention.secret.value).filter(value => value != "")
+  expect Peers.heard == Set.of(values + ["public.test"])
+}
