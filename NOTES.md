@@ -40,6 +40,8 @@
 ### Confidentiality
 - A mark holds for every case from then on, and nothing lifts it. It can't recall a lookup that an earlier case has already sent.
 - A marked or internal name also hides any name that has it between punctuation, such as `corp.example.evil.example`, but not `notcorp.example`.
+- A network is an address and a prefix length or a netmask. A mark that's a range, a list of networks or a network with a slip in it is refused.
+- An IPv6 network that wraps an IPv4 one counts as that network. A translator's whole prefix, such as `64:ff9b::/96`, hides no IPv4 address.
 - Only the two fields mark a case. Words in its text, such as "TLP:RED", don't.
 - A mark takes effect when its line is taken in, even for lookups that are already queued, and is on the disk before its case is reported. A rejected case's marks hold too, where they can be read.
 - A withheld service counts as a missing answer, so a list has to outweigh all the services to make an internal name harmless.

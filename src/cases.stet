@@ -80,7 +80,7 @@ fn reject(line: [u8], reason: Str) -> Arrival {
   }
 
   for name in doc.at("confidential_names").decode<List<Text>>() catch _ { List<Text>() } {
-    marks += secrecy.parse_marks(name) else []
+    marks += secrecy.parse_marks(name) else marks_of(extraction.extract(name))
   }
 
   Arrival { marks, outcome: :rejected(Rejection { case: doc.at("id").as_text(), reason }) }

@@ -43,4 +43,5 @@ test "a line that isn't a case is rejected without one" {
 test "a rejected case's marks still hold" {
   expect marked(`{"text":"a.test","confidential":true,"confidential_names":["?","b.test"]}`)
     == ["a.test", "b.test"]
+  expect marked(`{"confidential_names":["192.0.2.1-192.0.2.9"]}`) == ["192.0.2.1", "192.0.2.9"]
 }

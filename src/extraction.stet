@@ -41,10 +41,8 @@ pub fn extract(text: Str) -> List<Indicator> { extract_for_lookup(text, _ => fal
 
 // The same, but takes only hosts from a private URL, which is one whose host is withheld.
 pub fn extract_for_lookup(text: Str, is_withheld: fn(Str) -> Bool) -> List<Indicator> {
-  var plain = indicators.fold(text), found = Set<Indicator>()
-  for (disguise, meaning) in disguises { plain = plain.replace(disguise, meaning) }
-
-  for stretch in unicode.split_where(plain, c => ends_url(c)) {
+  var found = Set<Indicator>()
+  for stretch in unicode.split_where(undisguise(text), c => ends_url(c)) {
     var is_in_private_url = false
     for phrase in stretch.split_in(dividers) {
       // The backslashes of a share are read as slashes, but don't make it a URL.
@@ -57,6 +55,15 @@ pub fn extract_for_lookup(text: Str, is_withheld: fn(Str) -> Bool) -> List<Indic
   }
 
   found.keys()
+}
+
+// Returns a mark's text with its disguises and its escapes undone.
+pub fn plain_text(text: Str) -> Text { indicators.fold(decode_percents(undisguise(text))) }
+
+fn undisguise(text: Str) -> Text {
+  var plain = indicators.fold(text)
+  for (disguise, meaning) in disguises { plain = plain.replace(disguise, meaning) }
+  plain
 }
 
 // A private URL that begins in this line takes up the rest of it.

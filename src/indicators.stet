@@ -39,9 +39,35 @@ pub fn fold(text: Str) -> Text {
 
 // An IPv6 address that wraps an IPv4 one is taken as that address.
 pub fn parse_address(word: Str) -> Indicator? {
-  address = try (addr.parse(word) else parse_padded_ipv4(word))
-  Indicator { kind: :address, value: "{address.destination()}" }
+  Indicator { kind: :address, value: "{(try read_address(word)).destination()}" }
 }
+
+// Reads an address and a prefix length or a netmask, and clears any bits after the prefix.
+pub fn parse_network(word: Str) -> addr.Net? {
+  (start, some(extent)) = word.cut('/') else return none
+  address = try read_address(start)
+  network = match extent.parse_digits(10) {
+    some(bits) => try addr.Net.new(address, bits)
+    none => try addr.Net.from_mask(address, try read_address(extent))
+  }
+
+  wrapped_network(network) else network
+}
+
+// Returns the IPv4 network whose addresses this one wraps, since those are what's looked up. A
+// translator's whole prefix would stand for every address, so it's left as it is.
+fn wrapped_network(network: addr.Net) -> addr.Net? {
+  (first, last) = (network.first.destination(), network.last().destination())
+  if first is :v6(_, _) { return none }
+
+  for bits in reverse 1..=32 {
+    if addr.Net.new(first, bits) is some(wrapped) and wrapped.contains(last) { return wrapped }
+  }
+
+  none
+}
+
+fn read_address(word: Str) -> addr.Addr? { addr.parse(word) else parse_padded_ipv4(word) }
 
 // Some logs line up their columns, as in 010.000.002.015.
 fn parse_padded_ipv4(word: Str) -> addr.Addr? {

@@ -10,16 +10,25 @@ pub type Mark = name(Text) | network(addr.Net)
 
 pub Mark is Json
 
-// Returns the marks that cover what someone wrote, or none if nothing in it could be matched.
+// Returns the marks that cover what someone wrote, or none if they couldn't.
 pub fn parse_marks(text: Str) -> List<Mark>? {
   written = indicators.fold(text.trim().trim_prefix("*").trim_prefix("."))
-  if written.contains("/") and addr.parse_net_masked(written) is some(network) {
-    return [:network(network)]
-  }
+  plain = extraction.plain_text(written)
+  if indicators.parse_network(plain) is some(network) { return [:network(network)] }
+  if means_many_addresses(plain) { return none }
 
   var marks: List<Mark> = extraction.extract(written).map(found => :name(found.value))
-  if indicators.ascii_name(written) is some(name) { marks.push_unique(:name(name)) }
+  if indicators.ascii_name(plain) is some(name) { marks.push_unique(:name(name)) }
   if marks.is_empty() { none } else { marks }
+}
+
+// Of a range, a list of networks or a network with a slip in it, only the addresses that are
+// written out would be marked, and nobody would notice.
+fn means_many_addresses(text: Str) -> Bool {
+  (before, some(after)) = text.cut(if text.has('/') { '/' } else { '-' }) else return false
+  (start, rest) = (before.words().last() else "", (after.words().first() else "").cut(',').0)
+  indicators.parse_address(start) is not none
+    and (rest.parse_digits(10) is not none or indicators.parse_address(rest) is not none)
 }
 
 pub type Secrets { names: Set<List<u8>> = Set(), networks: Set<addr.Net> = Set() }

@@ -68,3 +68,25 @@ test "the addresses beside the private ranges may be sent" {
   )
   expect not is_hidden(outside, by: "corp.test")
 }
+
+test "a mark for many addresses is refused if it would hide only some" {
+  expect parse_marks(
+    each(
+      "198.51.100.0/33",
+      "198.51.100.0 / 24",
+      "198.51.100.0/255.0.255.0",
+      "198.51.100.0/24, 192.0.2.0/24",
+      "198.51.100.1-198.51.100.9",
+      "198.51.100.1-9",
+      "2001:db8::1 - 2001:db8::9",
+    )
+  ) is none
+  expect is_hidden("203.0.113.7", by: each("203.0.113.7/login", "http://203.0.113.7/1"))
+}
+
+test "a network hides just the addresses that it wraps" {
+  mark = each("64:ff9b::c633:6400/120", "2002:c633:6400::/40", "::ffff:198.51.100.0/120")
+  expect is_hidden(each("198.51.100.0", "198.51.100.255"), by: mark)
+  expect not is_hidden(each("198.51.99.255", "198.51.101.0"), by: mark)
+  expect not is_hidden("198.51.100.7", by: each("64:ff9b::/96", "2002::/16"))
+}
