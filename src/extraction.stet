@@ -1,6 +1,7 @@
 // Finds the indicators in a case's text. A name has to be found whole, because a fragment of a
 // confidential one wouldn't be recognized, and would be sent outside.
 import unicode
+import ./escapes
 import ./indicators { Indicator }
 
 // The ways in which analysts and logs disguise a name, so that nobody follows it by mistake.
@@ -8,14 +9,18 @@ const disguises: List<(Text, Text)> = [
   ("[dot]", "[.]"),
   ("(dot)", "[.]"),
   ("(.)", "[.]"),
+  (`{dot}`, "[.]"),
   (`{.}`, "[.]"),
+  ("[[.]]", "[.]"),
+  (`\[.\]`, "[.]"),
   (" [.] ", "."),
   ("[.]", "."),
   (`\.`, "."),
   ("[:]", ":"),
   ("[://]", "://"),
   (`\/`, "/"),
-  ("[at]", "@"),
+  ("[at]", "[@]"),
+  (" [@] ", "@"),
   ("[@]", "@"),
 ]
 
@@ -42,7 +47,7 @@ pub fn extract(text: Str) -> List<Indicator> { extract_for_lookup(text, _ => fal
 // The same, but takes only hosts from a private URL, which is one whose host is withheld.
 pub fn extract_for_lookup(text: Str, is_withheld: fn(Str) -> Bool) -> List<Indicator> {
   var found = Set<Indicator>()
-  for stretch in unicode.split_where(undisguise(text), c => ends_url(c)) {
+  for stretch in unicode.split_where(unwrap(text), c => ends_url(c)) {
     var is_in_private_url = false
     for phrase in stretch.split_in(dividers) {
       // The backslashes of a share are read as slashes, but don't make it a URL.
@@ -58,12 +63,25 @@ pub fn extract_for_lookup(text: Str, is_withheld: fn(Str) -> Bool) -> List<Indic
 }
 
 // Returns a mark's text with its disguises and its escapes undone.
-pub fn plain_text(text: Str) -> Text { indicators.fold(decode_percents(undisguise(text))) }
+pub fn plain_text(text: Str) -> Text { unescape(unwrap(text)) }
 
-fn undisguise(text: Str) -> Text {
-  var plain = indicators.fold(text)
-  for (disguise, meaning) in disguises { plain = plain.replace(disguise, meaning) }
-  plain
+// Undoes all but the escapes, which have to wait until it's known where each URL ends.
+fn unwrap(text: Str) -> Text {
+  decoded = escapes.decode_references(escapes.without_colors(indicators.fold(text)))
+  undisguise(indicators.fold(decoded))
+}
+
+// A disguise may itself have been escaped, as in "evil%5B.%5Dtest".
+fn unescape(take text: Text) -> Text {
+  if escapes.decode(text) is some(decoded) { undisguise(indicators.fold(decoded)) } else { text }
+}
+
+fn undisguise(take text: Text) -> Text {
+  for (disguise, meaning) in disguises {
+    if text.contains(disguise) { text = text.replace(disguise, meaning) }
+  }
+
+  text
 }
 
 // A private URL that begins in this line takes up the rest of it.
@@ -73,7 +91,7 @@ fn in_line(
   edit is_in_private_url: Bool,
   is_withheld: fn(Str) -> Bool,
 ) -> List<Indicator> {
-  decoded = indicators.fold(decode_percents(mask_users(line)))
+  decoded = unescape(mask_users(line))
   locations = decoded.split_text("://")
   var found = List<Indicator>()
   for position, location in locations {
@@ -99,7 +117,9 @@ fn resolve_backslashes(phrase: Str) -> Text {
   phrase.replace(`\n`, " ").replace(`\r`, " ").replace(`\t`, " ")
 }
 
-fn is_windows_path(phrase: Str) -> Bool { phrase.slice(1, 3) == `:\` or phrase.contains(`\\`) }
+fn is_windows_path(phrase: Str) -> Bool {
+  (phrase.slice(1, 3) == `:\` and phrase[0].is_letter()) or phrase.contains(`\\`)
+}
 
 // A user or a password spells # as %23. Decoded, it would end the host, and the user's name would
 // be taken for one.
@@ -119,43 +139,6 @@ fn mask_users(line: Str) -> Text {
   }
 
   masked
-}
-
-// Decodes each run of %XX escapes that spells UTF-8, however many times it was encoded.
-fn decode_percents(text: Str) -> Text {
-  var decoded = List<u8>(), at = 0
-  while at < text.size {
-    var run = List<u8>(), end = at
-    while escape_at(text, end) is some((byte, next)) {
-      run.push(byte)
-      end = next
-    }
-
-    end = max(end, at + 1)
-    decoded.extend(
-      if run.size > 0 and run.utf8() is not none { run[..] } else { text.bytes[at..end] }
-    )
-    at = end
-  }
-
-  decoded.into_text() else panic("only whole characters were replaced")
-}
-
-// Returns the byte that's escaped at this offset, and where its escape ends.
-fn escape_at(text: Str, at: Int) -> (u8, Int)? {
-  if text.get(at) != '%' { return none }
-
-  var byte = try hex_byte_at(text, at + 1), end = at + 3
-  while byte == '%' and hex_byte_at(text, end) is some(inner) {
-    byte = inner
-    end += 2
-  }
-
-  (byte, end)
-}
-
-fn hex_byte_at(text: Str, at: Int) -> u8? {
-  u8.of(try (try text.slice(at, at + 2)).parse_digits(16))
 }
 
 // Of a URL or a mail address only the host counts, since its user and path may be an internal

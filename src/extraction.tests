@@ -19,6 +19,11 @@ test "disguised names are found whole" {
       `a\.b\.test`,
       "a.b\u{ad}.test",
       "a%2Eb%252etest",
+      "a.b%5B.%5Dtest",
+      "jos%E9%40a.b.test",
+      `\u003ca.b\x2etest\u003e`,
+      "a.b&#46;test",
+      "a.\u{1b}[31mb\u{1b}[0m.test",
       `first\na.b.test`,
       "like '%a.b.test%'",
     )
@@ -78,6 +83,8 @@ test "a file's name isn't a domain, but may have a hash in it" {
   expect found(each("{md5}.exe", "/tmp/md5_{md5}", `C:\temp\{md5}.bin`.replace(`{md5}`, md5)))
     == md5
 }
+
+test "only a letter names a drive" { expect found(`_:\u003affff:192.0.2.1_`) == "192.0.2.1" }
 
 test "times, versions and code aren't indicators" {
   expect found("at 12:30:45, e.g. v1.2.3 or 1.2.3.4.5, add::face :: 00:1a:2b:3c:4d:5e 100%") == ""
