@@ -28,6 +28,7 @@
 - Escapes (`%2E`, `\x2e`, `\u002e` and `&#46;`) are decoded, even in a disguise, and a terminal's colors are dropped. In a Windows path a backslash is always a slash.
 - A dotted word is a domain unless it ends like a file's name, so a bare `ann.lee` is looked up.
 - A name is taken whole or not at all. One whose last label can't be a top-level domain, such as `db.prod.k8s`, is skipped.
+- A name ends where prose may begin, so `evil.test-related` gives `evil.test`. But nothing is cut from a name that's withheld when its case is taken in, such as `db.acme-corp` or `db.corp.中国`. It's skipped.
 - International domains are looked up as Punycode. In a case's text, one in a script with no capitals, such as Chinese or Arabic, is recognized only in its `xn--` form.
 - An IPv6 address that wraps an IPv4 one counts as that address, and `010.0.0.1` is decimal.
 - A case with no indicators is unknown. Two cases with the same id are separate cases.

@@ -1,6 +1,6 @@
 // Undoes the escapes with which URLs, logs and web pages spell a character. Left in, they would cut
 // a name short or be taken for part of it, and a confidential one wouldn't be recognized.
-import unicode
+import ./indicators
 
 const escape_starts = ascii_set(`%\`)
 const digits = ascii_set("0123456789")
@@ -70,7 +70,8 @@ pub fn decode_references(text: Str) -> Text {
     (start, set, radix) = if rest.starts_with("x") { (1, hex_digits, 16) } else { (0, digits, 10) }
     end = rest.skip(start, set)
     c = try char_of(try rest[start..end].parse_digits(radix))
-    is_wanted = unicode.is_letter(c) or c is '0'..='9' | '.' | '-' | '_' | ':' | '@' | '/'
+    is_wanted =
+      indicators.is_letter_or_mark(c) or c is '0'..='9' | '.' | '-' | '_' | ':' | '@' | '/'
     if is_wanted and rest.get(end) == ';' { some(("{c}", end + 1)) } else { none }
   })
 }

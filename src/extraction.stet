@@ -105,6 +105,11 @@ fn in_line(
     }
   }
 
+  if found.any(indicator => indicator.kind is :domain) {
+    fragments = withheld_fragments(decoded, is_withheld)
+    found.retain(indicator => not fragments.has(indicator))
+  }
+
   found
 }
 
@@ -208,6 +213,64 @@ fn addresses_and_hashes(name: Str) -> List<Indicator> {
   name.split_in(joiners)
     .filter_map(part => indicators.parse_address(part) else indicators.parse_hash(part))
 }
+
+// ## Names that are cut short
+
+// What looks like prose after a name may be the rest of it, as in "db.acme-corp" or "db.corp.中国".
+// Returns the domains that would be sent because a withheld name was cut in that way.
+fn withheld_fragments(line: Str, is_withheld: fn(Str) -> Bool) -> Set<Indicator> {
+  var fragments = Set<Indicator>()
+  if line.is_ascii() and line.find_in(joiners) is none { return fragments }
+
+  for word in whole_words(line) {
+    if word.is_ascii() and word.cut_last('.').1?.find_in(joiners) is none { continue }
+
+    parts = in_words(word).filter(part => part.kind is :domain and not is_withheld(part.value))
+    if not parts.is_empty() and begins_with_withheld(word, is_withheld) { fragments.extend(parts) }
+  }
+
+  fragments
+}
+
+// A script with no case has no spaces either, so a name may end after any of its letters.
+fn begins_with_withheld(word: Str, is_withheld: fn(Str) -> Bool) -> Bool {
+  if indicators.ascii_name(word) is some(name) and is_withheld(name) { return true }
+
+  (_, rest) = unicode.split_prefix_where(word, c => c == '.' or is_caseless(c))
+  for (at, c) in unicode.char_indices(rest) {
+    if not is_caseless(c) { continue }
+
+    name = indicators.ascii_name(rest[..at + c.utf8_size()]) else return false
+    if is_withheld(name) { return true }
+  }
+
+  false
+}
+
+// Here a word may have labels in a script with no case. It still ends where a letter of such a
+// script touches one of another, since that's prose.
+fn whole_words(line: Str) -> List<Str> {
+  var words = List<Str>(), start = 0, previous = ' '
+  for (at, c) in unicode.char_indices(line) {
+    if c == ':' or not (is_in_word(c) or is_caseless(c)) {
+      words.push(line[start..at])
+      start = at + c.utf8_size()
+    } else if c != '.' and previous != '.' and is_caseless(c) != is_caseless(previous) {
+      words.push(line[start..at])
+      start = at
+    }
+
+    previous = c
+  }
+
+  words.push(line[start..])
+  words
+    .flat_map(run => run.split_text(".."))
+    .map(word => word.trim_chars(punctuation))
+    .filter(word => word.has('.'))
+}
+
+fn is_caseless(c: Char) -> Bool { not is_in_word(c) and indicators.is_letter_or_mark(c) }
 
 // ## Private URLs
 

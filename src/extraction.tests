@@ -41,6 +41,14 @@ test "a name goes on through a disguised dot with spaces, so that no fragment is
   expect found(each("evil.test (dot) a", "db.prod [.] k8s")) == ""
 }
 
+test "no fragment of a withheld name is taken, but what stands beside it is" {
+  text = "db.acme-corp evil.test-related 192.0.2.1-acme-corp 见。db.corp.中国了。访问bad.test。然后db.corp.test。好"
+  withheld = ["acme-corp", "corp.xn--fiqs8s", "corp.test"]
+  taken = extract_for_lookup(text, host => withheld.any(name => host.ends_with(name)))
+  expect taken.map(indicator => indicator.value)
+    == ["evil.test", "192.0.2.1", "bad.test", "db.corp.test"]
+}
+
 test "addresses are found beside labels, ports and each other" {
   expect found("src:192.0.2.1:443 192.0.2.2-192.0.2.3 dst=192.0.2.4/443")
     == "192.0.2.1 192.0.2.2 192.0.2.3 192.0.2.4"

@@ -106,3 +106,7 @@ pub fn ascii_name(word: Str) -> Text? {
 fn is_label(label: Str) -> Bool {
   1 <= label.size <= max_label_bytes and label.bytes.all(c => label_bytes.has(c))
 }
+
+pub fn is_letter_or_mark(c: Char) -> Bool {
+  unicode.is_letter(c) or unicode.category(c) is :nonspacing_mark | :spacing_mark
+}

@@ -23,23 +23,26 @@ with Peers = Listener {}
 
 // `mark` has to keep `written` inside, and a private address needs none. `value` is what's looked
 // up with no mark. Each host begins with "db.prod", which would be sent if its name were cut short.
-table Secret  | mark: Str                          | written: Str                       | value: Str {
-  domain      | "corp.test"                        | "corp.test"                        | "corp.test"
-  host        | "merger.test"                      | "db.prod.merger.test"              | "db.prod.merger.test"
-  lure        | "partner.test"                     | "vpn-partner.test.evil.test"       | "vpn-partner.test.evil.test"
-  word        | "bluebird"                         | "db.prod.bluebird-files.test"      | "db.prod.bluebird-files.test"
-  accented    | "bücher.test"                      | "db.prod.bücher.test"              | "db.prod.xn--bcher-kva.test"
-  punycode    | "пример.рф"                        | "db.prod.xn--e1afmkfd.xn--p1ai"    | "db.prod.xn--e1afmkfd.xn--p1ai"
-  odd_ending  | "corp.k8s"                         | "db.prod.corp.k8s"                 | ""
-  hash        | "44d88612fea8a8f36de82e1278abb02f" | "44d88612fea8a8f36de82e1278abb02f" | "44d88612fea8a8f36de82e1278abb02f"
-  address     | "203.0.113.7"                      | "203.000.113.007"                  | "203.0.113.7"
-  wrapped     | "203.0.113.8"                      | "::ffff:203.0.113.8"               | "203.0.113.8"
-  network     | "198.51.100.0/26"                  | "198.51.100.7"                     | "198.51.100.7"
-  padded      | "198.051.100.064/26"               | "198.51.100.70"                    | "198.51.100.70"
-  netmask     | "198.51.100.128/255.255.255.192"   | "198.51.100.130"                   | "198.51.100.130"
-  nat64       | "64:ff9b::c633:64c0/122"           | "64:ff9b::198.51.100.200"          | "198.51.100.200"
-  six_to_four | "2002:c000:207::/48"               | "2002:c000:207:1::1"               | "192.0.2.7"
-  private     | ""                                 | "172.16.0.5"                       | ""
+table Secret    | mark: Str                          | written: Str                       | value: Str {
+  domain        | "corp.test"                        | "corp.test"                        | "corp.test"
+  host          | "merger.test"                      | "db.prod.merger.test"              | "db.prod.merger.test"
+  lure          | "partner.test"                     | "vpn-partner.test.evil.test"       | "vpn-partner.test.evil.test"
+  word          | "bluebird"                         | "db.prod.bluebird-files.test"      | "db.prod.bluebird-files.test"
+  accented      | "bücher.test"                      | "db.prod.bücher.test"              | "db.prod.xn--bcher-kva.test"
+  punycode      | "пример.рф"                        | "db.prod.xn--e1afmkfd.xn--p1ai"    | "db.prod.xn--e1afmkfd.xn--p1ai"
+  hyphen_ending | "acme-corp"                        | "db.prod.acme-corp"                | "db.prod.acme"
+  chinese       | "中文.test"                        | "db.prod.中文.test"                | "db.prod"
+  hindi_ending  | "corp.भारत"                        | "db.prod.corp.भारत"                | "db.prod.corp"
+  odd_ending    | "corp.k8s"                         | "db.prod.corp.k8s"                 | ""
+  hash          | "44d88612fea8a8f36de82e1278abb02f" | "44d88612fea8a8f36de82e1278abb02f" | "44d88612fea8a8f36de82e1278abb02f"
+  address       | "203.0.113.7"                      | "203.000.113.007"                  | "203.0.113.7"
+  wrapped       | "203.0.113.8"                      | "::ffff:203.0.113.8"               | "203.0.113.8"
+  network       | "198.51.100.0/26"                  | "198.51.100.7"                     | "198.51.100.7"
+  padded        | "198.051.100.064/26"               | "198.51.100.70"                    | "198.51.100.70"
+  netmask       | "198.51.100.128/255.255.255.192"   | "198.51.100.130"                   | "198.51.100.130"
+  nat64         | "64:ff9b::c633:64c0/122"           | "64:ff9b::198.51.100.200"          | "198.51.100.200"
+  six_to_four   | "2002:c000:207::/48"               | "2002:c000:207:1::1"               | "192.0.2.7"
+  private       | ""                                 | "172.16.0.5"                       | ""
 }
 
 table Dot          | text: Str {
