@@ -31,6 +31,7 @@
 - A name ends where prose may begin, so `evil.test-related` gives `evil.test`. But nothing is cut from a name that's withheld when its case is taken in, such as `db.acme-corp` or `db.corp.中国`. It's skipped.
 - International domains are looked up as Punycode. In a case's text, one in a script with no capitals, such as Chinese or Arabic, is recognized only in its `xn--` form.
 - An IPv6 address that wraps an IPv4 one counts as that address, and `010.0.0.1` is decimal.
+- If a label or a port could be part of an IPv6 address, as in `db:fd00::1`, the reading whose first group has four digits wins.
 - A case with no indicators is unknown. Two cases with the same id are separate cases.
 
 ### Private URLs

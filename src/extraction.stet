@@ -179,15 +179,37 @@ fn is_in_word(c: Char) -> Bool {
 
 // A colon may be part of an IPv6 address, or may come after a label or before a port.
 fn in_word(word: Str) -> List<Indicator> {
-  (_, some(after_label)) = word.cut(':') else return in_name(word)
-  for candidate in [word, word.trim_suffix(":"), after_label] {
-    // Without the test for a digit, code such as `add::face` would be an address.
-    if candidate.contains(":") and candidate.bytes.any(c => c.is_digit()) {
-      if indicators.parse_address(candidate) is some(address) { return [address] }
+  if not word.has(':') { return in_name(word) }
+  if ipv6_in(word) is some(address) { return [address] }
+
+  word.split(':').list().flat_map(name => in_name(name.trim_chars(punctuation)))
+}
+
+// A label or a port may look like one of the address's groups. Taking the wrong groups would send
+// most of a private address, so this prefers a reading that begins as real addresses do.
+fn ipv6_in(word: Str) -> Indicator? {
+  if not word.contains("::") and word.count(":") < 6 { return none }
+
+  (label, after_label) = word.cut(':')
+  last_part = label.split_in(punctuation).last() else label
+  var first: Indicator? = none
+  for start in [word, word[label.size - last_part.size..], after_label else word] {
+    for candidate in [start, start.trim_suffix(":"), without_port(start)] {
+      // Without the test for a digit, code such as `add::face` would be an address.
+      if not candidate.has(':') or not candidate.bytes.any(c => c.is_digit()) { continue }
+
+      address = indicators.parse_address(candidate) else continue
+      if begins_as_real(address.value) { return address }
+      first = first else address
     }
   }
 
-  word.split(':').list().flat_map(name => in_name(name.trim_chars(punctuation)))
+  first
+}
+
+// 64:ff9b is the only prefix in use that has a short first group.
+fn begins_as_real(address: Str) -> Bool {
+  address.find(':') is none | some(0 | 4) or address.starts_with("64:ff9b:")
 }
 
 fn in_name(name: Str) -> List<Indicator> {

@@ -56,6 +56,13 @@ test "addresses are found beside labels, ports and each other" {
     == "2001:db8::1 2001:db8::2 2001:db8::3 2001:db8::"
 }
 
+test "an IPv6 address is taken whole, even if its label or its port could be one of its groups" {
+  expect found(
+    each("fd12:3456:0:0:0:0:0:1:443", "ip_fd12:3456::1", "db:fd12:3456::1", "7:fd12:3456::1:51234")
+  ) == "fd12:3456::1"
+  expect found("100::1 64:ff9b:1::9") == "100::1 64:ff9b:1::9"
+}
+
 test "only the host of a URL, a mail address or a share counts" {
   expect found(
     each(

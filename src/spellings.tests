@@ -42,6 +42,8 @@ table Secret    | mark: Str                          | written: Str             
   netmask       | "198.51.100.128/255.255.255.192"   | "198.51.100.130"                   | "198.51.100.130"
   nat64         | "64:ff9b::c633:64c0/122"           | "64:ff9b::198.51.100.200"          | "198.51.100.200"
   six_to_four   | "2002:c000:207::/48"               | "2002:c000:207:1::1"               | "192.0.2.7"
+  ipv6          | "2001:db8:1::/48"                  | "2001:0db8:1:2:3:4:5:6"            | "2001:db8:1:2:3:4:5:6"
+  private_ipv6  | ""                                 | "fd12:3456:0:0:0:0:0:1"            | ""
   private       | ""                                 | "172.16.0.5"                       | ""
 }
 
@@ -114,6 +116,8 @@ table Frame    | before: Str            | after: Str {
   sentence     | "(see "                | ".)"
   emphasis     | "_"                    | "_"
   argument     | "dst="                 | "&x=1"
+  with_port    | "src:"                 | ":443"
+  numbered     | "12:"                  | ""
   column       | "12:30:45,"            | ";ok"
   url          | "hxxps://ann.lee:pw@"  | "/a.name?b=c.name"
   inner_url    | "/r?to=https%3A%2F%2F" | "%2Fa.name"
