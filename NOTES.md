@@ -42,7 +42,8 @@
 
 ### Confidentiality
 - A mark holds for every case from then on, and nothing lifts it. It can't recall a lookup that an earlier case has already sent.
-- A marked or internal name also hides any name that has it between punctuation, such as `corp.example.evil.example`, but not `notcorp.example`.
+- A marked or internal name also hides any name that has it between punctuation, such as `corp.example.evil.example`, but not `notcorp.example`. An international label is compared in its `xn--` form, so `münchen-corp.example` isn't hidden.
+- A name that spells out a private or marked address is withheld too, as `10.0.0.5.https` and `5.0.0.10.in-addr.arpa` are.
 - A network is an address and a prefix length or a netmask. A mark that's a range, a list of networks or a network with a slip in it is refused.
 - An IPv6 network that wraps an IPv4 one counts as that network. A translator's whole prefix, such as `64:ff9b::/96`, hides no IPv4 address.
 - Only the two fields mark a case. Words in its text, such as "TLP:RED", don't.

@@ -2,7 +2,7 @@
 // confidential one wouldn't be recognized, and would be sent outside.
 import unicode
 import ./escapes
-import ./indicators { Indicator }
+import ./indicators { Indicator, joiners }
 
 // The ways in which analysts and logs disguise a name, so that nobody follows it by mistake.
 const disguises: List<(Text, Text)> = [
@@ -37,7 +37,6 @@ const file_endings = Set.of(
 const host_ends = ascii_set("/?")
 const host_ends_with_scheme = ascii_set("/?#")
 const dividers = ascii_set(",;|'")  // These divide a log's columns, but may also be in a URL.
-const joiners = ascii_set("-_")
 const punctuation = ascii_set(".-_")
 
 // Returns each indicator once, in the order that they first appear. No URL counts as private, so

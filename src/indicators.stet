@@ -1,5 +1,6 @@
 // The things that are looked up. Each has one spelling, so that no rule can be dodged by another.
 import addr
+import codec
 import json { Json }
 import unicode
 import ./punycode
@@ -8,6 +9,7 @@ const max_domain_bytes = 253  // These two limits are DNS's.
 const max_label_bytes = 63
 
 const label_bytes = ascii_set_where(c => c is 'a'..='z' | '0'..='9' | '-' | '_')
+pub const joiners = ascii_set("-_")
 
 pub type Kind = address | domain | hash
 
@@ -109,4 +111,33 @@ fn is_label(label: Str) -> Bool {
 
 pub fn is_letter_or_mark(c: Char) -> Bool {
   unicode.is_letter(c) or unicode.category(c) is :nonspacing_mark | :spacing_mark
+}
+
+// Returns the addresses that a longer name spells out, as "192.0.2.1.https" in a packet trace and
+// "1.2.0.192.in-addr.arpa" in a DNS log do.
+pub fn addresses_in(name: Str) -> List<addr.Addr> {
+  if name.count(".") < 4 { return [] }
+  if name.strip_suffix(".in-addr.arpa") is some(octets) {
+    return dotted_addresses(octets.split('.').list().reversed().join("."))
+  }
+
+  if name.strip_suffix(".ip6.arpa") is some(digits) {
+    bytes = codec.from_hex(digits.split('.').list().reversed().join("")) else []
+    if addr.from_bytes(bytes) is some(address) { return [address.destination()] }
+  }
+
+  dotted_addresses(name)
+}
+
+fn dotted_addresses(name: Str) -> List<addr.Addr> {
+  var found = List<addr.Addr>()
+  for part in name.split_in(joiners) {
+    labels = part.split('.').list()
+    for end in 4..=labels.size {
+      if not labels[end - 4..end].all(label => label.parse_digits(10) is not none) { continue }
+      if parse_padded_ipv4(labels[end - 4..end].join(".")) is some(address) { found.push(address) }
+    }
+  }
+
+  found
 }

@@ -79,11 +79,18 @@ pub proof fn hosts_are_judged_as_indicators(secrets: Secrets, indicator: Indicat
 pub fn Secrets.hides_host(self, host: Str) -> Bool {
   claim result
     == ((addr.parse(host) is some(address) and @hides_address(address))
-      or @names_part_of(host.bytes))
+      or @names_part_of(host.bytes)
+      or @hides_address_in(host))
 
   if addr.parse(host) is some(address) and @hides_address(address) { return true }
 
-  @has_name_in(host.bytes)
+  @has_name_in(host.bytes) or @hides_address_in(host)
+}
+
+// A single address is marked as a name.
+fn Secrets.hides_address_in(self, name: Str) -> Bool {
+  indicators.addresses_in(name)
+    .any(address => @hides_address(address) or @names.has("{address}".bytes))
 }
 
 fn Secrets.hides_address(self, address: addr.Addr) -> Bool {

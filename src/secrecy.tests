@@ -90,3 +90,17 @@ test "a network hides just the addresses that it wraps" {
   expect not is_hidden(each("198.51.99.255", "198.51.101.0"), by: mark)
   expect not is_hidden("198.51.100.7", by: each("64:ff9b::/96", "2002::/16"))
 }
+
+test "a name is hidden if it spells out a hidden address" {
+  expect is_hidden(
+    each("10.0.0.5.https", "a-198.51.100.7-b.wildcard.test", "7.100.51.198.in-addr.arpa"),
+    by: each("198.51.100.7", "198.51.100.0/24"),
+  )
+  expect not is_hidden(
+    each("10.2.0.192.in-addr.arpa", "110.0.0.5.test", "10.0.0.a.test"),
+    by: "corp.test",
+  )
+
+  address = addr.parse(each("fd00::1", "2001:db8::7", "2001:db9::7")) else panic("it's valid")
+  expect is_hidden(address.reverse_dns_name(), by: "2001:db8::7") == ("{address}" != "2001:db9::7")
+}

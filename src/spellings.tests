@@ -43,6 +43,8 @@ table Secret    | mark: Str                          | written: Str             
   nat64         | "64:ff9b::c633:64c0/122"           | "64:ff9b::198.51.100.200"          | "198.51.100.200"
   six_to_four   | "2002:c000:207::/48"               | "2002:c000:207:1::1"               | "192.0.2.7"
   ipv6          | "2001:db8:1::/48"                  | "2001:0db8:1:2:3:4:5:6"            | "2001:db8:1:2:3:4:5:6"
+  reversed      | "203.0.113.9"                      | "9.113.0.203.in-addr.arpa"         | "9.113.0.203.in-addr.arpa"
+  named_port    | ""                                 | "10.0.0.5.https"                   | ""
   private_ipv6  | ""                                 | "fd12:3456:0:0:0:0:0:1"            | ""
   private       | ""                                 | "172.16.0.5"                       | ""
 }
