@@ -79,9 +79,17 @@ fn reject(line: [u8], reason: Str) -> Arrival {
     marks += marks_of(extraction.extract(doc.at("text").as_text() else ""))
   }
 
-  for name in doc.at("confidential_names").decode<List<Text>>() catch _ { List<Text>() } {
+  for name in texts_in(doc.at("confidential_names")) {
     marks += secrecy.parse_marks(name) else marks_of(extraction.extract(name))
   }
 
   Arrival { marks, outcome: :rejected(Rejection { case: doc.at("id").as_text(), reason }) }
+}
+
+// The mistake may be a name that isn't in a list, or something else among the names.
+fn texts_in(names: json.Node) -> List<Text> {
+  if names.as_text() is some(name) { return [name] }
+
+  items = names.as_list() else return []
+  items.filter_map(item => item.as_text().map(name => copy name))
 }

@@ -45,3 +45,9 @@ test "a rejected case's marks still hold" {
     == ["a.test", "b.test"]
   expect marked(`{"confidential_names":["192.0.2.1-192.0.2.9"]}`) == ["192.0.2.1", "192.0.2.9"]
 }
+
+test "a mark holds even if the list that it's in is the mistake" {
+  names = each(`"b.test"`, `["b.test",null]`, `[7,"b.test"]`)
+  expect marked(`{"id":"C-1","deadline_seconds":5,"text":"","confidential_names":` + names + "}")
+    == ["b.test"]
+}
