@@ -191,19 +191,23 @@ fn ipv6_in(word: Str) -> Indicator? {
 
   (label, after_label) = word.cut(':')
   last_part = label.split_in(punctuation).last() else label
-  var first: Indicator? = none
-  for start in [word, word[label.size - last_part.size..], after_label else word] {
+  rest = after_label else word
+  for start in [word, word[label.size - last_part.size..], rest] {
     for candidate in [start, start.trim_suffix(":"), without_port(start)] {
-      // Without the test for a digit, code such as `add::face` would be an address.
-      if not candidate.has(':') or not candidate.bytes.any(c => c.is_digit()) { continue }
-
-      address = indicators.parse_address(candidate) else continue
-      if begins_as_real(address.value) { return address }
-      first = first else address
+      if parse_ipv6(candidate) is some(address) and begins_as_real(address.value) { return address }
     }
   }
 
-  first
+  parse_ipv6(word) else parse_ipv6(word.trim_suffix(":")) else parse_ipv6(rest)
+}
+
+// Without the test for a digit, code such as `add::face` would be an address.
+fn parse_ipv6(text: Str) -> Indicator? {
+  if text.has(':') and text.bytes.any(c => c.is_digit()) {
+    indicators.parse_address(text)
+  } else {
+    none
+  }
 }
 
 // 64:ff9b is the only prefix in use that has a short first group.

@@ -60,6 +60,7 @@ test "an IPv6 address is taken whole, even if its label or its port could be one
   expect found(
     each("fd12:3456:0:0:0:0:0:1:443", "ip_fd12:3456::1", "db:fd12:3456::1", "7:fd12:3456::1:51234")
   ) == "fd12:3456::1"
+  expect found("192.0.2.1::443") == "192.0.2.1"
   expect found("100::1 64:ff9b:1::9") == "100::1 64:ff9b:1::9"
 }
 
