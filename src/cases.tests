@@ -20,6 +20,8 @@ test "a case marks the names that it lists, or all that it has" {
   expect marked(start + `"confidential":true}`) == ["a.test", "192.0.2.1"]
   expect marked(start + `"confidential_names":["B.test","192.0.2.0/24"]}`)
     == ["b.test", "192.0.2.0/24"]
+  expect marked(start + `"confidential":true,"confidential_names":["b.test"]}`)
+    == ["a.test", "192.0.2.1", "b.test"]
 }
 
 test "a case with a mistake is rejected by its id" {

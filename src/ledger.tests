@@ -77,3 +77,13 @@ test "restarts lose no mark and no call, and make up none" (runs: List<Run>) {
     _ = tasks.sleep(1s * run.downtime)
   }
 }
+
+test "a service that leaves the config and comes back has still spent its calls" {
+  for configured in [services[..], services[1..]] {
+    var ledger = Ledger.open("state", configured), quotas = ledger.quotas()
+    expect quotas[0].try_spend(:urgent)
+    ledger.save(quotas)
+  }
+
+  expect Ledger.open("state", services).quotas().map(quota => quota.recent.size) == [1, 1]
+}

@@ -203,6 +203,20 @@ test "a clock that's set back doesn't lock the quota up for longer than its peri
   })
 }
 
+test "a date that's corrected while the worker runs doesn't refill the quota at the next start" {
+  with_worker(() => {
+    process = start_command(command)
+    wait(1s)
+    move_clock(1000h)
+    process.type_text(case_line("C-1", "192.0.2.1 192.0.2.2 192.0.2.3"))
+    process.close_input()
+    expect process.wait_for_exit(1m) == 0
+
+    run = run_command(command, input: case_line("C-2", "192.0.2.4", seconds: 2))
+    expect digest(run.stdout) == ["C-2 unknown"] and asked().size == 3
+  })
+}
+
 test "whatever fails, no quota is exceeded and no reported case's mark is lost" {
   with_worker(() => {
     first = case_line("C-1", "192.0.2.1 192.0.2.2", more: `,"confidential_names":["secret.test"]`)

@@ -89,6 +89,7 @@ fn Worker.handle_round(edit self) {
   // Saving comes first, so that a crash can't hand back a call or lose a reported case's marks.
   claim before hand_out(_) { last Ledger.save returned _ }
   claim before deliver(_) { last Ledger.save returned _ }
+  claim before Ledger.save(_, _) { Worker.take_in_events returned _ and Desk.step returned _ }
 
   rejections = @take_in_events()
   Actions { calls: to_make, messages } = take @desk.step()
@@ -99,6 +100,7 @@ fn Worker.handle_round(edit self) {
 
 fn Worker.wind_up(edit self) {
   claim before deliver(_) { last Ledger.save returned _ }
+  claim before Ledger.save(_, _) { Worker.take_in_events returned _ }
 
   rejections = @take_in_events()
   @ledger.save(@desk.gate.quotas)
@@ -107,6 +109,9 @@ fn Worker.wind_up(edit self) {
 
 // Returns the messages about any lines that were rejected.
 fn Worker.take_in_events(edit self) -> List<Message> {
+  // Deadlines and the ends of calls are counted from now, however long the worker has slept.
+  claim before Worker.take_in(_, _, _) { Desk.advance returned _ }
+
   var rejections = List<Message>()
   @desk.advance(Clock.monotonic())
   for event in take queue.drain(events) { @take_in(event, edit rejections) }
