@@ -61,6 +61,8 @@ test "a failed call is retried later each time, and then given up" {
   expect inquiry.tally() == Tally { lost: 100 } and inquiry.wanted(after: 1h) == []
 }
 
+expect [1, 2, 3, 6, 7, 1000].map(attempts => retry_delay(attempts)) == [1s, 2s, 4s, 32s, 1m, 1m]
+
 test "a new case starts a failed lookup over, but only after a rest" {
   var inquiry = inquiry_at([100])
   inquiry.call(0, :refused)

@@ -55,8 +55,10 @@ const config = `
   }
   `
 
-fn with_worker(scene: fn()) {
-  addressed = config.replace("ALPHA", peer_address("alpha")).replace("BETA", peer_address("beta"))
+fn with_worker(scene: fn()) { with_config(config, scene) }
+
+fn with_config(text: Str, scene: fn()) {
+  addressed = text.replace("ALPHA", peer_address("alpha")).replace("BETA", peer_address("beta"))
   files: [(Str, [u8])] = [
     ("setup/config.json", addressed),
     ("setup/blocked.txt", "listed.test\n"),
@@ -142,6 +144,41 @@ test "a service that hangs is unknown, and its retries use up the routine calls"
     expect process.wait_for_exit(2m) == 0
     expect digest(process.stdout()) == ["C-1 unknown", "C-3 harmless", "C-2 unknown"]
     expect process.stdout().contains(`{"source":"alpha","says":"unknown","why":"quota_exhausted"}`)
+  })
+}
+
+test "a service that fails is retried and shown as failed, and the log names no indicator" {
+  with_worker(() => {
+    set_peer("alpha", each(:drop, :down, :status(500)))
+    run = run_command(command, input: case_line("C-1", "192.0.2.1"))
+    expect digest(run.stdout) == ["C-1 unknown"] and run.stdout.contains(`"why":"failed"`)
+    expect run.stderr.count("no answer from alpha") == 3 and not run.stderr.contains("192.0.2.1")
+  })
+}
+
+test "of two services with the same trust, the quicker is asked first" {
+  with_config(config.replace(`"trust": 50`, `"trust": 200, "delay_seconds": 0.5`), () => {
+    expect run_command(command, input: case_line("C-1", "evil.test")).exit_code == 0
+    expect Peers.seen.map(call => call.service) == ["beta", "alpha"]
+  })
+}
+
+test "the setup says how long an answer is reused" {
+  with_config(config.replace(`"lists"`, `"remember_seconds": 60, "lists"`), () => {
+    process = start_command(command)
+    for expected_calls in [1, 1, 2] {
+      process.type_text(case_line("C-1", "192.0.2.1"))
+      wait(35s)
+      expect asked().size == expected_calls
+    }
+  })
+}
+
+test "the setup says how long a call may take" {
+  with_config(config.replace(`"trust": 200`, `"trust": 200, "timeout_seconds": 30`), () => {
+    set_peer("alpha", :slow(20s))
+    expect digest(run_command(command, input: case_line("C-1", "192.0.2.1")).stdout)
+      == ["C-1 harmless"]
   })
 }
 

@@ -26,7 +26,7 @@ test "each status has its meaning, whatever the body says" {
   expect reply_to(200, body) == :answer(:harmless)
   expect reply_to(404, body) == :answer(:unknown)
   expect reply_to(429, body) == :over_quota(1m)
-  expect reply_to(504, body) == :timed_out
+  expect reply_to(each(408, 504), body) == :timed_out
   expect reply_to(503, body) == :unavailable
   expect reply_to(each(202, 302, 401), body) == :refused
 }
@@ -34,4 +34,9 @@ test "each status has its meaning, whatever the body says" {
 test "a body that isn't an answer is never taken for one" {
   expect reply_to(200, each("", "<html>", `{}`, `{"verdict":"fine"}`, `{"verdict":"harmless"`))
     == :refused
+}
+
+test "a 429 says how long to pause" {
+  var http = web.FakeHttp { replies: [web.reply(429, "", [("retry-after", "7")])] }
+  expect ask_with(edit http) == :over_quota(7s)
 }
