@@ -8,7 +8,7 @@ import ./indicators { Indicator }
 import ./inquiries { CaseNumber, Inquiry, Profile, Reply, Waiter }
 import ./lists { KnownList }
 import ./reports { Message, Report, Supplement }
-import ./secrecy { Mark }
+import ./secrecy { Mark, Secrets }
 import ./verdicts { Verdict }
 
 pub unique data Call { inquiry: InquiryId, permit: Permit }
@@ -117,7 +117,7 @@ pub fn Desk.record(edit self, outcome: Outcome) {
 // ## What it tells the worker
 
 pub fn Desk.step(edit self) -> Actions {
-  claim every call in result.calls { not (old @gate).secrets.hides(call.permit.indicator) }
+  claim may_all_go(result.calls, (old @gate).secrets)
 
   while @deadlines.pop_due(@now) is some(number) { @report(number) }
   while @reviews.pop_due(@now) is some(id) { @review(id) }
@@ -125,6 +125,8 @@ pub fn Desk.step(edit self) -> Actions {
 
   var calls = List<Call>()
   for service in 0..@services.size {
+    invariant identical(@gate.secrets, old @gate.secrets) and may_all_go(calls, @gate.secrets)
+
     @start_calls(service, edit calls)
     @warn_of_no_quota(service)
   }
@@ -209,8 +211,17 @@ fn Desk.review(edit self, id: InquiryId) {
 
 // ## Calls
 
+spec fn may_all_go(calls: [Call], secrets: Secrets) -> Bool {
+  every call in calls { not secrets.hides(call.permit.indicator) }
+}
+
 fn Desk.start_calls(edit self, service: Size, edit calls: List<Call>) {
+  proved require may_all_go(calls, @gate.secrets)
+  claim identical(@gate.secrets, old @gate.secrets) and may_all_go(calls, @gate.secrets)
+
   while @gate.quotas[service].running < @services[service].max_parallel {
+    invariant identical(@gate.secrets, old @gate.secrets) and may_all_go(calls, @gate.secrets)
+
     id = @backlogs[service].most_useful() else return
     match take @gate.request(service, @inquiry(id).indicator, @inquiry(id).priority()) {
       :granted(permit) => {

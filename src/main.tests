@@ -152,7 +152,8 @@ test "a service that fails is retried and shown as failed, and the log names no 
     set_peer("alpha", each(:drop, :down, :status(500)))
     run = run_command(command, input: case_line("C-1", "192.0.2.1"))
     expect digest(run.stdout) == ["C-1 unknown"] and run.stdout.contains(`"why":"failed"`)
-    expect run.stderr.count("no answer from alpha") == 3 and not run.stderr.contains("192.0.2.1")
+    expect run.stderr.count("no answer from alpha") == 3 and run.stderr.count("\n") == 3
+    expect not run.stderr.contains("192.0.2.1")
   })
 }
 
