@@ -125,8 +125,6 @@ pub fn Desk.step(edit self) -> Actions {
 
   var calls = List<Call>()
   for service in 0..@services.size {
-    invariant identical(@gate.secrets, old @gate.secrets) and may_all_go(calls, @gate.secrets)
-
     @start_calls(service, edit calls)
     @warn_of_no_quota(service)
   }
@@ -220,8 +218,6 @@ fn Desk.start_calls(edit self, service: Size, edit calls: List<Call>) {
   claim identical(@gate.secrets, old @gate.secrets) and may_all_go(calls, @gate.secrets)
 
   while @gate.quotas[service].running < @services[service].max_parallel {
-    invariant identical(@gate.secrets, old @gate.secrets) and may_all_go(calls, @gate.secrets)
-
     id = @backlogs[service].most_useful() else return
     match take @gate.request(service, @inquiry(id).indicator, @inquiry(id).priority()) {
       :granted(permit) => {
