@@ -1,6 +1,11 @@
 # Notes
 
 ## Open questions about the spec
+- **Is a name secret because it spells out a secret address?** We say yes, so `10.0.0.5.https` and
+  `5.0.0.10.in-addr.arpa` are withheld. So is an attacker's `10.0.0.5.evil.example`.
+- **Is carrier-grade NAT (100.64.0.0/10) private?** We say no, so it's sent unless it's `internal`.
+- **Should a name that a wildcard or a space breaks up be withheld?** Rule 1 suggests so, but
+  `db.prod.*.corp.example` can't be told from two names, and `db.prod` is sent.
 - **Does a URL inside a private one need a scheme?** We say yes. In `wiki.corp.example/a,ann.lee/x`,
   `ann.lee/x` could be a URL, but it could as well be a person's name, so it isn't taken.
 - **Can a private URL with no scheme begin in the middle of a path or a query?** We say yes, as in
@@ -25,7 +30,7 @@
 ### Finding indicators
 - Of a URL or a mail address only the host is looked up, since the rest may be an internal host's secrets. So nothing is taken from after `host/` until the URL ends, except the host of another URL.
 - In a URL with a scheme, `%23` ends the host as `#` does, unless it's in the user or the password: `https://ann:p%23ss@a.example` gives `a.example`.
-- Escapes (`%2E`, `\x2e`, `\u002e` and `&#46;`) are decoded, even in a disguise, and a terminal's colors are dropped. In a Windows path a backslash is always a slash.
+- Escapes (`%2E`, `\x2e`, `\u002e` and `&#46;`) are decoded, even in a disguise, and a terminal's colors are dropped. In a Windows path `\x` and `\u` aren't escapes.
 - A dotted word is a domain unless it ends like a file's name, so a bare `ann.lee` is looked up.
 - A name is taken whole or not at all. One whose last label can't be a top-level domain, such as `db.prod.k8s`, is skipped.
 - A name ends where prose may begin, so `evil.test-related` gives `evil.test`. But nothing is cut from a name that's withheld when its case is taken in, such as `db.acme-corp` or `db.corp.中国`. It's skipped.
@@ -48,11 +53,13 @@
 - An IPv6 network that wraps an IPv4 one counts as that network. A translator's whole prefix, such as `64:ff9b::/96`, hides no IPv4 address.
 - Only the two fields mark a case. Words in its text, such as "TLP:RED", don't.
 - A mark takes effect when its line is taken in, even for lookups that are already queued, and is on the disk before its case is reported. A rejected case's marks hold too, where they can be read.
+- A name that's marked while it waits is shown as `withheld` once its turn comes or another case mentions it. Until then a report gives the reason that it was waiting.
 - A withheld service counts as a missing answer, so a list has to outweigh all the services to make an internal name harmless.
 - The log never names an indicator.
 
 ### Spending calls
 - Each indicator has its own verdict, and asking stops for each by itself. One malicious indicator doesn't stop the lookups for the rest of its case.
+- An indicator's answers are reused for `remember_seconds` from the first of them, or until every case that shared them is forgotten. A later case starts afresh, and its answers bring the earlier ones no supplement.
 - The reserve is the last calls of a quota, whoever spent the others, so urgent calls don't come out of it first.
 - A deadline is counted from when the worker takes the case in. After it, no call starts for that case.
 - An indicator goes to one service at a time, the most trusted first and then the quickest. One that's out of quota or waiting to retry doesn't hold up the next.

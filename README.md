@@ -32,6 +32,10 @@ Each line of standard input is a JSON object. A line with a mistake or an unknow
 | `confidential` | If true, marks every indicator in the case |
 | `confidential_names` | Domains, addresses, networks, hashes or single words to mark |
 
+**A secret is only recognized in a spelling that the worker can read,** and NOTES.md has the escapes
+that it undoes. If anything else breaks a name up, each piece is ordinary text. So with
+`corp.example` internal, `db.prod.*.corp.example` and `db.prod[.] corp.example` both send `db.prod`.
+
 ## URLs
 Only a URL's host is looked up. A link to one of your own systems may hold logins and people's
 names, so it's read with more care:
@@ -84,6 +88,9 @@ The setup folder has a config.json, as in [example/](example/config.json), and t
 | `services` | Each has a `name`, a `url`, a `trust`, and a `quota` of `calls` in any `per_seconds`, of which the last `reserved_for_urgent` (0) are kept from routine cases |
 | `remember_seconds` | How long an answer is reused, and a reported case can get supplements (3600) |
 
+The private addresses are 10.0.0.0/8, 172.16.0.0/12, 192.168.0.0/16 and fc00::/7, and the loopback,
+link-local and unspecified ones. If you use another range, such as 100.64.0.0/10, list it as `internal`.
+
 A service may also have `kinds` (`address`, `domain` and `hash`), its usual `delay_seconds` (1),
 `timeout_seconds` (10), `max_attempts` (3), `max_parallel` (4), and a `token_file` with a bearer
 token. It gets `GET URL/KIND/VALUE`, and answers with `{"verdict":"malicious"}`, `harmless` or
@@ -92,19 +99,38 @@ token. It gets `GET URL/KIND/VALUE`, and answers with `{"verdict":"malicious"}`,
 ## What's proved, and what's tested
 The compiler ensures that every request needs a permit, which can't be copied. These are proved:
 - No permit is given for an indicator that's a marked or internal name, is under one, or is in such
-  a network. Finding indicators and marks in text, and giving each one spelling, are only tested.
+  a network, or for a private address. Finding indicators and marks in text, giving each one
+  spelling, and finding an address inside a longer name are only tested.
+- A confidential case marks every indicator that's found in it. The marks that are read from a line
+  are in force before its case is taken in, even if it's rejected, and nothing lifts one while the
+  worker runs. Reading `confidential_names` and `internal` is only tested.
+- A URL's host is judged private just when an indicator with that spelling would be withheld.
+  Finding the host, and the rest of the rules for URLs, are only tested.
 - A permit is counted, and is given only if the calls recorded in the last period leave room for it.
-  A routine one leaves the whole reserve. Each permit makes at most one request, so retries count.
-  Telling which lookups are urgent, and recording when calls end, are only tested.
-- A service that failed, timed out or wasn't asked is shown as unknown. An indicator is harmless
-  only if no missing answer could have made it otherwise, and a case only if all its indicators are.
+  A routine one leaves the whole reserve, and a paused service gets none. A permit is refused only
+  for those reasons, or to withhold its indicator. Each makes at most one request, so retries count.
+- While the worker runs, no service's limit changes, no counted call is taken back, and a request to
+  one service leaves the others' quotas alone. Telling which lookups are urgent, recording when calls
+  end, and sending each permit's request to the right service are only tested.
+- Only a 200 or a 404 is taken for an answer, and a service that failed, timed out or wasn't asked is
+  shown as unknown. An indicator is harmless only if no missing answer could have made it otherwise,
+  and a list of verdicts adds up to harmless only if all of them are. Taking each reply to its own
+  lookup, the reason that's shown, and putting a case's report together are only tested.
 - Once a verdict counts as settled, no remaining answer could change it, and its inquiry wants no
   more calls. Taking the calls that it had queued off the queues is only tested.
-- In each round of work, the state's save succeeds before any call starts or any report is written.
-  What's saved, and reading it back after a crash, are only tested.
+- In each round of work, the state is saved after the round's lines are taken in and its calls are
+  counted, and that save succeeds before any call starts or any report is written. What's saved, and
+  reading it back after a crash, are only tested.
 
-The rules for URLs are only tested, by examples and by generated texts whose parts are known.
+The rest is only tested, by examples and in these ways:
 
-Sharing, the order of usefulness, deadlines, supplements and retries are only tested: by examples,
-by generated stories with an independent referee, against simulated services and failing disks, and
-by test/run.py, which sends the built worker 20,000 cases at once.
+| What | How |
+|-|-|
+| Sharing, lists, the order of usefulness, retries, deadlines, evidence, supplements and old answers | A referee works out every call and checks every report in generated stories (src/desk_model.tests) |
+| That no part of a secret is sent, however it's spelled | Drawn spellings go through the whole program to a fake service (src/spellings.tests) |
+| The rules for URLs | Generated texts whose parts are known (src/private_urls.tests) |
+| What outlasts a restart | Generated runs (src/ledger.tests), and simulated crashes and failing disks (src/main.tests) |
+| Load | test/run.py sends the built worker 20,000 cases at once |
+
+That no more of a service's calls end than have started, and that a case or an inquiry is kept while
+something refers to it, are checked at run time. The worker stops if either is false.
