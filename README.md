@@ -107,8 +107,10 @@ The compiler ensures that every request needs a permit, which can't be copied. T
 - A URL's host is judged private just when an indicator with that spelling would be withheld.
   Finding the host, and the rest of the rules for URLs, are only tested.
 - A permit is counted, and is given only if the calls recorded in the last period leave room for it.
-  A routine one leaves the whole reserve, and a paused service gets none. A permit is refused only
-  for those reasons, or to withhold its indicator. Each makes at most one request, so retries count.
+  A routine one leaves the whole reserve, and a paused service gets none. Each makes at most one
+  request, so retries count.
+- A permit is refused only for those reasons or to withhold its indicator, and a call stops counting
+  when its period is over. That takes calls to be recorded in order of time, which is only tested.
 - While the worker runs, no service's limit changes, no counted call is taken back, and a request to
   one service leaves the others' quotas alone. Telling which lookups are urgent, recording when calls
   end, and sending each permit's request to the right service are only tested.
