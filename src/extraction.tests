@@ -90,6 +90,11 @@ test "an escaped # ends a host, but not a user" {
   expect found("https://good.test%23@evil.test") == "evil.test"
 }
 
+test "an escaped / or ? in a user or a password doesn't end the host" {
+  expect found("https://ann.lee:pa%2Fss@wiki.test/") == "wiki.test"
+  expect found("https://good.test%3F@evil.test/") == "evil.test"
+}
+
 test "a URL inside another is found" {
   expect found("https://safe.test/?u=https%3A%2F%2Fevil.test%2Fx") == "safe.test evil.test"
 }
