@@ -160,3 +160,22 @@ test "a URL gives just its host" (user: User, host: Host, opener: Opener, rest: 
   tail = rest.map(bit => bit.text).join("")
   expect found("https://{user.text}{host.text}{opener.text}{tail}") == host.value
 }
+
+// A link that's passed on in a query has its escapes escaped.
+fn with_password(password: Str, host: Host, is_escaped_twice: Bool) -> Text {
+  escaped = password.percent_encode()
+  written = if is_escaped_twice { escaped.percent_encode() } else { escaped }
+  "https://ann.lee:{written}@{host.text}/a.name"
+}
+
+test "no character of a password changes a URL's host" {
+  (host, is_escaped_twice) = (each(Host.all), each(false, true))
+  for c in List.filled_by(128, code => Char(u8(code))) + "ü\u{ff0f}\u{ff1f}\u{ff03}".char_list() {
+    expect found(with_password("pa{c}ss", host, is_escaped_twice)) == host.value
+  }
+}
+
+test "no password changes a URL's host" (bits: List<Bit>, host: Host, is_escaped_twice: Bool) {
+  password = bits.map(bit => bit.text).join("")
+  expect found(with_password(password, host, is_escaped_twice)) == host.value
+}
