@@ -128,10 +128,10 @@ fn is_windows_path(phrase: Str) -> Bool {
   (phrase.slice(1, 3) == `:\` and phrase[0].is_letter()) or phrase.contains(`\\`)
 }
 
-// A user or a password spells # as %23. Decoded, it would end the host, and the user's name would
-// be taken for one.
+// A user or a password has to escape /, ? and #. Decoded, they would end the host, and the user's
+// name would be taken for one.
 fn mask_users(line: Str) -> Text {
-  if not line.contains("%23") { return line }
+  if not (line.has('%') and line.has('@')) { return line }
 
   var masked = ""
   for position, location in line.split_text("://") {
@@ -142,10 +142,16 @@ fn mask_users(line: Str) -> Text {
 
     host_end = location.find_in(host_ends_with_scheme) else location.size
     user_end = location[..host_end].find_last('@') else 0
-    masked.add("://{location[..user_end].replace("%23", "_")}{location[user_end..]}")
+    masked.add("://{masked_user(location[..user_end])}{location[user_end..]}")
   }
 
   masked
+}
+
+// What has another URL in it isn't a user, as in "a.test&to=https%3A%2F%2Fb.test&by=ann@lee.test".
+fn masked_user(user: Str) -> Text {
+  plain = unescape(user)
+  if plain.contains("://") { user } else { plain.split_in(host_ends_with_scheme).join("_") }
 }
 
 // Of a URL or a mail address only the host counts, since its user and path may be an internal
