@@ -84,6 +84,12 @@ test "a mark for many addresses is refused if it would hide only some" {
   expect is_hidden("203.0.113.7", by: each("203.0.113.7/login", "http://203.0.113.7/1"))
 }
 
+test "a mark isn't accepted with a part of it left unread" {
+  expect parse_marks(
+    each("198.51.100.0 255.255.255.0", "corp.test,198.51.100.0/24", "bluebird, merger.test")
+  ) is none
+}
+
 test "a network hides just the addresses that it wraps" {
   mark = each("64:ff9b::c633:6400/120", "2002:c633:6400::/40", "::ffff:198.51.100.0/120")
   expect is_hidden(each("198.51.100.0", "198.51.100.255"), by: mark)
