@@ -110,3 +110,63 @@ test "a name is hidden if it spells out a hidden address" {
   address = addr.parse(each("fd00::1", "2001:db8::7", "2001:db9::7")) else panic("it's valid")
   expect is_hidden(address.reverse_dns_name(), by: "2001:db8::7") == ("{address}" != "2001:db9::7")
 }
+
+// ## A mark that's accepted hides all that it names
+
+table Thing | text: Str                          | hidden: Str {
+  word      | "bluebird"                         | "bluebird-files.test"
+  domain    | "merger.test"                      | "db.merger.test"
+  odd       | "corp.k8s"                         | "corp.k8s.example.test"
+  chinese   | "db.prod.中文.test"                | "db.prod.xn--fiq228c.test"
+  url       | "https://ann@deal.test:8443/a"     | "deal.test"
+  mail      | "ann@partner.test"                 | "partner.test"
+  hash      | "44d88612fea8a8f36de82e1278abb02f" | "44d88612fea8a8f36de82e1278abb02f"
+  address   | "203.0.113.7"                      | "203.0.113.7"
+  ipv6      | "[2001:db9::7]:443"                | "2001:db9::7"
+  network   | "198.51.100.0/24"                  | "198.51.100.7"
+  network_6 | "2001:db8::/32"                    | "2001:db8:1::7"
+}
+
+fn is_refused_or_hides(mark: Str, names: [Str]) -> Bool {
+  parse_marks(mark) is none or names.all(name => is_hidden(name, by: mark))
+}
+
+test "each kind of mark is accepted" {
+  thing = each(Thing.all)
+  expect is_hidden(thing.hidden, by: thing.text)
+}
+
+test "a list of marks is refused, or hides them all" {
+  between =
+    each(" ", ",", ", ", ";", "|", "\t", "\n", " and ", " / ", " + ", "、", "\u{ff0c}", `","`)
+  for first in Thing.all {
+    for second in Thing.all {
+      expect is_refused_or_hides(first.text + between + second.text, [first.hidden, second.hidden])
+    }
+  }
+}
+
+test "a mark with something around it is refused, or still holds" {
+  (before, after) = (each("", "ip4:", "net ", "(", `"`, "["), each("", ".", ";", ")", "]", " lan"))
+  for thing in Thing.all {
+    expect is_refused_or_hides(before + thing.text + after, [thing.hidden])
+  }
+}
+
+test "a range of addresses is refused, or hides those in the middle" {
+  between =
+    each("-", " - ", "\u{2013}", "..", "...", "~", " to ", "to", "_", "/", `\`, " ", " mask ")
+  for end in ["24", "198.51.100.9", "255.255.255.0", "0.0.0.255"] {
+    expect is_refused_or_hides("198.51.100.0{between}{end}", ["198.51.100.7"])
+  }
+
+  for end in ["32", "2001:db8::9"] {
+    expect is_refused_or_hides(each("2001:db8::", "[2001:db8::]") + between + end, ["2001:db8::7"])
+  }
+}
+
+test "a pattern for addresses is refused, or hides those that it fits" {
+  wild = each("*", "x", "xxx", "?", "%", "[0-9]")
+  expect is_refused_or_hides(each("198.51.100.{wild}", "198.51.{wild}.{wild}"), ["198.51.100.7"])
+  expect is_refused_or_hides("2001:db8::{wild}", ["2001:db8::7"])
+}
