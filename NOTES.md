@@ -49,7 +49,8 @@
 - A mark holds for every case from then on, and nothing lifts it. It can't recall a lookup that an earlier case has already sent.
 - A marked or internal name also hides any name that has it between punctuation, such as `corp.example.evil.example`, but not `notcorp.example`. An international label is compared in its `xn--` form, so `münchen-corp.example` isn't hidden.
 - A name that spells out a private or marked address is withheld too, as `10.0.0.5.https` and `5.0.0.10.in-addr.arpa` are.
-- A network is an address and a prefix length or a netmask. A mark that's a range, a list of networks or a network with a slip in it is refused.
+- A mark, in a case or in `internal`, is one name, address, hash or network, or a URL or a mail address, which marks its host. Anything else is refused, such as a list, a range or a pattern other than a leading `*.`.
+- A network is an address and a prefix length or a netmask, with a `/` between them.
 - An IPv6 network that wraps an IPv4 one counts as that network. A translator's whole prefix, such as `64:ff9b::/96`, hides no IPv4 address.
 - Only the two fields mark a case. Words in its text, such as "TLP:RED", don't.
 - A mark takes effect when its line is taken in, even for lookups that are already queued, and is on the disk before its case is reported. A rejected case's marks hold too, where they can be read.

@@ -80,7 +80,7 @@ fn reject(line: [u8], reason: Str) -> Arrival {
   }
 
   for name in texts_in(doc.at("confidential_names")) {
-    marks += secrecy.parse_marks(name) else marks_of(extraction.extract(name))
+    marks += secrecy.parse_marks(name) else secrecy.salvage_marks(name)
   }
 
   Arrival { marks, outcome: :rejected(Rejection { case: doc.at("id").as_text(), reason }) }

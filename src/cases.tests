@@ -46,6 +46,8 @@ test "a rejected case's marks still hold" {
   expect marked(`{"text":"a.test","confidential":true,"confidential_names":["?","b.test"]}`)
     == ["a.test", "b.test"]
   expect marked(`{"confidential_names":["192.0.2.1-192.0.2.9"]}`) == ["192.0.2.1", "192.0.2.9"]
+  expect marked(`{"confidential_names":["a.test,192.0.2.0/24"]}`)
+    == ["192.0.2.0/24", "a.test", "192.0.2.0"]
 }
 
 test "a mark holds even if the list that it's in is the mistake" {

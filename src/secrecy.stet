@@ -5,30 +5,43 @@ import json { Json }
 import ./extraction
 import ./indicators { Indicator }
 
+const between_marks = ascii_set(" \t\r\n,;|")
+
 // A name is a domain, an address, a hash or a single word, spelled as an indicator would be.
 pub type Mark = name(Text) | network(addr.Net)
 
 pub Mark is Json
 
-// Returns the marks that cover what someone wrote, or none if they couldn't.
+// Returns the marks that cover what someone wrote. It has to be one network or one host, since of
+// a list, a range or a pattern only a part would be marked, and nobody would notice.
 pub fn parse_marks(text: Str) -> List<Mark>? {
   written = indicators.fold(text.trim().trim_prefix("*").trim_prefix("."))
   plain = extraction.plain_text(written)
   if indicators.parse_network(plain) is some(network) { return [:network(network)] }
-  if means_many_addresses(plain) { return none }
+
+  host = try extraction.sole_host(plain)
+  if means_many_addresses(host) { return none }
 
   var marks: List<Mark> = extraction.extract(written).map(found => :name(found.value))
   if indicators.ascii_name(plain) is some(name) { marks.push_unique(:name(name)) }
-  if marks.is_empty() { none } else { marks }
+  if marks.has(:name(host)) { marks } else { none }
 }
 
-// Of a range, a list of networks or a network with a slip in it, only the addresses that are
-// written out would be marked, and nobody would notice.
-fn means_many_addresses(text: Str) -> Bool {
-  (before, some(after)) = text.cut(if text.has('/') { '/' } else { '-' }) else return false
-  (start, rest) = (before.words().last() else "", (after.words().first() else "").cut(',').0)
-  indicators.parse_address(start) is not none
-    and (rest.parse_digits(10) is not none or indicators.parse_address(rest) is not none)
+// Some ranges and patterns could pass for names, as "192.0.2.1-9" and "192.0.x.x" could.
+fn means_many_addresses(host: Str) -> Bool {
+  labels = host.split('.').list()
+  labels.size >= 4
+    and labels[..3].all(label => label.bytes.all(c => c.is_digit() or c == 'x'))
+    and indicators.parse_address(host) is none
+    and (indicators.parse_domain(host) is none or host.ends_with("xx"))
+}
+
+// Returns the networks and the indicators that can be made out in a mark that was refused.
+pub fn salvage_marks(text: Str) -> List<Mark> {
+  networks =
+    extraction.plain_text(text).split_in(between_marks).filter_map(indicators.parse_network)
+  var marks: List<Mark> = networks.map(network => :network(network))
+  marks + extraction.extract(text).map(found => :name(found.value))
 }
 
 pub type Secrets { names: Set<List<u8>> = Set(), networks: Set<addr.Net> = Set() }
