@@ -55,3 +55,8 @@ test "a mark holds even if the list that it's in is the mistake" {
   expect marked(`{"id":"C-1","deadline_seconds":5,"text":"","confidential_names":` + names + "}")
     == ["b.test"]
 }
+
+test "a confidential case's marks hold even if its line isn't JSON" {
+  start = `{"id":"C-1","deadline_seconds":5,"confidential":true,"text":"secret.test `
+  expect marked(start + each(`C:\Users"}`, "a\tb\"}", "cut sho")) == ["secret.test"]
+}
