@@ -60,3 +60,60 @@ test "a confidential case's marks hold even if its line isn't JSON" {
   start = `{"id":"C-1","deadline_seconds":5,"confidential":true,"text":"secret.test `
   expect marked(start + each(`C:\Users"}`, "a\tb\"}", "cut sho")) == ["secret.test"]
 }
+
+// ## Damaged lines
+
+// Each of these gets a line rejected, and none touches a mark.
+table Slip      | written: Str {
+  tab           | "\"note\":\"a\tb\","
+  backslash     | `"note":"C:\Users",`
+  inner_quotes  | `"note":"a "b" c",`
+  odd_quote     | `"note":"a 5" disk",`
+  repeated      | `"id":"C-1","id":"C-2",`
+  missing_comma | `"priority":"urgent" `
+  python        | `"seen":True,`
+  unknown_field | `"seen":{"by":["a"]},`
+}
+
+table Marking   | written: Str {
+  whole_case    | `"confidential":true,"text":"to db.bücher.test\n203.0.113.7"`
+  flag_last     | `"text":"to db.b\u00fccher.test\n203.0.113.7", "confidential" : true`
+  quoted_flag   | `"Confidential":"true","text":["db\\.bücher\\.test","203.0.113.7"]`
+  slip_in_text  | `"confidential":true,"text":"C:\Users "db.bücher.test" 203.0.113.7"`
+  listed        | `"confidential_names":["db.bücher.test", null, "203.0.113.7"],"text":"public.test"`
+  listed_first  | `"confidential_names":["db.bücher.test","203.0.113.7"]`
+  not_in_a_list | `"confidential_names":"db.bücher.test, 203.0.113.7","text":"public.test"`
+}
+
+// Unlike a slip, these may stand after a mark.
+fn endings() -> List<List<u8>> {
+  [
+    copy "}".bytes,
+    copy "".bytes,
+    copy `,"note":"cut sho`.bytes,
+    concat([`,"note":"caf`, [0xe9], `"}`]),
+  ]
+}
+
+fn marks_in(slips: [Slip], fields: Str, ending: [u8]) -> List<Mark> {
+  start = "\{\"deadline_seconds\":5,{slips.map(slip => slip.written).join("")}"
+  parse(concat([start, fields, ending]), Secrets.of([])).marks
+}
+
+test "whatever else is wrong with a line, it marks just what it says" (
+  slips: List<Slip>,
+  marking: Marking,
+) {
+  for ending in endings() {
+    expect Set.of(marks_in(slips, marking.written, ending))
+      == Set.of([Mark.name("db.xn--bcher-kva.test"), Mark.name("203.0.113.7")])
+  }
+}
+
+test "a damaged line that isn't confidential marks nothing" (slips: List<Slip>) {
+  flag = each("", `"confidential":false,`, `"confidential": null,`, `"confidential_names":[],`)
+  text = each("public.test", "confidential", `\"confidential\":true public.test`)
+  for ending in endings() {
+    expect marks_in(slips, flag + "\"text\":\"{text}\",\"id\":\"other.test\"", ending).is_empty()
+  }
+}
