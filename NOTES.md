@@ -53,7 +53,8 @@
 - A network is an address and a prefix length or a netmask, with a `/` between them.
 - An IPv6 network that wraps an IPv4 one counts as that network. A translator's whole prefix, such as `64:ff9b::/96`, hides no IPv4 address.
 - Only the two fields mark a case. Words in its text, such as "TLP:RED", don't.
-- A mark takes effect when its line is taken in, even for lookups that are already queued, and is on the disk before its case is reported. A rejected case's marks hold too, where they can be read.
+- A mark takes effect when its line is taken in, even for lookups that are already queued, and is on the disk before its case is reported.
+- A rejected line's marks hold too, even if it isn't JSON, so long as the field's name is spelled right and is in double quotes. If it's `confidential`, that marks the indicators in all of its fields. Of a refused mark, the networks and the indicators hold, but single words don't.
 - A name that's marked while it waits is shown as `withheld` once its turn comes or another case mentions it. Until then a report gives the reason that it was waiting.
 - A withheld service counts as a missing answer, so a list has to outweigh all the services to make an internal name harmless.
 - The log never names an indicator.

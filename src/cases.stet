@@ -4,6 +4,7 @@ import time
 import ./extraction
 import ./indicators { Indicator }
 import ./quotas { Priority }
+import ./salvage
 import ./secrecy { Mark, Secrets }
 
 pub data Case { id: Text, priority: Priority, time_allowed: Duration, indicators: List<Indicator> }
@@ -68,28 +69,14 @@ pub fn parse(line: [u8], secrets: Secrets) -> Arrival {
 
 fn marks_of(found: [Indicator]) -> List<Mark> { found.map(indicator => :name(indicator.value)) }
 
-// Salvages what marks it can, since another case may mention the same names.
 fn reject(line: [u8], reason: Str) -> Arrival {
-  doc = json.parse(line) catch _ {
-    return Arrival { marks: [], outcome: :rejected(Rejection { case: none, reason }) }
+  Arrival {
+    marks: salvage.marks_in(line),
+    outcome: :rejected(Rejection { case: id_in(line), reason }),
   }
-
-  var marks = List<Mark>()
-  if doc.at("confidential").as_bool() == true {
-    marks += marks_of(extraction.extract(doc.at("text").as_text() else ""))
-  }
-
-  for name in texts_in(doc.at("confidential_names")) {
-    marks += secrecy.parse_marks(name) else secrecy.salvage_marks(name)
-  }
-
-  Arrival { marks, outcome: :rejected(Rejection { case: doc.at("id").as_text(), reason }) }
 }
 
-// The mistake may be a name that isn't in a list, or something else among the names.
-fn texts_in(names: json.Node) -> List<Text> {
-  if names.as_text() is some(name) { return [name] }
-
-  items = names.as_list() else return []
-  items.filter_map(item => item.as_text().map(name => copy name))
+fn id_in(line: [u8]) -> Text? {
+  doc = json.parse(line) catch _ { return none }
+  doc.at("id").as_text()
 }

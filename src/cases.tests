@@ -117,3 +117,7 @@ test "a damaged line that isn't confidential marks nothing" (slips: List<Slip>) 
     expect marks_in(slips, flag + "\"text\":\"{text}\",\"id\":\"other.test\"", ending).is_empty()
   }
 }
+
+test "a name that's cut short isn't marked" {
+  expect marked(`{"confidential_names":["a.test","com`) == ["a.test"]
+}

@@ -5,8 +5,6 @@ import json { Json }
 import ./extraction
 import ./indicators { Indicator }
 
-const between_marks = ascii_set(" \t\r\n,;|")
-
 // A name is a domain, an address, a hash or a single word, spelled as an indicator would be.
 pub type Mark = name(Text) | network(addr.Net)
 
@@ -34,14 +32,6 @@ fn means_many_addresses(host: Str) -> Bool {
     and labels[..3].all(label => label.bytes.all(c => c.is_digit() or c == 'x'))
     and indicators.parse_address(host) is none
     and (indicators.parse_domain(host) is none or host.ends_with("xx"))
-}
-
-// Returns the networks and the indicators that can be made out in a mark that was refused.
-pub fn salvage_marks(text: Str) -> List<Mark> {
-  networks =
-    extraction.plain_text(text).split_in(between_marks).filter_map(indicators.parse_network)
-  var marks: List<Mark> = networks.map(network => :network(network))
-  marks + extraction.extract(text).map(found => :name(found.value))
 }
 
 pub type Secrets { names: Set<List<u8>> = Set(), networks: Set<addr.Net> = Set() }
