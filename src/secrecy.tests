@@ -18,6 +18,11 @@ test "a name is hidden inside another" {
   expect is_hidden("bluebird-files.test", by: "Bluebird")
 }
 
+test "a name is hidden inside an international label" {
+  expect is_hidden("müller-merger.test", by: "Müller")
+  expect is_hidden("münchen-corp.test", by: "corp.test")
+}
+
 test "a name that's only similar isn't hidden" {
   expect not is_hidden(each("notcorp.test", "corp.testing", "other.test"), by: "corp.test")
   expect not is_hidden("corp.test", by: "db.corp.test")
