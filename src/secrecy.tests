@@ -175,3 +175,41 @@ test "a pattern for addresses is refused, or hides those that it fits" {
   expect is_refused_or_hides(each("198.51.100.{wild}", "198.51.{wild}.{wild}"), ["198.51.100.7"])
   expect is_refused_or_hides("2001:db8::{wild}", ["2001:db8::7"])
 }
+
+// ## Words in any script
+
+table Word | text: Str {
+  plain    | "corp"
+  longer   | "notcorp"
+  accented | "müller"
+  stripped | "mller"
+  russian  | "пример"
+  chinese  | "中文"
+}
+
+table Joint  | text: Str {
+  dot        | "."
+  hyphen     | "-"
+  underscore | "_"
+}
+
+// A name of up to three words, which DNS can always hold.
+data Name { first: Word, second: (Joint, Word)?, third: (Joint, Word)? }
+
+fn Name.text(self) -> Text {
+  rest = [@second, @third].filter_map(part => part.map(((joint, word)) => joint.text + word.text))
+  @first.text + rest.join("")
+}
+
+test "a name is hidden just when a reader would see the mark in it" (name: Name, other: Name) {
+  written = "{name.text()}.test"
+  for mark in Word.all.map(word => copy word.text)
+      + [other.text(), "{other.text()}.test", written] {
+    is_seen = Joint.all.any(before => Joint.all.any(after => {
+      ".{written}.".contains(before.text + mark + after.text)
+    }))
+
+    secrets = Secrets.of([:name(indicators.ascii_name(mark) else panic("the mark is valid"))])
+    expect secrets.hides(Indicator.parse(written) else panic("the name is valid")) == is_seen
+  }
+}
