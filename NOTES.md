@@ -47,7 +47,7 @@
 
 ### Confidentiality
 - A mark holds for every case from then on, and nothing lifts it. It can't recall a lookup that an earlier case has already sent.
-- A marked or internal name also hides any name that has it between punctuation, such as `corp.example.evil.example`, but not `notcorp.example`. An international label is compared in its `xn--` form, so `münchen-corp.example` isn't hidden.
+- A marked or internal name also hides any name that has it between punctuation, such as `corp.example.evil.example`, but not `notcorp.example`. An international name is compared as people read it too, so `münchen-corp.example` is hidden.
 - A name that spells out a private or marked address is withheld too, as `10.0.0.5.https` and `5.0.0.10.in-addr.arpa` are.
 - A mark, in a case or in `internal`, is one name, address, hash or network, or a URL or a mail address, which marks its host. Anything else is refused, such as a list, a range or a pattern other than a leading `*.`.
 - A network is an address and a prefix length or a netmask, with a `/` between them.

@@ -105,6 +105,12 @@ pub fn ascii_name(word: Str) -> Text? {
   if name.size <= max_domain_bytes and labels.all(label => is_label(label)) { name } else { none }
 }
 
+// Returns a name as people read it, or none if DNS spells it the same way.
+pub fn unicode_name(name: Str) -> Text? {
+  if not name.contains("xn--") { return none }
+  name.split('.').map(label => punycode.unicode_label(label) else copy label).join(".")
+}
+
 fn is_label(label: Str) -> Bool {
   1 <= label.size <= max_label_bytes and label.bytes.all(c => label_bytes.has(c))
 }

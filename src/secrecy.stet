@@ -34,7 +34,11 @@ fn means_many_addresses(host: Str) -> Bool {
     and (indicators.parse_domain(host) is none or host.ends_with("xx"))
 }
 
-pub type Secrets { names: Set<List<u8>> = Set(), networks: Set<addr.Net> = Set() }
+pub type Secrets {
+  names: Set<List<u8>> = Set(),
+  unicode_names: Set<List<u8>> = Set(),  // the international ones again, as people read them
+  networks: Set<addr.Net> = Set(),
+}
 
 pub fn Secrets.of(marks: [Mark]) -> Secrets {
   claim every mark in marks { result.has(mark) }
@@ -49,7 +53,12 @@ pub fn Secrets.add(edit self, mark: Mark) {
   claim every other: Mark { @has(other) == ((old self).has(other) or other == mark) }
 
   match mark {
-    :name(name) => _ = @names.add(copy name.bytes)
+    :name(name) => {
+      @names.add(copy name.bytes)
+      if indicators.unicode_name(name) is some(readable) {
+        @unicode_names.add(readable.into_bytes())
+      }
+    }
     :network(network) => _ = @networks.add(network)
   }
 }
@@ -82,12 +91,19 @@ pub proof fn hosts_are_judged_as_indicators(secrets: Secrets, indicator: Indicat
 pub fn Secrets.hides_host(self, host: Str) -> Bool {
   claim result
     == ((addr.parse(host) is some(address) and @hides_address(address))
-      or @names_part_of(host.bytes)
+      or names_part_of(@names, host.bytes)
+      or @hides_in_unicode(host)
       or @hides_address_in(host))
 
   if addr.parse(host) is some(address) and @hides_address(address) { return true }
 
-  @has_name_in(host.bytes) or @hides_address_in(host)
+  has_name_in(@names, host.bytes) or @hides_in_unicode(host) or @hides_address_in(host)
+}
+
+// Punycode rearranges a whole label, so a name that's part of one can't be seen in it.
+fn Secrets.hides_in_unicode(self, host: Str) -> Bool {
+  readable = indicators.unicode_name(host) else return false
+  has_name_in(@names, readable.bytes) or has_name_in(@unicode_names, readable.bytes)
 }
 
 // A single address is marked as a name.
@@ -140,24 +156,24 @@ spec fn is_at_or_under(value: [u8], name: [u8]) -> Bool {
     and (start == 0 or value[start - 1] == '.')
 }
 
-// Whether a marked name stands in the value, with punctuation or nothing on each side of it.
-spec fn Secrets.names_part_of(self, value: [u8]) -> Bool {
+// Whether one of the names stands in the value, with punctuation or nothing on each side of it.
+spec fn names_part_of(names: Set<List<u8>>, value: [u8]) -> Bool {
   any start in 0..value.size {
     (start == 0 or is_punctuation(value[start - 1])) and any end in start + 1..=value.size {
-      (end == value.size or is_punctuation(value[end])) and @names.has(value[start..end])
+      (end == value.size or is_punctuation(value[end])) and names.has(value[start..end])
     }
   }
 }
 
 spec fn is_punctuation(byte: u8) -> Bool { byte is '.' | '-' | '_' | ':' }
 
-fn Secrets.has_name_in(self, value: [u8]) -> Bool {
-  claim result == @names_part_of(value)
+fn has_name_in(names: Set<List<u8>>, value: [u8]) -> Bool {
+  claim result == names_part_of(names, value)
 
   for start in 0..value.size {
     if not is_break(value, start - 1) { continue }
     for end in start + 1..=value.size {
-      if is_break(value, end) and @names.has(value[start..end]) { return true }
+      if is_break(value, end) and names.has(value[start..end]) { return true }
     }
   }
 

@@ -201,15 +201,20 @@ fn Name.text(self) -> Text {
   @first.text + rest.join("")
 }
 
+fn shows(name: Str, mark: Str) -> Bool {
+  Joint.all.any(before => Joint.all.any(after => {
+    ".{name}.".contains(before.text + mark + after.text)
+  }))
+}
+
+// A reader may be shown either spelling, and "xn--mller-kva" has "mller" in it.
 test "a name is hidden just when a reader would see the mark in it" (name: Name, other: Name) {
   written = "{name.text()}.test"
+  indicator = Indicator.parse(written) else panic("the name is valid")
   for mark in Word.all.map(word => copy word.text)
       + [other.text(), "{other.text()}.test", written] {
-    is_seen = Joint.all.any(before => Joint.all.any(after => {
-      ".{written}.".contains(before.text + mark + after.text)
-    }))
-
-    secrets = Secrets.of([:name(indicators.ascii_name(mark) else panic("the mark is valid"))])
-    expect secrets.hides(Indicator.parse(written) else panic("the name is valid")) == is_seen
+    punycode = indicators.ascii_name(mark) else panic("the mark is valid")
+    expect Secrets.of([:name(punycode)]).hides(indicator)
+      == (shows(written, mark) or shows(indicator.value, punycode))
   }
 }
