@@ -49,6 +49,23 @@ test "no fragment of a withheld name is taken, but what stands beside it is" {
     == ["evil.test", "192.0.2.1", "bad.test", "db.corp.test"]
 }
 
+fn sendable(text: Str) -> List<Text> {
+  internal = ["corp.test", "nasa.test"]
+  extract_for_lookup(text, host => internal.any(name => host.ends_with(name)))
+    .map(indicator => indicator.value)
+    .filter(value => not internal.any(name => value.ends_with(name)))
+}
+
+test "no piece of a withheld name is sent if a wildcard or a backslash breaks it up" {
+  text = each(
+    "db.prod.*.corp.test",
+    `db.prod.${env}.corp.test`,
+    `db.prod\\.corp\\.test`,
+    `CORP\nasa.test`,
+  )
+  expect sendable(text) == []
+}
+
 test "addresses are found beside labels, ports and each other" {
   expect found("src:192.0.2.1:443 192.0.2.2-192.0.2.3 dst=192.0.2.4/443")
     == "192.0.2.1 192.0.2.2 192.0.2.3 192.0.2.4"
