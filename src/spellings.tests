@@ -62,6 +62,7 @@ table Dot          | text: Str {
   escaped          | "%2E"
   spelled_braces   | `{dot}`
   double_brackets  | "[[.]]"
+  quoted_pattern   | `\\.`
   escaped_pattern  | `\[.\]`
   escaped_brackets | "%5B.%5D"
   escaped_word     | "%28dot%29"
@@ -230,4 +231,65 @@ test "with no mark, each spelling is sent as the one name" (mentions: List<Menti
   with_worker([], () => serve(case_line(text_of(mentions))))
   values = mentions.map(mention => copy mention.secret.value).filter(value => value != "")
   expect Peers.heard == Set.of(values + ["public.test"])
+}
+
+// ## Names that are broken up
+
+table Wildcard | text: Str {
+  star         | "*"
+  at_the_end   | "web*"
+  at_the_start | "*-eu"
+  inside       | "web*1"
+  one_letter   | "web?"
+  range        | "web[1-3]"
+  shell        | `${env}`
+  bare_shell   | "$env"
+  command      | "$(env)"
+  template     | `{{env}}`
+  format       | "%s"
+  windows      | "%site%"
+}
+
+test "no part of a pattern for secret names is sent" {
+  spelling = Spelling { dots: [each(Dot.all)] }
+  secrets: List<Secret> = [:domain, :word, :accented, :hyphen_ending, :chinese, :odd_ending]
+  var patterns = List<Text>()
+  for secret in secrets {
+    for wildcard in Wildcard.all {
+      pattern = spelling.of("db.prod.{wildcard.text}.{secret.mark}")
+
+      // In a Windows path a backslash is a slash.
+      for frame in Frame.all.filter(frame => frame is not :share or not pattern.has('\\')) {
+        patterns.push(frame.before + pattern + frame.after)
+      }
+    }
+  }
+
+  marks = secrets.map(secret => copy secret.mark)
+  with_worker(marks, () => serve(case_line(patterns.join(" and ") + " and public.test")))
+  expect Peers.heard.keys() == ["public.test"]
+}
+
+test "a name beside a pattern for secret ones is still sent" {
+  betweens = [" ", ",", "=", "->", "和", "][", ")(", "<br>"]
+  var texts = List<Text>(), expected = Set<Text>()
+  for between in betweens {
+    for wildcard in Wildcard.all {
+      (before, after) = ("a{texts.size}.test", "b{texts.size}.test")
+      texts.push("{after}{between}{wildcard.text}.corp.test {before}[db.corp.test]")
+      expected.extend([before, after])
+    }
+  }
+
+  with_worker(["corp.test"], () => serve(case_line(texts.join(" and "))))
+  expect Peers.heard == expected
+}
+
+test "a backslash takes no letter from a secret name" (spelling: Spelling) {
+  letters = "abcdefghijklmnopqrstuvwxyz".char_list()
+  rest = spelling.of("okyo.test")
+  text = letters.map(letter => `CORP\` + "{letter}{rest}").join(" and ")
+  marks = letters.map(letter => "{letter}okyo.test")
+  with_worker(marks, () => serve(case_line(text + ` and last\npublic.test`)))
+  expect Peers.heard.keys() == ["public.test"]
 }
