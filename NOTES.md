@@ -4,8 +4,9 @@
 - **Is a name secret because it spells out a secret address?** We say yes, so `10.0.0.5.https` and
   `5.0.0.10.in-addr.arpa` are withheld. So is an attacker's `10.0.0.5.evil.example`.
 - **Is carrier-grade NAT (100.64.0.0/10) private?** We say no, so it's sent unless it's `internal`.
-- **Should a name that a wildcard or a space breaks up be withheld?** Rule 1 suggests so, but
-  `db.prod.*.corp.example` can't be told from two names, and `db.prod` is sent.
+- **Should a name that a space, a comma or `<` breaks up be withheld?** Rule 1 suggests so, but
+  `db.prod[.] corp.example` and `db.prod.{eu,us}.corp.example` can't be told from two names, and
+  `db.prod` is sent. We could skip whatever stands just before such a name, and miss some indicators.
 - **Does a URL inside a private one need a scheme?** We say yes. In `wiki.corp.example/a,ann.lee/x`,
   `ann.lee/x` could be a URL, but it could as well be a person's name, so it isn't taken.
 - **Can a private URL with no scheme begin in the middle of a path or a query?** We say yes, as in
@@ -34,6 +35,8 @@
 - A dotted word is a domain unless it ends like a file's name, so a bare `ann.lee` is looked up.
 - A name is taken whole or not at all. One whose last label can't be a top-level domain, such as `db.prod.k8s`, is skipped.
 - A name ends where prose may begin, so `evil.test-related` gives `evil.test`. But nothing is cut from a name that's withheld when its case is taken in, such as `db.acme-corp` or `db.corp.中国`. It's skipped.
+- What a wildcard or a placeholder joins to the front of a withheld name is skipped too, as in `db.prod.*.corp.example`. Those are `*`, `$`, `%`, a `?` before a dot, and `[]`, `{}` or `()` with no dot inside.
+- A log's `\n`, `\r` or `\t` leaves its letter to a name that's withheld only with it, as in `CORP\nasa.example`.
 - International domains are looked up as Punycode. In a case's text, one in a script with no capitals, such as Chinese or Arabic, is recognized only in its `xn--` form.
 - An IPv6 address that wraps an IPv4 one counts as that address, and `010.0.0.1` is decimal.
 - If a label or a port could be part of an IPv6 address, as in `db:fd00::1`, the reading whose first group has four digits wins.

@@ -34,7 +34,7 @@ Each line of standard input is a JSON object. A line with a mistake or an unknow
 
 **A secret is only recognized in a spelling that the worker can read,** and NOTES.md has the escapes
 that it undoes. If anything else breaks a name up, each piece is ordinary text. So with
-`corp.example` internal, `db.prod.*.corp.example` and `db.prod[.] corp.example` both send `db.prod`.
+`corp.example` internal, `db.prod.<env>.corp.example` and `db.prod[.] corp.example` both send `db.prod`.
 
 ## URLs
 Only a URL's host is looked up. A link to one of your own systems may hold logins and people's

@@ -6,6 +6,8 @@ const escape_starts = ascii_set(`%\`)
 const digits = ascii_set("0123456789")
 const hex_digits = ascii_set("0123456789abcdef")
 const color_settings = ascii_set("0123456789;")
+const placeholder_starts = ascii_set(`$%?{[(`)
+const brackets: List<(Text, Text)> = [(`{{`, `}}`), (`{`, `}`), ("[", "]"), ("(", ")")]
 
 // A terminal's escape character, and the ways in which logs write it.
 const color_starts: List<Text> = ["\u{1b}[", `\u001b[`, `\x1b[`, `\033[`]
@@ -88,6 +90,23 @@ pub fn without_colors(take text: Text) -> Text {
   }
 
   text
+}
+
+// Turns each placeholder, such as ${env}, %s or [1-3], into a *. Brackets with a dot in them are
+// left, since they may only be quoting a name.
+pub fn with_wildcards(text: Str) -> Text {
+  if text.find_in(placeholder_starts) is none { return text }
+
+  var starred = text.replace("$", "*").replace("%", "*").replace("?.", "*.")
+  for (open, close) in brackets {
+    starred = replace_after(starred, open, rest => {
+      (inside, after) = rest.cut_text(close)
+      if after is none or inside.has('.') { return none }
+      some((copy "*", inside.size + close.size))
+    })
+  }
+
+  starred
 }
 
 // `read` gets what follows each `start`. It returns a replacement, and how many bytes that's for.

@@ -15,6 +15,7 @@ const disguises: List<(Text, Text)> = [
   (`\[.\]`, "[.]"),
   (" [.] ", "."),
   ("[.]", "."),
+  (`\\.`, "."),
   (`\.`, "."),
   ("[:]", ":"),
   ("[://]", "://"),
@@ -55,7 +56,7 @@ pub fn extract_for_lookup(text: Str, is_withheld: fn(Str) -> Bool) -> List<Indic
     for phrase in stretch.split_in(dividers) {
       // The backslashes of a share are read as slashes, but don't make it a URL.
       needs_scheme = is_windows_path(phrase) and phrase.find_in(host_ends) is none
-      for line_number, line in resolve_backslashes(phrase).split_text(" ") {
+      for line_number, line in logged_lines(phrase, is_withheld) {
         if line_number > 0 { is_in_private_url = false }
         found.extend(in_line(line, needs_scheme, edit is_in_private_url, is_withheld))
       }
@@ -146,11 +147,26 @@ fn in_line(
 
 fn ends_url(c: Char) -> Bool { c.is_space() or c is '"' | '<' | '>' }
 
-// In a Windows path a backslash is a slash. Elsewhere it may begin a log's escape for whitespace.
-fn resolve_backslashes(phrase: Str) -> Text {
-  if is_windows_path(phrase) { return phrase.replace(`\`, "/") }
+// In a Windows path a backslash is a slash. Elsewhere it may begin a log's escape for whitespace,
+// unless the escape's letter begins a withheld name, as in `CORP\nasa.test`.
+fn logged_lines(phrase: Str, is_withheld: fn(Str) -> Bool) -> List<Text> {
+  if is_windows_path(phrase) { return [phrase.replace(`\`, "/")] }
 
-  phrase.replace(`\n`, " ").replace(`\r`, " ").replace(`\t`, " ")
+  var lines = List<Text>()
+  spaced = phrase.replace(`\n`, " n").replace(`\r`, " r").replace(`\t`, " t")
+  for position, line in spaced.split_text(" ") {
+    keeps_letter = position == 0
+      or (is_first_name_withheld(line, is_withheld)
+        and not is_first_name_withheld(line[1..], is_withheld))
+    lines.push(if keeps_letter { line } else { line[1..] })
+  }
+
+  lines
+}
+
+fn is_first_name_withheld(line: Str, is_withheld: fn(Str) -> Bool) -> Bool {
+  decoded = unescape(line)
+  whole_words(decoded).first() is some(word) and begins_with_withheld(word, is_withheld)
 }
 
 fn is_windows_path(phrase: Str) -> Bool {
@@ -279,17 +295,30 @@ fn addresses_and_hashes(name: Str) -> List<Indicator> {
 
 // ## Names that are cut short
 
-// What looks like prose after a name may be the rest of it, as in "db.acme-corp" or "db.corp.中国".
-// Returns the domains that would be sent because a withheld name was cut in that way.
+// What looks like prose after a name may be the rest of it, as in "db.acme-corp" or "db.corp.中国",
+// and so may what follows a wildcard. Returns the domains that would be sent because a withheld
+// name was cut in that way.
 fn withheld_fragments(line: Str, is_withheld: fn(Str) -> Bool) -> Set<Indicator> {
   var fragments = Set<Indicator>()
-  if line.is_ascii() and line.find_in(joiners) is none { return fragments }
+  starred = escapes.with_wildcards(line)
+  if starred.is_ascii() and starred.find_in(joiners) is none and not starred.has('*') {
+    return fragments
+  }
 
-  for word in whole_words(line) {
-    if word.is_ascii() and word.cut_last('.').1?.find_in(joiners) is none { continue }
+  for word in whole_words(starred) {
+    var is_in_withheld = false
+    for piece in reverse word.split('*').map(piece => piece.trim_chars(punctuation)) {
+      is_plain = piece.is_ascii() and piece.cut_last('.').1?.find_in(joiners) is none
+      if is_plain and not word.has('*') { continue }
 
-    parts = in_words(word).filter(part => part.kind is :domain and not is_withheld(part.value))
-    if not parts.is_empty() and begins_with_withheld(word, is_withheld) { fragments.extend(parts) }
+      is_in_withheld = is_in_withheld
+        or (indicators.parse_address(piece) is none and begins_with_withheld(piece, is_withheld))
+      if is_in_withheld {
+        fragments.extend(
+          in_words(piece).filter(part => part.kind is :domain and not is_withheld(part.value))
+        )
+      }
+    }
   }
 
   fragments
@@ -312,12 +341,12 @@ fn begins_with_withheld(word: Str, is_withheld: fn(Str) -> Bool) -> Bool {
   false
 }
 
-// Here a word may have labels in a script with no case. It still ends where a letter of such a
-// script touches one of another, since that's prose.
+// Here a word may have wildcards, and labels in a script with no case. It still ends where a letter
+// of such a script touches one of another, since that's prose.
 fn whole_words(line: Str) -> List<Str> {
   var words = List<Str>(), start = 0, previous = ' '
   for (at, c) in unicode.char_indices(line) {
-    if c == ':' or not (is_in_word(c) or is_caseless(c)) {
+    if c == ':' or not (is_in_word(c) or is_caseless(c) or c == '*') {
       words.push(line[start..at])
       start = at + c.utf8_size()
     } else if c != '.' and previous != '.' and is_caseless(c) != is_caseless(previous) {
