@@ -23,3 +23,8 @@ test "an entry that can't be read is refused, with its line" {
   text = "evil.test\n{each("evil", "*.", "198.51.100.1/24", "a.test b.test")}\n"
   expect KnownList.parse("blocked", :malicious, 100, text) fails BadEntry { line_number: 2 }
 }
+
+test "a 6to4 network on a list has its addresses" {
+  list = KnownList.parse("blocked", :malicious, 100, "2002:c633:6400::/40")
+  expect list.has(Indicator.parse("2002:c633:6407::1") else panic("the address is valid"))
+}
