@@ -28,3 +28,34 @@ test "a 6to4 network on a list has its addresses" {
   list = KnownList.parse("blocked", :malicious, 100, "2002:c633:6400::/40")
   expect list.has(Indicator.parse("2002:c633:6407::1") else panic("the address is valid"))
 }
+
+// A translator's whole prefix stands for no IPv4 network, so at least one bit follows it.
+type Bits = Int where 1 <= it <= 32
+
+test "a listed network has just its own addresses, however either is written" (
+  inside: u32,
+  other: u32,
+  bits: Bits,
+) {
+  shift = 32 - bits
+  for (spelled, length) in spellings(u32(Int(inside) >> shift << shift)) {
+    list = KnownList.parse("blocked", :malicious, 100, "{spelled}/{length + bits}")
+    for address in [inside, other] {
+      for (written, _) in spellings(address) {
+        indicator = Indicator.parse(written) else panic("the address is valid")
+        expect list.has(indicator) == (Int(address) >> shift == Int(inside) >> shift)
+      }
+    }
+  }
+}
+
+// Returns each way to write an IPv4 address, with the number of bits that come before it.
+fn spellings(address: u32) -> List<(Text, Int)> {
+  groups = "{(Int(address) / 0x1_0000).hex(4)}:{(Int(address) % 0x1_0000).hex(4)}"
+  [
+    ("{addr.Addr.v4(address)}", 0),
+    ("::ffff:{groups}", 96),
+    ("64:ff9b::{groups}", 96),
+    ("2002:{groups}::", 16),
+  ]
+}
