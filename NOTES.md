@@ -54,7 +54,7 @@
 - A name that spells out a private or marked address is withheld too, as `10.0.0.5.https` and `5.0.0.10.in-addr.arpa` are.
 - A mark, in a case or in `internal`, is one name, address, hash or network, or a URL or a mail address, which marks its host. Anything else is refused, such as a list, a range or a pattern other than a leading `*.`.
 - A network is an address and a prefix length or a netmask, with a `/` between them.
-- An IPv6 network that wraps an IPv4 one counts as that network. A translator's whole prefix, such as `64:ff9b::/96`, hides no IPv4 address.
+- An IPv6 network that wraps an IPv4 one counts as that network, in a mark or on a list. A translator's whole prefix, such as `64:ff9b::/96`, hides no IPv4 address.
 - Only the two fields mark a case. Words in its text, such as "TLP:RED", don't.
 - A mark takes effect when its line is taken in, even for lookups that are already queued, and is on the disk before its case is reported.
 - A rejected line's marks hold too, even if it isn't JSON, so long as the field's name is spelled right and is in double quotes. If it's `confidential`, that marks the indicators in all of its fields. Of a refused mark, the networks and the indicators hold, but single words don't.

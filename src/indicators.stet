@@ -53,20 +53,20 @@ pub fn parse_network(word: Str) -> addr.Net? {
     none => try addr.Net.from_mask(address, try read_address(extent))
   }
 
-  wrapped_network(network) else network
+  unwrap_network(network)
 }
 
-// Returns the IPv4 network whose addresses this one wraps, since those are what's looked up. A
-// translator's whole prefix would stand for every address, so it's left as it is.
-fn wrapped_network(network: addr.Net) -> addr.Net? {
+// Returns the IPv4 network whose addresses this one wraps, since those are what's looked up. Any
+// other is left as it is. So is a translator's whole prefix, which would stand for every address.
+pub fn unwrap_network(network: addr.Net) -> addr.Net {
   (first, last) = (network.first.destination(), network.last().destination())
-  if first is :v6(_, _) { return none }
+  if first is :v6(_, _) { return network }
 
   for bits in reverse 1..=32 {
     if addr.Net.new(first, bits) is some(wrapped) and wrapped.contains(last) { return wrapped }
   }
 
-  none
+  network
 }
 
 fn read_address(word: Str) -> addr.Addr? { addr.parse(word) else parse_padded_ipv4(word) }

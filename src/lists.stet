@@ -29,7 +29,8 @@ fn KnownList.add(edit self, entry: Str) -> Bool {
   if entry.strip_prefix("*.") is some(parent) {
     @parent_domains.add(indicators.ascii_name(indicators.fold(parent)) else return false)
   } else if entry.contains("/") {
-    _ = @networks.put(addr.parse_net(entry) else return false, ())
+    network = addr.parse_net(entry) else return false
+    _ = @networks.put(indicators.unwrap_network(network), ())
   } else {
     @exact.add(Indicator.parse(entry) else return false)
   }
