@@ -116,6 +116,10 @@ test "a name is hidden if it spells out a hidden address" {
   expect is_hidden(address.reverse_dns_name(), by: "2001:db8::7") == ("{address}" != "2001:db9::7")
 }
 
+test "a name is hidden if it spells out a hidden address with hyphens" {
+  expect is_hidden(each("ip-10-0-0-5.ec2.internal", "203-0-113-7.static.test"), by: "203.0.113.7")
+}
+
 // ## A mark that's accepted hides all that it names
 
 table Thing | text: Str                          | hidden: Str {
