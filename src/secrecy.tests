@@ -222,3 +222,19 @@ test "a name is hidden just when a reader would see the mark in it" (name: Name,
       == (shows(written, mark) or shows(indicator.value, punycode))
   }
 }
+
+test "a name that spells out an address is hidden just when the address is" (
+  octets: [u8; 4],
+  joint: Joint,
+  is_padded: Bool,
+) {
+  mark = each("192.0.2.0/24", "0.0.0.0/1", "{octets.map(octet => "{octet}").join(".")}")
+  (before, after) = (each("", "ip-", "ec2-", "a."), each(".test", "-static.test", "_b.test"))
+  for first in [octets[0], 10, 203] {
+    parts = [first, octets[1], octets[2], octets[3]].map(
+      octet => Int(octet).zero_pad(if is_padded { 3 } else { 1 })
+    )
+    expect is_hidden(before + parts.join(joint.text) + after, by: mark)
+      == is_hidden(parts.join("."), by: mark)
+  }
+}
