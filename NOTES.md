@@ -51,7 +51,7 @@
 ### Confidentiality
 - A mark holds for every case from then on, and nothing lifts it. It can't recall a lookup that an earlier case has already sent.
 - A marked or internal name also hides any name that has it between punctuation, such as `corp.example.evil.example`, but not `notcorp.example`. An international name is compared as people read it too, so `münchen-corp.example` is hidden.
-- A name that spells out a private or marked address is withheld too, as `10.0.0.5.https` and `5.0.0.10.in-addr.arpa` are.
+- A name that spells out a private or marked address is withheld too, as `10.0.0.5.https`, `5.0.0.10.in-addr.arpa` and `ip-10-0-0-5.ec2.internal` are. With `-` or `_` it takes just four numbers in a row, since more may be a date.
 - A mark, in a case or in `internal`, is one name, address, hash or network, or a URL or a mail address, which marks its host. Anything else is refused, such as a list, a range or a pattern other than a leading `*.`.
 - A network is an address and a prefix length or a netmask, with a `/` between them.
 - An IPv6 network that wraps an IPv4 one counts as that network, in a mark or on a list. A translator's whole prefix, such as `64:ff9b::/96`, hides no IPv4 address.

@@ -119,10 +119,9 @@ pub fn is_letter_or_mark(c: Char) -> Bool {
   unicode.is_letter(c) or unicode.category(c) is :nonspacing_mark | :spacing_mark
 }
 
-// Returns the addresses that a longer name spells out, as "192.0.2.1.https" in a packet trace and
-// "1.2.0.192.in-addr.arpa" in a DNS log do.
+// Returns the addresses that a longer name spells out, as "192.0.2.1.https" in a packet trace,
+// "1.2.0.192.in-addr.arpa" in a DNS log and "ip-192-0-2-1.test" in a cloud do.
 pub fn addresses_in(name: Str) -> List<addr.Addr> {
-  if name.count(".") < 4 { return [] }
   if name.strip_suffix(".in-addr.arpa") is some(octets) {
     return dotted_addresses(octets.split('.').list().reversed().join("."))
   }
@@ -132,10 +131,27 @@ pub fn addresses_in(name: Str) -> List<addr.Addr> {
     if addr.from_bytes(bytes) is some(address) { return [address.destination()] }
   }
 
-  dotted_addresses(name)
+  dotted_addresses(name) + joined_addresses(name)
+}
+
+// A longer run of numbers is likelier to be a date and a time, as in "2024-10-01-12-30".
+fn joined_addresses(name: Str) -> List<addr.Addr> {
+  if name.find_in(joiners) is none { return [] }
+
+  var found = List<addr.Addr>()
+  for label in name.split('.') {
+    words = label.split_in(joiners)
+    for numbers in words.split_where(word => word.parse_digits(10) is none) {
+      if parse_padded_ipv4(numbers.join(".")) is some(address) { found.push(address) }
+    }
+  }
+
+  found
 }
 
 fn dotted_addresses(name: Str) -> List<addr.Addr> {
+  if name.count(".") < 3 { return [] }
+
   var found = List<addr.Addr>()
   for part in name.split_in(joiners) {
     labels = part.split('.').list()

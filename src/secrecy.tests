@@ -118,6 +118,7 @@ test "a name is hidden if it spells out a hidden address" {
 
 test "a name is hidden if it spells out a hidden address with hyphens" {
   expect is_hidden(each("ip-10-0-0-5.ec2.internal", "203-0-113-7.static.test"), by: "203.0.113.7")
+  expect not is_hidden("backup-2024-10-01-12-30.test", by: "203.0.113.7")
 }
 
 // ## A mark that's accepted hides all that it names
