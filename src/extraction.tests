@@ -81,6 +81,10 @@ test "an IPv6 address is taken whole, even if its label or its port could be one
   expect found("100::1 64:ff9b:1::9") == "100::1 64:ff9b:1::9"
 }
 
+test "an IPv6 address is taken whole after a time" {
+  expect found("12:30:45:fd12:3456::1") == "fd12:3456::1"
+}
+
 test "only the host of a URL, a mail address or a share counts" {
   expect found(
     each(
