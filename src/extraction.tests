@@ -200,3 +200,19 @@ test "no password changes a URL's host" (bits: List<Bit>, host: Host, is_escaped
   password = bits.map(bit => bit.text).join("")
   expect found(with_password(password, host, is_escaped_twice)) == host.value
 }
+
+// ## Drawn labels
+
+// A label of four hex digits isn't here, since it can't be told from an address's first group.
+table Label | text: Str {
+  hour      | "12"
+  line      | "7"
+  process   | "51234"
+  word      | "src"
+  hex_word  | "db"
+}
+
+test "an IPv6 address is found whatever labels come before it" (labels: List<Label>) {
+  address = each("fd12:3456::1", "fd12:3456:0:0:0:0:0:1", "[fd12:3456::1]:443")
+  expect found(labels.map(label => "{label.text}:").join("") + address) == "fd12:3456::1"
+}
