@@ -39,7 +39,7 @@
 - A log's `\n`, `\r` or `\t` leaves its letter to a name that's withheld only with it, as in `CORP\nasa.example`.
 - International domains are looked up as Punycode. In a case's text, one in a script with no capitals, such as Chinese or Arabic, is recognized only in its `xn--` form.
 - An IPv6 address that wraps an IPv4 one counts as that address, and `010.0.0.1` is decimal.
-- If a label or a port could be part of an IPv6 address, as in `db:fd00::1`, the reading whose first group has four digits wins.
+- If labels or a port could be part of an IPv6 address, as in `db:fd00::1`, the reading whose first group has four digits wins.
 - A case with no indicators is unknown. Two cases with the same id are separate cases.
 
 ### Private URLs

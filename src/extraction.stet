@@ -246,13 +246,25 @@ fn ipv6_in(word: Str) -> Indicator? {
   (label, after_label) = word.cut(':')
   last_part = label.split_in(punctuation).last() else label
   rest = after_label else word
-  for start in [word, word[label.size - last_part.size..], rest] {
+  for start in [word, word[label.size - last_part.size..], rest, without_labels(word)] {
     for candidate in [start, start.trim_suffix(":"), without_port(start)] {
       if parse_ipv6(candidate) is some(address) and begins_as_real(address.value) { return address }
     }
   }
 
   parse_ipv6(word) else parse_ipv6(word.trim_suffix(":")) else parse_ipv6(rest)
+}
+
+// Stops at what could be an address's first group, or an indicator of its own.
+fn without_labels(word: Str) -> Str {
+  var rest = word
+  while rest.cut(':') is (label, some(after)) {
+    is_group = label.size == 4 and label.parse_digits(16) is not none
+    if is_group or label.is_empty() or label.has('.') { break }
+    rest = after
+  }
+
+  rest
 }
 
 // Without the test for a digit, code such as `add::face` would be an address.

@@ -213,6 +213,9 @@ table Label | text: Str {
 }
 
 test "an IPv6 address is found whatever labels come before it" (labels: List<Label>) {
-  address = each("fd12:3456::1", "fd12:3456:0:0:0:0:0:1", "[fd12:3456::1]:443")
-  expect found(labels.map(label => "{label.text}:").join("") + address) == "fd12:3456::1"
+  before = labels.map(label => "{label.text}:").join("")
+  expect found(before + each("fd12:3456::1", "fd12:3456:0:0:0:0:0:1")) == "fd12:3456::1"
+
+  // A bracket leaves the labels by themselves, and eight of them may be an address.
+  expect found("{before}[fd12:3456::1]:443") == "{found(before)} fd12:3456::1".trim()
 }
