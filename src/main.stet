@@ -8,8 +8,12 @@ import system
 import ./desk { Desk }
 import ./gate { Gate }
 import ./ledger { Ledger, LedgerError }
+import ./services
 import ./setup { Config, Setup }
 import ./worker { OutputLost }
+
+// Nothing goes out on the network but through `ask`, which uses up a permit.
+claim never uses network except [services.ask]
 
 // Adds reputation information to the security cases on standard input.
 data Options {

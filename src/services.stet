@@ -16,6 +16,12 @@ data Answer is Json { verdict: Opinion }
 pub fn ask(endpoints: [Endpoint], take permit: Permit) -> Reply {
   claim web.Http.send.calls.size <= 1
 
+  // The reply is what `interpret` makes of this request's result.
+  claim last web.Client.send returned got
+    and last interpret(seen, _) returned meaning
+    and identical(seen, got)
+    and result == meaning
+
   endpoint = endpoints[permit.service]
 
   // Without `:once`, the client could repeat a GET by itself, and the quota wouldn't count it.
