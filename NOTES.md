@@ -1,6 +1,18 @@
 # Notes
 
 ## Open questions about the spec
+- **May a case be harmless if a link's host was only partly read?** Today it may.
+  `https://good.example.恶意.cn/` and `https://evil.example\@good.example/` both give just
+  `good.example`, though a browser goes elsewhere. We could take every reading of such a host, which
+  would spend calls on some prose, or call the case unknown.
+- **Does a confidential case mark what's in its URLs' paths and queries?** We mark only what would be
+  looked up. So an address that it has only in `https://a.example/?ip=203.0.113.9` is sent if a later
+  case names it. Marking more would hide such names for good.
+- **Is a URL's user secret if its password has a plain `,`, `;`, `|` or `'`?** Those divide columns, so
+  `https://ann.lee:pa;ss@wiki.corp.example/` sends `ann.lee`. We could read on to the `@`, and would
+  then miss the host in `https://evil.example,ann@a.example`.
+- **Should a case's size be limited?** It isn't, and while a huge one is read no other is reported, so
+  tens of megabytes can make them seconds late.
 - **Is a name secret because it spells out a secret address?** We say yes, so `10.0.0.5.https` and
   `5.0.0.10.in-addr.arpa` are withheld. So is an attacker's `10.0.0.5.evil.example`.
 - **Is carrier-grade NAT (100.64.0.0/10) private?** We say no, so it's sent unless it's `internal`.

@@ -30,11 +30,12 @@ Each line of standard input is a JSON object. A line with a mistake or an unknow
 | `deadline_seconds` | How long the report may take |
 | `priority` | `routine` (the default) or `urgent` |
 | `confidential` | If true, marks every indicator in the case |
-| `confidential_names` | Domains, addresses, networks, hashes or single words to mark |
+| `confidential_names` | A list of domains, addresses, networks, hashes or single words to mark, with one in each item |
 
 **A secret is only recognized in a spelling that the worker can read,** and NOTES.md has the escapes
 that it undoes. If anything else breaks a name up, each piece is ordinary text. So with
-`corp.example` internal, `db.prod.<env>.corp.example` and `db.prod[.] corp.example` both send `db.prod`.
+`corp.example` internal, `db.prod.<env>.corp.example` and `db.prod[.] corp.example` both send
+`db.prod`.
 
 ## URLs
 Only a URL's host is looked up. A link to one of your own systems may hold logins and people's
@@ -100,10 +101,11 @@ token. It gets `GET URL/KIND/VALUE`, and answers with `{"verdict":"malicious"}`,
 The compiler ensures that every request needs a permit, which can't be copied. These are proved:
 - No permit is given for an indicator that's a marked or internal name, is under one, or is in such
   a network, or for a private address. Finding indicators and marks in text, giving each one
-  spelling, and finding an address inside a longer name are only tested.
+  spelling, and finding an address inside a longer name or a mark inside an international label are
+  only tested.
 - A confidential case marks every indicator that's found in it. The marks that are read from a line
   are in force before its case is taken in, even if it's rejected, and nothing lifts one while the
-  worker runs. Reading `confidential_names` and `internal` is only tested.
+  worker runs. Reading `confidential_names`, `internal` and a rejected line is only tested.
 - A URL's host is judged private just when an indicator with that spelling would be withheld.
   Finding the host, and the rest of the rules for URLs, are only tested.
 - A permit is counted, and is given only if the calls recorded in the last period leave room for it.
@@ -113,13 +115,14 @@ The compiler ensures that every request needs a permit, which can't be copied. T
   when its period is over. That takes calls to be recorded in order of time, which is only tested.
 - While the worker runs, no service's limit changes, no counted call is taken back, and a request to
   one service leaves the others' quotas alone. Telling which lookups are urgent, recording when calls
-  end, and sending each permit's request to the right service are only tested.
+  end, and that a request goes to its permit's service and names only its indicator are only tested.
 - Only a 200 or a 404 is taken for an answer, and a service that failed, timed out or wasn't asked is
   shown as unknown. An indicator is harmless only if no missing answer could have made it otherwise,
   and a list of verdicts adds up to harmless only if all of them are. Taking each reply to its own
   lookup, the reason that's shown, and putting a case's report together are only tested.
 - Once a verdict counts as settled, no remaining answer could change it, and its inquiry wants no
-  more calls. Taking the calls that it had queued off the queues is only tested.
+  more calls. That leaves out a lookup that was given up, which a later case may start over. Taking
+  the calls that it had queued off the queues is only tested.
 - In each round of work, the state is saved after the round's lines are taken in and its calls are
   counted, and that save succeeds before any call starts or any report is written. What's saved, and
   reading it back after a crash, are only tested.
@@ -130,6 +133,7 @@ The rest is only tested, by examples and in these ways:
 |-|-|
 | Sharing, lists, the order of usefulness, retries, deadlines, evidence, supplements and old answers | A referee works out every call and checks every report in generated stories (src/desk_model.tests) |
 | That no part of a secret is sent, however it's spelled | Drawn spellings go through the whole program to a fake service (src/spellings.tests) |
+| That a mark is refused or holds in full, even on a damaged line | Marks put together into lists and ranges (src/secrecy.tests), and drawn slips (src/cases.tests) |
 | The rules for URLs | Generated texts whose parts are known (src/private_urls.tests) |
 | What outlasts a restart | Generated runs (src/ledger.tests), and simulated crashes and failing disks (src/main.tests) |
 | Load | test/run.py sends the built worker 20,000 cases at once |
