@@ -442,3 +442,72 @@ test "a confidential case marks even what follows a private URL's comma" {
       == ["wiki.corp.example withheld, secret.example withheld", "secret.example withheld"]
   })
 }
+
+// ## Unread links
+
+const listing_config = `
+  {
+    "internal": ["corp.example"],
+    "lists": [
+      {"name": "known", "file": "known.txt", "says": "harmless", "trust": 1000},
+      {"name": "blocked", "file": "blocked.txt", "says": "malicious", "trust": 1000}
+    ],
+    "services": [
+      {"name": "rep", "url": "http://127.0.0.1:9/rep", "trust": 100,
+       "quota": {"calls": 0, "per_seconds": 86400}}
+    ]
+  }
+  `
+
+fn with_lists(scene: fn()) {
+  files: [(Str, [u8])] = [
+    ("setup/config.json", listing_config),
+    ("setup/known.txt", "good.example\n"),
+    ("setup/blocked.txt", "blocked.example\n"),
+  ]
+  scenarios.run(main, autostart: false, files: files, scene)
+}
+
+fn output_for(text: Str) -> Text { run_command(command, input: case_line("C", text)).stdout }
+
+const only_good = `"indicators":[{"kind":"domain","value":"good.example","verdict":"harmless",`
+  + `"evidence":[{"source":"known","says":"harmless"},`
+  + `{"source":"rep","says":"unknown","why":"not_needed"}]}]`
+
+test "a case with an unread link is unknown, and its report says why" {
+  text = each(
+    "https://good.example.恶意.cn/",
+    `hxxps://evil[.]example\\@good.example/`,
+    "http://3405803785/ https://good.example/",
+  )
+  with_lists(() => {
+    expect output_for(text)
+      == `{"type":"report","case":"C","verdict":"unknown",` + "{only_good},\"unread_link\":true}\n"
+  })
+}
+
+test "a report mentions an unread link just when there is one, whatever its verdict" {
+  with_lists(() => {
+    all_read = "https://good.example/恶意 (https://good.example). See https://good.example."
+      + " 请访问good.example了解 https://ann:p%5Cw@good.example:8443 file:///a.txt"
+    expect output_for(all_read)
+      == `{"type":"report","case":"C","verdict":"harmless",` + "{only_good}}\n"
+    expect output_for("https://恶意.cn/ blocked.example")
+      == `{"type":"report","case":"C","verdict":"malicious","indicators":[`
+        + `{"kind":"domain","value":"blocked.example","verdict":"malicious","evidence":[`
+        + `{"source":"blocked","says":"malicious"},`
+        + `{"source":"rep","says":"unknown","why":"not_needed"}]}],"unread_link":true}`
+        + "\n"
+  })
+}
+
+test "a late answer doesn't make a case with an unread link harmless" {
+  with_worker(() => {
+    set_peer("alpha", :slow(5s))
+    input = case_line("C-1", "http://192.0.2.1.恶意.cn/", seconds: 2)
+      + case_line("C-2", "http://192.0.2.1/", seconds: 3)
+    output = run_command(command, input: input).stdout
+    expect digest(output) == ["C-1 unknown", "C-2 unknown", "C-1 now unknown", "C-2 now harmless"]
+    expect output.count("unread_link") == 1
+  })
+}
