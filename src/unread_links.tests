@@ -1,0 +1,116 @@
+// Builds links from parts whose meaning is known, and follows them through the real main. A list
+// calls all that's found harmless, so only an unread link can make a case anything else.
+import json
+import server/scenarios { run_command }
+import ./main
+
+with scenarios
+
+table Scheme | text: Str                    | is_link: Bool {
+  http       | "http://"                    | true
+  https      | "HTTPS://"                   | true
+  crossed    | "hXXps[://]"                 | true
+  starred    | "h**p[:]//"                  | true
+  bracketed  | "[http]s://"                 | true
+  full_width | "ｈｔｔｐ：\u{ff0f}\u{ff0f}" | true
+  escaped    | "%68ttps%3A%2F%2F"           | true
+  in_json    | `https:\/\/`                 | true
+  in_script  | `https:\u002f\u002f`         | true
+  in_html    | "https&#58;//"               | true
+  ftp        | "ftp://"                     | false
+  other      | "httpd://"                   | false
+}
+
+table User          | text: Str           | is_read: Bool {
+  nobody            | ""                  | true
+  named             | "恶意.cn:pw@"       | true
+  escaped_backslash | "ann:p%5Cw@"        | true
+  escaped_at        | `ann\u0040`         | true
+  backslash         | `evil.example\@`    | false
+  in_password       | `ann:p\w@`          | false
+  before_a_dot      | `evil.example\.@`   | false
+  before_an_escape  | `evil.example\%40`  | false
+  as_an_escape      | `evil.example\x41@` | false
+}
+
+table Host      | text: Str                | is_read: Bool {
+  domain        | "good.test"              | true
+  disguised     | `www[.]good\.test.`      | true
+  with_port     | "good.test:8443"         | true
+  accented      | "bücher.good.test"       | true
+  pattern       | `${env}.good.test`       | true
+  ipv4          | "192.0.2.1"              | true
+  ipv6          | "[2001:db8::1]:443"      | true
+  nothing       | ""                       | false
+  word          | "intranet"               | false
+  number        | "3405803785"             | false
+  odd_ending    | "good.test.k8s"          | false
+  chinese       | "恶意.cn"                | false
+  beside        | "恶意.cn、good.test"     | false
+  more_labels   | "good.test.恶意.cn"      | false
+  touching      | "good.testب"             | false
+  hyphen        | "good.test-evil"         | false
+  underscore    | "good.test._恶意.cn"     | false
+  before        | "恶意-good.test"         | false
+  digit         | "good.test.٣.cn"         | false
+  numeral       | "good.test.〇.cn"        | false
+  emoji         | "good.test.💩.la"        | false
+  emoji_before  | "❤\u{fe0f}good.test"     | false
+  escaped       | "good.test.%E6%81%B6.cn" | false
+  emoji_in_html | "good.test.&#x1F4A9;.la" | false
+  emoji_in_json | `good.test\ud83d\udca9`  | false
+  after_ipv4    | "192.0.2.1.恶意.cn"      | false
+  range         | "192.0.2.1-9"            | false
+}
+
+table Frame | before: Str                    | after: Str {
+  bare      | ""                             | ""
+  path      | ""                             | `/恶意\@x`
+  sentence  | "(见"                          | ")了。"
+  emphasis  | "**"                           | "**."
+  ellipsis  | ""                             | "...and"
+  column    | "12:30,"                       | `,CORP\ann@good.test`
+  logged    | `first\n`                      | `\tlast`
+  inner     | "https://good.test/?to="       | "&x=1"
+  private   | "https://go.corp.test/a,b?to=" | "&x=1"
+}
+
+fn reports_on(texts: [Text]) -> List<Text> {
+  config = `{"internal":["corp.test"],`
+    + `"lists":[{"name":"known","file":"known.txt","says":"harmless","trust":100}]}`
+  files: [(Str, [u8])] = [
+    ("setup/config.json", config),
+    ("setup/known.txt", "*.test\n192.0.2.1\n2001:db8::1\n"),
+  ]
+  lines = texts.map(text => `{"id":"C","deadline_seconds":5,"text":` + "{json.quote(text)}}\n")
+  var output = ""
+  scenarios.run(main.main, autostart: false, files: files, () => {
+    output = run_command("--setup setup --state state", input: lines.join("")).stdout
+  })
+
+  output.lines().map(line => copy line)
+}
+
+fn gist(report: Str) -> Text {
+  (if report.contains(`"case":"C","verdict":"harmless"`) { "harmless" } else { "" })
+    + (if report.ends_with(`,"unread_link":true}`) { "unread" } else { "" })
+}
+
+test "a case is harmless just when all of its links were read" {
+  scheme = each(Scheme.all)
+  var texts = List<Text>(), are_unread = List<Bool>()
+  for user in User.all {
+    for host in Host.all {
+      for frame in Frame.all {
+        texts.push("good.test {frame.before}{scheme.text}{user.text}{host.text}{frame.after}")
+        are_unread.push(scheme.is_link and not (user.is_read and host.is_read))
+      }
+    }
+  }
+
+  reports = reports_on(texts)
+  for at, text in texts {
+    expect "{text} {gist(reports[at])}"
+      == "{text} {if are_unread[at] { "unread" } else { "harmless" }}"
+  }
+}
