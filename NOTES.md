@@ -1,10 +1,6 @@
 # Notes
 
 ## Open questions about the spec
-- **May a case be harmless if a link's host was only partly read?** Today it may.
-  `https://good.example.恶意.cn/` and `https://evil.example\@good.example/` both give just
-  `good.example`, though a browser goes elsewhere. We could take every reading of such a host, which
-  would spend calls on some prose, or call the case unknown.
 - **Does a confidential case mark what's in its URLs' paths and queries?** We mark only what would be
   looked up. So an address that it has only in `https://a.example/?ip=203.0.113.9` is sent if a later
   case names it. Marking more would hide such names for good.
@@ -37,6 +33,7 @@
 7. Nothing is sent outside because it stood in a private URL's path, query or fragment, except
    another URL's host.
 8. What stands before or after a private URL is still found.
+9. A case with an unread link is never called harmless.
 
 ## Other rules
 
@@ -53,6 +50,12 @@
 - An IPv6 address that wraps an IPv4 one counts as that address, and `010.0.0.1` is decimal.
 - If labels or a port could be part of an IPv6 address, as in `db:fd00::1`, the reading whose first group has four digits wins.
 - A case with no indicators is unknown. Two cases with the same id are separate cases.
+
+### Unread links
+- A link's scheme may have brackets in it, and `x`, `*`, `_` or `-` for its t's. Prose may run into it, as in `herehttps://`. A bare `https://` is an unread link.
+- The indicator that counts is the host's first name, so `https://恶意.cn、good.example` is unread. Any run of `.`, `-` and `_` joins, unless it has `..` in it.
+- A backslash in a user is plain even if it begins an escape, as in `a.example\x41@`, since a browser ends the host there. That leaves out an escape for `:`, `/`, `@` or white space.
+- A supplement has no `unread_link` field.
 
 ### Private URLs
 - A domain with a port, as in `hr.corp.example:8443/a`, is a URL with no scheme too. A share, such as `\\fs.corp.example\a`, isn't a URL.

@@ -61,6 +61,23 @@ In all other text those four characters divide a log's columns, so
   count as white space, but escapes such as `%20` and `%22` don't end a URL.
 - A mark that comes in a later case doesn't make an earlier case's URL private.
 
+## Unread links
+A link is a URL that begins `http://` or `https://`, however disguised. It's *unread* if:
+- its host gives no indicator, as in `http://3405803785/`;
+- a letter or digit of any script, or an emoji, is joined to that indicator, directly or by `.`, `-`
+  or `_`, as in `https://good.example.恶意.cn/`; or
+- its user or password has a plain backslash, as in `https://evil.example\@good.example/`.
+
+A case with one is `unknown` where it would have been `harmless`, in supplements too. Whatever its
+verdict, its report ends with `"unread_link":true`, so look at its links yourself.
+
+**The limits** are that this only warns, and goes by the text:
+- Where the link really leads isn't looked up. The last two examples look up only `good.example`.
+- An innocent link may be unread, as `http://intranet/` and `https://good.example了解` are.
+- A name with no scheme or another one isn't a link, so `good.example.恶意.cn` may be harmless.
+- Anything else ends a name, though a browser may read on. So `https://good.example!.恶意.cn/` and
+  `https://good.example,x@恶意.cn/` may be harmless too.
+
 ## Reports
 A case gets one `report`, as soon as its verdicts are settled or else at its deadline. Each later
 answer that changes an indicator's verdict brings a `supplement`.
@@ -120,6 +137,8 @@ The compiler ensures that every request needs a permit, which can't be copied. T
   shown as unknown. An indicator is harmless only if no missing answer could have made it otherwise,
   and a list of verdicts adds up to harmless only if all of them are. Taking each reply to its own
   lookup, the reason that's shown, and putting a case's report together are only tested.
+- No report that says `unread_link` is harmless. Telling which links are unread, and carrying that
+  to a case's report and its supplements, are only tested.
 - Once a verdict counts as settled, no remaining answer could change it, and its inquiry wants no
   more calls. That leaves out a lookup that was given up, which a later case may start over. Taking
   the calls that it had queued off the queues is only tested.
@@ -134,7 +153,7 @@ The rest is only tested, by examples and in these ways:
 | Sharing, lists, the order of usefulness, retries, deadlines, evidence, supplements and old answers | A referee works out every call and checks every report in generated stories (src/desk_model.tests) |
 | That no part of a secret is sent, however it's spelled | Drawn spellings go through the whole program to a fake service (src/spellings.tests) |
 | That a mark is refused or holds in full, even on a damaged line | Marks put together into lists and ranges (src/secrecy.tests), and drawn slips (src/cases.tests) |
-| The rules for URLs | Generated texts whose parts are known (src/private_urls.tests) |
+| The rules for URLs | Generated texts whose parts are known (src/private_urls.tests, src/unread_links.tests) |
 | What outlasts a restart | Generated runs (src/ledger.tests), and simulated crashes and failing disks (src/main.tests) |
 | Load | test/run.py sends the built worker 20,000 cases at once |
 

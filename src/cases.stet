@@ -1,13 +1,19 @@
 // Reads a case from its line of JSON.
 import json { Json }
 import time
-import ./extraction
+import ./extraction { Reading }
 import ./indicators { Indicator }
 import ./quotas { Priority }
 import ./salvage
 import ./secrecy { Mark, Secrets }
 
-pub data Case { id: Text, priority: Priority, time_allowed: Duration, indicators: List<Indicator> }
+pub data Case {
+  id: Text,
+  priority: Priority,
+  time_allowed: Duration,
+  indicators: List<Indicator>,
+  has_unread_link: Bool,
+}
 
 pub data Rejection { case: Text?, reason: Text }
 
@@ -47,14 +53,10 @@ pub fn parse(line: [u8], secrets: Secrets) -> Arrival {
 
   // A confidential case skips nothing, since a name that it didn't find wouldn't be marked.
   own = Secrets.of(named)
-  found = if written.confidential {
-    extraction.extract(written.text)
-  } else {
-    extraction.extract_for_lookup(
-      written.text,
-      host => secrets.hides_host(host) or own.hides_host(host),
-    )
-  }
+  Reading { indicators: found, has_unread_link } = take extraction.read_case(
+    written.text,
+    host => not written.confidential and (secrets.hides_host(host) or own.hides_host(host)),
+  )
 
   marks = if written.confidential { marks_of(found) + named } else { named }
   case = Case {
@@ -62,6 +64,7 @@ pub fn parse(line: [u8], secrets: Secrets) -> Arrival {
     priority: written.priority,
     time_allowed: written.deadline_seconds,
     indicators: found,
+    has_unread_link,
   }
 
   Arrival { marks, outcome: :accepted(case) }

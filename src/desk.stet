@@ -22,6 +22,7 @@ type CaseFile {
   waiter: Waiter,
   inquiries: List<InquiryId>,
   unsettled: Set<InquiryId>,
+  has_unread_link: Bool,
   is_reported: Bool = false,
 }
 
@@ -84,7 +85,14 @@ pub fn Desk.accept(edit self, case: Case) {
   number = CaseNumber(@next_number())
   waiter = Waiter { case: number, priority: case.priority, deadline: @now + case.time_allowed }
   ids = case.indicators.map(indicator => @inquiry_about(indicator))
-  @files[number] = CaseFile { id: case.id, waiter, inquiries: ids, unsettled: Set.of(ids) }
+  @files[number] = CaseFile {
+    id: case.id,
+    waiter,
+    inquiries: ids,
+    unsettled: Set.of(ids),
+    has_unread_link: case.has_unread_link,
+  }
+
   @deadlines.set(number, waiter.deadline)
   if ids.is_empty() { @report(number) }
 
@@ -255,8 +263,7 @@ fn Desk.stop_waiting(edit self, number: CaseNumber, id: InquiryId) {
 
 fn Desk.report(edit self, number: CaseNumber) {
   findings = @file(number).inquiries.map(id => reports.finding(@inquiry(id)))
-  verdict = verdicts.worst(findings.map(finding => finding.verdict))
-  @messages.push(:report(Report { case: @file(number).id, verdict, indicators: findings }))
+  @messages.push(:report(Report(@file(number).id, findings, @file(number).has_unread_link)))
   @file(number).is_reported = true
   @deadlines.set(number, none)
   @closings.set(number, @now + @memory)
@@ -273,7 +280,7 @@ fn Desk.supplement(edit self, id: InquiryId, was: Verdict) {
     file = @file(number)
     if not file.is_reported { continue }
 
-    verdict = verdicts.worst(file.inquiries.map(each => @verdict(each)))
+    verdict = verdicts.of_case(file.inquiries.map(each => @verdict(each)), file.has_unread_link)
     supplement = Supplement { case: file.id, verdict, was, indicator }
     @messages.push(:supplement(supplement))
   }

@@ -24,7 +24,8 @@ fn Bench.add(
   priority: Priority = :routine,
   time_allowed: Duration = 1m,
 ) {
-  @desk.accept(Case { id, priority, time_allowed, indicators: extraction.extract(text) })
+  indicators = extraction.extract(text)
+  @desk.accept(Case { id, priority, time_allowed, indicators, has_unread_link: false })
 }
 
 // Returns the calls that this step started, such as "alpha a.test, beta b.test".

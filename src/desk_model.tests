@@ -85,7 +85,7 @@ fn Name.written(text: Str) -> Name {
 type Seconds = Int where 1 <= it <= 40
 
 type Step =
-  | add(Name, Name, Priority, Seconds)
+  | add(Name, Name, Priority, Seconds, has_unread_link: Bool)
   | answer(call: u8, Opinion)
   | reply(call: u8, Reply)
   | wait(Seconds)
@@ -238,6 +238,7 @@ data Submitted {
   searches: List<Int>,
   priority: Priority,
   deadline: MonotonicTime,
+  has_unread_link: Bool,
   told: Map<Name, Verdict>? = none,
   followed_until: MonotonicTime = MonotonicTime.distant_future(),
   is_forgotten: Bool = false,
@@ -271,7 +272,9 @@ fn Referee.is_hidden(self, name: Name) -> Bool {
 }
 
 fn Referee.case_verdict(self, case: Submitted) -> Verdict {
-  case.searches.map(at => @searches[at].verdict()).max_by(verdict => Int(verdict)) else :unknown
+  var all = case.searches.map(at => @searches[at].verdict())
+  if case.has_unread_link { all.push(:unknown) }
+  all.max_by(verdict => Int(verdict)) else :unknown
 }
 
 fn Referee.is_urgent(self, search: Search) -> Bool {
@@ -365,6 +368,7 @@ fn Referee.check_report(edit self, report: Report) {
   expect case.told is none and @now <= case.deadline
   expect @now == case.deadline or @awaited_by(number).all(search => @may_be_settled(search))
   expect report.verdict == @case_verdict(case) and report.indicators.size == case.searches.size
+  expect report.unread_link == case.has_unread_link
   for position, at in case.searches { @check_finding(report.indicators[position], @searches[at]) }
 
   @cases[number].told = Map.of(report.indicators, each => (Name.written(each.value), each.verdict))
@@ -472,9 +476,15 @@ fn Referee.search_for(edit self, name: Name) -> Int {
   @searches.size - 1
 }
 
-fn Referee.add(edit self, names: [Name], priority: Priority, time_allowed: Duration) {
+fn Referee.add(
+  edit self,
+  names: [Name],
+  priority: Priority,
+  time_allowed: Duration,
+  has_unread_link: Bool,
+) {
   indicators = names.map(name => Indicator.parse(name.text) else panic("the name is valid"))
-  @desk.accept(Case { id: "{@cases.size}", priority, time_allowed, indicators })
+  @desk.accept(Case { id: "{@cases.size}", priority, time_allowed, indicators, has_unread_link })
 
   searches = names.map(name => @search_for(name))
   for at in searches {
@@ -482,7 +492,7 @@ fn Referee.add(edit self, names: [Name], priority: Priority, time_allowed: Durat
     if @is_hidden(@searches[at].name) { @searches[at].withhold() }
   }
 
-  @cases.push(Submitted { searches, priority, deadline: @now + time_allowed })
+  @cases.push(Submitted { searches, priority, deadline: @now + time_allowed, has_unread_link })
 }
 
 // The worker sleeps until the desk asks for a step, so nothing may come due before then.
@@ -516,8 +526,8 @@ fn Referee.reply(edit self, choice: u8, reply: Reply) {
 
 fn Referee.play(edit self, step: Step) {
   match step {
-    :add(first, second, priority, seconds) =>
-      @add(Set.of([first, second]).keys(), priority, 1s * seconds)
+    :add(first, second, priority, seconds, has_unread_link) =>
+      @add(Set.of([first, second]).keys(), priority, 1s * seconds, has_unread_link)
     :answer(choice, opinion) => @reply(choice, :answer(opinion))
     :reply(choice, reply) => @reply(choice, reply)
     :wait(seconds) => @wait(1s * seconds)
@@ -563,6 +573,7 @@ test "a long and busy story keeps the rules" (seed: u64, memory: Memory) {
         one_of(edit rng, names),
         if rng.below(4) == 0 { :urgent } else { :routine },
         draw_seconds(edit rng, 40),
+        rng.below(4) == 0,
       )
       12..=18 => :answer(call, one_of(edit rng, Opinion.all))
       19..=27 => :reply(call, one_of(edit rng, failures))

@@ -1,5 +1,6 @@
 // Undoes the escapes with which URLs, logs and web pages spell a character. Left in, they would cut
 // a name short or be taken for part of it, and a confidential one wouldn't be recognized.
+import json
 import ./indicators
 
 const escape_starts = ascii_set(`%\`)
@@ -69,13 +70,31 @@ fn char_of(code: Int) -> Char? { Char.of(try u32.of(code)) }
 // are left, since their semicolons divide the text.
 pub fn decode_references(text: Str) -> Text {
   replace_after(text, "&#", rest => {
-    (start, set, radix) = if rest.starts_with("x") { (1, hex_digits, 16) } else { (0, digits, 10) }
-    end = rest.skip(start, set)
-    c = try char_of(try rest[start..end].parse_digits(radix))
+    (c, end) = try reference(rest)
     is_wanted =
       indicators.is_letter_or_mark(c) or c is '0'..='9' | '.' | '-' | '_' | ':' | '@' | '/'
     if is_wanted and rest.get(end) == ';' { some(("{c}", end + 1)) } else { none }
   })
+}
+
+// Takes what follows "&#". Returns the character, and where its number ends.
+fn reference(rest: Str) -> (Char, Int)? {
+  (start, set, radix) = if rest.starts_with("x") { (1, hex_digits, 16) } else { (0, digits, 10) }
+  end = rest.skip(start, set)
+  (try char_of(try rest[start..end].parse_digits(radix)), end)
+}
+
+// Decodes what the functions above leave of an emoji: any reference, with no semicolon, and JSON's
+// pairs of surrogates.
+pub fn decode_symbols(text: Str) -> Text {
+  decoded = replace_after(text, "&#", rest => reference(rest).map(((c, end)) => ("{c}", end)))
+  var plain = "", rest: Str = decoded
+  while rest.find_bytes(`\ud8`) is some(at) and rest.slice(at, at + 12) is some(pair) {
+    plain.add(rest[..at] + (json.unquote("\"{pair}\"") else copy pair))
+    rest = rest[at + pair.size..]
+  }
+
+  plain + rest
 }
 
 // Removes the codes that color a terminal's text, which grep puts even in the middle of a name.
@@ -129,3 +148,4 @@ expect decode("jos%e9%40a.test") == "jos%e9@a.test"
 expect decode(each("100%", "%acme.test%", `\xbee.test`, `\ud800`, `\u12ü`, "ü")) is none
 expect decode_references("a&#46;b&#x2e;&#252;&#39;&#46&#;&#x") == "a.b.ü&#39;&#46&#;&#x"
 expect without_colors("a.\u{1b}[01;31m\u{1b}[kb" + `\033[0m\x1b[2j`) == `a.b\x1b[2j`
+expect decode_symbols(`a&#x1f4a9.\ud83d\udca9.&#x\ud8`) == `a💩.💩.&#x\ud8`

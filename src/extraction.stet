@@ -1,5 +1,7 @@
 // Finds the indicators in a case's text. A name has to be found whole, because a fragment of a
 // confidential one wouldn't be recognized, and would be sent outside.
+part links
+
 import unicode
 import ./escapes
 import ./indicators { Indicator, joiners }
@@ -44,13 +46,28 @@ const dividers = ascii_set(",;|'")  // These divide a log's columns, but may als
 const punctuation = ascii_set(".-_")
 const brackets = ascii_set("[]")
 
-// Returns each indicator once, in the order that they first appear. No URL counts as private, so
-// this is for text that's being marked.
-pub fn extract(text: Str) -> List<Indicator> { extract_for_lookup(text, _ => false) }
+// The indicators are there once each, in the order that they first appear.
+pub data Reading { indicators: List<Indicator>, has_unread_link: Bool }
 
-// The same, but takes only hosts from a private URL, which is one whose host is withheld.
-pub fn extract_for_lookup(text: Str, is_withheld: fn(Str) -> Bool) -> List<Indicator> {
-  var found = Set<Indicator>()
+// What a text has given so far.
+data Finds {
+  indicators: Set<Indicator> = Set(),
+  links: Set<List<Indicator>> = Set(),  // what each link's host gave, or nothing if it's half read
+}
+
+// No URL counts as private, so this is for text that's being marked.
+pub fn extract(text: Str) -> List<Indicator> { search(text, _ => false).indicators.keys() }
+
+// Takes only hosts from a private URL, which is one whose host is withheld.
+pub fn read_case(text: Str, is_withheld: fn(Str) -> Bool) -> Reading {
+  finds = search(text, is_withheld)
+  has_unread_link = finds.links.any(given => not given.any(each => finds.indicators.has(each)))
+    or (not finds.links.is_empty() and has_backslash_in_user(text))
+  Reading { indicators: finds.indicators.keys(), has_unread_link }
+}
+
+fn search(text: Str, is_withheld: fn(Str) -> Bool) -> Finds {
+  var finds = Finds {}
   for stretch in unicode.split_where(unwrap(text), c => ends_url(c)) {
     var is_in_private_url = false
     for phrase in stretch.split_in(dividers) {
@@ -58,12 +75,12 @@ pub fn extract_for_lookup(text: Str, is_withheld: fn(Str) -> Bool) -> List<Indic
       needs_scheme = is_windows_path(phrase) and phrase.find_in(host_ends) is none
       for line_number, line in logged_lines(phrase, is_withheld) {
         if line_number > 0 { is_in_private_url = false }
-        found.extend(in_line(line, needs_scheme, edit is_in_private_url, is_withheld))
+        finds.add_line(line, needs_scheme, edit is_in_private_url, is_withheld)
       }
     }
   }
 
-  found.keys()
+  finds
 }
 
 // Returns a mark's text with its disguises and its escapes undone.
@@ -98,9 +115,10 @@ fn is_plainly_a_path(path: Str) -> Bool {
 }
 
 // Undoes all but the escapes, which have to wait until it's known where each URL ends.
-fn unwrap(text: Str) -> Text {
-  decoded = escapes.decode_references(escapes.without_colors(indicators.fold(text)))
-  undisguise(indicators.fold(decoded))
+fn unwrap(text: Str) -> Text { undisguise(uncover(text)) }
+
+fn uncover(text: Str) -> Text {
+  indicators.fold(escapes.decode_references(escapes.without_colors(indicators.fold(text))))
 }
 
 // A disguise may itself have been escaped, as in "evil%5B.%5Dtest".
@@ -117,23 +135,32 @@ fn undisguise(take text: Text) -> Text {
 }
 
 // A private URL that begins in this line takes up the rest of it.
-fn in_line(
+fn Finds.add_line(
+  edit self,
   line: Str,
   needs_scheme: Bool,
   edit is_in_private_url: Bool,
   is_withheld: fn(Str) -> Bool,
-) -> List<Indicator> {
+) {
   decoded = unescape(mask_users(line))
   locations = decoded.split_text("://")
   var found = List<Indicator>()
   for position, location in locations {
     has_scheme = position > 0
+    is_link = has_scheme and ends_with_link_scheme(locations[position - 1])
     if not is_in_private_url {
       end = private_host_end(location, has_scheme, needs_scheme, is_withheld)
-      found += in_location(location[..(end else location.size)], has_scheme)
+      given = in_location(location[..(end else location.size)], has_scheme)
+      if is_link { @add_link(location, find_host(location, has_scheme), given) }
+      found += given
       is_in_private_url = end is not none
     } else if has_scheme and ends_with_scheme(locations[position - 1]) {
-      found += in_inner_host(location)
+      host = find_inner_host(location)
+      given = in_inner_host(host.0)
+      if is_link { @add_link(location, host, given) }
+      found += given
+    } else if is_link {
+      @links.add([])
     }
   }
 
@@ -142,7 +169,13 @@ fn in_line(
     found.retain(indicator => not fragments.has(indicator))
   }
 
-  found
+  @indicators.extend(found)
+}
+
+fn Finds.add_link(edit self, location: Str, host_and_end: (Str, Int), given: [Indicator]) {
+  (host, end) = host_and_end
+  is_whole = whole_host(location[end - host.size..]) is some(whole) and given.has(whole)
+  @links.add(if is_whole { copy given } else { [] })
 }
 
 fn ends_url(c: Char) -> Bool { c.is_space() or c is '"' | '<' | '>' }
@@ -228,6 +261,13 @@ fn in_words(text: Str) -> List<Indicator> {
 // around a name. The combining accents are those of Latin, Greek and Cyrillic.
 fn is_in_word(c: Char) -> Bool {
   c is '0'..='9' | '.' | '-' | '_' | ':' | '\u{300}'..='\u{36f}' or unicode.is_lower(c)
+}
+
+// Whether a name in some script may have this character.
+fn is_in_any_name(c: Char) -> Bool {
+  c is 'a'..='z' | '0'..='9' | '.' | '-' | '_'
+    or indicators.is_letter_or_mark(c)
+    or unicode.category(c) is :decimal_number | :letter_number | :other_number | :enclosing_mark
 }
 
 // A colon may be part of an IPv6 address, or may come after a label or before a port.
@@ -437,11 +477,13 @@ fn ends_with_scheme(text: Str) -> Bool {
 }
 
 // What follows an inner URL's host may be the private URL's again, as in
-// "bad.test&by=ann@lee.test". So this takes one word, from one argument.
-fn in_inner_host(location: Str) -> List<Indicator> {
+// "bad.test&by=ann@lee.test". So the host is one word, from one argument.
+fn find_inner_host(location: Str) -> (Str, Int) {
   argument = unicode.split_where(location, c => c == '&' or ends_url(c))[0]
-  (host, _) =
-    find_host(argument[..(argument.find_in(dividers) else argument.size)], has_scheme: true)
+  find_host(argument[..(argument.find_in(dividers) else argument.size)], has_scheme: true)
+}
+
+fn in_inner_host(host: Str) -> List<Indicator> {
   word = unicode.split_where(host, c => not is_in_word(c)).first_where(run => not run.is_empty())
     else return []
   if indicators.parse_address(word) is some(address) { return [address] }

@@ -44,14 +44,14 @@ test "a name goes on through a disguised dot with spaces, so that no fragment is
 test "no fragment of a withheld name is taken, but what stands beside it is" {
   text = "db.acme-corp evil.test-related 192.0.2.1-acme-corp 见。db.corp.中国了。访问bad.test。然后db.corp.test。好"
   withheld = ["acme-corp", "corp.xn--fiqs8s", "corp.test"]
-  taken = extract_for_lookup(text, host => withheld.any(name => host.ends_with(name)))
+  taken = read_case(text, host => withheld.any(name => host.ends_with(name))).indicators
   expect taken.map(indicator => indicator.value)
     == ["evil.test", "192.0.2.1", "bad.test", "db.corp.test"]
 }
 
 fn sendable(text: Str) -> List<Text> {
   internal = ["corp.test", "nasa.test"]
-  extract_for_lookup(text, host => internal.any(name => host.ends_with(name)))
+  read_case(text, host => internal.any(name => host.ends_with(name))).indicators
     .map(indicator => indicator.value)
     .filter(value => not internal.any(name => value.ends_with(name)))
 }

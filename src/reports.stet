@@ -8,7 +8,15 @@ pub type Message = report(Report) | supplement(Supplement) | rejection(Rejected)
 
 pub Message is Json { tag = :member("type") }
 
-pub data Report { case: Text, verdict: Verdict, indicators: List<Finding> }
+pub type Report {
+  pub readonly case: Text,
+  pub readonly verdict: Verdict,
+  pub readonly indicators: List<Finding>,
+  pub readonly unread_link: Bool = false,
+}
+  claim if @unread_link { @verdict is not :harmless }
+
+pub Report is Json { omits_defaults = true }
 
 // `verdict` is the case's as it now stands, and `was` is the indicator's before the late answer.
 pub data Supplement { case: Text, verdict: Verdict, was: Verdict, indicator: Finding }
@@ -29,6 +37,13 @@ pub type Reason =
   | pending
   | not_needed
   | not_asked
+
+pub fn Report.new(case: Str, take findings: List<Finding>, has_unread_link: Bool) -> Report {
+  claim result.unread_link == has_unread_link
+
+  verdict = verdicts.of_case(findings.map(each => each.verdict), has_unread_link)
+  Report { case, verdict, indicators: findings, unread_link: has_unread_link }
+}
 
 pub fn finding(inquiry: Inquiry) -> Finding {
   claim result.verdict == inquiry.tally().verdict()

@@ -12,7 +12,7 @@ fn new_inquiry(known: [KnownList]) -> Inquiry {
 
 test "a report is a line of JSON with each source that applies" {
   inquiry = new_inquiry([KnownList.parse("blocked", :malicious, 200, "a.test")])
-  report = Report { case: "C-1", verdict: :malicious, indicators: [finding(inquiry)] }
+  report = Report("C-1", [finding(inquiry)], has_unread_link: false)
   expect json.encode(Message.report(report))
     == `{"type":"report","case":"C-1","verdict":"malicious","indicators":[`
       + `{"kind":"domain","value":"a.test","verdict":"malicious","evidence":[`

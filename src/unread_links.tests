@@ -103,7 +103,11 @@ test "a case is harmless just when all of its links were read" {
     for host in Host.all {
       for frame in Frame.all {
         texts.push("good.test {frame.before}{scheme.text}{user.text}{host.text}{frame.after}")
-        are_unread.push(scheme.is_link and not (user.is_read and host.is_read))
+
+        // A URL inside a private one needs a scheme in letters, and its host is one word.
+        is_skipped = frame is :private and (host is :pattern or scheme is :starred | :bracketed)
+        is_host_read = host.is_read and not is_skipped
+        are_unread.push(scheme.is_link and not (user.is_read and is_host_read))
       }
     }
   }

@@ -67,15 +67,21 @@ fn weigh(score: Int, missing: Int) -> Verdict {
   if score + missing <= -convincing { :harmless } else { :unknown }
 }
 
-// A case's verdict is the worst of its indicators'. If it has none, nothing is known about it.
-pub fn worst(verdicts: [Verdict]) -> Verdict {
-  claim (result is :harmless) == (verdicts.size > 0 and verdicts.all(each => each is :harmless))
+// A case's verdict is the worst of its indicators'. If it has none, nothing is known about it, and
+// nothing is known of where an unread link leads.
+pub fn of_case(verdicts: [Verdict], has_unread_link: Bool) -> Verdict {
+  claim (result is :harmless)
+    == (not has_unread_link and verdicts.size > 0 and verdicts.all(each => each is :harmless))
   claim (result is :malicious) == verdicts.has(:malicious)
   claim (result is :suspicious) == (verdicts.has(:suspicious) and not verdicts.has(:malicious))
 
   if verdicts.has(:malicious) { return :malicious }
   if verdicts.has(:suspicious) { return :suspicious }
-  if verdicts.has(:unknown) or verdicts.is_empty() { :unknown } else { :harmless }
+  if verdicts.has(:unknown) or verdicts.is_empty() or has_unread_link {
+    :unknown
+  } else {
+    :harmless
+  }
 }
 
 // `later` is `now` after any of the awaited sources have answered or been lost.

@@ -26,8 +26,8 @@ test "only a trusted enough source can settle a verdict alone" {
 }
 
 test "a case is harmless only if all of its indicators are" {
-  expect worst([]) == :unknown
-  expect worst([:harmless, :unknown]) == :unknown
-  expect worst([:unknown, :suspicious, :harmless]) == :suspicious
-  expect worst([:harmless, :harmless]) == :harmless
+  expect of_case([], has_unread_link: false) == :unknown
+  expect of_case([:harmless, :unknown], has_unread_link: false) == :unknown
+  expect of_case([:unknown, :suspicious, :harmless], has_unread_link: false) == :suspicious
+  expect of_case([:harmless, :harmless], has_unread_link: false) == :harmless
 }
