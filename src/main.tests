@@ -511,3 +511,16 @@ test "a late answer doesn't make a case with an unread link harmless" {
     expect output.count("unread_link") == 1
   })
 }
+
+// ## Names that have to stay inside
+
+test "a withheld name is read whole in raw mail, and other text as it stands" {
+  with_no_quota(() => {
+    mail = `<a href=3D\"https://payroll.corp.exa=\nmple/a,ann.lee\"> host=3Dcorp.example`
+      + ` db.prod=2Ecorp=2Eexample hr.co=\r\nrp.example to=3dprint.example key=xyz=\nevil.example`
+    expect fates(case_line("N", mail)) == [
+      "payroll.corp.example withheld, corp.example withheld, db.prod.corp.example withheld, "
+        + "hr.corp.example withheld, 3dprint.example quota_exhausted, evil.example quota_exhausted",
+    ]
+  })
+}
