@@ -41,6 +41,8 @@
 - Of a URL or a mail address only the host is looked up, since the rest may be an internal host's secrets. So nothing is taken from after `host/` until the URL ends, except the host of another URL.
 - In a URL with a scheme, an escaped `/`, `?` or `#` ends the host as a plain one does, unless it's in the user or the password: `https://ann:p%2Fss@a.example` gives `a.example`. An escaped `://` always begins another URL.
 - Escapes (`%2E`, `\x2e`, `\u002e` and `&#46;`) are decoded, even in a disguise, and a terminal's colors are dropped. In a Windows path `\x` and `\u` aren't escapes.
+- Mail's `=3D` and `=2E` count in either case, and so does a break that a log has written as `=\n` or `=\r\n`. A withheld name is always read whole if one of these stands inside a disguise or an escape in it.
+- Reading a name whole gets nothing sent that the text as it stands wouldn't.
 - A dotted word is a domain unless it ends like a file's name, so a bare `ann.lee` is looked up.
 - A name is taken whole or not at all. One whose last label can't be a top-level domain, such as `db.prod.k8s`, is skipped.
 - A name ends where prose may begin, so `evil.test-related` gives `evil.test`. But nothing is cut from a name that's withheld when its case is taken in, such as `db.acme-corp` or `db.corp.中国`. It's skipped.

@@ -37,6 +37,19 @@ that it undoes. If anything else breaks a name up, each piece is ordinary text. 
 `corp.example` internal, `db.prod.<env>.corp.example` and `db.prod[.] corp.example` both send
 `db.prod`.
 
+## Raw mail
+Mail breaks a long line with `=`, and may spell `=` as `=3D` and `.` as `=2E`. Where a piece would be
+sent, but undoing these shows it to be from a withheld name or address, that's read whole instead.
+So with `corp.example` internal, `host=3Dcorp.example` and `db.prod=2Ecorp=2Eexample` send nothing.
+
+**The limit** is that all other text is read as it stands, so it's best to decode mail first:
+- A name that isn't withheld when its case is taken in stays in pieces. `host=3Devil.example` looks
+  up `3devil.example`, and `https://good.example=2Eevil=2Eexample/` is judged as `good.example`.
+- No other code is undone, and nor is base64. `ann=40corp.example` sends `40corp.example`.
+- A break outside such a name is white space, which ends even a private URL. So a user before it, or
+  the rest of a path after it, may be sent. So may a path whose host gave no piece to send, as with
+  `ann.lee` in `https://corp=2Eexample/a,ann.lee`.
+
 ## URLs
 Only a URL's host is looked up. A link to one of your own systems may hold logins and people's
 names, so it's read with more care:

@@ -111,8 +111,8 @@ pub fn without_colors(take text: Text) -> Text {
   text
 }
 
-// Turns each placeholder, such as ${env}, %s or [1-3], into a *. Brackets with a dot in them are
-// left, since they may only be quoting a name.
+// Turns each byte of a placeholder, such as ${env}, %s or [1-3], into a *. Brackets with a dot in
+// them are left, since they may only be quoting a name.
 pub fn with_wildcards(text: Str) -> Text {
   if text.find_in(placeholder_starts) is none { return text }
 
@@ -121,7 +121,8 @@ pub fn with_wildcards(text: Str) -> Text {
     starred = replace_after(starred, open, rest => {
       (inside, after) = rest.cut_text(close)
       if after is none or inside.has('.') { return none }
-      some((copy "*", inside.size + close.size))
+      size = inside.size + close.size
+      some(("*".repeat(open.size + size), size))
     })
   }
 

@@ -1,6 +1,6 @@
 // Finds the indicators in a case's text. A name has to be found whole, because a fragment of a
 // confidential one wouldn't be recognized, and would be sent outside.
-part links
+part links, mail
 
 import unicode
 import ./escapes
@@ -60,10 +60,20 @@ pub fn extract(text: Str) -> List<Indicator> { search(text, _ => false).indicato
 
 // Takes only hosts from a private URL, which is one whose host is withheld.
 pub fn read_case(text: Str, is_withheld: fn(Str) -> Bool) -> Reading {
-  finds = search(text, is_withheld)
+  var finds = search(text, is_withheld)
+  if mend_mail(text, finds.indicators, is_withheld) is some(mended) {
+    finds = search(mended, is_withheld).sending_only(finds.indicators, is_withheld)
+  }
+
   has_unread_link = finds.links.any(given => not given.any(each => finds.indicators.has(each)))
     or (not finds.links.is_empty() and has_backslash_in_user(text))
   Reading { indicators: finds.indicators.keys(), has_unread_link }
+}
+
+// A second reading is there to keep things inside, so it may add only what's withheld.
+fn Finds.sending_only(take self, allowed: Set<Indicator>, is_withheld: fn(Str) -> Bool) -> Finds {
+  @indicators.retain(indicator => allowed.has(indicator) or is_withheld(indicator.value))
+  self
 }
 
 fn search(text: Str, is_withheld: fn(Str) -> Bool) -> Finds {
@@ -250,11 +260,13 @@ fn find_host(location: Str, has_scheme: Bool) -> (Str, Int) {
   (after_user else before, location.size - rest.size + size)
 }
 
-fn in_words(text: Str) -> List<Indicator> {
+fn in_words(text: Str) -> List<Indicator> { words_in(text).flat_map(word => in_word(word)) }
+
+fn words_in(text: Str) -> List<Str> {
   unicode
     .split_where(text, c => not is_in_word(c))
     .flat_map(run => run.split_text(".."))
-    .flat_map(word => in_word(word.trim_chars(punctuation)))
+    .map(word => word.trim_chars(punctuation))
 }
 
 // A letter of a script with no case ends a word, because Chinese, Thai and others put no spaces
