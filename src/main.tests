@@ -524,3 +524,16 @@ test "a withheld name is read whole in raw mail, and other text as it stands" {
     ]
   })
 }
+
+test "a confidential case marks what's in its URLs and in any script, but doesn't list it" {
+  with_no_quota(() => {
+    md5 = "44d88612fea8a8f36de82e1278abb02f"
+    secret = "https://a.example/file/{md5}?ip=203.0.113.9#d=merger.example 中文.test"
+    expect fates(case_line("O", secret, more: `,"confidential":true`)) == ["a.example withheld"]
+    expect fates(case_line("P", "{md5} 203.0.113.9 merger.example xn--fiq228c.test 203.0.113.10"))
+      == [
+        "{md5} withheld, 203.0.113.9 withheld, merger.example withheld, "
+          + "xn--fiq228c.test withheld, 203.0.113.10 quota_exhausted",
+      ]
+  })
+}
