@@ -121,3 +121,64 @@ test "a damaged line that isn't confidential marks nothing" (slips: List<Slip>) 
 test "a name that's cut short isn't marked" {
   expect marked(`{"confidential_names":["a.test","com`) == ["a.test"]
 }
+
+// ## All that a confidential case mentions
+
+table Mentioned | written: Str                       | value: Str {
+  domain        | "Merger[.]test"                    | "merger.test"
+  ipv4          | "203.0.113.9"                      | "203.0.113.9"
+  ipv6          | "2001:db8::9"                      | "2001:db8::9"
+  hash          | "44d88612fea8a8f36de82e1278abb02f" | "44d88612fea8a8f36de82e1278abb02f"
+  chinese       | "中文.test"                        | "中文.test"
+  escaped       | "%E4%B8%AD%E6%96%87%2Etest"        | "中文.test"
+  mixed         | "a1中文-b.中国"                    | "a1中文-b.中国"
+  arabic        | "مثال٣.test"                       | "مثال٣.test"
+  hindi         | "उदाहरण.भारत"                      | "उदाहरण.भारत"
+}
+
+table Place     | before: Str                | after: Str {
+  bare          | ""                         | ""
+  sentence      | "见。"                     | "。然后"
+  quoted        | "见「"                     | "」了"
+  emphasis      | "and..._"                  | "_..."
+  logged        | `first\n`                  | `\tlast`
+  path          | "https://a.example/x/"     | "/y"
+  file          | "https://a.example/"       | ".html"
+  query         | "a.example?q=x+"           | "&y=1"
+  fragment      | "https://a.example#"       | ""
+  escaped       | "https://a.example/?q=%22" | "%20x"
+  as_a_user     | "https://a.example/?to="   | "@a.example"
+  inner         | "https://a.example/?u=https%3A%2F%2Fa.example%2F" | "%3F"
+  in_mail       | "x=3D"                     | ""
+  after_a_break | "key=xyz=\n"               | "=\nx"
+}
+
+fn secrets_after(text: Str, ending: Str) -> Secrets {
+  line = `{"id":"C-1","deadline_seconds":5,"confidential":true,"text":` + json.quote(text) + ending
+  Secrets.of(read(line).marks)
+}
+
+fn is_hidden(value: Str, by: Secrets) -> Bool {
+  by.hides(Indicator.parse(value) else panic("the indicator is valid"))
+}
+
+test "a confidential case hides what it mentions anywhere, even if it's rejected" {
+  (name, place, ending) = (each(Mentioned.all), each(Place.all), each("}", `,"extra":1}`, ","))
+  wrapped = name.written.char_list().map(c => "{c}").join("=\r\n").replace(".", "=2E")
+  for written in [name.written, wrapped] {
+    // Mail is read with all of its codes undone, or with none.
+    if place is :after_a_break and written == wrapped { continue }
+
+    secrets = secrets_after(place.before + written + place.after, ending)
+    expect is_hidden(name.value, by: secrets)
+    expect not ["b.test", "b.example", "b.中国", "203.0.113.90"].any(
+      other => is_hidden(other, secrets)
+    )
+  }
+}
+
+test "a confidential case marks an address or a hash that's part of a longer name in a URL" {
+  value = each("203.0.113.9", "a".repeat(32), "b".repeat(64))
+  text = "https://a.example/{each("", "log.", "x_")}{value}{each(".zip", ".tar.gz", ".443")}"
+  expect is_hidden(value, by: secrets_after(text, "}"))
+}
