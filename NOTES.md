@@ -1,9 +1,6 @@
 # Notes
 
 ## Open questions about the spec
-- **Does a confidential case mark what's in its URLs' paths and queries?** We mark only what would be
-  looked up. So an address that it has only in `https://a.example/?ip=203.0.113.9` is sent if a later
-  case names it. Marking more would hide such names for good.
 - **Is a URL's user secret if its password has a plain `,`, `;`, `|` or `'`?** Those divide columns, so
   `https://ann.lee:pa;ss@wiki.corp.example/` sends `ann.lee`. We could read on to the `@`, and would
   then miss the host in `https://evil.example,ann@a.example`.
@@ -72,9 +69,12 @@
 - A mark, in a case or in `internal`, is one name, address, hash or network, or a URL or a mail address, which marks its host. Anything else is refused, such as a list, a range or a pattern other than a leading `*.`.
 - A network is an address and a prefix length or a netmask, with a `/` between them.
 - An IPv6 network that wraps an IPv4 one counts as that network, in a mark or on a list. A translator's whole prefix, such as `64:ff9b::/96`, hides no IPv4 address.
+- A confidential case marks a dotted word wherever it stands, so `ann.lee@a.example` marks `ann.lee` too. Symbols set a name off as punctuation does, `。` counts both as a dot and as a sentence's end, and `CORP\nasa.example` marks the name with its `n` and without.
+- It also marks what a file in a path is named for, as in `/HASH.zip`, `/203.0.113.9.zip` and `/merger.example.html`.
+- Its report lists raw mail as it stands, since none of its pieces would be sent.
 - Only the two fields mark a case. Words in its text, such as "TLP:RED", don't.
 - A mark takes effect when its line is taken in, even for lookups that are already queued, and is on the disk before its case is reported.
-- A rejected line's marks hold too, even if it isn't JSON, so long as the field's name is spelled right and is in double quotes. If it's `confidential`, that marks the indicators in all of its fields. Of a refused mark, the networks and the indicators hold, but single words don't.
+- A rejected line's marks hold too, even if it isn't JSON, so long as the field's name is spelled right and is in double quotes. If it's `confidential`, all of its fields count as its text. Of a refused mark, the networks and the indicators hold, but single words don't.
 - A name that's marked while it waits is shown as `withheld` once its turn comes or another case mentions it. Until then a report gives the reason that it was waiting.
 - A withheld service counts as a missing answer, so a list has to outweigh all the services to make an internal name harmless.
 - The log never names an indicator.

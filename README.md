@@ -29,8 +29,12 @@ Each line of standard input is a JSON object. A line with a mistake or an unknow
 | `id`, `text` | The case's name, and the text to search. Disguises such as `evil[.]example` are undone |
 | `deadline_seconds` | How long the report may take |
 | `priority` | `routine` (the default) or `urgent` |
-| `confidential` | If true, marks every indicator in the case |
+| `confidential` | If true, marks every indicator in the case, and the others below |
 | `confidential_names` | A list of domains, addresses, networks, hashes or single words to mark, with one in each item |
+
+A confidential case, even a rejected one, also marks every address, hash and domain in its URLs'
+paths, queries and fragments, a domain in any script that white space or punctuation sets off, and
+both readings of raw mail. Its report doesn't list these.
 
 **A secret is only recognized in a spelling that the worker can read,** and NOTES.md has the escapes
 that it undoes. If anything else breaks a name up, each piece is ordinary text. So with

@@ -35,10 +35,13 @@ data Written is Json {
 
 // `secrets` has what was withheld before this line came.
 pub fn parse(line: [u8], secrets: Secrets) -> Arrival {
-  // A confidential case marks every indicator that it has.
+  // A confidential case marks every indicator that it has, and all else that it mentions.
   claim if json.decode_strict<Written>(line) returns written {
     if written.confidential and result.outcome is :accepted(case) {
-      every indicator in case.indicators { result.marks.has(:name(indicator.value)) }
+      (every indicator in case.indicators { result.marks.has(:name(indicator.value)) })
+        and every other in extraction.mentions(written.text) {
+          result.marks.has(:name(other.value))
+        }
     }
   }
 
@@ -58,7 +61,12 @@ pub fn parse(line: [u8], secrets: Secrets) -> Arrival {
     host => not written.confidential and (secrets.hides_host(host) or own.hides_host(host)),
   )
 
-  marks = if written.confidential { marks_of(found) + named } else { named }
+  marks = if written.confidential {
+    marks_of(Set.of(found + extraction.mentions(written.text)).keys()) + named
+  } else {
+    named
+  }
+
   case = Case {
     id: written.id,
     priority: written.priority,

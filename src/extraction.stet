@@ -1,6 +1,6 @@
 // Finds the indicators in a case's text. A name has to be found whole, because a fragment of a
 // confidential one wouldn't be recognized, and would be sent outside.
-part links, mail
+part links, mail, mentions
 
 import unicode
 import ./escapes
@@ -262,9 +262,11 @@ fn find_host(location: Str, has_scheme: Bool) -> (Str, Int) {
 
 fn in_words(text: Str) -> List<Indicator> { words_in(text).flat_map(word => in_word(word)) }
 
-fn words_in(text: Str) -> List<Str> {
+fn words_in(text: Str) -> List<Str> { split_words(text, c => is_in_word(c)) }
+
+fn split_words(text: Str, belongs: fn(Char) -> Bool) -> List<Str> {
   unicode
-    .split_where(text, c => not is_in_word(c))
+    .split_where(text, c => not belongs(c))
     .flat_map(run => run.split_text(".."))
     .map(word => word.trim_chars(punctuation))
 }

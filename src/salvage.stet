@@ -13,7 +13,9 @@ pub fn marks_in(line: [u8]) -> List<Mark> {
 
   // A stray quotation mark leaves no way to tell where the text ends, so all of the line counts.
   if values_of("confidential", pieces).any(at => is_set(pieces[at..])) {
-    for piece in pieces { marks.extend(indicators_in(piece)) }
+    for piece in pieces {
+      marks.extend(extraction.mentions(piece).map(found => Mark.name(found.value)))
+    }
   }
 
   for at in values_of("confidential_names", pieces) {
