@@ -537,3 +537,14 @@ test "a confidential case marks what's in its URLs and in any script, but doesn'
       ]
   })
 }
+
+test "a password's dividers don't get its user's name sent" {
+  with_no_quota(() => {
+    text = "https://ann.lee:[REDACTED]@wiki.corp.example/ ftp://bob.lee:p;w@files.example"
+      + " https://evil.example,ann@a.example https://bad.example:8080,ann@b.example"
+    expect fates(case_line("Q", text)) == [
+      "wiki.corp.example withheld, files.example quota_exhausted, evil.example quota_exhausted, "
+        + "a.example quota_exhausted, bad.example quota_exhausted, b.example quota_exhausted",
+    ]
+  })
+}
