@@ -182,3 +182,10 @@ test "a confidential case marks an address or a hash that's part of a longer nam
   text = "https://a.example/{each("", "log.", "x_")}{value}{each(".zip", ".tar.gz", ".443")}"
   expect is_hidden(value, by: secrets_after(text, "}"))
 }
+
+test "what may be a password or a column is marked as a column" {
+  text = json.quote("https://a.test:[REDACTED]@c.test")
+  fields = each(`"confidential":true,"text":` + text, `"confidential_names":[` + "{text}]")
+  names = marked(`{"id":"C-1","deadline_seconds":5,` + "{fields}}")
+  expect ["a.test", "b.test", "c.test"].all(name => names.has(name))
+}

@@ -142,3 +142,57 @@ test "a private URL inside another runs on too" {
   expect taken("https://safe.test/?u=wiki.corp.test/a,ann.lee") == ["safe.test"]
   expect taken("/r?from=192.0.2.1&to=wiki.corp.test/reset/{md5}") == ["192.0.2.1"]
 }
+
+// ## Passwords
+
+table Login    | start: Str                   | at: Str {
+  plain        | "https://ann.lee:"           | "@"
+  disguised    | "ftp[://]ann[.]lee[:]"       | "[at]"
+  escaped      | "u=https%3A%2F%2Fann.lee%3A" | "%40"
+  mail_address | "imap://ann@lee.test:"       | "@"
+  with_a_slash | "https://ann.lee:%2F"        | "@"
+  many_digits  | "https://ann.lee:123456"     | "@"
+}
+
+type Key = divider(Divider) | word | name | colon | at
+
+fn Key.text(self) -> Text {
+  match self {
+    :divider(divider) => divider.text
+    :word => "1pw"
+    :name => "pass.word"
+    :colon => ":"
+    :at => "@"
+  }
+}
+
+test "whatever its password, a URL gives just its host" (keys: List<Key>, divider: Divider) {
+  login = each(Login.all)
+  start = "a.test{divider.text}{login.start}{keys.map(key => key.text()).join("")}{login.at}"
+  expect taken("{start}good.test{divider.text}b.test") == ["a.test", "good.test", "b.test"]
+  expect taken("{start}wiki.corp.test/a{divider.text}b.test") == ["a.test", "wiki.corp.test"]
+}
+
+test "a column before a mail address isn't taken for a password" (divider: Divider, end: End) {
+  for (written, host) in [
+    ("good.test", "good.test"),
+    ("good.test:65535", "good.test"),
+    ("ann@good.test:80", "good.test"),
+    ("[2001:db8::1]:80", "2001:db8::1"),
+    ("2001:db8::1", "2001:db8::1"),
+  ] {
+    expect taken("https://{written}{divider.text}to:ann@b.test") == [host, "b.test"]
+  }
+
+  for stop in ["/", "?", "#", end.text] {
+    for before in ["", "{divider.text}y"] {
+      expect taken("https://good.test:[REDACTED]@b.test")
+        == ["good.test", "b.test"]
+    }
+  }
+}
+
+test "what looks like a password gets nothing sent from a path" {
+  path = each("wiki.corp.test%2Fa,", "https%3A%2F%2Fwiki.corp.test%2Fa,", `C:\mail\`)
+  expect not taken("https://good.test:[REDACTED]@secret.test").has("secret.test")
+}
