@@ -1,9 +1,6 @@
 # Notes
 
 ## Open questions about the spec
-- **Is a URL's user secret if its password has a plain `,`, `;`, `|` or `'`?** Those divide columns, so
-  `https://ann.lee:pa;ss@wiki.corp.example/` sends `ann.lee`. We could read on to the `@`, and would
-  then miss the host in `https://evil.example,ann@a.example`.
 - **Should a case's size be limited?** It isn't, and while a huge one is read no other is reported, so
   tens of megabytes can make them seconds late.
 - **Is a name secret because it spells out a secret address?** We say yes, so `10.0.0.5.https` and
@@ -39,7 +36,8 @@
 - In a URL with a scheme, an escaped `/`, `?` or `#` ends the host as a plain one does, unless it's in the user or the password: `https://ann:p%2Fss@a.example` gives `a.example`. An escaped `://` always begins another URL.
 - Escapes (`%2E`, `\x2e`, `\u002e` and `&#46;`) are decoded, even in a disguise, and a terminal's colors are dropped. In a Windows path `\x` and `\u` aren't escapes.
 - Mail's `=3D` and `=2E` count in either case, and so does a break that a log has written as `=\n` or `=\r\n`. A withheld name is always read whole if one of these stands inside a disguise or an escape in it.
-- Reading a name whole gets nothing sent that the text as it stands wouldn't.
+- A URL's password runs to the last `@` before its path, and its user may be a mail address. An empty port, or a number above 65535, is a password. An IPv6 address's colon begins none.
+- Putting a password or a name in raw mail together gets nothing sent that the pieces wouldn't. So `https://ann:p;%2Fw@a.example` gives no host, and is an unread link.
 - A dotted word is a domain unless it ends like a file's name, so a bare `ann.lee` is looked up.
 - A name is taken whole or not at all. One whose last label can't be a top-level domain, such as `db.prod.k8s`, is skipped.
 - A name ends where prose may begin, so `evil.test-related` gives `evil.test`. But nothing is cut from a name that's withheld when its case is taken in, such as `db.acme-corp` or `db.corp.中国`. It's skipped.
@@ -71,7 +69,8 @@
 - An IPv6 network that wraps an IPv4 one counts as that network, in a mark or on a list. A translator's whole prefix, such as `64:ff9b::/96`, hides no IPv4 address.
 - A confidential case marks a dotted word wherever it stands, so `ann.lee@a.example` marks `ann.lee` too. Symbols set a name off as punctuation does, `。` counts both as a dot and as a sentence's end, and `CORP\nasa.example` marks the name with its `n` and without.
 - It also marks what a file in a path is named for, as in `/HASH.zip`, `/203.0.113.9.zip` and `/merger.example.html`.
-- Its report lists raw mail as it stands, since none of its pieces would be sent.
+- What may be either a password or a column is marked, in a confidential case and in a refused mark.
+- A confidential case's report lists raw mail as it stands, since none of its pieces would be sent.
 - Only the two fields mark a case. Words in its text, such as "TLP:RED", don't.
 - A mark takes effect when its line is taken in, even for lookups that are already queued, and is on the disk before its case is reported.
 - A rejected line's marks hold too, even if it isn't JSON, so long as the field's name is spelled right and is in double quotes. If it's `confidential`, all of its fields count as its text. Of a refused mark, the networks and the indicators hold, but single words don't.

@@ -66,6 +66,9 @@ names, so it's read with more care:
 3. Rule 2 doesn't apply in a case whose `confidential` is true, where all that's found is marked.
 4. In any URL with a scheme, `#` ends the host, as `/` does. So `https://evil.example#@good.example`
    gives `evil.example`.
+5. In a URL with a scheme, where the first name's colon is followed by anything but a port, `,`, `;`,
+   `|` and `'` belong to the password, so long as an `@` comes before any `/`, `?`, `#`, `"`, `<`, `>`
+   or white space. So `https://ann.lee:pa;ss@wiki.corp.example/` gives only `wiki.corp.example`.
 
 In all other text those four characters divide a log's columns, so
 `https://good.example/a,evil.example` gives both names.
@@ -77,6 +80,15 @@ In all other text those four characters divide a log's columns, so
   may be sent. `https://wiki.corp.example/?q="ann.lee"` sends `ann.lee`. A log's `\n`, `\r` and `\t`
   count as white space, but escapes such as `%20` and `%22` don't end a URL.
 - A mark that comes in a later case doesn't make an earlier case's URL private.
+
+Nor can it always tell a password from a column:
+- A user's name is still sent if its password begins like a port, as in `https://ann.lee:80;x@a.example`,
+  if the name itself has one of the four characters, or if there's no scheme. So it is if a password
+  has a plain `/`, `?`, `#`, `"`, `<`, `>`, `\\` or white space.
+- A host may be taken for part of a password, and missed. `https://ann:pw@evil.example,bob@a.example`
+  gives only `a.example`, as a browser would read it.
+- Rule 5 doesn't apply to a URL inside a private one. Its host is skipped, since it may be the private
+  URL's own text.
 
 ## Unread links
 A link is a URL that begins `http://` or `https://`, however disguised. It's *unread* if:

@@ -1,6 +1,6 @@
 // Finds the indicators in a case's text. A name has to be found whole, because a fragment of a
 // confidential one wouldn't be recognized, and would be sent outside.
-part links, mail, mentions
+part columns, links, mail, mentions
 
 import unicode
 import ./escapes
@@ -53,16 +53,24 @@ pub data Reading { indicators: List<Indicator>, has_unread_link: Bool }
 data Finds {
   indicators: Set<Indicator> = Set(),
   links: Set<List<Indicator>> = Set(),  // what each link's host gave, or nothing if it's half read
+  has_joined_columns: Bool = false,
 }
 
-// No URL counts as private, so this is for text that's being marked.
-pub fn extract(text: Str) -> List<Indicator> { search(text, _ => false).indicators.keys() }
+// This is for text that's being marked, so no URL counts as private, and no column as a password.
+pub fn extract(text: Str) -> List<Indicator> {
+  search(text, joins_passwords: false, _ => false).indicators.keys()
+}
 
 // Takes only hosts from a private URL, which is one whose host is withheld.
 pub fn read_case(text: Str, is_withheld: fn(Str) -> Bool) -> Reading {
-  var finds = search(text, is_withheld)
+  var finds = search(text, joins_passwords: true, is_withheld)
+  if finds.has_joined_columns {
+    finds.send_only(search(text, joins_passwords: false, is_withheld).indicators, is_withheld)
+  }
+
   if mend_mail(text, finds.indicators, is_withheld) is some(mended) {
-    finds = search(mended, is_withheld).sending_only(finds.indicators, is_withheld)
+    as_written = replace(edit finds, search(mended, joins_passwords: true, is_withheld))
+    finds.send_only(as_written.indicators, is_withheld)
   }
 
   has_unread_link = finds.links.any(given => not given.any(each => finds.indicators.has(each)))
@@ -70,17 +78,19 @@ pub fn read_case(text: Str, is_withheld: fn(Str) -> Bool) -> Reading {
   Reading { indicators: finds.indicators.keys(), has_unread_link }
 }
 
-// A second reading is there to keep things inside, so it may add only what's withheld.
-fn Finds.sending_only(take self, allowed: Set<Indicator>, is_withheld: fn(Str) -> Bool) -> Finds {
+// Passwords and mail are put together to keep things inside, so that may add only what's withheld.
+fn Finds.send_only(edit self, allowed: Set<Indicator>, is_withheld: fn(Str) -> Bool) {
   @indicators.retain(indicator => allowed.has(indicator) or is_withheld(indicator.value))
-  self
 }
 
-fn search(text: Str, is_withheld: fn(Str) -> Bool) -> Finds {
+fn search(text: Str, joins_passwords: Bool, is_withheld: fn(Str) -> Bool) -> Finds {
   var finds = Finds {}
   for stretch in unicode.split_where(unwrap(text), c => ends_url(c)) {
+    phrases = if joins_passwords { columns(stretch) } else { stretch.split_in(dividers) }
     var is_in_private_url = false
-    for phrase in stretch.split_in(dividers) {
+    for phrase in phrases {
+      if phrase.find_in(dividers) is not none { finds.has_joined_columns = true }
+
       // The backslashes of a share are read as slashes, but don't make it a URL.
       needs_scheme = is_windows_path(phrase) and phrase.find_in(host_ends) is none
       for line_number, line in logged_lines(phrase, is_withheld) {

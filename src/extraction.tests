@@ -1,6 +1,10 @@
 const md5 = "44d88612fea8a8f36de82e1278abb02f"
 
-fn found(text: Str) -> Text { extract(text).map(indicator => indicator.value).join(" ") }
+// None of these texts has a divider in a password, so a case finds just what a mark does.
+fn found(text: Str) -> Text {
+  expect read_case(text, _ => false).indicators == extract(text)
+  extract(text).map(indicator => indicator.value).join(" ")
+}
 
 test "indicators are found in prose, once each and in order" {
   expect found("Beacon to EVIL.test (192.0.2.7), then evil.test. File: {md5.upper_ascii()}!")

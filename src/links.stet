@@ -46,7 +46,7 @@ fn has_backslash_in_user(text: Str) -> Bool {
 
   traced = undisguise(visible.replace(`\`, backslash_trace + `\`))
   for stretch in unicode.split_where(traced, c => ends_url(c)) {
-    for phrase in stretch.split_in(dividers) {
+    for phrase in columns(stretch) {
       if not phrase.contains(backslash_trace) { continue }
       if logged_lines(phrase, _ => false).any(line => has_trace_in_user(line)) { return true }
     }

@@ -69,7 +69,7 @@ table Frame | before: Str                    | after: Str {
   sentence  | "(见"                          | ")了。"
   emphasis  | "**"                           | "**."
   ellipsis  | ""                             | "...and"
-  column    | "12:30,"                       | `,CORP\ann@good.test`
+  column    | "12:30,"                       | `,n/a,CORP\ann@good.test`
   logged    | `first\n`                      | `\tlast`
   inner     | "https://good.test/?to="       | "&x=1"
   private   | "https://go.corp.test/a,b?to=" | "&x=1"
@@ -117,4 +117,14 @@ test "a case is harmless just when all of its links were read" {
     expect "{text} {gist(reports[at])}"
       == "{text} {if are_unread[at] { "unread" } else { "harmless" }}"
   }
+}
+
+test "a link whose password has a divider is unread only for a backslash or a missed host" {
+  links: List<Text> = [
+    "https://ann.lee:p;w@good.test",
+    `https://ann.lee:p;\w@good.test`,
+    "https://good.test:p;%2Fw@evil.example good.test",
+    "https://go.corp.test/?to=https://good.test:p;w@evil.example",
+  ]
+  expect reports_on(links).map(report => gist(report)) == ["harmless", "unread", "unread", "unread"]
 }
