@@ -548,3 +548,10 @@ test "a password's dividers don't get its user's name sent" {
     ]
   })
 }
+
+test "an IPv4-compatible address counts as its IPv4 one" {
+  with_no_quota(() => {
+    expect fates(case_line("R", "::10.0.0.5 ::a00:6 ::1"))
+      == ["10.0.0.5 withheld, 10.0.0.6 withheld, ::1 withheld"]
+  })
+}
