@@ -36,3 +36,21 @@ test "an indicator's value reads back as itself" (name: Text, high: u64, low: u6
     }
   }
 }
+
+test "every wrapping of an IPv4 address is that address, but for :: and ::1" (drawn: u32) {
+  bits = each(drawn, 0, 1, 2, 0xffff_ffff)
+  dotted = "{addr.Addr.v4(bits)}"
+  for ending in [dotted, "{(Int(bits) / 0x1_0000).hex(4)}:{(Int(bits) % 0x1_0000).hex(4)}"] {
+    for prefix in ["::ffff:", "64:ff9b::"] { expect read(prefix + ending) == "address {dotted}" }
+    for prefix in ["::", "0:0:0:0:0:0:"] {
+      expect read(prefix + ending)
+        == "address " + match bits {
+          0 => "::"
+          1 => "::1"
+          else => dotted
+        }
+    }
+
+    expect read("::1:{ending}").starts_with("address ::1:")
+  }
+}

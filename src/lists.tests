@@ -43,7 +43,11 @@ test "a listed network has just its own addresses, however either is written" (
     for address in [inside, other] {
       for (written, _) in spellings(address) {
         indicator = Indicator.parse(written) else panic("the address is valid")
-        expect list.has(indicator) == (Int(address) >> shift == Int(inside) >> shift)
+
+        // These two wrap nothing, so only a network that's written as they are has them.
+        is_apart = indicator.value is "::" | "::1" and spelled != "::0000:0000"
+        expect list.has(indicator)
+          == (Int(address) >> shift == Int(inside) >> shift and not is_apart)
       }
     }
   }
@@ -55,6 +59,7 @@ fn spellings(address: u32) -> List<(Text, Int)> {
   [
     ("{addr.Addr.v4(address)}", 0),
     ("::ffff:{groups}", 96),
+    ("::{groups}", 96),
     ("64:ff9b::{groups}", 96),
     ("2002:{groups}::", 16),
   ]

@@ -555,3 +555,20 @@ test "an IPv4-compatible address counts as its IPv4 one" {
       == ["10.0.0.5 withheld, 10.0.0.6 withheld, ::1 withheld"]
   })
 }
+
+test "an address that was saved as a mark in its compatible spelling is withheld in both" {
+  mark = each(`{"name":"::cb00:7109"}`, `{"network":"::cb00:7100/120"}`)
+  with_no_quota(() => {
+    write_file("state/marks.json", `{"marks":[` + "{mark}]}")
+    expect fates(case_line("S", "::203.0.113.9 203.0.113.9 ::cb00:7109:443 203.0.114.9"))
+      == ["203.0.113.9 withheld, ::cb00:7109:443 withheld, 203.0.114.9 quota_exhausted"]
+  })
+}
+
+test "a mark that hides only an address's compatible spelling keeps that inside" {
+  marking = `,"confidential_names":["` + each("::/0", "::/96", "cb00") + `"]`
+  with_no_quota(() => {
+    expect fates(case_line("T", "http://[::203.0.113.9]/a,ann.lee 203.0.113.10", more: marking))
+      == ["::cb00:7109 withheld, 203.0.113.10 quota_exhausted"]
+  })
+}

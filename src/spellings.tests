@@ -46,6 +46,7 @@ table Secret    | mark: Str                          | written: Str             
   reversed      | "203.0.113.9"                      | "9.113.0.203.in-addr.arpa"         | "9.113.0.203.in-addr.arpa"
   named_port    | ""                                 | "10.0.0.5.https"                   | ""
   private_ipv6  | ""                                 | "fd12:3456:0:0:0:0:0:1"            | ""
+  compatible    | ""                                 | "::a00:5"                          | ""
   private       | ""                                 | "172.16.0.5"                       | ""
 }
 
