@@ -44,7 +44,8 @@
 - What a wildcard or a placeholder joins to the front of a withheld name is skipped too, as in `db.prod.*.corp.example`. Those are `*`, `$`, `%`, a `?` before a dot, and `[]`, `{}` or `()` with no dot inside.
 - A log's `\n`, `\r` or `\t` leaves its letter to a name that's withheld only with it, as in `CORP\nasa.example`.
 - International domains are looked up as Punycode. In a case's text, one in a script with no capitals, such as Chinese or Arabic, is recognized only in its `xn--` form.
-- An IPv6 address that wraps an IPv4 one counts as that address, and `010.0.0.1` is decimal.
+- An IPv6 address that wraps an IPv4 one counts as that address, and `010.0.0.1` is decimal. The wrappings are `::ffff:0:0/96`, NAT64, 6to4 and the compatible `::/96`, except for `::` and `::1`.
+- A compatible address that's withheld only in its IPv6 spelling, as under a mark of `::/8`, keeps that spelling and stays inside.
 - If labels or a port could be part of an IPv6 address, as in `db:fd00::1`, the reading whose first group has four digits wins.
 - A case with no indicators is unknown. Two cases with the same id are separate cases.
 
@@ -63,7 +64,7 @@
 ### Confidentiality
 - A mark holds for every case from then on, and nothing lifts it. It can't recall a lookup that an earlier case has already sent.
 - A marked or internal name also hides any name that has it between punctuation, such as `corp.example.evil.example`, but not `notcorp.example`. An international name is compared as people read it too, so `münchen-corp.example` is hidden.
-- A name that spells out a private or marked address is withheld too, as `10.0.0.5.https`, `5.0.0.10.in-addr.arpa` and `ip-10-0-0-5.ec2.internal` are. With `-` or `_` it takes just four numbers in a row, since more may be a date.
+- A name that spells out a private or marked address is withheld too, as `10.0.0.5.https`, `5.0.0.10.in-addr.arpa`, `::a00:5:443` and `ip-10-0-0-5.ec2.internal` are. With `-` or `_` it takes just four numbers in a row, since more may be a date.
 - A mark, in a case or in `internal`, is one name, address, hash or network, or a URL or a mail address, which marks its host. Anything else is refused, such as a list, a range or a pattern other than a leading `*.`.
 - A network is an address and a prefix length or a netmask, with a `/` between them.
 - An IPv6 network that wraps an IPv4 one counts as that network, in a mark or on a list. A translator's whole prefix, such as `64:ff9b::/96`, hides no IPv4 address.

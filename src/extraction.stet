@@ -58,7 +58,7 @@ data Finds {
 
 // This is for text that's being marked, so no URL counts as private, and no column as a password.
 pub fn extract(text: Str) -> List<Indicator> {
-  search(text, joins_passwords: false, _ => false).indicators.keys()
+  in_one_spelling(search(text, joins_passwords: false, _ => false).indicators, _ => false)
 }
 
 // Takes only hosts from a private URL, which is one whose host is withheld.
@@ -75,7 +75,16 @@ pub fn read_case(text: Str, is_withheld: fn(Str) -> Bool) -> Reading {
 
   has_unread_link = finds.links.any(given => not given.any(each => finds.indicators.has(each)))
     or (not finds.links.is_empty() and has_backslash_in_user(text))
-  Reading { indicators: finds.indicators.keys(), has_unread_link }
+  Reading { indicators: in_one_spelling(finds.indicators, is_withheld), has_unread_link }
+}
+
+// An IPv4-compatible address counts as its IPv4 one, unless that would get a withheld one sent.
+fn in_one_spelling(found: Set<Indicator>, is_withheld: fn(Str) -> Bool) -> List<Indicator> {
+  Set.of(found.map(written => {
+    plain = written.unwrapped()
+    is_kept = plain != written and is_withheld(written.value) and not is_withheld(plain.value)
+    if is_kept { copy written } else { plain }
+  })).keys()
 }
 
 // Passwords and mail are put together to keep things inside, so that may add only what's withheld.
@@ -334,7 +343,7 @@ fn without_labels(word: Str) -> Str {
 // Without the test for a digit, code such as `add::face` would be an address.
 fn parse_ipv6(text: Str) -> Indicator? {
   if text.has(':') and text.bytes.any(c => c.is_digit()) {
-    indicators.parse_address(text)
+    indicators.parse_keeping_compatible(text)
   } else {
     none
   }
@@ -510,7 +519,7 @@ fn find_inner_host(location: Str) -> (Str, Int) {
 fn in_inner_host(host: Str) -> List<Indicator> {
   word = unicode.split_where(host, c => not is_in_word(c)).first_where(run => not run.is_empty())
     else return []
-  if indicators.parse_address(word) is some(address) { return [address] }
+  if indicators.parse_keeping_compatible(word) is some(address) { return [address] }
 
   // Anything but a port after the colon is a password that was cut short, and the name is a user's.
   (name, after) = word.cut_text("..").0.trim_suffix(":").cut(':')

@@ -40,8 +40,26 @@ pub fn fold(text: Str) -> Text {
 }
 
 // An IPv6 address that wraps an IPv4 one is taken as that address.
-pub fn parse_address(word: Str) -> Indicator? {
+pub fn parse_address(word: Str) -> Indicator? { (try parse_keeping_compatible(word)).unwrapped() }
+
+// The same, but leaves an IPv4-compatible address such as ::c000:201 for `unwrapped`. A mark such
+// as ::/8 hides that spelling and not the IPv4 one.
+pub fn parse_keeping_compatible(word: Str) -> Indicator? {
   Indicator { kind: :address, value: "{(try read_address(word)).destination()}" }
+}
+
+pub fn Indicator.unwrapped(self) -> Indicator {
+  if @value.starts_with("::") and @address() is some(address) {
+    Indicator { kind: :address, value: "{unwrap_address(address)}" }
+  } else {
+    self
+  }
+}
+
+// The library knows every wrapping but the compatible one, which is ::/96 without :: and ::1.
+fn unwrap_address(address: addr.Addr) -> addr.Addr {
+  if address is :v6(0, low) and low > 1 and u32.of(low) is some(bits) { return :v4(bits) }
+  address.destination()
 }
 
 // Reads an address and a prefix length or a netmask, and clears any bits after the prefix.
@@ -59,7 +77,8 @@ pub fn parse_network(word: Str) -> addr.Net? {
 // Returns the IPv4 network whose addresses this one wraps, since those are what's looked up. Any
 // other is left as it is. So is a translator's whole prefix, which would stand for every address.
 pub fn unwrap_network(network: addr.Net) -> addr.Net {
-  (first, last) = (network.first.destination(), network.last().destination())
+  first = if network.first is :v6(0, 0) { addr.Addr.v4(0) } else { unwrap_address(network.first) }
+  last = unwrap_address(network.last())
   if first is :v6(_, _) { return network }
 
   for bits in reverse 1..=32 {
@@ -128,7 +147,14 @@ pub fn addresses_in(name: Str) -> List<addr.Addr> {
 
   if name.strip_suffix(".ip6.arpa") is some(digits) {
     bytes = codec.from_hex(digits.split('.').list().reversed().join("")) else []
-    if addr.from_bytes(bytes) is some(address) { return [address.destination()] }
+    if addr.from_bytes(bytes) is some(address) {
+      return [address.destination(), unwrap_address(address)]
+    }
+  }
+
+  // A port may have been taken for one of the address's groups, as in "::c000:201:443".
+  if name.strip_prefix("::") is some(rest) and rest.split(':').list() is [high, low, ..] {
+    if addr.parse("::{high}:{low}") is some(address) { return [unwrap_address(address)] }
   }
 
   dotted_addresses(name) + joined_addresses(name)

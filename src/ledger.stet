@@ -79,7 +79,11 @@ fn store(folder: Path, name: Str, contents: Str) {
   }
 }
 
-pub fn Ledger.marks(self) -> List<Mark> { @saved_marks.marks.keys() }
+// Earlier versions saved an IPv4-compatible address as it was written.
+pub fn Ledger.marks(self) -> List<Mark> {
+  saved = @saved_marks.marks.keys()
+  Set.of(saved + saved.map(mark => mark.unwrapped())).keys()
+}
 
 // Returns each service's quota, less the calls of earlier runs.
 pub fn Ledger.quotas(self) -> List<Quota> {

@@ -30,7 +30,11 @@ fn KnownList.add(edit self, entry: Str) -> Bool {
     @parent_domains.add(indicators.ascii_name(indicators.fold(parent)) else return false)
   } else if entry.contains("/") {
     network = addr.parse_net(entry) else return false
-    _ = @networks.put(indicators.unwrap_network(network), ())
+
+    // As it's written it may also have :: and ::1, which wrap nothing.
+    for spelling in [network, indicators.unwrap_network(network)] {
+      _ = @networks.put(spelling, ())
+    }
   } else {
     @exact.add(Indicator.parse(entry) else return false)
   }

@@ -44,8 +44,15 @@ test "a listed network has just its own addresses, however either is written" (
       for (written, _) in spellings(address) {
         indicator = Indicator.parse(written) else panic("the address is valid")
 
-        // These two wrap nothing, so only a network that's written as they are has them.
-        is_apart = indicator.value is "::" | "::1" and spelled != "::0000:0000"
+        // :: and ::1 wrap nothing. Only a network that's written as they are has them, and one that
+        // has no more than them has no IPv4 address.
+        is_compatible = spelled.starts_with("::") and spelled.count(":") == 3
+        is_apart = if indicator.value is "::" | "::1" {
+          not is_compatible
+        } else {
+          is_compatible and inside <= 1 and bits >= 31
+        }
+
         expect list.has(indicator)
           == (Int(address) >> shift == Int(inside) >> shift and not is_apart)
       }

@@ -18,7 +18,7 @@ pub fn mentions(text: Str) -> List<Indicator> {
     }
   }
 
-  found.keys()
+  in_one_spelling(found, _ => false)
 }
 
 // A backslash may begin a log's escape, or may only stand before a name, as in `CORP\nasa.test`.

@@ -25,6 +25,14 @@ pub fn parse_marks(text: Str) -> List<Mark>? {
   if marks.has(:name(host)) { marks } else { none }
 }
 
+// Returns the mark for the IPv4 address or network that this one wraps, or else the same mark.
+pub fn Mark.unwrapped(self) -> Mark {
+  match self {
+    :name(name) => :name(indicators.parse_address(name)?.value else name)
+    :network(network) => :network(indicators.unwrap_network(network))
+  }
+}
+
 // Some ranges and patterns could pass for names, as "192.0.2.1-9" and "192.0.x.x" could.
 fn means_many_addresses(host: Str) -> Bool {
   labels = host.split('.').list()
