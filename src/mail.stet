@@ -79,9 +79,7 @@ fn mend_mail(text: Str, found: Set<Indicator>, is_withheld: fn(Str) -> Bool) -> 
 fn plain_text_around(undone: Str, edit codes: List<PlacedCode>) -> Text {
   var plain = "", done = 0
   for edit placed in codes {
-    var end = max(placed.read_to, done)
-    while end > done and is_inside_spelling(undone, end) { end += 1 }
-
+    end = if placed.read_to > done { end_of_spelling(undone, placed.read_to) } else { done }
     plain.add(plain_text(undone[done..end]))
     placed.breaks_spelling = end > placed.read_to
     (placed.read_to, done) = (plain.size, end)
@@ -90,9 +88,16 @@ fn plain_text_around(undone: Str, edit codes: List<PlacedCode>) -> Text {
   plain + plain_text(undone[done..])
 }
 
-fn is_inside_spelling(text: Str, at: Int) -> Bool {
-  if not text.is_boundary(at) { return true }
+fn end_of_spelling(text: Str, at: Int) -> Int {
+  near = text[at..].first_bytes(spelling_reach)
+  for (skipped, _) in unicode.char_indices(near) {
+    if not is_inside_spelling(text, at + skipped) { return at + skipped }
+  }
 
+  at + near.size
+}
+
+fn is_inside_spelling(text: Str, at: Int) -> Bool {
   (before, after) = (text[..at].last_bytes(spelling_reach), text[at..].first_bytes(spelling_reach))
   plain_text(before) + plain_text(after) != plain_text(before + after)
 }

@@ -131,9 +131,20 @@ def test_huge_private_url():
     assert sorted(value for _, value in seen) == ["after.test", "before.test", "inner.test"], seen
 
 
+def test_huge_mail_and_password():
+    mail = "".join(f"host=3Dpc-{n}.co=\r\nrp=2Etest " for n in range(50_000))
+    accents = "a=\n" + "\u0301\u0323" * 500_000
+    login = "https://ann.lee:" + "pass.word;@" * 200_000 + "@good.test.\u6076.cn/"
+    worker = start("mail", [service("alpha", 100, 10)])
+    [report] = finish(worker, [case("mail", f"{mail} {accents} {login}")])
+    assert seen == [("alpha", "good.test")], seen
+    assert report["unread_link"] and len(report["indicators"]) == 50_001
+
+
 server = http.server.ThreadingHTTPServer(("127.0.0.1", int(os.environ["PORT"])), Services)
 threading.Thread(target=server.serve_forever, daemon=True).start()
 test_deadline_and_supplement()
 test_every_request_is_counted()
 test_flood()
 test_huge_private_url()
+test_huge_mail_and_password()
