@@ -1,19 +1,7 @@
 # Notes
 
 ## Open questions about the spec
-- **Should a case's size be limited?** It isn't, and while a huge one is read no other is reported, so
-  tens of megabytes can make them seconds late.
-- **Is a name secret because it spells out a secret address?** We say yes, so `10.0.0.5.https` and
-  `5.0.0.10.in-addr.arpa` are withheld. So is an attacker's `10.0.0.5.evil.example`.
-- **Is carrier-grade NAT (100.64.0.0/10) private?** We say no, so it's sent unless it's `internal`.
-- **Should a name that a space, a comma or `<` breaks up be withheld?** Rule 1 suggests so, but
-  `db.prod[.] corp.example` and `db.prod.{eu,us}.corp.example` can't be told from two names, and
-  `db.prod` is sent. We could skip whatever stands just before such a name, and miss some indicators.
-- **Does a URL inside a private one need a scheme?** We say yes. In `wiki.corp.example/a,ann.lee/x`,
-  `ann.lee/x` could be a URL, but it could as well be a person's name, so it isn't taken.
-- **Can a private URL with no scheme begin in the middle of a path or a query?** We say yes, as in
-  `https://good.example/?to=hr.corp.example/a,ann.lee`. So a folder that's named for an internal host,
-  as in `/var/www/wiki.corp.example/a,evil.example`, hides what follows it too.
+None.
 
 ## Rules that must always hold
 1. Nothing that's marked confidential or is under an internal domain is ever sent outside, however
@@ -28,6 +16,7 @@
    another URL's host.
 8. What stands before or after a private URL is still found.
 9. A case with an unread link is never called harmless.
+10. What a confidential case marks is never sent, whichever case mentions it later.
 
 ## Other rules
 
@@ -57,6 +46,7 @@
 
 ### Private URLs
 - A domain with a port, as in `hr.corp.example:8443/a`, is a URL with no scheme too. A share, such as `\\fs.corp.example\a`, isn't a URL.
+- A private URL with no scheme may begin within a path or a query, as in `https://good.example/?to=hr.corp.example/a,ann.lee`. So a folder that's named for an internal host, as in `/var/www/wiki.corp.example/a,evil.example`, hides what follows it too.
 - A host that isn't an indicator, as in `http://intranet/` or `db.corp.k8s/`, makes its URL private only if it's internal or marked.
 - The host of a URL inside a private one is one word, and ends at `&`. If anything but a port follows its colon, it may be a user's name, and is skipped.
 - Compatibility forms are read as the plain characters, so a full-width `＜` ends a URL, and so does a lone accent such as `´`, which becomes a space and a combining accent.
@@ -64,7 +54,7 @@
 ### Confidentiality
 - A mark holds for every case from then on, and nothing lifts it. It can't recall a lookup that an earlier case has already sent.
 - A marked or internal name also hides any name that has it between punctuation, such as `corp.example.evil.example`, but not `notcorp.example`. An international name is compared as people read it too, so `münchen-corp.example` is hidden.
-- A name that spells out a private or marked address is withheld too, as `10.0.0.5.https`, `5.0.0.10.in-addr.arpa`, `::a00:5:443` and `ip-10-0-0-5.ec2.internal` are. With `-` or `_` it takes just four numbers in a row, since more may be a date.
+- A name that spells out a private or marked address is withheld too, as `10.0.0.5.https`, `5.0.0.10.in-addr.arpa`, `::a00:5:443` and `ip-10-0-0-5.ec2.internal` are, and so is an attacker's `10.0.0.5.evil.example`. With `-` or `_` it takes just four numbers in a row, since more may be a date.
 - A mark, in a case or in `internal`, is one name, address, hash or network, or a URL or a mail address, which marks its host. Anything else is refused, such as a list, a range or a pattern other than a leading `*.`.
 - A network is an address and a prefix length or a netmask, with a `/` between them.
 - An IPv6 network that wraps an IPv4 one counts as that network, in a mark or on a list. A translator's whole prefix, such as `64:ff9b::/96`, hides no IPv4 address.

@@ -20,6 +20,10 @@ open cases with what's known. It exits with 1 if it rejected a line, 2 for a bad
 folder, and 3 if it couldn't read, write or save. The state folder keeps the confidential marks and
 the spent quotas. Open cases aren't saved, so after a crash send the unreported ones again.
 
+A case's size has no limit, but a huge one delays the others' reports, since none is written while
+it's being read. Tens of megabytes can make them seconds late. After SIGTERM the worker has 5 s to
+finish, so a reader who stalls may lose reports, and the last line may be cut short.
+
 ## Cases
 Each line of standard input is a JSON object. A line with a mistake or an unknown field gets a
 `rejection`, with its `line` and the `reason`.
@@ -149,9 +153,10 @@ The compiler ensures that every request needs a permit, which can't be copied. T
   a network, or for a private address. Finding indicators and marks in text, giving each one
   spelling, and finding an address inside a longer name or a mark inside an international label are
   only tested.
-- A confidential case marks every indicator that's found in it. The marks that are read from a line
-  are in force before its case is taken in, even if it's rejected, and nothing lifts one while the
-  worker runs. Reading `confidential_names`, `internal` and a rejected line is only tested.
+- A confidential case marks every indicator and extra name that's found in it. The marks that are
+  read from a line are in force before its case is taken in, even if it's rejected, and nothing lifts
+  one while the worker runs. Finding the extra names, and reading `confidential_names`, `internal`
+  and a rejected line, are only tested.
 - A URL's host is judged private just when an indicator with that spelling would be withheld.
   Finding the host, and the rest of the rules for URLs, are only tested.
 - A permit is counted, and is given only if the calls recorded in the last period leave room for it.
@@ -180,9 +185,10 @@ The rest is only tested, by examples and in these ways:
 | What | How |
 |-|-|
 | Sharing, lists, the order of usefulness, retries, deadlines, evidence, supplements and old answers | A referee works out every call and checks every report in generated stories (src/desk_model.tests) |
-| That no part of a secret is sent, however it's spelled | Drawn spellings go through the whole program to a fake service (src/spellings.tests) |
+| That no part of a secret is sent, however it's spelled or mail breaks it | Drawn spellings go through the whole program to a fake service (src/spellings.tests) |
 | That a mark is refused or holds in full, even on a damaged line | Marks put together into lists and ranges (src/secrecy.tests), and drawn slips (src/cases.tests) |
-| The rules for URLs | Generated texts whose parts are known (src/private_urls.tests, src/unread_links.tests) |
+| What a confidential case marks | Each kind of name in each kind of place (src/cases.tests) |
+| The rules for URLs and unread links | Generated texts whose parts are known (src/private_urls.tests, src/unread_links.tests) |
 | What outlasts a restart | Generated runs (src/ledger.tests), and simulated crashes and failing disks (src/main.tests) |
 | Load | test/run.py sends the built worker 20,000 cases at once |
 
