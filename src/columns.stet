@@ -2,12 +2,12 @@
 // then be taken for a host.
 part of extraction
 
-const colon_starts = ascii_set(`:%\`)  // A colon may be escaped.
+const at_sign_starts = ascii_set(`@%\`)  // An @ may be escaped.
 
 // Takes text that has nothing in it that ends a URL.
 fn columns(stretch: Str) -> List<Str> {
   pieces = stretch.split_in(dividers)
-  if pieces.size == 1 { return pieces }
+  if pieces.size == 1 or stretch.find_in(at_sign_starts) is none { return pieces }
 
   var found = List<Str>(), start = 0, end = 0, last_joined = 0
   for position, piece in pieces {
@@ -24,8 +24,6 @@ fn columns(stretch: Str) -> List<Str> {
 
 // If this piece ends inside a password, returns how many more it takes to reach the host.
 fn rest_of_password(piece: Str, following: [Str]) -> Int {
-  if piece.find_in(colon_starts) is none { return 0 }
-
   // An escaped / may be in a password, unless all of the URL has been escaped.
   after_plain_scheme = piece.cut_last_text("://").1
   decoded = unescape(after_plain_scheme else piece)
