@@ -288,10 +288,17 @@ fn in_words(text: Str) -> List<Indicator> { words_in(text).flat_map(word => in_w
 fn words_in(text: Str) -> List<Str> { split_words(text, c => is_in_word(c)) }
 
 fn split_words(text: Str, belongs: fn(Char) -> Bool) -> List<Str> {
-  unicode
-    .split_where(text, c => not belongs(c))
-    .flat_map(run => run.split_text(".."))
-    .map(word => word.trim_chars(punctuation))
+  var words = List<Str>()
+  for run in unicode.split_where(text, c => not belongs(c)) {
+    var rest = run
+    while not rest.is_empty() {
+      (word, after) = rest.cut_text("..")
+      words.push(word.trim_chars(punctuation))
+      rest = after else ""
+    }
+  }
+
+  words
 }
 
 // A letter of a script with no case ends a word, because Chinese, Thai and others put no spaces
