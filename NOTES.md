@@ -17,6 +17,11 @@ None.
 8. What stands before or after a private URL is still found.
 9. A case with an unread link is never called harmless.
 10. What a confidential case marks is never sent, whichever case mentions it later.
+11. Once a followed case is reported, no restart or crash loses its summary or a change of its
+    verdicts.
+12. A follow-up never spends a reserved call, or goes ahead of an unreported case.
+13. A follow-up never sends what has since been marked or made internal.
+14. A case's text is never saved.
 
 ## Other rules
 
@@ -71,17 +76,29 @@ None.
 
 ### Spending calls
 - Each indicator has its own verdict, and asking stops for each by itself. One malicious indicator doesn't stop the lookups for the rest of its case.
-- An indicator's answers are reused for `remember_seconds` from the first of them, or until every case that shared them is forgotten. A later case starts afresh, and its answers bring the earlier ones no supplement.
+- An indicator's answers are reused for `remember_seconds` from the first of them, with or without a restart. A later case starts afresh, and its answers bring the earlier ones no supplement, unless they share a follow-up's lookup.
 - The reserve is the last calls of a quota, whoever spent the others, so urgent calls don't come out of it first.
-- A deadline is counted from when the worker takes the case in. After it, no call starts for that case.
+- A deadline is counted from when the worker takes the case in. After it, no call starts for that case, except by its follow-up.
 - An indicator goes to one service at a time, the most trusted first and then the quickest. One that's out of quota or waiting to retry doesn't hold up the next.
 - A service stops waiting for the others after half of the time it can spare (the case's time less its delay), or half of the case's time if it can spare none.
 - A service's next call goes to an urgent case, then to the indicator that most cases wait for, then to one that the answer could settle, and then to the earliest deadline.
 - A case waits until its deadline for a quota to refill.
 - A call counts from its start until a period after its end. After a restart it may count 1% of a period longer, and one that was under way counts from the restart.
 - Timeouts, lost connections, 5xx and 429 are retried after 1 s, and then twice as long each time, up to a minute. A lookup that's been given up starts over for a case that comes a minute or more later.
-- A 429 pauses its service for its Retry-After, or a minute. Pauses and answers don't outlast a restart.
-- A service's quota is saved under its name, so renaming it starts the count afresh.
+- A 429 pauses its service for its Retry-After, or a minute. A pause doesn't outlast a restart.
+- A service's quota and answers are saved under its name, so renaming it starts both afresh.
+
+### Follow-ups
+- A follow-up's time counts from its report, and between runs it goes by the date. An answer that's dated in the future isn't reused for a new case.
+- While an unreported case waits for an indicator, the follow-ups that share it don't count: they make it no more urgent, useful or hurried. A service that had no quota for them isn't out of quota for a case that it has room for.
+- A follow-up doesn't start over a lookup that's been given up. If a later case or a restart does, the follow-up waits for it again.
+- A follow-up with old answers shares a later case's call for one that it lacks, and a failure counts as an attempt for both. As it begins, it takes any missing answer that a new case would reuse.
+- An `unfollow` line has no other field. It may be repeated until the summary, and a case with no `follow_seconds` has no follow-up to stop.
+- A summary that's due at the start gives `not_asked` for what's unanswered and still needed, since those lookups have started afresh.
+- At its start the worker waits up to 0.1 s for input before any call, so that the marks and cases already there come first.
+- A crash just before a report may leave its follow-up saved, so a summary can come for a case that had no report.
+- If a crash leaves it in doubt whether a supplement was written, the next start writes one with the present verdict, even if that has changed back.
+- Once its summary is written a case is like any other, so a restart ends its supplements.
 
 ### The state folder
 - Only one worker at a time can use it, and a damaged file there stops the worker from starting.
