@@ -227,7 +227,7 @@ fn Desk.start_calls(edit self, service: Size, edit calls: List<Call>) {
 
   while @gate.quotas[service].running < @services[service].max_parallel {
     id = @backlogs[service].most_useful() else return
-    match take @gate.request(service, @inquiry(id).indicator, @inquiry(id).priority()) {
+    match take @gate.request(service, @inquiry(id).indicator, @inquiry(id).priority().tier()) {
       :granted(permit) => {
         @inquiry(id).start(service)
         calls.push(Call { inquiry: id, permit })
@@ -243,7 +243,7 @@ fn Desk.start_calls(edit self, service: Size, edit calls: List<Call>) {
 // Lets the inquiries that this service has no room for move on to the next.
 fn Desk.warn_of_no_quota(edit self, service: Size) {
   while @backlogs[service].least_useful_unwarned() is some(id) {
-    if @gate.quotas[service].has_room(@inquiry(id).priority()) { return }
+    if @gate.quotas[service].has_room(@inquiry(id).priority().tier()) { return }
     @inquiry(id).note_no_quota(service)
     @review(id)
   }

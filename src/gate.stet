@@ -1,6 +1,6 @@
 // The one way out. A call needs a Permit, and only this module can make one.
 import ./indicators { Indicator }
-import ./quotas { Priority, Quota }
+import ./quotas { Quota, Tier }
 import ./secrecy { Mark, Secrets }
 
 // Allows one request to one service, and has already been counted against its quota.
@@ -57,18 +57,13 @@ pub fn Gate.advance(edit self, now: MonotonicTime) {
   for edit quota in @quotas { quota.advance(now) }
 }
 
-pub fn Gate.request(
-  edit self,
-  service: Size,
-  indicator: Indicator,
-  priority: Priority,
-) -> Decision {
+pub fn Gate.request(edit self, service: Size, indicator: Indicator, tier: Tier) -> Decision {
   require service < @quotas.size
   claim identical(@secrets, old @secrets) and @changes_only(service, old self)
   claim if result is not :granted(_) { identical(@quotas[service], (old @quotas)[service]) }
   claim (result is :withheld) == @secrets.hides(indicator)
   claim (result is :granted(_))
-    == (not @secrets.hides(indicator) and (old @quotas)[service].has_room(priority))
+    == (not @secrets.hides(indicator) and (old @quotas)[service].has_room(tier))
   claim if result is :granted(permit) {
     permit.service == service and permit.indicator == indicator
   }
@@ -88,12 +83,17 @@ pub fn Gate.request(
       and quota.history == (old @quotas)[service].history
       and quota.now == (old @quotas)[service].now
       and quota.used() <= quota.limit.calls
-      and (priority is :urgent
-        or quota.limit.calls - quota.used() >= quota.limit.reserved_for_urgent)
+      and (tier is :urgent or quota.limit.calls - quota.used() >= quota.limit.reserved_for_urgent)
+  }
+
+  // A follow-up's leaves both reserves.
+  claim if result is :granted(_) and tier is :follow_up {
+    limit = @quotas[service].limit
+    limit.calls - @quotas[service].used() >= limit.reserved_for_urgent + limit.reserved_for_new
   }
 
   if @secrets.hides(indicator) { return :withheld }
-  if not @quotas[service].try_spend(priority) { return :no_room }
+  if not @quotas[service].try_spend(tier) { return :no_room }
   :granted(Permit { service, indicator })
 }
 

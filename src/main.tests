@@ -357,6 +357,13 @@ test "a mistake in the setup is explained, and nothing runs" {
         "reserves more calls than it has",
       ),
       (
+        start
+          + `"services":[{`
+          + service
+          + `,"quota":{"calls":3,"per_seconds":1,"reserved_for_urgent":2,"reserved_for_new":2}}]}`,
+        "reserves more calls than it has",
+      ),
+      (
         start + `"services":[{` + service.replace("https", "ftp") + ",{quota}}]}",
         "alpha: url isn't",
       ),

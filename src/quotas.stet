@@ -7,11 +7,26 @@ pub type Priority = urgent | routine
 
 pub Priority is Json
 
+// Whom a call is for. A case counts as urgent or routine only until it's reported.
+pub type Tier = urgent | routine | follow_up
+
+pub fn Priority.tier(self) -> Tier {
+  match self {
+    :urgent => :urgent
+    :routine => :routine
+  }
+}
+
 pub type Period = time.Seconds where it > 0s
 
-// A service allows `calls` in any `per_seconds`, and the last few of them are for urgent cases.
-pub data Limit is Json { calls: Size, per_seconds: Period, reserved_for_urgent: Size = 0 }
-  where reserved_for_urgent <= calls, "reserves more calls than it has"
+// A service allows `calls` in any `per_seconds`, and the last few of them are for urgent cases. The
+// few before those are for any case that's yet to be reported.
+pub data Limit is Json {
+  calls: Size,
+  per_seconds: Period,
+  reserved_for_urgent: Size = 0,
+  reserved_for_new: Size = 0,
+} where reserved_for_urgent + reserved_for_new <= calls, "reserves more calls than it has"
 
 pub type Quota {
   pub readonly limit: Limit,
@@ -75,34 +90,40 @@ pub fn Quota.advance(edit self, now: MonotonicTime) {
   }
 }
 
-pub fn Quota.has_room(self, priority: Priority) -> Bool {
+pub fn Quota.has_room(self, tier: Tier) -> Bool {
   claim if result { @used() < @limit.calls }
-  claim if result and priority is :routine { @limit.calls - @used() > @limit.reserved_for_urgent }
+  claim if result and tier is :routine { @limit.calls - @used() > @limit.reserved_for_urgent }
+  claim if result and tier is :follow_up {
+    @limit.calls - @used() > @limit.reserved_for_urgent + @limit.reserved_for_new
+  }
+
   claim if result { @now >= @paused_until }
 
   // Only a pause or the calls that still count can stand in a call's way.
   claim if not result and @now >= @paused_until {
-    kept = if priority is :urgent { 0 } else { @limit.reserved_for_urgent }
+    kept = (if tier is :urgent { 0 } else { @limit.reserved_for_urgent })
+      + (if tier is :follow_up { @limit.reserved_for_new } else { 0 })
     @running + @recent.size + kept >= @limit.calls
   }
 
   if @now < @paused_until { return false }
 
   left = @limit.calls - @running - @recent.size
-  match priority {
+  match tier {
     :urgent => left > 0
     :routine => left > @limit.reserved_for_urgent
+    :follow_up => left > @limit.reserved_for_urgent + @limit.reserved_for_new
   }
 }
 
 // Counts a call that's about to start, or returns false if there's no room for it.
-pub fn Quota.try_spend(edit self, priority: Priority) -> Bool {
-  claim result == (old self).has_room(priority)
+pub fn Quota.try_spend(edit self, tier: Tier) -> Bool {
+  claim result == (old self).has_room(tier)
   claim @used() == (old self).used() + if result { 1 } else { 0 }
   claim @running == old @running + if result { 1 } else { 0 }
   claim identical(self, Quota { ..old self, running: @running })
 
-  if not @has_room(priority) { return false }
+  if not @has_room(tier) { return false }
   @running += 1
   true
 }

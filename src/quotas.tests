@@ -13,6 +13,13 @@ test "the last calls are kept for urgent cases" {
   expect quota.try_spend(:urgent) and not quota.try_spend(:urgent)
 }
 
+test "a follow-up leaves both reserves, and any new case may spend the first" {
+  var quota = Quota.new(Limit { ..limit, reserved_for_new: 1 }, [])
+  expect quota.try_spend(:follow_up) and not quota.try_spend(:follow_up)
+  expect quota.try_spend(each(Tier.routine, :urgent)) and not quota.try_spend(:routine)
+  expect quota.try_spend(:urgent)
+}
+
 test "a call counts until a period after it has ended" {
   var quota = new_quota()
   start = quota.now
