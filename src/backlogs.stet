@@ -10,10 +10,12 @@ pub data Usefulness {
   case_count: Size,
   could_settle: Bool,
   deadline: MonotonicTime,  // the earliest of those cases'
+  is_follow_up: Bool = false,
 }
 
 // The lowest is the most useful. Ties go to the older inquiry.
 data Rank {
+  is_follow_up: Bool,
   is_routine: Bool,
   fewer_cases: Int,
   cannot_settle: Bool,
@@ -25,11 +27,19 @@ Rank is Ordered
 
 fn Rank.new(id: InquiryId, usefulness: Usefulness) -> Rank {
   Rank {
+    is_follow_up: usefulness.is_follow_up,
     is_routine: usefulness.priority is :routine,
     fewer_cases: -usefulness.case_count,
     cannot_settle: not usefulness.could_settle,
     deadline: usefulness.deadline,
     id,
+  }
+}
+
+// However urgent or useful a follow-up's call is, it ranks after any unreported case's.
+claim every id: InquiryId, other: InquiryId, new_case: Usefulness, follow_up: Usefulness {
+  if follow_up.is_follow_up and not new_case.is_follow_up {
+    Rank(id, new_case) < Rank(other, follow_up)
   }
 }
 

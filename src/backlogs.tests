@@ -22,6 +22,14 @@ test "urgency comes first, then more cases, then a chance to settle, then the de
   expect order == [4, 3, 2, 1, 0]
 }
 
+test "the most useful follow-up goes after the least useful new case" {
+  var backlog = Backlog()
+  best = Usefulness { priority: :urgent, case_count: 9, could_settle: true, deadline: noon - 1h }
+  backlog.put(InquiryId(1), Usefulness { ..best, is_follow_up: true }, was_warned: false)
+  backlog.put(InquiryId(2), plain, was_warned: false)
+  expect backlog.most_useful() == InquiryId(2) and backlog.least_useful_unwarned() == InquiryId(1)
+}
+
 test "an inquiry that's put again has only its new place" {
   (first, second) = (InquiryId(1), InquiryId(2))
   var backlog = Backlog()

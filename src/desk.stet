@@ -5,11 +5,12 @@ import ./backlogs { Backlog, InquiryId }
 import ./cases { Case }
 import ./gate { Gate, Permit }
 import ./indicators { Indicator }
-import ./inquiries { CaseNumber, Inquiry, Profile, Reply, Waiter }
+import ./inquiries { Inquiry, Profile, Reply }
 import ./lists { KnownList }
 import ./reports { Message, Report, Supplement }
 import ./secrecy { Mark, Secrets }
 import ./verdicts { Verdict }
+import ./waiters { CaseNumber, Waiter }
 
 pub unique data Call { inquiry: InquiryId, permit: Permit }
 
@@ -196,7 +197,7 @@ fn Desk.is_stale(self, id: InquiryId) -> Bool {
 // change to one.
 fn Desk.review(edit self, id: InquiryId) {
   if @inquiry(id).tally().is_settled() {
-    for number in @inquiry(id).waiting_cases() {
+    for number in @inquiry(id).waiters.cases() {
       @stop_waiting(number, id)
       if @file(number).unsettled.is_empty() { @report(number) }
     }
@@ -227,7 +228,7 @@ fn Desk.start_calls(edit self, service: Size, edit calls: List<Call>) {
 
   while @gate.quotas[service].running < @services[service].max_parallel {
     id = @backlogs[service].most_useful() else return
-    match take @gate.request(service, @inquiry(id).indicator, @inquiry(id).priority().tier()) {
+    match take @gate.request(service, @inquiry(id).indicator, @inquiry(id).tier()) {
       :granted(permit) => {
         @inquiry(id).start(service)
         calls.push(Call { inquiry: id, permit })
@@ -243,7 +244,7 @@ fn Desk.start_calls(edit self, service: Size, edit calls: List<Call>) {
 // Lets the inquiries that this service has no room for move on to the next.
 fn Desk.warn_of_no_quota(edit self, service: Size) {
   while @backlogs[service].least_useful_unwarned() is some(id) {
-    if @gate.quotas[service].has_room(@inquiry(id).priority().tier()) { return }
+    if @gate.quotas[service].has_room(@inquiry(id).tier()) { return }
     @inquiry(id).note_no_quota(service)
     @review(id)
   }

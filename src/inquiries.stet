@@ -1,13 +1,13 @@
 // All that's known about one indicator, and which service to ask about it next. The cases that
 // mention the indicator share one inquiry.
 import json { Json }
-import sorted { SortedSet }
 import time
 import ./backlogs { Usefulness }
 import ./indicators { Indicator, Kind }
 import ./lists { KnownList }
-import ./quotas { Priority }
+import ./quotas { Tier }
 import ./verdicts { Opinion, Tally, Trust }
+import ./waiters { CaseNumber, Waiter, Waiters }
 
 const first_retry_delay = 1s
 const longest_retry_delay = 1m
@@ -15,7 +15,6 @@ const longest_retry_delay = 1m
 // A new case starts a failed lookup over, but not this soon, or a burst would drain the quota.
 const rest_after_failure = 1m
 
-pub type CaseNumber = distinct Int
 pub type Positive = Int where it >= 1
 type Delay = time.Seconds where it >= 0s, "can't be negative"
 
@@ -50,21 +49,19 @@ pub data Lookup {
   setback: Setback? = none,
   attempts: Size = 0,
   hurry_at: MonotonicTime = MonotonicTime.distant_future(),
+  follow_up_hurry_at: MonotonicTime = MonotonicTime.distant_future(),
 }
 
 pub data Listing { list: Text, says: Opinion, trust: Trust }
-
-// A case that can't be reported until the verdict is settled or its deadline comes.
-pub data Waiter { case: CaseNumber, priority: Priority, deadline: MonotonicTime }
 
 pub type Inquiry {
   pub readonly indicator: Indicator,
   pub readonly listings: List<Listing>,
   pub readonly lookups: List<Lookup>,  // one for each service, with the most useful first
   pub readonly first_answer_at: MonotonicTime? = none,
-  pub followers: Set<CaseNumber> = Set(),  // every case that shares it, reported or not
-  waiters: SortedSet<(MonotonicTime, CaseNumber)> = SortedSet.new(),
-  urgent_waiters: Set<CaseNumber> = Set(),
+  pub followers: Set<CaseNumber> = Set(),        // every case that shares it, reported or not
+  pub readonly waiters: Waiters = Waiters(),     // the unreported ones, until it's settled
+  pub readonly follow_ups: Waiters = Waiters(),  // those under way, even once it's settled
 }
   // An answer only ever comes from a call's reply.
   claim every method except [finish] {
@@ -142,8 +139,19 @@ pub fn Inquiry.add_waiter(edit self, waiter: Waiter, now: MonotonicTime) {
     }
   }
 
-  _ = @waiters.add((waiter.deadline, waiter.case))
-  if waiter.priority is :urgent { @urgent_waiters.add(waiter.case) }
+  @waiters.add(waiter)
+}
+
+// Unlike a new case, a follow-up doesn't start a failed lookup over.
+pub fn Inquiry.add_follow_up(edit self, waiter: Waiter, now: MonotonicTime) {
+  for edit lookup in @lookups {
+    hurry_at = now + patience(waiter.deadline - now, lookup.service.delay_seconds)
+    if @follow_ups.is_empty() or hurry_at < lookup.follow_up_hurry_at {
+      lookup.follow_up_hurry_at = hurry_at
+    }
+  }
+
+  @follow_ups.add(waiter)
 }
 
 // A service waits its turn for half of the time that it can spare. If it's too slow for the
@@ -152,15 +160,19 @@ fn patience(time_allowed: Duration, delay: Duration) -> Duration {
   if delay < time_allowed { (time_allowed - delay) / 2 } else { time_allowed / 2 }
 }
 
-pub fn Inquiry.remove_waiter(edit self, waiter: Waiter) {
-  _ = @waiters.remove((waiter.deadline, waiter.case))
-  @urgent_waiters.swap_remove(waiter.case)
-}
+pub fn Inquiry.remove_waiter(edit self, waiter: Waiter) { @waiters.remove(waiter) }
 
-pub fn Inquiry.waiting_cases(self) -> List<CaseNumber> { @waiters.iter().map(((_, case)) => case) }
+pub fn Inquiry.remove_follow_up(edit self, waiter: Waiter) { @follow_ups.remove(waiter) }
 
-pub fn Inquiry.priority(self) -> Priority {
-  if @urgent_waiters.is_empty() { :routine } else { :urgent }
+// Follow-ups have no say while an unreported case waits. Otherwise an urgent one could get a
+// routine case's call paid for out of the reserve.
+pub fn Inquiry.is_only_followed(self) -> Bool { @waiters.is_empty() and not @follow_ups.is_empty() }
+
+pub fn Inquiry.tier(self) -> Tier {
+  claim (result is :follow_up) == @waiters.is_empty()
+  claim if result is :urgent { @waiters.priority() is :urgent }
+
+  if @waiters.is_empty() { :follow_up } else { @waiters.priority().tier() }
 }
 
 // ## Choosing whom to ask
@@ -174,21 +186,28 @@ pub fn Inquiry.wants(self, service: Size, now: MonotonicTime) -> Bool {
   }
 
   lookup = @lookups[service]
-  if not lookup.is_ready(now) or @waiters.is_empty() or @tally().is_settled() { return false }
+  if not lookup.is_ready(now) or not @is_awaited() or @tally().is_settled() { return false }
 
   is_behind_another =
     @lookups[..service].any(better => better.is_ready(now) and better.setback != :quota_exhausted)
-  now >= lookup.hurry_at or not (is_behind_another or @has_running_call())
+  now >= @hurry_at(lookup) or not (is_behind_another or @has_running_call())
+}
+
+fn Inquiry.is_awaited(self) -> Bool { not (@waiters.is_empty() and @follow_ups.is_empty()) }
+
+fn Inquiry.hurry_at(self, lookup: Lookup) -> MonotonicTime {
+  if @is_only_followed() { lookup.follow_up_hurry_at } else { lookup.hurry_at }
 }
 
 // Only call this for a service that's wanted.
 pub fn Inquiry.usefulness(self, service: Size) -> Usefulness {
-  (deadline, _) = @waiters.first() else panic("a wanted service has a case waiting for it")
+  waiting = if @is_only_followed() { @follow_ups } else { @waiters }
   Usefulness {
-    priority: @priority(),
-    case_count: @waiters.size(),
+    priority: waiting.priority(),
+    case_count: waiting.size(),
     could_settle: @tally().could_be_settled_by(@lookups[service].service.trust),
-    deadline,
+    deadline: waiting.earliest_deadline() else panic("a wanted service has a case waiting for it"),
+    is_follow_up: @is_only_followed(),
   }
 }
 
@@ -202,11 +221,11 @@ pub fn Inquiry.has_running_call(self) -> Bool {
 
 // Returns the next time at which `wants` may change by itself.
 pub fn Inquiry.next_change(self, now: MonotonicTime) -> MonotonicTime? {
-  if @waiters.is_empty() { return none }
+  if not @is_awaited() { return none }
 
   var times = List<MonotonicTime>()
   for lookup in @lookups {
-    if lookup.progress is :waiting(not_before) { times.extend([not_before, lookup.hurry_at]) }
+    if lookup.progress is :waiting(not_before) { times.extend([not_before, @hurry_at(lookup)]) }
   }
 
   times.filter(time => time > now).min()

@@ -78,9 +78,9 @@ test "an inquiry is urgent only while an urgent case waits, and idle when none d
   var inquiry = inquiry_at([100])
   urgent_case = Waiter { case: CaseNumber(2), priority: :urgent, deadline: start + 5s }
   inquiry.add_waiter(urgent_case, start)
-  expect inquiry.priority() == :urgent
+  expect inquiry.tier() == :urgent
   inquiry.remove_waiter(urgent_case)
-  expect inquiry.priority() == :routine and inquiry.wanted() == [0]
+  expect inquiry.tier() == :routine and inquiry.wanted() == [0]
   inquiry.remove_waiter(routine_case)
   expect inquiry.wanted() == []
 }
@@ -92,4 +92,30 @@ test "a lookup's usefulness counts every case that waits for it" {
   expect inquiry.usefulness(0)
     == Usefulness { priority: :urgent, case_count: 2, could_settle: true, deadline }
   expect not inquiry.usefulness(1).could_settle
+}
+
+test "a follow-up counts only while no unreported case waits" {
+  var inquiry = inquiry_at([90, 60])
+  inquiry.start(0)
+  for_new_case = inquiry.usefulness(1)
+  follow_up = Waiter { case: CaseNumber(2), priority: :urgent, deadline: start + 11s }
+  inquiry.add_follow_up(follow_up, start)
+  expect inquiry.tier() == :routine and inquiry.usefulness(1) == for_new_case
+  expect inquiry.wanted(after: 29s) == [] and inquiry.next_change(start) == start + 30s
+
+  inquiry.remove_waiter(routine_case)
+  expect inquiry.tier() == :follow_up
+    and inquiry.usefulness(1)
+      == Usefulness { ..for_new_case, priority: :urgent, deadline: start + 11s, is_follow_up: true }
+  expect inquiry.wanted(after: 5s) == [1] and inquiry.next_change(start) == start + 5s
+
+  inquiry.remove_follow_up(follow_up)
+  expect inquiry.wanted(after: 1h) == []
+}
+
+test "a follow-up doesn't start a failed lookup over" {
+  var inquiry = inquiry_at([100])
+  inquiry.call(0, :refused)
+  inquiry.add_follow_up(Waiter { ..routine_case, deadline: start + 2h }, start + 1h)
+  expect inquiry.wanted(after: 1h) == []
 }
