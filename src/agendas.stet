@@ -18,7 +18,14 @@ pub fn Agenda.set(edit self, item: T, time: MonotonicTime?) {
   _ = @in_order.add((due, item))
 }
 
+pub fn Agenda.has(self, item: T) -> Bool { @times.has(item) }
+
 pub fn Agenda.next_time(self) -> MonotonicTime? { (try @in_order.first()).0 }
+
+pub fn Agenda.first_due(self, now: MonotonicTime) -> T? {
+  (time, item) = try @in_order.first()
+  if time <= now { item } else { none }
+}
 
 pub fn Agenda.pop_due(edit self, now: MonotonicTime) -> T? {
   if (try @next_time()) > now { return none }

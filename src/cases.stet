@@ -13,6 +13,7 @@ pub data Case {
   time_allowed: Duration,
   indicators: List<Indicator>,
   has_unread_link: Bool,
+  follow_for: Duration? = none,
 }
 
 pub data Rejection { case: Text?, reason: Text }
@@ -24,14 +25,17 @@ pub type Outcome = accepted(Case) | rejected(Rejection)
 
 type TimeAllowed = time.Seconds where it > 0s, "must be more than 0"
 
-data Written is Json {
+data Written {
   id: Text,
   priority: Priority = :routine,
   deadline_seconds: TimeAllowed,
+  follow_seconds: TimeAllowed? = none,
   text: Text,
   confidential: Bool = false,
   confidential_names: List<Text> = [],
 }
+
+Written is Json { null_is_none = false }
 
 // `secrets` has what was withheld before this line came.
 pub fn parse(line: [u8], secrets: Secrets) -> Arrival {
@@ -73,6 +77,7 @@ pub fn parse(line: [u8], secrets: Secrets) -> Arrival {
     time_allowed: written.deadline_seconds,
     indicators: found,
     has_unread_link,
+    follow_for: written.follow_seconds,
   }
 
   Arrival { marks, outcome: :accepted(case) }

@@ -37,6 +37,18 @@ test "a case with a mistake is rejected by its id" {
     and rejection.case == "C-1"
 }
 
+test "a follow-up's time is checked as a deadline is" {
+  seconds = each("1.5", "1e12", "1e99", "0", "-1", "1e-9", "null", `"5"`)
+  start = `{"id":"C-1","text":"","deadline_seconds":`
+  followed = read(start + "5,\"follow_seconds\":{seconds}}").outcome
+  match read(start + "{seconds}}").outcome {
+    :accepted(plain) => expect followed
+      == :accepted(Case { ..plain, time_allowed: 5s, follow_for: plain.time_allowed })
+    :rejected(plain) => expect followed
+      == :rejected(Rejection { ..plain, reason: plain.reason.replace("deadline", "follow") })
+  }
+}
+
 test "a line that isn't a case is rejected without one" {
   line = each("[]", `{"id":`, `{"confidential":true,"confidential":false}`)
   expect read(line).outcome is :rejected(rejection) and rejection.case is none

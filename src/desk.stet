@@ -1,5 +1,7 @@
 // Runs the cases: shares their inquiries, spends the quotas and reports. It does no I/O. The worker
 // tells it the time and what has happened, and then calls `step` to learn what to do.
+part follow_ups
+
 import ./agendas { Agenda }
 import ./backlogs { Backlog, InquiryId }
 import ./cases { Case }
@@ -7,7 +9,8 @@ import ./gate { Gate, Permit }
 import ./indicators { Indicator }
 import ./inquiries { Inquiry, Profile, Reply }
 import ./lists { KnownList }
-import ./reports { Message, Report, Supplement }
+import ./quotas { Tier }
+import ./reports { Ending, Message, Report, Supplement }
 import ./secrecy { Mark, Secrets }
 import ./verdicts { Verdict }
 import ./waiters { CaseNumber, Waiter }
@@ -24,6 +27,7 @@ type CaseFile {
   inquiries: List<InquiryId>,
   unsettled: Set<InquiryId>,
   has_unread_link: Bool,
+  follow_for: Duration?,
   is_reported: Bool = false,
 }
 
@@ -32,13 +36,14 @@ pub unique type Desk {
   services: List<Frozen<Profile>>,
   pub readonly gate: Gate,
   backlogs: List<Backlog>,
-  memory: Duration,  // how long an answer is reused, and a reported case is followed
+  memory: Duration,  // how long an answer is reused, and a reported case gets supplements
   now: MonotonicTime,
   files: Map<CaseNumber, CaseFile> = Map(),
   inquiries: Map<InquiryId, Inquiry> = Map(),
   by_indicator: Map<Indicator, InquiryId> = Map(),
   deadlines: Agenda<CaseNumber> = Agenda.new(),  // of the cases that are yet to be reported
   closings: Agenda<CaseNumber> = Agenda.new(),   // of the cases that have been reported
+  endings: Agenda<CaseNumber> = Agenda.new(),    // of the follow-ups that are under way
   reviews: Agenda<InquiryId> = Agenda.new(),
   messages: List<Message> = [],
   last_number: Int = 0,
@@ -92,12 +97,14 @@ pub fn Desk.accept(edit self, case: Case) {
     inquiries: ids,
     unsettled: Set.of(ids),
     has_unread_link: case.has_unread_link,
+    follow_for: case.follow_for,
   }
 
   @deadlines.set(number, waiter.deadline)
   if ids.is_empty() { @report(number) }
 
   for id in ids {
+    @reconsider_quotas(id, case.priority.tier())
     is_hidden = @gate.secrets.hides(@inquiry(id).indicator)
     now = @now
     edit inquiry = @inquiry(id)
@@ -129,13 +136,20 @@ pub fn Desk.step(edit self) -> Actions {
   claim may_all_go(result.calls, (old @gate).secrets)
 
   while @deadlines.pop_due(@now) is some(number) { @report(number) }
+  while @endings.first_due(@now) is some(number) { @end_if_due(number) }
   while @reviews.pop_due(@now) is some(id) { @review(id) }
   while @closings.pop_due(@now) is some(number) { @close(number) }
 
   var calls = List<Call>()
-  for service in 0..@services.size {
-    @start_calls(service, edit calls)
-    @warn_of_no_quota(service)
+  loop {
+    said = @messages.size
+    for service in 0..@services.size {
+      @start_calls(service, edit calls)
+      @warn_of_no_quota(service)
+    }
+
+    // A follow-up that has just begun may want a service whose turn had passed.
+    if @messages.size == said { break }
   }
 
   Actions { calls, messages: replace(edit @messages, []) }
@@ -151,6 +165,7 @@ pub fn Desk.wind_up(edit self) -> List<Message> {
 pub fn Desk.next_step_at(self) -> MonotonicTime? {
   var times: List<MonotonicTime?> = [
     @deadlines.next_time(),
+    @endings.next_time(),
     @reviews.next_time(),
     @closings.next_time(),
   ]
@@ -179,6 +194,8 @@ fn Desk.inquiry(self, id: InquiryId) -> edit Inquiry {
 
 fn Desk.verdict(self, id: InquiryId) -> Verdict { @inquiry(id).tally().verdict() }
 
+fn Desk.is_settled(self, id: InquiryId) -> Bool { @inquiry(id).tally().is_settled() }
+
 // A stale inquiry goes on serving the cases that it has, but gets no new ones.
 fn Desk.inquiry_about(edit self, indicator: Indicator) -> InquiryId {
   if @by_indicator.get(indicator) is some(id) and not @is_stale(id) { return id }
@@ -196,7 +213,8 @@ fn Desk.is_stale(self, id: InquiryId) -> Bool {
 // Brings the cases, the backlogs and the timers into line with an inquiry. Call it after every
 // change to one.
 fn Desk.review(edit self, id: InquiryId) {
-  if @inquiry(id).tally().is_settled() {
+  @review_follow_ups(id)
+  if @is_settled(id) {
     for number in @inquiry(id).waiters.cases() {
       @stop_waiting(number, id)
       if @file(number).unsettled.is_empty() { @report(number) }
@@ -226,9 +244,11 @@ fn Desk.start_calls(edit self, service: Size, edit calls: List<Call>) {
   proved require may_all_go(calls, @gate.secrets)
   claim identical(@gate.secrets, old @gate.secrets) and may_all_go(calls, @gate.secrets)
 
-  while @gate.quotas[service].running < @services[service].max_parallel {
-    id = @backlogs[service].most_useful() else return
-    match take @gate.request(service, @inquiry(id).indicator, @inquiry(id).tier()) {
+  while @backlogs[service].most_useful() is some(id) {
+    tier = @inquiry(id).tier()
+    if not @services[service].has_free_slot(@gate.quotas[service].running, tier) { return }
+
+    match take @gate.request(service, @inquiry(id).indicator, tier) {
       :granted(permit) => {
         @inquiry(id).start(service)
         calls.push(Call { inquiry: id, permit })
@@ -262,9 +282,14 @@ fn Desk.stop_waiting(edit self, number: CaseNumber, id: InquiryId) {
   @file(number).unsettled.swap_remove(id)
 }
 
+fn Desk.draw_up(self, number: CaseNumber, ended: Ending? = none) -> Report {
+  file = @file(number)
+  findings = file.inquiries.map(id => reports.finding(@inquiry(id)))
+  Report(file.id, findings, file.has_unread_link, ended)
+}
+
 fn Desk.report(edit self, number: CaseNumber) {
-  findings = @file(number).inquiries.map(id => reports.finding(@inquiry(id)))
-  @messages.push(:report(Report(@file(number).id, findings, @file(number).has_unread_link)))
+  @messages.push(:report(@draw_up(number)))
   @file(number).is_reported = true
   @deadlines.set(number, none)
   @closings.set(number, @now + @memory)
@@ -273,6 +298,8 @@ fn Desk.report(edit self, number: CaseNumber) {
     @stop_waiting(number, id)
     @review(id)
   }
+
+  if @file(number).follow_for is some(time) { @follow(number, until: @now + time) }
 }
 
 fn Desk.supplement(edit self, id: InquiryId, was: Verdict) {
@@ -287,10 +314,12 @@ fn Desk.supplement(edit self, id: InquiryId, was: Verdict) {
   }
 }
 
-// Forgets a reported case, and the inquiries that only it followed.
+// Forgets a reported case, and the inquiries that only it followed. One whose follow-up is still
+// under way comes up again after its summary.
 fn Desk.close(edit self, number: CaseNumber) {
   ids = @file(number).inquiries
   if ids.any(id => @inquiry(id).has_running_call()) { return @closings.set(number, @now + @memory) }
+  if @endings.has(number) { return }
 
   @files.swap_remove(number)
   for id in ids {

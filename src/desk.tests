@@ -23,9 +23,10 @@ fn Bench.add(
   text: Str,
   priority: Priority = :routine,
   time_allowed: Duration = 1m,
+  follow_for: Duration? = none,
 ) {
   indicators = extraction.extract(text)
-  @desk.accept(Case { id, priority, time_allowed, indicators, has_unread_link: false })
+  @desk.accept(Case { id, priority, time_allowed, indicators, has_unread_link: false, follow_for })
 }
 
 // Returns the calls that this step started, such as "alpha a.test, beta b.test".
@@ -66,6 +67,10 @@ fn Bench.news(edit self) -> Text {
     .map(message => match message {
       :report(report) => "{report.case} {report.verdict} ({evidence_of(report.indicators)})"
       :supplement(late) => "{late.case} now {late.verdict}: {late.indicator.value} was {late.was}"
+      :summary(summary) => {
+        ended = summary.ended else panic("a summary says why")
+        "{summary.case} {ended}: {summary.verdict} ({evidence_of(summary.indicators)})"
+      }
       :rejection(_) => panic("a desk rejects nothing")
     })
     .join(", ")
@@ -208,4 +213,82 @@ test "a case that's settled by another's arrival shows all that was withheld" {
   expect bench.step() == ""
   expect bench.news()
     == "C-1 malicious (withheld malicious withheld), C-2 malicious (withheld malicious withheld)"
+}
+
+// ## Follow-ups
+
+const hourly = Limit { calls: 1, per_seconds: 1h }
+const only_for_new = Limit { calls: 9, per_seconds: 1h, reserved_for_new: 9 }
+const only_for_urgent = Limit { calls: 9, per_seconds: 1h, reserved_for_urgent: 9 }
+
+test "a follow-up spends the quota as it refills, until its verdicts are settled" {
+  var bench = Bench([service("alpha", 100, hourly)])
+  bench.add("F", "a.test b.test", follow_for: 24h)
+  expect bench.step() == "alpha a.test" and bench.reply("alpha a.test", :answer(:harmless)) == ""
+  expect bench.wait(59m) == "" and bench.news() == "F unknown (harmless quota_exhausted)"
+  expect bench.desk.is_idle() and bench.wait(1m) == "alpha b.test" and not bench.desk.is_idle()
+  expect bench.reply("alpha b.test", :answer(:malicious)) + bench.wait(memory) == ""
+  expect bench.news()
+    == "F now malicious: b.test was unknown, F settled: malicious (harmless malicious)"
+  expect bench.desk.remembers_nothing()
+}
+
+test "a follow-up with nothing to ask ends straight after its report" {
+  var bench = Bench([service("alpha", 100)])
+  bench.add("F", "db.corp.test", follow_for: 1h)
+  bench.add("G", "nothing", follow_for: 1h)
+  expect bench.step() == ""
+  expect bench.news()
+    == "F unknown (withheld), F settled: unknown (withheld), G unknown (), G settled: unknown ()"
+}
+
+test "a follow-up's time counts from its report, and a call that's under way outlasts it" {
+  var bench = Bench([service("alpha", 100, hourly)])
+  bench.add("F", "a.test b.test c.test", follow_for: 1h)
+  expect bench.step() == "alpha a.test" and bench.reply("alpha a.test", :answer(:unknown)) == ""
+  expect bench.wait(61m - 1us) == "alpha b.test" and not bench.news().contains("expired")
+  expect bench.wait(1us) == ""
+    and bench.news() == "F expired: unknown (no_record pending quota_exhausted)"
+  expect bench.reply("alpha b.test", :answer(:malicious)) + bench.wait(24h) == ""
+  expect bench.news() == "F now malicious: b.test was unknown" and bench.desk.remembers_nothing()
+}
+
+test "after its summary a case gets supplements for as long as any other" {
+  var bench = Bench([service("alpha", 100, only_for_urgent)])
+  bench.add("F", "a.test", follow_for: 1s)
+  expect bench.step() + bench.wait(memory) == "" and bench.news().contains("F expired")
+  bench.add("U", "a.test", :urgent)
+  expect bench.step() == "alpha a.test" and bench.reply("alpha a.test", :answer(:harmless)) == ""
+  expect bench.news() == "F now harmless: a.test was unknown, U harmless (harmless)"
+}
+
+test "an urgent case's follow-up spends no reserved call, even on a retry" {
+  var bench = Bench([service("alpha", 100, each(only_for_new, only_for_urgent))])
+  bench.add("F", "a.test", :urgent, follow_for: 1h)
+  expect bench.step() + bench.wait(1m) == "alpha a.test"
+  expect bench.reply("alpha a.test", :timed_out) + bench.wait(1h) == ""
+  expect bench.news() == "F unknown (pending), F expired: unknown (quota_exhausted)"
+}
+
+test "follow-ups leave a parallel call free for new cases, and wait behind them" {
+  var bench = Bench([Profile { ..service("alpha", 100), max_parallel: 2 }])
+  bench.add("F", "a.test b.test c.test d.test", :urgent, follow_for: 1h)
+  expect bench.step() + bench.wait(1m) == "alpha a.test, alpha b.test"
+  expect bench.reply("alpha a.test", :refused) == ""
+  expect bench.reply("alpha b.test", :refused) == "alpha c.test"
+  bench.add("N", "e.test f.test")
+  expect bench.step() == "alpha e.test" and bench.reply("alpha c.test", :refused) == "alpha f.test"
+  expect bench.reply("alpha e.test", :refused) == ""
+  expect bench.reply("alpha f.test", :refused) == "alpha d.test"
+}
+
+test "a new case doesn't pass over a busy service that only follow-ups have no quota for" {
+  var bench = Bench([
+    Profile { ..service("alpha", 200, only_for_new), max_parallel: 1 },
+    service("beta", 50, only_for_urgent),
+  ])
+  bench.add("F", "a.test b.test", follow_for: 1h)
+  expect bench.step() + bench.wait(2m) == "alpha a.test"
+  bench.add("U", "b.test", :urgent)
+  expect bench.step() == "" and bench.reply("alpha a.test", :answer(:harmless)) == "alpha b.test"
 }

@@ -358,6 +358,7 @@ fn Referee.check_message(edit self, message: Message) {
   match message {
     :report(report) => @check_report(report)
     :supplement(late) => @check_supplement(late)
+    :summary(_) => panic("no case is followed")
     :rejection(_) => panic("a desk rejects nothing")
   }
 }

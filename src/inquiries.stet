@@ -29,6 +29,18 @@ pub data Profile is Json {
   max_parallel: Positive = 4,
 }
 
+// Returns whether one more call may run beside those that are under way.
+pub fn Profile.has_free_slot(self, running: Size, tier: Tier) -> Bool {
+  claim if result { running < @max_parallel }
+  claim if running == 0 or (tier is not :follow_up and running < @max_parallel) { result }
+
+  // A new case could still start a call after a follow-up's, unless there's only one at a time.
+  claim if tier is :follow_up and @max_parallel > 1 { result == (running + 2 <= @max_parallel) }
+
+  kept_free = if tier is :follow_up and @max_parallel > 1 { 1 } else { 0 }
+  running < @max_parallel - kept_free
+}
+
 // How a call ended. Trying again may help after any failure but `refused`.
 pub type Reply = answer(Opinion) | timed_out | over_quota(pause: Duration) | unavailable | refused
 
@@ -62,6 +74,7 @@ pub type Inquiry {
   pub followers: Set<CaseNumber> = Set(),        // every case that shares it, reported or not
   pub readonly waiters: Waiters = Waiters(),     // the unreported ones, until it's settled
   pub readonly follow_ups: Waiters = Waiters(),  // those under way, even once it's settled
+  pub was_settled: Bool = false,                 // when its follow-ups were last reviewed
 }
   // An answer only ever comes from a call's reply.
   claim every method except [finish] {
@@ -241,6 +254,11 @@ pub fn Inquiry.withhold(edit self) {
 
 pub fn Inquiry.note_no_quota(edit self, service: Size) {
   @lookups[service].setback = :quota_exhausted
+}
+
+pub fn Inquiry.note_room(edit self, service: Size) {
+  edit lookup = @lookups[service]
+  if lookup.progress is :waiting(_) and lookup.setback == :quota_exhausted { lookup.setback = none }
 }
 
 pub fn Inquiry.start(edit self, service: Size) {

@@ -83,6 +83,8 @@ fn digest(output: Str) -> List<Text> {
   messages_in(output).map(message => match message {
     :report(report) => "{report.case} {report.verdict}"
     :supplement(late) => "{late.case} now {late.verdict}"
+    :summary(summary) =>
+      "{summary.case} {summary.ended else panic("it says why")} {summary.verdict}"
     :rejection(rejected) => "line {rejected.line} rejected"
   })
 }

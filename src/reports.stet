@@ -4,12 +4,13 @@ import ./indicators { Kind }
 import ./inquiries { Inquiry, Lookup }
 import ./verdicts { Opinion, Verdict }
 
-pub type Message = report(Report) | supplement(Supplement) | rejection(Rejected)
+pub type Message = report(Report) | supplement(Supplement) | summary(Report) | rejection(Rejected)
 
 pub Message is Json { tag = :member("type") }
 
 pub type Report {
   pub readonly case: Text,
+  pub readonly ended: Ending? = none,  // only in a summary
   pub readonly verdict: Verdict,
   pub readonly indicators: List<Finding>,
   pub readonly unread_link: Bool = false,
@@ -17,6 +18,9 @@ pub type Report {
   claim if @unread_link { @verdict is not :harmless }
 
 pub Report is Json { omits_defaults = true }
+
+// Why a follow-up ended.
+pub type Ending = settled | expired | stopped
 
 // `verdict` is the case's as it now stands, and `was` is the indicator's before the late answer.
 pub data Supplement { case: Text, verdict: Verdict, was: Verdict, indicator: Finding }
@@ -38,11 +42,16 @@ pub type Reason =
   | not_needed
   | not_asked
 
-pub fn Report.new(case: Str, take findings: List<Finding>, has_unread_link: Bool) -> Report {
+pub fn Report.new(
+  case: Str,
+  take findings: List<Finding>,
+  has_unread_link: Bool,
+  ended: Ending? = none,
+) -> Report {
   claim result.unread_link == has_unread_link
 
   verdict = verdicts.of_case(findings.map(each => each.verdict), has_unread_link)
-  Report { case, verdict, indicators: findings, unread_link: has_unread_link }
+  Report { case, ended, verdict, indicators: findings, unread_link: has_unread_link }
 }
 
 pub fn finding(inquiry: Inquiry) -> Finding {

@@ -1,0 +1,65 @@
+// A follow-up goes on asking about a reported case's unsettled indicators, and ends in a summary.
+part of desk
+
+// Starts a reported case's follow-up, which may end at once.
+fn Desk.follow(edit self, number: CaseNumber, until: MonotonicTime) {
+  @file(number).waiter.deadline = until
+  @endings.set(number, until)
+
+  (waiter, now) = (@file(number).waiter, @now)
+  for id in copy @file(number).inquiries {
+    @inquiry(id).add_follow_up(waiter, now)
+    if not @is_settled(id) { @review(id) }
+  }
+
+  @end_if_due(number)
+}
+
+table ending(is_settled: Bool, is_time_over: Bool) -> Ending? {
+  true  | _     => :settled
+  false | true  => :expired
+  false | false => none
+}
+
+// Writes the summary of a follow-up that's under way, if there's a reason to end it.
+fn Desk.end_if_due(edit self, number: CaseNumber) {
+  if not @endings.has(number) { return }
+
+  // A later case may have unsettled a verdict, by starting a failed lookup over.
+  if @file(number).unsettled.is_empty() {
+    @file(number).unsettled = Set.of(@file(number).inquiries.filter(id => not @is_settled(id)))
+  }
+
+  waiter = @file(number).waiter
+  ended = ending(@file(number).unsettled.is_empty(), @now >= waiter.deadline) else return
+  @messages.push(:summary(@draw_up(number, ended)))
+  @endings.set(number, none)
+  if not @closings.has(number) { @closings.set(number, @now) }
+
+  for id in copy @file(number).inquiries {
+    @inquiry(id).remove_follow_up(waiter)
+    if not @is_settled(id) { @review(id) }
+  }
+}
+
+// Many follow-ups may share an inquiry, so they're visited only at the moment that it's settled.
+fn Desk.review_follow_ups(edit self, id: InquiryId) {
+  is_settled = @is_settled(id)
+  was_settled = replace(edit @inquiry(id).was_settled, is_settled)
+  if was_settled or not is_settled { return }
+
+  for number in @inquiry(id).follow_ups.cases() {
+    @file(number).unsettled.swap_remove(id)
+    @end_if_due(number)
+  }
+}
+
+// A service that has no quota for follow-ups may have some for a new case, which then mustn't pass
+// it over for a less trusted one.
+fn Desk.reconsider_quotas(edit self, id: InquiryId, tier: Tier) {
+  if not @inquiry(id).is_only_followed() or @is_settled(id) { return }
+
+  for service in 0..@services.size {
+    if @gate.quotas[service].has_room(tier) { @inquiry(id).note_room(service) }
+  }
+}
