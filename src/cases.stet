@@ -21,7 +21,7 @@ pub data Rejection { case: Text?, reason: Text }
 // What a line of input comes to. Its marks hold even if its case is rejected.
 pub data Arrival { marks: List<Mark>, outcome: Outcome }
 
-pub type Outcome = accepted(Case) | rejected(Rejection)
+pub type Outcome = accepted(Case) | unfollow(id: Text) | rejected(Rejection)
 
 type TimeAllowed = time.Seconds where it > 0s, "must be more than 0"
 
@@ -37,6 +37,8 @@ data Written {
 
 Written is Json { null_is_none = false }
 
+data Unfollow is Json { unfollow: Text }
+
 // `secrets` has what was withheld before this line came.
 pub fn parse(line: [u8], secrets: Secrets) -> Arrival {
   // A confidential case marks every indicator that it has, and all else that it mentions.
@@ -50,7 +52,10 @@ pub fn parse(line: [u8], secrets: Secrets) -> Arrival {
   }
 
   // This is strict, or a misspelled "confidential" would go unnoticed.
-  written = json.decode_strict<Written>(line) catch e { return reject(line, "{e}") }
+  written = json.decode_strict<Written>(line) catch e {
+    request = json.decode_strict<Unfollow>(line) catch _ { return reject(line, "{e}") }
+    return Arrival { marks: [], outcome: :unfollow(request.unfollow) }
+  }
 
   var named = List<Mark>()
   for name in written.confidential_names {

@@ -44,9 +44,18 @@ test "a follow-up's time is checked as a deadline is" {
   match read(start + "{seconds}}").outcome {
     :accepted(plain) => expect followed
       == :accepted(Case { ..plain, time_allowed: 5s, follow_for: plain.time_allowed })
+    :unfollow(_) => panic("the line is a case")
     :rejected(plain) => expect followed
       == :rejected(Rejection { ..plain, reason: plain.reason.replace("deadline", "follow") })
   }
+}
+
+test "a line that unfollows has an id and nothing else" {
+  expect read(`{"unfollow":"C-1"}`).outcome == :unfollow("C-1")
+  expect read(each(`{"unfollow":7}`, `{"unfollow":null}`)).outcome is :rejected(_)
+
+  marking = `{"unfollow":"C-1","confidential_names":["b.test"]}`
+  expect read(marking).outcome is :rejected(_) and marked(marking) == ["b.test"]
 }
 
 test "a line that isn't a case is rejected without one" {

@@ -29,6 +29,7 @@ type CaseFile {
   has_unread_link: Bool,
   follow_for: Duration?,
   is_reported: Bool = false,
+  is_unfollowed: Bool = false,
 }
 
 pub unique type Desk {
@@ -41,6 +42,7 @@ pub unique type Desk {
   files: Map<CaseNumber, CaseFile> = Map(),
   inquiries: Map<InquiryId, Inquiry> = Map(),
   by_indicator: Map<Indicator, InquiryId> = Map(),
+  followed: Map<Text, Set<CaseNumber>> = Map(),  // by id, the cases that are yet to get a summary
   deadlines: Agenda<CaseNumber> = Agenda.new(),  // of the cases that are yet to be reported
   closings: Agenda<CaseNumber> = Agenda.new(),   // of the cases that have been reported
   endings: Agenda<CaseNumber> = Agenda.new(),    // of the follow-ups that are under way
@@ -101,6 +103,7 @@ pub fn Desk.accept(edit self, case: Case) {
   }
 
   @deadlines.set(number, waiter.deadline)
+  if case.follow_for is not none { @followed.get_or_insert(case.id, Set()).add(number) }
   if ids.is_empty() { @report(number) }
 
   for id in ids {

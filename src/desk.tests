@@ -191,7 +191,8 @@ test "a case is followed until its last call ends, and then forgotten" {
 }
 
 fn Desk.remembers_nothing(self) -> Bool {
-  @files.size + @inquiries.size + @by_indicator.size == 0 and @next_step_at() is none
+  @files.size + @inquiries.size + @by_indicator.size + @followed.size == 0
+    and @next_step_at() is none
 }
 
 test "a service that says it has had too many calls gets none until its pause is over" {
@@ -291,4 +292,29 @@ test "a new case doesn't pass over a busy service that only follow-ups have no q
   expect bench.step() + bench.wait(2m) == "alpha a.test"
   bench.add("U", "b.test", :urgent)
   expect bench.step() == "" and bench.reply("alpha a.test", :answer(:harmless)) == "alpha b.test"
+}
+
+test "unfollowing stops every follow-up with that id, and an unreported one after its report" {
+  var bench = Bench([service("alpha", 100, only_for_urgent)])
+  for id in ["F", "F", "G"] { bench.add(id, "a.test", time_allowed: 1s, follow_for: 1h) }
+  bench.add("F", "b.test", follow_for: 1h)
+  bench.add("plain", "b.test", time_allowed: 2m)
+  expect bench.step() + bench.wait(1s) == "" and bench.news().count("unknown") == 3
+
+  stopped = "F stopped: unknown (quota_exhausted)"
+  expect bench.desk.unfollow("F") and not bench.desk.unfollow("plain")
+  expect bench.step() == "" and bench.news() == "{stopped}, {stopped}"
+  expect bench.wait(1m) == "" and bench.news() == "F unknown (quota_exhausted), {stopped}"
+  expect not bench.desk.unfollow("F") and bench.desk.unfollow("G")
+}
+
+test "settled comes before expired, and expired before stopped" {
+  var bench = Bench([service("alpha", 100)])
+  bench.add("F", "a.test", follow_for: 1m)
+  bench.add("G", "b.test", follow_for: 1m)
+  expect bench.step() + bench.wait(1m) == "alpha a.test, alpha b.test"
+  expect bench.news() == "F unknown (pending), G unknown (pending)"
+  bench.desk.advance(start + 2m)
+  expect bench.desk.unfollow("G") and bench.reply("alpha a.test", :refused) == ""
+  expect bench.news() == "G expired: unknown (pending), F settled: unknown (failed)"
 }

@@ -15,10 +15,22 @@ fn Desk.follow(edit self, number: CaseNumber, until: MonotonicTime) {
   @end_if_due(number)
 }
 
-table ending(is_settled: Bool, is_time_over: Bool) -> Ending? {
-  true  | _     => :settled
-  false | true  => :expired
-  false | false => none
+// Stops every follow-up with this id, and returns whether there was one.
+pub fn Desk.unfollow(edit self, id: Str) -> Bool {
+  numbers = (@followed.get(id) else return false).keys().sorted()
+  for number in numbers {
+    @file(number).is_unfollowed = true
+    @end_if_due(number)
+  }
+
+  true
+}
+
+table ending(is_settled: Bool, is_time_over: Bool, is_unfollowed: Bool) -> Ending? {
+  true  | _     | _     => :settled
+  false | true  | _     => :expired
+  false | false | true  => :stopped
+  false | false | false => none
 }
 
 // Writes the summary of a follow-up that's under way, if there's a reason to end it.
@@ -30,11 +42,16 @@ fn Desk.end_if_due(edit self, number: CaseNumber) {
     @file(number).unsettled = Set.of(@file(number).inquiries.filter(id => not @is_settled(id)))
   }
 
-  waiter = @file(number).waiter
-  ended = ending(@file(number).unsettled.is_empty(), @now >= waiter.deadline) else return
+  file = @file(number)
+  (case, waiter) = (file.id, file.waiter)
+  ended = ending(file.unsettled.is_empty(), @now >= waiter.deadline, file.is_unfollowed) else return
   @messages.push(:summary(@draw_up(number, ended)))
   @endings.set(number, none)
   if not @closings.has(number) { @closings.set(number, @now) }
+
+  edit namesakes = @followed.get(case) else panic("a followed case is listed until its summary")
+  namesakes.swap_remove(number)
+  if namesakes.is_empty() { @followed.swap_remove(case) }
 
   for id in copy @file(number).inquiries {
     @inquiry(id).remove_follow_up(waiter)

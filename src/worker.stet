@@ -4,7 +4,7 @@ import io
 import json
 import queue
 import tasks
-import ./cases
+import ./cases { Rejection }
 import ./desk { Actions, Call, Desk, Outcome }
 import ./ledger { Ledger }
 import ./reports { Message, Rejected }
@@ -146,17 +146,21 @@ fn Worker.take_in(edit self, take event: Event, edit rejections: List<Message>) 
         @ledger.add_mark(mark)
       }
 
-      match arrival.outcome {
-        :accepted(case) => @desk.accept(case)
-        :rejected(rejection) => {
-          @summary.rejected += 1
-          rejections.push(:rejection(Rejected {
-            line: number,
-            case: rejection.case,
-            reason: rejection.reason,
-          }))
+      rejection = match arrival.outcome {
+        :accepted(case) => return @desk.accept(case)
+        :unfollow(id) => {
+          if @desk.unfollow(id) { return }
+          Rejection { case: id, reason: "no such follow-up" }
         }
+        :rejected(mistake) => mistake
       }
+
+      @summary.rejected += 1
+      rejections.push(:rejection(Rejected {
+        line: number,
+        case: rejection.case,
+        reason: rejection.reason,
+      }))
     }
   }
 }
