@@ -41,11 +41,12 @@ pub unique type Desk {
   now: MonotonicTime,
   files: Map<CaseNumber, CaseFile> = Map(),
   inquiries: Map<InquiryId, Inquiry> = Map(),
-  by_indicator: Map<Indicator, InquiryId> = Map(),
+  by_indicator: Map<Indicator, List<InquiryId>> = Map(),  // all but the last are stale
+  under_way: Map<(InquiryId, Size), Set<InquiryId>> = Map(),  // the inquiries that share each call
   followed: Map<Text, Set<CaseNumber>> = Map(),  // by id, the cases that are yet to get a summary
   deadlines: Agenda<CaseNumber> = Agenda.new(),  // of the cases that are yet to be reported
-  closings: Agenda<CaseNumber> = Agenda.new(),   // of the cases that have been reported
-  endings: Agenda<CaseNumber> = Agenda.new(),    // of the follow-ups that are under way
+  closings: Agenda<CaseNumber> = Agenda.new(),  // of the cases that have been reported
+  endings: Agenda<CaseNumber> = Agenda.new(),  // of the follow-ups that are under way
   reviews: Agenda<InquiryId> = Agenda.new(),
   messages: List<Message> = [],
   last_number: Int = 0,
@@ -124,9 +125,21 @@ pub fn Desk.record(edit self, outcome: Outcome) {
   @gate.finish(outcome.service)
   if outcome.reply is :over_quota(pause) { @gate.pause(outcome.service, pause) }
 
-  (id, now) = (outcome.inquiry, @now)
-  was = @verdict(id)
-  @inquiry(id).finish(outcome.service, outcome.reply, now)
+  sharers =
+    @under_way.swap_remove((outcome.inquiry, outcome.service)) else panic("a call ends just once")
+  for id in @same_indicator(outcome.inquiry) {
+    // A follow-up takes a missing answer from whichever case gets it.
+    is_taken = outcome.reply is :answer(_) and not @inquiry(id).follow_ups.is_empty()
+    if sharers.has(id) or is_taken { @finish(id, outcome.service, outcome.reply) }
+  }
+}
+
+// A lookup that already has an answer keeps it.
+fn Desk.finish(edit self, id: InquiryId, service: Size, reply: Reply) {
+  if not @inquiry(id).lacks_answer(service) { return }
+
+  (was, now) = (@verdict(id), @now)
+  @inquiry(id).finish(service, reply, now)
 
   // This comes first, so that a case that the review reports isn't told the same thing twice.
   if @verdict(id) != was { @supplement(id, was) }
@@ -201,12 +214,17 @@ fn Desk.is_settled(self, id: InquiryId) -> Bool { @inquiry(id).tally().is_settle
 
 // A stale inquiry goes on serving the cases that it has, but gets no new ones.
 fn Desk.inquiry_about(edit self, indicator: Indicator) -> InquiryId {
-  if @by_indicator.get(indicator) is some(id) and not @is_stale(id) { return id }
+  if @by_indicator.get(indicator)?.last() is some(id) and not @is_stale(id) { return id }
 
   id = InquiryId(@next_number())
   @inquiries[id] = Inquiry(indicator, @known, @services)
-  @by_indicator[indicator] = id
+  @by_indicator.get_or_insert(indicator, []).push(id)
   id
+}
+
+// Returns every inquiry about this one's indicator, itself included, with the oldest first.
+fn Desk.same_indicator(self, id: InquiryId) -> List<InquiryId> {
+  @by_indicator.get(@inquiry(id).indicator) else panic("every inquiry is listed by its indicator")
 }
 
 fn Desk.is_stale(self, id: InquiryId) -> Bool {
@@ -217,11 +235,9 @@ fn Desk.is_stale(self, id: InquiryId) -> Bool {
 // change to one.
 fn Desk.review(edit self, id: InquiryId) {
   @review_follow_ups(id)
-  if @is_settled(id) {
-    for number in @inquiry(id).waiters.cases() {
-      @stop_waiting(number, id)
-      if @file(number).unsettled.is_empty() { @report(number) }
-    }
+  while @inquiry(id).waiters.first() is some(number) and @is_settled(id) {
+    @stop_waiting(number, id)
+    if @file(number).unsettled.is_empty() { @report(number) }
   }
 
   for service in 0..@services.size {
@@ -253,7 +269,7 @@ fn Desk.start_calls(edit self, service: Size, edit calls: List<Call>) {
 
     match take @gate.request(service, @inquiry(id).indicator, tier) {
       :granted(permit) => {
-        @inquiry(id).start(service)
+        @start(id, service)
         calls.push(Call { inquiry: id, permit })
       }
       :withheld => @inquiry(id).withhold()  // It was marked while it waited.
@@ -262,6 +278,23 @@ fn Desk.start_calls(edit self, service: Size, edit calls: List<Call>) {
 
     @review(id)
   }
+}
+
+fn Desk.start(edit self, id: InquiryId, service: Size) {
+  @inquiry(id).start(service)
+  @under_way[(id, service)] = Set.of([id])
+  for other in @same_indicator(id) {
+    if not @inquiry(other).follow_ups.is_empty() { @share_call(other, service, caller: id) }
+  }
+}
+
+// A follow-up may have taken another case's answer while its own call is still under way.
+fn Desk.has_call_under_way(self, id: InquiryId) -> Bool {
+  for service in 0..@services.size {
+    if @under_way.has((id, service)) { return true }
+  }
+
+  @inquiry(id).has_running_call()
 }
 
 // Lets the inquiries that this service has no room for move on to the next.
@@ -321,7 +354,7 @@ fn Desk.supplement(edit self, id: InquiryId, was: Verdict) {
 // under way comes up again after its summary.
 fn Desk.close(edit self, number: CaseNumber) {
   ids = @file(number).inquiries
-  if ids.any(id => @inquiry(id).has_running_call()) { return @closings.set(number, @now + @memory) }
+  if ids.any(id => @has_call_under_way(id)) { return @closings.set(number, @now + @memory) }
   if @endings.has(number) { return }
 
   @files.swap_remove(number)
@@ -330,7 +363,13 @@ fn Desk.close(edit self, number: CaseNumber) {
     if not @inquiry(id).followers.is_empty() { continue }
 
     indicator = @inquiry(id).indicator
-    if @by_indicator.get(indicator) == id { @by_indicator.swap_remove(indicator) }
+    others = @same_indicator(id).filter(other => other != id)
+    if others.is_empty() {
+      @by_indicator.swap_remove(indicator)
+    } else {
+      @by_indicator[indicator] = others
+    }
+
     @inquiries.swap_remove(id)
   }
 }

@@ -191,7 +191,7 @@ test "a case is followed until its last call ends, and then forgotten" {
 }
 
 fn Desk.remembers_nothing(self) -> Bool {
-  @files.size + @inquiries.size + @by_indicator.size + @followed.size == 0
+  @files.size + @inquiries.size + @by_indicator.size + @followed.size + @under_way.size == 0
     and @next_step_at() is none
 }
 
@@ -317,4 +317,58 @@ test "settled comes before expired, and expired before stopped" {
   bench.desk.advance(start + 2m)
   expect bench.desk.unfollow("G") and bench.reply("alpha a.test", :refused) == ""
   expect bench.news() == "G expired: unknown (pending), F settled: unknown (failed)"
+}
+
+// F's answer from alpha is too old to reuse, and it waits for beta, whose pause ends in a minute.
+fn bench_with_an_old_answer(time_allowed: Duration = 1m) -> Bench {
+  var bench = Bench([service("alpha", 90), service("beta", 60)])
+  bench.add("F", "a.test", :routine, time_allowed, follow_for: 24h)
+  expect bench.step() == "alpha a.test"
+  expect bench.reply("alpha a.test", :answer(:malicious)) == "beta a.test"
+  expect bench.reply("beta a.test", :over_quota(1h)) + bench.wait(59m) == ""
+  bench.said.clear()
+  bench
+}
+
+const f_is_settled =
+  "F now malicious: a.test was suspicious, F settled: malicious (malicious malicious)"
+
+test "a follow-up keeps its old answer, and shares a later case's call for its missing one" {
+  var bench = bench_with_an_old_answer()
+  bench.add("G", "a.test", time_allowed: each(1s, 1h), follow_for: 1h)
+  expect bench.step() == "alpha a.test" and bench.reply("alpha a.test", :answer(:unknown)) == ""
+  expect bench.wait(1m) == "beta a.test" and bench.reply("beta a.test", :timed_out) == ""
+  expect bench.wait(1s) == "beta a.test" and not bench.news().contains("F")
+  expect bench.reply("beta a.test", :answer(:malicious)) + bench.wait(1h) == ""
+
+  news = bench.news()
+  expect news.starts_with(f_is_settled)
+    and news.ends_with("G settled: suspicious (no_record malicious)")
+  expect bench.desk.remembers_nothing()
+}
+
+test "a follow-up whose own call hangs takes a later case's answer, and keeps it" {
+  var bench = bench_with_an_old_answer()
+  expect bench.wait(1m) == "beta a.test"
+  hung = bench.running.remove(0)
+  bench.add("N", "a.test")
+  expect bench.step() == "alpha a.test"
+  expect bench.reply("alpha a.test", :answer(:unknown)) == "beta a.test"
+  expect bench.reply("beta a.test", :answer(:malicious)) + bench.wait(1h) == ""
+  expect bench.news() == "{f_is_settled}, N suspicious (no_record malicious)"
+
+  bench.running.push(hung)
+  expect bench.reply("beta a.test", :answer(:harmless)) + bench.wait(1h) + bench.news() == ""
+  expect bench.desk.remembers_nothing()
+}
+
+test "a follow-up begins by taking an answer that a later case has just had" {
+  var bench = bench_with_an_old_answer(time_allowed: 62m)
+  expect bench.wait(1m) == "beta a.test"
+  _hung = bench.running.remove(0)
+  bench.add("N", "a.test")
+  expect bench.step() == "alpha a.test"
+  expect bench.reply("alpha a.test", :answer(:unknown)) == "beta a.test"
+  expect bench.reply("beta a.test", :answer(:malicious)) == "" and not bench.news().contains("F")
+  expect bench.wait(2m) == "" and bench.news() == "F suspicious (malicious pending), {f_is_settled}"
 }

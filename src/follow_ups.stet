@@ -3,6 +3,8 @@ part of desk
 
 // Starts a reported case's follow-up, which may end at once.
 fn Desk.follow(edit self, number: CaseNumber, until: MonotonicTime) {
+  for id in copy @file(number).inquiries { @catch_up(id) }
+
   @file(number).waiter.deadline = until
   @endings.set(number, until)
 
@@ -13,6 +15,31 @@ fn Desk.follow(edit self, number: CaseNumber, until: MonotonicTime) {
   }
 
   @end_if_due(number)
+}
+
+// Gives an inquiry the answers that a new case would reuse, and a share in the calls under way.
+fn Desk.catch_up(edit self, id: InquiryId) {
+  for other in @same_indicator(id) {
+    if other == id { continue }
+
+    for service in 0..@services.size {
+      if @inquiry(other).lookups[service].progress is :answered(opinion) and not @is_stale(other) {
+        @finish(id, service, :answer(opinion))
+      }
+
+      @share_call(id, service, caller: other)
+    }
+  }
+}
+
+// Has an inquiry wait for another's call, if that's under way and it needs the same answer.
+fn Desk.share_call(edit self, id: InquiryId, service: Size, caller: InquiryId) {
+  if @inquiry(id).lookups[service].progress is not :waiting(_) or @is_settled(id) { return }
+
+  edit sharers = @under_way.get((caller, service)) else return
+  sharers.add(id)
+  @inquiry(id).start(service)
+  @review(id)
 }
 
 // Stops every follow-up with this id, and returns whether there was one.

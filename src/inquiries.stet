@@ -228,6 +228,10 @@ fn Lookup.is_ready(self, now: MonotonicTime) -> Bool {
   @progress is :waiting(not_before) and not_before <= now
 }
 
+pub fn Inquiry.lacks_answer(self, service: Size) -> Bool {
+  @lookups[service].progress is not :answered(_) | :inapplicable
+}
+
 pub fn Inquiry.has_running_call(self) -> Bool {
   @lookups.any(lookup => lookup.progress is :running)
 }

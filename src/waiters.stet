@@ -31,6 +31,8 @@ pub fn Waiters.is_empty(self) -> Bool { @all.is_empty() }
 // The earliest deadline comes first.
 pub fn Waiters.cases(self) -> List<CaseNumber> { @all.iter().map(((_, case)) => case) }
 
+pub fn Waiters.first(self) -> CaseNumber? { (try @all.first()).1 }
+
 pub fn Waiters.earliest_deadline(self) -> MonotonicTime? { (try @all.first()).0 }
 
 pub fn Waiters.priority(self) -> Priority {
