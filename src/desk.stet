@@ -1,8 +1,9 @@
 // Runs the cases: shares their inquiries, spends the quotas and reports. It does no I/O. The worker
 // tells it the time and what has happened, and then calls `step` to learn what to do.
-part follow_ups
+part follow_ups, restarts
 
 import ./agendas { Agenda }
+import ./archive { Answers, Archive, Change }
 import ./backlogs { Backlog, InquiryId }
 import ./cases { Case }
 import ./gate { Gate, Permit }
@@ -19,7 +20,8 @@ pub unique data Call { inquiry: InquiryId, permit: Permit }
 
 pub data Outcome { inquiry: InquiryId, service: Size, reply: Reply }
 
-pub unique data Actions { calls: List<Call> = [], messages: List<Message> = [] }
+// The changes have to be saved before the rest is done.
+pub unique data Actions { changes: List<Change>, calls: List<Call>, messages: List<Message> }
 
 type CaseFile {
   id: Text,
@@ -39,6 +41,7 @@ pub unique type Desk {
   backlogs: List<Backlog>,
   memory: Duration,  // how long an answer is reused, and a reported case gets supplements
   now: MonotonicTime,
+  date: Moment = Moment.epoch(),  // the same instant as `now`, for what's saved
   files: Map<CaseNumber, CaseFile> = Map(),
   inquiries: Map<InquiryId, Inquiry> = Map(),
   by_indicator: Map<Indicator, List<InquiryId>> = Map(),  // all but the last are stale
@@ -49,6 +52,7 @@ pub unique type Desk {
   endings: Agenda<CaseNumber> = Agenda.new(),  // of the follow-ups that are under way
   reviews: Agenda<InquiryId> = Agenda.new(),
   messages: List<Message> = [],
+  changes: List<Change> = [],
   last_number: Int = 0,
 }
   // The gate is never swapped for one with fewer marks or fresh quotas.
@@ -80,9 +84,12 @@ pub fn Desk.new(
 // ## What the worker tells it
 
 pub fn Desk.advance(edit self, now: MonotonicTime) {
+  @date += now - @now
   @now = now
   @gate.advance(now)
 }
+
+pub fn Desk.set_date(edit self, date: Moment) { @date = date }
 
 pub fn Desk.mark(edit self, mark: Mark) {
   claim @gate.secrets.has(mark)
@@ -140,6 +147,7 @@ fn Desk.finish(edit self, id: InquiryId, service: Size, reply: Reply) {
 
   (was, now) = (@verdict(id), @now)
   @inquiry(id).finish(service, reply, now)
+  if reply is :answer(_) { @save_answers(id) }
 
   // This comes first, so that a case that the review reports isn't told the same thing twice.
   if @verdict(id) != was { @supplement(id, was) }
@@ -168,13 +176,17 @@ pub fn Desk.step(edit self) -> Actions {
     if @messages.size == said { break }
   }
 
-  Actions { calls, messages: replace(edit @messages, []) }
+  @actions(calls)
+}
+
+fn Desk.actions(edit self, take calls: List<Call>) -> Actions {
+  Actions { changes: replace(edit @changes, []), calls, messages: replace(edit @messages, []) }
 }
 
 // Reports every open case with what's known, and starts no calls.
-pub fn Desk.wind_up(edit self) -> List<Message> {
+pub fn Desk.wind_up(edit self) -> Actions {
   while @deadlines.pop_due(MonotonicTime.distant_future()) is some(number) { @report(number) }
-  replace(edit @messages, [])
+  @actions([])
 }
 
 // Returns when `step` next has something to do, if nothing happens before then.
@@ -217,9 +229,30 @@ fn Desk.inquiry_about(edit self, indicator: Indicator) -> InquiryId {
   if @by_indicator.get(indicator)?.last() is some(id) and not @is_stale(id) { return id }
 
   id = InquiryId(@next_number())
-  @inquiries[id] = Inquiry(indicator, @known, @services)
-  @by_indicator.get_or_insert(indicator, []).push(id)
+  @add_inquiry(id, Inquiry(indicator, @known, @services))
   id
+}
+
+fn Desk.add_inquiry(edit self, id: InquiryId, take inquiry: Inquiry) {
+  @by_indicator.get_or_insert(inquiry.indicator, []).push(id)
+  @inquiries[id] = inquiry
+}
+
+// An inquiry that no case has is kept for as long as its answers can be reused.
+fn Desk.retire(edit self, id: InquiryId) {
+  if @inquiry(id).first_answer_at is some(time) and not @is_stale(id) {
+    return @reviews.set(id, time + @memory)
+  }
+
+  indicator = @inquiry(id).indicator
+  others = @same_indicator(id).filter(other => other != id)
+  if others.is_empty() {
+    @by_indicator.swap_remove(indicator)
+  } else {
+    @by_indicator[indicator] = others
+  }
+
+  @inquiries.swap_remove(id)
 }
 
 // Returns every inquiry about this one's indicator, itself included, with the oldest first.
@@ -234,6 +267,8 @@ fn Desk.is_stale(self, id: InquiryId) -> Bool {
 // Brings the cases, the backlogs and the timers into line with an inquiry. Call it after every
 // change to one.
 fn Desk.review(edit self, id: InquiryId) {
+  if @inquiry(id).followers.is_empty() { return @retire(id) }
+
   @review_follow_ups(id)
   while @inquiry(id).waiters.first() is some(number) and @is_settled(id) {
     @stop_waiting(number, id)
@@ -350,8 +385,7 @@ fn Desk.supplement(edit self, id: InquiryId, was: Verdict) {
   }
 }
 
-// Forgets a reported case, and the inquiries that only it followed. One whose follow-up is still
-// under way comes up again after its summary.
+// Forgets a reported case. One whose follow-up is under way comes up again after its summary.
 fn Desk.close(edit self, number: CaseNumber) {
   ids = @file(number).inquiries
   if ids.any(id => @has_call_under_way(id)) { return @closings.set(number, @now + @memory) }
@@ -360,16 +394,6 @@ fn Desk.close(edit self, number: CaseNumber) {
   @files.swap_remove(number)
   for id in ids {
     @inquiry(id).followers.swap_remove(number)
-    if not @inquiry(id).followers.is_empty() { continue }
-
-    indicator = @inquiry(id).indicator
-    others = @same_indicator(id).filter(other => other != id)
-    if others.is_empty() {
-      @by_indicator.swap_remove(indicator)
-    } else {
-      @by_indicator[indicator] = others
-    }
-
-    @inquiries.swap_remove(id)
+    if @inquiry(id).followers.is_empty() { @review(id) }
   }
 }

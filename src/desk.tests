@@ -31,7 +31,7 @@ fn Bench.add(
 
 // Returns the calls that this step started, such as "alpha a.test, beta b.test".
 fn Bench.step(edit self) -> Text {
-  Actions { calls, messages } = take @desk.step()
+  Actions { calls, messages, .. } = take @desk.step()
   started = calls.map(call => @label(call)).join(", ")
   @running.append(calls)
   @said.append(messages)

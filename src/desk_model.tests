@@ -444,7 +444,7 @@ fn Referee.step(edit self) {
     if not search.waiters.is_empty() and search.is_settled() { search.waiters.clear() }
   }
 
-  Actions { calls, messages } = take @desk.step()
+  Actions { calls, messages, .. } = take @desk.step()
   for message in messages { @check_message(message) }
   @forget_old_cases()
   @check_calls(calls)
@@ -464,8 +464,8 @@ fn Referee.forget_old_cases(edit self) {
 }
 
 fn Referee.is_reusable(self, at: Int) -> Bool {
-  (@searches[at].first_answer_at else @now) + @memory > @now
-    and @cases.any(case => not case.is_forgotten and case.searches.has(at))
+  if @searches[at].first_answer_at is some(time) { return time + @memory > @now }
+  @cases.any(case => not case.is_forgotten and case.searches.has(at))
 }
 
 fn Referee.search_for(edit self, name: Name) -> Int {

@@ -18,6 +18,10 @@ pub Kind is Json
 pub type Indicator { pub readonly kind: Kind, pub readonly value: Text }
   claim not @value.is_empty()
 
+// A saved indicator is read back as it was spelled. Parsing it again could unwrap an address that
+// only that spelling keeps inside.
+pub Indicator is Json
+
 // Reads text that is one indicator and nothing else.
 pub fn Indicator.parse(text: Str) -> Indicator? {
   word = fold(text.trim())

@@ -76,7 +76,8 @@ pub type Inquiry {
   pub readonly follow_ups: Waiters = Waiters(),  // those under way, even once it's settled
   pub was_settled: Bool = false,                 // when its follow-ups were last reviewed
 }
-  // An answer only ever comes from a call's reply.
+  // An answer only ever comes from a call's reply, in this run or by `with_answers` in an earlier
+  // one.
   claim every method except [finish] {
     every service in 0..@lookups.size { has_no_new_answer(@lookups, old @lookups, service) }
   }
@@ -109,6 +110,42 @@ pub fn Inquiry.new(
   })
 
   Inquiry { indicator, listings, lookups }
+}
+
+// Returns a new inquiry with an earlier run's answers, of which the first came at `first_at`.
+pub fn with_answers(
+  fresh: Inquiry,
+  answers: Map<Text, Opinion>,
+  first_at: MonotonicTime,
+) -> Inquiry {
+  // A service says just what was saved under its name, if it still takes this kind of indicator.
+  claim result.lookups.size == fresh.lookups.size and every service, lookup in fresh.lookups {
+    if answers.get(lookup.service.name) is some(opinion) and lookup.progress is not :inapplicable {
+      result.lookups[service].progress == :answered(opinion)
+    } else {
+      result.lookups[service].progress == lookup.progress
+    }
+  }
+
+  lookups = fresh.lookups.map(lookup => match answers.get(lookup.service.name) {
+    some(opinion) if lookup.progress is not :inapplicable => Lookup {
+      ..lookup,
+      progress: :answered(opinion),
+    }
+    else => lookup
+  })
+
+  Inquiry { ..fresh, lookups, first_answer_at: first_at }
+}
+
+// Returns each answer under its service's name.
+pub fn Inquiry.answers(self) -> Map<Text, Opinion> {
+  var answers = Map<Text, Opinion>()
+  for lookup in @lookups {
+    if lookup.progress is :answered(opinion) { answers[lookup.service.name] = opinion }
+  }
+
+  answers
 }
 
 pub fn Inquiry.tally(self) -> Tally {

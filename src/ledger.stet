@@ -1,7 +1,9 @@
-// What has to outlast the process: the confidential marks, and the calls that still count against
-// a quota. Each is in its own file, which is only ever replaced whole.
+// What has to outlast the process: the confidential marks, the calls that still count against a
+// quota, and the archive. Each is in its own file, which is only ever replaced whole. The archive
+// may be large, so a fourth file has the changes since it was last written.
 import io
 import json { Json }
+import ./archive { Archive, Change }
 import ./inquiries { Profile }
 import ./quotas { Quota }
 import ./secrecy { Mark }
@@ -15,8 +17,14 @@ data SavedCalls { by_service: Map<Text, Usage> = Map() }
 data Usage { running: Size = 0, ended: List<Batch> = [] }
 data Batch { by: Moment, calls: Size }
 
+// Changes apply to the archive of the same edition. A later edition already has them.
+data SavedArchive { edition: Int = 0, archive: Archive = Archive() }
+data SavedChanges { edition: Int = 0, changes: List<Change> = [] }
+
 SavedMarks is Json { is_saved = true }
 SavedCalls is Json { is_saved = true }
+SavedArchive is Json { is_saved = true }
+SavedChanges is Json { is_saved = true }
 
 pub data LedgerError { reason: Text }
 
@@ -32,6 +40,10 @@ pub unique type Ledger {
   saved_marks: SavedMarks,
   has_new_marks: Bool = false,
   saved_calls: SavedCalls,
+  memory: Duration,  // how long an answer is reused
+  pub readonly archive: Archive,
+  saved_changes: SavedChanges,
+  bytes_until_rewrite: Int = 0,
 }
   claim every method {
     every mark: Mark {
@@ -39,7 +51,7 @@ pub unique type Ledger {
     }
   }
 
-pub fn Ledger.open(folder: Path, services: [Profile]) -> Ledger {
+pub fn Ledger.open(folder: Path, services: [Profile], memory: Duration) -> Ledger {
   io.make_private_folders(folder) catch e { fail LedgerError { reason: "{e.unquoted()}" } }
 
   // Two workers would each spend the whole quota.
@@ -49,6 +61,7 @@ pub fn Ledger.open(folder: Path, services: [Profile]) -> Ledger {
     }
   }
 
+  (kept, saved_changes) = load_archive(folder, stale_by: Clock.now() - memory)
   Ledger {
     folder,
     lock,
@@ -56,7 +69,24 @@ pub fn Ledger.open(folder: Path, services: [Profile]) -> Ledger {
     services,
     saved_marks: load<SavedMarks>(folder, "marks.json") else SavedMarks {},
     saved_calls: load<SavedCalls>(folder, "calls.json") else SavedCalls {},
+    memory,
+    archive: kept,
+    saved_changes,
   }
+}
+
+fn load_archive(folder: Path, stale_by: Moment) -> (Archive, SavedChanges) {
+  var saved = load<SavedArchive>(folder, "archive.json") else SavedArchive {}
+  var since = load<SavedChanges>(folder, "changes.json") else SavedChanges {}
+  if since.edition > saved.edition {
+    fail LedgerError { reason: "archive.json is missing or out of date" }
+  }
+
+  if since.edition < saved.edition { since = SavedChanges { edition: saved.edition } }
+
+  for change in since.changes { saved.archive.apply(change) }
+  saved.archive.prune(stale_by)
+  (saved.archive, since)
 }
 
 fn Anchor.now() -> Anchor { Anchor { wall: Clock.now(), monotonic: Clock.monotonic() } }
@@ -112,7 +142,7 @@ pub fn Ledger.add_mark(edit self, mark: Mark) {
 
 // Stores whatever has changed. It keeps the calls of a service that has left the config, in case it
 // comes back.
-pub fn Ledger.save(edit self, quotas: [Quota]) {
+pub fn Ledger.save(edit self, quotas: [Quota], changes: [Change] = []) {
   if @has_new_marks { store(@folder, "marks.json", json.encode(@saved_marks)) }
   @has_new_marks = false
 
@@ -127,6 +157,24 @@ pub fn Ledger.save(edit self, quotas: [Quota]) {
 
   if calls != @saved_calls { store(@folder, "calls.json", json.encode(calls)) }
   @saved_calls = calls
+  @save_changes(changes)
+}
+
+// The whole archive is written again once writing its changes has cost as much as that did.
+fn Ledger.save_changes(edit self, changes: [Change]) {
+  if changes.is_empty() { return }
+
+  for change in changes { @archive.apply(change) }
+  @saved_changes.changes.extend(changes)
+  recent = json.encode(@saved_changes)
+  @bytes_until_rewrite -= recent.size
+  if @bytes_until_rewrite > 0 { return store(@folder, "changes.json", recent) }
+
+  @archive.prune(stale_by: Clock.now() - @memory)
+  edition = @saved_changes.edition + 1
+  whole = json.encode(SavedArchive { edition, archive: @archive })
+  store(@folder, "archive.json", whole)
+  (@saved_changes, @bytes_until_rewrite) = (SavedChanges { edition }, whole.size)
 }
 
 fn usage_of(quota: Quota, anchor: Anchor) -> Usage {

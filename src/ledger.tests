@@ -1,7 +1,11 @@
 import sim
 import system { FakeDisk }
 import tasks
+import ./archive { Answers }
+import ./backlogs { InquiryId }
+import ./indicators { Indicator }
 import ./quotas { Limit }
+import ./verdicts
 
 with Fs, Disk, FileInfo, FileControl = FakeDisk.new()
 
@@ -44,7 +48,7 @@ test "restarts lose no mark and no call, and make up none" (runs: List<Run>) {
 
   var calls = List<Made>(), marks = Set<Mark>()
   for run in runs + [Run { steps: [], downtime: 0 }] {
-    var ledger = Ledger.open("state", services), quotas = ledger.quotas()
+    var ledger = Ledger.open("state", services, 1h), quotas = ledger.quotas()
     for edit call in calls { call.ended = call.ended else Clock.monotonic() }
     expect Set.of(ledger.marks()) == marks
     check_counts(edit quotas, calls)
@@ -80,10 +84,43 @@ test "restarts lose no mark and no call, and make up none" (runs: List<Run>) {
 
 test "a service that leaves the config and comes back has still spent its calls" {
   for configured in [services[..], services[1..]] {
-    var ledger = Ledger.open("state", configured), quotas = ledger.quotas()
+    var ledger = Ledger.open("state", configured, 1h), quotas = ledger.quotas()
     expect quotas[0].try_spend(:urgent)
     ledger.save(quotas)
   }
 
-  expect Ledger.open("state", services).quotas().map(quota => quota.recent.size) == [1, 1]
+  expect Ledger.open("state", services, 1h).quotas().map(quota => quota.recent.size) == [1, 1]
+}
+
+fn answered(number: Int, service: Str = "alpha") -> Change {
+  indicator = Indicator.parse("host-{number}.test") else panic("it's valid")
+  by_service = Map.of_pairs([(copy service, verdicts.Opinion.harmless)])
+  :answered(InquiryId(number), Answers { indicator, first_at: Clock.now(), by_service })
+}
+
+test "the archive reads back, whether it or only its changes were written last" (
+  runs: List<List<(u8, Word)>>,
+) {
+  var expected = Archive()
+  for run in runs + [[]] {
+    var ledger = Ledger.open("state", services, 1h)
+    expect ledger.archive == expected
+    for (number, service) in run {
+      change = answered(number, service.name)
+      expected.apply(change)
+      ledger.save(ledger.quotas(), [change])
+    }
+  }
+}
+
+test "a large archive is seldom written whole, and then loses its stale answers" {
+  var ledger = Ledger.open("state", services, 1h)
+  ledger.save(ledger.quotas(), List.filled_by(1000, number => answered(number)))
+  _ = tasks.sleep(1h)
+  for number in 1000..1020 { ledger.save(ledger.quotas(), [answered(number)]) }
+  expect ledger.saved_changes.edition == 1
+
+  for number in 1020..1100 { ledger.save(ledger.quotas(), [answered(number)]) }
+  expect ledger.archive.answers.size == 100
+  expect not io.read_text("state/archive.json").contains("host-999.test")
 }

@@ -18,7 +18,7 @@ claim never uses network except [services.ask]
 // Adds reputation information to the security cases on standard input.
 data Options {
   setup: cli.File,  // has config.json, and the lists and tokens that it names
-  state: cli.File,  // where the marks and the spent quotas are kept
+  state: cli.File,  // where the marks, the spent quotas and the answers are kept
 }
 
 Options is cli.Cli { setup as "--setup FOLDER", state as "--state FOLDER" }
@@ -28,7 +28,7 @@ fn report_error(exit_code: u8, message: Str) -> u8 {
 }
 
 fn serve(take ready: Setup, state: Path) -> u8 {
-  ledger = Ledger.open(state, ready.profiles) catch e {
+  ledger = Ledger.open(state, ready.profiles, ready.memory) catch e {
     return report_error(2, "can't use the state folder: {e.reason}")
   }
 

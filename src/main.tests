@@ -177,6 +177,49 @@ test "the setup says how long an answer is reused" {
   })
 }
 
+test "an answer is reused after a restart, until it's too old" {
+  with_worker(() => {
+    for expected_calls in [1, 1, 2] {
+      run = run_command(command, input: case_line("C-1", "evil.test"))
+      expect digest(run.stdout) == ["C-1 malicious"] and asked().size == expected_calls
+      power_loss()
+      wait(35m)
+    }
+  })
+}
+
+fn edit_config(from: Str, to: Str) {
+  text = read_file("setup/config.json") else panic("there's a config")
+  expect text.contains(from)
+  write_file("setup/config.json", text.replace(from, to))
+}
+
+test "a saved answer counts under its service's name, with the present trust" {
+  with_worker(() => {
+    line = case_line("C-1", "192.0.2.1")
+    expect digest(run_command(command, input: line).stdout) == ["C-1 harmless"]
+    set_peer("alpha", :down)
+    edit_config(`"name": "alpha"`, `"name": "gamma"`)
+    expect run_command(command, input: line).stdout
+      .contains(`[{"source":"gamma","says":"unknown","why":"failed"}]`)
+    edit_config(`"name": "gamma"`, `"name": "alpha"`)
+    edit_config(`"trust": 200`, `"trust": 20`)
+    expect run_command(command, input: line).stdout
+      .contains(`"unknown","evidence":[{"source":"alpha","says":"harmless"}]`)
+  })
+}
+
+test "an answer that's dated in the future isn't reused" {
+  with_worker(() => {
+    for change in [1000h, -1000h] {
+      move_clock(change)
+      expect run_command(command, input: case_line("C-1", "evil.test")).exit_code == 0
+    }
+
+    expect asked().size == 2
+  })
+}
+
 test "the setup says how long a call may take" {
   with_config(config.replace(`"trust": 200`, `"trust": 200, "timeout_seconds": 30`), () => {
     set_peer("alpha", :slow(20s))
@@ -313,7 +356,7 @@ test "a second worker can't share the state" {
 
 test "a damaged state file stops the worker, and is left as it is" {
   with_worker(() => {
-    file = each("state/marks.json", "state/calls.json")
+    file = each("state/marks.json", "state/calls.json", "state/archive.json", "state/changes.json")
     write_file(file, `{"mar`)
     run = run_command(command, input: case_line("C-1", "evil.test"))
     expect run.exit_code == 2 and run.stderr.contains("is damaged") and read_file(file) == `{"mar`

@@ -74,6 +74,8 @@ fn make_calls(endpoints: [Endpoint]) {
 }
 
 fn Worker.coordinate(edit self) {
+  @tell_time()
+  @desk.resume(@ledger.archive)
   while @has_more_input or not @desk.is_idle() {
     time_left = if @desk.next_step_at() is some(time) { time - Clock.monotonic() } else { forever }
     _ = tasks.limit_waits(time_left, () => queue.wait_for_item(events))
@@ -89,22 +91,30 @@ fn Worker.handle_round(edit self) {
   // Saving comes first, so that a crash can't hand back a call or lose a reported case's marks.
   claim before hand_out(_) { last Ledger.save returned _ }
   claim before deliver(_) { last Ledger.save returned _ }
-  claim before Ledger.save(_, _) { Worker.take_in_events returned _ and Desk.step returned _ }
+  claim before Ledger.save(_, _, _) { Worker.take_in_events returned _ and Desk.step returned _ }
 
   rejections = @take_in_events()
-  Actions { calls: to_make, messages } = take @desk.step()
-  @ledger.save(@desk.gate.quotas)
-  hand_out(to_make)
-  deliver(rejections + messages)
+  @carry_out(@desk.step(), rejections)
 }
 
 fn Worker.wind_up(edit self) {
   claim before deliver(_) { last Ledger.save returned _ }
-  claim before Ledger.save(_, _) { Worker.take_in_events returned _ }
+  claim before Ledger.save(_, _, _) { Worker.take_in_events returned _ }
 
   rejections = @take_in_events()
-  @ledger.save(@desk.gate.quotas)
-  deliver(rejections + @desk.wind_up())
+  @carry_out(@desk.wind_up(), rejections)
+}
+
+fn Worker.carry_out(edit self, take actions: Actions, rejections: [Message]) {
+  Actions { changes, calls: to_make, messages } = take actions
+  @ledger.save(@desk.gate.quotas, changes)
+  hand_out(to_make)
+  deliver(rejections + messages)
+}
+
+fn Worker.tell_time(edit self) {
+  @desk.advance(Clock.monotonic())
+  @desk.set_date(Clock.now())
 }
 
 // Returns the messages about any lines that were rejected.
@@ -113,7 +123,7 @@ fn Worker.take_in_events(edit self) -> List<Message> {
   claim before Worker.take_in(_, _, _) { Desk.advance returned _ }
 
   var rejections = List<Message>()
-  @desk.advance(Clock.monotonic())
+  @tell_time()
   for event in take queue.drain(events) { @take_in(event, edit rejections) }
   rejections
 }
