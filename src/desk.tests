@@ -234,6 +234,17 @@ test "a follow-up spends the quota as it refills, until its verdicts are settled
   expect bench.desk.remembers_nothing()
 }
 
+test "a follow-up that's settled early leaves no timer for the service that it didn't need" {
+  var bench = Bench([service("alpha", 200), service("beta", 50, only_for_urgent)])
+  bench.add("F", "a.test b.test", follow_for: 24h)
+  expect bench.step() + bench.wait(1h) == "alpha a.test, alpha b.test"
+  for call in ["alpha a.test", "alpha b.test"] {
+    expect bench.reply(call, :answer(:malicious)) + bench.wait(1h) == ""
+  }
+
+  expect bench.desk.remembers_nothing()
+}
+
 test "a follow-up with nothing to ask ends straight after its report" {
   var bench = Bench([service("alpha", 100)])
   bench.add("F", "db.corp.test", follow_for: 1h)

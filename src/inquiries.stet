@@ -236,14 +236,16 @@ pub fn Inquiry.wants(self, service: Size, now: MonotonicTime) -> Bool {
   }
 
   lookup = @lookups[service]
-  if not lookup.is_ready(now) or not @is_awaited() or @tally().is_settled() { return false }
+  if not lookup.is_ready(now) or not @is_awaited() { return false }
 
   is_behind_another =
     @lookups[..service].any(better => better.is_ready(now) and better.setback != :quota_exhausted)
   now >= @hurry_at(lookup) or not (is_behind_another or @has_running_call())
 }
 
-fn Inquiry.is_awaited(self) -> Bool { not (@waiters.is_empty() and @follow_ups.is_empty()) }
+fn Inquiry.is_awaited(self) -> Bool {
+  not (@waiters.is_empty() and @follow_ups.is_empty()) and not @tally().is_settled()
+}
 
 fn Inquiry.hurry_at(self, lookup: Lookup) -> MonotonicTime {
   if @is_only_followed() { lookup.follow_up_hurry_at } else { lookup.hurry_at }
