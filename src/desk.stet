@@ -3,7 +3,7 @@
 part follow_ups, restarts
 
 import ./agendas { Agenda }
-import ./archive { Answers, Archive, Change }
+import ./archive { Answers, Archive, Change, FollowUp, Lead, Receipt }
 import ./backlogs { Backlog, InquiryId }
 import ./cases { Case }
 import ./gate { Gate, Permit }
@@ -20,16 +20,21 @@ pub unique data Call { inquiry: InquiryId, permit: Permit }
 
 pub data Outcome { inquiry: InquiryId, service: Size, reply: Reply }
 
-// The changes have to be saved before the rest is done.
-pub unique data Actions { changes: List<Change>, calls: List<Call>, messages: List<Message> }
+// The changes have to be saved before the rest is done, and the receipts after it.
+pub unique data Actions {
+  changes: List<Change>,
+  calls: List<Call>,
+  messages: List<Message>,
+  receipts: List<Receipt>,
+}
 
 type CaseFile {
   id: Text,
-  waiter: Waiter,
+  waiter: Waiter,  // for its report, and then for its follow-up
   inquiries: List<InquiryId>,
   unsettled: Set<InquiryId>,
   has_unread_link: Bool,
-  follow_for: Duration?,
+  follow_for: Duration?,  // none once it has had its summary
   is_reported: Bool = false,
   is_unfollowed: Bool = false,
 }
@@ -53,6 +58,7 @@ pub unique type Desk {
   reviews: Agenda<InquiryId> = Agenda.new(),
   messages: List<Message> = [],
   changes: List<Change> = [],
+  receipts: List<Receipt> = [],
   last_number: Int = 0,
 }
   // The gate is never swapped for one with fewer marks or fresh quotas.
@@ -101,17 +107,16 @@ pub fn Desk.accept(edit self, case: Case) {
   number = CaseNumber(@next_number())
   waiter = Waiter { case: number, priority: case.priority, deadline: @now + case.time_allowed }
   ids = case.indicators.map(indicator => @inquiry_about(indicator))
-  @files[number] = CaseFile {
+  @add_file(CaseFile {
     id: case.id,
     waiter,
     inquiries: ids,
     unsettled: Set.of(ids),
     has_unread_link: case.has_unread_link,
     follow_for: case.follow_for,
-  }
+  })
 
   @deadlines.set(number, waiter.deadline)
-  if case.follow_for is not none { @followed.get_or_insert(case.id, Set()).add(number) }
   if ids.is_empty() { @report(number) }
 
   for id in ids {
@@ -180,7 +185,12 @@ pub fn Desk.step(edit self) -> Actions {
 }
 
 fn Desk.actions(edit self, take calls: List<Call>) -> Actions {
-  Actions { changes: replace(edit @changes, []), calls, messages: replace(edit @messages, []) }
+  Actions {
+    changes: replace(edit @changes, []),
+    calls,
+    messages: replace(edit @messages, []),
+    receipts: replace(edit @receipts, []),
+  }
 }
 
 // Reports every open case with what's known, and starts no calls.
@@ -347,6 +357,12 @@ fn Desk.file(self, number: CaseNumber) -> edit CaseFile {
   @files.get(number) else panic("a case is kept while an inquiry or a timer refers to it")
 }
 
+fn Desk.add_file(edit self, take file: CaseFile) {
+  number = file.waiter.case
+  if file.follow_for is not none { @followed.get_or_insert(file.id, Set()).add(number) }
+  @files[number] = file
+}
+
 fn Desk.stop_waiting(edit self, number: CaseNumber, id: InquiryId) {
   waiter = @file(number).waiter
   @inquiry(id).remove_waiter(waiter)
@@ -370,19 +386,32 @@ fn Desk.report(edit self, number: CaseNumber) {
     @review(id)
   }
 
-  if @file(number).follow_for is some(time) { @follow(number, until: @now + time) }
+  if @file(number).follow_for is some(time) {
+    @save_follow_up(number, time)
+    @follow(number, until: @now + time)
+  }
 }
 
 fn Desk.supplement(edit self, id: InquiryId, was: Verdict) {
-  indicator = reports.finding(@inquiry(id))
   for number in @inquiry(id).followers.keys() {
-    file = @file(number)
-    if not file.is_reported { continue }
-
-    verdict = verdicts.of_case(file.inquiries.map(each => @verdict(each)), file.has_unread_link)
-    supplement = Supplement { case: file.id, verdict, was, indicator }
-    @messages.push(:supplement(supplement))
+    if @file(number).is_reported { @tell(number, @case_verdict(number), id, was) }
   }
+}
+
+fn Desk.case_verdict(self, number: CaseNumber) -> Verdict {
+  file = @file(number)
+  verdicts.of_case(file.inquiries.map(id => @verdict(id)), file.has_unread_link)
+}
+
+fn Desk.tell(edit self, number: CaseNumber, case_verdict: Verdict, id: InquiryId, was: Verdict) {
+  indicator = reports.finding(@inquiry(id))
+  if @file(number).follow_for is not none {
+    @changes.push(:telling(number, id, indicator.verdict))
+    @receipts.push(:supplement(number, id, indicator.verdict))
+  }
+
+  supplement = Supplement { case: @file(number).id, verdict: case_verdict, was, indicator }
+  @messages.push(:supplement(supplement))
 }
 
 // Forgets a reported case. One whose follow-up is under way comes up again after its summary.

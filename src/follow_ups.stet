@@ -47,6 +47,7 @@ pub fn Desk.unfollow(edit self, id: Str) -> Bool {
   numbers = (@followed.get(id) else return false).keys().sorted()
   for number in numbers {
     @file(number).is_unfollowed = true
+    if @file(number).is_reported { @changes.push(:unfollowed(number)) }
     @end_if_due(number)
   }
 
@@ -73,6 +74,8 @@ fn Desk.end_if_due(edit self, number: CaseNumber) {
   (case, waiter) = (file.id, file.waiter)
   ended = ending(file.unsettled.is_empty(), @now >= waiter.deadline, file.is_unfollowed) else return
   @messages.push(:summary(@draw_up(number, ended)))
+  @receipts.push(:summary(number))
+  @file(number).follow_for = none
   @endings.set(number, none)
   if not @closings.has(number) { @closings.set(number, @now) }
 

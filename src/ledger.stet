@@ -3,7 +3,7 @@
 // may be large, so a fourth file has the changes since it was last written.
 import io
 import json { Json }
-import ./archive { Archive, Change }
+import ./archive { Archive, Change, Receipt }
 import ./inquiries { Profile }
 import ./quotas { Quota }
 import ./secrecy { Mark }
@@ -19,7 +19,8 @@ data Batch { by: Moment, calls: Size }
 
 // Changes apply to the archive of the same edition. A later edition already has them.
 data SavedArchive { edition: Int = 0, archive: Archive = Archive() }
-data SavedChanges { edition: Int = 0, changes: List<Change> = [] }
+data SavedChanges { edition: Int = 0, entries: List<Entry> = [] }
+type Entry = change(Change) | receipt(Receipt)
 
 SavedMarks is Json { is_saved = true }
 SavedCalls is Json { is_saved = true }
@@ -84,9 +85,21 @@ fn load_archive(folder: Path, stale_by: Moment) -> (Archive, SavedChanges) {
 
   if since.edition < saved.edition { since = SavedChanges { edition: saved.edition } }
 
-  for change in since.changes { saved.archive.apply(change) }
+  replay(edit saved.archive, since.entries) catch _ {
+    fail LedgerError { reason: "changes.json is damaged: it names a follow-up that isn't saved" }
+  }
+
   saved.archive.prune(stale_by)
   (saved.archive, since)
+}
+
+fn replay(edit kept: Archive, entries: [Entry]) {
+  for entry in entries {
+    match entry {
+      :change(change) => kept.apply(change)
+      :receipt(receipt) => kept.confirm(receipt)
+    }
+  }
 }
 
 fn Anchor.now() -> Anchor { Anchor { wall: Clock.now(), monotonic: Clock.monotonic() } }
@@ -157,15 +170,20 @@ pub fn Ledger.save(edit self, quotas: [Quota], changes: [Change] = []) {
 
   if calls != @saved_calls { store(@folder, "calls.json", json.encode(calls)) }
   @saved_calls = calls
-  @save_changes(changes)
+  @save_entries(changes.map(change => :change(change)))
+}
+
+// Call this only once the messages have been written.
+pub fn Ledger.confirm(edit self, receipts: [Receipt]) {
+  @save_entries(receipts.map(receipt => :receipt(receipt)))
 }
 
 // The whole archive is written again once writing its changes has cost as much as that did.
-fn Ledger.save_changes(edit self, changes: [Change]) {
-  if changes.is_empty() { return }
+fn Ledger.save_entries(edit self, take entries: List<Entry>) {
+  if entries.is_empty() { return }
 
-  for change in changes { @archive.apply(change) }
-  @saved_changes.changes.extend(changes)
+  replay(edit @archive, entries) catch _ { panic("a follow-up is saved until its summary") }
+  @saved_changes.entries.append(entries)
   recent = json.encode(@saved_changes)
   @bytes_until_rewrite -= recent.size
   if @bytes_until_rewrite > 0 { return store(@folder, "changes.json", recent) }

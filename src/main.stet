@@ -18,7 +18,7 @@ claim never uses network except [services.ask]
 // Adds reputation information to the security cases on standard input.
 data Options {
   setup: cli.File,  // has config.json, and the lists and tokens that it names
-  state: cli.File,  // where the marks, the spent quotas and the answers are kept
+  state: cli.File,  // where the marks, spent quotas, answers and follow-ups are kept
 }
 
 Options is cli.Cli { setup as "--setup FOLDER", state as "--state FOLDER" }

@@ -418,6 +418,80 @@ test "a mistake in the setup is explained, and nothing runs" {
   })
 }
 
+// ## Follow-ups
+
+const for_a_day = `,"follow_seconds":86400`
+
+// Only alpha takes addresses, and it has three routine calls an hour.
+const five_addresses = "192.0.2.1 192.0.2.2 192.0.2.3 192.0.2.4 192.0.2.5"
+
+fn news(input: Str = "") -> List<Text> {
+  run = run_command(command, input: input)
+  expect run.exit_code == 0
+  digest(run.stdout)
+}
+
+test "a run with no input works off what it can, and a follow-up keeps its old answers" {
+  with_worker(() => {
+    expect news(case_line("F", "Ann saw {five_addresses}", more: for_a_day)) == ["F unknown"]
+    expect news() == [] and asked().size == 3
+    for file in ["archive", "changes"] {
+      expect read_file("state/{file}.json") is some(saved) and not saved.contains("Ann")
+    }
+
+    wait(2h)
+    expect news() == ["F now unknown", "F now harmless", "F settled harmless"]
+    expect news() == [] and asked().size == 5
+  })
+}
+
+test "a follow-up's time runs on between runs, however long it is" {
+  with_worker(() => {
+    input = case_line("F", five_addresses, more: for_a_day)
+      + case_line("G", "192.0.2.5", more: `,"follow_seconds":1e12`)
+      + case_line("H", "192.0.2.1 192.0.2.2 192.0.2.3", more: urgent)
+    expect news(input) == ["H harmless", "F unknown", "G unknown"]
+    wait(24h)
+    expect news() == ["F expired unknown", "G now harmless", "G settled harmless"]
+    expect not asked().has("alpha 192.0.2.4")
+  })
+}
+
+test "after a restart, the cases and marks that are already in the input come first" {
+  with_worker(() => {
+    expect news(case_line("F", five_addresses, more: for_a_day)) == ["F unknown"]
+    wait(2h)
+    marking = `,"confidential_names":["192.0.2.4"]`
+    expect news(case_line("N", "192.0.2.7 192.0.2.8 192.0.2.9", more: marking)) == ["N harmless"]
+    wait(2h)
+    edit_config(`["corp.test"]`, `["corp.test", "192.0.2.5/32"]`)
+    expect news() == ["F settled unknown"]
+    expect asked()[3..] == ["alpha 192.0.2.7", "alpha 192.0.2.8", "alpha 192.0.2.9"]
+  })
+}
+
+test "a follow-up outlasts a signal, and the call that's cut short isn't a failure" {
+  with_config(config.replace(`"trust": 200`, `"trust": 200, "max_attempts": 1`), () => {
+    set_peer("alpha", :stall)
+    process = start_command(command)
+    process.type_text(case_line("F", "192.0.2.1", seconds: each(1, 60), more: for_a_day))
+    wait(2s)
+    process.signal(:term)
+    expect process.wait_for_exit(1s) == 143 and digest(process.stdout()) == ["F unknown"]
+    set_peer("alpha", :ok)
+    expect news() == ["F now harmless", "F settled harmless"]
+  })
+}
+
+test "the worker doesn't stay for a follow-up's retry" {
+  with_worker(() => {
+    set_peer("alpha", :stall)
+    began = Clock.now()
+    expect news(case_line("F", "192.0.2.1", seconds: 1, more: for_a_day)) == ["F unknown"]
+    expect Clock.now() - began < 11s
+  })
+}
+
 // ## Private URLs
 
 // The service has no quota, so `quota_exhausted` shows what would have been sent.

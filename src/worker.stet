@@ -10,6 +10,10 @@ import ./ledger { Ledger }
 import ./reports { Message, Rejected }
 import ./services { Endpoint }
 
+// Input that's there at the start may have a new case or a mark, so follow-ups wait this long for
+// it.
+const head_start = 100ms
+
 type Event = line(number: Int, List<u8>) | end_of_input(problem: Text?) | outcome(Outcome)
 
 // Neither queue has a limit. Reading ahead lets a mark or an urgent case take effect soonest, and
@@ -31,8 +35,8 @@ unique type Worker {
   has_more_input: Bool = true,
 }
 
-// Returns once the input has ended, every case has been reported and every call has ended. If
-// it's canceled, it first reports the open cases with what's known.
+// Returns once the input has ended, every case has been reported and no call is under way or can
+// start. If it's canceled, it first reports the open cases with what's known.
 pub fn run(take desk: Desk, take ledger: Ledger, endpoints: [Endpoint]) -> Summary {
   var worker = Worker { desk, ledger }
   with Events = queue.Queue<Event>.new(tasks.unlimited),
@@ -74,16 +78,22 @@ fn make_calls(endpoints: [Endpoint]) {
 }
 
 fn Worker.coordinate(edit self) {
-  @tell_time()
-  @desk.resume(@ledger.archive)
+  // A signal mustn't cut a save or a report short.
+  tasks.uncanceled(forever, () => @resume())
+
+  var time_left = head_start
   while @has_more_input or not @desk.is_idle() {
-    time_left = if @desk.next_step_at() is some(time) { time - Clock.monotonic() } else { forever }
     _ = tasks.limit_waits(time_left, () => queue.wait_for_item(events))
     if tasks.is_canceled() { return tasks.uncanceled(forever, () => @wind_up()) }
 
-    // A signal mustn't cut a save or a report short.
     tasks.uncanceled(forever, () => @handle_round())
+    time_left = if @desk.next_step_at() is some(time) { time - Clock.monotonic() } else { forever }
   }
+}
+
+fn Worker.resume(edit self) {
+  @tell_time()
+  @carry_out(@desk.resume(@ledger.archive), [])
 }
 
 // Everything that has arrived is taken in before any call is chosen.
@@ -106,10 +116,11 @@ fn Worker.wind_up(edit self) {
 }
 
 fn Worker.carry_out(edit self, take actions: Actions, rejections: [Message]) {
-  Actions { changes, calls: to_make, messages } = take actions
+  Actions { changes, calls: to_make, messages, receipts } = take actions
   @ledger.save(@desk.gate.quotas, changes)
   hand_out(to_make)
   deliver(rejections + messages)
+  @ledger.confirm(receipts)
 }
 
 fn Worker.tell_time(edit self) {
