@@ -492,6 +492,85 @@ test "the worker doesn't stay for a follow-up's retry" {
   })
 }
 
+// Returns each verdict that a reader of this output would be left with, going by the report and the
+// supplements alone.
+fn beliefs(output: Str) -> List<Text> {
+  var believed = Map<Text, Text>()
+  for message in messages_in(output) {
+    match message {
+      :report(report) => for each in report.indicators { believed[each.value] = each.verdict.name }
+      :supplement(late) => believed[late.indicator.value] = late.indicator.verdict.name
+      :summary(_) | :rejection(_) => {}
+    }
+  }
+
+  believed.values()
+}
+
+test "whatever fails, a reported case gets its summary and every change of its verdicts" {
+  faulty_run = each(0, 1)
+  with_worker(() => {
+    var output = ""
+    for run, input in [case_line("F", five_addresses, seconds: 1, more: for_a_day), "", "", ""] {
+      printed = if run == faulty_run {
+        simulate(() => run_command(command, input: input).stdout)
+      } else {
+        run_command(command, input: input).stdout
+      }
+
+      // The last line may be cut short.
+      output.add(printed[..(printed.find_last('\n') else -1) + 1])
+      wait(2h)
+    }
+
+    if not output.contains(`"report"`) { return }
+
+    expect messages_in(output).last() is some(:summary(summary))
+      and summary.ended == :settled
+      and beliefs(output) == summary.indicators.map(finding => copy finding.verdict.name)
+    expect output.count(`"report"`) == 1 and news() == []
+  })
+}
+
+test "what can't be written is written by the next run" {
+  with_worker(() => {
+    expect news(case_line("F", five_addresses, more: for_a_day)) == ["F unknown"]
+    process = start_command(command)
+    process.close_output()
+    process.type_text(`{"unfollow":"F"}` + "\n")
+    expect process.wait_for_exit(1m) == 3
+    expect news() == ["F stopped unknown"] and news() == []
+  })
+}
+
+test "a verdict that changes back after a crash is told again" {
+  syncs = each(0..8)
+  with_worker(() => {
+    var output = run_command(command, input: case_line("F", five_addresses, more: for_a_day)).stdout
+    reported = beliefs(output)
+    write_file("setup/blocked.txt", "192.0.2.5\n")
+    set_disk_fault(:error_after(syncs), optional: true)
+    output.add(run_command(command).stdout)
+    set_disk_fault(:ok)
+    power_loss()
+    write_file("setup/blocked.txt", "")
+    expect beliefs(output + run_command(command).stdout) == reported and news() == []
+  })
+}
+
+test "changes without their archive stop the worker" {
+  changes =
+    each(`{"edition":1,"entries":[]}`, `{"edition":0,"entries":[{"receipt":{"summary":1}}]}`)
+  with_worker(() => {
+    write_file("state/changes.json", changes)
+    run = run_command(command)
+    expect run.exit_code == 2
+    expect run.stderr.contains(
+      if changes.contains("summary") { "isn't saved" } else { "is missing" }
+    )
+  })
+}
+
 // ## Private URLs
 
 // The service has no quota, so `quota_exhausted` shows what would have been sent.
