@@ -119,44 +119,55 @@ pub fn Desk.accept(edit self, case: Case) {
   @deadlines.set(number, waiter.deadline)
   if ids.is_empty() { @report(number) }
 
+  var changed = copy ids
   for id in ids {
     @reconsider_quotas(id, case.priority.tier())
-    is_hidden = @gate.secrets.hides(@inquiry(id).indicator)
     now = @now
     edit inquiry = @inquiry(id)
     inquiry.followers.add(number)
     inquiry.add_waiter(waiter, now)
-    if is_hidden { inquiry.withhold() }
+    if not @gate.secrets.hides(@inquiry(id).indicator) { continue }
+
+    @inquiry(id).withhold()
+    for other in @followed_elsewhere(id) {
+      @inquiry(other).withhold()
+      changed.push(other)
+    }
   }
 
   // A review may report an earlier case, which has to show all that this one has changed.
-  for id in ids { @review(id) }
+  for id in changed { @review(id) }
 }
 
 pub fn Desk.record(edit self, outcome: Outcome) {
   @gate.finish(outcome.service)
   if outcome.reply is :over_quota(pause) { @gate.pause(outcome.service, pause) }
 
-  sharers =
+  var sharers =
     @under_way.swap_remove((outcome.inquiry, outcome.service)) else panic("a call ends just once")
-  for id in @same_indicator(outcome.inquiry) {
-    // A follow-up takes a missing answer from whichever case gets it.
-    is_taken = outcome.reply is :answer(_) and not @inquiry(id).follow_ups.is_empty()
-    if sharers.has(id) or is_taken { @finish(id, outcome.service, outcome.reply) }
+
+  // A follow-up takes a missing answer from whichever case gets it.
+  if outcome.reply is :answer(_) { sharers.extend(@followed_elsewhere(outcome.inquiry)) }
+
+  // One that took its answer from another call may have been dropped since.
+  for id in @same_indicator(outcome.inquiry).filter(id => sharers.has(id)) {
+    was = @verdict(id)
+    if not @finish(id, outcome.service, outcome.reply) { continue }
+
+    // This comes first, so that a case that the review reports isn't told the same thing twice.
+    @supplement(id, was)
+    @review(id)
   }
 }
 
-// A lookup that already has an answer keeps it.
-fn Desk.finish(edit self, id: InquiryId, service: Size, reply: Reply) {
-  if not @inquiry(id).lacks_answer(service) { return }
+// Returns false if the lookup needs no reply. One that already has an answer keeps it.
+fn Desk.finish(edit self, id: InquiryId, service: Size, reply: Reply) -> Bool {
+  if not @inquiry(id).lacks_answer(service) { return false }
 
-  (was, now) = (@verdict(id), @now)
+  now = @now
   @inquiry(id).finish(service, reply, now)
   if reply is :answer(_) { @save_answers(id) }
-
-  // This comes first, so that a case that the review reports isn't told the same thing twice.
-  if @verdict(id) != was { @supplement(id, was) }
-  @review(id)
+  true
 }
 
 // ## What it tells the worker
@@ -393,6 +404,8 @@ fn Desk.report(edit self, number: CaseNumber) {
 }
 
 fn Desk.supplement(edit self, id: InquiryId, was: Verdict) {
+  if @verdict(id) == was { return }
+
   for number in @inquiry(id).followers.keys() {
     if @file(number).is_reported { @tell(number, @case_verdict(number), id, was) }
   }

@@ -383,3 +383,13 @@ test "a follow-up begins by taking an answer that a later case has just had" {
   expect bench.reply("beta a.test", :answer(:malicious)) == "" and not bench.news().contains("F")
   expect bench.wait(2m) == "" and bench.news() == "F suspicious (malicious pending), {f_is_settled}"
 }
+
+test "a follow-up with an old answer is withheld once a later case mentions its marked name" {
+  var bench = bench_with_an_old_answer()
+  bench.add("ahead", "b.test", :urgent)
+  expect bench.step() + bench.reply("alpha b.test", :answer(:unknown)) == "alpha b.test"
+  bench.desk.mark(:name("a.test"))
+  bench.add("N", "a.test")
+  expect bench.step() == ""
+  expect bench.news() == "N unknown (withheld withheld), F settled: suspicious (malicious withheld)"
+}

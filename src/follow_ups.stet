@@ -3,8 +3,7 @@ part of desk
 
 // Starts a reported case's follow-up, which may end at once.
 fn Desk.follow(edit self, number: CaseNumber, until: MonotonicTime) {
-  for id in copy @file(number).inquiries { @catch_up(id) }
-
+  @catch_up(@file(number).inquiries)
   @file(number).waiter.deadline = until
   @endings.set(number, until)
 
@@ -17,19 +16,37 @@ fn Desk.follow(edit self, number: CaseNumber, until: MonotonicTime) {
   @end_if_due(number)
 }
 
-// Gives an inquiry the answers that a new case would reuse, and a share in the calls under way.
-fn Desk.catch_up(edit self, id: InquiryId) {
-  for other in @same_indicator(id) {
-    if other == id { continue }
-
-    for service in 0..@services.size {
-      if @inquiry(other).lookups[service].progress is :answered(opinion) and not @is_stale(other) {
-        @finish(id, service, :answer(opinion))
+// Gives stale inquiries the answers that a new case would reuse, and a share in the calls under
+// way.
+fn Desk.catch_up(edit self, ids: [InquiryId]) {
+  var changed = Map<InquiryId, Verdict>()  // each with its earlier verdict
+  for id in ids {
+    was = @verdict(id)
+    for other in @same_indicator(id) {
+      if other != id and not @is_stale(other) and @take_answers(id, from: other) {
+        changed[id] = was
       }
-
-      @share_call(id, service, caller: other)
     }
   }
+
+  for id, was in changed { @supplement(id, was) }
+  for id, _ in changed { @review(id) }
+  for id in ids {
+    for other in @same_indicator(id) {
+      for service in 0..@services.size { @share_call(id, service, caller: other) }
+    }
+  }
+}
+
+// Returns whether the other inquiry had any that this one lacked.
+fn Desk.take_answers(edit self, id: InquiryId, from: InquiryId) -> Bool {
+  var has_taken = false
+  for service in 0..@services.size {
+    :answered(opinion) = @inquiry(from).lookups[service].progress else continue
+    if @finish(id, service, :answer(opinion)) { has_taken = true }
+  }
+
+  has_taken
 }
 
 // Has an inquiry wait for another's call, if that's under way and it needs the same answer.
@@ -40,6 +57,11 @@ fn Desk.share_call(edit self, id: InquiryId, service: Size, caller: InquiryId) {
   sharers.add(id)
   @inquiry(id).start(service)
   @review(id)
+}
+
+// Returns the other inquiries about this one's indicator that have a follow-up under way.
+fn Desk.followed_elsewhere(self, id: InquiryId) -> List<InquiryId> {
+  @same_indicator(id).filter(other => other != id and not @inquiry(other).follow_ups.is_empty())
 }
 
 // Stops every follow-up with this id, and returns whether there was one.
