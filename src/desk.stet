@@ -178,17 +178,17 @@ pub fn Desk.step(edit self) -> Actions {
   while @deadlines.pop_due(@now) is some(number) { @report(number) }
   while @endings.first_due(@now) is some(number) { @end_if_due(number) }
   while @reviews.pop_due(@now) is some(id) { @review(id) }
-  while @closings.pop_due(@now) is some(number) { @close(number) }
 
   var calls = List<Call>()
   loop {
     said = @messages.size
+    while @closings.pop_due(@now) is some(number) { @close(number) }
     for service in 0..@services.size {
       @start_calls(service, edit calls)
       @warn_of_no_quota(service)
     }
 
-    // A follow-up that has just begun may want a service whose turn had passed.
+    // Withholding a name may have begun or ended a follow-up, which leaves more to do.
     if @messages.size == said { break }
   }
 

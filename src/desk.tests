@@ -393,3 +393,12 @@ test "a follow-up with an old answer is withheld once a later case mentions its 
   expect bench.step() == ""
   expect bench.news() == "N unknown (withheld withheld), F settled: suspicious (malicious withheld)"
 }
+
+test "a follow-up that ends when its marked name's turn comes is forgotten in the same step" {
+  var bench = Bench([service("alpha", 100, only_for_urgent)])
+  bench.add("F", "a.test", follow_for: 24h)
+  expect bench.step() + bench.wait(1h) == "" and bench.news() == "F unknown (quota_exhausted)"
+  bench.desk.mark(:name("a.test"))
+  expect bench.step() == "" and bench.news() == "F settled: unknown (withheld)"
+  expect bench.desk.remembers_nothing()
+}

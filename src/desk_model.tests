@@ -8,7 +8,7 @@ import ./indicators { Indicator, Kind }
 import ./inquiries { Profile, Reply }
 import ./lists { KnownList }
 import ./quotas { Limit, Priority, Quota }
-import ./reports { Evidence, Finding, Message, Reason, Report, Supplement }
+import ./reports { Ending, Evidence, Finding, Message, Reason, Report, Supplement }
 import ./secrecy
 import ./verdicts { Opinion, Verdict }
 
@@ -35,12 +35,13 @@ const services: List<Profile> = [
     kinds: [:address, :domain],
     trust: 110,
     max_attempts: 2,
-    quota: Limit { calls: 4, per_seconds: 1m, reserved_for_urgent: 2 },
+    quota: Limit { calls: 4, per_seconds: 1m, reserved_for_urgent: 2, reserved_for_new: 1 },
   },
   Profile {
     name: "gamma",
     trust: 40,
     delay_seconds: 5s,
+    max_parallel: 2,
     quota: Limit { calls: 2, per_seconds: 5s },
   },
 ]
@@ -83,9 +84,11 @@ fn Name.written(text: Str) -> Name {
 }
 
 type Seconds = Int where 1 <= it <= 40
+type FollowSeconds = Int where 1 <= it <= 200
 
 type Step =
-  | add(Name, Name, Priority, Seconds, has_unread_link: Bool)
+  | add(Name, Name, Priority, Seconds, has_unread_link: Bool, follow_for: FollowSeconds?)
+  | unfollow(case: u8)
   | answer(call: u8, Opinion)
   | reply(call: u8, Reply)
   | wait(Seconds)
@@ -95,7 +98,7 @@ type Step =
 
 type Standing =
   | ready(from: MonotonicTime)
-  | running
+  | running(call: Int)
   | answered(Opinion)
   | given_up(MonotonicTime)
   | withheld
@@ -106,6 +109,7 @@ data Ask {
   attempts: Int = 0,
   setback: Reason? = none,
   hurry_at: MonotonicTime = start,
+  follow_up_hurry_at: MonotonicTime = start,
 }
 
 // There's an ask for each service that takes the name's kind. `waiters` has the cases' positions.
@@ -113,6 +117,7 @@ data Search {
   name: Name,
   asks: List<Ask>,
   waiters: List<Int> = [],
+  follow_ups: List<Int> = [],
   first_answer_at: MonotonicTime? = none,
 }
 
@@ -154,7 +159,7 @@ fn Search.verdict(self) -> Verdict {
 // The verdict if every service that may still answer were to say the same.
 fn Search.ending(take self, says: Opinion) -> Verdict {
   for edit ask in @asks {
-    if ask.standing is :ready(_) | :running { ask.standing = :answered(says) }
+    if ask.standing is :ready(_) | :running(_) { ask.standing = :answered(says) }
   }
 
   @verdict()
@@ -176,13 +181,52 @@ fn Search.withhold(edit self) {
   }
 }
 
+// A finding shows whether the desk has yet withheld a name that was marked while it waited.
+fn Search.learn_withheld(edit self, finding: Finding) {
+  for edit ask in @asks {
+    source = services[ask.service].name
+    if finding.evidence.has(Evidence { source, says: :unknown, why: :withheld }) {
+      ask.standing = :withheld
+    }
+  }
+}
+
+fn Ask.patience(self, time_allowed: Duration) -> Duration {
+  spare = time_allowed - services[@service].delay_seconds
+  (if spare > 0s { spare } else { time_allowed }) / 2
+}
+
+fn Search.follow(edit self, case: Int, end: MonotonicTime, now: MonotonicTime) {
+  for edit ask in @asks {
+    hurry_at = now + ask.patience(end - now)
+    if @follow_ups.is_empty() or hurry_at < ask.follow_up_hurry_at {
+      ask.follow_up_hurry_at = hurry_at
+    }
+  }
+
+  @follow_ups.push(case)
+}
+
+// The follow-ups count only if no unreported case waits.
+fn Search.askers(self) -> List<Int> {
+  if @waiters.is_empty() { @follow_ups } else { @waiters }
+}
+
+fn Search.share(edit self, service: Int, call: Int) {
+  if @is_settled() { return }
+
+  edit ask = @ask(service)
+  if ask.standing is :ready(_) {
+    ask = Ask { ..ask, standing: :running(call), attempts: ask.attempts + 1, setback: none }
+  }
+}
+
 fn Search.join(edit self, case: Int, time_allowed: Duration, now: MonotonicTime) {
   for edit ask in @asks {
-    spare = time_allowed - services[ask.service].delay_seconds
-    hurry_at = now + (if spare > 0s { spare } else { time_allowed }) / 2
+    hurry_at = now + ask.patience(time_allowed)
     if @waiters.is_empty() or hurry_at < ask.hurry_at { ask.hurry_at = hurry_at }
     if ask.standing is :given_up(at) and at + 1m <= now {
-      ask = Ask { service: ask.service, hurry_at: ask.hurry_at }
+      ask = Ask { ..ask, standing: :ready(start), attempts: 0, setback: none }
     }
   }
 
@@ -192,11 +236,15 @@ fn Search.join(edit self, case: Int, time_allowed: Duration, now: MonotonicTime)
 fn Search.is_turn_of(self, service: Int, now: MonotonicTime) -> Bool {
   ask = @asks.first_where(ask => ask.service == service) else return false
   is_held_up = @asks.any(other => {
-    other.standing is :running
+    other.standing is :running(_)
       or (other.service < service and other.is_ready(now) and other.setback != :quota_exhausted)
   })
 
-  @waiters.size > 0 and ask.is_ready(now) and (now >= ask.hurry_at or not is_held_up)
+  hurry_at = if @waiters.is_empty() { ask.follow_up_hurry_at } else { ask.hurry_at }
+  @waiters.size + @follow_ups.size > 0
+    and ask.is_ready(now)
+    and (now >= hurry_at or not is_held_up)
+    and not @is_settled()
 }
 
 fn Ask.end(edit self, reply: Reply, now: MonotonicTime) {
@@ -217,7 +265,7 @@ fn Ask.end(edit self, reply: Reply, now: MonotonicTime) {
 fn Search.why(self, ask: Ask) -> Reason? {
   match ask.standing {
     :answered(says) => if says is :unknown { :no_record } else { none }
-    :running => :pending
+    :running(_) => :pending
     :withheld => :withheld
     :ready(_) | :given_up(_) => ask.setback
       else if @is_settled() { :not_needed } else { :not_asked }
@@ -237,12 +285,17 @@ data Sent {
 data Submitted {
   searches: List<Int>,
   priority: Priority,
-  deadline: MonotonicTime,
+  deadline: MonotonicTime,  // of its report, and then of its follow-up
   has_unread_link: Bool,
+  follow_for: Duration?,  // until its summary
+  is_unfollowed: Bool = false,
   told: Map<Name, Verdict>? = none,
   followed_until: MonotonicTime = MonotonicTime.distant_future(),
+  is_overdue: Bool = false,
   is_forgotten: Bool = false,
 }
+
+fn Submitted.is_followed_up(self) -> Bool { @told is not none and @follow_for is not none }
 
 // Cases, searches and calls are known by their positions in these lists.
 unique type Referee {
@@ -278,7 +331,7 @@ fn Referee.case_verdict(self, case: Submitted) -> Verdict {
 }
 
 fn Referee.is_urgent(self, search: Search) -> Bool {
-  search.waiters.any(case => @cases[case].priority is :urgent)
+  search.askers().any(case => @cases[case].priority is :urgent)
 }
 
 fn Referee.has_room(self, service: Int, search: Search) -> Bool {
@@ -286,7 +339,14 @@ fn Referee.has_room(self, service: Int, search: Search) -> Bool {
   used = @sent.count(
     call => call.service == service and (call.ended else @now) + quota.per_seconds > @now
   )
-  kept = if @is_urgent(search) { 0 } else { quota.reserved_for_urgent }
+  kept = if search.waiters.is_empty() {
+    quota.reserved_for_urgent + quota.reserved_for_new
+  } else if @is_urgent(search) {
+    0
+  } else {
+    quota.reserved_for_urgent
+  }
+
   is_paused = @sent.any(call => call.service == service and call.paused_until > @now)
   not is_paused and used + kept < quota.calls
 }
@@ -298,6 +358,7 @@ fn Referee.most_useful(self, service: Int) -> Int? {
   running = @running.count(((_, outcome)) => outcome.service == service)
   if running == services[service].max_parallel { return none }
 
+  is_last_free = running > 0 and running + 1 == services[service].max_parallel
   List
     .filled_by(@searches.size, at => at)
     .filter(at => {
@@ -305,14 +366,16 @@ fn Referee.most_useful(self, service: Int) -> Int? {
       search.is_turn_of(service, @now)
         and not @is_hidden(search.name)
         and @has_room(service, search)
+        and not (is_last_free and search.waiters.is_empty())
     })
     .min_by(at => {
       search = @searches[at]
       (
+        search.waiters.is_empty(),
         not @is_urgent(search),
-        -search.waiters.size,
+        -search.askers().size,
         not search.could_be_settled_by(service),
-        search.waiters.map(case => @cases[case].deadline).min() else start,
+        search.askers().map(case => @cases[case].deadline).min() else start,
       )
     })
 }
@@ -348,8 +411,12 @@ fn Referee.start_call(edit self, at: Int, call: Call) {
 
   @running.push((@sent.size, Outcome { inquiry: call.inquiry, service, reply: :refused }))
   @sent.push(Sent { service, search: at })
-  edit ask = @searches[at].ask(service)
-  ask = Ask { ..ask, standing: :running, attempts: ask.attempts + 1, setback: none }
+  (name, position) = (@searches[at].name, @sent.size - 1)
+  for other, edit search in @searches {
+    if other == at or (search.name == name and not search.follow_ups.is_empty()) {
+      search.share(service, position)
+    }
+  }
 }
 
 // ## The reports
@@ -358,7 +425,7 @@ fn Referee.check_message(edit self, message: Message) {
   match message {
     :report(report) => @check_report(report)
     :supplement(late) => @check_supplement(late)
-    :summary(_) => panic("no case is followed")
+    :summary(summary) => @check_summary(summary)
     :rejection(_) => panic("a desk rejects nothing")
   }
 }
@@ -368,13 +435,69 @@ fn Referee.check_report(edit self, report: Report) {
   case = @cases[number]
   expect case.told is none and @now <= case.deadline
   expect @now == case.deadline or @awaited_by(number).all(search => @may_be_settled(search))
-  expect report.verdict == @case_verdict(case) and report.indicators.size == case.searches.size
-  expect report.unread_link == case.has_unread_link
-  for position, at in case.searches { @check_finding(report.indicators[position], @searches[at]) }
+  expect report.ended is none
+  @check_contents(report, case)
+  for position, at in case.searches { @searches[at].learn_withheld(report.indicators[position]) }
 
   @cases[number].told = Map.of(report.indicators, each => (Name.written(each.value), each.verdict))
   @cases[number].followed_until = @now + @memory
   for edit search in @searches { search.waiters.retain(waiter => waiter != number) }
+  if case.follow_for is some(time) { @begin_follow_up(number, @now + time) }
+}
+
+fn Referee.check_contents(self, report: Report, case: Submitted) {
+  expect report.verdict == @case_verdict(case) and report.indicators.size == case.searches.size
+  expect report.unread_link == case.has_unread_link
+  for position, at in case.searches { @check_finding(report.indicators[position], @searches[at]) }
+}
+
+fn Referee.begin_follow_up(edit self, number: Int, end: MonotonicTime) {
+  @cases[number].deadline = end
+  now = @now
+  for at in copy @cases[number].searches {
+    name = @searches[at].name
+    @searches[at].follow(number, end, now)
+    if @reusable_search(name) is some(latest) {
+      for ask in copy @searches[latest].asks {
+        edit own = @searches[at].ask(ask.service)
+        if ask.says() is not none and own.says() is none { own.standing = ask.standing }
+      }
+    }
+
+    // Of two calls that are under way, it shares the older search's.
+    for (position, outcome) in @running.sorted_by(((call, _)) => @sent[call].search) {
+      if @searches[@sent[position].search].name == name {
+        @searches[at].share(outcome.service, position)
+      }
+    }
+  }
+}
+
+fn Referee.check_summary(edit self, summary: Report) {
+  number = summary.case.to_int() else panic("an id is a position")
+  case = @cases[number]
+  expect case.is_followed_up()
+  @check_contents(summary, case)
+  @check_told(case)
+  if summary.ended == :settled {
+    expect case.searches.all(at => @may_be_settled(@searches[at]))
+  } else {
+    expect not @is_settled(case) and (@now >= case.deadline or case.is_unfollowed)
+    expect summary.ended == if @now >= case.deadline { Ending.expired } else { :stopped }
+  }
+
+  @cases[number].follow_for = none
+  for edit search in @searches { search.follow_ups.retain(other => other != number) }
+}
+
+fn Referee.is_settled(self, case: Submitted) -> Bool {
+  case.searches.all(at => @searches[at].is_settled())
+}
+
+fn Referee.check_told(self, case: Submitted) {
+  for at in case.searches {
+    expect case.told?.get(@searches[at].name) == @searches[at].verdict()
+  }
 }
 
 fn Referee.check_supplement(edit self, late: Supplement) {
@@ -428,10 +551,12 @@ fn Referee.check_case(self, number: Int) {
   case = @cases[number]
   if case.is_forgotten { return }
 
-  if case.told is some(told) {
-    for at in case.searches {
-      expect told.get(@searches[at].name) == @searches[at].verdict()
-    }
+  if case.is_followed_up() {
+    expect @now < case.deadline and not case.is_unfollowed and not @is_settled(case)
+  }
+
+  if case.told is not none {
+    @check_told(case)
   } else {
     expect @now < case.deadline and not @awaited_by(number).is_empty()
   }
@@ -439,27 +564,41 @@ fn Referee.check_case(self, number: Int) {
 
 // ## Playing a story
 
-fn Referee.step(edit self) {
+fn Referee.release_waiters(edit self) {
   for edit search in @searches {
     if not search.waiters.is_empty() and search.is_settled() { search.waiters.clear() }
   }
+}
 
+fn Referee.step(edit self) {
+  @release_waiters()
   Actions { calls, messages, .. } = take @desk.step()
-  for message in messages { @check_message(message) }
+  for message in messages {
+    @check_message(message)
+    @release_waiters()
+  }
+
   @forget_old_cases()
   @check_calls(calls)
   for number in 0..@cases.size { @check_case(number) }
 }
 
-// A case whose time is up is followed for as long again if one of its calls is under way.
+// A case whose time is up is followed for as long again if one of its calls is under way. Failing
+// that, one with a follow-up comes up again at its summary.
 fn Referee.forget_old_cases(edit self) {
-  busy = @running.map(((position, _)) => @sent[position].search)
+  var busy = @running.map(((position, _)) => @sent[position].search)
+  for at, search in @searches {
+    if search.asks.any(ask => ask.standing is :running(_)) { busy.push(at) }
+  }
+
   (now, memory) = (@now, @memory)
   for edit case in @cases {
     if case.is_forgotten or now < case.followed_until { continue }
+    if case.is_overdue and case.is_followed_up() { continue }
 
-    case.is_forgotten = not case.searches.any(at => busy.has(at))
-    case.followed_until = now + memory
+    case.is_overdue = not case.searches.any(at => busy.has(at))
+    case.is_forgotten = case.is_overdue and not case.is_followed_up()
+    if not case.is_overdue { case.followed_until = now + memory }
   }
 }
 
@@ -468,10 +607,13 @@ fn Referee.is_reusable(self, at: Int) -> Bool {
   @cases.any(case => not case.is_forgotten and case.searches.has(at))
 }
 
+fn Referee.reusable_search(self, name: Name) -> Int? {
+  at = try @searches.find_last_where(search => search.name == name)
+  if @is_reusable(at) { at } else { none }
+}
+
 fn Referee.search_for(edit self, name: Name) -> Int {
-  if @searches.find_last_where(search => search.name == name) is some(at) and @is_reusable(at) {
-    return at
-  }
+  if @reusable_search(name) is some(at) { return at }
 
   @searches.push(Search(name))
   @searches.size - 1
@@ -483,17 +625,55 @@ fn Referee.add(
   priority: Priority,
   time_allowed: Duration,
   has_unread_link: Bool,
+  follow_for: Duration?,
 ) {
   indicators = names.map(name => Indicator.parse(name.text) else panic("the name is valid"))
-  @desk.accept(Case { id: "{@cases.size}", priority, time_allowed, indicators, has_unread_link })
+  @desk.accept(Case {
+    id: "{@cases.size}",
+    priority,
+    time_allowed,
+    indicators,
+    has_unread_link,
+    follow_for,
+  })
 
   searches = names.map(name => @search_for(name))
+  @cases.push(Submitted {
+    searches,
+    priority,
+    deadline: @now + time_allowed,
+    has_unread_link,
+    follow_for,
+  })
+
   for at in searches {
-    @searches[at].join(@cases.size, time_allowed, @now)
-    if @is_hidden(@searches[at].name) { @searches[at].withhold() }
+    before = @searches[at]
+    @searches[at].join(@cases.size - 1, time_allowed, @now)
+    if before.waiters.size > 0 or before.follow_ups.is_empty() or before.is_settled() { continue }
+
+    for ask in before.asks {
+      if ask.standing is :ready(_)
+          and ask.setback == :quota_exhausted
+          and @has_room(ask.service, @searches[at]) {
+        @searches[at].ask(ask.service).setback = none
+      }
+    }
   }
 
-  @cases.push(Submitted { searches, priority, deadline: @now + time_allowed, has_unread_link })
+  hidden = names.filter(name => @is_hidden(name))
+  for at, edit search in @searches {
+    if hidden.has(search.name) and (searches.has(at) or search.follow_ups.size > 0) {
+      search.withhold()
+    }
+  }
+}
+
+fn Referee.unfollow(edit self, choice: u8) {
+  if @cases.is_empty() { return }
+
+  number = Int(choice) % @cases.size
+  @cases[number].is_unfollowed = true
+  expect @desk.unfollow("{number}") == (@cases[number].follow_for is not none)
 }
 
 // The worker sleeps until the desk asks for a step, so nothing may come due before then.
@@ -503,6 +683,7 @@ fn Referee.wait(edit self, time: Duration) {
     next = min(@desk.next_step_at() else end, end)
     expect next > @now
     @now = next - 1us
+    expect @cases.all(case => @now < case.deadline or not case.is_followed_up())
     for service in 0..services.size { expect @most_useful(service) is none }
 
     @now = next
@@ -518,17 +699,31 @@ fn Referee.reply(edit self, choice: u8, reply: Reply) {
   (@sent[position].ended, @sent[position].is_answered) = (@now, reply is :answer(_))
   if reply is :over_quota(pause) { @sent[position].paused_until = @now + pause }
 
-  now = @now
-  edit search = @searches[@sent[position].search]
-  search.ask(outcome.service).end(reply, now)
-  if reply is :answer(_) { search.first_answer_at = search.first_answer_at else now }
+  (name, now) = (@searches[@sent[position].search].name, @now)
+  for edit search in @searches {
+    if search.name != name { continue }
+
+    ask = search.ask(outcome.service)
+    is_taken = reply is :answer(_) and ask.says() is none and search.follow_ups.size > 0
+    if ask.standing != :running(position) and not is_taken { continue }
+
+    search.ask(outcome.service).end(reply, now)
+    if reply is :answer(_) { search.first_answer_at = search.first_answer_at else now }
+  }
+
   @desk.record(Outcome { ..outcome, reply })
 }
 
 fn Referee.play(edit self, step: Step) {
   match step {
-    :add(first, second, priority, seconds, has_unread_link) =>
-      @add(Set.of([first, second]).keys(), priority, 1s * seconds, has_unread_link)
+    :add(first, second, priority, seconds, has_unread_link, follow_for) => @add(
+      Set.of([first, second]).keys(),
+      priority,
+      1s * seconds,
+      has_unread_link,
+      follow_for.map(count => 1s * count),
+    )
+    :unfollow(choice) => @unfollow(choice)
     :answer(choice, opinion) => @reply(choice, :answer(opinion))
     :reply(choice, reply) => @reply(choice, reply)
     :wait(seconds) => @wait(1s * seconds)
@@ -545,9 +740,10 @@ fn play_story(steps: [Step], memory: Duration) {
   var referee = Referee(memory)
   for step in steps { referee.play(step) }
 
-  referee.wait(40s)
+  referee.wait(240s)
   while not referee.running.is_empty() { referee.play(:answer(0, :malicious)) }
-  expect referee.desk.is_idle() and referee.cases.all(case => case.told is not none)
+  expect referee.desk.is_idle()
+    and referee.cases.all(case => case.told is not none and case.follow_for is none)
 
   referee.wait(memory)
   expect referee.desk.next_step_at() is none and referee.cases.all(case => case.is_forgotten)
@@ -566,20 +762,23 @@ test "a long and busy story keeps the rules" (seed: u64, memory: Memory) {
   var rng = random.new(seed), steps = List<Step>()
   names = Name.all.filter(_ => rng.below(2) == 0) + [Name.a]
   failures: List<Reply> = [:timed_out, :unavailable, :refused, :over_quota(8s)]
+  followed_in_three = rng.below(4)
   for _ in 0..80 {
     call = u8(rng.below(256))
-    steps.push(match rng.below(40) {
+    steps.push(match rng.below(41) {
       0..=11 => :add(
         one_of(edit rng, names),
         one_of(edit rng, names),
         if rng.below(4) == 0 { :urgent } else { :routine },
         draw_seconds(edit rng, 40),
         rng.below(4) == 0,
+        if rng.below(3) < followed_in_three { FollowSeconds(1 + rng.below(200)) } else { none },
       )
       12..=18 => :answer(call, one_of(edit rng, Opinion.all))
       19..=27 => :reply(call, one_of(edit rng, failures))
       28..=35 => :wait(draw_seconds(edit rng, 4))
       36..=38 => :wait(draw_seconds(edit rng, 40))
+      39 => :unfollow(call)
       else => :mark(one_of(edit rng, Secret.all))
     })
   }

@@ -29,13 +29,14 @@ fn Desk.catch_up(edit self, ids: [InquiryId]) {
     }
   }
 
-  for id, was in changed { @supplement(id, was) }
-  for id, _ in changed { @review(id) }
   for id in ids {
     for other in @same_indicator(id) {
       for service in 0..@services.size { @share_call(id, service, caller: other) }
     }
   }
+
+  for id, was in changed { @supplement(id, was) }
+  for id, _ in changed { @review(id) }
 }
 
 // Returns whether the other inquiry had any that this one lacked.
