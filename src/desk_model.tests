@@ -1,6 +1,8 @@
 // Plays generated stories at a desk, and holds all that it does to the rules in NOTES.md. The
 // referee works from its own log, and calls none of the desk's rules.
+import json
 import random
+import ./archive { Archive }
 import ./cases { Case }
 import ./desk { Actions, Call, Desk, Outcome }
 import ./gate { Gate }
@@ -93,6 +95,7 @@ type Step =
   | reply(call: u8, Reply)
   | wait(Seconds)
   | mark(Secret)
+  | crash(downtime: Seconds)
 
 // ## One name's search
 
@@ -291,6 +294,8 @@ data Submitted {
   is_unfollowed: Bool = false,
   told: Map<Name, Verdict>? = none,
   followed_until: MonotonicTime = MonotonicTime.distant_future(),
+  reported_at: MonotonicTime = start,
+  is_lost: Bool = false,  // in a crash
   is_overdue: Bool = false,
   is_forgotten: Bool = false,
 }
@@ -303,21 +308,31 @@ unique type Referee {
   memory: Duration,
   now: MonotonicTime = start,
   secrets: List<Secret> = [:internal, :private],
+  saved: Archive = Archive(),
   cases: List<Submitted> = [],
+  reported: List<Int> = [],
   searches: List<Search> = [],
   sent: List<Sent> = [],
   running: List<(Int, Outcome)> = [],  // each with its position in `sent`
 }
 
-fn Referee.new(memory: Duration) -> Referee {
+fn new_desk(take gate: Gate, memory: Duration, now: MonotonicTime) -> Desk {
   known = Roster.all.map(roster => {
     KnownList.parse(roster.name, roster.says, roster.trust, roster.entries) catch _ {
       panic("the list is valid")
     }
   })
 
+  var desk = Desk(known, services, gate, memory, now)
+  desk.set_date(date_at(now))
+  desk
+}
+
+fn date_at(time: MonotonicTime) -> Moment { Moment.epoch() + 500_000h + (time - start) }
+
+fn Referee.new(memory: Duration) -> Referee {
   gate = Gate.new([:name("corp.test")], services.map(service => Quota.new(service.quota, [])))
-  Referee { desk: Desk(known, services, gate, memory, start), memory }
+  Referee { desk: new_desk(gate, memory, start), memory }
 }
 
 fn Referee.is_hidden(self, name: Name) -> Bool {
@@ -391,14 +406,18 @@ fn Referee.check_calls(edit self, calls: [Call]) {
       made += 1
     }
 
-    for at in 0..@searches.size {
-      if @searches[at].is_turn_of(service, @now) and not @has_room(service, @searches[at]) {
-        @searches[at].ask(service).setback = :quota_exhausted
-      }
-    }
+    @note_lack_of_room(service)
   }
 
   expect made == calls.size
+}
+
+fn Referee.note_lack_of_room(edit self, service: Int) {
+  for at in 0..@searches.size {
+    if @searches[at].is_turn_of(service, @now) and not @has_room(service, @searches[at]) {
+      @searches[at].ask(service).setback = :quota_exhausted
+    }
+  }
 }
 
 fn Referee.start_call(edit self, at: Int, call: Call) {
@@ -440,7 +459,8 @@ fn Referee.check_report(edit self, report: Report) {
   for position, at in case.searches { @searches[at].learn_withheld(report.indicators[position]) }
 
   @cases[number].told = Map.of(report.indicators, each => (Name.written(each.value), each.verdict))
-  @cases[number].followed_until = @now + @memory
+  (@cases[number].reported_at, @cases[number].followed_until) = (@now, @now + @memory)
+  @reported.push(number)
   for edit search in @searches { search.waiters.retain(waiter => waiter != number) }
   if case.follow_for is some(time) { @begin_follow_up(number, @now + time) }
 }
@@ -453,10 +473,8 @@ fn Referee.check_contents(self, report: Report, case: Submitted) {
 
 fn Referee.begin_follow_up(edit self, number: Int, end: MonotonicTime) {
   @cases[number].deadline = end
-  now = @now
   for at in copy @cases[number].searches {
     name = @searches[at].name
-    @searches[at].follow(number, end, now)
     if @reusable_search(name) is some(latest) {
       for ask in copy @searches[latest].asks {
         edit own = @searches[at].ask(ask.service)
@@ -471,6 +489,19 @@ fn Referee.begin_follow_up(edit self, number: Int, end: MonotonicTime) {
       }
     }
   }
+
+  @go_on_asking(number)
+}
+
+fn Referee.go_on_asking(edit self, number: Int) {
+  (case, now) = (@cases[number], @now)
+  if @is_summary_due(case) { return }
+
+  for at in case.searches { @searches[at].follow(number, case.deadline, now) }
+}
+
+fn Referee.is_summary_due(self, case: Submitted) -> Bool {
+  @is_settled(case) or @now >= case.deadline or case.is_unfollowed
 }
 
 fn Referee.check_summary(edit self, summary: Report) {
@@ -551,9 +582,7 @@ fn Referee.check_case(self, number: Int) {
   case = @cases[number]
   if case.is_forgotten { return }
 
-  if case.is_followed_up() {
-    expect @now < case.deadline and not case.is_unfollowed and not @is_settled(case)
-  }
+  if case.is_followed_up() { expect not @is_summary_due(case) }
 
   if case.told is not none {
     @check_told(case)
@@ -572,15 +601,85 @@ fn Referee.release_waiters(edit self) {
 
 fn Referee.step(edit self) {
   @release_waiters()
-  Actions { calls, messages, .. } = take @desk.step()
-  for message in messages {
+  actions = @desk.step()
+  @hear(actions)
+  @forget_old_cases()
+  @check_calls(actions.calls)
+  for number in 0..@cases.size { @check_case(number) }
+}
+
+fn Referee.hear(edit self, actions: Actions) {
+  for change in actions.changes { @saved.apply(change) }
+  for message in actions.messages {
     @check_message(message)
     @release_waiters()
   }
 
-  @forget_old_cases()
-  @check_calls(calls)
+  for receipt in actions.receipts { @saved.confirm(receipt) }
+  @saved.prune(stale_by: date_at(@now) - @memory)
+}
+
+// Only the marks, the spent calls, the answers and the follow-ups outlast a crash.
+fn Referee.crash(edit self, downtime: Duration) {
+  @now += downtime
+  now = @now
+  @running.clear()
+  for edit call in @sent {
+    (call.ended, call.paused_until) = (call.ended else now, start)
+  }
+
+  for edit search in @searches {
+    (search.waiters, search.follow_ups) = ([], [])
+    for edit ask in search.asks {
+      if ask.says() is none { ask = Ask { service: ask.service } }
+    }
+  }
+
+  for number in 0..@cases.size {
+    case = @cases[number]
+    if not case.is_followed_up() {
+      @cases[number] = Submitted { ..case, follow_for: none, is_forgotten: true, is_lost: true }
+      continue
+    }
+
+    @cases[number] = Submitted {
+      ..case,
+      followed_until: case.reported_at + @memory,
+      is_overdue: false,
+    }
+
+    for at in case.searches {
+      if @is_hidden(@searches[at].name) { @searches[at].withhold() }
+    }
+
+    @go_on_asking(number)
+  }
+
+  @restart_desk()
+}
+
+fn Referee.restart_desk(edit self) {
+  marks = @secrets.flat_map(secret => secrecy.parse_marks(secret.text) else [])
+  quotas = List.filled_by(services.size, service => {
+    ends = @sent.filter(call => call.service == service).filter_map(call => call.ended)
+    Quota.new(services[service].quota, ends)
+  })
+
+  @saved = json.decode<Archive>(json.encode(@saved))
+  @desk = new_desk(Gate.new(marks, quotas), @memory, @now)
+  actions = @desk.resume(@saved)
+  @hear(actions)
+  for service in 0..services.size { @note_lack_of_room(service) }
   for number in 0..@cases.size { @check_case(number) }
+
+  // The summaries that are due come in the order of their reports.
+  due = actions.messages.filter_map(message => if message is :summary(summary) {
+    summary.case.to_int()
+  } else {
+    none
+  })
+
+  expect due == @reported.filter(number => due.has(number))
 }
 
 // A case whose time is up is followed for as long again if one of its calls is under way. Failing
@@ -726,6 +825,7 @@ fn Referee.play(edit self, step: Step) {
     :unfollow(choice) => @unfollow(choice)
     :answer(choice, opinion) => @reply(choice, :answer(opinion))
     :reply(choice, reply) => @reply(choice, reply)
+    :crash(seconds) => @crash(1s * seconds)
     :wait(seconds) => @wait(1s * seconds)
     :mark(secret) => {
       for mark in secrecy.parse_marks(secret.text) else [] { @desk.mark(mark) }
@@ -743,7 +843,9 @@ fn play_story(steps: [Step], memory: Duration) {
   referee.wait(240s)
   while not referee.running.is_empty() { referee.play(:answer(0, :malicious)) }
   expect referee.desk.is_idle()
-    and referee.cases.all(case => case.told is not none and case.follow_for is none)
+    and referee.cases.all(
+      case => (case.told is not none or case.is_lost) and case.follow_for is none
+    )
 
   referee.wait(memory)
   expect referee.desk.next_step_at() is none and referee.cases.all(case => case.is_forgotten)
@@ -762,10 +864,10 @@ test "a long and busy story keeps the rules" (seed: u64, memory: Memory) {
   var rng = random.new(seed), steps = List<Step>()
   names = Name.all.filter(_ => rng.below(2) == 0) + [Name.a]
   failures: List<Reply> = [:timed_out, :unavailable, :refused, :over_quota(8s)]
-  followed_in_three = rng.below(4)
+  (followed_in_three, has_crashes) = (rng.below(4), rng.below(2) == 0)
   for _ in 0..80 {
     call = u8(rng.below(256))
-    steps.push(match rng.below(41) {
+    steps.push(match rng.below(if has_crashes { 43 } else { 41 }) {
       0..=11 => :add(
         one_of(edit rng, names),
         one_of(edit rng, names),
@@ -779,7 +881,8 @@ test "a long and busy story keeps the rules" (seed: u64, memory: Memory) {
       28..=35 => :wait(draw_seconds(edit rng, 4))
       36..=38 => :wait(draw_seconds(edit rng, 40))
       39 => :unfollow(call)
-      else => :mark(one_of(edit rng, Secret.all))
+      40 => :mark(one_of(edit rng, Secret.all))
+      else => :crash(draw_seconds(edit rng, 40))
     })
   }
 

@@ -7,13 +7,15 @@ fn Desk.follow(edit self, number: CaseNumber, until: MonotonicTime) {
   @file(number).waiter.deadline = until
   @endings.set(number, until)
 
+  // One that's already over mustn't hurry the lookups of those that go on.
+  @end_if_due(number)
+  if not @endings.has(number) { return }
+
   (waiter, now) = (@file(number).waiter, @now)
   for id in copy @file(number).inquiries {
     @inquiry(id).add_follow_up(waiter, now)
     if not @is_settled(id) { @review(id) }
   }
-
-  @end_if_due(number)
 }
 
 // Gives stale inquiries the answers that a new case would reuse, and a share in the calls under
