@@ -124,6 +124,45 @@ def test_flood():
     assert routine_calls["alpha"] <= 250 and routine_calls["beta"] <= 200, routine_calls
 
 
+def test_many_follow_ups():
+    count = 20_000
+    lines = [
+        case(f"{n}", f"common.test evil-{n}.test pc-{n}.corp.test", seconds=0.1, follow_seconds=86400)
+        for n in range(count)
+    ]
+    assert len(finish(start("follow", [service("alpha", 100, 0)]), lines)) == count
+
+    # They all wait, since every call is reserved, and new cases are still reported on time.
+    alpha = service("alpha", 100, 50)
+    alpha["quota"]["reserved_for_new"] = 50
+    worker = start("follow", [alpha])
+    send(worker, case("first", ""))
+    assert hear(worker) == ("report", "first", "unknown")
+    for n in range(20):
+        began = time.monotonic()
+        send(worker, case("new", f"good-{n}.test", seconds=2, follow_seconds=60))
+        assert hear(worker) == ("report", "new", "harmless") and time.monotonic() - began < 2
+        assert hear(worker) == ("summary", "new", "harmless")
+
+    # A kill straight after a summary could get it repeated.
+    send(worker, case("last", ""))
+    assert hear(worker) == ("report", "last", "unknown")
+    worker.kill()
+    worker.wait()
+    assert len(seen) == 20, len(seen)
+
+    # A run with no input spends what's spare, beginning with the name that they all share.
+    alpha["quota"]["calls"] = 20 + 50 + 301
+    messages = finish(start("follow", [alpha]), [])
+    assert len(seen) == len(set(seen)) == 301 and ("alpha", "common.test") in seen
+    assert collections.Counter(message["type"] for message in messages) == {"supplement": count + 300, "summary": 300}
+
+    left = {f"{n}" for n in range(count)} - {message["case"] for message in messages if "ended" in message}
+    messages = finish(start("follow", [alpha]), [json.dumps({"unfollow": id}) + "\n" for id in left])
+    assert [(message["case"], message["ended"]) for message in messages] == [(id, "stopped") for id in left]
+    assert finish(start("follow", [alpha]), []) == [] and not seen
+
+
 def test_huge_private_url():
     tail = "".join(f"secret-{n}.test/,;|'to=https://inner.test&by=" for n in range(200_000))
     text = f"before.test,https://wiki.corp.test/{tail} after.test"
@@ -146,5 +185,6 @@ threading.Thread(target=server.serve_forever, daemon=True).start()
 test_deadline_and_supplement()
 test_every_request_is_counted()
 test_flood()
+test_many_follow_ups()
 test_huge_private_url()
 test_huge_mail_and_password()
