@@ -57,7 +57,20 @@ pub Archive is Json
 
 pub fn Archive.new() -> Archive { Archive {} }
 
+spec fn Archive.owes_summary(self, case: CaseNumber) -> Bool {
+  @follow_ups.get(case) is some(follow_up) and not follow_up.is_summarized
+}
+
 pub fn Archive.apply(edit self, change: Change) {
+  // A follow-up is saved as it's given, and no other change ends one.
+  claim every case: CaseNumber {
+    if change is :followed(number, follow_up) and number == case {
+      @follow_ups.get(case) == follow_up
+    } else {
+      @owes_summary(case) == (old self).owes_summary(case)
+    }
+  }
+
   match change {
     // The answers of a service that has left the config are kept, in case it comes back.
     :answered(id, answers) => {
@@ -83,6 +96,11 @@ pub fn Archive.apply(edit self, change: Change) {
 }
 
 pub fn Archive.confirm(edit self, receipt: Receipt) {
+  // A follow-up is ended by its own summary's receipt, and by no other.
+  claim every number: CaseNumber {
+    @owes_summary(number) == ((old self).owes_summary(number) and receipt != :summary(number))
+  }
+
   match receipt {
     :supplement(case, id, verdict) => {
       edit follow_up = @follow_ups.get(case) else fail NoSuchFollowUp {}
@@ -99,9 +117,25 @@ pub fn Archive.confirm(edit self, receipt: Receipt) {
 
 // Drops what no later run could use.
 pub fn Archive.prune(edit self, stale_by: Moment) {
+  // A follow-up that's owed a summary is kept, and so are its answers, however old they are.
+  claim every case, follow_up in old @follow_ups {
+    if not follow_up.is_summarized {
+      identical(@follow_ups.get(case), (old @follow_ups).get(case))
+        and every id, _ in follow_up.leads { identical(@answers.get(id), (old @answers).get(id)) }
+    }
+  }
+
   @follow_ups.retain((_, follow_up) => not follow_up.is_summarized)
 
   var held = Set<InquiryId>()
-  for _, follow_up in @follow_ups { held.extend(follow_up.leads.keys()) }
+  for _, follow_up in @follow_ups {
+    for id, _ in follow_up.leads { held.add(id) }
+  }
+
+  // This is why no follow-up's answer is dropped.
+  prove every _, follow_up in @follow_ups {
+    every id, _ in follow_up.leads { held.has(id) }
+  }
+
   @answers.retain((id, answers) => answers.first_at > stale_by or held.has(id))
 }

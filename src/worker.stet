@@ -116,6 +116,10 @@ fn Worker.wind_up(edit self) {
 }
 
 fn Worker.carry_out(edit self, take actions: Actions, rejections: [Message]) {
+  // A follow-up is saved before its report is written, and a message counts as told only after.
+  claim before deliver(_) { last Ledger.save returned _ }
+  claim before Ledger.confirm(_, _) { last deliver returned _ }
+
   Actions { changes, calls: to_make, messages, receipts } = take actions
   @ledger.save(@desk.gate.quotas, changes)
   hand_out(to_make)
