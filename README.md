@@ -15,10 +15,11 @@ The first case is due before the thorough service answers, so it gets a report a
     {"type":"report","case":"C-1","verdict":"suspicious","indicators":[{"kind":"domain","value":"evil.example",…
     {"type":"supplement","case":"C-1","verdict":"malicious","was":"suspicious","indicator":{"kind":"domain",…
 
-The worker runs until its input ends and the last call is over. At SIGTERM or Ctrl-C it reports the
-open cases with what's known. It exits with 1 if it rejected a line, 2 for a bad setup or state
-folder, and 3 if it couldn't read, write or save. The state folder keeps the confidential marks and
-the spent quotas. Open cases aren't saved, so after a crash send the unreported ones again.
+Once its input ends, the worker exits when every case is reported and no call is under way or can
+start. At SIGTERM or Ctrl-C it reports the open cases with what's known. It exits with 1 if it
+rejected a line, 2 for a bad setup or state folder, and 3 if it couldn't read, write or save. The
+state folder keeps the confidential marks, the spent quotas, the answers and the follow-ups, but no
+case's text. Open cases aren't saved, so after a crash send the unreported ones again.
 
 A case's size has no limit, but a huge one delays the others' reports, since none is written while
 it's being read. Tens of megabytes can make them seconds late. After SIGTERM the worker has 5 s to
@@ -32,6 +33,7 @@ Each line of standard input is a JSON object. A line with a mistake or an unknow
 |-|-|
 | `id`, `text` | The case's name, and the text to search. Disguises such as `evil[.]example` are undone |
 | `deadline_seconds` | How long the report may take |
+| `follow_seconds` | How long to go on asking after the report, if at all. See [Follow-ups](#follow-ups) |
 | `priority` | `routine` (the default) or `urgent` |
 | `confidential` | If true, marks every indicator in the case, and the others below |
 | `confidential_names` | A list of domains, addresses, networks, hashes or single words to mark, with one in each item |
@@ -129,6 +131,45 @@ A case's verdict is the worst of its indicators', with `unknown` worse than `har
 `evidence` has what each source says. For `unknown` it also has `why`: `no_record`, `withheld`,
 `timed_out`, `failed`, `quota_exhausted`, `pending`, `not_needed`, or `not_asked` if time ran out.
 
+## Follow-ups
+A case with `follow_seconds` gets its report as usual. Its *follow-up* then goes on asking about the
+unsettled indicators for that long, and brings supplements. Here the thorough service has quota for
+three of the four names, so a later run with no input looks up the last:
+
+    python3 example/services.py & sleep 1
+    echo '{"id":"C-4","deadline_seconds":3,"follow_seconds":86400,"text":"a.example b.example c.example evil.example"}' |
+      tmp/main --setup example --state tmp/followed
+    wait; python3 example/services.py & sleep 5    # the quota has refilled
+    tmp/main --setup example --state tmp/followed < /dev/null
+
+The first run writes the report, and the second the rest:
+
+    {"type":"report","case":"C-4","verdict":"suspicious","indicators":[{"kind":"domain","value":"a.example",…
+    {"type":"supplement","case":"C-4","verdict":"malicious","was":"suspicious","indicator":{"kind":"domain",…
+    {"type":"summary","case":"C-4","ended":"settled","verdict":"malicious","indicators":[{"kind":"domain",…
+
+The `summary` is an up-to-date report, whose `ended` is the first of these that applies:
+
+| `ended` | When |
+|-|-|
+| `settled` | All its verdicts are. That includes one that stays `unknown` because it's withheld or its lookups were given up |
+| `expired` | Its time is over |
+| `stopped` | The input had the line `{"unfollow":"C-4"}` |
+
+That line stops every follow-up with the id, an unreported case's after its report, and is rejected
+if there's none. Supplements may still come after a summary, from a call that was under way or while
+`remember_seconds` lasts, until the worker exits.
+
+**New cases come first.** A call that only follow-ups want goes after every unreported case's. It
+leaves both of the quota's reserves, and one parallel call unless `max_parallel` is 1. A follow-up
+keeps its answers however old they are, and takes a missing one from whichever case gets it.
+
+**Follow-ups outlast a restart,** and their time runs on meanwhile. At its start the worker judges
+each by the present setup and marks, with its saved answers, and writes any supplements and summary
+that are due. After a crash one of those may be repeated.
+
+Taking up 20,000 follow-ups of ten names each takes about 1.5 s and 400 MB, before any case is taken in.
+
 ## Setup
 The setup folder has a config.json, as in [example/](example/config.json), and the files it names.
 
@@ -136,8 +177,8 @@ The setup folder has a config.json, as in [example/](example/config.json), and t
 |-|-|
 | `internal` | The domains and networks that are never sent outside. Private addresses never are |
 | `lists` | Each has a `name`, a `trust` from 1 to 1000, what it `says`, and a `file` with an indicator, a network or a `*.domain` on each line |
-| `services` | Each has a `name`, a `url`, a `trust`, and a `quota` of `calls` in any `per_seconds`, of which the last `reserved_for_urgent` (0) are kept from routine cases |
-| `remember_seconds` | How long an answer is reused, and a reported case can get supplements (3600) |
+| `services` | Each has a `name`, a `url`, a `trust`, and a `quota` of `calls` in any `per_seconds`, of which the last `reserved_for_urgent` (0) are kept from routine cases. Those and `reserved_for_new` (0) more are kept from follow-ups. Together they can't exceed `calls` |
+| `remember_seconds` | How long an answer is reused, even after a restart, and a reported case can get supplements (3600) |
 
 The private addresses are 10.0.0.0/8, 172.16.0.0/12, 192.168.0.0/16 and fc00::/7, and the loopback,
 link-local and unspecified ones. If you use another range, such as 100.64.0.0/10, list it as `internal`.
@@ -160,8 +201,8 @@ The compiler ensures that every request needs a permit, which can't be copied. T
 - A URL's host is judged private just when an indicator with that spelling would be withheld.
   Finding the host, and the rest of the rules for URLs, are only tested.
 - A permit is counted, and is given only if the calls recorded in the last period leave room for it.
-  A routine one leaves the whole reserve, and a paused service gets none. Each makes at most one
-  request, so retries count.
+  A routine one leaves the whole urgent reserve, a follow-up's leaves both reserves, and a paused
+  service gets none. Each makes at most one request, so retries count.
 - A permit is refused only for those reasons or to withhold its indicator, and a call stops counting
   when its period is over. That takes calls to be recorded in order of time, which is only tested.
 - While the worker runs, no service's limit changes, no counted call is taken back, and a request to
@@ -171,26 +212,33 @@ The compiler ensures that every request needs a permit, which can't be copied. T
   shown as unknown. An indicator is harmless only if no missing answer could have made it otherwise,
   and a list of verdicts adds up to harmless only if all of them are. Taking each reply to its own
   lookup, the reason that's shown, and putting a case's report together are only tested.
-- No report that says `unread_link` is harmless. Telling which links are unread, and carrying that
-  to a case's report and its supplements, are only tested.
+- No report or summary that says `unread_link` is harmless. Telling which links are unread, and
+  carrying that to a case's report, supplements and summary, are only tested.
 - Once a verdict counts as settled, no remaining answer could change it, and its inquiry wants no
   more calls. That leaves out a lookup that was given up, which a later case may start over. Taking
   the calls that it had queued off the queues is only tested.
 - In each round of work, the state is saved after the round's lines are taken in and its calls are
   counted, and that save succeeds before any call starts or any report is written. What's saved, and
   reading it back after a crash, are only tested.
+- A lookup counts as a follow-up's just when no unreported case waits for it. A follow-up's call
+  ranks after any unreported case's, and may start only if it leaves a parallel call free, unless
+  there's just one. Keeping track of who waits, and choosing calls by these rules, are only tested.
+- A follow-up's supplement or summary is recorded as told only after its round's output is written.
+  Clearing out the saved state keeps each follow-up that's owed a summary, with all its answers.
+  Making the right messages and records, and judging follow-ups at the start, are only tested.
 
 The rest is only tested, by examples and in these ways:
 
 | What | How |
 |-|-|
-| Sharing, lists, the order of usefulness, retries, deadlines, evidence, supplements and old answers | A referee works out every call and checks every report in generated stories (src/desk_model.tests) |
+| Sharing, lists, the order of usefulness, retries, deadlines, evidence, supplements, old answers, and follow-ups with and without restarts | A referee works out every call and checks every report in generated stories (src/desk_model.tests) |
 | That no part of a secret is sent, however it's spelled or mail breaks it | Drawn spellings go through the whole program to a fake service (src/spellings.tests) |
 | That a mark is refused or holds in full, even on a damaged line | Marks put together into lists and ranges (src/secrecy.tests), and drawn slips (src/cases.tests) |
 | What a confidential case marks | Each kind of name in each kind of place (src/cases.tests) |
 | The rules for URLs and unread links | Generated texts whose parts are known (src/private_urls.tests, src/unread_links.tests) |
 | What outlasts a restart | Generated runs (src/ledger.tests), and simulated crashes and failing disks (src/main.tests) |
-| Load | test/run.py sends the built worker 20,000 cases at once |
+| Load | test/run.py sends the built worker 20,000 cases at once, and times new cases while 20,000 follow-ups wait |
 
-That no more of a service's calls end than have started, and that a case or an inquiry is kept while
-something refers to it, are checked at run time. The worker stops if either is false.
+That no more of a service's calls end than have started, and that a case, an inquiry or a saved
+follow-up is kept while something refers to it, are checked at run time. The worker stops if either
+is false.
