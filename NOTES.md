@@ -1,7 +1,11 @@
 # Notes
 
 ## Open questions about the spec
-None.
+- May a parent be sent if it's a piece of a secret, as `merger.example` is when only
+  `deal.merger.example` is marked? The ticket has parents looked up like other indicators, but rules
+  1, 10 and 13 outrank it. So for now it's listed and judged by the lists, but withheld.
+- Should a confidential case mark its parents? It does for now, since it marks all its indicators.
+  That hides every name under them for good, even under a shared host's domain.
 
 ## Rules that must always hold
 1. Nothing that's marked confidential or is under an internal domain is ever sent outside, however
@@ -22,6 +26,8 @@ None.
 12. A follow-up never spends a reserved call, or goes ahead of an unreported case.
 13. A follow-up never sends what has since been marked or made internal.
 14. A case's text is never saved.
+15. A harmless parent never makes the name under it, or its case, look safer.
+16. A case that doesn't ask for parents has just the indicators that are found in its text.
 
 ## Other rules
 
@@ -73,6 +79,13 @@ None.
 - A name that's marked while it waits is shown as `withheld` once its turn comes or another case mentions it. Until then a report gives the reason that it was waiting.
 - A withheld service counts as a missing answer, so a list has to outweigh all the services to make an internal name harmless.
 - The log never names an indicator.
+
+### Parents
+- Only a name that the report lists gives a parent. So the extra names that a confidential case marks give none, and a parent never makes a link count as read.
+- A rejected confidential line marks its parents too, unless its `parents` is missing or begins as false, null, no or 0 does.
+- A parent is *cut from a secret* if, in each of the case's names that gives it, a marked or internal name runs across the dot before it. One that begins with a number counts as cut from any withheld address that the name spells out.
+- No call starts for a case's parent that's cut from a secret, even if the mark comes later or the worker restarts. That doesn't mark the parent, so another case may still look it up.
+- A case doesn't wait for such a parent, even if a call is under way, but gets the answers that the shared lookup has or brings. If the mark comes while it waits, it stops when the parent's turn comes.
 
 ### Spending calls
 - Each indicator has its own verdict, and asking stops for each by itself. One malicious indicator doesn't stop the lookups for the rest of its case.
