@@ -11,6 +11,9 @@ const max_label_bytes = 63
 const label_bytes = ascii_set_where(c => c is 'a'..='z' | '0'..='9' | '-' | '_')
 pub const joiners = ascii_set("-_")
 
+// A country's names may be registered under these, as in example.co.uk.
+const second_levels: List<Text> = ["ac", "co", "com", "edu", "gov", "net", "org"]
+
 pub type Kind = address | domain | hash
 
 pub Kind is Json
@@ -30,6 +33,18 @@ pub fn Indicator.parse(text: Str) -> Indicator? {
 
 pub fn Indicator.address(self) -> addr.Addr? {
   if @kind is :address { addr.parse(@value) } else { none }
+}
+
+// Returns a guess at the domain that a longer name's owner registered.
+pub fn Indicator.parent(self) -> Indicator? {
+  if @kind is not :domain { return none }
+
+  labels = @value.split('.').list()
+  [.., second, last] = labels else return none
+  kept = if last.size == 2 and second_levels.has(second) { 3 } else { 2 }
+  if labels.size <= kept { return none }
+
+  Indicator { kind: :domain, value: labels.last_items(kept).join(".") }
 }
 
 // Removes the differences that a resolver ignores: case, compatibility forms such as full-width

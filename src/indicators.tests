@@ -54,3 +54,26 @@ test "every wrapping of an IPv4 address is that address, but for :: and ::1" (dr
     expect read("::1:{ending}").starts_with("address ::1:")
   }
 }
+
+fn parent_of(text: Str) -> Text {
+  indicator = Indicator.parse(text) else panic("the indicator is valid")
+  parent = indicator.parent() else return "nothing"
+  expect Indicator.parse(parent.value) == parent and parent.parent() is none
+  parent.value
+}
+
+test "a domain's parent is its last two labels" {
+  parent = each("evil.example", "example.de", "co.example", "com.org", "me.uk", "co.xn--p1ai")
+  expect parent_of(each("www.", "x7f3.login.", "co.") + parent) == parent
+  expect parent_of(parent) == "nothing"
+}
+
+test "under a country's second level it's the last three" {
+  ending = each("ac", "co", "com", "edu", "gov", "net", "org") + each(".uk", ".au")
+  expect parent_of(each("www", "a.b") + ".example.{ending}") == "example.{ending}"
+  expect parent_of("example.{ending}") == "nothing" and parent_of(ending) == "nothing"
+}
+
+test "an address or a hash has no parent" {
+  expect parent_of(each("203.0.113.9", "2001:db8::1", "a".repeat(32))) == "nothing"
+}
