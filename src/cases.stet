@@ -3,6 +3,7 @@ import json { Json }
 import time
 import ./extraction { Reading }
 import ./indicators { Indicator }
+import ./parents
 import ./quotas { Priority }
 import ./salvage
 import ./secrecy { Mark, Secrets }
@@ -31,6 +32,7 @@ data Written {
   deadline_seconds: TimeAllowed,
   follow_seconds: TimeAllowed? = none,
   text: Text,
+  parents: Bool = false,
   confidential: Bool = false,
   confidential_names: List<Text> = [],
 }
@@ -53,7 +55,7 @@ pub fn parse(line: [u8], secrets: Secrets) -> Arrival {
 
   // This is strict, or a misspelled "confidential" would go unnoticed.
   written = json.decode_strict<Written>(line) catch e {
-    request = json.decode_strict<Unfollow>(line) catch _ { return reject(line, "{e}") }
+    request = json.decode_strict<Unfollow>(line) catch _ { return reject(line, reason_for(e)) }
     return Arrival { marks: [], outcome: :unfollow(request.unfollow) }
   }
 
@@ -70,8 +72,9 @@ pub fn parse(line: [u8], secrets: Secrets) -> Arrival {
     host => not written.confidential and (secrets.hides_host(host) or own.hides_host(host)),
   )
 
+  listed = if written.parents { parents.add_to(found) } else { found }
   marks = if written.confidential {
-    marks_of(Set.of(found + extraction.mentions(written.text)).keys()) + named
+    marks_of(Set.of(listed + extraction.mentions(written.text)).keys()) + named
   } else {
     named
   }
@@ -80,12 +83,18 @@ pub fn parse(line: [u8], secrets: Secrets) -> Arrival {
     id: written.id,
     priority: written.priority,
     time_allowed: written.deadline_seconds,
-    indicators: found,
+    indicators: listed,
     has_unread_link,
     follow_for: written.follow_seconds,
   }
 
   Arrival { marks, outcome: :accepted(case) }
+}
+
+// The library has other words for a null.
+fn reason_for(mistake: json.Error) -> Text {
+  is_bad_parents = mistake.path == "parents" and mistake.cause is :invalid
+  if is_bad_parents { `"parents": must be true or false` } else { "{mistake}" }
 }
 
 fn marks_of(found: [Indicator]) -> List<Mark> { found.map(indicator => :name(indicator.value)) }

@@ -210,3 +210,36 @@ test "what may be a password or a column is marked as a column" {
   names = marked(`{"id":"C-1","deadline_seconds":5,` + "{fields}}")
   expect ["a.test", "b.test", "c.test"].all(name => names.has(name))
 }
+
+// ## Parents
+
+fn line_with(text: Str, more: Str) -> Text {
+  `{"id":"C-1","deadline_seconds":5,"text":` + "{json.quote(text)}{more}}"
+}
+
+test "`parents` is true or false" {
+  value = each("null", "1", `"true"`, "[]", "\{}")
+  expect read(line_with("a.test", `,"parents":` + value)).outcome
+    == :rejected(Rejection { case: "C-1", reason: `"parents": must be true or false` })
+}
+
+test "a confidential case marks its parents just if it asks for them, even if it's rejected" {
+  more = `,"confidential":true` + each("", `,"extra":1`, ",")
+  text = "https://deal.merger.test/www.other.test"
+  names: List<Text> = ["deal.merger.test", "www.other.test"]
+  expect marked(line_with(text, each("", `,"parents":false`) + more)) == names
+  expect Set.of(marked(line_with(text, `,"parents":` + each("true", `"yes"`) + more)))
+    == Set.of(names + ["merger.test"])
+}
+
+test "asking for parents marks nothing" {
+  expect marked(line_with("a.b.test", `,"parents":true,"confidential_names":["a.b.test"]`))
+    == ["a.b.test"]
+}
+
+test "a name that isn't taken from a URL gives no parent, and a link stays unread" {
+  text = "https://10.0.0.5/a,x.ann.lee https://y.bob.lee@www.good.test.恶意.cn/z.other.test"
+  expect read(line_with(text, `,"parents":true`)).outcome is :accepted(case)
+    and case.indicators.map(each => each.value) == ["10.0.0.5", "www.good.test", "good.test"]
+    and case.has_unread_link
+}

@@ -3,6 +3,7 @@
 import json
 import ./extraction
 import ./indicators
+import ./parents
 import ./secrecy { Mark }
 
 const between_marks = ascii_set(" \t\r\n,;|")
@@ -13,8 +14,11 @@ pub fn marks_in(line: [u8]) -> List<Mark> {
 
   // A stray quotation mark leaves no way to tell where the text ends, so all of the line counts.
   if values_of("confidential", pieces).any(at => is_set(pieces[at..])) {
+    has_parents = values_of("parents", pieces).any(at => is_set(pieces[at..]))
     for piece in pieces {
-      marks.extend(extraction.mentions(piece).map(found => Mark.name(found.value)))
+      var mentioned = extraction.mentions(piece)
+      if has_parents { mentioned += parents.add_to(extraction.extract(piece)) }
+      marks.extend(mentioned.map(found => Mark.name(found.value)))
     }
   }
 

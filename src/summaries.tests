@@ -175,3 +175,122 @@ test "a follow-up may be refused, end at once or expire" {
     )
   )
 }
+
+// ## Parents
+
+fn with_lists_of_parents(scene: fn()) {
+  with_first_setup(() => {
+    write_file("setup/known.txt", "good.example\nwww.good.example\nsafe.evil.example\n")
+    write_file("setup/blocked.txt", "evil.example\nbad.good.example\n")
+    scene()
+  })
+}
+
+fn case_with_parents(id: Str, text: Str, more: Str = "") -> Text {
+  object("'id':'{id}','deadline_seconds':0.5,'parents':true,'text':'{text}'{more}")
+}
+
+fn unasked(value: Str, kind: Str = "domain") -> Text {
+  object(
+    "'kind':'{kind}','value':'{value}','verdict':'unknown','evidence':[{silence("quota_exhausted")}]"
+  )
+}
+
+test "only a case that asks for parents gets them" {
+  with_lists_of_parents(
+    () => check_run(
+      [
+        `{"id":"AQ","deadline_seconds":0.5,"parents":"yes","text":"www.good.example"}`,
+        case_with_parents("AF", "hxxps://x7f3.login.Evil[.]example/a"),
+        `{"id":"AG","deadline_seconds":1,"text":"x7f3.login.evil.example"}`,
+        `{"id":"AH","deadline_seconds":1.5,"parents":false,"text":"x7f3.login.evil.example"}`,
+      ],
+      [
+        `{"type":"rejection","line":1,"case":"AQ","reason":"\"parents\": must be true or false"}`,
+        report("AF", [unknown("x7f3.login.evil"), blocked("evil")], "malicious"),
+        report("AG", [unknown("x7f3.login.evil")]),
+        report("AH", [unknown("x7f3.login.evil")]),
+      ],
+      exit_code: 1,
+    )
+  )
+}
+
+test "a report has each parent once, in its place" {
+  md5 = "44d88612fea8a8f36de82e1278abb02f"
+  mixed = [
+    unknown("a.one"),
+    unknown("one"),
+    unasked("203.0.113.9", "address"),
+    unknown("b.one"),
+    unknown("c.two"),
+    unasked(md5, "hash"),
+    unknown("two"),
+  ]
+  national = "a.b.example.co.uk example.co.uk example.com.au gov.uk www.example.de example.de"
+    + " m.shop.co.example co.example"
+  with_lists_of_parents(
+    () => check_run(
+      [
+        case_with_parents(
+          "AI",
+          "a.one.example 203.0.113.9 b.one.example c.two.example {md5} two.example",
+        ),
+        case_with_parents(
+          "AJ",
+          "a.b.example.co.uk example.com.au gov.uk www.example.de m.shop.co.example",
+        ),
+      ],
+      [report("AI", mixed), report("AJ", national.words().map(name => unasked(name)))],
+    )
+  )
+}
+
+test "a parent can make a case worse, but never safer" {
+  with_lists_of_parents(
+    () => check_run(
+      [
+        case_with_parents("AK", "www.good.example"),
+        case_with_parents("AL", "bad.good.example"),
+        case_with_parents("AM", "safe.evil.example"),
+        case_with_parents("AN", "new.good.example"),
+      ],
+      [
+        report("AK", [known("www.good"), known("good")], "harmless"),
+        report("AL", [blocked("bad.good"), known("good")], "malicious"),
+        report("AM", [known("safe.evil"), blocked("evil")], "malicious"),
+        report("AN", [unknown("new.good"), known("good")]),
+      ],
+    )
+  )
+}
+
+test "two names share their parent's call" {
+  with_lists_of_parents(() => {
+    set_up(`"calls":3`)
+    check_run(
+      [case_with_parents("AO", "ann@a.one.example https://b.one.example/x")],
+      [report("AO", ["a.one", "one", "b.one"].map(name => unknown(name, "failed")))],
+    )
+  })
+}
+
+const for_a_day = ",'follow_seconds':86400"
+
+test "a parent is followed up after a restart" {
+  with_lists_of_parents(() => {
+    check_run(
+      [case_with_parents("AP", "cdn.late.example", for_a_day)],
+      [report("AP", [unknown("cdn.late"), unknown("late")])],
+    )
+
+    write_file("setup/blocked.txt", "late.example\n")
+    check_run(
+      [`{"unfollow":"AP"}`],
+      [
+        supplement("AP", "malicious", blocked("late")),
+        summary("AP", "stopped", [unknown("cdn.late"), blocked("late")], "malicious"),
+      ],
+    )
+  })
+}
