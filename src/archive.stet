@@ -4,6 +4,7 @@ import json { Json }
 import time
 import ./backlogs { InquiryId }
 import ./indicators { Indicator }
+import ./parents
 import ./quotas { Priority }
 import ./verdicts { Opinion, Verdict }
 import ./waiters { CaseNumber }
@@ -20,6 +21,7 @@ pub data FollowUp {
   has_unread_link: Bool,
   is_unfollowed: Bool,
   is_summarized: Bool = false,
+  parents: parents.Origins = Map(),
 }
 
 // `told` has the last verdict that the case is known to have been told, and then any that it may

@@ -15,6 +15,7 @@ pub data Case {
   indicators: List<Indicator>,
   has_unread_link: Bool,
   follow_for: Duration? = none,
+  parents: parents.Origins = Map(),
 }
 
 pub data Rejection { case: Text?, reason: Text }
@@ -86,6 +87,7 @@ pub fn parse(line: [u8], secrets: Secrets) -> Arrival {
     indicators: listed,
     has_unread_link,
     follow_for: written.follow_seconds,
+    parents: if written.parents { parents.origins(found) } else { Map() },
   }
 
   Arrival { marks, outcome: :accepted(case) }

@@ -10,8 +10,9 @@ import ./gate { Gate, Permit }
 import ./indicators { Indicator }
 import ./inquiries { Inquiry, Profile, Reply }
 import ./lists { KnownList }
+import ./parents
 import ./quotas { Tier }
-import ./reports { Ending, Message, Report, Supplement }
+import ./reports { Ending, Finding, Message, Report, Supplement }
 import ./secrecy { Mark, Secrets }
 import ./verdicts { Verdict }
 import ./waiters { CaseNumber, Waiter }
@@ -33,6 +34,7 @@ type CaseFile {
   waiter: Waiter,  // for its report, and then for its follow-up
   inquiries: List<InquiryId>,
   unsettled: Set<InquiryId>,
+  parents: parents.Origins,
   has_unread_link: Bool,
   follow_for: Duration?,  // none once it has had its summary
   is_reported: Bool = false,
@@ -112,6 +114,7 @@ pub fn Desk.accept(edit self, case: Case) {
     waiter,
     inquiries: ids,
     unsettled: Set.of(ids),
+    parents: case.parents,
     has_unread_link: case.has_unread_link,
     follow_for: case.follow_for,
   })
@@ -121,11 +124,15 @@ pub fn Desk.accept(edit self, case: Case) {
 
   var changed = copy ids
   for id in ids {
-    @reconsider_quotas(id, case.priority.tier())
-    now = @now
-    edit inquiry = @inquiry(id)
-    inquiry.followers.add(number)
-    inquiry.add_waiter(waiter, now)
+    @inquiry(id).followers.add(number)
+    if @keeps_inside(number, id) {
+      @file(number).unsettled.swap_remove(id)
+    } else {
+      @reconsider_quotas(id, case.priority.tier())
+      now = @now
+      @inquiry(id).add_waiter(waiter, now)
+    }
+
     if not @gate.secrets.hides(@inquiry(id).indicator) { continue }
 
     @inquiry(id).withhold()
@@ -380,9 +387,19 @@ fn Desk.stop_waiting(edit self, number: CaseNumber, id: InquiryId) {
   @file(number).unsettled.swap_remove(id)
 }
 
+// A case doesn't wait for a parent that's cut from a secret, so no call starts for its sake. The
+// inquiry itself isn't withheld, since another case may have the same domain openly.
+fn Desk.keeps_inside(self, number: CaseNumber, id: InquiryId) -> Bool {
+  parents.is_cut_from_secret(@inquiry(id).indicator.value, @file(number).parents, @gate.secrets)
+}
+
+fn Desk.finding(self, number: CaseNumber, id: InquiryId) -> Finding {
+  reports.finding(@inquiry(id), is_withheld: @keeps_inside(number, id))
+}
+
 fn Desk.draw_up(self, number: CaseNumber, ended: Ending? = none) -> Report {
   file = @file(number)
-  findings = file.inquiries.map(id => reports.finding(@inquiry(id)))
+  findings = file.inquiries.map(id => @finding(number, id))
   Report(file.id, findings, file.has_unread_link, ended)
 }
 
@@ -417,7 +434,7 @@ fn Desk.case_verdict(self, number: CaseNumber) -> Verdict {
 }
 
 fn Desk.tell(edit self, number: CaseNumber, case_verdict: Verdict, id: InquiryId, was: Verdict) {
-  indicator = reports.finding(@inquiry(id))
+  indicator = @finding(number, id)
   if @file(number).follow_for is not none {
     @changes.push(:telling(number, id, indicator.verdict))
     @receipts.push(:supplement(number, id, indicator.verdict))

@@ -29,6 +29,25 @@ fn Bench.add(
   @desk.accept(Case { id, priority, time_allowed, indicators, has_unread_link: false, follow_for })
 }
 
+fn Bench.add_with_parents(
+  edit self,
+  id: Str,
+  text: Str,
+  priority: Priority = :routine,
+  follow_for: Duration? = none,
+) {
+  found = extraction.extract(text)
+  @desk.accept(Case {
+    id,
+    priority,
+    time_allowed: 1m,
+    indicators: parents.add_to(found),
+    has_unread_link: false,
+    follow_for,
+    parents: parents.origins(found),
+  })
+}
+
 // Returns the calls that this step started, such as "alpha a.test, beta b.test".
 fn Bench.step(edit self) -> Text {
   Actions { calls, messages, .. } = take @desk.step()
@@ -401,4 +420,49 @@ test "a follow-up that ends when its marked name's turn comes is forgotten in th
   bench.desk.mark(:name("a.test"))
   expect bench.step() == "" and bench.news() == "F settled: unknown (withheld)"
   expect bench.desk.remembers_nothing()
+}
+
+// ## Parents
+
+test "cases share a parent's lookup, and its late answer brings each a supplement" {
+  var bench = Bench([service("alpha", 100, hourly)])
+  bench.add_with_parents("P", "a.evil.test")
+  bench.add_with_parents("Q", "b.evil.test")
+  bench.add("plain", "a.evil.test")
+  bench.add("named", "evil.test")
+  expect bench.step() + bench.wait(1m) == "alpha evil.test" and bench.news().count("unknown") == 4
+  expect bench.reply("alpha evil.test", :answer(:malicious)) == ""
+  expect bench.news()
+    == ["P", "Q", "named"].map(id => "{id} now malicious: evil.test was unknown").join(", ")
+}
+
+test "a harmless parent doesn't stop the asking about the name under it" {
+  var bench = Bench([service("alpha", 100)])
+  bench.add("named", "good.test")
+  expect bench.step() + bench.reply("alpha good.test", :answer(:harmless)) == "alpha good.test"
+  bench.add_with_parents("P", "new.good.test")
+  expect bench.step() + bench.reply("alpha new.good.test", :refused) == "alpha new.good.test"
+  expect bench.news() == "named harmless (harmless), P unknown (failed harmless)"
+}
+
+test "a parent that's cut from a secret is sent only for a case that has it openly" {
+  var bench = Bench([service("alpha", 100)])
+  bench.desk.mark(:name("deal.merger.test"))
+  bench.add_with_parents("S", "deal.merger.test", follow_for: 1h)
+  expect bench.step() == ""
+  expect bench.news() == "S unknown (withheld withheld), S settled: unknown (withheld withheld)"
+
+  bench.add("N", "merger.test")
+  expect bench.step() + bench.reply("alpha merger.test", :answer(:malicious)) == "alpha merger.test"
+  expect bench.news() == "S now malicious: merger.test was unknown, N malicious (malicious)"
+  expect bench.wait(memory) == "" and bench.desk.remembers_nothing()
+}
+
+test "a follow-up goes on without a parent that's cut from a secret" {
+  var bench = Bench([service("alpha", 100)])
+  bench.desk.mark(:name("deal.merger.test"))
+  bench.add_with_parents("S", "deal.merger.test corp.test.evil.test", follow_for: 1h)
+  expect bench.step() + bench.wait(2m) + bench.reply("alpha evil.test", :refused)
+    == "alpha evil.test"
+  expect bench.news().ends_with("S settled: unknown (withheld withheld withheld failed)")
 }

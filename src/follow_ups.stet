@@ -13,6 +13,8 @@ fn Desk.follow(edit self, number: CaseNumber, until: MonotonicTime) {
 
   (waiter, now) = (@file(number).waiter, @now)
   for id in copy @file(number).inquiries {
+    if @keeps_inside(number, id) { continue }
+
     @inquiry(id).add_follow_up(waiter, now)
     if not @is_settled(id) { @review(id) }
   }
@@ -92,7 +94,9 @@ fn Desk.end_if_due(edit self, number: CaseNumber) {
 
   // A later case may have unsettled a verdict, by starting a failed lookup over.
   if @file(number).unsettled.is_empty() {
-    @file(number).unsettled = Set.of(@file(number).inquiries.filter(id => not @is_settled(id)))
+    awaited =
+      @file(number).inquiries.filter(id => not (@is_settled(id) or @keeps_inside(number, id)))
+    @file(number).unsettled = Set.of(awaited)
   }
 
   file = @file(number)

@@ -1,5 +1,9 @@
 // Adds each name's parent domain to a case's indicators.
 import ./indicators { Indicator }
+import ./secrecy { Secrets }
+
+// Each domain that a case has only as a parent, with the names that give it.
+pub type Origins = Map<Text, List<Text>>
 
 // A parent comes straight after the first name that gives it, unless it was found itself.
 pub fn add_to(found: [Indicator]) -> List<Indicator> {
@@ -10,4 +14,21 @@ pub fn add_to(found: [Indicator]) -> List<Indicator> {
   }
 
   listed
+}
+
+pub fn origins(found: [Indicator]) -> Origins {
+  var given = Origins()
+  own = Set.of(found)
+  for name in found {
+    if name.parent() is some(parent) and not own.has(parent) {
+      given.get_or_insert(parent.value, []).push(name.value)
+    }
+  }
+
+  given
+}
+
+// Returns whether a case has this domain only because a secret was cut in two.
+pub fn is_cut_from_secret(domain: Str, given: Origins, secrets: Secrets) -> Bool {
+  given.get(domain) is some(names) and names.all(name => secrets.is_cut_by(domain, name))
 }

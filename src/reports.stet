@@ -54,20 +54,22 @@ pub fn Report.new(
   Report { case, ended, verdict, indicators: findings, unread_link: has_unread_link }
 }
 
-pub fn finding(inquiry: Inquiry) -> Finding {
+// `is_withheld` is for an indicator that this case may not ask about, though others may.
+pub fn finding(inquiry: Inquiry, is_withheld: Bool = false) -> Finding {
   claim result.verdict == inquiry.tally().verdict()
 
   tally = inquiry.tally()
   listed = inquiry.listings.map(listing => Evidence { source: listing.list, says: listing.says })
+  asked = inquiry.lookups.filter_map(lookup => evidence(lookup, tally.is_settled(), is_withheld))
   Finding {
     kind: inquiry.indicator.kind,
     value: inquiry.indicator.value,
     verdict: tally.verdict(),
-    evidence: listed + inquiry.lookups.filter_map(lookup => evidence(lookup, tally.is_settled())),
+    evidence: listed + asked,
   }
 }
 
-fn evidence(lookup: Lookup, is_settled: Bool) -> Evidence? {
+fn evidence(lookup: Lookup, is_settled: Bool, is_withheld: Bool) -> Evidence? {
   claim (result is none) == (lookup.progress is :inapplicable)
 
   // A service says just what it answered. If it didn't answer, it says "unknown", with a reason.
@@ -85,6 +87,7 @@ fn evidence(lookup: Lookup, is_settled: Bool) -> Evidence? {
     :answered(:unknown) => :no_record
     :answered(says) => return Evidence { source, says }
     :withheld => :withheld
+    :waiting(_) if is_withheld => :withheld
     :running => :pending
     :waiting(_) | :given_up(_) => match lookup.setback {
       some(:timed_out) => :timed_out

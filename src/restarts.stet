@@ -40,6 +40,7 @@ fn Desk.reopen(edit self, number: CaseNumber, saved: FollowUp) {
     waiter: Waiter { case: number, priority: saved.priority, deadline: end },
     inquiries: saved.leads.keys(),
     unsettled: Set(),
+    parents: saved.parents,
     has_unread_link: saved.has_unread_link,
     follow_for: saved.seconds,
     is_reported: true,
@@ -74,6 +75,7 @@ fn Desk.save_follow_up(edit self, number: CaseNumber, time: Duration) {
     leads: Map.of(file.inquiries, id => {
       (id, Lead { indicator: @inquiry(id).indicator, told: [@verdict(id)] })
     }),
+    parents: file.parents,
     has_unread_link: file.has_unread_link,
     is_unfollowed: file.is_unfollowed,
   }

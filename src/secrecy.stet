@@ -128,6 +128,24 @@ fn Secrets.hides_address(self, address: addr.Addr) -> Bool {
     or @networks.any(network => network.contains(address))
 }
 
+// Returns whether a name's parent has a piece of one of its secrets, which `hides` wouldn't
+// recognize: "merger.test" has most of "deal.merger.test". But "corp.test.evil.test" has its secret
+// wholly in front, and its parent gives nothing away.
+pub fn Secrets.is_cut_by(self, parent: Str, name: Str) -> Bool {
+  if has_name_across(@names, name.bytes, dot: name.size - parent.size - 1) { return true }
+
+  if indicators.unicode_name(name) is some(readable) {
+    dot = readable.size - (indicators.unicode_name(parent)?.size else parent.size) - 1
+    if has_name_across(@names, readable.bytes, dot)
+        or has_name_across(@unicode_names, readable.bytes, dot) {
+      return true
+    }
+  }
+
+  first_word = parent.cut('.').0.cut_in(indicators.joiners).0
+  first_word.parse_digits(10) is not none and @hides_address_in(name)
+}
+
 // This is the least that a mark has to hide: itself, what's under it, or what's in its network.
 pub spec fn covers(mark: Mark, indicator: Indicator) -> Bool {
   match mark {
@@ -181,6 +199,17 @@ fn has_name_in(names: Set<List<u8>>, value: [u8]) -> Bool {
   for start in 0..value.size {
     if not is_break(value, start - 1) { continue }
     for end in start + 1..=value.size {
+      if is_break(value, end) and names.has(value[start..end]) { return true }
+    }
+  }
+
+  false
+}
+
+fn has_name_across(names: Set<List<u8>>, value: [u8], dot: Int) -> Bool {
+  for start in 0..dot {
+    if not is_break(value, start - 1) { continue }
+    for end in dot + 1..=value.size {
       if is_break(value, end) and names.has(value[start..end]) { return true }
     }
   }

@@ -294,3 +294,28 @@ test "a parent is followed up after a restart" {
     )
   })
 }
+
+test "a secret's parent is withheld, but still judged by the lists" {
+  marking = each(",'confidential':true", ",'confidential_names':['ann.evil.example']")
+  inside = ["ann.evil", "db.corp", "corp"].map(name => unknown(name, "withheld"))
+  evil = blocked("evil").replace("not_needed", "withheld")
+  with_lists_of_parents(() => {
+    check_run(
+      [case_with_parents("S", "ann.evil.example db.corp.example", marking)],
+      [report("S", [inside[0], evil, inside[1], inside[2]], "malicious")],
+    )
+  })
+}
+
+test "a follow-up doesn't send the parent of a name that has since been made internal" {
+  names = ["db.lab.acme", "acme"]
+  with_lists_of_parents(() => {
+    check_run(
+      [case_with_parents("S", "db.lab.acme.example", for_a_day)],
+      [report("S", names.map(name => unknown(name)))],
+    )
+
+    set_up(`"calls":9`, internal: `"lab.acme.example"`)
+    check_run([], [summary("S", "settled", names.map(name => unknown(name, "withheld")))])
+  })
+}
