@@ -330,6 +330,13 @@ fn Desk.start_calls(edit self, service: Size, edit calls: List<Call>) {
     tier = @inquiry(id).tier()
     if not @services[service].has_free_slot(@gate.quotas[service].running, tier) { return }
 
+    // The name under a parent may have been marked while it waited.
+    sponsor = @inquiry(id).sponsor() else panic("a wanted service has a case waiting for it")
+    if @keeps_inside(sponsor, id) {
+      @withdraw(sponsor, id)
+      continue
+    }
+
     match take @gate.request(service, @inquiry(id).indicator, tier) {
       :granted(permit) => {
         @start(id, service)
@@ -391,6 +398,19 @@ fn Desk.stop_waiting(edit self, number: CaseNumber, id: InquiryId) {
 // inquiry itself isn't withheld, since another case may have the same domain openly.
 fn Desk.keeps_inside(self, number: CaseNumber, id: InquiryId) -> Bool {
   parents.is_cut_from_secret(@inquiry(id).indicator.value, @file(number).parents, @gate.secrets)
+}
+
+// Has a case or its follow-up do without an inquiry that isn't settled.
+fn Desk.withdraw(edit self, number: CaseNumber, id: InquiryId) {
+  waiter = @file(number).waiter
+  @inquiry(id).remove_follow_up(waiter)
+  @stop_waiting(number, id)
+  @review(id)
+  if @file(number).is_reported {
+    @end_if_due(number)
+  } else if @file(number).unsettled.is_empty() {
+    @report(number)
+  }
 }
 
 fn Desk.finding(self, number: CaseNumber, id: InquiryId) -> Finding {

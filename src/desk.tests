@@ -1,3 +1,4 @@
+import random
 import ./extraction
 import ./quotas { Limit, Priority, Quota }
 
@@ -465,4 +466,87 @@ test "a follow-up goes on without a parent that's cut from a secret" {
   expect bench.step() + bench.wait(2m) + bench.reply("alpha evil.test", :refused)
     == "alpha evil.test"
   expect bench.news().ends_with("S settled: unknown (withheld withheld withheld failed)")
+}
+
+test "a parent isn't sent once the name under it is marked, by a case or by its follow-up" {
+  var bench = Bench([Profile { ..service("alpha", 100), max_parallel: 1 }])
+  bench.add_with_parents("S", "a.test deal.merger.test", follow_for: 1h)
+  expect bench.step() + bench.wait(each(0s, 2m)) == "alpha a.test"
+  bench.desk.mark(:name("deal.merger.test"))
+  expect bench.reply("alpha a.test", :refused) == ""
+  expect bench.news().ends_with("S settled: unknown (failed withheld withheld)")
+  expect bench.wait(memory) == "" and bench.desk.remembers_nothing()
+}
+
+test "an urgent case whose name is marked doesn't get a routine one's call out of the reserve" {
+  var bench = Bench([service("alpha", 100, only_for_urgent)])
+  bench.add("N", "merger.test", time_allowed: 1s)
+  bench.add_with_parents("S", "deal.merger.test", :urgent)
+  bench.desk.mark(:name("deal.merger.test"))
+  expect bench.step() + bench.wait(1s) == ""
+  expect bench.news() == "S unknown (withheld withheld), N unknown (quota_exhausted)"
+}
+
+// A case of one name, which is p.test or is under it.
+data Asker { name: Text, priority: Priority, is_followed: Bool, is_reported: Bool = false }
+
+// Brings the cases up to date with what has been said, and drops those that have had their last
+// word.
+fn Bench.tell(edit self, edit askers: Map<Text, Asker>, marked: Set<Text>) {
+  for message in replace(edit @said, []) {
+    (:report(report) | :summary(report)) = message else continue
+    edit asker = askers.get(report.case) else panic("a case gets one report and one summary")
+    expect asker.is_reported == (message is :summary(_))
+    expect marked.has(asker.name) or not evidence_of(report.indicators).contains("withheld")
+    asker.is_reported = true
+    if message is :summary(_) or not asker.is_followed { askers.swap_remove(report.case) }
+  }
+}
+
+test "however marks and cases come, each call for a parent is one that an open name may have" (
+  seed: u64,
+) {
+  var rng = random.new(seed), askers = Map<Text, Asker>(), marked = Set<Text>()
+  var bench = Bench([
+    service("reserved", 90, only_for_urgent),
+    Profile { ..service("scarce", 60, Limit { calls: 1, per_seconds: 2m }), max_parallel: 1 },
+  ])
+  for turn in 0..60 {
+    name = ["p.test", "a.p.test", "b.p.test", "c.p.test", "d.p.test", "e.p.test"][rng.below(6)]
+    match rng.below(8) {
+      0..=2 => {
+        asker = Asker { name, priority: Priority.all[rng.below(2)], is_followed: rng.below(2) == 0 }
+        bench.add_with_parents(
+          "{turn}",
+          name,
+          asker.priority,
+          if asker.is_followed { 1h } else { none },
+        )
+        askers["{turn}"] = asker
+        continue
+      }
+      3 if name != "p.test" => {
+        bench.desk.mark(:name(name))
+        marked.add(name)
+      }
+      4 | 5 if not bench.running.is_empty() => {
+        call = bench.running.remove(0)
+        reply: Reply = if rng.below(3) == 0 { :answer(:malicious) } else { :timed_out }
+        bench.desk.record(Outcome { inquiry: call.inquiry, service: call.permit.service, reply })
+      }
+      else => bench.desk.advance(bench.desk.now + [2s, 40s, memory][rng.below(3)])
+    }
+
+    started = bench.step()
+    bench.tell(edit askers, marked)
+    open = askers.values().filter(asker => not marked.has(asker.name))
+    if started.contains("scarce p.test") { expect not open.is_empty() }
+    if started.contains("reserved p.test") {
+      expect open.any(asker => asker.priority is :urgent and not asker.is_reported)
+    }
+  }
+
+  _ = bench.step() + bench.wait(2h)
+  bench.tell(edit askers, marked)
+  expect askers.is_empty()
 }

@@ -225,6 +225,9 @@ pub fn Inquiry.tier(self) -> Tier {
   if @waiters.is_empty() { :follow_up } else { @waiters.priority().tier() }
 }
 
+// Returns a case that would be allowed a call of this tier by itself.
+pub fn Inquiry.sponsor(self) -> CaseNumber? { @waiters.most_pressing() else @follow_ups.first() }
+
 // ## Choosing whom to ask
 
 // Services are asked one at a time, since each answer may make the rest needless. One that's out

@@ -571,6 +571,30 @@ test "changes without their archive stop the worker" {
   })
 }
 
+// ## Parents
+
+const with_parents = `,"parents":true`
+
+test "no piece of a secret is sent as a parent, whenever and however it's marked" {
+  marking = each(
+    case_line("M", "deal.secret.test", more: `,"confidential":true`),
+    case_line("M", "", more: `,"confidential_names":["deal.secret.test"]`),
+  )
+  asking = case_line("P", "www.deal.secret.test corp.test.evil.test", more: with_parents)
+  input = each(marking + asking, asking + marking)
+  with_worker(() => {
+    expect news(input) == ["M unknown", "P malicious"] and asked() == ["alpha evil.test"]
+  })
+}
+
+test "a confidential case's parent stays inside after a restart" {
+  with_worker(() => {
+    expect news(case_line("M", "deal.secret.test", more: with_parents + `,"confidential":true`))
+      == ["M unknown"]
+    expect news(case_line("N", "secret.test")) == ["N unknown"] and asked().is_empty()
+  })
+}
+
 // ## Private URLs
 
 // The service has no quota, so `quota_exhausted` shows what would have been sent.

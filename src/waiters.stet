@@ -33,6 +33,12 @@ pub fn Waiters.cases(self) -> List<CaseNumber> { @all.iter().map(((_, case)) => 
 
 pub fn Waiters.first(self) -> CaseNumber? { (try @all.first()).1 }
 
+// Returns an urgent case if there's one, and otherwise the first.
+pub fn Waiters.most_pressing(self) -> CaseNumber? {
+  for case in @urgent { return case }
+  @first()
+}
+
 pub fn Waiters.earliest_deadline(self) -> MonotonicTime? { (try @all.first()).0 }
 
 pub fn Waiters.priority(self) -> Priority {
