@@ -9,6 +9,7 @@ import ./gate { Gate }
 import ./indicators { Indicator, Kind }
 import ./inquiries { Profile, Reply }
 import ./lists { KnownList }
+import ./parents
 import ./quotas { Limit, Priority, Quota }
 import ./reports { Ending, Evidence, Finding, Message, Reason, Report, Supplement }
 import ./secrecy
@@ -53,10 +54,11 @@ table Roster | says: Opinion | trust: verdicts.Trust | entries: Str {
   allowed    | :harmless     | 400                   | "good.test\n*.corp.test\nmail.c.test"
 }
 
-// The first two are in force from the start.
+// The first three are in force from the start.
 table Secret | text: Str {
   internal   | "corp.test"
   private    | "10.0.0.0/8"
+  lab        | "lab.a.test"
   domain     | "c.test"
   word       | "Bluebird"
   network    | "198.51.100.0/24"
@@ -69,6 +71,10 @@ table Name      | text: Str                          | kind: Kind | is_blocked: 
   c             | "c.test"                           | :domain    | false            | false            | :domain
   under_c       | "mail.c.test"                      | :domain    | true             | true             | :domain
   internal_host | "db.corp.test"                     | :domain    | false            | true             | :internal
+  internal      | "corp.test"                        | :domain    | false            | false            | :internal
+  under_a       | "www.a.test"                       | :domain    | false            | false            | none
+  lab           | "lab.a.test"                       | :domain    | false            | false            | :lab
+  under_good    | "new.good.test"                    | :domain    | false            | false            | none
   bad           | "bad.test"                         | :domain    | true             | false            | none
   good          | "good.test"                        | :domain    | false            | true             | none
   project       | "bluebird-x.test"                  | :domain    | false            | false            | :word
@@ -81,6 +87,24 @@ fn Name.rosters(self) -> List<Roster> {
   Roster.all.filter(roster => if roster is :blocked { @is_blocked } else { @is_allowed })
 }
 
+table parent_of(name: Name) -> Name? {
+  :under_a or :lab => :a
+  :under_c         => :c
+  :under_good      => :good
+  :internal_host   => :internal
+  else             => none
+}
+
+fn with_parents(found: [Name]) -> List<Name> {
+  var names = List<Name>()
+  for name in found {
+    names.push(name)
+    if parent_of(name) is some(parent) and not found.has(parent) { names.push_unique(parent) }
+  }
+
+  names
+}
+
 fn Name.written(text: Str) -> Name {
   Name.all.first_where(name => name.text == text) else panic("no case has that name")
 }
@@ -89,7 +113,15 @@ type Seconds = Int where 1 <= it <= 40
 type FollowSeconds = Int where 1 <= it <= 200
 
 type Step =
-  | add(Name, Name, Priority, Seconds, has_unread_link: Bool, follow_for: FollowSeconds?)
+  | add(
+    Name,
+    Name,
+    Priority,
+    Seconds,
+    has_unread_link: Bool,
+    follow_for: FollowSeconds?,
+    has_parents: Bool,
+  )
   | unfollow(case: u8)
   | answer(call: u8, Opinion)
   | reply(call: u8, Reply)
@@ -287,6 +319,7 @@ data Sent {
 
 data Submitted {
   searches: List<Int>,
+  kept_inside: Int?,  // the search for a parent that only a secret gives
   priority: Priority,
   deadline: MonotonicTime,  // of its report, and then of its follow-up
   has_unread_link: Bool,
@@ -300,6 +333,8 @@ data Submitted {
   is_forgotten: Bool = false,
 }
 
+fn Submitted.awaited(self) -> List<Int> { @searches.filter(at => @kept_inside != at) }
+
 fn Submitted.is_followed_up(self) -> Bool { @told is not none and @follow_for is not none }
 
 // Cases, searches and calls are known by their positions in these lists.
@@ -307,7 +342,7 @@ unique type Referee {
   desk: Desk,
   memory: Duration,
   now: MonotonicTime = start,
-  secrets: List<Secret> = [:internal, :private],
+  secrets: List<Secret> = [:internal, :private, :lab],
   saved: Archive = Archive(),
   cases: List<Submitted> = [],
   reported: List<Int> = [],
@@ -331,7 +366,8 @@ fn new_desk(take gate: Gate, memory: Duration, now: MonotonicTime) -> Desk {
 fn date_at(time: MonotonicTime) -> Moment { Moment.epoch() + 500_000h + (time - start) }
 
 fn Referee.new(memory: Duration) -> Referee {
-  gate = Gate.new([:name("corp.test")], services.map(service => Quota.new(service.quota, [])))
+  internal: List<secrecy.Mark> = [:name("corp.test"), :name("lab.a.test")]
+  gate = Gate.new(internal, services.map(service => Quota.new(service.quota, [])))
   Referee { desk: new_desk(gate, memory, start), memory }
 }
 
@@ -456,7 +492,9 @@ fn Referee.check_report(edit self, report: Report) {
   expect @now == case.deadline or @awaited_by(number).all(search => @may_be_settled(search))
   expect report.ended is none
   @check_contents(report, case)
-  for position, at in case.searches { @searches[at].learn_withheld(report.indicators[position]) }
+  for position, at in case.searches {
+    if case.kept_inside != at { @searches[at].learn_withheld(report.indicators[position]) }
+  }
 
   @cases[number].told = Map.of(report.indicators, each => (Name.written(each.value), each.verdict))
   (@cases[number].reported_at, @cases[number].followed_until) = (@now, @now + @memory)
@@ -468,7 +506,15 @@ fn Referee.check_report(edit self, report: Report) {
 fn Referee.check_contents(self, report: Report, case: Submitted) {
   expect report.verdict == @case_verdict(case) and report.indicators.size == case.searches.size
   expect report.unread_link == case.has_unread_link
-  for position, at in case.searches { @check_finding(report.indicators[position], @searches[at]) }
+  for position, at in case.searches {
+    @check_finding(report.indicators[position], @as_shown(case, at))
+  }
+}
+
+fn Referee.as_shown(self, case: Submitted, at: Int) -> Search {
+  var search = @searches[at]
+  if case.kept_inside == at { search.withhold() }
+  search
 }
 
 fn Referee.begin_follow_up(edit self, number: Int, end: MonotonicTime) {
@@ -497,7 +543,7 @@ fn Referee.go_on_asking(edit self, number: Int) {
   (case, now) = (@cases[number], @now)
   if @is_summary_due(case) { return }
 
-  for at in case.searches { @searches[at].follow(number, case.deadline, now) }
+  for at in case.awaited() { @searches[at].follow(number, case.deadline, now) }
 }
 
 fn Referee.is_summary_due(self, case: Submitted) -> Bool {
@@ -511,7 +557,7 @@ fn Referee.check_summary(edit self, summary: Report) {
   @check_contents(summary, case)
   @check_told(case)
   if summary.ended == :settled {
-    expect case.searches.all(at => @may_be_settled(@searches[at]))
+    expect case.awaited().all(at => @may_be_settled(@searches[at]))
   } else {
     expect not @is_settled(case) and (@now >= case.deadline or case.is_unfollowed)
     expect summary.ended == if @now >= case.deadline { Ending.expired } else { :stopped }
@@ -522,7 +568,7 @@ fn Referee.check_summary(edit self, summary: Report) {
 }
 
 fn Referee.is_settled(self, case: Submitted) -> Bool {
-  case.searches.all(at => @searches[at].is_settled())
+  case.awaited().all(at => @searches[at].is_settled())
 }
 
 fn Referee.check_told(self, case: Submitted) {
@@ -537,7 +583,7 @@ fn Referee.check_supplement(edit self, late: Supplement) {
   at = @cases[number].searches.first_where(at => @searches[at].name == name)
     else panic("a supplement is about one of its case's names")
   expect not @cases[number].is_forgotten and late.verdict == @case_verdict(@cases[number])
-  @check_finding(late.indicator, @searches[at])
+  @check_finding(late.indicator, @as_shown(@cases[number], at))
 
   edit told = @cases[number].told else panic("a supplement comes after its report")
   expect told.get(name) == late.was and late.was != late.indicator.verdict
@@ -720,32 +766,38 @@ fn Referee.search_for(edit self, name: Name) -> Int {
 
 fn Referee.add(
   edit self,
-  names: [Name],
+  found: [Name],
   priority: Priority,
   time_allowed: Duration,
   has_unread_link: Bool,
   follow_for: Duration?,
+  has_parents: Bool,
 ) {
-  indicators = names.map(name => Indicator.parse(name.text) else panic("the name is valid"))
+  indicators = found.map(name => Indicator.parse(name.text) else panic("the name is valid"))
   @desk.accept(Case {
     id: "{@cases.size}",
     priority,
     time_allowed,
-    indicators,
+    indicators: if has_parents { parents.add_to(indicators) } else { indicators },
     has_unread_link,
     follow_for,
+    parents: if has_parents { parents.origins(indicators) } else { Map() },
   })
 
+  names = if has_parents { with_parents(found) } else { copy found }
   searches = names.map(name => @search_for(name))
-  @cases.push(Submitted {
+  is_a_open = found.has(:a) or found.has(:under_a)
+  case = Submitted {
     searches,
+    kept_inside: if is_a_open { none } else { names.find(:a).map(position => searches[position]) },
     priority,
     deadline: @now + time_allowed,
     has_unread_link,
     follow_for,
-  })
+  }
 
-  for at in searches {
+  @cases.push(case)
+  for at in case.awaited() {
     before = @searches[at]
     @searches[at].join(@cases.size - 1, time_allowed, @now)
     if before.waiters.size > 0 or before.follow_ups.is_empty() or before.is_settled() { continue }
@@ -815,12 +867,13 @@ fn Referee.reply(edit self, choice: u8, reply: Reply) {
 
 fn Referee.play(edit self, step: Step) {
   match step {
-    :add(first, second, priority, seconds, has_unread_link, follow_for) => @add(
+    :add(first, second, priority, seconds, has_unread_link, follow_for, has_parents) => @add(
       Set.of([first, second]).keys(),
       priority,
       1s * seconds,
       has_unread_link,
       follow_for.map(count => 1s * count),
+      has_parents,
     )
     :unfollow(choice) => @unfollow(choice)
     :answer(choice, opinion) => @reply(choice, :answer(opinion))
@@ -875,6 +928,7 @@ test "a long and busy story keeps the rules" (seed: u64, memory: Memory) {
         draw_seconds(edit rng, 40),
         rng.below(4) == 0,
         if rng.below(3) < followed_in_three { FollowSeconds(1 + rng.below(200)) } else { none },
+        rng.below(2) == 0,
       )
       12..=18 => :answer(call, one_of(edit rng, Opinion.all))
       19..=27 => :reply(call, one_of(edit rng, failures))
