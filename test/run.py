@@ -163,6 +163,23 @@ def test_many_follow_ups():
     assert finish(start("follow", [alpha]), []) == [] and not seen
 
 
+def test_many_parents():
+    count = 20_000
+    lines = [
+        case(f"{n}", f"x{n}.evil.test pc-{n}.deal.merger.test", seconds=0.1, follow_seconds=86400, parents=True)
+        for n in range(count)
+    ]
+    lines.append(case("huge", " ".join(f"a.{n}.test {n}.a.test" for n in range(count)), seconds=0.1, parents=True))
+    reports = finish(start("parents", [service("alpha", 100, 0)]), lines)
+    assert collections.Counter(len(report["indicators"]) for report in reports) == {4: count, 3 * count + 1: 1}
+
+    # One parent's answer reaches them all. The other is wanted as much, but is now cut from a secret.
+    finish(start("parents", [service("alpha", 100, 0)]), [case("mark", "", confidential_names=["deal.merger.test"])])
+    messages = finish(start("parents", [service("alpha", 100, 10)]), [])
+    assert len(seen) == 10 and all(value.endswith("evil.test") for _, value in seen), seen
+    assert {message["case"] for message in messages if message["verdict"] == "malicious"} == {f"{n}" for n in range(count)}
+
+
 def test_huge_private_url():
     tail = "".join(f"secret-{n}.test/,;|'to=https://inner.test&by=" for n in range(200_000))
     text = f"before.test,https://wiki.corp.test/{tail} after.test"
@@ -186,5 +203,6 @@ test_deadline_and_supplement()
 test_every_request_is_counted()
 test_flood()
 test_many_follow_ups()
+test_many_parents()
 test_huge_private_url()
 test_huge_mail_and_password()
