@@ -54,6 +54,14 @@ pub fn parse(line: [u8], secrets: Secrets) -> Arrival {
     }
   }
 
+  // A case that doesn't ask for parents has just what's found in its text.
+  claim if json.decode_strict<Written>(line) returns written and result.outcome is :accepted(case) {
+    last extraction.read_case returned reading
+      and case.has_unread_link == reading.has_unread_link
+      and case.indicators
+        == if written.parents { parents.add_to(reading.indicators) } else { reading.indicators }
+  }
+
   // This is strict, or a misspelled "confidential" would go unnoticed.
   written = json.decode_strict<Written>(line) catch e {
     request = json.decode_strict<Unfollow>(line) catch _ { return reject(line, reason_for(e)) }
@@ -75,7 +83,7 @@ pub fn parse(line: [u8], secrets: Secrets) -> Arrival {
 
   listed = if written.parents { parents.add_to(found) } else { found }
   marks = if written.confidential {
-    marks_of(Set.of(listed + extraction.mentions(written.text)).keys()) + named
+    marks_of(listed + extraction.mentions(written.text)) + named
   } else {
     named
   }
@@ -99,7 +107,11 @@ fn reason_for(mistake: json.Error) -> Text {
   if is_bad_parents { `"parents": must be true or false` } else { "{mistake}" }
 }
 
-fn marks_of(found: [Indicator]) -> List<Mark> { found.map(indicator => :name(indicator.value)) }
+fn marks_of(found: [Indicator]) -> List<Mark> {
+  claim every indicator in found { result.has(:name(indicator.value)) }
+
+  Set.of(found).keys().map(indicator => :name(indicator.value))
+}
 
 fn reject(line: [u8], reason: Str) -> Arrival {
   Arrival {

@@ -132,6 +132,15 @@ fn Secrets.hides_address(self, address: addr.Addr) -> Bool {
 // recognize: "merger.test" has most of "deal.merger.test". But "corp.test.evil.test" has its secret
 // wholly in front, and its parent gives nothing away.
 pub fn Secrets.is_cut_by(self, parent: Str, name: Str) -> Bool {
+  // A name that's marked or under a mark is cut by any parent that's shorter than the mark.
+  claim every secret: Text {
+    if @has(:name(secret))
+        and is_at_or_under(name.bytes, secret.bytes)
+        and secret.size > parent.size + 1 {
+      result
+    }
+  }
+
   if has_name_across(@names, name.bytes, dot: name.size - parent.size - 1) { return true }
 
   if indicators.unicode_name(name) is some(readable) {
@@ -207,6 +216,11 @@ fn has_name_in(names: Set<List<u8>>, value: [u8]) -> Bool {
 }
 
 fn has_name_across(names: Set<List<u8>>, value: [u8], dot: Int) -> Bool {
+  claim result == any start in 0..dot {
+    is_break(value, start - 1)
+      and any end in dot + 1..=value.size { is_break(value, end) and names.has(value[start..end]) }
+  }
+
   for start in 0..dot {
     if not is_break(value, start - 1) { continue }
     for end in dot + 1..=value.size {

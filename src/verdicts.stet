@@ -84,6 +84,13 @@ pub fn of_case(verdicts: [Verdict], has_unread_link: Bool) -> Verdict {
   }
 }
 
+// Parents only ever add to the verdicts of a case that has some, which can't make it look safer.
+pub proof fn more_verdicts_are_never_safer(own: [Verdict], all: [Verdict], has_unread_link: Bool) {
+  require not own.is_empty() and every verdict in own { all.has(verdict) }
+
+  claim Int(of_case(all, has_unread_link)) >= Int(of_case(own, has_unread_link))
+}
+
 // `later` is `now` after any of the awaited sources have answered or been lost.
 spec fn may_follow(now: Tally, later: Tally) -> Bool {
   later.malicious >= now.malicious
