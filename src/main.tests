@@ -483,6 +483,23 @@ test "a follow-up outlasts a signal, and the call that's cut short isn't a failu
   })
 }
 
+test "enough attempts take a follow-up through an outage" {
+  attempts = each(3, 20)
+  roomy = config
+    .replace(`"trust": 200`, "\"trust\": 200, \"max_attempts\": {attempts}")
+    .replace(`"calls": 5`, `"calls": 50`)
+  with_config(roomy, () => {
+    set_peer("alpha", :down)
+    process = start_command(command)
+    process.type_text(case_line("F", "192.0.2.1", seconds: 1, more: for_a_day))
+    wait(10m)
+    set_peer("alpha", :ok)
+    wait(2m)
+    expect digest(process.stdout()).last()
+      == if attempts == 3 { "F settled unknown" } else { "F settled harmless" }
+  })
+}
+
 test "the worker doesn't stay for a follow-up's retry" {
   with_worker(() => {
     set_peer("alpha", :stall)
