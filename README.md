@@ -34,6 +34,7 @@ Each line of standard input is a JSON object. A line with a mistake or an unknow
 | `id`, `text` | The case's name, and the text to search. Disguises such as `evil[.]example` are undone |
 | `deadline_seconds` | How long the report may take |
 | `follow_seconds` | How long to go on asking after the report, if at all. See [Follow-ups](#follow-ups) |
+| `parents` | If true, each domain's parent is checked too. It's false by default. See [Parents](#parents) |
 | `priority` | `routine` (the default) or `urgent` |
 | `confidential` | If true, marks every indicator in the case, and the others below |
 | `confidential_names` | A list of domains, addresses, networks, hashes or single words to mark, with one in each item |
@@ -113,6 +114,30 @@ verdict, its report ends with `"unread_link":true`, so look at its links yoursel
 - Anything else ends a name, though a browser may read on. So `https://good.example!.恶意.cn/` and
   `https://good.example,x@恶意.cn/` may be harmless too.
 
+## Parents
+Phishing kits give each victim a fresh name. With `"parents":true`, `x7f3.login.evil.example` also
+gives its *parent*, `evil.example`. That's a domain's last two labels, or its last three if the last
+has two letters and the one before is `ac`, `co`, `com`, `edu`, `gov`, `net` or `org`, as in
+`example.co.uk`. A name that's no longer than that gives none, and nor does an address or a hash.
+
+A parent is one more indicator, with its own verdict and evidence. So it can make its case worse, but
+never makes the case or the name under it look safer. It's listed once, straight after the first name
+that gives it, or in its own place if the case has that domain anyway.
+
+**Secrets come first:**
+- A confidential case marks its parents with its other indicators. So one that has
+  `acme.host.example` hides all of `host.example`, from every case and for good.
+- A parent is `withheld` if it's a piece of a marked or internal name, as `merger.example` is of
+  `deal.merger.example`. The lists still judge it, and it's still sent for a case that has it openly,
+  by itself or from `www.merger.example`.
+- A secret that stands wholly in front of the parent doesn't hide it. With `corp.example` internal,
+  `corp.example.evil.example` is withheld, but `evil.example` is sent.
+
+**The limit** is that this rule is only a guess at who owns a name:
+- Customers of a shared host get the host's domain, and its reputation.
+- Under any other public ending the parent is nobody's, so `www.example.me.uk` gives `me.uk`, and
+  `example.me.uk` isn't checked.
+
 ## Reports
 A case gets one `report`, as soon as its verdicts are settled or else at its deadline. Each later
 answer that changes an indicator's verdict brings a `supplement`.
@@ -160,6 +185,10 @@ That line stops every follow-up with the id, an unreported case's after its repo
 if there's none. Supplements may still come after a summary, from a call that was under way or while
 `remember_seconds` lasts, until the worker exits.
 
+A service's outage can use up a lookup's attempts, and so end a follow-up as `settled` and `unknown`.
+A higher `max_attempts` rides an outage out. Retries slow down to one a minute, so 20 attempts last
+about a quarter of an hour. Each counts against the quota.
+
 **New cases come first.** A call that only follow-ups want goes after every unreported case's. It
 leaves both of the quota's reserves, and one parallel call unless `max_parallel` is 1. A follow-up
 keeps its answers however old they are, and takes a missing one from whichever case gets it.
@@ -169,6 +198,7 @@ each by the present setup and marks, with its saved answers, and writes any supp
 that are due. After a crash one of those may be repeated.
 
 Taking up 20,000 follow-ups of ten names each takes about 1.5 s and 400 MB, before any case is taken in.
+With a different parent for each name, it takes about twice as much.
 
 ## Setup
 The setup folder has a config.json, as in [example/](example/config.json), and the files it names.
@@ -194,10 +224,10 @@ The compiler ensures that every request needs a permit, which can't be copied. T
   a network, or for a private address. Finding indicators and marks in text, giving each one
   spelling, and finding an address inside a longer name or a mark inside an international label are
   only tested.
-- A confidential case marks every indicator and extra name that's found in it. The marks that are
-  read from a line are in force before its case is taken in, even if it's rejected, and nothing lifts
-  one while the worker runs. Finding the extra names, and reading `confidential_names`, `internal`
-  and a rejected line, are only tested.
+- A confidential case marks all its indicators, parents included, and every extra name that's found
+  in it. The marks that are read from a line are in force before its case is taken in, even if it's
+  rejected, and nothing lifts one while the worker runs. Finding the extra names, and reading
+  `confidential_names`, `internal` and a rejected line, are only tested.
 - A URL's host is judged private just when an indicator with that spelling would be withheld.
   Finding the host, and the rest of the rules for URLs, are only tested.
 - A permit is counted, and is given only if the calls recorded in the last period leave room for it.
@@ -214,6 +244,13 @@ The compiler ensures that every request needs a permit, which can't be copied. T
   lookup, the reason that's shown, and putting a case's report together are only tested.
 - No report or summary that says `unread_link` is harmless. Telling which links are unread, and
   carrying that to a case's report, supplements and summary, are only tested.
+- A case that doesn't ask for parents has just the indicators found in its text. One that does has
+  all of those and their parents, and no others, and its unread links stay unread. Adding verdicts to
+  a case that has some never makes its own safer. Which domain is a name's parent, where it's listed,
+  and that each is judged by its own answers are only tested.
+- If a name is marked or internal, or is under one that is, a parent with fewer labels than that mark
+  counts as a piece of a secret. Other pieces, which names give each parent, and making no call for
+  such a parent are only tested.
 - Once a verdict counts as settled, no remaining answer could change it, and its inquiry wants no
   more calls. That leaves out a lookup that was given up, which a later case may start over. Taking
   the calls that it had queued off the queues is only tested.
@@ -231,13 +268,14 @@ The rest is only tested, by examples and in these ways:
 
 | What | How |
 |-|-|
-| Sharing, lists, the order of usefulness, retries, deadlines, evidence, supplements, old answers, and follow-ups with and without restarts | A referee works out every call and checks every report in generated stories (src/desk_model.tests) |
+| Sharing, lists, the order of usefulness, retries, deadlines, evidence, supplements, old answers, parents, and follow-ups with and without restarts | A referee works out every call and checks every report in generated stories (src/desk_model.tests) |
 | That no part of a secret is sent, however it's spelled or mail breaks it | Drawn spellings go through the whole program to a fake service (src/spellings.tests) |
 | That a mark is refused or holds in full, even on a damaged line | Marks put together into lists and ranges (src/secrecy.tests), and drawn slips (src/cases.tests) |
+| That no call is made for a secret's parent, however late its mark comes | Generated stories (src/desk.tests) |
 | What a confidential case marks | Each kind of name in each kind of place (src/cases.tests) |
 | The rules for URLs and unread links | Generated texts whose parts are known (src/private_urls.tests, src/unread_links.tests) |
 | What outlasts a restart | Generated runs (src/ledger.tests), and simulated crashes and failing disks (src/main.tests) |
-| Load | test/run.py sends the built worker 20,000 cases at once, and times new cases while 20,000 follow-ups wait |
+| Load | test/run.py sends the built worker 20,000 cases at once, with and without parents, and times new cases while 20,000 follow-ups wait |
 
 That no more of a service's calls end than have started, and that a case, an inquiry or a saved
 follow-up is kept while something refers to it, are checked at run time. The worker stops if either
