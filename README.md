@@ -219,57 +219,71 @@ token. It gets `GET URL/KIND/VALUE`, and answers with `{"verdict":"malicious"}`,
 `unknown`. A 404 means that it has no record.
 
 ## What's proved, and what's tested
-The compiler ensures that every request needs a permit, which can't be copied. These are proved:
-- No permit is given for an indicator that's a marked or internal name, is under one, or is in such
-  a network, or for a private address. Finding indicators and marks in text, giving each one
-  spelling, and finding an address inside a longer name or a mark inside an international label are
-  only tested.
-- A confidential case marks all its indicators, parents included, and every extra name that's found
-  in it. The marks that are read from a line are in force before its case is taken in, even if it's
-  rejected, and nothing lifts one while the worker runs. Finding the extra names, and reading
-  `confidential_names`, `internal` and a rejected line, are only tested.
-- A URL's host is judged private just when an indicator with that spelling would be withheld.
-  Finding the host, and the rest of the rules for URLs, are only tested.
-- A permit is counted, and is given only if the calls recorded in the last period leave room for it.
+The rules below are proved, apart from what each calls only tested. They all rely on these jobs,
+which are only tested too:
+- **Reading:** finding the indicators, marks and links in a case or a rejected line, giving each one
+  spelling, and reading the setup. A name that's missed or misread isn't checked or kept secret.
+- **Making calls:** tracking which cases wait and which are urgent, choosing the next call, sending
+  just its indicator to the right service, and taking the reply's verdict to the right lookup.
+- **Reporting:** putting the right verdicts and warnings into each report, supplement and summary.
+- **Restarting:** what's saved, reading it back, and judging follow-ups at the start.
+
+[REVIEWS.md](REVIEWS.md) has the bugs that were found in the parts that aren't proved.
+
+**Secrets.** Every request to a service, even a retry, uses up a *permit* for one indicator.
+- No permit is given for a marked or internal name, a name under one, an address in a marked or
+  internal network, or a private address. Spotting a secret elsewhere inside a name is only tested.
+- A confidential case marks all that's found in it, and any parents that it lists.
+- A line's marks take effect before its case does, and hold even if the line is rejected. Nothing
+  lifts one while the worker runs.
+- The check for a private host agrees with the check for an indicator that has to be withheld.
+  Applying it to a case's URLs, and all the other rules for URLs, are only tested.
+
+**Quotas**
+- Every permit is counted, and is given only if the calls recorded in the last period leave room.
   A routine one leaves the whole urgent reserve, a follow-up's leaves both reserves, and a paused
-  service gets none. Each makes at most one request, so retries count.
-- A permit is refused only for those reasons or to withhold its indicator, and a call stops counting
-  when its period is over. That takes calls to be recorded in order of time, which is only tested.
+  service gets none.
+- A permit is refused only for those reasons or to keep a secret, and a call stops counting when its
+  period is over. Recording when calls end, and in order of time, is only tested.
 - While the worker runs, no service's limit changes, no counted call is taken back, and a request to
-  one service leaves the others' quotas alone. Telling which lookups are urgent, recording when calls
-  end, and that a request goes to its permit's service and names only its indicator are only tested.
-- Only a 200 or a 404 is taken for an answer, and a service that failed, timed out or wasn't asked is
-  shown as unknown. An indicator is harmless only if no missing answer could have made it otherwise,
-  and a list of verdicts adds up to harmless only if all of them are. Taking each reply to its own
-  lookup, the reason that's shown, and putting a case's report together are only tested.
-- No report or summary that says `unread_link` is harmless. Telling which links are unread, and
-  carrying that to a case's report, supplements and summary, are only tested.
+  one service leaves the others' quotas alone.
+
+**Verdicts**
+- Only a 200 or a 404 is taken for an answer. A service that failed, timed out or wasn't asked is
+  shown as unknown. The `why` that's shown is only tested.
+- An indicator is harmless only if no missing answer could have made it otherwise, and a case's
+  verdicts add up to harmless only if all of them are.
+- No report or summary that says `unread_link` is harmless.
+- Once a verdict is settled, no answer that's still awaited could change it, and it asks for no more
+  calls. A later case may still change it, by starting over a lookup that was given up. Dropping the
+  calls that were already queued is only tested.
+
+**Parents**
 - A case that doesn't ask for parents has just the indicators found in its text. One that does has
-  all of those and their parents, and no others, and its unread links stay unread. Adding verdicts to
-  a case that has some never makes its own safer. Which domain is a name's parent, where it's listed,
-  and that each is judged by its own answers are only tested.
-- If a name is marked or internal, or is under one that is, a parent with fewer labels than that mark
-  counts as a piece of a secret. Other pieces, which names give each parent, and making no call for
-  such a parent are only tested.
-- Once a verdict counts as settled, no remaining answer could change it, and its inquiry wants no
-  more calls. That leaves out a lookup that was given up, which a later case may start over. Taking
-  the calls that it had queued off the queues is only tested.
-- In each round of work, the state is saved after the round's lines are taken in and its calls are
-  counted, and that save succeeds before any call starts or any report is written. What's saved, and
-  reading it back after a crash, are only tested.
-- A lookup counts as a follow-up's just when no unreported case waits for it. A follow-up's call
-  ranks after any unreported case's, and may start only if it leaves a parallel call free, unless
-  there's just one. Keeping track of who waits, and choosing calls by these rules, are only tested.
+  those and their parents, and no others, and its unread links stay unread. Which domain is a name's
+  parent, and where it's listed, are only tested.
+- Counting a parent's verdict never makes a case look safer, so long as its other verdicts stay the
+  same. They may not: a parent's lookup can use up the quota, and leave a malicious name `unknown`.
+  That a name is judged by its own answers, and not its parent's, is only tested.
+- When a name is at or under a marked or internal domain, a parent with fewer labels than that domain
+  is recognized as a piece of a secret. Keeping such a parent from being sent is only tested.
+
+**Saving and follow-ups.** The worker goes in rounds: it takes in what has arrived, chooses calls and
+writes messages.
+- In each round the state is saved after the lines are taken in and the calls are counted. None of
+  the round's calls starts, and none of its reports is written, until that save has succeeded.
+- A call is charged as a follow-up's just when no unreported case waits for it.
+- The rules for choosing calls put a follow-up's after any unreported case's, and have it leave one
+  parallel call free, unless `max_parallel` is 1. That the worker follows them is only tested.
 - A follow-up's supplement or summary is recorded as told only after its round's output is written.
-  Clearing out the saved state keeps each follow-up that's owed a summary, with all its answers.
-  Making the right messages and records, and judging follow-ups at the start, are only tested.
+- Clearing out old state keeps each follow-up that's owed a summary, with all its answers.
 
 The rest is only tested, by examples and in these ways:
 
 | What | How |
 |-|-|
 | Sharing, lists, the order of usefulness, retries, deadlines, evidence, supplements, old answers, parents, and follow-ups with and without restarts | A referee works out every call and checks every report in generated stories (src/desk_model.tests) |
-| That no part of a secret is sent, however it's spelled or mail breaks it | Drawn spellings go through the whole program to a fake service (src/spellings.tests) |
+| That no part of a secret is sent, in the spellings and mail breaks that the worker can read | Drawn spellings go through the whole program to a fake service (src/spellings.tests) |
 | That a mark is refused or holds in full, even on a damaged line | Marks put together into lists and ranges (src/secrecy.tests), and drawn slips (src/cases.tests) |
 | That no call is made for a secret's parent, however late its mark comes | Generated stories (src/desk.tests) |
 | What a confidential case marks | Each kind of name in each kind of place (src/cases.tests) |
