@@ -705,11 +705,13 @@ const listing_config = `
   }
   `
 
+const bad_hash = "e3b0c44298fc1c149afbf4c8996fb92427ae41e4649b934ca495991b7852b855"
+
 fn with_lists(scene: fn()) {
   files: [(Str, [u8])] = [
     ("setup/config.json", listing_config),
     ("setup/known.txt", "good.example\n"),
-    ("setup/blocked.txt", "blocked.example\n"),
+    ("setup/blocked.txt", "blocked.example\nevil.example\n203.0.113.9\n{bad_hash}\n"),
   ]
   scenarios.run(main, autostart: false, files: files, scene)
 }
@@ -816,5 +818,53 @@ test "a mark that hides only an address's compatible spelling keeps that inside"
   with_no_quota(() => {
     expect fates(case_line("T", "http://[::203.0.113.9]/a,ann.lee 203.0.113.10", more: marking))
       == ["::cb00:7109 withheld, 203.0.113.10 quota_exhausted"]
+  })
+}
+
+// ## Indicators that are easily missed
+
+// Returns a case's verdict and indicators, such as "unknown: a.example, 10.0.0.5 withheld".
+fn outcome_of(text: Str, more: Str = "") -> Text {
+  line = `{"id":"C","deadline_seconds":5,"text":` + "{json.quote(text)}{more}}"
+  [:report(report)] =
+    messages_in(run_command(command, input: line).stdout) else panic("a case gets one report")
+  listed = report.indicators.map(each => {
+    is_withheld = each.evidence.any(source => source.why == :withheld)
+    if is_withheld { "{each.value} withheld" } else { copy each.value }
+  })
+
+  "{report.verdict}: {listed.join(", ")}"
+}
+
+const confidential = `,"confidential":true`
+
+test "an address is found before a dot and a port" {
+  with_lists(() => {
+    expect outcome_of("IP 203.0.113.9.4444 > 192.0.2.7.53: A? good.example.")
+      == "malicious: 203.0.113.9, 192.0.2.7, good.example"
+
+    trace = "IP 10.0.0.5.51234 > 192.0.2.8.443: oid 1.3.6.1.4.1.311 build 1.2.3.4.70000"
+      + " IP6 2001:db8::7.443 > fd00::5.51234: UDP"
+    expect outcome_of(trace)
+      == "unknown: 10.0.0.5 withheld, 192.0.2.8, 2001:db8::7, fd00::5 withheld"
+  })
+}
+
+test "a hash is found before a dotted ending" {
+  (first, second, md5) = ("ab".repeat(32), "cd".repeat(32), "44d88612fea8a8f36de82e1278abb02f")
+  with_lists(() => {
+    expect outcome_of("good.example {bad_hash}.zip") == "malicious: good.example, {bad_hash}"
+    expect outcome_of("{first}.apk {second}.tar.gz {md5}.corp.example")
+      == "unknown: {first}, {second}, {md5}.corp.example withheld"
+    expect outcome_of("{md5}.zip") == "unknown: {md5}, {md5}.zip"
+  })
+}
+
+test "a confidential case marks an address or a hash that has a dotted ending" {
+  hash = "ab".repeat(32)
+  with_lists(() => {
+    marked = "unknown: 192.0.2.8 withheld, {hash} withheld"
+    expect outcome_of("IP 192.0.2.8.4444 > gw {hash}.zip", confidential) == marked
+    expect outcome_of("192.0.2.8 {hash} other.example") == "{marked}, other.example"
   })
 }
