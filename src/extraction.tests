@@ -223,3 +223,46 @@ test "an IPv6 address is found whatever labels come before it" (labels: List<Lab
   // A bracket leaves the labels by themselves, and eight of them may be an address.
   expect found("{before}[fd12:3456::1]:443") == "{found(before)} fd12:3456::1".trim()
 }
+
+// ## Drawn endings
+
+table Around | before: Str | after: Str {
+  bare       | ""          | ""
+  labeled    | "src:"      | ":"
+  argument   | "(x="       | ")."
+  in_a_path  | "/tmp/"     | ""
+  chinese    | "见。从"    | "到。然后"
+}
+
+test "an address is found whatever port follows it" (octets: [u8; 4], low: [u16; 2], port: u16) {
+  ipv4 = octets.map(octet => "{octet}").join(".")
+  groups = low.map(group => Int(group).hex(1)).join(":")
+  address = each(ipv4, "::ffff:{ipv4}", "2001:db8::{groups}", "2001:db8:1:2:3:4:{groups}")
+  value = (Indicator.parse(address) else panic("the address is valid")).value
+  for around in Around.all {
+    expect found("{around.before}{address}.{port}{around.after}") == value
+    for ending in [".{Int(port) + 65536}", ".{port}.{port}", "。{port}"] {
+      expect found("{around.before}{address}{ending}{around.after}") == ""
+    }
+  }
+}
+
+test "a hash is found whatever one ending follows it" (letters: [u8; 3], around: Around) {
+  hash = "ab".repeat(each(16, 20, 32, 64))
+  drawn = letters.map(letter => (Int(letter) % 36).to_radix(36, 1)).join("")
+  for ending in [drawn, "zip", "exe", "7z", "tar.gz"] {
+    name = "{hash}.{ending}"
+    is_domain = Indicator.parse(name) is not none
+      and not file_endings.has(ending.split('.').last() else "")
+      and around is not :in_a_path
+    expect found(around.before + name + around.after)
+      == if is_domain { "{hash} {name}" } else { hash }
+  }
+
+  expect not found("{hash}.{drawn}.zip {hash}。zip {hash}%E3%80%82zip").words().has(hash)
+}
+
+test "a sentence's end doesn't hide what's found elsewhere" {
+  expect found("到192.0.2.7。5分钟后到192.0.2.7.53") == "192.0.2.7"
+  expect found("{md5}。exe 192[。]0(。)2。7。然后") == "{md5} 192.0.2.7"
+}

@@ -286,6 +286,20 @@ test "a name beside a pattern for secret ones is still sent" {
   expect Peers.heard == expected
 }
 
+test "no hash or address is cut from a secret name" {
+  marks: List<Text> = ["falcon", "acme-corp", "corp.k8s", "corp.中国", "corp.test"]
+  var names: List<Text> = ["7.10.0.0.5", "192.0.2.7.53.*.corp.test", "192.0.2.7.53-db.corp.k8s"]
+  hashes = ["ab".repeat(16), "cd".repeat(32)]
+  for hash in hashes {
+    names += marks.map(mark => "{hash}.{mark}") + ["{hash}.prod.*.corp.test"]
+  }
+
+  texts = Frame.all.flat_map(frame => names.map(name => frame.before + name + frame.after))
+    + hashes.map(hash => "{hash}.fal=\ncon")
+  with_worker(marks, () => serve(case_line(texts.join(" and ") + " and public.test")))
+  expect Peers.heard.keys() == ["public.test"]
+}
+
 test "a backslash takes no letter from a secret name" (spelling: Spelling) {
   letters = "abcdefghijklmnopqrstuvwxyz".char_list()
   rest = spelling.of("okyo.test")
