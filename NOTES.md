@@ -40,6 +40,8 @@
 - Putting a password or a name in raw mail together gets nothing sent that the pieces wouldn't. So `https://ann:p;%2Fw@a.example` gives no host, and is an unread link.
 - A dotted word is a domain unless it ends like a file's name, so a bare `ann.lee` is looked up.
 - A name is taken whole or not at all. One whose last label can't be a top-level domain, such as `db.prod.k8s`, is skipped.
+- An address may be followed by a dot and a port of up to 65535, so `1.2.3.4.5` gives `1.2.3.4`. A hash may be followed by one dotted ending or `.tar.gz`, and comes before any domain that the whole gives. `。` isn't such a dot.
+- No address or hash is cut in that way from a withheld name, unless it's withheld itself. So `7.10.0.0.5`, which spells out a private address, gives nothing.
 - A name ends where prose may begin, so `evil.test-related` gives `evil.test`. But nothing is cut from a name that's withheld when its case is taken in, such as `db.acme-corp` or `db.corp.中国`. It's skipped.
 - What a wildcard or a placeholder joins to the front of a withheld name is skipped too, as in `db.prod.*.corp.example`. Those are `*`, `$`, `%`, a `?` before a dot, and `[]`, `{}` or `()` with no dot inside.
 - A log's `\n`, `\r` or `\t` leaves its letter to a name that's withheld only with it, as in `CORP\nasa.example`.

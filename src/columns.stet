@@ -51,6 +51,5 @@ fn before_path(text: Str) -> Str {
 // Takes what follows a scheme. Its first colon may instead be a port's, or an IPv6 address's.
 fn has_password(text: Str) -> Bool {
   (name, some(rest)) = text.cut(':') else return false
-  has_port = rest.parse_digits(10) is some(number) and u16.of(number) is not none
-  not has_port and not name.has('[') and parse_ipv6(text) is none
+  not is_port_in_range(rest) and not name.has('[') and parse_ipv6(text) is none
 }

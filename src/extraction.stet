@@ -1,13 +1,17 @@
 // Finds the indicators in a case's text. A name has to be found whole, because a fragment of a
 // confidential one wouldn't be recognized, and would be sent outside.
-part columns, links, mail, mentions
+part columns, endings, links, mail, mentions
 
 import unicode
 import ./escapes
-import ./indicators { Indicator, joiners }
+import ./indicators { Indicator, full_stop, joiners, with_dots }
 
 // The ways in which analysts and logs disguise a name, so that nobody follows it by mistake.
 const disguises: List<(Text, Text)> = [
+  ("[。", "[."),
+  ("(。", "(."),
+  (`{。`, `{.`),
+  (`\。`, `\.`),
   ("[dot]", "[.]"),
   ("(dot)", "[.]"),
   ("(.)", "[.]"),
@@ -144,16 +148,21 @@ fn is_plainly_a_path(path: Str) -> Bool {
   folder.get(0) is some(first) and first.is_letter() and not folder.has('.') and not folder.has(':')
 }
 
-// Undoes all but the escapes, which have to wait until it's known where each URL ends.
+// Undoes all but the full stops, and the escapes, which have to wait until it's known where each
+// URL ends.
 fn unwrap(text: Str) -> Text { undisguise(uncover(text)) }
 
 fn uncover(text: Str) -> Text {
-  indicators.fold(escapes.decode_references(escapes.without_colors(indicators.fold(text))))
+  colorless = escapes.without_colors(indicators.fold_keeping_stops(text))
+  indicators.fold_keeping_stops(escapes.decode_references(colorless))
 }
 
+fn unescape(take text: Text) -> Text { with_dots(unescape_keeping_stops(text)) }
+
 // A disguise may itself have been escaped, as in "evil%5B.%5Dtest".
-fn unescape(take text: Text) -> Text {
-  if escapes.decode(text) is some(decoded) { undisguise(indicators.fold(decoded)) } else { text }
+fn unescape_keeping_stops(take text: Text) -> Text {
+  decoded = escapes.decode(text) else return text
+  undisguise(indicators.fold_keeping_stops(decoded))
 }
 
 fn undisguise(take text: Text) -> Text {
@@ -172,7 +181,8 @@ fn Finds.add_line(
   edit is_in_private_url: Bool,
   is_withheld: fn(Str) -> Bool,
 ) {
-  decoded = unescape(mask_users(line))
+  sentences = unescape_keeping_stops(mask_users(line))
+  decoded = with_dots(sentences)
   locations = decoded.split_text("://")
   has_at_sign = decoded.has('@')
   var found = List<Indicator>()
@@ -197,8 +207,10 @@ fn Finds.add_line(
     }
   }
 
-  if found.any(indicator => indicator.kind is :domain) {
-    fragments = withheld_fragments(decoded, is_withheld)
+  has_stem = may_have_stem(decoded, found)
+  if has_stem or found.any(indicator => indicator.kind is :domain) {
+    var fragments = withheld_fragments(decoded, has_stem, is_withheld)
+    if has_stem { fragments.add_all(stems_at_full_stops(sentences)) }
     found.retain(indicator => not fragments.has(indicator))
   }
 
@@ -318,7 +330,14 @@ fn is_in_any_name(c: Char) -> Bool {
 fn in_word(word: Str) -> List<Indicator> {
   if not word.has(':') { return in_name(word) }
   if ipv6_in(word) is some(address) { return [address] }
+  if ipv6_before_port(word) is some(address) {
+    return in_names(word.trim_suffix(":").cut_last(':').0) + [address]
+  }
 
+  in_names(word)
+}
+
+fn in_names(word: Str) -> List<Indicator> {
   word.split(':').list().flat_map(name => in_name(name.trim_chars(punctuation)))
 }
 
@@ -366,6 +385,11 @@ fn begins_as_real(address: Str) -> Bool {
 }
 
 fn in_name(name: Str) -> List<Indicator> {
+  found = in_whole_name(name)
+  if hash_before_ending(name) is some(hash) { [hash] + found } else { found }
+}
+
+fn in_whole_name(name: Str) -> List<Indicator> {
   (stem, some(ending)) = name.cut_last('.') else return addresses_and_hashes(name)
 
   // Prose may run on after a name, as in "evil.test-related".
@@ -385,34 +409,34 @@ fn in_name(name: Str) -> List<Indicator> {
 
 // These may be joined to other things, as in "192.0.2.1-192.0.2.9" or "md5_HASH".
 fn addresses_and_hashes(name: Str) -> List<Indicator> {
-  name.split_in(joiners)
-    .filter_map(part => indicators.parse_address(part) else indicators.parse_hash(part))
+  name.split_in(joiners).filter_map(part => {
+    indicators.parse_address(part) else ipv4_before_port(part) else indicators.parse_hash(part)
+  })
 }
 
 // ## Names that are cut short
 
 // What looks like prose after a name may be the rest of it, as in "db.acme-corp" or "db.corp.中国",
 // and so may what follows a wildcard. Returns the domains that would be sent because a withheld
-// name was cut in that way.
-fn withheld_fragments(line: Str, is_withheld: fn(Str) -> Bool) -> Set<Indicator> {
+// name was cut in that way, and the stems of withheld names.
+fn withheld_fragments(line: Str, has_stem: Bool, is_withheld: fn(Str) -> Bool) -> Set<Indicator> {
   var fragments = Set<Indicator>()
   starred = escapes.with_wildcards(line)
-  if starred.is_ascii() and starred.find_in(joiners) is none and not starred.has('*') {
-    return fragments
-  }
+  is_plain_line = starred.is_ascii() and starred.find_in(joiners) is none and not starred.has('*')
+  if is_plain_line and not has_stem { return fragments }
 
   for word in whole_words(starred) {
     var is_in_withheld = false
     for piece in reverse word.split('*').map(piece => piece.trim_chars(punctuation)) {
       is_plain = piece.is_ascii() and piece.cut_last('.').1?.find_in(joiners) is none
-      if is_plain and not word.has('*') { continue }
+      cut = if has_stem { words_in(piece).flat_map(part => stems(part)) } else { [] }
+      if is_plain and cut.is_empty() and not word.has('*') { continue }
 
       is_in_withheld = is_in_withheld
         or (indicators.parse_address(piece) is none and begins_with_withheld(piece, is_withheld))
       if is_in_withheld {
-        fragments.extend(
-          in_words(piece).filter(part => part.kind is :domain and not is_withheld(part.value))
-        )
+        parts = in_words(piece).filter(part => part.kind is :domain) + cut
+        fragments.extend(parts.filter(part => not is_withheld(part.value)))
       }
     }
   }
@@ -421,7 +445,11 @@ fn withheld_fragments(line: Str, is_withheld: fn(Str) -> Bool) -> Set<Indicator>
 }
 
 // A script with no case has no spaces either, so prose may begin after any letter of an ending.
-fn begins_with_withheld(word: Str, is_withheld: fn(Str) -> Bool) -> Bool {
+fn begins_with_withheld(written: Str, is_withheld: fn(Str) -> Bool) -> Bool {
+  // Most hashes are too long for a label, but may still stand in front of a withheld name.
+  (first, after_first) = written.cut('.')
+  is_too_long = first.size > indicators.max_label_bytes and first.is_ascii()
+  word = if is_too_long { after_first else written } else { written }
   if indicators.ascii_name(word) is some(name) and is_withheld(name) { return true }
 
   (_, rest) = unicode.split_prefix_where(word, c => c == '.' or is_caseless(c))
@@ -514,6 +542,10 @@ fn without_port(host: Str) -> Str {
 }
 
 fn is_port(text: Str) -> Bool { text.parse_digits(10) is not none }
+
+fn is_port_in_range(text: Str) -> Bool {
+  text.parse_digits(10) is some(number) and u16.of(number) is not none
+}
 
 // A single letter is a drive's, as in `D:\\ann.lee`.
 fn ends_with_scheme(text: Str) -> Bool {

@@ -133,7 +133,7 @@ test "a file's name isn't a domain, but may have a hash in it" {
 test "only a letter names a drive" { expect found(`_:\u003affff:192.0.2.1_`) == "192.0.2.1" }
 
 test "times, versions and code aren't indicators" {
-  expect found("at 12:30:45, e.g. v1.2.3 or 1.2.3.4.5, add::face :: 00:1a:2b:3c:4d:5e 100%") == ""
+  expect found("at 12:30:45, e.g. v1.2.3 or 1.2.3.4.5.6, add::face :: 00:1a:2b:3c:4d:5e 100%") == ""
 }
 
 test "whatever surrounds an indicator, it's found in its one spelling" (before: Text, after: Text) {

@@ -6,10 +6,11 @@ import unicode
 import ./punycode
 
 const max_domain_bytes = 253  // These two limits are DNS's.
-const max_label_bytes = 63
+pub const max_label_bytes = 63
 
 const label_bytes = ascii_set_where(c => c is 'a'..='z' | '0'..='9' | '-' | '_')
 pub const joiners = ascii_set("-_")
+pub const full_stop = "。"
 
 // A country's names may be registered under these, as in example.co.uk.
 const second_levels: List<Text> = ["ac", "co", "com", "edu", "gov", "net", "org"]
@@ -49,13 +50,19 @@ pub fn Indicator.parent(self) -> Indicator? {
 
 // Removes the differences that a resolver ignores: case, compatibility forms such as full-width
 // letters, and invisible characters. The functions below take text that has been through this.
-pub fn fold(text: Str) -> Text {
+pub fn fold(text: Str) -> Text { with_dots(fold_keeping_stops(text)) }
+
+// The same, but leaves a full stop for `with_dots`, since in prose it may end a sentence.
+pub fn fold_keeping_stops(text: Str) -> Text {
   if text.is_ascii() { return text.lower_ascii() }
 
-  visible = Text.from_chars(text.char_list().filter(c => not unicode.is_default_ignorable(c)))
-  unicode.nfc(unicode.lower_simple(unicode.nfkc(visible)))
-    .replace("。", ".")
-    .replace("\u{2010}", "-")
+  visible = text.char_list().filter(c => not unicode.is_default_ignorable(c))
+  with_stops = Text.from_chars(visible).replace("．", full_stop)
+  unicode.nfc(unicode.lower_simple(unicode.nfkc(with_stops))).replace("\u{2010}", "-")
+}
+
+pub fn with_dots(take text: Text) -> Text {
+  if text.contains(full_stop) { text.replace(full_stop, ".") } else { text }
 }
 
 // An IPv6 address that wraps an IPv4 one is taken as that address.
