@@ -868,3 +868,15 @@ test "a confidential case marks an address or a hash that has a dotted ending" {
     expect outcome_of("192.0.2.8 {hash} other.example") == "{marked}, other.example"
   })
 }
+
+test "a confidential case marks what stands before a full stop, and lists what it did" {
+  with_lists(() => {
+    expect outcome_of("目标是 merger.example。CEO已知情", confidential)
+      == "unknown: merger.example.ceo withheld"
+    expect outcome_of("目标是deal.example。3天后公布 连接到192.0.2.7。5分钟后断开", confidential)
+      == "unknown: "
+    expect outcome_of("merger.example deal.example 192.0.2.7 other.example")
+      == "unknown: merger.example withheld, deal.example withheld, 192.0.2.7 withheld, other.example"
+    expect outcome_of("bad.example。EDR") == "unknown: bad.example.edr"
+  })
+}
