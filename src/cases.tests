@@ -198,6 +198,42 @@ test "a confidential case hides what it mentions anywhere, even if it's rejected
   }
 }
 
+fn hides_just(name: Mentioned, text: Str) -> Bool {
+  secrets = secrets_after(text, "}")
+  is_hidden(name.value, by: secrets)
+    and not ["b.test", "merger.example", "203.0.113.90"].any(other => is_hidden(other, secrets))
+}
+
+test "a confidential case hides what stands before a full stop, however that's written" {
+  (name, stop) = (each(Mentioned.all), each("。", "｡", "．", "%E3%80%82", `\u3002`))
+  for next in ["", "CEO已知情", "3天后", "443", "a.b.c", "-x", "。ok", "v1.2", "txt", "é", "然后"] {
+    for before in ["", "OK{stop}", "见{stop}"] {
+      expect hides_just(name, before + name.written + stop + next)
+    }
+
+    // The name's own dots may be written in the same way.
+    expect hides_just(name, name.value.replace(".", stop) + stop + next)
+  }
+}
+
+test "a confidential case hides what stands before a full stop, whatever follows" (
+  name: Mentioned,
+  next: Text,
+) {
+  expect is_hidden(name.value, by: secrets_after("{name.written}。{next}", "}"))
+}
+
+test "a confidential case hides a name whatever punctuation or port follows it" {
+  name = each(Mentioned.all.filter(kind => kind is not :ipv6))
+  port = each("", ":443", ".443", ".51234", ":https", ".https")
+  for sign in (`!"#$%&'()*+,-./:;<=>?@[\]^_{|}~` + "、，：！？…—」）").chars {
+    for next in ["", "-", ":", "3", "天"] {
+      is_longer_name = sign is '.' | '-' | '_' and next is "3" | "天"
+      if not is_longer_name { expect hides_just(name, "{name.written}{port}{sign}{next}") }
+    }
+  }
+}
+
 test "a confidential case marks an address or a hash that's part of a longer name in a URL" {
   value = each("203.0.113.9", "a".repeat(32), "b".repeat(64))
   text = "https://a.example/{each("", "log.", "x_")}{value}{each(".zip", ".tar.gz", ".443")}"
