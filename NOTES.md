@@ -72,6 +72,7 @@
 - A network is an address and a prefix length or a netmask, with a `/` between them.
 - An IPv6 network that wraps an IPv4 one counts as that network, in a mark or on a list. A translator's whole prefix, such as `64:ff9b::/96`, hides no IPv4 address.
 - A confidential case marks a dotted word wherever it stands, so `ann.lee@a.example` marks `ann.lee` too. Symbols set a name off as punctuation does, `。` counts both as a dot and as a sentence's end, and `CORP\nasa.example` marks the name with its `n` and without.
+- It marks what stands before a `。`, whatever follows, and a domain before a dot and a number or a common port's name, as in `merger.example.443` and `merger.example.https`. It marks any address or hash that a name spells out, as `203.0.113.9.https` does.
 - It also marks what a file in a path is named for, as in `/HASH.zip`, `/203.0.113.9.zip` and `/merger.example.html`.
 - What may be either a password or a column is marked, in a confidential case and in a refused mark.
 - A confidential case's report lists raw mail as it stands, since none of its pieces would be sent.

@@ -5,7 +5,7 @@ import json { Json }
 import unicode
 import ./punycode
 
-const max_domain_bytes = 253  // These two limits are DNS's.
+pub const max_domain_bytes = 253  // These two limits are DNS's.
 pub const max_label_bytes = 63
 
 const label_bytes = ascii_set_where(c => c is 'a'..='z' | '0'..='9' | '-' | '_')

@@ -3,18 +3,23 @@
 // count.
 part of extraction
 
+// A packet trace may write these for a port, as in "merger.test.https". None is a top-level domain.
+const port_names = Set.of(
+  "domain ftp http https imap imaps ldap ldaps ntp pop3 pop3s smtp ssh telnet".words()
+    .map(name => copy name)
+)
+
 pub fn mentions(text: Str) -> List<Indicator> {
   var found = Set<Indicator>()
   for reading in Set.of([copy text, undo_codes(text, mail_codes(text))]) {
     found.extend(extract(reading))
     for line in plain_lines(reading) {
-      found.extend(in_words(line) + in_any_script(line) + within_file_names(line))
-    }
+      found.extend(mentioned_in(with_dots(line)))
 
-    // These are read as dots, but they also end sentences.
-    sentences = unicode.split_where(reading, c => c is '。' | '｡' | '．')
-    if sentences.size > 1 {
-      for line in plain_lines(sentences.join(" ")) { found.extend(in_any_script(line)) }
+      // Each full stop may be a dot, or may end a sentence.
+      if not line.contains(full_stop) { continue }
+      found.extend(mentioned_in(line))
+      for name in dotted_before_stops(line) { found.extend(mentioned_in(name)) }
     }
   }
 
@@ -26,9 +31,9 @@ fn plain_lines(text: Str) -> List<Text> {
   var lines = List<Text>()
   for stretch in unicode.split_where(unwrap(text), c => ends_url(c)) {
     for phrase in stretch.split_in(dividers) {
-      lines.push(unescape(phrase))
+      lines.push(unescape_keeping_stops(phrase))
       if phrase.has('\\') {
-        lines += logged_lines(phrase, _ => false).map(line => unescape(line))
+        lines += logged_lines(phrase, _ => false).map(line => unescape_keeping_stops(line))
       }
     }
   }
@@ -36,10 +41,58 @@ fn plain_lines(text: Str) -> List<Text> {
   lines
 }
 
+fn mentioned_in(line: Str) -> List<Indicator> {
+  var found = List<Indicator>()
+  for word in words_in(line) {
+    if word.has(':') { found += in_word(word) }
+    for name in word.split(':') { found += within_name(name.trim_chars(punctuation)) }
+  }
+
+  found + in_any_script(line) + within_file_names(line)
+}
+
 fn in_any_script(line: Str) -> List<Indicator> {
   if line.is_ascii() { return [] }
   names = split_words(line, c => is_in_any_name(c))
-  names.filter(name => not name.is_ascii()).flat_map(name => in_name(name))
+  names.filter(name => not name.is_ascii()).flat_map(name => within_name(name))
+}
+
+// Returns the names that end at one full stop and have others for dots, as in "merger。test。CEO".
+fn dotted_before_stops(line: Str) -> List<Text> {
+  words = split_words(line, c => c == '。' or is_in_word(c))
+    + split_words(line, c => c == '。' or is_in_any_name(c))
+  var names = List<Text>()
+  for word in words {
+    parts = word.trim_prefix(full_stop).split_text(full_stop)
+    for count in 2..parts.size {
+      name = parts[..count].join(".")
+      if name.char_count() > indicators.max_domain_bytes { break }
+      names.push(name)
+    }
+  }
+
+  names
+}
+
+// What's joined to an indicator may be a port or prose, though the whole may be a name too.
+fn within_name(name: Str) -> List<Indicator> {
+  var found = in_name(name)
+  (before, some(ending)) = name.cut_last('.') else return found
+
+  // A run of numbers alone is likelier to be a version or an object's identifier.
+  if name.bytes.any(c => c.is_letter()) { found += spelled_out_in(name) }
+
+  first_word = ending.cut_in(joiners).0
+  if first_word.get(0) is none | some('0'..='9') or port_names.has(first_word) {
+    found += in_name(before).filter(indicator => indicator.kind is :domain)
+  }
+
+  found
+}
+
+fn spelled_out_in(name: Str) -> List<Indicator> {
+  name.split_in(punctuation).filter_map(indicators.parse_hash)
+    + indicators.addresses_in(name).filter_map(each => Indicator.parse("{each}"))
 }
 
 // A file may be named for an indicator, as "HASH.zip" and "merger.test.html" are.
@@ -52,10 +105,7 @@ fn within_file_names(line: Str) -> List<Indicator> {
         found += in_word(stem)
       }
 
-      for name in word.split(':') {
-        found += name.split_in(punctuation).filter_map(indicators.parse_hash)
-        found += indicators.addresses_in(name).filter_map(each => Indicator.parse("{each}"))
-      }
+      for name in word.split(':') { found += spelled_out_in(name) }
     }
   }
 
