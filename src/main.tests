@@ -880,3 +880,22 @@ test "a confidential case marks what stands before a full stop, and lists what i
     expect outcome_of("bad.example。EDR") == "unknown: bad.example.edr"
   })
 }
+
+test "an IPv6 address is read the same with a colon after its port" {
+  with_lists(() => {
+    expect outcome_of("connect to fd12:3456:789a:1:a:b:c:5:443: Connection refused")
+      == "unknown: fd12:3456:789a:1:a:b:c:5 withheld"
+
+    public =
+      "connect to 2001:db8:1:2:3:4:5:6:443: refused, and to 2001:db8:1:2:3:4:5:7:51234: reset"
+    expect outcome_of(public) == "unknown: 2001:db8:1:2:3:4:5:6, 2001:db8:1:2:3:4:5:7"
+
+    marked = "unknown: 2001:db8:1:2:3:4:5:6 withheld"
+    expect outcome_of("connect to 2001:db8:1:2:3:4:5:6:443: refused", confidential) == marked
+    expect outcome_of("2001:db8:1:2:3:4:5:6") == marked
+  })
+}
+
+test "no piece of a private IPv6 address is taken from after a Windows path" {
+  with_lists(() => { expect outcome_of(`C:\x\a.exe\nfd12:3456::1`) == "unknown: " })
+}
