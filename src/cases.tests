@@ -149,6 +149,7 @@ table Mentioned | written: Str                       | value: Str {
   domain        | "Merger[.]test"                    | "merger.test"
   ipv4          | "203.0.113.9"                      | "203.0.113.9"
   ipv6          | "2001:db8::9"                      | "2001:db8::9"
+  full_ipv6     | "2001:db8:1:2:3:4:5:6"             | "2001:db8:1:2:3:4:5:6"
   hash          | "44d88612fea8a8f36de82e1278abb02f" | "44d88612fea8a8f36de82e1278abb02f"
   chinese       | "中文.test"                        | "中文.test"
   escaped       | "%E4%B8%AD%E6%96%87%2Etest"        | "中文.test"
@@ -163,6 +164,7 @@ table Place     | before: Str                | after: Str {
   quoted        | "见「"                     | "」了"
   emphasis      | "and..._"                  | "_..."
   logged        | `first\n`                  | `\tlast`
+  windows_path  | `C:\x\a.exe\n`             | ""
   path          | "https://a.example/x/"     | "/y"
   file          | "https://a.example/"       | ".html"
   query         | "a.example?q=x+"           | "&y=1"
@@ -224,7 +226,7 @@ test "a confidential case hides what stands before a full stop, whatever follows
 }
 
 test "a confidential case hides a name whatever punctuation or port follows it" {
-  name = each(Mentioned.all.filter(kind => kind is not :ipv6))
+  name = each(Mentioned.all)
   port = each("", ":443", ".443", ".51234", ":https", ".https")
   for sign in (`!"#$%&'()*+,-./:;<=>?@[\]^_{|}~` + "、，：！？…—」）").chars {
     for next in ["", "-", ":", "3", "天"] {
@@ -232,6 +234,11 @@ test "a confidential case hides a name whatever punctuation or port follows it" 
       if not is_longer_name { expect hides_just(name, "{name.written}{port}{sign}{next}") }
     }
   }
+}
+
+test "a confidential case hides both ends of a range of IPv6 addresses" {
+  secrets = secrets_after("src:2001:db8::1-2001:db8::9", "}")
+  expect is_hidden(each("2001:db8::1", "2001:db8::9"), by: secrets)
 }
 
 test "a confidential case marks an address or a hash that's part of a longer name in a URL" {

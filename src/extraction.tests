@@ -224,6 +224,14 @@ test "an IPv6 address is found whatever labels come before it" (labels: List<Lab
   expect found("{before}[fd12:3456::1]:443") == "{found(before)} fd12:3456::1".trim()
 }
 
+test "a colon after an IPv6 address changes nothing" (labels: List<Label>, port: u16) {
+  before = labels.map(label => "{label.text}:").join("")
+  address = each("2001:db8:1:2:3:4:5:6", "2001:4860::8", "2001:db8::", "100::1", "::ffff:192.0.2.1")
+  for after in ["", ":{port}", ".{port}"] {
+    expect found("{before}{address}{after}: refused") == found("{before}{address}{after} refused")
+  }
+}
+
 // ## Drawn endings
 
 table Around | before: Str | after: Str {

@@ -300,6 +300,22 @@ test "no hash or address is cut from a secret name" {
   expect Peers.heard.keys() == ["public.test"]
 }
 
+test "no piece of a secret IPv6 address is sent, whatever is joined to it" {
+  addresses = ["fd12:3456:789a:1:a:b:c:5", "fd12:3456::1", "2001:4860:1:2:3:4:5:6", "2001:4860::1"]
+  tails = ["", ":", ":443", ".443", ":8080", "-x", ":refused", "。5"]
+  var texts = List<Text>()
+  for address in addresses {
+    for before in ["", "src:", "12:30:45:", "ip_", "src:ip", "#012", `C:\x\a.exe\n`, `\\fs\a\t`] {
+      for first in tails {
+        texts += tails.map(second => before + address + first + second)
+      }
+    }
+  }
+
+  with_worker(["2001:4860::/32"], () => serve(case_line(texts.join(" and ") + " and public.test")))
+  expect Peers.heard.keys() == ["public.test"]
+}
+
 test "a backslash takes no letter from a secret name" (spelling: Spelling) {
   letters = "abcdefghijklmnopqrstuvwxyz".char_list()
   rest = spelling.of("okyo.test")
