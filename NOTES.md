@@ -48,7 +48,8 @@
 - International domains are looked up as Punycode. In a case's text, one in a script with no capitals, such as Chinese or Arabic, is recognized only in its `xn--` form.
 - An IPv6 address that wraps an IPv4 one counts as that address, and `010.0.0.1` is decimal. The wrappings are `::ffff:0:0/96`, NAT64, 6to4 and the compatible `::/96`, except for `::` and `::1`.
 - A compatible address that's withheld only in its IPv6 spelling, as under a mark of `::/8`, keeps that spelling and stays inside.
-- If labels or a port could be part of an IPv6 address, as in `db:fd00::1`, the reading whose first group has four digits wins.
+- If labels or a port could be part of an IPv6 address, as in `db:fd00::1`, the reading whose first group has four digits wins. A colon after the address or its port changes nothing.
+- If what's joined to a withheld IPv6 address would get its other groups read as an address, as in `nfd12:3456::1`, that's skipped.
 - A case with no indicators is unknown. Two cases with the same id are separate cases.
 
 ### Unread links
@@ -71,8 +72,9 @@
 - A mark, in a case or in `internal`, is one name, address, hash or network, or a URL or a mail address, which marks its host. Anything else is refused, such as a list, a range or a pattern other than a leading `*.`.
 - A network is an address and a prefix length or a netmask, with a `/` between them.
 - An IPv6 network that wraps an IPv4 one counts as that network, in a mark or on a list. A translator's whole prefix, such as `64:ff9b::/96`, hides no IPv4 address.
-- A confidential case marks a dotted word wherever it stands, so `ann.lee@a.example` marks `ann.lee` too. Symbols set a name off as punctuation does, `。` counts both as a dot and as a sentence's end, and `CORP\nasa.example` marks the name with its `n` and without.
+- A confidential case marks a dotted word wherever it stands, so `ann.lee@a.example` marks `ann.lee` too. Symbols set a name off as punctuation does, `。` counts both as a dot and as a sentence's end, and `CORP\nasa.example` marks the name with its `n` and without, even in a Windows path.
 - It marks what stands before a `。`, whatever follows, and a domain before a dot and a number or a common port's name, as in `merger.example.443` and `merger.example.https`. It marks any address or hash that a name spells out, as `203.0.113.9.https` does.
+- It marks an IPv6 address whatever is joined to it, and also without any last groups that could be a port. So `2001:db8::1:443` marks `2001:db8::1` too.
 - It also marks what a file in a path is named for, as in `/HASH.zip`, `/203.0.113.9.zip` and `/merger.example.html`.
 - What may be either a password or a column is marked, in a confidential case and in a refused mark.
 - A confidential case's report lists raw mail as it stands, since none of its pieces would be sent.

@@ -44,6 +44,8 @@ const file_endings = Set.of(
 // No top-level domain in a script with no case is longer.
 const max_ending_letters = 11
 
+const max_ipv6_bytes = 45  // That's with an IPv4 address for its last two groups.
+
 const host_ends = ascii_set("/?")
 const host_ends_with_scheme = ascii_set("/?#")
 const dividers = ascii_set(",;|'")  // These divide a log's columns, but may also be in a URL.
@@ -214,6 +216,11 @@ fn Finds.add_line(
     found.retain(indicator => not fragments.has(indicator))
   }
 
+  if may_have_ipv6(decoded) {
+    misread = misread_ipv6(decoded, is_withheld)
+    found.retain(indicator => not misread.has(indicator))
+  }
+
   @indicators.extend(found)
 }
 
@@ -225,11 +232,14 @@ fn Finds.add_link(edit self, location: Str, host_and_end: (Str, Int), given: [In
 
 fn ends_url(c: Char) -> Bool { c.is_space() or c is '"' | '<' | '>' }
 
-// In a Windows path a backslash is a slash. Elsewhere it may begin a log's escape for whitespace,
-// unless the escape's letter begins a withheld name, as in `CORP\nasa.test`.
+// In a Windows path a backslash is a slash. Elsewhere it may begin a log's escape for whitespace.
 fn logged_lines(phrase: Str, is_withheld: fn(Str) -> Bool) -> List<Text> {
   if is_windows_path(phrase) { return [phrase.replace(`\`, "/")] }
+  split_at_escapes(phrase, is_withheld)
+}
 
+// An escape's letter is kept if it begins a withheld name, as in `CORP\nasa.test`.
+fn split_at_escapes(phrase: Str, is_withheld: fn(Str) -> Bool) -> List<Text> {
   var lines = List<Text>()
   spaced = phrase.replace(`\n`, " n").replace(`\r`, " r").replace(`\t`, " t")
   for position, line in spaced.split_text(" ") {
@@ -343,19 +353,71 @@ fn in_names(word: Str) -> List<Indicator> {
 
 // A label or a port may look like one of the address's groups. Taking the wrong groups would send
 // most of a private address, so this prefers a reading that begins as real addresses do.
-fn ipv6_in(word: Str) -> Indicator? {
-  if not word.contains("::") and word.count(":") < 6 { return none }
+fn ipv6_in(written: Str) -> Indicator? {
+  if not may_have_ipv6(written) { return none }
 
+  word = without_last_colon(written)
   (label, after_label) = word.cut(':')
   last_part = label.split_in(punctuation).last() else label
   rest = after_label else word
   for start in [word, word[label.size - last_part.size..], rest, without_labels(word)] {
-    for candidate in [start, start.trim_suffix(":"), without_port(start)] {
+    for candidate in [start, without_port(start)] {
       if parse_ipv6(candidate) is some(address) and begins_as_real(address.value) { return address }
     }
   }
 
-  parse_ipv6(word) else parse_ipv6(word.trim_suffix(":")) else parse_ipv6(rest)
+  parse_ipv6(word) else parse_ipv6(rest)
+}
+
+fn may_have_ipv6(text: Str) -> Bool { text.contains("::") or text.count(":") >= 6 }
+
+// An address may end with two colons of its own.
+fn without_last_colon(word: Str) -> Str {
+  if word.ends_with("::") and not word.ends_with(":::") { return word }
+  word.trim_suffix(":").trim_chars(punctuation)
+}
+
+// Returns the addresses that a word may have, whatever is joined to either end, as in
+// "nfd00::1-x".
+fn joined_ipv6(word: Str) -> List<Indicator> {
+  var found = List<Indicator>()
+  for part in word.split_in(joiners).filter(part => may_have_ipv6(part)) {
+    var rest = part
+    while rest.cut(':') is (label, some(after)) {
+      first_group = label.last_bytes(4)
+      if leading_ipv6(rest[label.size - first_group.size..]) is some(written) {
+        found += with_and_without_ports(written)
+        if first_group == label { break }
+      }
+
+      rest = after
+    }
+  }
+
+  found
+}
+
+// After a "::", there's no telling an address's last groups from a port or a count.
+fn with_and_without_ports(written: Str) -> List<Indicator> {
+  var found = List<Indicator>(), rest = written
+  while parse_ipv6(rest) is some(address) {
+    found.push(address)
+    if without_port(rest) == rest { break }
+    rest = without_port(rest)
+  }
+
+  found
+}
+
+// Returns the longest address that the text begins with, up to a colon or a dot.
+fn leading_ipv6(text: Str) -> Str? {
+  for end in reverse 0..=min(text.size, max_ipv6_bytes) {
+    if text.get(end) is none | some(':' | '.') and parse_ipv6(text[..end]) is some(address) {
+      return if begins_as_real(address.value) { text[..end] } else { none }
+    }
+  }
+
+  none
 }
 
 // Stops at what could be an address's first group, or an indicator of its own.
@@ -442,6 +504,21 @@ fn withheld_fragments(line: Str, has_stem: Bool, is_withheld: fn(Str) -> Bool) -
   }
 
   fragments
+}
+
+// Returns the addresses that would be sent because a withheld one's first group was taken for a
+// label, as in "nfd12:3456::1".
+fn misread_ipv6(line: Str, is_withheld: fn(Str) -> Bool) -> Set<Indicator> {
+  var misread = Set<Indicator>()
+  for word in words_in(line) {
+    if not may_have_ipv6(word) or parse_ipv6(word) is not none { continue }
+
+    taken = ipv6_in(word) else ipv6_before_port(word) else continue
+    is_piece = joined_ipv6(word).any(other => other != taken and is_withheld(other.value))
+    if is_piece and not is_withheld(taken.value) { misread.add(taken) }
+  }
+
+  misread
 }
 
 // A script with no case has no spaces either, so prose may begin after any letter of an ending.

@@ -32,9 +32,11 @@ fn plain_lines(text: Str) -> List<Text> {
   for stretch in unicode.split_where(unwrap(text), c => ends_url(c)) {
     for phrase in stretch.split_in(dividers) {
       lines.push(unescape_keeping_stops(phrase))
-      if phrase.has('\\') {
-        lines += logged_lines(phrase, _ => false).map(line => unescape_keeping_stops(line))
-      }
+      if not phrase.has('\\') { continue }
+
+      var readings = logged_lines(phrase, _ => false)
+      if is_windows_path(phrase) { readings += split_at_escapes(phrase, _ => false) }
+      lines += readings.map(line => unescape_keeping_stops(line))
     }
   }
 
@@ -44,7 +46,7 @@ fn plain_lines(text: Str) -> List<Text> {
 fn mentioned_in(line: Str) -> List<Indicator> {
   var found = List<Indicator>()
   for word in words_in(line) {
-    if word.has(':') { found += in_word(word) }
+    if word.has(':') { found += in_word(word) + joined_ipv6(word) }
     for name in word.split(':') { found += within_name(name.trim_chars(punctuation)) }
   }
 
