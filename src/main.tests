@@ -899,3 +899,55 @@ test "an IPv6 address is read the same with a colon after its port" {
 test "no piece of a private IPv6 address is taken from after a Windows path" {
   with_lists(() => { expect outcome_of(`C:\x\a.exe\nfd12:3456::1`) == "unknown: " })
 }
+
+test "an indicator is found in front of a mail address" {
+  with_lists(() => {
+    for text in [
+      "ip=203.0.113.9&user=bob@good.example", "攻击者从203.0.113.9登录了bob@good.example的邮箱",
+    ] {
+      expect outcome_of(text) == "malicious: 203.0.113.9, good.example"
+    }
+
+    for text in [
+      "from=ann@evil.example&to=bob@good.example", "ann@evil.example、bob@good.example",
+    ] {
+      expect outcome_of(text) == "malicious: evil.example, good.example"
+    }
+  })
+}
+
+test "an indicator is found after a slash that begins no path" {
+  with_lists(() => {
+    for text in [
+      "background:url(//evil.example/a.png)",
+      "<script src=//evil.example/a.js>",
+      "subject=/C=US/O=Acme/CN=evil.example",
+      "2027/01/08にevil.exampleへ接続",
+      "https:/evil.example/a",
+    ] {
+      expect outcome_of("good.example {text}") == "malicious: good.example, evil.example"
+    }
+
+    expect outcome_of(`good.example \\203.0.113.9@80\a\b.dll`)
+      == "malicious: good.example, 203.0.113.9"
+  })
+}
+
+test "a URL's path isn't sent if it's written with backslashes" {
+  with_lists(() => {
+    expect outcome_of(`https://wiki.corp.example\people\ann.lee src=//hr.corp.example/a,bob.lee`)
+      == "unknown: wiki.corp.example withheld, hr.corp.example withheld"
+  })
+}
+
+test "users' names, passwords and paths stay unsent" {
+  with_lists(() => {
+    users = "x=1&user=ann.lee@a.example 登录了bob.lee@b.example的邮箱"
+      + " bounce+ann.lee=corp.example@c.example https://ann.lee:p&w=x@d.example/"
+    expect outcome_of(users) == "unknown: a.example, b.example, c.example, d.example"
+
+    paths = "/home/ann.lee/notes /var/www//ann.lee/a https://e.example/a//ann.lee?cn=bob.lee"
+      + " https://f.example/?ip=192.0.2.7&user=bob@a.example"
+    expect outcome_of(paths) == "unknown: e.example, f.example"
+  })
+}
