@@ -1,6 +1,6 @@
 // Finds the indicators in a case's text. A name has to be found whole, because a fragment of a
 // confidential one wouldn't be recognized, and would be sent outside.
-part columns, endings, links, mail, mentions
+part columns, endings, links, mail, mentions, users
 
 import unicode
 import ./escapes
@@ -291,8 +291,13 @@ fn masked_user(user: Str) -> Text {
 // host's secrets. A file's path has no domains in it, but the file may be named for its hash.
 fn in_location(location: Str, has_scheme: Bool) -> List<Indicator> {
   (host, host_end) = find_host(location, has_scheme)
-  found = in_words(host)
-  if has_scheme or found.any(indicator => indicator.kind is not :hash) { return found }
+  in_host = in_words(host)
+  if has_scheme { return in_host }
+
+  front = location[..host_end - host.size]
+  has_text_in_front = front.has('@') and not front.starts_with("//")
+  found = if has_text_in_front { in_front_of_user(front) + in_host } else { copy in_host }
+  if in_host.any(indicator => indicator.kind is not :hash) { return found }
 
   found + in_words(location[host_end..]).filter(indicator => indicator.kind is not :domain)
 }
