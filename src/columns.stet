@@ -25,9 +25,10 @@ fn columns(stretch: Str) -> List<Str> {
 // If this piece ends inside a password, returns how many more it takes to reach the host.
 fn rest_of_password(piece: Str, following: [Str]) -> Int {
   // An escaped / may be in a password, unless all of the URL has been escaped.
-  after_plain_scheme = piece.cut_last_text("://").1
+  after_plain_scheme = piece.cut_last_text("://").1 else after_opening_slashes(piece)
   decoded = unescape(after_plain_scheme else piece)
   after_escaped_scheme = decoded.cut_last_text("://").1
+    else if after_plain_scheme is none { after_opening_slashes(decoded) } else { none }
   user = after_escaped_scheme else after_plain_scheme else return 0
   if before_path(user) != user or not has_password(after_escaped_scheme else decoded) { return 0 }
 

@@ -1,6 +1,6 @@
 // Finds the indicators in a case's text. A name has to be found whole, because a fragment of a
 // confidential one wouldn't be recognized, and would be sent outside.
-part columns, endings, links, mail, mentions, users
+part columns, endings, links, mail, mentions, slashes, users
 
 import unicode
 import ./escapes
@@ -61,6 +61,7 @@ data Finds {
   links: Set<List<Indicator>> = Set(),  // what each link's host gave, or nothing if it's half read
   may_have_link_with_user: Bool = false,
   has_joined_columns: Bool = false,
+  is_in_subject: Bool = false,  // whether a certificate's subject is yet to give its common name
 }
 
 // This is for text that's being marked, so no URL counts as private, and no column as a password.
@@ -172,7 +173,7 @@ fn undisguise(take text: Text) -> Text {
     if text.contains(disguise) { text = text.replace(disguise, meaning) }
   }
 
-  text
+  with_both_slashes(text)
 }
 
 // A private URL that begins in this line takes up the rest of it.
@@ -195,7 +196,7 @@ fn Finds.add_line(
 
     if not is_in_private_url {
       end = private_host_end(location, has_scheme, needs_scheme, is_withheld)
-      given = in_location(location[..(end else location.size)], has_scheme)
+      given = @in_location(location[..(end else location.size)], has_scheme, is_file: needs_scheme)
       if is_link { @add_link(location, find_host(location, has_scheme), given) }
       found += given
       is_in_private_url = end is not none
@@ -268,14 +269,12 @@ fn mask_users(line: Str) -> Text {
 
   var masked = ""
   for position, location in line.split_text("://") {
-    if position == 0 {
-      masked.add(location)
-      continue
-    }
+    url = if position == 0 { after_opening_slashes(location) else "" } else { location }
+    masked.add(if position == 0 { location[..location.size - url.size] } else { "://" })
 
-    host_end = location.find_in(host_ends_with_scheme) else location.size
-    user_end = location[..host_end].find_last('@') else 0
-    masked.add("://{masked_user(location[..user_end])}{location[user_end..]}")
+    host_end = url.find_in(host_ends_with_scheme) else url.size
+    user_end = url[..host_end].find_last('@') else 0
+    masked.add(masked_user(url[..user_end]) + url[user_end..])
   }
 
   masked
@@ -288,19 +287,38 @@ fn masked_user(user: Str) -> Text {
 }
 
 // Of a URL or a mail address only the host counts, since its user and path may be an internal
-// host's secrets. A file's path has no domains in it, but the file may be named for its hash.
-fn in_location(location: Str, has_scheme: Bool) -> List<Indicator> {
-  (host, host_end) = find_host(location, has_scheme)
-  in_host = in_words(host)
-  if has_scheme { return in_host }
+// host's secrets.
+fn Finds.in_location(edit self, location: Str, has_scheme: Bool, is_file: Bool) -> List<Indicator> {
+  if has_scheme { return in_words(find_host(location, has_scheme).0) }
 
-  front = location[..host_end - host.size]
-  has_text_in_front = front.has('@') and not front.starts_with("//")
-  found = if has_text_in_front { in_front_of_user(front) + in_host } else { copy in_host }
-  if in_host.any(indicator => indicator.kind is not :hash) { return found }
+  found = with_no_scheme(location, is_file) + @common_name(location)
 
+  // What looks like a date may be a folder too.
+  dateless = without_dates(location) else return found
+  with_no_scheme(dateless, is_file) + found
+}
+
+// A file's path has no domains in it, but the file may be named for its hash.
+fn with_no_scheme(location: Str, is_file: Bool) -> List<Indicator> {
+  (host, host_end) = find_host(location, has_scheme: false)
+  var found = in_words(host), is_url = has_host(found)
+  if location.strip_prefix("//") is some(rest) {
+    if webdav_host(rest) is some(name) { found = in_inner_host(name) }
+  } else {
+    front = location[..host_end - host.size]
+    if front.has('@') { found = in_front_of_user(front) + found }
+    if after_opening_slashes(location) is some(rest) {
+      opened = in_inner_host(webdav_host(rest) else find_host(rest, has_scheme: true).0)
+      is_url = is_url or (has_host(opened) and not is_file)
+      found += opened
+    }
+  }
+
+  if is_url { return found }
   found + in_words(location[host_end..]).filter(indicator => indicator.kind is not :domain)
 }
+
+fn has_host(found: [Indicator]) -> Bool { found.any(indicator => indicator.kind is not :hash) }
 
 // Returns the host, with any port, and the offset at which it ends.
 fn find_host(location: Str, has_scheme: Bool) -> (Str, Int) {

@@ -29,7 +29,8 @@ table Private  | text: Str                           | host: Str {
   one_word     | "http://intranet:8080/"             | ""
   no_scheme    | "hr.corp.test?"                     | "hr.corp.test"
   labeled      | "(url:hr.corp.test.:8443/"          | "hr.corp.test"
-  in_a_path    | "href=//hr.corp.test/"              | ""
+  in_a_path    | "/r?to=hr.corp.test/"               | ""
+  in_html      | "href=//hr.corp.test/"              | "hr.corp.test"
 }
 
 // None of these begins a private URL's path, query or fragment.
