@@ -33,6 +33,8 @@ pub fn decode(text: Str) -> Text? {
   if done == 0 { none } else { decoded + text[done..] }
 }
 
+pub fn begins_with_escape(text: Str) -> Bool { char_at(text, 0) is not none }
+
 // Returns the character that's escaped at this offset, and where its escapes end.
 fn char_at(text: Str, at: Int) -> (Char, Int)? {
   if text.slice(at, at + 2) == `\u` { return (try char_of(try hex_at(text, at + 2, 4)), at + 6) }

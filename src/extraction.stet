@@ -50,6 +50,7 @@ const host_ends = ascii_set("/?")
 const host_ends_with_scheme = ascii_set("/?#")
 const dividers = ascii_set(",;|'")  // These divide a log's columns, but may also be in a URL.
 const punctuation = ascii_set(".-_")
+const backslash = ascii_set(`\`)
 const brackets = ascii_set("[]")
 
 // The indicators are there once each, in the order that they first appear.
@@ -236,7 +237,38 @@ fn ends_url(c: Char) -> Bool { c.is_space() or c is '"' | '<' | '>' }
 // In a Windows path a backslash is a slash. Elsewhere it may begin a log's escape for whitespace.
 fn logged_lines(phrase: Str, is_withheld: fn(Str) -> Bool) -> List<Text> {
   if is_windows_path(phrase) { return [phrase.replace(`\`, "/")] }
-  split_at_escapes(phrase, is_withheld)
+  if not phrase.has('\\') { return [phrase] }
+
+  split_at_escapes(without_escapes_in_paths(phrase), is_withheld)
+}
+
+// Once a backslash has begun a URL's path, a later one before an n, an r or a t is a slash too.
+fn without_escapes_in_paths(phrase: Str) -> Text {
+  var locations = List<Text>()
+  for position, location in phrase.split_text("://") {
+    (_, end) = find_host(location, has_scheme: true)
+    path = location[end..]
+    locations.push(
+      if position > 0 and is_backslash_path(path) {
+        location[..end] + path.replace(`\n`, "/n").replace(`\r`, "/r").replace(`\t`, "/t")
+      } else {
+        location
+      }
+    )
+  }
+
+  locations.join("://")
+}
+
+// A first folder that could be a log's escape and a word, as `\team` could, leaves it to the next.
+fn is_backslash_path(path: Str) -> Bool {
+  for folder in (path.strip_prefix(`\`) else return false).split('\\') {
+    first = folder.get(0) else return false
+    if first is not 'n' | 'r' | 't' { return not escapes.begins_with_escape(`\` + folder) }
+    if not folder.bytes.all(c => c.is_letter()) { return false }
+  }
+
+  false
 }
 
 // An escape's letter is kept if it begins a withheld name, as in `CORP\nasa.test`.
@@ -325,7 +357,17 @@ fn find_host(location: Str, has_scheme: Bool) -> (Str, Int) {
   rest = location.trim_prefix("//").trim_prefix("?")
   size = rest.find_in(if has_scheme { host_ends_with_scheme } else { host_ends }) else rest.size
   (before, after_user) = rest[..size].cut_last('@')
-  (after_user else before, location.size - rest.size + size)
+  whole = after_user else before
+  host = if has_scheme { before_backslash(whole) } else { whole }
+  (host, location.size - rest.size + size - (whole.size - host.size))
+}
+
+// A browser reads a backslash as a slash. One that has nothing after it may only escape a quotation
+// mark or a column's divider.
+fn before_backslash(host: Str) -> Str {
+  start = host.skip(0, backslash)
+  (name, path) = host[start..].cut('\\')
+  if path is none | some("") { host } else { host[..start + name.size] }
 }
 
 fn in_words(text: Str) -> List<Indicator> { words_in(text).flat_map(word => in_word(word)) }

@@ -34,8 +34,7 @@ fn plain_lines(text: Str) -> List<Text> {
       lines.push(unescape_keeping_stops(phrase))
       if not phrase.has('\\') { continue }
 
-      var readings = logged_lines(phrase, _ => false)
-      if is_windows_path(phrase) { readings += split_at_escapes(phrase, _ => false) }
+      readings = Set.of(logged_lines(phrase, _ => false) + split_at_escapes(phrase, _ => false))
       lines += readings.map(line => unescape_keeping_stops(line))
     }
   }
