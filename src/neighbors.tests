@@ -20,6 +20,7 @@ table User    | text: Str {
   tagged      | "bounce+ann.lee=lee.test"
   two_people  | "ann.lee&bob.lee"
   accented    | "josé.lee"
+  irish       | "ann.lee.o’neill"
   numbered    | "198.51.100.7"
   hashed      | "0123456789abcdef0123456789abcdef"
   relayed     | "ann@lee.test"

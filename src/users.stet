@@ -1,8 +1,9 @@
 // Tells a mail address's user from the text that runs into it, as in "ip=192.0.2.1&to=ann@a.test".
 part of extraction
 
-// Besides those of a word, a user's name may have these. A backslash follows a Windows domain.
-const user_signs = ascii_set("!#$%&*+=?@^`\\\{}~")
+// Besides those of a word, a user's name may have these. A backslash follows a Windows domain, and
+// the last two are in people's names.
+const user_signs = "!#$%&*+=?@^`\\\{}~’·".char_list()
 
 // An argument's value is a user's name or a password if its key has one of these in it.
 const user_keys: List<Text> = ["account", "login", "uid", "user"]
@@ -53,7 +54,7 @@ fn split_fields(text: Str) -> List<Str> {
     is_divided = if c == '&' {
       has_host or unicode.split_prefix_where(text[at + 1..], d => is_in_word(d)).1.starts_with("=")
     } else {
-      not is_in_word(c) and not user_signs.has(text[at])
+      not is_in_word(c) and not user_signs.has(c)
     }
 
     if is_divided and at > 0 {
