@@ -439,7 +439,7 @@ fn may_have_ipv6(text: Str) -> Bool { text.contains("::") or text.count(":") >= 
 // An address may end with two colons of its own.
 fn without_last_colon(word: Str) -> Str {
   if word.ends_with("::") and not word.ends_with(":::") { return word }
-  word.trim_suffix(":").trim_chars(punctuation)
+  (word.strip_suffix(":") else return word).trim_chars(punctuation)
 }
 
 // Returns the addresses that a word may have, whatever is joined to either end, as in
