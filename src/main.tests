@@ -470,6 +470,25 @@ test "after a restart, the cases and marks that are already in the input come fi
   })
 }
 
+// Leaves a follow-up that will have quota for 192.0.2.4 and 192.0.2.5 at the next start.
+fn leave_follow_up() {
+  expect news(case_line("F", five_addresses, more: for_a_day)) == ["F unknown"]
+  wait(2h)
+}
+
+const marking_both = `,"confidential_names":["192.0.2.4","192.0.2.5"]`
+
+test "after a restart, a mark comes first even at the end of a long input" {
+  with_worker(() => {
+    leave_follow_up()
+    input = case_line("A", "")
+      + case_line("B", "nothing here ".repeat(5500))
+      + case_line("M", "", more: marking_both)
+    expect news(input).sorted() == ["A unknown", "B unknown", "F settled unknown", "M unknown"]
+    expect asked().size == 3
+  })
+}
+
 test "a follow-up outlasts a signal, and the call that's cut short isn't a failure" {
   with_config(config.replace(`"trust": 200`, `"trust": 200, "max_attempts": 1`), () => {
     set_peer("alpha", :stall)

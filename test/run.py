@@ -46,14 +46,14 @@ def service(name, trust, calls, reserved=0):
     }
 
 
-def start(name, services):
+def start(name, services, stdin=subprocess.PIPE):
     """Starts a worker with its own setup and state, which are kept for the next one of that name."""
     seen.clear()
     setup = pathlib.Path(name, "setup")
     setup.mkdir(parents=True, exist_ok=True)
     (setup / "config.json").write_text(json.dumps({"internal": ["corp.test"], "services": services}))
     command = [os.environ["PROGRAM"], "--setup", setup, "--state", f"{name}/state"]
-    return subprocess.Popen(command, stdin=subprocess.PIPE, stdout=subprocess.PIPE, text=True)
+    return subprocess.Popen(command, stdin=stdin, stdout=subprocess.PIPE, text=True)
 
 
 def case(id, text, seconds=60, **more):
@@ -163,6 +163,20 @@ def test_many_follow_ups():
     assert finish(start("follow", [alpha]), []) == [] and not seen
 
 
+def test_restart_with_input_waiting():
+    lines = [case(f"{n}", "nothing here") for n in range(20_000)]
+    lines.append(case("mark", "", confidential_names=["merger.test"]))
+    lines.append(case("urgent", "evil.test", seconds=5, priority="urgent"))
+    pathlib.Path("waiting.jsonl").write_text("".join(lines))
+    for name in ["file", "pipe"]:
+        followed = case("old", "merger.test other.test", seconds=0.1, follow_seconds=86400)
+        finish(start(name, [service("alpha", 100, 0)]), [followed])
+        with open("waiting.jsonl") as file:
+            worker = start(name, [service("alpha", 100, 1)], file if name == "file" else subprocess.PIPE)
+            finish(worker, [] if name == "file" else lines)
+        assert seen == [("alpha", "evil.test")], (name, seen)
+
+
 def test_many_parents():
     count = 20_000
     lines = [
@@ -203,6 +217,7 @@ test_deadline_and_supplement()
 test_every_request_is_counted()
 test_flood()
 test_many_follow_ups()
+test_restart_with_input_waiting()
 test_many_parents()
 test_huge_private_url()
 test_huge_mail_and_password()
