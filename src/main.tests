@@ -239,6 +239,15 @@ test "a bad line is rejected, and the rest are served" {
   })
 }
 
+test "the input may have a byte-order mark, CR LF, and no break after its last line" {
+  with_worker(() => {
+    line = case_line("C-1", "listed.test").trim_end()
+    input = "\u{feff}\r\n{line}\r\nnonsense\n{line}"
+    expect digest(run_command(command, input: input).stdout).sorted()
+      == ["C-1 malicious", "C-1 malicious", "line 3 rejected"]
+  })
+}
+
 test "the worker stops when nobody reads its reports" {
   with_worker(() => {
     process = start_command(command)
@@ -486,6 +495,69 @@ test "after a restart, a mark comes first even at the end of a long input" {
       + case_line("M", "", more: marking_both)
     expect news(input).sorted() == ["A unknown", "B unknown", "F settled unknown", "M unknown"]
     expect asked().size == 3
+  })
+}
+
+type Pause = Int where 0 <= it <= 95  // in milliseconds
+
+table Filler | text: Str {
+  whole_case | `{"id":"C","deadline_seconds":1,"text":""}` + "\n"
+  blank_line | "\n"
+  line_start | " "
+}
+
+test "after a restart, no follow-up's call starts while input keeps coming" (
+  feed: List<(Filler, Pause)>,
+) {
+  with_worker(() => {
+    leave_follow_up()
+    process = start_command(command)
+    for (filler, pause) in feed {
+      process.type_text(filler.text)
+      wait(1ms * pause)
+    }
+
+    process.type_text(case_line("M", "", more: `,"confidential_names":["192.0.2.4"]`))
+    wait(95ms)
+    expect asked().size == 3
+
+    // The input is still open, but has had nothing more to read.
+    wait(100ms)
+    expect asked()[3..] == ["alpha 192.0.2.5"]
+  })
+}
+
+fn keep_typing(process: HostProcess, time: Duration) {
+  end = Clock.now() + time
+  while Clock.now() < end {
+    process.type_text("\n")
+    wait(50ms)
+  }
+}
+
+test "a busy feed holds follow-ups back for a minute, and new cases not at all" {
+  with_worker(() => {
+    leave_follow_up()
+    process = start_command(command)
+    process.type_text(case_line("N", "192.0.2.4"))
+    keep_typing(process, 1.5s)
+    expect digest(process.stdout()) == ["F now unknown", "N harmless"]
+    keep_typing(process, 58s)
+    expect asked()[3..] == ["alpha 192.0.2.4"]
+    keep_typing(process, 1s)
+    expect asked()[3..] == ["alpha 192.0.2.4", "alpha 192.0.2.5"]
+  })
+}
+
+test "a busy feed holds nothing back if no follow-up was saved" {
+  with_worker(() => {
+    set_peer("alpha", :down)
+    process = start_command(command)
+    process.type_text(case_line("F", "192.0.2.1", seconds: 1, more: for_a_day))
+    keep_typing(process, 0.5s)
+    set_peer("alpha", :ok)
+    keep_typing(process, 5s)
+    expect digest(process.stdout()).last() == "F settled harmless"
   })
 }
 
