@@ -28,6 +28,8 @@
 14. A case's text is never saved.
 15. A harmless parent never makes the name under it, or its case, look safer.
 16. A case that doesn't ask for parents has just the indicators that are found in its text.
+17. At a restart, the marks and cases that are waiting come before any follow-up's call, for up to a
+    minute.
 
 ## Other rules
 
@@ -113,7 +115,7 @@
 - A follow-up with old answers shares a later case's call for one that it lacks, and a failure counts as an attempt for both. As it begins, it takes any missing answer that a new case would reuse.
 - An `unfollow` line has no other field. It may be repeated until the summary, and a case with no `follow_seconds` has no follow-up to stop.
 - A summary that's due at the start gives `not_asked` for what's unanswered and still needed, since those lookups have started afresh.
-- At its start the worker waits up to 0.1 s for input before any call, so that the marks and cases already there come first.
+- While follow-ups wait for a restart's input, any byte counts as something to read, even a blank line or part of a line. A follow-up's time runs on meanwhile, and it still shares a new case's call.
 - A crash just before a report may leave its follow-up saved, so a summary can come for a case that had no report.
 - If a crash leaves it in doubt whether a supplement was written, the next start writes one with the present verdict, even if that has changed back.
 - Once its summary is written a case is like any other, so a restart ends its supplements.

@@ -62,6 +62,7 @@ pub unique type Desk {
   changes: List<Change> = [],
   receipts: List<Receipt> = [],
   last_number: Int = 0,
+  holds_follow_ups: Bool = false,  // after a restart, until the waiting input has been taken in
 }
   // The gate is never swapped for one with fewer marks or fresh quotas.
   claim every method except [inquiry, file] { @gate.follows(old @gate) }
@@ -328,6 +329,7 @@ fn Desk.start_calls(edit self, service: Size, edit calls: List<Call>) {
 
   while @backlogs[service].most_useful() is some(id) {
     tier = @inquiry(id).tier()
+    if tier is :follow_up and @holds_follow_ups { return }
     if not @services[service].has_free_slot(@gate.quotas[service].running, tier) { return }
 
     // The name under a parent may have been marked while it waited.

@@ -128,6 +128,7 @@ type Step =
   | wait(Seconds)
   | mark(Secret)
   | crash(downtime: Seconds)
+  | catch_up  // with the input that was waiting
 
 // ## One name's search
 
@@ -344,6 +345,7 @@ unique type Referee {
   now: MonotonicTime = start,
   secrets: List<Secret> = [:internal, :private, :lab],
   saved: Archive = Archive(),
+  is_input_waiting: Bool = false,  // since a restart that had follow-ups
   cases: List<Submitted> = [],
   reported: List<Int> = [],
   searches: List<Search> = [],
@@ -417,7 +419,7 @@ fn Referee.most_useful(self, service: Int) -> Int? {
       search.is_turn_of(service, @now)
         and not @is_hidden(search.name)
         and @has_room(service, search)
-        and not (is_last_free and search.waiters.is_empty())
+        and not ((is_last_free or @is_input_waiting) and search.waiters.is_empty())
     })
     .min_by(at => {
       search = @searches[at]
@@ -701,6 +703,7 @@ fn Referee.crash(edit self, downtime: Duration) {
     @go_on_asking(number)
   }
 
+  @is_input_waiting = @cases.any(case => case.is_followed_up())
   @restart_desk()
 }
 
@@ -879,6 +882,10 @@ fn Referee.play(edit self, step: Step) {
     :answer(choice, opinion) => @reply(choice, :answer(opinion))
     :reply(choice, reply) => @reply(choice, reply)
     :crash(seconds) => @crash(1s * seconds)
+    :catch_up => {
+      @desk.release_follow_ups()
+      @is_input_waiting = false
+    }
     :wait(seconds) => @wait(1s * seconds)
     :mark(secret) => {
       for mark in secrecy.parse_marks(secret.text) else [] { @desk.mark(mark) }
@@ -893,6 +900,7 @@ fn play_story(steps: [Step], memory: Duration) {
   var referee = Referee(memory)
   for step in steps { referee.play(step) }
 
+  referee.play(:catch_up)
   referee.wait(240s)
   while not referee.running.is_empty() { referee.play(:answer(0, :malicious)) }
   expect referee.desk.is_idle()
@@ -920,7 +928,7 @@ test "a long and busy story keeps the rules" (seed: u64, memory: Memory) {
   (followed_in_three, has_crashes) = (rng.below(4), rng.below(2) == 0)
   for _ in 0..80 {
     call = u8(rng.below(256))
-    steps.push(match rng.below(if has_crashes { 43 } else { 41 }) {
+    steps.push(match rng.below(if has_crashes { 49 } else { 41 }) {
       0..=11 => :add(
         one_of(edit rng, names),
         one_of(edit rng, names),
@@ -936,7 +944,8 @@ test "a long and busy story keeps the rules" (seed: u64, memory: Memory) {
       36..=38 => :wait(draw_seconds(edit rng, 40))
       39 => :unfollow(call)
       40 => :mark(one_of(edit rng, Secret.all))
-      else => :crash(draw_seconds(edit rng, 40))
+      41..=42 => :crash(draw_seconds(edit rng, 40))
+      else => :catch_up
     })
   }
 

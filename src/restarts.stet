@@ -1,7 +1,8 @@
 // What a desk leaves for the next run, and how it picks up what the last one left.
 part of desk
 
-// Call this once, before any input. It starts no calls.
+// Call this once, before any input. It starts no calls. If there are follow-ups to take up, no
+// follow-up gets one until `release_follow_ups`.
 pub fn Desk.resume(edit self, saved: Archive) -> Actions {
   claim result.calls.is_empty()
 
@@ -12,6 +13,7 @@ pub fn Desk.resume(edit self, saved: Archive) -> Actions {
   }
 
   @last_number = saved.last_number
+  @holds_follow_ups = not saved.follow_ups.is_empty()
   for subject in subjects.entry_list().sorted_by(entry => entry.key) {
     @add_inquiry(subject.key, @recall(subject.value, saved.answers.get(subject.key)))
   }
@@ -21,6 +23,9 @@ pub fn Desk.resume(edit self, saved: Archive) -> Actions {
   for service in 0..@services.size { @warn_of_no_quota(service) }
   @actions([])
 }
+
+// Call this once the input that was waiting at the start has been taken in.
+pub fn Desk.release_follow_ups(edit self) { @holds_follow_ups = false }
 
 fn Desk.recall(self, indicator: Indicator, saved: Answers?) -> Inquiry {
   fresh = Inquiry(indicator, @known, @services)

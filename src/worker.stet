@@ -3,6 +3,8 @@
 import io
 import json
 import queue
+import streams
+import system
 import tasks
 import ./cases { Rejection }
 import ./desk { Actions, Call, Desk, Outcome }
@@ -10,11 +12,17 @@ import ./ledger { Ledger }
 import ./reports { Message, Rejected }
 import ./services { Endpoint }
 
-// Input that's there at the start may have a new case or a mark, so follow-ups wait this long for
-// it.
-const head_start = 100ms
+// Input that's waiting at the start may have a new case or a mark, so it gets a head start on the
+// follow-ups. That's over when there has been nothing to read for a while, or else at a limit.
+const quiet_time = 100ms
+const longest_head_start = 1m
+const tick = 10ms
 
-type Event = line(number: Int, List<u8>) | end_of_input(problem: Text?) | outcome(Outcome)
+type Event =
+  | line(number: Int, List<u8>)
+  | end_of_head_start
+  | end_of_input(problem: Text?)
+  | outcome(Outcome)
 
 // Neither queue has a limit. Reading ahead lets a mark or an urgent case take effect soonest, and
 // the desk already limits the calls.
@@ -23,6 +31,15 @@ shared port Calls = queue.Queue<Call> { handle }
 
 fn events(take request: queue.Request<Event>) -> queue.Response<Event> { Events.handle(request) }
 fn calls(take request: queue.Request<Call>) -> queue.Response<Call> { Calls.handle(request) }
+
+type Progress { has_read: Bool = false }
+
+shared port Input = Progress { note_progress, take_progress }
+
+fn Progress.note_progress(edit self) { @has_read = true }
+
+// Returns whether anything has been read since the last call.
+fn Progress.take_progress(edit self) -> Bool { replace(edit @has_read, false) }
 
 pub data Summary { rejected: Int = 0, input_problem: Text? = none }
 
@@ -40,10 +57,13 @@ unique type Worker {
 pub fn run(take desk: Desk, take ledger: Ledger, endpoints: [Endpoint]) -> Summary {
   var worker = Worker { desk, ledger }
   with Events = queue.Queue<Event>.new(tasks.unlimited),
-      Calls = queue.Queue<Call>.new(tasks.unlimited) {
+      Calls = queue.Queue<Call>.new(tasks.unlimited),
+      Input = Progress {} {
     tasks.cancel_when(
       () => worker.coordinate(),
-      () => { _ = tasks.all(read_input, () => make_calls(endpoints)) },
+      () => {
+        _ = tasks.all(read_input, time_head_start, () => make_calls(endpoints))
+      },
     )
   }
 
@@ -54,15 +74,44 @@ pub fn run(take desk: Desk, take ledger: Ledger, endpoints: [Endpoint]) -> Summa
 fn announce(take event: Event) { _ = queue.put(events, event) }
 
 fn read_input() {
-  var number = 0
-  io.each_stdin_line(line => {
-    number += 1
-    if not line.trim().is_empty() { announce(:line(number, copy line)) }
-  }) catch e {
-    return announce(:end_of_input("{e.unquoted()}"))
+  announce_lines() catch e {
+    return announce(:end_of_input(match e {
+      io.Error(problem) => "{problem.unquoted()}"
+      streams.LineTooLong(_) => panic("a line has no limit")
+    }))
   }
 
   announce(:end_of_input(none))
+}
+
+// Each chunk counts as progress too, since a long line may take a while to arrive.
+fn announce_lines() {
+  var lines = streams.LineReader.new_fail_fast(system.no_limit)
+  while lines.next(next_chunk) {
+    Input.note_progress()
+    whole = lines.line()
+    line = if lines.number == 1 { whole.strip_prefix("\u{feff}") else whole } else { whole }
+    if not line.trim().is_empty() { announce(:line(lines.number, copy line)) }
+  }
+}
+
+fn next_chunk() -> List<u8>? {
+  chunk = io.read_stdin_chunk()
+  Input.note_progress()
+  chunk
+}
+
+// This counts ticks and not the clock's time. While another task is busy nothing is read, and that
+// mustn't pass for a quiet input. A file is never quiet, however slow its disk is.
+fn time_head_start() {
+  (end, is_file) = (Clock.monotonic() + longest_head_start, Stdin.stat_file() is :ok(_))
+  var quiet = 0s
+  while quiet <= quiet_time and Clock.monotonic() < end {
+    if tasks.sleep(min(tick, end - Clock.monotonic())) is not :woke { return }
+    quiet = if Input.take_progress() or is_file { 0s } else { quiet + tick }
+  }
+
+  announce(:end_of_head_start)
 }
 
 fn make_calls(endpoints: [Endpoint]) {
@@ -81,13 +130,12 @@ fn Worker.coordinate(edit self) {
   // A signal mustn't cut a save or a report short.
   tasks.uncanceled(forever, () => @resume())
 
-  var time_left = head_start
   while @has_more_input or not @desk.is_idle() {
+    time_left = if @desk.next_step_at() is some(time) { time - Clock.monotonic() } else { forever }
     _ = tasks.limit_waits(time_left, () => queue.wait_for_item(events))
     if tasks.is_canceled() { return tasks.uncanceled(forever, () => @wind_up()) }
 
     tasks.uncanceled(forever, () => @handle_round())
-    time_left = if @desk.next_step_at() is some(time) { time - Clock.monotonic() } else { forever }
   }
 }
 
@@ -163,7 +211,11 @@ fn Worker.take_in(edit self, take event: Event, edit rejections: List<Message>) 
 
   match take event {
     :outcome(outcome) => @desk.record(outcome)
-    :end_of_input(problem) => (@has_more_input, @summary.input_problem) = (false, problem)
+    :end_of_head_start => @desk.release_follow_ups()
+    :end_of_input(problem) => {
+      (@has_more_input, @summary.input_problem) = (false, problem)
+      @desk.release_follow_ups()
+    }
     :line(number, line) => {
       arrival = cases.parse(line, @desk.gate.secrets)
       for mark in arrival.marks {

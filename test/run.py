@@ -177,6 +177,16 @@ def test_restart_with_input_waiting():
         assert seen == [("alpha", "evil.test")], (name, seen)
 
 
+def test_restart_while_busy():
+    """The first case takes far more than 0.1 s to read, and the mark comes meanwhile."""
+    followed = case("old", "merger.test", seconds=0.1, follow_seconds=86400)
+    finish(start("busy", [service("alpha", 100, 0)]), [followed])
+    long = case("long", "nothing here " * 1_000_000)
+    mark = case("mark", "", confidential_names=["merger.test"])
+    finish(start("busy", [service("alpha", 100, 1)]), [long, long, mark])
+    assert not seen, seen
+
+
 def test_many_parents():
     count = 20_000
     lines = [
@@ -218,6 +228,7 @@ test_every_request_is_counted()
 test_flood()
 test_many_follow_ups()
 test_restart_with_input_waiting()
+test_restart_while_busy()
 test_many_parents()
 test_huge_private_url()
 test_huge_mail_and_password()
