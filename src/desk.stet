@@ -327,6 +327,9 @@ fn Desk.start_calls(edit self, service: Size, edit calls: List<Call>) {
   proved require may_all_go(calls, @gate.secrets)
   claim identical(@gate.secrets, old @gate.secrets) and may_all_go(calls, @gate.secrets)
 
+  // While follow-ups are held back, no permit is asked for in their name.
+  claim before Gate.request(_, _, _, tier) { tier is not :follow_up or not old @holds_follow_ups }
+
   while @backlogs[service].most_useful() is some(id) {
     tier = @inquiry(id).tier()
     if tier is :follow_up and @holds_follow_ups { return }
