@@ -1,12 +1,5 @@
 # Notes
 
-## Open questions about the spec
-- May a parent be sent if it's a piece of a secret, as `merger.example` is when only
-  `deal.merger.example` is marked? The ticket has parents looked up like other indicators, but rules
-  1, 10 and 13 outrank it. So for now it's listed and judged by the lists, but withheld.
-- Should a confidential case mark its parents? It does for now, since it marks all its indicators.
-  That hides every name under them for good, even under a shared host's domain.
-
 ## Rules that must always hold
 1. Nothing that's marked confidential or is under an internal domain is ever sent outside, however
    it's spelled and whichever case mentions it.
@@ -26,7 +19,8 @@
 12. A follow-up never spends a reserved call, or goes ahead of an unreported case.
 13. A follow-up never sends what has since been marked or made internal.
 14. A case's text is never saved.
-15. A harmless parent never makes the name under it, or its case, look safer.
+15. As verdicts add up, a harmless parent never makes the name under it, or its case, look safer.
+    Its lookup may use up quota like any other.
 16. A case that doesn't ask for parents has just the indicators that are found in its text.
 17. At a restart, the marks and cases that are waiting come before any follow-up's call, for up to a
     minute.
