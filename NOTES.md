@@ -1,5 +1,14 @@
 # Notes
 
+## Open questions about the spec
+- May a domain in front of a mail address be sent when it could be a person's name? Nothing tells
+  `从evil.example登录了bob@good.example` from `用户ann.lee登录了bob@good.example`, nor a server's
+  `/CN=evil.example` from a person's `/CN=ann.lee`. For now they're all sent, though that bends rule 19.
+- Should `203.10.113.9.80` give its address? Its last four numbers spell a private one, so for now
+  it's a withheld name, and gives nothing.
+- At a restart, do the follow-ups of that run's own cases wait for its input too? They do for now,
+  as rule 17 has it, but only if the run took up a saved follow-up.
+
 ## Rules that must always hold
 1. Nothing that's marked confidential or is under an internal domain is ever sent outside, however
    it's spelled and whichever case mentions it.
@@ -24,16 +33,20 @@
 16. A case that doesn't ask for parents has just the indicators that are found in its text.
 17. At a restart, the marks and cases that are waiting come before any follow-up's call, for up to a
     minute.
+18. What a confidential case names is never sent, whatever punctuation or port follows it.
+19. Reading the text around a user's name, a password, a path or a secret sends no piece of it.
 
 ## Other rules
 
 ### Finding indicators
 - Of a URL or a mail address only the host is looked up, since the rest may be an internal host's secrets. So nothing is taken from after `host/` until the URL ends, except the host of another URL.
-- In a URL with a scheme, an escaped `/`, `?` or `#` ends the host as a plain one does, unless it's in the user or the password: `https://ann:p%2Fss@a.example` gives `a.example`. An escaped `://` always begins another URL.
+- In a URL with a scheme, an escaped `/`, `\`, `?` or `#` ends the host as a plain one does, unless it's in the user or the password: `https://ann:p%2Fss@a.example` gives `a.example`. An escaped `://` always begins another URL.
 - Escapes (`%2E`, `\x2e`, `\u002e` and `&#46;`) are decoded, even in a disguise, and a terminal's colors are dropped. In a Windows path `\x` and `\u` aren't escapes.
 - Mail's `=3D` and `=2E` count in either case, and so does a break that a log has written as `=\n` or `=\r\n`. A withheld name is always read whole if one of these stands inside a disguise or an escape in it.
 - A URL's password runs to the last `@` before its path, and its user may be a mail address. An empty port, or a number above 65535, is a password. An IPv6 address's colon begins none.
 - Putting a password or a name in raw mail together gets nothing sent that the pieces wouldn't. So `https://ann:p;%2Fw@a.example` gives no host, and is an unread link.
+- `https:/` is a disguise of `https://`, so it may be a private URL or an unread link. After `src=//` and the like, the host is one word, as it is inside a private URL.
+- A date's numbers have one or two digits, or are a year from 1900 to 2099. What follows one may be a file's path too, so its addresses and hashes count. So do those on a share that begins a value, as in `image=\\fs.example\HASH.exe`.
 - A dotted word is a domain unless it ends like a file's name, so a bare `ann.lee` is looked up.
 - A name is taken whole or not at all. One whose last label can't be a top-level domain, such as `db.prod.k8s`, is skipped.
 - An address may be followed by a dot and a port of up to 65535, so `1.2.3.4.5` gives `1.2.3.4`. A hash may be followed by one dotted ending or `.tar.gz`, and comes before any domain that the whole gives. `。` isn't such a dot.

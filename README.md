@@ -40,8 +40,15 @@ Each line of standard input is a JSON object. A line with a mistake or an unknow
 | `confidential_names` | A list of domains, addresses, networks, hashes or single words to mark, with one in each item |
 
 A confidential case, even a rejected one, also marks every address, hash and domain in its URLs'
-paths, queries and fragments, a domain in any script that white space or punctuation sets off, and
-both readings of raw mail. Its report doesn't list these.
+paths, queries and fragments, a domain in any script that white space or punctuation sets off, what
+stands before a `。` or a port, and both readings of raw mail. Its report doesn't list these. But a
+word that's joined by `.` may be part of a name, so `merger.example.CEO` marks only the whole.
+
+`。` is read as a dot. So an ordinary case reads `bad.example。EDR` as one name, `bad.example.edr`, and
+finds nothing in `203.0.113.9。5分钟后`. Put a space after it to have the first part checked.
+
+An address is found before a dot and a port's number, as in tcpdump's `203.0.113.9.4444`, and a hash
+before one dotted ending or `.tar.gz`. With a port's name, `203.0.113.9.https` is read as a domain.
 
 **A secret is only recognized in a spelling that the worker can read,** and NOTES.md has the escapes
 that it undoes. If anything else breaks a name up, each piece is ordinary text. So with
@@ -72,7 +79,7 @@ names, so it's read with more care:
    of another URL inside it, which needs a scheme.
 3. Rule 2 doesn't apply in a case whose `confidential` is true, where all that's found is marked.
 4. In any URL with a scheme, `#` ends the host, as `/` does. So `https://evil.example#@good.example`
-   gives `evil.example`.
+   gives `evil.example`. A backslash ends it too, unless an `@` comes before any `/`, `?` or `#`.
 5. In a URL with a scheme, where the first name's colon is followed by anything but a port, `,`, `;`,
    `|` and `'` belong to the password, so long as an `@` comes before any `/`, `?`, `#`, `"`, `<`, `>`
    or white space. So `https://ann.lee:pa;ss@wiki.corp.example/` gives only `wiki.corp.example`.
@@ -86,6 +93,10 @@ In all other text those four characters divide a log's columns, so
 - If a private URL itself has white space, `"`, `<` or `>` in it, what follows is ordinary text and
   may be sent. `https://wiki.corp.example/?q="ann.lee"` sends `ann.lee`. A log's `\n`, `\r` and `\t`
   count as white space, but escapes such as `%20` and `%22` don't end a URL.
+- A path with backslashes needs a scheme, so `wiki.corp.example\people\ann.lee` sends `ann.lee`. And
+  straight after a host, `\n`, `\r` or `\t` is white space, unless only letters and more of them
+  lead to another backslash. So `https://wiki.corp.example\team\ann.lee` gives only its host, but
+  `https://wiki.corp.example\tom.lee` sends `om.lee`.
 - A mark that comes in a later case doesn't make an earlier case's URL private.
 
 Nor can it always tell a password from a column:
@@ -96,6 +107,33 @@ Nor can it always tell a password from a column:
   gives only `a.example`, as a browser would read it.
 - Rule 5 doesn't apply to a URL inside a private one. Its host is skipped, since it may be the private
   URL's own text.
+
+## Mail addresses and slashes
+In text with no scheme, a mail address's user isn't looked up, and nor is a domain in a path.
+
+**A user's name** runs back from its `@` to an `&key=`, or to a character that a mail address can't
+have, such as a bracket, `、` or a Chinese letter. What's in front of that is ordinary text, so
+`from=ann@evil.example&to=bob@good.example` gives both hosts.
+
+Where that text may still be a user's name or a password, only its IP addresses are taken:
+- after `name:`, unless a port or an address follows, as in `ann.lee:p&w=x@a.example`;
+- in front of such a character that touches the `@`, as in `ann.lee(work)@a.example`;
+- where it repeats a user, as in `ann.lee(ann.lee@a.example)`; and
+- in a value whose key has `pass`, `pw`, `secret` or `token` in it. So it is with `user`, `login`,
+  `account` or `uid`, except that a mail address there gives its host.
+
+**A slash begins a path,** unless it's the first since white space or a column's divider, and is:
+- a `//` or `\\` after `=`, `(`, `[` or a backtick, which begins a URL or a share;
+- in a date of two or three numbers, as in `2027/01/08にevil.exampleへ`; or
+- in a certificate's subject, such as `/C=US/O=Acme/CN=evil.example`, whose first `CN` counts.
+
+`https:/` counts as `https://` anywhere. In a share, what's before `@80` or `@SSL` is the host.
+
+**The limit** is that a person's name can look just like a domain:
+- One that these rules set off is sent, as it would be between spaces. `ann.lee` is sent from
+  `用户ann.lee登录了bob@a.example`, `name=ann.lee&to=bob@a.example` and `/O=Acme/CN=ann.lee`.
+- What they don't set off is missed, with no warning. `evil.example` is missed in
+  `src:evil.example&to=bob@a.example`, `TCP/IPでevil.example` and `/login?host=evil.example`.
 
 ## Unread links
 A link is a URL that begins `http://` or `https://`, however disguised. It's *unread* if:
@@ -120,9 +158,10 @@ gives its *parent*, `evil.example`. That's a domain's last two labels, or its la
 has two letters and the one before is `ac`, `co`, `com`, `edu`, `gov`, `net` or `org`, as in
 `example.co.uk`. A name that's no longer than that gives none, and nor does an address or a hash.
 
-A parent is one more indicator, with its own verdict and evidence. So it can make its case worse, but
-never makes the case or the name under it look safer. It's listed once, straight after the first name
-that gives it, or in its own place if the case has that domain anyway.
+A parent is one more indicator, with its own verdict and evidence. So it can make its case worse,
+but never makes the case or the name under it look safer, except by using up quota. It's listed
+once, straight after the first name that gives it, or in its own place if the case has that domain
+anyway.
 
 **Secrets come first:**
 - A confidential case marks its parents with its other indicators. So one that has
@@ -196,6 +235,11 @@ keeps its answers however old they are, and takes a missing one from whichever c
 **Follow-ups outlast a restart,** and their time runs on meanwhile. At its start the worker judges
 each by the present setup and marks, with its saved answers, and writes any supplements and summary
 that are due. After a crash one of those may be repeated.
+
+**The waiting input comes first.** After a start with saved follow-ups, no follow-up's call starts
+until the input has ended, or has had nothing more to read for 0.1 s. So the marks and cases that
+are already in a file or a pipe go ahead of it. **The limit is a minute,** however busy the feed is.
+New cases' calls and reports don't wait for this.
 
 Taking up 20,000 follow-ups of ten names each takes about 1.5 s and 400 MB, before any case is taken in.
 With a different parent for each name, it takes about twice as much.
@@ -275,6 +319,8 @@ writes messages.
 - A call is charged as a follow-up's just when no unreported case waits for it.
 - The rules for choosing calls put a follow-up's after any unreported case's, and have it leave one
   parallel call free, unless `max_parallel` is 1. That the worker follows them is only tested.
+- While follow-ups are held back, no call is charged as a follow-up's. That they're held back from a
+  restart until the waiting input has been taken in is only tested.
 - A follow-up's supplement or summary is recorded as told only after its round's output is written.
 - Clearing out old state keeps each follow-up that's owed a summary, with all its answers.
 
@@ -288,6 +334,8 @@ The rest is only tested, by examples and in these ways:
 | That no call is made for a secret's parent, however late its mark comes | Generated stories (src/desk.tests) |
 | What a confidential case marks | Each kind of name in each kind of place (src/cases.tests) |
 | The rules for URLs and unread links | Generated texts whose parts are known (src/private_urls.tests, src/unread_links.tests) |
+| What's found beside a port, a dotted ending, a mail address or a slash | Generated texts whose parts are known (src/extraction.tests, src/neighbors.tests) |
+| That a restart's waiting input comes first | Input in drawn pieces (src/main.tests), and 20,000 cases from a file and a pipe (test/run.py) |
 | What outlasts a restart | Generated runs (src/ledger.tests), and simulated crashes and failing disks (src/main.tests) |
 | Load | test/run.py sends the built worker 20,000 cases at once, with and without parents, and times new cases while 20,000 follow-ups wait |
 
