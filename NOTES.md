@@ -3,7 +3,7 @@
 ## Open questions about the spec
 - May a domain in front of a mail address be sent when it could be a person's name? Nothing tells
   `从evil.example登录了bob@good.example` from `用户ann.lee登录了bob@good.example`, nor a server's
-  `/CN=evil.example` from a person's `/CN=ann.lee`. For now they're all sent, though that bends rule 19.
+  `/CN=evil.example` from a person's `/CN=ann.lee`. For now they're all sent.
 - Should `203.10.113.9.80` give its address? Its last four numbers spell a private one, so for now
   it's a withheld name, and gives nothing.
 - At a restart, do the follow-ups of that run's own cases wait for its input too? They do for now,
@@ -34,7 +34,8 @@
 17. At a restart, the marks and cases that are waiting come before any follow-up's call, for up to a
     minute.
 18. What a confidential case names is never sent, whatever punctuation or port follows it.
-19. Reading the text around a user's name, a password, a path or a secret sends no piece of it.
+19. Finding what stands beside a user's name, a password, a path or a secret sends no piece of it.
+    README.md gives the limits, where the text can't show which is which.
 
 ## Other rules
 

@@ -6,7 +6,8 @@ import unicode
 import ./escapes
 import ./indicators { Indicator, full_stop, joiners, with_dots }
 
-// The ways in which analysts and logs disguise a name, so that nobody follows it by mistake.
+// The ways in which analysts and logs disguise a name, so that nobody follows it by mistake. A full
+// stop in a disguise is surely a dot.
 const disguises: List<(Text, Text)> = [
   ("[。", "[."),
   ("(。", "(."),
