@@ -350,6 +350,7 @@ unique type Referee {
   reported: List<Int> = [],
   searches: List<Search> = [],
   sent: List<Sent> = [],
+  starting: List<(Int, Text)> = [],    // the service and the name of each call in this step
   running: List<(Int, Outcome)> = [],  // each with its position in `sent`
 }
 
@@ -509,13 +510,24 @@ fn Referee.check_contents(self, report: Report, case: Submitted) {
   expect report.verdict == @case_verdict(case) and report.indicators.size == case.searches.size
   expect report.unread_link == case.has_unread_link
   for position, at in case.searches {
-    @check_finding(report.indicators[position], @as_shown(case, at))
+    @check_finding(report.indicators[position], @as_shown(case, at, report.indicators[position]))
   }
 }
 
-fn Referee.as_shown(self, case: Submitted, at: Int) -> Search {
+// A case doesn't wait for a secret's parent, so it may be reported in the very step that starts
+// another case's call for that domain, either before the call or after it.
+fn Referee.as_shown(self, case: Submitted, at: Int, finding: Finding) -> Search {
   var search = @searches[at]
-  if case.kept_inside == at { search.withhold() }
+  if case.kept_inside != at { return search }
+
+  for (service, value) in @starting {
+    pending = Evidence { source: services[service].name, says: :unknown, why: :pending }
+    if value == finding.value and finding.evidence.has(pending) {
+      search.share(service, @sent.size)
+    }
+  }
+
+  search.withhold()
   search
 }
 
@@ -585,7 +597,7 @@ fn Referee.check_supplement(edit self, late: Supplement) {
   at = @cases[number].searches.first_where(at => @searches[at].name == name)
     else panic("a supplement is about one of its case's names")
   expect not @cases[number].is_forgotten and late.verdict == @case_verdict(@cases[number])
-  @check_finding(late.indicator, @as_shown(@cases[number], at))
+  @check_finding(late.indicator, @as_shown(@cases[number], at, late.indicator))
 
   edit told = @cases[number].told else panic("a supplement comes after its report")
   expect told.get(name) == late.was and late.was != late.indicator.verdict
@@ -657,6 +669,7 @@ fn Referee.step(edit self) {
 }
 
 fn Referee.hear(edit self, actions: Actions) {
+  @starting = actions.calls.map(call => (call.permit.service, call.permit.indicator.value))
   for change in actions.changes { @saved.apply(change) }
   for message in actions.messages {
     @check_message(message)
@@ -922,6 +935,14 @@ fn draw_seconds(edit rng: random.Rng, most: Int) -> Seconds { Seconds(1 + rng.be
 
 // Generated lists are short and full of marks, so they seldom have lookups compete for a call.
 test "a long and busy story keeps the rules" (seed: u64, memory: Memory) {
+  play_long_story(seed, memory)
+}
+
+test "a secret's parent may be shown as pending in the step that starts its call" {
+  play_long_story(3918665169718013163, :short)
+}
+
+fn play_long_story(seed: u64, memory: Memory) {
   var rng = random.new(seed), steps = List<Step>()
   names = Name.all.filter(_ => rng.below(2) == 0) + [Name.a]
   failures: List<Reply> = [:timed_out, :unavailable, :refused, :over_quota(8s)]
