@@ -666,6 +666,15 @@ test "a verdict that changes back after a crash is told again" {
   })
 }
 
+test "an archive whose numbers have run out stops the worker" {
+  with_worker(() => {
+    archive = `{"answers":[],"follow_ups":[],"last_number":9223372036854775807}`
+    write_file("state/archive.json", `{"edition":0,"archive":` + "{archive}}")
+    run = run_command(command, input: case_line("C-1", "evil.test"))
+    expect run.exit_code == 2 and run.stderr.contains("is damaged")
+  })
+}
+
 test "changes without their archive stop the worker" {
   changes =
     each(`{"edition":1,"entries":[]}`, `{"edition":0,"entries":[{"receipt":{"summary":1}}]}`)
