@@ -89,6 +89,11 @@ fn load_archive(folder: Path, stale_by: Moment) -> (Archive, SavedChanges) {
     fail LedgerError { reason: "changes.json is damaged: it names a follow-up that isn't saved" }
   }
 
+  // Counting one at a time, no worker gets halfway to the largest Int.
+  if saved.archive.last_number > Int.max_value() / 2 {
+    fail LedgerError { reason: "archive.json or changes.json is damaged: a number is too large" }
+  }
+
   saved.archive.prune(stale_by)
   (saved.archive, since)
 }
