@@ -675,6 +675,18 @@ test "an archive whose numbers have run out stops the worker" {
   })
 }
 
+test "an archive that has a number beyond its last stops the worker" {
+  with_worker(() => {
+    leave_follow_up()
+    saved = read_file("state/archive.json") else panic("there's an archive")
+    (start, some(_)) = saved.cut_text(`"last_number":`) else panic("it has a last number")
+    write_file("state/archive.json", start + `"last_number":1}}`)
+    write_file("state/changes.json", `{"edition":0,"entries":[]}`)
+    run = run_command(command)
+    expect run.exit_code == 2 and run.stderr.contains("is damaged")
+  })
+}
+
 test "changes without their archive stop the worker" {
   changes =
     each(`{"edition":1,"entries":[]}`, `{"edition":0,"entries":[{"receipt":{"summary":1}}]}`)
