@@ -59,6 +59,16 @@ pub Archive is Json
 
 pub fn Archive.new() -> Archive { Archive {} }
 
+// Whether a run can go on from the last number. Counting one at a time, no worker gets halfway to
+// the largest Int.
+pub fn Archive.has_sound_numbers(self) -> Bool {
+  @last_number <= Int.max_value() / 2
+    and @answers.all((id, _) => Int(id) <= @last_number)
+    and @follow_ups.all((case, follow_up) => {
+      Int(case) <= @last_number and follow_up.leads.all((id, _) => Int(id) <= @last_number)
+    })
+}
+
 spec fn Archive.owes_summary(self, case: CaseNumber) -> Bool {
   @follow_ups.get(case) is some(follow_up) and not follow_up.is_summarized
 }

@@ -89,8 +89,7 @@ fn load_archive(folder: Path, stale_by: Moment) -> (Archive, SavedChanges) {
     fail LedgerError { reason: "changes.json is damaged: it names a follow-up that isn't saved" }
   }
 
-  // Counting one at a time, no worker gets halfway to the largest Int.
-  if saved.archive.last_number > Int.max_value() / 2 {
+  if not saved.archive.has_sound_numbers() {
     fail LedgerError { reason: "archive.json or changes.json is damaged: a number is too large" }
   }
 
