@@ -1,7 +1,7 @@
 // Reads a case from its line of JSON.
 import json { Json }
 import time
-import ./extraction { Reading }
+import ./text/extraction { Reading }
 import ./indicators { Indicator }
 import ./parents
 import ./quotas { Priority }

@@ -1,5 +1,5 @@
 import random
-import ./extraction
+import ./text/extraction
 import ./quotas { Limit, Priority, Quota }
 
 const start = MonotonicTime.distant_past() + 24h

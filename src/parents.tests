@@ -1,4 +1,4 @@
-import ./extraction
+import ./text/extraction
 
 fn listed(text: Str) -> Text {
   add_to(extraction.extract(text)).map(indicator => indicator.value).join(" ")

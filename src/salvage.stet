@@ -1,7 +1,7 @@
 // Reads what marks it can from a line that was rejected, since another case may mention the same
 // names. The line may not be JSON at all, so this goes by its quotation marks alone.
 import json
-import ./extraction
+import ./text/extraction
 import ./indicators
 import ./parents
 import ./secrecy { Mark }

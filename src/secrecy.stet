@@ -2,7 +2,7 @@
 // marked.
 import addr
 import json { Json }
-import ./extraction
+import ./text/extraction
 import ./indicators { Indicator }
 
 // A name is a domain, an address, a hash or a single word, spelled as an indicator would be.

@@ -1,8 +1,8 @@
 // Builds texts from parts whose meaning is known, and holds what a case takes from them to the
 // rules for private URLs in README.md.
 import json
-import ./cases
-import ./secrecy { Secrets }
+import ../cases
+import ../secrecy { Secrets }
 
 const md5 = "44d88612fea8a8f36de82e1278abb02f"
 

@@ -4,7 +4,7 @@ part columns, endings, links, mail, mentions, slashes, users
 
 import unicode
 import ./escapes
-import ./indicators { Indicator, full_stop, joiners, with_dots }
+import ../indicators { Indicator, full_stop, joiners, with_dots }
 
 // The ways in which analysts and logs disguise a name, so that nobody follows it by mistake. A full
 // stop in a disguise is surely a dot.

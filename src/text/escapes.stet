@@ -1,7 +1,7 @@
 // Undoes the escapes with which URLs, logs and web pages spell a character. Left in, they would cut
 // a name short or be taken for part of it, and a confidential one wouldn't be recognized.
 import json
-import ./indicators
+import ../indicators
 
 const escape_starts = ascii_set(`%\`)
 const digits = ascii_set("0123456789")
