@@ -1,36 +1,10 @@
 // Finds the indicators in a case's text. A name has to be found whole, because a fragment of a
 // confidential one wouldn't be recognized, and would be sent outside.
-part columns, endings, links, mail, mentions, slashes, users
+part columns, disguises, endings, lines, links, mail, mentions, slashes, users
 
 import unicode
 import ./escapes
 import ../indicators { Indicator, full_stop, joiners, with_dots }
-
-// The ways in which analysts and logs disguise a name, so that nobody follows it by mistake. A full
-// stop in a disguise is surely a dot.
-const disguises: List<(Text, Text)> = [
-  ("[。", "[."),
-  ("(。", "(."),
-  (`{。`, `{.`),
-  (`\。`, `\.`),
-  ("[dot]", "[.]"),
-  ("(dot)", "[.]"),
-  ("(.)", "[.]"),
-  (`{dot}`, "[.]"),
-  (`{.}`, "[.]"),
-  ("[[.]]", "[.]"),
-  (`\[.\]`, "[.]"),
-  (" [.] ", "."),
-  ("[.]", "."),
-  (`\\.`, "."),
-  (`\.`, "."),
-  ("[:]", ":"),
-  ("[://]", "://"),
-  (`\/`, "/"),
-  ("[at]", "[@]"),
-  (" [@] ", "@"),
-  ("[@]", "@"),
-]
 
 // These end the names of files, and none is a top-level domain.
 const file_endings = Set.of(
@@ -122,9 +96,6 @@ fn search(text: Str, joins_passwords: Bool, is_withheld: fn(Str) -> Bool) -> Fin
   finds
 }
 
-// Returns a mark's text with its disguises and its escapes undone.
-pub fn plain_text(text: Str) -> Text { unescape(unwrap(text)) }
-
 // Returns the host of plain text that's one name, address, URL or mail address, and nothing else.
 pub fn sole_host(text: Str) -> Text? {
   if text.find_in(dividers) is not none or not text.chars.all(c => may_be_in_url(c)) { return none }
@@ -151,31 +122,6 @@ fn is_plainly_a_path(path: Str) -> Bool {
 
   folder = path[1..].cut('/').0
   folder.get(0) is some(first) and first.is_letter() and not folder.has('.') and not folder.has(':')
-}
-
-// Undoes all but the full stops, and the escapes, which have to wait until it's known where each
-// URL ends.
-fn unwrap(text: Str) -> Text { undisguise(uncover(text)) }
-
-fn uncover(text: Str) -> Text {
-  colorless = escapes.without_colors(indicators.fold_keeping_stops(text))
-  indicators.fold_keeping_stops(escapes.decode_references(colorless))
-}
-
-fn unescape(take text: Text) -> Text { with_dots(unescape_keeping_stops(text)) }
-
-// A disguise may itself have been escaped, as in "evil%5B.%5Dtest".
-fn unescape_keeping_stops(take text: Text) -> Text {
-  decoded = escapes.decode(text) else return text
-  undisguise(indicators.fold_keeping_stops(decoded))
-}
-
-fn undisguise(take text: Text) -> Text {
-  for (disguise, meaning) in disguises {
-    if text.contains(disguise) { text = text.replace(disguise, meaning) }
-  }
-
-  with_both_slashes(text)
 }
 
 // A private URL that begins in this line takes up the rest of it.
@@ -234,66 +180,6 @@ fn Finds.add_link(edit self, location: Str, host_and_end: (Str, Int), given: [In
 }
 
 fn ends_url(c: Char) -> Bool { c.is_space() or c is '"' | '<' | '>' }
-
-// In a Windows path a backslash is a slash. Elsewhere it may begin a log's escape for whitespace.
-fn logged_lines(phrase: Str, is_withheld: fn(Str) -> Bool) -> List<Text> {
-  if is_windows_path(phrase) { return [phrase.replace(`\`, "/")] }
-  if not phrase.has('\\') { return [phrase] }
-
-  split_at_escapes(without_escapes_in_paths(phrase), is_withheld)
-}
-
-// Once a backslash has begun a URL's path, a later one before an n, an r or a t is a slash too.
-fn without_escapes_in_paths(phrase: Str) -> Text {
-  var locations = List<Text>()
-  for position, location in phrase.split_text("://") {
-    (_, end) = find_host(location, has_scheme: true)
-    path = location[end..]
-    locations.push(
-      if position > 0 and is_backslash_path(path) {
-        location[..end] + path.replace(`\n`, "/n").replace(`\r`, "/r").replace(`\t`, "/t")
-      } else {
-        location
-      }
-    )
-  }
-
-  locations.join("://")
-}
-
-// A first folder that could be a log's escape and a word, as `\team` could, leaves it to the next.
-fn is_backslash_path(path: Str) -> Bool {
-  for folder in (path.strip_prefix(`\`) else return false).split('\\') {
-    first = folder.get(0) else return false
-    if first is not 'n' | 'r' | 't' { return not escapes.begins_with_escape(`\` + folder) }
-    if not folder.bytes.all(c => c.is_letter()) { return false }
-  }
-
-  false
-}
-
-// An escape's letter is kept if it begins a withheld name, as in `CORP\nasa.test`.
-fn split_at_escapes(phrase: Str, is_withheld: fn(Str) -> Bool) -> List<Text> {
-  var lines = List<Text>()
-  spaced = phrase.replace(`\n`, " n").replace(`\r`, " r").replace(`\t`, " t")
-  for position, line in spaced.split_text(" ") {
-    keeps_letter = position == 0
-      or (is_first_name_withheld(line, is_withheld)
-        and not is_first_name_withheld(line[1..], is_withheld))
-    lines.push(if keeps_letter { line } else { line[1..] })
-  }
-
-  lines
-}
-
-fn is_first_name_withheld(line: Str, is_withheld: fn(Str) -> Bool) -> Bool {
-  decoded = unescape(line)
-  whole_words(decoded).first() is some(word) and begins_with_withheld(word, is_withheld)
-}
-
-fn is_windows_path(phrase: Str) -> Bool {
-  (phrase.slice(1, 3) == `:\` and phrase[0].is_letter()) or phrase.contains(`\\`)
-}
 
 // A user or a password has to escape /, ? and #. Decoded, they would end the host, and the user's
 // name would be taken for one.

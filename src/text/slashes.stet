@@ -3,23 +3,6 @@ part of extraction
 
 const url_openers = ascii_set("=([`")
 
-// Puts back the slash that "https:/a.test" has lost. An escape may turn out to be that slash.
-fn with_both_slashes(take text: Text) -> Text {
-  if text.count(":/") == text.count("://") { return text }
-
-  parts = text.split_text(":/")
-  var mended = copy parts[0]
-  for at in 1..parts.size {
-    is_lost = parts[at].get(0) is some(first)
-      and not (first is '/' | '%' or first.is_space())
-      and not (parts[at].starts_with(`\u`) or parts[at].starts_with(`\x`))
-    mended.add(if is_lost and ends_with_link_scheme(parts[at - 1]) { "://" } else { ":/" })
-    mended.add(parts[at])
-  }
-
-  mended
-}
-
 // Returns what follows the text's first slashes, if they begin a value, as in "src=//a.test/b".
 fn after_opening_slashes(text: Str) -> Str? {
   at = try text.find_in(host_ends)
