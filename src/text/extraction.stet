@@ -1,30 +1,17 @@
 // Finds the indicators in a case's text. A name has to be found whole, because a fragment of a
 // confidential one wouldn't be recognized, and would be sent outside.
-part columns, disguises, endings, lines, links, mail, mentions, slashes, users
+part columns, disguises, endings, ipv6, lines, links, mail, mentions, slashes, users, words
 
 import unicode
 import ./escapes
 import ../indicators { Indicator, full_stop, joiners, with_dots }
 
-// These end the names of files, and none is a top-level domain.
-const file_endings = Set.of(
-  """
-    asp aspx bak bat bin cfg cmd conf csv dat db dll dmg doc docm docx elf eml evtx exe gif gz hta
-    htm html img ini iso jar jpeg jpg js json jsp lnk log msg msi pcap pdf php png ppt pptx rar rtf
-    scr sql svg sys tar tgz tmp txt vbs xls xlsm xlsx xml yaml yml
-    """.words()
-    .map(ending => copy ending)
-)
-
 // No top-level domain in a script with no case is longer.
 const max_ending_letters = 11
-
-const max_ipv6_bytes = 45  // That's with an IPv4 address for its last two groups.
 
 const host_ends = ascii_set("/?")
 const host_ends_with_scheme = ascii_set("/?#")
 const dividers = ascii_set(",;|'")  // These divide a log's columns, but may also be in a URL.
-const punctuation = ascii_set(".-_")
 const backslash = ascii_set(`\`)
 const brackets = ascii_set("[]")
 
@@ -257,177 +244,6 @@ fn before_backslash(host: Str) -> Str {
   if path is none | some("") { host } else { host[..start + name.size] }
 }
 
-fn in_words(text: Str) -> List<Indicator> { words_in(text).flat_map(word => in_word(word)) }
-
-fn words_in(text: Str) -> List<Str> { split_words(text, c => is_in_word(c)) }
-
-fn split_words(text: Str, belongs: fn(Char) -> Bool) -> List<Str> {
-  var words = List<Str>()
-  for run in unicode.split_where(text, c => not belongs(c)) {
-    var rest = run
-    while not rest.is_empty() {
-      (word, after) = rest.cut_text("..")
-      words.push(word.trim_chars(punctuation))
-      rest = after else ""
-    }
-  }
-
-  words
-}
-
-// A letter of a script with no case ends a word, because Chinese, Thai and others put no spaces
-// around a name. The combining accents are those of Latin, Greek and Cyrillic.
-fn is_in_word(c: Char) -> Bool {
-  c is '0'..='9' | '.' | '-' | '_' | ':' | '\u{300}'..='\u{36f}' or unicode.is_lower(c)
-}
-
-// Whether a name in some script may have this character.
-fn is_in_any_name(c: Char) -> Bool {
-  c is 'a'..='z' | '0'..='9' | '.' | '-' | '_'
-    or indicators.is_letter_or_mark(c)
-    or unicode.category(c) is :decimal_number | :letter_number | :other_number | :enclosing_mark
-}
-
-// A colon may be part of an IPv6 address, or may come after a label or before a port.
-fn in_word(word: Str) -> List<Indicator> {
-  if not word.has(':') { return in_name(word) }
-  if ipv6_in(word) is some(address) { return [address] }
-  if ipv6_before_port(word) is some(address) {
-    return in_names(word.trim_suffix(":").cut_last(':').0) + [address]
-  }
-
-  in_names(word)
-}
-
-fn in_names(word: Str) -> List<Indicator> {
-  word.split(':').list().flat_map(name => in_name(name.trim_chars(punctuation)))
-}
-
-// A label or a port may look like one of the address's groups. Taking the wrong groups would send
-// most of a private address, so this prefers a reading that begins as real addresses do.
-fn ipv6_in(written: Str) -> Indicator? {
-  if not may_have_ipv6(written) { return none }
-
-  word = without_last_colon(written)
-  (label, after_label) = word.cut(':')
-  last_part = label.split_in(punctuation).last() else label
-  rest = after_label else word
-  for start in [word, word[label.size - last_part.size..], rest, without_labels(word)] {
-    for candidate in [start, without_port(start)] {
-      if parse_ipv6(candidate) is some(address) and begins_as_real(address.value) { return address }
-    }
-  }
-
-  parse_ipv6(word) else parse_ipv6(rest)
-}
-
-fn may_have_ipv6(text: Str) -> Bool { text.contains("::") or text.count(":") >= 6 }
-
-// An address may end with two colons of its own.
-fn without_last_colon(word: Str) -> Str {
-  if word.ends_with("::") and not word.ends_with(":::") { return word }
-  (word.strip_suffix(":") else return word).trim_chars(punctuation)
-}
-
-// Returns the addresses that a word may have, whatever is joined to either end, as in
-// "nfd00::1-x".
-fn joined_ipv6(word: Str) -> List<Indicator> {
-  var found = List<Indicator>()
-  for part in word.split_in(joiners).filter(part => may_have_ipv6(part)) {
-    var rest = part
-    while rest.cut(':') is (label, some(after)) {
-      first_group = label.last_bytes(4)
-      if leading_ipv6(rest[label.size - first_group.size..]) is some(written) {
-        found += with_and_without_ports(written)
-        if first_group == label { break }
-      }
-
-      rest = after
-    }
-  }
-
-  found
-}
-
-// After a "::", there's no telling an address's last groups from a port or a count.
-fn with_and_without_ports(written: Str) -> List<Indicator> {
-  var found = List<Indicator>(), rest = written
-  while parse_ipv6(rest) is some(address) {
-    found.push(address)
-    if without_port(rest) == rest { break }
-    rest = without_port(rest)
-  }
-
-  found
-}
-
-// Returns the longest address that the text begins with, up to a colon or a dot.
-fn leading_ipv6(text: Str) -> Str? {
-  for end in reverse 0..=min(text.size, max_ipv6_bytes) {
-    if text.get(end) is none | some(':' | '.') and parse_ipv6(text[..end]) is some(address) {
-      return if begins_as_real(address.value) { text[..end] } else { none }
-    }
-  }
-
-  none
-}
-
-// Stops at what could be an address's first group, or an indicator of its own.
-fn without_labels(word: Str) -> Str {
-  var rest = word
-  while rest.cut(':') is (label, some(after)) {
-    is_group = label.size == 4 and label.parse_digits(16) is not none
-    if is_group or label.is_empty() or label.has('.') { break }
-    rest = after
-  }
-
-  rest
-}
-
-// Without the test for a digit, code such as `add::face` would be an address.
-fn parse_ipv6(text: Str) -> Indicator? {
-  if text.has(':') and text.bytes.any(c => c.is_digit()) {
-    indicators.parse_keeping_compatible(text)
-  } else {
-    none
-  }
-}
-
-// 64:ff9b is the only prefix in use that has a short first group.
-fn begins_as_real(address: Str) -> Bool {
-  address.find(':') is none | some(0 | 4) or address.starts_with("64:ff9b:")
-}
-
-fn in_name(name: Str) -> List<Indicator> {
-  found = in_whole_name(name)
-  if hash_before_ending(name) is some(hash) { [hash] + found } else { found }
-}
-
-fn in_whole_name(name: Str) -> List<Indicator> {
-  (stem, some(ending)) = name.cut_last('.') else return addresses_and_hashes(name)
-
-  // Prose may run on after a name, as in "evil.test-related".
-  ending_size = if ending.starts_with("xn--") {
-    ending.size
-  } else {
-    ending.find_in(joiners) else ending.size
-  }
-
-  if file_endings.has(ending[..ending_size]) { return addresses_and_hashes(stem) }
-  if indicators.parse_domain(name[..stem.size + 1 + ending_size]) is some(domain) {
-    return [domain]
-  }
-
-  addresses_and_hashes(name)
-}
-
-// These may be joined to other things, as in "192.0.2.1-192.0.2.9" or "md5_HASH".
-fn addresses_and_hashes(name: Str) -> List<Indicator> {
-  name.split_in(joiners).filter_map(part => {
-    indicators.parse_address(part) else ipv4_before_port(part) else indicators.parse_hash(part)
-  })
-}
-
 // ## Names that are cut short
 
 // What looks like prose after a name may be the rest of it, as in "db.acme-corp" or "db.corp.中国",
@@ -493,31 +309,6 @@ fn begins_with_withheld(written: Str, is_withheld: fn(Str) -> Bool) -> Bool {
 
   false
 }
-
-// Here a word may have wildcards, and labels in a script with no case. It still ends where a letter
-// of such a script touches one of another, since that's prose.
-fn whole_words(line: Str) -> List<Str> {
-  var words = List<Str>(), start = 0, previous = ' '
-  for (at, c) in unicode.char_indices(line) {
-    if c == ':' or not (is_in_word(c) or is_caseless(c) or c == '*') {
-      words.push(line[start..at])
-      start = at + c.utf8_size()
-    } else if c != '.' and previous != '.' and is_caseless(c) != is_caseless(previous) {
-      words.push(line[start..at])
-      start = at
-    }
-
-    previous = c
-  }
-
-  words.push(line[start..])
-  words
-    .flat_map(run => run.split_text(".."))
-    .map(word => word.trim_chars(punctuation))
-    .filter(word => word.has('.'))
-}
-
-fn is_caseless(c: Char) -> Bool { not is_in_word(c) and indicators.is_letter_or_mark(c) }
 
 // ## Private URLs
 
