@@ -1,6 +1,18 @@
 // Finds the indicators in a case's text. A name has to be found whole, because a fragment of a
 // confidential one wouldn't be recognized, and would be sent outside.
-part columns, disguises, endings, ipv6, lines, links, mail, mentions, slashes, users, words
+part columns
+part disguises
+part endings
+part hosts
+part ipv6
+part lines
+part links
+part mail
+part marks
+part mentions
+part slashes
+part users
+part words
 
 import unicode
 import ./escapes
@@ -9,11 +21,7 @@ import ../indicators { Indicator, full_stop, joiners, with_dots }
 // No top-level domain in a script with no case is longer.
 const max_ending_letters = 11
 
-const host_ends = ascii_set("/?")
-const host_ends_with_scheme = ascii_set("/?#")
 const dividers = ascii_set(",;|'")  // These divide a log's columns, but may also be in a URL.
-const backslash = ascii_set(`\`)
-const brackets = ascii_set("[]")
 
 // The indicators are there once each, in the order that they first appear.
 pub data Reading { indicators: List<Indicator>, has_unread_link: Bool }
@@ -83,34 +91,6 @@ fn search(text: Str, joins_passwords: Bool, is_withheld: fn(Str) -> Bool) -> Fin
   finds
 }
 
-// Returns the host of plain text that's one name, address, URL or mail address, and nothing else.
-pub fn sole_host(text: Str) -> Text? {
-  if text.find_in(dividers) is not none or not text.chars.all(c => may_be_in_url(c)) { return none }
-
-  (_, after_scheme) = text.cut_text("://")
-  location = after_scheme else text
-  (host, end) = find_host(location, after_scheme is not none)
-  if after_scheme is none and not is_plainly_a_path(location[end..]) { return none }
-
-  name = without_port(host)
-  address = indicators.parse_address(host) else indicators.parse_address(name.trim_chars(brackets))
-  if address is some(found) { found.value } else { indicators.ascii_name(name) }
-}
-
-// Catalan has a middle dot in its words.
-fn may_be_in_url(c: Char) -> Bool {
-  if Int(c) < 128 { return not ends_url(c) }
-  indicators.is_letter_or_mark(c) or unicode.category(c) is :decimal_number or c == '\u{b7}'
-}
-
-// With no scheme, what follows a slash could be a prefix length, a netmask or another name.
-fn is_plainly_a_path(path: Str) -> Bool {
-  if path == "" or path == "/" { return true }
-
-  folder = path[1..].cut('/').0
-  folder.get(0) is some(first) and first.is_letter() and not folder.has('.') and not folder.has(':')
-}
-
 // A private URL that begins in this line takes up the rest of it.
 fn Finds.add_line(
   edit self,
@@ -167,82 +147,6 @@ fn Finds.add_link(edit self, location: Str, host_and_end: (Str, Int), given: [In
 }
 
 fn ends_url(c: Char) -> Bool { c.is_space() or c is '"' | '<' | '>' }
-
-// A user or a password has to escape /, ? and #. Decoded, they would end the host, and the user's
-// name would be taken for one.
-fn mask_users(line: Str) -> Text {
-  if not (line.has('%') and line.has('@')) { return line }
-
-  var masked = ""
-  for position, location in line.split_text("://") {
-    url = if position == 0 { after_opening_slashes(location) else "" } else { location }
-    masked.add(if position == 0 { location[..location.size - url.size] } else { "://" })
-
-    host_end = url.find_in(host_ends_with_scheme) else url.size
-    user_end = url[..host_end].find_last('@') else 0
-    masked.add(masked_user(url[..user_end]) + url[user_end..])
-  }
-
-  masked
-}
-
-// What has another URL in it isn't a user, as in "a.test&to=https%3A%2F%2Fb.test&by=ann@lee.test".
-fn masked_user(user: Str) -> Text {
-  plain = unescape(user)
-  if plain.contains("://") { user } else { plain.split_in(host_ends_with_scheme).join("_") }
-}
-
-// Of a URL or a mail address only the host counts, since its user and path may be an internal
-// host's secrets.
-fn Finds.in_location(edit self, location: Str, has_scheme: Bool, is_file: Bool) -> List<Indicator> {
-  if has_scheme { return in_words(find_host(location, has_scheme).0) }
-
-  found = with_no_scheme(location, is_file) + @common_name(location)
-
-  // What looks like a date may be a folder too.
-  dateless = without_dates(location) else return found
-  with_no_scheme(dateless, is_file) + found
-}
-
-// A file's path has no domains in it, but the file may be named for its hash.
-fn with_no_scheme(location: Str, is_file: Bool) -> List<Indicator> {
-  (host, host_end) = find_host(location, has_scheme: false)
-  var found = in_words(host), is_url = has_host(found)
-  if location.strip_prefix("//") is some(rest) {
-    if webdav_host(rest) is some(name) { found = in_inner_host(name) }
-  } else {
-    front = location[..host_end - host.size]
-    if front.has('@') { found = in_front_of_user(front) + found }
-    if after_opening_slashes(location) is some(rest) {
-      opened = in_inner_host(webdav_host(rest) else find_host(rest, has_scheme: true).0)
-      is_url = is_url or (has_host(opened) and not is_file)
-      found += opened
-    }
-  }
-
-  if is_url { return found }
-  found + in_words(location[host_end..]).filter(indicator => indicator.kind is not :domain)
-}
-
-fn has_host(found: [Indicator]) -> Bool { found.any(indicator => indicator.kind is not :hash) }
-
-// Returns the host, with any port, and the offset at which it ends.
-fn find_host(location: Str, has_scheme: Bool) -> (Str, Int) {
-  rest = location.trim_prefix("//").trim_prefix("?")
-  size = rest.find_in(if has_scheme { host_ends_with_scheme } else { host_ends }) else rest.size
-  (before, after_user) = rest[..size].cut_last('@')
-  whole = after_user else before
-  host = if has_scheme { before_backslash(whole) } else { whole }
-  (host, location.size - rest.size + size - (whole.size - host.size))
-}
-
-// A browser reads a backslash as a slash. One that has nothing after it may only escape a quotation
-// mark or a column's divider.
-fn before_backslash(host: Str) -> Str {
-  start = host.skip(0, backslash)
-  (name, path) = host[start..].cut('\\')
-  if path is none | some("") { host } else { host[..start + name.size] }
-}
 
 // ## Names that are cut short
 
@@ -356,36 +260,7 @@ fn domain_at_end(text: Str) -> Text? {
   if ending[0].is_letter() and not file_endings.has(ending) { name } else { none }
 }
 
-fn without_port(host: Str) -> Str {
-  (before, after) = host.cut_last(':')
-  if after is some(port) and is_port(port) { before } else { host }
-}
-
-fn is_port(text: Str) -> Bool { text.parse_digits(10) is not none }
-
-fn is_port_in_range(text: Str) -> Bool {
-  text.parse_digits(10) is some(number) and u16.of(number) is not none
-}
-
 // A single letter is a drive's, as in `D:\\ann.lee`.
 fn ends_with_scheme(text: Str) -> Bool {
   text.size >= 2 and text.bytes.last_items(2).all(c => c.is_letter() or c.is_digit())
-}
-
-// What follows an inner URL's host may be the private URL's again, as in
-// "bad.test&by=ann@lee.test". So the host is one word, from one argument.
-fn find_inner_host(location: Str) -> (Str, Int) {
-  argument = unicode.split_where(location, c => c == '&' or ends_url(c))[0]
-  find_host(argument[..(argument.find_in(dividers) else argument.size)], has_scheme: true)
-}
-
-fn in_inner_host(host: Str) -> List<Indicator> {
-  word = unicode.split_where(host, c => not is_in_word(c)).first_where(run => not run.is_empty())
-    else return []
-  if indicators.parse_keeping_compatible(word) is some(address) { return [address] }
-
-  // Anything but a port after the colon is a password that was cut short, and the name is a user's.
-  (name, after) = word.cut_text("..").0.trim_suffix(":").cut(':')
-  if after is some(rest) and not is_port(rest.cut(':').0.trim_chars(punctuation)) { return [] }
-  in_name(name.trim_chars(punctuation))
 }

@@ -1,4 +1,5 @@
-// Tells a mail address's user from the text that runs into it, as in "ip=192.0.2.1&to=ann@a.test".
+// Keeps a user's name or a password from being taken for a host, and tells them from the text that
+// runs into them, as in "ip=192.0.2.1&to=ann@a.test".
 part of extraction
 
 // Besides those of a word, a user's name may have these. A backslash follows a Windows domain, and
@@ -8,6 +9,8 @@ const user_signs = "!#$%&*+=?@^`\\\{}~’·".char_list()
 // An argument's value is a user's name or a password if its key has one of these in it.
 const user_keys: List<Text> = ["account", "login", "uid", "user"]
 const password_keys: List<Text> = ["pass", "pw", "secret", "token"]
+
+// ## A mail address's user
 
 // Takes text with no scheme, up to and including its last @. An address can hardly be a person's
 // name or a password, so it's taken even where a domain or a hash would be in doubt.
@@ -86,4 +89,30 @@ fn has_key(field: Str, words: [Text]) -> Bool {
 
 fn addresses_among(found: [Indicator]) -> List<Indicator> {
   found.filter(indicator => indicator.kind is :address)
+}
+
+// ## A URL's user
+
+// A user or a password has to escape /, ? and #. Decoded, they would end the host, and the user's
+// name would be taken for one.
+fn mask_users(line: Str) -> Text {
+  if not (line.has('%') and line.has('@')) { return line }
+
+  var masked = ""
+  for position, location in line.split_text("://") {
+    url = if position == 0 { after_opening_slashes(location) else "" } else { location }
+    masked.add(if position == 0 { location[..location.size - url.size] } else { "://" })
+
+    host_end = url.find_in(host_ends_with_scheme) else url.size
+    user_end = url[..host_end].find_last('@') else 0
+    masked.add(masked_user(url[..user_end]) + url[user_end..])
+  }
+
+  masked
+}
+
+// What has another URL in it isn't a user, as in "a.test&to=https%3A%2F%2Fb.test&by=ann@lee.test".
+fn masked_user(user: Str) -> Text {
+  plain = unescape(user)
+  if plain.contains("://") { user } else { plain.split_in(host_ends_with_scheme).join("_") }
 }
