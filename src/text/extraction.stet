@@ -1,6 +1,6 @@
 // Finds the indicators in a case's text. A name has to be found whole, because a fragment of a
 // confidential one wouldn't be recognized, and would be sent outside.
-part columns
+part columns, fragments, private_urls
 part disguises
 part endings
 part hosts
@@ -17,9 +17,6 @@ part words
 import unicode
 import ./escapes
 import ../indicators { Indicator, full_stop, joiners, with_dots }
-
-// No top-level domain in a script with no case is longer.
-const max_ending_letters = 11
 
 const dividers = ascii_set(",;|'")  // These divide a log's columns, but may also be in a URL.
 
@@ -147,120 +144,3 @@ fn Finds.add_link(edit self, location: Str, host_and_end: (Str, Int), given: [In
 }
 
 fn ends_url(c: Char) -> Bool { c.is_space() or c is '"' | '<' | '>' }
-
-// ## Names that are cut short
-
-// What looks like prose after a name may be the rest of it, as in "db.acme-corp" or "db.corp.中国",
-// and so may what follows a wildcard. Returns the domains that would be sent because a withheld
-// name was cut in that way, and the stems of withheld names.
-fn withheld_fragments(line: Str, has_stem: Bool, is_withheld: fn(Str) -> Bool) -> Set<Indicator> {
-  var fragments = Set<Indicator>()
-  starred = escapes.with_wildcards(line)
-  is_plain_line = starred.is_ascii() and starred.find_in(joiners) is none and not starred.has('*')
-  if is_plain_line and not has_stem { return fragments }
-
-  for word in whole_words(starred) {
-    var is_in_withheld = false
-    for piece in reverse word.split('*').map(piece => piece.trim_chars(punctuation)) {
-      is_plain = piece.is_ascii() and piece.cut_last('.').1?.find_in(joiners) is none
-      cut = if has_stem { words_in(piece).flat_map(part => stems(part)) } else { [] }
-      if is_plain and cut.is_empty() and not word.has('*') { continue }
-
-      is_in_withheld = is_in_withheld
-        or (indicators.parse_address(piece) is none and begins_with_withheld(piece, is_withheld))
-      if is_in_withheld {
-        parts = in_words(piece).filter(part => part.kind is :domain) + cut
-        fragments.extend(parts.filter(part => not is_withheld(part.value)))
-      }
-    }
-  }
-
-  fragments
-}
-
-// Returns the addresses that would be sent because a withheld one's first group was taken for a
-// label, as in "nfd12:3456::1".
-fn misread_ipv6(line: Str, is_withheld: fn(Str) -> Bool) -> Set<Indicator> {
-  var misread = Set<Indicator>()
-  for word in words_in(line) {
-    if not may_have_ipv6(word) or parse_ipv6(word) is not none { continue }
-
-    taken = ipv6_in(word) else ipv6_before_port(word) else continue
-    is_piece = joined_ipv6(word).any(other => other != taken and is_withheld(other.value))
-    if is_piece and not is_withheld(taken.value) { misread.add(taken) }
-  }
-
-  misread
-}
-
-// A script with no case has no spaces either, so prose may begin after any letter of an ending.
-fn begins_with_withheld(written: Str, is_withheld: fn(Str) -> Bool) -> Bool {
-  // Most hashes are too long for a label, but may still stand in front of a withheld name.
-  (first, after_first) = written.cut('.')
-  is_too_long = first.size > indicators.max_label_bytes and first.is_ascii()
-  word = if is_too_long { after_first else written } else { written }
-  if indicators.ascii_name(word) is some(name) and is_withheld(name) { return true }
-
-  (_, rest) = unicode.split_prefix_where(word, c => c == '.' or is_caseless(c))
-  var letters = 0
-  for (at, c) in unicode.char_indices(rest) {
-    letters = if is_caseless(c) { letters + 1 } else { 0 }
-    if letters == 0 or letters > max_ending_letters { continue }
-
-    name = indicators.ascii_name(rest[..at + c.utf8_size()]) else return false
-    if is_withheld(name) { return true }
-  }
-
-  false
-}
-
-// ## Private URLs
-
-// Returns the offset at which a private URL's path, query or fragment begins, if one does.
-fn private_host_end(
-  location: Str,
-  has_scheme: Bool,
-  needs_scheme: Bool,
-  is_withheld: fn(Str) -> Bool,
-) -> Int? {
-  var start = 0
-  if has_scheme {
-    (host, end) = find_host(location, has_scheme)
-    if end == location.size { return none }
-    if is_private_host(host, is_withheld) { return end }
-    start = end + 1
-  }
-
-  if needs_scheme { return none }
-
-  // A URL with no scheme may begin anywhere, as in "href=//corp.test/" or "/r?to=corp.test/".
-  while location[start..].find_in(host_ends) is some(size) {
-    end = start + size
-    if domain_at_end(location[start..end]) is some(domain) and is_withheld(domain) { return end }
-    start = end + 1
-  }
-
-  none
-}
-
-// A host may be withheld without being an indicator, as a marked word is.
-fn is_private_host(host: Str, is_withheld: fn(Str) -> Bool) -> Bool {
-  in_words(host).any(indicator => is_withheld(indicator.value))
-    or (indicators.ascii_name(without_port(host)) is some(name) and is_withheld(name))
-}
-
-// Returns the domain that the text ends with, before any port. An internal one may have any last
-// label, as "corp.k8s" does.
-fn domain_at_end(text: Str) -> Text? {
-  if not text.has('.') { return none }
-
-  word = try unicode.split_where(without_port(text), c => c == ':' or not is_in_word(c)).last()
-  name = try indicators.ascii_name((try word.split_text("..").last()).trim_chars(punctuation))
-  (_, some(ending)) = name.cut_last('.') else return none
-  if ending[0].is_letter() and not file_endings.has(ending) { name } else { none }
-}
-
-// A single letter is a drive's, as in `D:\\ann.lee`.
-fn ends_with_scheme(text: Str) -> Bool {
-  text.size >= 2 and text.bytes.last_items(2).all(c => c.is_letter() or c.is_digit())
-}
