@@ -4,8 +4,7 @@ part of extraction
 
 const at_sign_starts = ascii_set(`@%\`)  // An @ may be escaped.
 
-// Takes text that has nothing in it that ends a URL.
-fn columns(stretch: Str) -> List<Str> {
+fn split_around_passwords(stretch: Str) -> List<Str> {
   pieces = stretch.split_in(dividers)
   if pieces.size == 1 or stretch.find_in(at_sign_starts) is none { return pieces }
 

@@ -1,8 +1,9 @@
 // Finds the indicators in a case's text. A name has to be found whole, because a fragment of a
 // confidential one wouldn't be recognized, and would be sent outside.
-part columns, fragments, private_urls
+part columns
 part disguises
 part endings
+part fragments
 part hosts
 part ipv6
 part lines
@@ -10,6 +11,7 @@ part links
 part mail
 part marks
 part mentions
+part private_urls
 part slashes
 part users
 part words
@@ -17,8 +19,6 @@ part words
 import unicode
 import ./escapes
 import ../indicators { Indicator, full_stop, joiners, with_dots }
-
-const dividers = ascii_set(",;|'")  // These divide a log's columns, but may also be in a URL.
 
 // The indicators are there once each, in the order that they first appear.
 pub data Reading { indicators: List<Indicator>, has_unread_link: Bool }
@@ -29,6 +29,7 @@ data Finds {
   links: Set<List<Indicator>> = Set(),  // what each link's host gave, or nothing if it's half read
   may_have_link_with_user: Bool = false,
   has_joined_columns: Bool = false,
+  is_in_private_url: Bool = false,
   is_in_subject: Bool = false,  // whether a certificate's subject is yet to give its common name
 }
 
@@ -38,7 +39,7 @@ pub fn extract(text: Str) -> List<Indicator> {
 }
 
 // Takes only hosts from a private URL, which is one whose host is withheld.
-pub fn read_case(text: Str, is_withheld: fn(Str) -> Bool) -> Reading {
+pub fn read_case(text: Str, is_withheld: readonly fn(Str) -> Bool) -> Reading {
   var finds = search(text, joins_passwords: true, is_withheld)
   if finds.has_joined_columns {
     finds.send_only(search(text, joins_passwords: false, is_withheld).indicators, is_withheld)
@@ -68,35 +69,24 @@ fn Finds.send_only(edit self, allowed: Set<Indicator>, is_withheld: fn(Str) -> B
   @indicators.retain(indicator => allowed.has(indicator) or is_withheld(indicator.value))
 }
 
-fn search(text: Str, joins_passwords: Bool, is_withheld: fn(Str) -> Bool) -> Finds {
+fn search(text: Str, joins_passwords: Bool, is_withheld: readonly fn(Str) -> Bool) -> Finds {
   var finds = Finds {}
-  for stretch in unicode.split_where(unwrap(text), c => ends_url(c)) {
-    phrases = if joins_passwords { columns(stretch) } else { stretch.split_in(dividers) }
-    var is_in_private_url = false
-    for phrase in phrases {
-      if phrase.find_in(dividers) is not none { finds.has_joined_columns = true }
-
-      // The backslashes of a share are read as slashes, but don't make it a URL.
-      needs_scheme = is_windows_path(phrase) and phrase.find_in(host_ends) is none
-      for line_number, line in logged_lines(phrase, is_withheld) {
-        if line_number > 0 { is_in_private_url = false }
-        finds.add_line(line, needs_scheme, edit is_in_private_url, is_withheld)
-      }
-    }
-  }
+  each_line(
+    unwrap(text),
+    joins_passwords,
+    column => logged_lines(column, is_withheld),
+    line => { finds.add_line(line, is_withheld) },
+  )
 
   finds
 }
 
 // A private URL that begins in this line takes up the rest of it.
-fn Finds.add_line(
-  edit self,
-  line: Str,
-  needs_scheme: Bool,
-  edit is_in_private_url: Bool,
-  is_withheld: fn(Str) -> Bool,
-) {
-  sentences = unescape_keeping_stops(mask_users(line))
+fn Finds.add_line(edit self, line: Line, is_withheld: fn(Str) -> Bool) {
+  if line.text.find_in(dividers) is not none { @has_joined_columns = true }
+  if not line.follows_divider { @is_in_private_url = false }
+
+  sentences = unescape_keeping_stops(mask_users(line.text))
   decoded = with_dots(sentences)
   locations = decoded.split_text("://")
   has_at_sign = decoded.has('@')
@@ -106,12 +96,12 @@ fn Finds.add_line(
     is_link = has_scheme and ends_with_link_scheme(locations[position - 1])
     if is_link and has_at_sign { @may_have_link_with_user = true }
 
-    if not is_in_private_url {
-      end = private_host_end(location, has_scheme, needs_scheme, is_withheld)
-      given = @in_location(location[..(end else location.size)], has_scheme, is_file: needs_scheme)
+    if not @is_in_private_url {
+      end = private_host_end(location, has_scheme, line.is_file_path, is_withheld)
+      given = @in_location(location[..(end else location.size)], has_scheme, line.is_file_path)
       if is_link { @add_link(location, find_host(location, has_scheme), given) }
       found += given
-      is_in_private_url = end is not none
+      @is_in_private_url = end is not none
     } else if has_scheme and ends_with_scheme(locations[position - 1]) {
       host = find_inner_host(location)
       given = in_inner_host(host.0)
@@ -142,5 +132,3 @@ fn Finds.add_link(edit self, location: Str, host_and_end: (Str, Int), given: [In
   is_whole = whole_host(location[end - host.size..]) is some(whole) and given.has(whole)
   @links.add(if is_whole { copy given } else { [] })
 }
-
-fn ends_url(c: Char) -> Bool { c.is_space() or c is '"' | '<' | '>' }

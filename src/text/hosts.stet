@@ -7,18 +7,23 @@ const backslash = ascii_set(`\`)
 
 // Of a URL or a mail address only the host counts, since its user and path may be an internal
 // host's secrets.
-fn Finds.in_location(edit self, location: Str, has_scheme: Bool, is_file: Bool) -> List<Indicator> {
+fn Finds.in_location(
+  edit self,
+  location: Str,
+  has_scheme: Bool,
+  is_file_path: Bool,
+) -> List<Indicator> {
   if has_scheme { return in_words(find_host(location, has_scheme).0) }
 
-  found = with_no_scheme(location, is_file) + @common_name(location)
+  found = with_no_scheme(location, is_file_path) + @common_name(location)
 
   // What looks like a date may be a folder too.
   dateless = without_dates(location) else return found
-  with_no_scheme(dateless, is_file) + found
+  with_no_scheme(dateless, is_file_path) + found
 }
 
 // A file's path has no domains in it, but the file may be named for its hash.
-fn with_no_scheme(location: Str, is_file: Bool) -> List<Indicator> {
+fn with_no_scheme(location: Str, is_file_path: Bool) -> List<Indicator> {
   (host, host_end) = find_host(location, has_scheme: false)
   var found = in_words(host), is_url = has_host(found)
   if location.strip_prefix("//") is some(rest) {
@@ -28,7 +33,7 @@ fn with_no_scheme(location: Str, is_file: Bool) -> List<Indicator> {
     if front.has('@') { found = in_front_of_user(front) + found }
     if after_opening_slashes(location) is some(rest) {
       opened = in_inner_host(webdav_host(rest) else find_host(rest, has_scheme: true).0)
-      is_url = is_url or (has_host(opened) and not is_file)
+      is_url = is_url or (has_host(opened) and not is_file_path)
       found += opened
     }
   }

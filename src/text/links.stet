@@ -45,14 +45,16 @@ fn has_backslash_in_user(text: Str) -> Bool {
   if not visible.has('\\') { return false }
 
   traced = undisguise(visible.replace(`\`, backslash_trace + `\`))
-  for stretch in unicode.split_where(traced, c => ends_url(c)) {
-    for phrase in columns(stretch) {
-      if not phrase.contains(backslash_trace) { continue }
-      if logged_lines(phrase, _ => false).any(line => has_trace_in_user(line)) { return true }
-    }
-  }
+  var has_one = false
+  each_line(traced, joins_passwords: true, traced_lines, line => {
+    has_one = has_one or has_trace_in_user(line.text)
+  })
 
-  false
+  has_one
+}
+
+fn traced_lines(column: Str) -> List<Text> {
+  if column.contains(backslash_trace) { logged_lines(column, _ => false) } else { [] }
 }
 
 fn has_trace_in_user(line: Str) -> Bool {

@@ -13,30 +13,25 @@ pub fn mentions(text: Str) -> List<Indicator> {
   var found = Set<Indicator>()
   for reading in Set.of([copy text, undo_codes(text, mail_codes(text))]) {
     found.extend(extract(reading))
-    for line in plain_lines(reading) {
-      found.extend(mentioned_in(with_dots(line)))
+    each_line(unwrap(reading), joins_passwords: false, possible_lines, line => {
+      sentences = unescape_keeping_stops(line.text)
+      found.extend(mentioned_in(with_dots(sentences)))
 
       // Each full stop may be a dot, or may end a sentence.
-      if not line.contains(full_stop) { continue }
-      found.extend(mentioned_in(line))
-      for name in dotted_before_stops(line) { found.extend(mentioned_in(name)) }
-    }
+      if not sentences.contains(full_stop) { return }
+      found.extend(mentioned_in(sentences))
+      for name in dotted_before_stops(sentences) { found.extend(mentioned_in(name)) }
+    })
   }
 
   in_one_spelling(found, _ => false)
 }
 
 // A backslash may begin a log's escape, or may only stand before a name, as in `CORP\nasa.test`.
-fn plain_lines(text: Str) -> List<Text> {
-  var lines = List<Text>()
-  for stretch in unicode.split_where(unwrap(text), c => ends_url(c)) {
-    for phrase in stretch.split_in(dividers) {
-      lines.push(unescape_keeping_stops(phrase))
-      if not phrase.has('\\') { continue }
-
-      readings = Set.of(logged_lines(phrase, _ => false) + split_at_escapes(phrase, _ => false))
-      lines += readings.map(line => unescape_keeping_stops(line))
-    }
+fn possible_lines(column: Str) -> List<Text> {
+  var lines: List<Text> = [column]
+  if column.has('\\') {
+    lines += Set.of(logged_lines(column, _ => false) + split_at_escapes(column, _ => false)).keys()
   }
 
   lines

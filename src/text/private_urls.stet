@@ -5,7 +5,7 @@ part of extraction
 fn private_host_end(
   location: Str,
   has_scheme: Bool,
-  needs_scheme: Bool,
+  is_file_path: Bool,
   is_withheld: fn(Str) -> Bool,
 ) -> Int? {
   var start = 0
@@ -16,7 +16,7 @@ fn private_host_end(
     start = end + 1
   }
 
-  if needs_scheme { return none }
+  if is_file_path { return none }
 
   // A URL with no scheme may begin anywhere, as in "href=//corp.test/" or "/r?to=corp.test/".
   while location[start..].find_in(host_ends) is some(size) {
