@@ -23,13 +23,6 @@ fn hash_before_ending(name: Str) -> Indicator? {
   if is_one or ending.cut_in(joiners).0 == "tar.gz" { hash } else { none }
 }
 
-// A quick test, which spares most lines a search for their stems.
-fn may_have_stem(line: Str, found: [Indicator]) -> Bool {
-  found.any(indicator => indicator.kind is not :domain)
-    and line.has('.')
-    and (line.count(".") >= 4 or line.count(":") >= 2 or found.any(each => each.kind is :hash))
-}
-
 fn stems(word: Str) -> List<Indicator> {
   var found = List<Indicator>()
   if ipv6_before_port(word) is some(address) { found.push(address) }
@@ -40,20 +33,4 @@ fn stems(word: Str) -> List<Indicator> {
   }
 
   found
-}
-
-// A full stop is read as a dot within a name, but what follows it may be the next sentence, and not
-// an ending. Returns the stems that the line has only if it's taken for one.
-fn stems_at_full_stops(line: Str) -> Set<Indicator> {
-  var cut = Set<Indicator>(), others = Set<Indicator>()
-  if not line.contains(full_stop) { return cut }
-
-  unbroken = Set.of(words_in(line))
-  for word in words_in(with_dots(line)) {
-    doubtful = if unbroken.has(word) { Set<Indicator>() } else { Set.of(stems(word)) }
-    others.extend(in_word(word).filter(indicator => not doubtful.has(indicator)))
-    cut.add_all(doubtful)
-  }
-
-  cut.difference(others)
 }
