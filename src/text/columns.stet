@@ -25,7 +25,7 @@ fn split_around_passwords(stretch: Str) -> List<Str> {
 fn rest_of_password(piece: Str, following: [Str]) -> Int {
   // An escaped / may be in a password, unless all of the URL has been escaped.
   after_plain_scheme = piece.cut_last_text("://").1 else after_opening_slashes(piece)
-  decoded = unescape(after_plain_scheme else piece)
+  decoded = decode_escapes(after_plain_scheme else piece)
   after_escaped_scheme = decoded.cut_last_text("://").1
     else if after_plain_scheme is none { after_opening_slashes(decoded) } else { none }
   user = after_escaped_scheme else after_plain_scheme else return 0
@@ -33,8 +33,8 @@ fn rest_of_password(piece: Str, following: [Str]) -> Int {
 
   var count = 0
   for position, next in following {
-    written = if after_escaped_scheme is none { copy next } else { unescape(next) }
-    plain = unescape(before_path(written))
+    written = if after_escaped_scheme is none { copy next } else { decode_escapes(next) }
+    plain = decode_escapes(before_path(written))
     (own, other_url) = plain.cut_text("://")
     if own.has('@') { count = position + 1 }
     if before_path(written) != written or other_url is not none { break }

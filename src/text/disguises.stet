@@ -27,36 +27,31 @@ const disguises: List<(Text, Text)> = [
   ("[@]", "@"),
 ]
 
-// Returns a mark's text with its disguises and its escapes undone.
-pub fn plain_text(text: Str) -> Text { unescape(unwrap(text)) }
+// Undoes all of a text's disguises and escapes at once, without regard to where a URL ends.
+pub fn plain_text(text: Str) -> Text { decode_escapes(normalize(text)) }
 
 // Undoes all but the full stops, and the escapes, which have to wait until it's known where each
 // URL ends.
-fn unwrap(text: Str) -> Text { undisguise(uncover(text)) }
+fn normalize(text: Str) -> Text { restore_punctuation(fold_characters(text)) }
 
-fn uncover(text: Str) -> Text {
+// Undoes capitals, compatibility forms, a terminal's colors and HTML's references.
+fn fold_characters(text: Str) -> Text {
   colorless = escapes.without_colors(indicators.fold_keeping_stops(text))
   indicators.fold_keeping_stops(escapes.decode_references(colorless))
 }
 
-fn unescape(take text: Text) -> Text { with_dots(unescape_keeping_stops(text)) }
+fn restore_punctuation(take text: Text) -> Text { restore_lost_slashes(replace_disguises(text)) }
 
-// A disguise may itself have been escaped, as in "evil%5B.%5Dtest".
-fn unescape_keeping_stops(take text: Text) -> Text {
-  decoded = escapes.decode(text) else return text
-  undisguise(indicators.fold_keeping_stops(decoded))
-}
-
-fn undisguise(take text: Text) -> Text {
+fn replace_disguises(take text: Text) -> Text {
   for (disguise, meaning) in disguises {
     if text.contains(disguise) { text = text.replace(disguise, meaning) }
   }
 
-  with_both_slashes(text)
+  text
 }
 
 // Puts back the slash that "https:/a.test" has lost. An escape may turn out to be that slash.
-fn with_both_slashes(take text: Text) -> Text {
+fn restore_lost_slashes(take text: Text) -> Text {
   if text.count(":/") == text.count("://") { return text }
 
   parts = text.split_text(":/")
@@ -70,4 +65,13 @@ fn with_both_slashes(take text: Text) -> Text {
   }
 
   mended
+}
+
+// Does what `normalize` left: it decodes escapes such as %2e, and reads full stops as dots.
+fn decode_escapes(take text: Text) -> Text { with_dots(decode_keeping_stops(text)) }
+
+// A disguise may itself have been escaped, as in "evil%5B.%5Dtest".
+fn decode_keeping_stops(take text: Text) -> Text {
+  decoded = escapes.decode(text) else return text
+  restore_punctuation(indicators.fold_keeping_stops(decoded))
 }

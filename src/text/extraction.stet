@@ -72,7 +72,7 @@ fn Finds.send_only(edit self, allowed: Set<Indicator>, is_withheld: fn(Str) -> B
 fn search(text: Str, joins_passwords: Bool, is_withheld: readonly fn(Str) -> Bool) -> Finds {
   var finds = Finds {}
   each_line(
-    unwrap(text),
+    normalize(text),
     joins_passwords,
     column => logged_lines(column, is_withheld),
     line => { finds.add_line(line, is_withheld) },
@@ -85,7 +85,7 @@ fn Finds.add_line(edit self, line: Line, is_withheld: fn(Str) -> Bool) {
   if line.text.find_in(dividers) is not none { @has_joined_columns = true }
   if not line.follows_divider { @is_in_private_url = false }
 
-  sentences = unescape_keeping_stops(mask_users(line.text))
+  sentences = decode_keeping_stops(mask_users(line.text))
   decoded = with_dots(sentences)
   candidates = @read_locations(decoded, line.is_file_path, is_withheld)
   @indicators.extend(without_fragments(candidates, decoded, sentences, is_withheld))

@@ -41,10 +41,10 @@ fn is_emoji(c: Char) -> Bool {
 
 // A browser ends the host at such a backslash, and goes to what we take for the user.
 fn has_backslash_in_user(text: Str) -> Bool {
-  visible = uncover(text)
+  visible = fold_characters(text)
   if not visible.has('\\') { return false }
 
-  traced = undisguise(visible.replace(`\`, backslash_trace + `\`))
+  traced = restore_punctuation(visible.replace(`\`, backslash_trace + `\`))
   var has_one = false
   each_line(traced, joins_passwords: true, traced_lines, line => {
     has_one = has_one or has_trace_in_user(line.text)
@@ -59,7 +59,7 @@ fn traced_lines(column: Str) -> List<Text> {
 
 fn has_trace_in_user(line: Str) -> Bool {
   // An escape for one of the link's own signs is no part of its user.
-  var decoded = unescape(mask_users(line))
+  var decoded = decode_escapes(mask_users(line))
   for sign in [":", "/", "@"] { decoded = decoded.replace(backslash_trace + sign, sign) }
 
   locations = decoded.split_text("://")

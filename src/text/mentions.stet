@@ -13,8 +13,8 @@ pub fn mentions(text: Str) -> List<Indicator> {
   var found = Set<Indicator>()
   for reading in Set.of([copy text, undo_codes(text, mail_codes(text))]) {
     found.extend(extract(reading))
-    each_line(unwrap(reading), joins_passwords: false, possible_lines, line => {
-      sentences = unescape_keeping_stops(line.text)
+    each_line(normalize(reading), joins_passwords: false, possible_lines, line => {
+      sentences = decode_keeping_stops(line.text)
       found.extend(mentioned_in(with_dots(sentences)))
 
       // Each full stop may be a dot, or may end a sentence.

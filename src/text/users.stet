@@ -113,6 +113,6 @@ fn mask_users(line: Str) -> Text {
 
 // What has another URL in it isn't a user, as in "a.test&to=https%3A%2F%2Fb.test&by=ann@lee.test".
 fn masked_user(user: Str) -> Text {
-  plain = unescape(user)
+  plain = decode_escapes(user)
   if plain.contains("://") { user } else { plain.split_in(host_ends_with_scheme).join("_") }
 }
