@@ -51,5 +51,5 @@ fn before_path(text: Str) -> Str {
 // Takes what follows a scheme. Its first colon may instead be a port's, or an IPv6 address's.
 fn has_password(text: Str) -> Bool {
   (name, some(rest)) = text.cut(':') else return false
-  not is_port_in_range(rest) and not name.has('[') and parse_ipv6(text) is none
+  not is_valid_port(rest) and not name.has('[') and parse_ipv6(text) is none
 }

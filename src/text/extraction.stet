@@ -35,7 +35,7 @@ data Finds {
 
 // This is for text that's being marked, so no URL counts as private, and no column as a password.
 pub fn extract(text: Str) -> List<Indicator> {
-  in_one_spelling(search(text, joins_passwords: false, _ => false).indicators, _ => false)
+  with_one_spelling(search(text, joins_passwords: false, _ => false).indicators, _ => false)
 }
 
 // Takes only hosts from a private URL, which is one whose host is withheld.
@@ -52,11 +52,11 @@ pub fn read_case(text: Str, is_withheld: readonly fn(Str) -> Bool) -> Reading {
 
   has_unread_link = finds.links.any(given => not given.any(each => finds.indicators.has(each)))
     or (finds.may_have_link_with_user and has_backslash_in_user(text))
-  Reading { indicators: in_one_spelling(finds.indicators, is_withheld), has_unread_link }
+  Reading { indicators: with_one_spelling(finds.indicators, is_withheld), has_unread_link }
 }
 
 // An IPv4-compatible address counts as its IPv4 one, unless that would get a withheld one sent.
-fn in_one_spelling(found: Set<Indicator>, is_withheld: fn(Str) -> Bool) -> List<Indicator> {
+fn with_one_spelling(found: Set<Indicator>, is_withheld: fn(Str) -> Bool) -> List<Indicator> {
   Set.of(found.map(written => {
     plain = written.unwrapped()
     is_kept = plain != written and is_withheld(written.value) and not is_withheld(plain.value)
@@ -109,13 +109,14 @@ fn Finds.read_locations(
 
     if not @is_in_private_url {
       end = private_host_end(location, has_scheme, is_file_path, is_withheld)
-      given = @in_location(location[..(end else location.size)], has_scheme, is_file_path)
+      given =
+        @indicators_in_location(location[..(end else location.size)], has_scheme, is_file_path)
       if is_link { @add_link(location, find_host(location, has_scheme), given) }
       found += given
       @is_in_private_url = end is not none
     } else if has_scheme and ends_with_scheme(locations[position - 1]) {
       host = find_inner_host(location)
-      given = in_inner_host(host.0)
+      given = indicators_in_inner_host(host.0)
       if is_link { @add_link(location, host, given) }
       found += given
     } else if is_link {

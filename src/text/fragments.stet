@@ -51,17 +51,17 @@ fn fragments_of_withheld_names(
   is_plain_line = starred.is_ascii() and starred.find_in(joiners) is none and not starred.has('*')
   if is_plain_line and not has_stem { return fragments }
 
-  for word in whole_words(starred) {
+  for word in uncut_names(starred) {
     var is_in_withheld = false
     for piece in reverse word.split('*').map(piece => piece.trim_chars(punctuation)) {
       is_plain = piece.is_ascii() and piece.cut_last('.').1?.find_in(joiners) is none
-      cut = if has_stem { words_in(piece).flat_map(part => stems(part)) } else { [] }
+      cut = if has_stem { split_words(piece).flat_map(part => stems(part)) } else { [] }
       if is_plain and cut.is_empty() and not word.has('*') { continue }
 
       is_in_withheld = is_in_withheld
         or (indicators.parse_address(piece) is none and begins_with_withheld(piece, is_withheld))
       if is_in_withheld {
-        parts = in_words(piece).filter(part => part.kind is :domain) + cut
+        parts = indicators_in_text(piece).filter(part => part.kind is :domain) + cut
         fragments.extend(parts.filter(part => not is_withheld(part.value)))
       }
     }
@@ -95,7 +95,7 @@ fn begins_with_withheld(written: Str, is_withheld: fn(Str) -> Bool) -> Bool {
 // label, as in "nfd12:3456::1".
 fn fragments_of_withheld_ipv6(line: Str, is_withheld: fn(Str) -> Bool) -> Set<Indicator> {
   var fragments = Set<Indicator>()
-  for word in words_in(line) {
+  for word in split_words(line) {
     if not may_have_ipv6(word) or parse_ipv6(word) is not none { continue }
 
     taken = ipv6_in(word) else ipv6_before_port(word) else continue
@@ -112,10 +112,10 @@ fn fragments_at_full_stops(line: Str) -> Set<Indicator> {
   var cut = Set<Indicator>(), others = Set<Indicator>()
   if not line.contains(full_stop) { return cut }
 
-  unbroken = Set.of(words_in(line))
-  for word in words_in(with_dots(line)) {
+  unbroken = Set.of(split_words(line))
+  for word in split_words(with_dots(line)) {
     doubtful = if unbroken.has(word) { Set<Indicator>() } else { Set.of(stems(word)) }
-    others.extend(in_word(word).filter(indicator => not doubtful.has(indicator)))
+    others.extend(indicators_in_word(word).filter(indicator => not doubtful.has(indicator)))
     cut.add_all(doubtful)
   }
 

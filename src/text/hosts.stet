@@ -7,39 +7,40 @@ const backslash = ascii_set(`\`)
 
 // Of a URL or a mail address only the host counts, since its user and path may be an internal
 // host's secrets.
-fn Finds.in_location(
+fn Finds.indicators_in_location(
   edit self,
   location: Str,
   has_scheme: Bool,
   is_file_path: Bool,
 ) -> List<Indicator> {
-  if has_scheme { return in_words(find_host(location, has_scheme).0) }
+  if has_scheme { return indicators_in_text(find_host(location, has_scheme).0) }
 
-  found = with_no_scheme(location, is_file_path) + @common_name(location)
+  found = indicators_without_scheme(location, is_file_path) + @common_name(location)
 
   // What looks like a date may be a folder too.
   dateless = without_dates(location) else return found
-  with_no_scheme(dateless, is_file_path) + found
+  indicators_without_scheme(dateless, is_file_path) + found
 }
 
 // A file's path has no domains in it, but the file may be named for its hash.
-fn with_no_scheme(location: Str, is_file_path: Bool) -> List<Indicator> {
+fn indicators_without_scheme(location: Str, is_file_path: Bool) -> List<Indicator> {
   (host, host_end) = find_host(location, has_scheme: false)
-  var found = in_words(host), is_url = has_host(found)
+  var found = indicators_in_text(host), is_url = has_host(found)
   if location.strip_prefix("//") is some(rest) {
-    if webdav_host(rest) is some(name) { found = in_inner_host(name) }
+    if webdav_host(rest) is some(name) { found = indicators_in_inner_host(name) }
   } else {
     front = location[..host_end - host.size]
-    if front.has('@') { found = in_front_of_user(front) + found }
+    if front.has('@') { found = indicators_before_user(front) + found }
     if after_opening_slashes(location) is some(rest) {
-      opened = in_inner_host(webdav_host(rest) else find_host(rest, has_scheme: true).0)
+      opened = indicators_in_inner_host(webdav_host(rest) else find_host(rest, has_scheme: true).0)
       is_url = is_url or (has_host(opened) and not is_file_path)
       found += opened
     }
   }
 
   if is_url { return found }
-  found + in_words(location[host_end..]).filter(indicator => indicator.kind is not :domain)
+  found
+    + indicators_in_text(location[host_end..]).filter(indicator => indicator.kind is not :domain)
 }
 
 fn has_host(found: [Indicator]) -> Bool { found.any(indicator => indicator.kind is not :hash) }
@@ -69,24 +70,35 @@ fn find_inner_host(location: Str) -> (Str, Int) {
   find_host(argument[..(argument.find_in(dividers) else argument.size)], has_scheme: true)
 }
 
-fn in_inner_host(host: Str) -> List<Indicator> {
-  word = unicode.split_where(host, c => not is_in_word(c)).first_where(run => not run.is_empty())
+// Takes a host that stands inside something else, such as a URL or a value, and reads its first
+// word.
+fn indicators_in_inner_host(host: Str) -> List<Indicator> {
+  word = unicode.split_where(host, c => not is_word_char(c)).first_where(run => not run.is_empty())
     else return []
   if indicators.parse_keeping_compatible(word) is some(address) { return [address] }
 
   // Anything but a port after the colon is a password that was cut short, and the name is a user's.
   (name, after) = word.cut_text("..").0.trim_suffix(":").cut(':')
-  if after is some(rest) and not is_port(rest.cut(':').0.trim_chars(punctuation)) { return [] }
-  in_name(name.trim_chars(punctuation))
+  if after is some(rest) and not looks_like_port(rest.cut(':').0.trim_chars(punctuation)) {
+    return []
+  }
+
+  indicators_in_name(name.trim_chars(punctuation))
 }
+
+// ## Ports
 
 fn without_port(host: Str) -> Str {
   (before, after) = host.cut_last(':')
-  if after is some(port) and is_port(port) { before } else { host }
+  if after is some(port) and looks_like_port(port) { before } else { host }
 }
 
-fn is_port(text: Str) -> Bool { text.parse_digits(10) is not none }
+// Any number will do where what's before it is already taken for a host or an address, so that a
+// mistyped port or a count doesn't hide that.
+fn looks_like_port(text: Str) -> Bool { text.parse_digits(10) is not none }
 
-fn is_port_in_range(text: Str) -> Bool {
+// The range counts where the number alone decides what's before it. So "https://ann.lee:99999" has
+// a password, and "1.2.3.4.70000" is a version.
+fn is_valid_port(text: Str) -> Bool {
   text.parse_digits(10) is some(number) and u16.of(number) is not none
 }

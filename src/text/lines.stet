@@ -94,5 +94,5 @@ fn split_at_escapes(column: Str, is_withheld: fn(Str) -> Bool) -> List<Text> {
 
 fn is_first_name_withheld(line: Str, is_withheld: fn(Str) -> Bool) -> Bool {
   decoded = decode_escapes(line)
-  whole_words(decoded).first() is some(word) and begins_with_withheld(word, is_withheld)
+  uncut_names(decoded).first() is some(word) and begins_with_withheld(word, is_withheld)
 }

@@ -32,7 +32,7 @@ fn first_name(host: Str) -> Str {
   unicode.split_prefix_where(rest, c => may_be_in_host(c)).0.cut_text("..").0
 }
 
-fn may_be_in_host(c: Char) -> Bool { is_in_any_name(c) or c is ':' | '*' or is_emoji(c) }
+fn may_be_in_host(c: Char) -> Bool { is_name_char(c) or c is ':' | '*' or is_emoji(c) }
 
 // Unicode counts #, * and the digits too, for their keycaps.
 fn is_emoji(c: Char) -> Bool {

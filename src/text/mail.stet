@@ -66,7 +66,7 @@ fn mend_mail(text: Str, found: Set<Indicator>, is_withheld: fn(Str) -> Bool) -> 
   for reading in Set.of([plain, spaced]) {
     starred = escapes.with_wildcards(reading)
     leaking.extend(leaking_codes(reading, bare_names(reading), codes, found, is_withheld))
-    leaking.extend(leaking_codes(starred, whole_words(starred), codes, found, is_withheld))
+    leaking.extend(leaking_codes(starred, uncut_names(starred), codes, found, is_withheld))
   }
 
   if leaking.is_empty() { return none }
@@ -104,7 +104,7 @@ fn is_inside_spelling(text: Str, at: Int) -> Bool {
 
 // Returns the words that may be indicators. Only an IPv6 address keeps its labels and its port.
 fn bare_names(plain: Str) -> List<Str> {
-  words_in(plain).flat_map(word => {
+  split_words(plain).flat_map(word => {
     if ipv6_in(word) is none { word.split(':').list() } else { List.filled(1, word) }
   })
 }
@@ -136,7 +136,7 @@ fn leaking_codes(
 }
 
 fn has_withheld(name: Str, is_withheld: fn(Str) -> Bool) -> Bool {
-  in_words(name).any(indicator => is_withheld(indicator.value))
+  indicators_in_text(name).any(indicator => is_withheld(indicator.value))
     or name.split('*').any(part => begins_with_withheld(part.trim_chars(punctuation), is_withheld))
 }
 
@@ -148,5 +148,5 @@ fn pieces_of(plain: Str, start: Int, codes: [PlacedCode]) -> List<Indicator> {
     done = placed.read_to
   }
 
-  in_words(written + plain[done..])
+  indicators_in_text(written + plain[done..])
 }

@@ -15,16 +15,16 @@ pub fn mentions(text: Str) -> List<Indicator> {
     found.extend(extract(reading))
     each_line(normalize(reading), joins_passwords: false, possible_lines, line => {
       sentences = decode_keeping_stops(line.text)
-      found.extend(mentioned_in(with_dots(sentences)))
+      found.extend(mentions_in_line(with_dots(sentences)))
 
       // Each full stop may be a dot, or may end a sentence.
       if not sentences.contains(full_stop) { return }
-      found.extend(mentioned_in(sentences))
-      for name in dotted_before_stops(sentences) { found.extend(mentioned_in(name)) }
+      found.extend(mentions_in_line(sentences))
+      for name in dotted_before_stops(sentences) { found.extend(mentions_in_line(name)) }
     })
   }
 
-  in_one_spelling(found, _ => false)
+  with_one_spelling(found, _ => false)
 }
 
 // A backslash may begin a log's escape, or may only stand before a name, as in `CORP\nasa.test`.
@@ -37,26 +37,26 @@ fn possible_lines(column: Str) -> List<Text> {
   lines
 }
 
-fn mentioned_in(line: Str) -> List<Indicator> {
+fn mentions_in_line(line: Str) -> List<Indicator> {
   var found = List<Indicator>()
-  for word in words_in(line) {
-    if word.has(':') { found += in_word(word) + joined_ipv6(word) }
-    for name in word.split(':') { found += within_name(name.trim_chars(punctuation)) }
+  for word in split_words(line) {
+    if word.has(':') { found += indicators_in_word(word) + joined_ipv6(word) }
+    for name in word.split(':') { found += mentions_in_name(name.trim_chars(punctuation)) }
   }
 
-  found + in_any_script(line) + within_file_names(line)
+  found + mentions_in_other_scripts(line) + mentions_in_paths(line)
 }
 
-fn in_any_script(line: Str) -> List<Indicator> {
+fn mentions_in_other_scripts(line: Str) -> List<Indicator> {
   if line.is_ascii() { return [] }
-  names = split_words(line, c => is_in_any_name(c))
-  names.filter(name => not name.is_ascii()).flat_map(name => within_name(name))
+  names = split_words_by(line, c => is_name_char(c))
+  names.filter(name => not name.is_ascii()).flat_map(name => mentions_in_name(name))
 }
 
 // Returns the names that end at one full stop and have others for dots, as in "merger。test。CEO".
 fn dotted_before_stops(line: Str) -> List<Text> {
-  words = split_words(line, c => c == '。' or is_in_word(c))
-    + split_words(line, c => c == '。' or is_in_any_name(c))
+  words = split_words_by(line, c => c == '。' or is_word_char(c))
+    + split_words_by(line, c => c == '。' or is_name_char(c))
   var names = List<Text>()
   for word in words {
     parts = word.trim_prefix(full_stop).split_text(full_stop)
@@ -71,8 +71,8 @@ fn dotted_before_stops(line: Str) -> List<Text> {
 }
 
 // What's joined to an indicator may be a port or prose, though the whole may be a name too.
-fn within_name(name: Str) -> List<Indicator> {
-  var found = in_name(name)
+fn mentions_in_name(name: Str) -> List<Indicator> {
+  var found = indicators_in_name(name)
   (before, some(ending)) = name.cut_last('.') else return found
 
   // A run of numbers alone is likelier to be a version or an object's identifier.
@@ -80,7 +80,7 @@ fn within_name(name: Str) -> List<Indicator> {
 
   first_word = ending.cut_in(joiners).0
   if first_word.get(0) is none | some('0'..='9') or port_names.has(first_word) {
-    found += in_name(before).filter(indicator => indicator.kind is :domain)
+    found += indicators_in_name(before).filter(indicator => indicator.kind is :domain)
   }
 
   found
@@ -92,13 +92,13 @@ fn spelled_out_in(name: Str) -> List<Indicator> {
 }
 
 // A file may be named for an indicator, as "HASH.zip" and "merger.test.html" are.
-fn within_file_names(line: Str) -> List<Indicator> {
+fn mentions_in_paths(line: Str) -> List<Indicator> {
   var found = List<Indicator>()
   for location in line.split_text("://") {
     path = location.cut_in(host_ends_with_scheme).1 else continue
-    for word in split_words(path, c => c == ':' or is_in_any_name(c)) {
+    for word in split_words_by(path, c => c == ':' or is_name_char(c)) {
       if word.cut_last('.') is (stem, some(ending)) and file_endings.has(ending) {
-        found += in_word(stem)
+        found += indicators_in_word(stem)
       }
 
       for name in word.split(':') { found += spelled_out_in(name) }

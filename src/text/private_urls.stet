@@ -30,7 +30,7 @@ fn private_host_end(
 
 // A host may be withheld without being an indicator, as a marked word is.
 fn is_private_host(host: Str, is_withheld: fn(Str) -> Bool) -> Bool {
-  in_words(host).any(indicator => is_withheld(indicator.value))
+  indicators_in_text(host).any(indicator => is_withheld(indicator.value))
     or (indicators.ascii_name(without_port(host)) is some(name) and is_withheld(name))
 }
 
@@ -39,7 +39,7 @@ fn is_private_host(host: Str, is_withheld: fn(Str) -> Bool) -> Bool {
 fn domain_at_end(text: Str) -> Text? {
   if not text.has('.') { return none }
 
-  word = try unicode.split_where(without_port(text), c => c == ':' or not is_in_word(c)).last()
+  word = try unicode.split_where(without_port(text), c => c == ':' or not is_word_char(c)).last()
   name = try indicators.ascii_name((try word.split_text("..").last()).trim_chars(punctuation))
   (_, some(ending)) = name.cut_last('.') else return none
   if ending[0].is_letter() and not file_endings.has(ending) { name } else { none }

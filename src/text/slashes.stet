@@ -12,7 +12,11 @@ fn after_opening_slashes(text: Str) -> Str? {
 // Takes what follows a "//". In a share, an @ may come before WebDAV's "SSL" or port.
 fn webdav_host(location: Str) -> Str? {
   (host, some(options)) = location.cut_in(host_ends).0.cut('@') else return none
-  if options.split('@').all(option => option == "ssl" or is_port(option)) { host } else { none }
+  if options.split('@').all(option => option == "ssl" or looks_like_port(option)) {
+    host
+  } else {
+    none
+  }
 }
 
 // Puts spaces for the slashes of the dates that come before any path. Returns none if there are no
@@ -31,14 +35,15 @@ fn without_dates(location: Str) -> Text? {
 fn rest_of_date(before: Str, after: Str) -> Str? {
   if not (before.bytes.last() is some(last) and last.is_digit()) { return none }
 
-  word = try words_in(before).last()
-  (rest, _) = unicode.split_prefix_where(after, c => c == '/' or (c != ':' and is_in_word(c)))
+  word = try split_words(before).last()
+  (rest, _) = unicode.split_prefix_where(after, c => c == '/' or (c != ':' and is_word_char(c)))
   numbers = "{word.cut_last(':').1 else word}{rest}".split_text("/").map(number => copy number)
-  is_date = not word.has('.') and numbers.size is 2 | 3 and numbers.all(each => is_in_date(each))
+  is_date =
+    not word.has('.') and numbers.size is 2 | 3 and numbers.all(each => is_date_number(each))
   if is_date { rest } else { none }
 }
 
-fn is_in_date(text: Str) -> Bool {
+fn is_date_number(text: Str) -> Bool {
   text.parse_digits(10) is some(number) and (text.size <= 2 or 1900 <= number <= 2099)
 }
 
@@ -46,15 +51,15 @@ fn is_in_date(text: Str) -> Bool {
 // it may go on at the next slash. Any later "cn" may be a person, as it is in a directory.
 fn Finds.common_name(edit self, location: Str) -> List<Indicator> {
   (before, some(subject)) = location.cut('/') else return []
-  goes_on = replace(edit @is_in_subject, false) and in_words(before).is_empty()
+  goes_on = replace(edit @is_in_subject, false) and indicators_in_text(before).is_empty()
   begins = before.bytes.last() is none | some('=' | ':') and not before.has('?')
   if not (begins or goes_on) { return [] }
 
   for attribute in subject.split('/') {
     (key, some(value)) = attribute.cut('=') else return []
-    if not key.chars.all(c => is_in_word(c)) { return [] }
+    if not key.chars.all(c => is_word_char(c)) { return [] }
     if key == "cn" {
-      named = in_inner_host(find_inner_host(value).0)
+      named = indicators_in_inner_host(find_inner_host(value).0)
       return named.filter(name => not subject.contains("{name.value}@"))
     }
   }

@@ -12,7 +12,7 @@ fn ipv6_before_port(word: Str) -> Indicator? {
 
 fn before_dotted_port(text: Str) -> Str? {
   (before, some(port)) = text.cut_last('.') else return none
-  if is_port_in_range(port) { before } else { none }
+  if is_valid_port(port) { before } else { none }
 }
 
 // This leaves out the endings that are known to be a file's, since those are no part of a name.

@@ -14,7 +14,7 @@ const password_keys: List<Text> = ["pass", "pw", "secret", "token"]
 
 // Takes text with no scheme, up to and including its last @. An address can hardly be a person's
 // name or a password, so it's taken even where a domain or a hash would be in doubt.
-fn in_front_of_user(text: Str) -> List<Indicator> {
+fn indicators_before_user(text: Str) -> List<Indicator> {
   fields = split_fields(text)
   if fields.size == 1 { return [] }
 
@@ -39,9 +39,9 @@ fn in_front_of_user(text: Str) -> List<Indicator> {
     is_login = (is_login or begins_password(field)) and (host is none or next[0] < 128)
     is_user_value = is_user_value or has_key(field, user_keys)
     is_password_value = is_password_value or has_key(field, password_keys)
-    is_user = host is none and (is_user_value or words_in(field).any(word => users.has(word)))
+    is_user = host is none and (is_user_value or split_words(field).any(word => users.has(word)))
 
-    given = in_words(host else field)
+    given = indicators_in_text(host else field)
     found += if is_login or is_password_value or is_user { addresses_among(given) } else { given }
     if host is not none { user_from = found.size }
   }
@@ -55,9 +55,10 @@ fn split_fields(text: Str) -> List<Str> {
   var fields = List<Str>(), start = 0, has_host = false
   for (at, c) in unicode.char_indices(text) {
     is_divided = if c == '&' {
-      has_host or unicode.split_prefix_where(text[at + 1..], d => is_in_word(d)).1.starts_with("=")
+      has_host
+        or unicode.split_prefix_where(text[at + 1..], d => is_word_char(d)).1.starts_with("=")
     } else {
-      not is_in_word(c) and not user_signs.has(c)
+      not is_word_char(c) and not user_signs.has(c)
     }
 
     if is_divided and at > 0 {
@@ -72,14 +73,14 @@ fn split_fields(text: Str) -> List<Str> {
   fields
 }
 
-fn user_in(field: Str) -> Str? { words_in(field.cut('@').0).last() }
+fn user_in(field: Str) -> Str? { split_words(field.cut('@').0).last() }
 
 // A colon may instead be a port's, a time's or an address's.
 fn begins_password(field: Str) -> Bool {
   (name, some(rest)) = field.cut(':') else return false
-  if words_in(name).is_empty() or is_port_in_range(rest.cut(':').0) { return false }
+  if split_words(name).is_empty() or is_valid_port(rest.cut(':').0) { return false }
 
-  given = in_words(field)
+  given = indicators_in_text(field)
   given.is_empty() or addresses_among(given) != given
 }
 

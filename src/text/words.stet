@@ -14,9 +14,11 @@ const file_endings = Set.of(
     .map(ending => copy ending)
 )
 
-fn words_in(text: Str) -> List<Str> { split_words(text, c => is_in_word(c)) }
+// ## Dividing text into words
 
-fn split_words(text: Str, belongs: fn(Char) -> Bool) -> List<Str> {
+fn split_words(text: Str) -> List<Str> { split_words_by(text, c => is_word_char(c)) }
+
+fn split_words_by(text: Str, belongs: fn(Char) -> Bool) -> List<Str> {
   var words = List<Str>()
   for run in unicode.split_where(text, c => not belongs(c)) {
     var rest = run
@@ -32,23 +34,23 @@ fn split_words(text: Str, belongs: fn(Char) -> Bool) -> List<Str> {
 
 // A letter of a script with no case ends a word, because Chinese, Thai and others put no spaces
 // around a name. The combining accents are those of Latin, Greek and Cyrillic.
-fn is_in_word(c: Char) -> Bool {
+fn is_word_char(c: Char) -> Bool {
   c is '0'..='9' | '.' | '-' | '_' | ':' | '\u{300}'..='\u{36f}' or unicode.is_lower(c)
 }
 
 // Whether a name in some script may have this character.
-fn is_in_any_name(c: Char) -> Bool {
+fn is_name_char(c: Char) -> Bool {
   c is 'a'..='z' | '0'..='9' | '.' | '-' | '_'
     or indicators.is_letter_or_mark(c)
     or unicode.category(c) is :decimal_number | :letter_number | :other_number | :enclosing_mark
 }
 
-// Here a word may have wildcards, and labels in a script with no case. It still ends where a letter
-// of such a script touches one of another, since that's prose.
-fn whole_words(line: Str) -> List<Str> {
+// Returns the dotted names, uncut by any wildcards or labels in a script with no case. A name still
+// ends where a letter of such a script touches one of another, since that's prose.
+fn uncut_names(line: Str) -> List<Str> {
   var words = List<Str>(), start = 0, previous = ' '
   for (at, c) in unicode.char_indices(line) {
-    if c == ':' or not (is_in_word(c) or is_caseless(c) or c == '*') {
+    if c == ':' or not (is_word_char(c) or is_caseless(c) or c == '*') {
       words.push(line[start..at])
       start = at + c.utf8_size()
     } else if c != '.' and previous != '.' and is_caseless(c) != is_caseless(previous) {
@@ -66,31 +68,37 @@ fn whole_words(line: Str) -> List<Str> {
     .filter(word => word.has('.'))
 }
 
-fn is_caseless(c: Char) -> Bool { not is_in_word(c) and indicators.is_letter_or_mark(c) }
+fn is_caseless(c: Char) -> Bool { not is_word_char(c) and indicators.is_letter_or_mark(c) }
 
-fn in_words(text: Str) -> List<Indicator> { words_in(text).flat_map(word => in_word(word)) }
+// ## From a text down to a name
+
+// This knows nothing of URLs, so the caller has to leave out any user or path.
+fn indicators_in_text(text: Str) -> List<Indicator> {
+  split_words(text).flat_map(word => indicators_in_word(word))
+}
 
 // A colon may be part of an IPv6 address, or may come after a label or before a port.
-fn in_word(word: Str) -> List<Indicator> {
-  if not word.has(':') { return in_name(word) }
+fn indicators_in_word(word: Str) -> List<Indicator> {
+  if not word.has(':') { return indicators_in_name(word) }
   if ipv6_in(word) is some(address) { return [address] }
   if ipv6_before_port(word) is some(address) {
-    return in_names(word.trim_suffix(":").cut_last(':').0) + [address]
+    return indicators_between_colons(word.trim_suffix(":").cut_last(':').0) + [address]
   }
 
-  in_names(word)
+  indicators_between_colons(word)
 }
 
-fn in_names(word: Str) -> List<Indicator> {
-  word.split(':').list().flat_map(name => in_name(name.trim_chars(punctuation)))
+fn indicators_between_colons(word: Str) -> List<Indicator> {
+  word.split(':').list().flat_map(name => indicators_in_name(name.trim_chars(punctuation)))
 }
 
-fn in_name(name: Str) -> List<Indicator> {
-  found = in_whole_name(name)
+fn indicators_in_name(name: Str) -> List<Indicator> {
+  found = domain_or_parts(name)
   if hash_before_ending(name) is some(hash) { [hash] + found } else { found }
 }
 
-fn in_whole_name(name: Str) -> List<Indicator> {
+// Returns the domain that a name is, or else the addresses and hashes that it's made of.
+fn domain_or_parts(name: Str) -> List<Indicator> {
   (stem, some(ending)) = name.cut_last('.') else return addresses_and_hashes(name)
 
   // Prose may run on after a name, as in "evil.test-related".
