@@ -1,5 +1,18 @@
 // Finds the indicators in a case's text. A name has to be found whole, because a fragment of a
 // confidential one wouldn't be recognized, and would be sent outside.
+//
+// `search` takes a text through these stages. The parts that do each are in parentheses.
+// 1. Its capitals and its disguises are undone (disguises).
+// 2. It's divided into *lines*, which have no white space in them (lines, columns).
+// 3. Each line's escapes are decoded, once its URLs' users have been masked (disguises, users).
+// 4. The line is cut at each "://" into *locations*, and what may be looked up in each is told from
+//    its user and its path (private_urls, hosts, slashes, users).
+// 5. That's divided into *words*, which give the indicators (words, ipv6, stems).
+// 6. Those that the whole line shows to be *fragments* are dropped (fragments).
+//
+// `read_case` searches again if a password had a divider in it, or if raw mail had broken up a
+// secret (mail), and then checks the links (links). For a confidential case, `mentions` also reads
+// what stage 4 leaves out (mentions). A mark has to come to just one host (marks).
 part columns
 part disguises
 part fragments
@@ -23,12 +36,12 @@ import ../indicators { Indicator, full_stop, joiners, with_dots }
 // The indicators are there once each, in the order that they first appear.
 pub data Reading { indicators: List<Indicator>, has_unread_link: Bool }
 
-// What a text has given so far.
+// What a text has given so far, and what one line leaves open for the next.
 data Finds {
   indicators: Set<Indicator> = Set(),
   links: Set<List<Indicator>> = Set(),  // what each link's host gave, or nothing if it's half read
   may_have_link_with_user: Bool = false,
-  has_joined_columns: Bool = false,
+  has_joined_columns: Bool = false,  // whether a divider was taken for part of a password
   is_in_private_url: Bool = false,
   is_in_subject: Bool = false,  // whether a certificate's subject is yet to give its common name
 }
