@@ -125,7 +125,7 @@ pub fn Desk.accept(edit self, case: Case) {
 
   var changed = copy ids
   for id in ids {
-    @inquiry(id).followers.add(number)
+    @inquiry(id).cases.add(number)
     if @keeps_inside(number, id) {
       @file(number).unsettled.swap_remove(id)
     } else {
@@ -296,10 +296,10 @@ fn Desk.is_stale(self, id: InquiryId) -> Bool {
 // Brings the cases, the backlogs and the timers into line with an inquiry. Call it after every
 // change to one.
 fn Desk.review(edit self, id: InquiryId) {
-  if @inquiry(id).followers.is_empty() { return @retire(id) }
+  if @inquiry(id).cases.is_empty() { return @retire(id) }
 
   @review_follow_ups(id)
-  while @inquiry(id).waiters.first() is some(number) and @is_settled(id) {
+  while @inquiry(id).open_cases.first() is some(number) and @is_settled(id) {
     @stop_waiting(number, id)
     if @file(number).unsettled.is_empty() { @report(number) }
   }
@@ -448,7 +448,7 @@ fn Desk.report(edit self, number: CaseNumber) {
 fn Desk.supplement(edit self, id: InquiryId, was: Verdict) {
   if @verdict(id) == was { return }
 
-  for number in @inquiry(id).followers.keys() {
+  for number in @inquiry(id).cases.keys() {
     if @file(number).is_reported { @tell(number, @case_verdict(number), id, was) }
   }
 }
@@ -477,7 +477,7 @@ fn Desk.close(edit self, number: CaseNumber) {
 
   @files.swap_remove(number)
   for id in ids {
-    @inquiry(id).followers.swap_remove(number)
-    if @inquiry(id).followers.is_empty() { @review(id) }
+    @inquiry(id).cases.swap_remove(number)
+    if @inquiry(id).cases.is_empty() { @review(id) }
   }
 }

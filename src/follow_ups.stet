@@ -3,7 +3,7 @@ part of desk
 
 // Starts a reported case's follow-up, which may end at once.
 fn Desk.follow(edit self, number: CaseNumber, until: MonotonicTime) {
-  @catch_up(@file(number).inquiries)
+  @draw_on_other_inquiries(@file(number).inquiries)
   @file(number).waiter.deadline = until
   @endings.set(number, until)
 
@@ -22,7 +22,7 @@ fn Desk.follow(edit self, number: CaseNumber, until: MonotonicTime) {
 
 // Gives stale inquiries the answers that a new case would reuse, and a share in the calls under
 // way.
-fn Desk.catch_up(edit self, ids: [InquiryId]) {
+fn Desk.draw_on_other_inquiries(edit self, ids: [InquiryId]) {
   var changed = Map<InquiryId, Verdict>()  // each with its earlier verdict
   for id in ids {
     was = @verdict(id)

@@ -71,9 +71,9 @@ pub type Inquiry {
   pub readonly listings: List<Listing>,
   pub readonly lookups: List<Lookup>,  // one for each service, with the most useful first
   pub readonly first_answer_at: MonotonicTime? = none,
-  pub followers: Set<CaseNumber> = Set(),        // every case that shares it, reported or not
-  pub readonly waiters: Waiters = Waiters(),     // the unreported ones, until it's settled
-  pub readonly follow_ups: Waiters = Waiters(),  // those under way, even once it's settled
+  pub cases: Set<CaseNumber> = Set(),            // every case that shares it, reported or not
+  pub readonly open_cases: Waiters = Waiters(),  // the unreported ones, until it's settled
+  pub readonly follow_ups: Waiters = Waiters(),  // those followed up, even once it's settled
   pub was_settled: Bool = false,                 // when its follow-ups were last reviewed
 }
   // An answer only ever comes from a call's reply, in this run or by `with_answers` in an earlier
@@ -183,13 +183,13 @@ spec fn Inquiry.trust_where(self, counts: fn(Progress) -> Bool) -> Int {
 pub fn Inquiry.add_waiter(edit self, waiter: Waiter, now: MonotonicTime) {
   for edit lookup in @lookups {
     hurry_at = now + patience(waiter.deadline - now, lookup.service.delay_seconds)
-    lookup.hurry_at = if @waiters.is_empty() { hurry_at } else { min(lookup.hurry_at, hurry_at) }
+    lookup.hurry_at = if @open_cases.is_empty() { hurry_at } else { min(lookup.hurry_at, hurry_at) }
     if lookup.progress is :given_up(at) and now - at >= rest_after_failure {
       (lookup.progress, lookup.attempts, lookup.setback) = (:waiting(now), 0, none)
     }
   }
 
-  @waiters.add(waiter)
+  @open_cases.add(waiter)
 }
 
 // Unlike a new case, a follow-up doesn't start a failed lookup over.
@@ -210,23 +210,25 @@ fn patience(time_allowed: Duration, delay: Duration) -> Duration {
   if delay < time_allowed { (time_allowed - delay) / 2 } else { time_allowed / 2 }
 }
 
-pub fn Inquiry.remove_waiter(edit self, waiter: Waiter) { @waiters.remove(waiter) }
+pub fn Inquiry.remove_waiter(edit self, waiter: Waiter) { @open_cases.remove(waiter) }
 
 pub fn Inquiry.remove_follow_up(edit self, waiter: Waiter) { @follow_ups.remove(waiter) }
 
 // Follow-ups have no say while an unreported case waits. Otherwise an urgent one could get a
 // routine case's call paid for out of the reserve.
-pub fn Inquiry.is_only_followed(self) -> Bool { @waiters.is_empty() and not @follow_ups.is_empty() }
+pub fn Inquiry.is_only_followed(self) -> Bool {
+  @open_cases.is_empty() and not @follow_ups.is_empty()
+}
 
 pub fn Inquiry.tier(self) -> Tier {
-  claim (result is :follow_up) == @waiters.is_empty()
-  claim if result is :urgent { @waiters.priority() is :urgent }
+  claim (result is :follow_up) == @open_cases.is_empty()
+  claim if result is :urgent { @open_cases.priority() is :urgent }
 
-  if @waiters.is_empty() { :follow_up } else { @waiters.priority().tier() }
+  if @open_cases.is_empty() { :follow_up } else { @open_cases.priority().tier() }
 }
 
 // Returns a case that would be allowed a call of this tier by itself.
-pub fn Inquiry.sponsor(self) -> CaseNumber? { @waiters.most_pressing() else @follow_ups.first() }
+pub fn Inquiry.sponsor(self) -> CaseNumber? { @open_cases.most_pressing() else @follow_ups.first() }
 
 // ## Choosing whom to ask
 
@@ -247,7 +249,7 @@ pub fn Inquiry.wants(self, service: Size, now: MonotonicTime) -> Bool {
 }
 
 fn Inquiry.is_awaited(self) -> Bool {
-  not (@waiters.is_empty() and @follow_ups.is_empty()) and not @tally().is_settled()
+  not (@open_cases.is_empty() and @follow_ups.is_empty()) and not @tally().is_settled()
 }
 
 fn Inquiry.hurry_at(self, lookup: Lookup) -> MonotonicTime {
@@ -256,7 +258,7 @@ fn Inquiry.hurry_at(self, lookup: Lookup) -> MonotonicTime {
 
 // Only call this for a service that's wanted.
 pub fn Inquiry.usefulness(self, service: Size) -> Usefulness {
-  waiting = if @is_only_followed() { @follow_ups } else { @waiters }
+  waiting = if @is_only_followed() { @follow_ups } else { @open_cases }
   Usefulness {
     priority: waiting.priority(),
     case_count: waiting.size(),

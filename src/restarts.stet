@@ -54,7 +54,7 @@ fn Desk.reopen(edit self, number: CaseNumber, saved: FollowUp) {
 
   @closings.set(number, reported_at + @memory)
   for id, lead in saved.leads {
-    @inquiry(id).followers.add(number)
+    @inquiry(id).cases.add(number)
     if @gate.secrets.hides(lead.indicator) { @inquiry(id).withhold() }
   }
 
