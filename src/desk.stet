@@ -108,7 +108,7 @@ pub fn Desk.mark(edit self, mark: Mark) {
 
 pub fn Desk.accept(edit self, case: Case) {
   number = CaseNumber(@next_number())
-  waiter = Waiter { case: number, priority: case.priority, deadline: @now + case.time_allowed }
+  waiter = Waiter { case: number, priority: case.priority, until: @now + case.time_allowed }
   ids = case.indicators.map(indicator => @inquiry_about(indicator))
   @add_file(CaseFile {
     id: case.id,
@@ -120,7 +120,7 @@ pub fn Desk.accept(edit self, case: Case) {
     follow_for: case.follow_for,
   })
 
-  @deadlines.set(number, waiter.deadline)
+  @deadlines.set(number, waiter.until)
   if ids.is_empty() { @report(number) }
 
   var changed = copy ids
@@ -407,8 +407,6 @@ fn Desk.keeps_inside(self, number: CaseNumber, id: InquiryId) -> Bool {
 
 // Has a case or its follow-up do without an inquiry that isn't settled.
 fn Desk.withdraw(edit self, number: CaseNumber, id: InquiryId) {
-  waiter = @file(number).waiter
-  @inquiry(id).remove_follow_up(waiter)
   @stop_waiting(number, id)
   @review(id)
   if @file(number).is_reported {

@@ -4,7 +4,7 @@ part of desk
 // Starts a reported case's follow-up, which may end at once.
 fn Desk.follow(edit self, number: CaseNumber, until: MonotonicTime) {
   @draw_on_other_inquiries(@file(number).inquiries)
-  @file(number).waiter.deadline = until
+  @file(number).waiter = Waiter { ..@file(number).waiter, until, is_follow_up: true }
   @endings.set(number, until)
 
   // One that's already over mustn't hurry the lookups of those that go on.
@@ -15,7 +15,7 @@ fn Desk.follow(edit self, number: CaseNumber, until: MonotonicTime) {
   for id in copy @file(number).inquiries {
     if @keeps_inside(number, id) { continue }
 
-    @inquiry(id).add_follow_up(waiter, now)
+    @inquiry(id).add_waiter(waiter, now)
     if not @is_settled(id) { @review(id) }
   }
 }
@@ -101,7 +101,7 @@ fn Desk.end_if_due(edit self, number: CaseNumber) {
 
   file = @file(number)
   (case, waiter) = (file.id, file.waiter)
-  ended = ending(file.unsettled.is_empty(), @now >= waiter.deadline, file.is_unfollowed) else return
+  ended = ending(file.unsettled.is_empty(), @now >= waiter.until, file.is_unfollowed) else return
   @messages.push(:summary(@draw_up(number, ended)))
   @receipts.push(:summary(number))
   @file(number).follow_for = none
@@ -113,7 +113,7 @@ fn Desk.end_if_due(edit self, number: CaseNumber) {
   if namesakes.is_empty() { @followed.swap_remove(case) }
 
   for id in copy @file(number).inquiries {
-    @inquiry(id).remove_follow_up(waiter)
+    @inquiry(id).remove_waiter(waiter)
     if not @is_settled(id) { @review(id) }
   }
 }

@@ -54,14 +54,12 @@ pub type Progress =
   | answered(Opinion)
   | given_up(at: MonotonicTime)
 
-// One service's part in an inquiry. From `hurry_at` on, it doesn't wait for the other services.
+// One service's part in an inquiry.
 pub data Lookup {
   service: Frozen<Profile>,
   progress: Progress,
   setback: Setback? = none,
   attempts: Size = 0,
-  hurry_at: MonotonicTime = MonotonicTime.distant_future(),
-  follow_up_hurry_at: MonotonicTime = MonotonicTime.distant_future(),
 }
 
 pub data Listing { list: Text, says: Opinion, trust: Trust }
@@ -181,27 +179,24 @@ spec fn Inquiry.trust_where(self, counts: fn(Progress) -> Bool) -> Int {
 // ## The cases that wait
 
 pub fn Inquiry.add_waiter(edit self, waiter: Waiter, now: MonotonicTime) {
+  if not waiter.is_follow_up { @start_failed_lookups_over(now) }
+
+  time_allowed = waiter.until - now
+  hurry_times = @lookups.map(lookup => now + patience(time_allowed, lookup.service.delay_seconds))
+  edit group = if waiter.is_follow_up { @follow_ups } else { @open_cases }
+  group.add(waiter, hurry_times)
+}
+
+pub fn Inquiry.remove_waiter(edit self, waiter: Waiter) {
+  if waiter.is_follow_up { @follow_ups.remove(waiter) } else { @open_cases.remove(waiter) }
+}
+
+fn Inquiry.start_failed_lookups_over(edit self, now: MonotonicTime) {
   for edit lookup in @lookups {
-    hurry_at = now + patience(waiter.deadline - now, lookup.service.delay_seconds)
-    lookup.hurry_at = if @open_cases.is_empty() { hurry_at } else { min(lookup.hurry_at, hurry_at) }
     if lookup.progress is :given_up(at) and now - at >= rest_after_failure {
       (lookup.progress, lookup.attempts, lookup.setback) = (:waiting(now), 0, none)
     }
   }
-
-  @open_cases.add(waiter)
-}
-
-// Unlike a new case, a follow-up doesn't start a failed lookup over.
-pub fn Inquiry.add_follow_up(edit self, waiter: Waiter, now: MonotonicTime) {
-  for edit lookup in @lookups {
-    hurry_at = now + patience(waiter.deadline - now, lookup.service.delay_seconds)
-    if @follow_ups.is_empty() or hurry_at < lookup.follow_up_hurry_at {
-      lookup.follow_up_hurry_at = hurry_at
-    }
-  }
-
-  @follow_ups.add(waiter)
 }
 
 // A service waits its turn for half of the time that it can spare. If it's too slow for the
@@ -210,14 +205,14 @@ fn patience(time_allowed: Duration, delay: Duration) -> Duration {
   if delay < time_allowed { (time_allowed - delay) / 2 } else { time_allowed / 2 }
 }
 
-pub fn Inquiry.remove_waiter(edit self, waiter: Waiter) { @open_cases.remove(waiter) }
-
-pub fn Inquiry.remove_follow_up(edit self, waiter: Waiter) { @follow_ups.remove(waiter) }
-
 // Follow-ups have no say while an unreported case waits. Otherwise an urgent one could get a
 // routine case's call paid for out of the reserve.
 pub fn Inquiry.is_only_followed(self) -> Bool {
   @open_cases.is_empty() and not @follow_ups.is_empty()
+}
+
+fn Inquiry.deciding_waiters(self) -> read Waiters {
+  if @is_only_followed() { @follow_ups } else { @open_cases }
 }
 
 pub fn Inquiry.tier(self) -> Tier {
@@ -245,20 +240,16 @@ pub fn Inquiry.wants(self, service: Size, now: MonotonicTime) -> Bool {
 
   is_behind_another =
     @lookups[..service].any(better => better.is_ready(now) and better.setback != :quota_exhausted)
-  now >= @hurry_at(lookup) or not (is_behind_another or @has_running_call())
+  now >= @deciding_waiters().hurry_at(service) or not (is_behind_another or @has_running_call())
 }
 
 fn Inquiry.is_awaited(self) -> Bool {
   not (@open_cases.is_empty() and @follow_ups.is_empty()) and not @tally().is_settled()
 }
 
-fn Inquiry.hurry_at(self, lookup: Lookup) -> MonotonicTime {
-  if @is_only_followed() { lookup.follow_up_hurry_at } else { lookup.hurry_at }
-}
-
 // Only call this for a service that's wanted.
 pub fn Inquiry.usefulness(self, service: Size) -> Usefulness {
-  waiting = if @is_only_followed() { @follow_ups } else { @open_cases }
+  waiting = @deciding_waiters()
   Usefulness {
     priority: waiting.priority(),
     case_count: waiting.size(),
@@ -285,8 +276,10 @@ pub fn Inquiry.next_change(self, now: MonotonicTime) -> MonotonicTime? {
   if not @is_awaited() { return none }
 
   var times = List<MonotonicTime>()
-  for lookup in @lookups {
-    if lookup.progress is :waiting(not_before) { times.extend([not_before, @hurry_at(lookup)]) }
+  for service, lookup in @lookups {
+    if lookup.progress is :waiting(not_before) {
+      times.extend([not_before, @deciding_waiters().hurry_at(service)])
+    }
   }
 
   times.filter(time => time > now).min()

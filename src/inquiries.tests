@@ -1,5 +1,5 @@
 const start = MonotonicTime.distant_past() + 24h
-const routine_case = Waiter { case: CaseNumber(1), priority: :routine, deadline: start + 61s }
+const routine_case = Waiter { case: CaseNumber(1), priority: :routine, until: start + 61s }
 
 // Returns an inquiry that one case waits for, at services with these trusts.
 fn inquiry_at(trusts: [Trust], known: [KnownList] = []) -> Inquiry {
@@ -68,7 +68,7 @@ test "a new case starts a failed lookup over, but only after a rest" {
   inquiry.call(0, :refused)
   after = each(59s, 60s)
   inquiry.add_waiter(
-    Waiter { ..routine_case, case: CaseNumber(2), deadline: start + 1h },
+    Waiter { ..routine_case, case: CaseNumber(2), until: start + 1h },
     start + after,
   )
   expect inquiry.wants(0, start + after) == (after == 60s)
@@ -76,7 +76,7 @@ test "a new case starts a failed lookup over, but only after a rest" {
 
 test "an inquiry is urgent only while an urgent case waits, and idle when none does" {
   var inquiry = inquiry_at([100])
-  urgent_case = Waiter { case: CaseNumber(2), priority: :urgent, deadline: start + 5s }
+  urgent_case = Waiter { case: CaseNumber(2), priority: :urgent, until: start + 5s }
   inquiry.add_waiter(urgent_case, start)
   expect inquiry.tier() == :urgent
   inquiry.remove_waiter(urgent_case)
@@ -88,7 +88,7 @@ test "an inquiry is urgent only while an urgent case waits, and idle when none d
 test "a lookup's usefulness counts every case that waits for it" {
   var inquiry = inquiry_at([200, 60])
   deadline = start + 5s
-  inquiry.add_waiter(Waiter { case: CaseNumber(2), priority: :urgent, deadline }, start)
+  inquiry.add_waiter(Waiter { case: CaseNumber(2), priority: :urgent, until: deadline }, start)
   expect inquiry.usefulness(0)
     == Usefulness { priority: :urgent, case_count: 2, could_settle: true, deadline }
   expect not inquiry.usefulness(1).could_settle
@@ -98,8 +98,14 @@ test "a follow-up counts only while no unreported case waits" {
   var inquiry = inquiry_at([90, 60])
   inquiry.start(0)
   for_new_case = inquiry.usefulness(1)
-  follow_up = Waiter { case: CaseNumber(2), priority: :urgent, deadline: start + 11s }
-  inquiry.add_follow_up(follow_up, start)
+  follow_up = Waiter {
+    case: CaseNumber(2),
+    priority: :urgent,
+    until: start + 11s,
+    is_follow_up: true,
+  }
+
+  inquiry.add_waiter(follow_up, start)
   expect inquiry.tier() == :routine and inquiry.usefulness(1) == for_new_case
   expect inquiry.wanted(after: 29s) == [] and inquiry.next_change(start) == start + 30s
 
@@ -109,13 +115,13 @@ test "a follow-up counts only while no unreported case waits" {
       == Usefulness { ..for_new_case, priority: :urgent, deadline: start + 11s, is_follow_up: true }
   expect inquiry.wanted(after: 5s) == [1] and inquiry.next_change(start) == start + 5s
 
-  inquiry.remove_follow_up(follow_up)
+  inquiry.remove_waiter(follow_up)
   expect inquiry.wanted(after: 1h) == []
 }
 
 test "a follow-up doesn't start a failed lookup over" {
   var inquiry = inquiry_at([100])
   inquiry.call(0, :refused)
-  inquiry.add_follow_up(Waiter { ..routine_case, deadline: start + 2h }, start + 1h)
+  inquiry.add_waiter(Waiter { ..routine_case, until: start + 2h, is_follow_up: true }, start + 1h)
   expect inquiry.wanted(after: 1h) == []
 }

@@ -42,7 +42,7 @@ fn Desk.reopen(edit self, number: CaseNumber, saved: FollowUp) {
   end = reported_at + saved.seconds
   @add_file(CaseFile {
     id: saved.id,
-    waiter: Waiter { case: number, priority: saved.priority, deadline: end },
+    waiter: Waiter { case: number, priority: saved.priority, until: end },
     inquiries: saved.leads.keys(),
     unsettled: Set(),
     parents: saved.parents,

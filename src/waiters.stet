@@ -4,23 +4,38 @@ import ./quotas { Priority }
 
 pub type CaseNumber = distinct Int
 
-// The deadline is that of the case's report, or the end of its follow-up.
-pub data Waiter { case: CaseNumber, priority: Priority, deadline: MonotonicTime }
+// A case waits for its report, and may then wait again as a follow-up.
+pub data Waiter {
+  case: CaseNumber,
+  priority: Priority,
+  until: MonotonicTime,
+  is_follow_up: Bool = false,
+}
 
 pub type Waiters {
   all: SortedSet<(MonotonicTime, CaseNumber)> = SortedSet.new(),
   urgent: Set<CaseNumber> = Set(),
+
+  // When each service stops waiting its turn for these cases. One that leaves doesn't put that off
+  // for the rest.
+  hurry_times: List<MonotonicTime> = [],
 }
 
 pub fn Waiters.new() -> Waiters { Waiters {} }
 
-pub fn Waiters.add(edit self, waiter: Waiter) {
-  _ = @all.add((waiter.deadline, waiter.case))
+pub fn Waiters.add(edit self, waiter: Waiter, take hurry_times: List<MonotonicTime>) {
+  if @is_empty() {
+    @hurry_times = hurry_times
+  } else {
+    for service, edit time in @hurry_times { time = min(time, hurry_times[service]) }
+  }
+
+  _ = @all.add((waiter.until, waiter.case))
   if waiter.priority is :urgent { @urgent.add(waiter.case) }
 }
 
 pub fn Waiters.remove(edit self, waiter: Waiter) {
-  _ = @all.remove((waiter.deadline, waiter.case))
+  _ = @all.remove((waiter.until, waiter.case))
   @urgent.swap_remove(waiter.case)
 }
 
@@ -44,3 +59,6 @@ pub fn Waiters.earliest_deadline(self) -> MonotonicTime? { (try @all.first()).0 
 pub fn Waiters.priority(self) -> Priority {
   if @urgent.is_empty() { :routine } else { :urgent }
 }
+
+// Only call this while a case waits.
+pub fn Waiters.hurry_at(self, service: Size) -> MonotonicTime { @hurry_times[service] }
