@@ -5,6 +5,7 @@ part follow_ups, restarts
 import ./agendas { Agenda }
 import ./archive { Answers, Archive, Change, FollowUp, Lead, Receipt }
 import ./backlogs { Backlog, InquiryId }
+import ./case_files { CaseFile, CaseFiles, FollowUpPlan }
 import ./cases { Case }
 import ./gate { Gate, Permit }
 import ./indicators { Indicator }
@@ -15,7 +16,7 @@ import ./quotas { Tier }
 import ./reports { Ending, Finding, Message, Report, Supplement }
 import ./secrecy { Mark, Secrets }
 import ./verdicts { Verdict }
-import ./waiters { CaseNumber, Waiter }
+import ./waiters { CaseNumber }
 
 pub unique data Call { inquiry: InquiryId, permit: Permit }
 
@@ -29,18 +30,6 @@ pub unique data Actions {
   receipts: List<Receipt>,
 }
 
-type CaseFile {
-  id: Text,
-  waiter: Waiter,  // for its report, and then for its follow-up
-  inquiries: List<InquiryId>,
-  unsettled: Set<InquiryId>,
-  parents: parents.Origins,
-  has_unread_link: Bool,
-  follow_for: Duration?,  // none once it has had its summary
-  is_reported: Bool = false,
-  is_unfollowed: Bool = false,
-}
-
 pub unique type Desk {
   known: List<KnownList>,
   services: List<Frozen<Profile>>,
@@ -49,14 +38,11 @@ pub unique type Desk {
   memory: Duration,  // how long an answer is reused, and a reported case gets supplements
   now: MonotonicTime,
   date: Moment = Moment.epoch(),  // the same instant as `now`, for what's saved
-  files: Map<CaseNumber, CaseFile> = Map(),
+  files: CaseFiles = CaseFiles(),
   inquiries: Map<InquiryId, Inquiry> = Map(),
   by_indicator: Map<Indicator, List<InquiryId>> = Map(),  // all but the last are stale
   under_way: Map<(InquiryId, Size), Set<InquiryId>> = Map(),  // the inquiries that share each call
-  followed: Map<Text, Set<CaseNumber>> = Map(),  // by id, the cases that are yet to get a summary
-  deadlines: Agenda<CaseNumber> = Agenda.new(),  // of the cases that are yet to be reported
-  closings: Agenda<CaseNumber> = Agenda.new(),  // of the cases that have been reported
-  endings: Agenda<CaseNumber> = Agenda.new(),  // of the follow-ups that are under way
+  closings: Agenda<CaseNumber> = Agenda.new(),  // when each reported case may be forgotten
   reviews: Agenda<InquiryId> = Agenda.new(),
   messages: List<Message> = [],
   changes: List<Change> = [],
@@ -108,21 +94,21 @@ pub fn Desk.mark(edit self, mark: Mark) {
 
 pub fn Desk.accept(edit self, case: Case) {
   number = CaseNumber(@next_number())
-  waiter = Waiter { case: number, priority: case.priority, until: @now + case.time_allowed }
   ids = case.indicators.map(indicator => @inquiry_about(indicator))
-  @add_file(CaseFile {
+  file = CaseFile {
     id: case.id,
-    waiter,
+    priority: case.priority,
     inquiries: ids,
     unsettled: Set.of(ids),
     parents: case.parents,
     has_unread_link: case.has_unread_link,
-    follow_for: case.follow_for,
-  })
+  }
 
-  @deadlines.set(number, waiter.until)
-  if ids.is_empty() { @report(number) }
+  plan = case.follow_for.map(time => FollowUpPlan { time })
+  @files.add(number, file, :open(@now + case.time_allowed, plan))
+  if ids.is_empty() { return @report(number) }
 
+  (waiter, now) = (@files.waiter(number), @now)
   var changed = copy ids
   for id in ids {
     @inquiry(id).cases.add(number)
@@ -130,7 +116,6 @@ pub fn Desk.accept(edit self, case: Case) {
       @file(number).unsettled.swap_remove(id)
     } else {
       @reconsider_quotas(id, case.priority.tier())
-      now = @now
       @inquiry(id).add_waiter(waiter, now)
     }
 
@@ -183,8 +168,8 @@ fn Desk.finish(edit self, id: InquiryId, service: Size, reply: Reply) -> Bool {
 pub fn Desk.step(edit self) -> Actions {
   claim may_all_go(result.calls, (old @gate).secrets)
 
-  while @deadlines.pop_due(@now) is some(number) { @report(number) }
-  while @endings.first_due(@now) is some(number) { @end_if_due(number) }
+  while @files.deadlines.first_due(@now) is some(number) { @report(number) }
+  while @files.follow_up_ends.first_due(@now) is some(number) { @end_if_due(number) }
   while @reviews.pop_due(@now) is some(id) { @review(id) }
 
   var calls = List<Call>()
@@ -214,15 +199,18 @@ fn Desk.actions(edit self, take calls: List<Call>) -> Actions {
 
 // Reports every open case with what's known, and starts no calls.
 pub fn Desk.wind_up(edit self) -> Actions {
-  while @deadlines.pop_due(MonotonicTime.distant_future()) is some(number) { @report(number) }
+  while @files.deadlines.first_due(MonotonicTime.distant_future()) is some(number) {
+    @report(number)
+  }
+
   @actions([])
 }
 
 // Returns when `step` next has something to do, if nothing happens before then.
 pub fn Desk.next_step_at(self) -> MonotonicTime? {
   var times: List<MonotonicTime?> = [
-    @deadlines.next_time(),
-    @endings.next_time(),
+    @files.deadlines.next_time(),
+    @files.follow_up_ends.next_time(),
     @reviews.next_time(),
     @closings.next_time(),
   ]
@@ -235,7 +223,7 @@ pub fn Desk.next_step_at(self) -> MonotonicTime? {
 
 // Returns whether every case has been reported and every call has ended.
 pub fn Desk.is_idle(self) -> Bool {
-  @deadlines.next_time() is none and @gate.quotas.all(quota => quota.running == 0)
+  @files.deadlines.next_time() is none and @gate.quotas.all(quota => quota.running == 0)
 }
 
 // ## Inquiries
@@ -383,18 +371,10 @@ fn Desk.warn_of_no_quota(edit self, service: Size) {
 
 // ## Reports
 
-fn Desk.file(self, number: CaseNumber) -> edit CaseFile {
-  @files.get(number) else panic("a case is kept while an inquiry or a timer refers to it")
-}
-
-fn Desk.add_file(edit self, take file: CaseFile) {
-  number = file.waiter.case
-  if file.follow_for is not none { @followed.get_or_insert(file.id, Set()).add(number) }
-  @files[number] = file
-}
+fn Desk.file(self, number: CaseNumber) -> edit CaseFile { @files.file(number) }
 
 fn Desk.stop_waiting(edit self, number: CaseNumber, id: InquiryId) {
-  waiter = @file(number).waiter
+  waiter = @files.waiter(number)
   @inquiry(id).remove_waiter(waiter)
   @file(number).unsettled.swap_remove(id)
 }
@@ -409,7 +389,7 @@ fn Desk.keeps_inside(self, number: CaseNumber, id: InquiryId) -> Bool {
 fn Desk.withdraw(edit self, number: CaseNumber, id: InquiryId) {
   @stop_waiting(number, id)
   @review(id)
-  if @file(number).is_reported {
+  if @files.stage(number) is not :open(_, _) {
     @end_if_due(number)
   } else if @file(number).unsettled.is_empty() {
     @report(number)
@@ -427,9 +407,8 @@ fn Desk.draw_up(self, number: CaseNumber, ended: Ending? = none) -> Report {
 }
 
 fn Desk.report(edit self, number: CaseNumber) {
+  :open(_, follow_up) = @files.stage(number) else panic("a case is reported just once")
   @messages.push(:report(@draw_up(number)))
-  @file(number).is_reported = true
-  @deadlines.set(number, none)
   @closings.set(number, @now + @memory)
 
   for id in @file(number).unsettled.keys() {
@@ -437,17 +416,17 @@ fn Desk.report(edit self, number: CaseNumber) {
     @review(id)
   }
 
-  if @file(number).follow_for is some(time) {
-    @save_follow_up(number, time)
-    @follow(number, until: @now + time)
-  }
+  plan = follow_up else return @files.set_stage(number, :concluded)
+  @files.set_stage(number, :followed_up(until: @now + plan.time))
+  @save_follow_up(number, plan)
+  @follow(number, plan.is_unfollowed)
 }
 
 fn Desk.supplement(edit self, id: InquiryId, was: Verdict) {
   if @verdict(id) == was { return }
 
   for number in @inquiry(id).cases.keys() {
-    if @file(number).is_reported { @tell(number, @case_verdict(number), id, was) }
+    if @files.stage(number) is not :open(_, _) { @tell(number, @case_verdict(number), id, was) }
   }
 }
 
@@ -458,7 +437,7 @@ fn Desk.case_verdict(self, number: CaseNumber) -> Verdict {
 
 fn Desk.tell(edit self, number: CaseNumber, case_verdict: Verdict, id: InquiryId, was: Verdict) {
   indicator = @finding(number, id)
-  if @file(number).follow_for is not none {
+  if @files.stage(number) is :followed_up(_) {
     @changes.push(:telling(number, id, indicator.verdict))
     @receipts.push(:supplement(number, id, indicator.verdict))
   }
@@ -471,9 +450,9 @@ fn Desk.tell(edit self, number: CaseNumber, case_verdict: Verdict, id: InquiryId
 fn Desk.close(edit self, number: CaseNumber) {
   ids = @file(number).inquiries
   if ids.any(id => @has_call_under_way(id)) { return @closings.set(number, @now + @memory) }
-  if @endings.has(number) { return }
+  if @files.stage(number) is :followed_up(_) { return }
 
-  @files.swap_remove(number)
+  @files.remove(number)
   for id in ids {
     @inquiry(id).cases.swap_remove(number)
     if @inquiry(id).cases.is_empty() { @review(id) }

@@ -211,7 +211,8 @@ test "a case is followed until its last call ends, and then forgotten" {
 }
 
 fn Desk.remembers_nothing(self) -> Bool {
-  @files.size + @inquiries.size + @by_indicator.size + @followed.size + @under_way.size == 0
+  @files.is_empty()
+    and @inquiries.size + @by_indicator.size + @under_way.size == 0
     and @next_step_at() is none
 }
 

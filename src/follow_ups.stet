@@ -1,17 +1,15 @@
 // A follow-up goes on asking about a reported case's unsettled indicators, and ends in a summary.
 part of desk
 
-// Starts a reported case's follow-up, which may end at once.
-fn Desk.follow(edit self, number: CaseNumber, until: MonotonicTime) {
+// Starts the asking for a case that has just come to be followed up. That may end at once.
+fn Desk.follow(edit self, number: CaseNumber, is_unfollowed: Bool) {
   @draw_on_other_inquiries(@file(number).inquiries)
-  @file(number).waiter = Waiter { ..@file(number).waiter, until, is_follow_up: true }
-  @endings.set(number, until)
 
   // One that's already over mustn't hurry the lookups of those that go on.
-  @end_if_due(number)
-  if not @endings.has(number) { return }
+  @end_if_due(number, is_unfollowed)
+  if @files.stage(number) is :concluded { return }
 
-  (waiter, now) = (@file(number).waiter, @now)
+  (waiter, now) = (@files.waiter(number), @now)
   for id in copy @file(number).inquiries {
     if @keeps_inside(number, id) { continue }
 
@@ -71,14 +69,17 @@ fn Desk.followed_elsewhere(self, id: InquiryId) -> List<InquiryId> {
 
 // Stops every follow-up with this id, and returns whether there was one.
 pub fn Desk.unfollow(edit self, id: Str) -> Bool {
-  numbers = (@followed.get(id) else return false).keys().sorted()
+  numbers = @files.owed_summary(id)
   for number in numbers {
-    @file(number).is_unfollowed = true
-    if @file(number).is_reported { @changes.push(:unfollowed(number)) }
-    @end_if_due(number)
+    if @files.stage(number) is :open(deadline, some(plan)) {
+      @files.set_stage(number, :open(deadline, FollowUpPlan { ..plan, is_unfollowed: true }))
+    } else {
+      @changes.push(:unfollowed(number))
+      @end_if_due(number, is_unfollowed: true)
+    }
   }
 
-  true
+  not numbers.is_empty()
 }
 
 table ending(is_settled: Bool, is_time_over: Bool, is_unfollowed: Bool) -> Ending? {
@@ -89,8 +90,8 @@ table ending(is_settled: Bool, is_time_over: Bool, is_unfollowed: Bool) -> Endin
 }
 
 // Writes the summary of a follow-up that's under way, if there's a reason to end it.
-fn Desk.end_if_due(edit self, number: CaseNumber) {
-  if not @endings.has(number) { return }
+fn Desk.end_if_due(edit self, number: CaseNumber, is_unfollowed: Bool = false) {
+  :followed_up(until) = @files.stage(number) else return
 
   // A later case may have unsettled a verdict, by starting a failed lookup over.
   if @file(number).unsettled.is_empty() {
@@ -99,18 +100,12 @@ fn Desk.end_if_due(edit self, number: CaseNumber) {
     @file(number).unsettled = Set.of(awaited)
   }
 
-  file = @file(number)
-  (case, waiter) = (file.id, file.waiter)
-  ended = ending(file.unsettled.is_empty(), @now >= waiter.until, file.is_unfollowed) else return
+  ended = ending(@file(number).unsettled.is_empty(), @now >= until, is_unfollowed) else return
   @messages.push(:summary(@draw_up(number, ended)))
   @receipts.push(:summary(number))
-  @file(number).follow_for = none
-  @endings.set(number, none)
+  waiter = @files.waiter(number)
+  @files.set_stage(number, :concluded)
   if not @closings.has(number) { @closings.set(number, @now) }
-
-  edit namesakes = @followed.get(case) else panic("a followed case is listed until its summary")
-  namesakes.swap_remove(number)
-  if namesakes.is_empty() { @followed.swap_remove(case) }
 
   for id in copy @file(number).inquiries {
     @inquiry(id).remove_waiter(waiter)

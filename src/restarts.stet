@@ -39,19 +39,16 @@ fn Desk.recall(self, indicator: Indicator, saved: Answers?) -> Inquiry {
 // Tells a case what has changed, and goes on with its follow-up.
 fn Desk.reopen(edit self, number: CaseNumber, saved: FollowUp) {
   reported_at = @time_of(saved.reported_at)
-  end = reported_at + saved.seconds
-  @add_file(CaseFile {
+  file = CaseFile {
     id: saved.id,
-    waiter: Waiter { case: number, priority: saved.priority, until: end },
+    priority: saved.priority,
     inquiries: saved.leads.keys(),
     unsettled: Set(),
     parents: saved.parents,
     has_unread_link: saved.has_unread_link,
-    follow_for: saved.seconds,
-    is_reported: true,
-    is_unfollowed: saved.is_unfollowed,
-  })
+  }
 
+  @files.add(number, file, :followed_up(until: reported_at + saved.seconds))
   @closings.set(number, reported_at + @memory)
   for id, lead in saved.leads {
     @inquiry(id).cases.add(number)
@@ -63,26 +60,26 @@ fn Desk.reopen(edit self, number: CaseNumber, saved: FollowUp) {
     if lead.outdated(@verdict(id)) is some(was) { @tell(number, verdict, id, was) }
   }
 
-  @follow(number, until: end)
+  @follow(number, saved.is_unfollowed)
 }
 
 // Call this as the case is reported.
-fn Desk.save_follow_up(edit self, number: CaseNumber, time: Duration) {
+fn Desk.save_follow_up(edit self, number: CaseNumber, plan: FollowUpPlan) {
   // The archive may have dropped answers that went stale while the case waited.
   for id in copy @file(number).inquiries { @save_answers(id) }
 
   file = @file(number)
   follow_up = FollowUp {
     id: file.id,
-    priority: file.waiter.priority,
+    priority: file.priority,
     reported_at: @date,
-    seconds: time,
+    seconds: plan.time,
     leads: Map.of(file.inquiries, id => {
       (id, Lead { indicator: @inquiry(id).indicator, told: [@verdict(id)] })
     }),
     parents: file.parents,
     has_unread_link: file.has_unread_link,
-    is_unfollowed: file.is_unfollowed,
+    is_unfollowed: plan.is_unfollowed,
   }
 
   @changes.push(:followed(number, follow_up))
