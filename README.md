@@ -335,8 +335,8 @@ The rest is only tested, by examples and in these ways:
 | What a confidential case marks | Each kind of name in each kind of place (src/cases.tests) |
 | The rules for URLs and unread links | Generated texts whose parts are known (src/text/private_urls.tests, src/unread_links.tests) |
 | What's found beside a port, a dotted ending, a mail address or a slash | Generated texts whose parts are known (src/text/extraction.tests, src/text/neighbors.tests) |
-| That a restart's waiting input comes first | Input in drawn pieces (src/main.tests), and 20,000 cases from a file and a pipe (test/run.py) |
-| What outlasts a restart | Generated runs (src/ledger.tests), and simulated crashes and failing disks (src/main.tests) |
+| That a restart's waiting input comes first | Input in drawn pieces (src/end_to_end/), and 20,000 cases from a file and a pipe (test/run.py) |
+| What outlasts a restart | Generated runs (src/ledger.tests), and simulated crashes and failing disks (src/end_to_end/) |
 | Load | test/run.py sends the built worker 20,000 cases at once, with and without parents, and times new cases while 20,000 follow-ups wait |
 
 That no more of a service's calls end than have started, and that a case, an inquiry or a saved

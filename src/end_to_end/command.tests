@@ -1,98 +1,23 @@
 // These tests run the real main against fake services, on a simulated machine.
-import json
 import server/scenarios {
-  CommandResult, FakeResponse, HostProcess, PeerRequest, Peers, peer_address, run_command, set_peer,
-  start_command, wait, move_clock, power_loss, read_file, set_disk_fault, set_peer_deadline,
-  write_file,
+  CommandResult, HostProcess, Peers, move_clock, peer_address, power_loss, read_file, run_command,
+  set_disk_fault, set_peer, start_command, wait, write_file,
 }
-import ./reports
+import ./fake_services { FakeServices, alpha, asked, beta, two_services }
+import ./harness {
+  Quota, Service, Setup, case_line, command, confidential, digest, fate_of, fates, for_a_day,
+  harmless_list, malicious_list, messages_in, news, output_of, set_up, urgent, with_parents,
+  with_setup,
+}
 
 with scenarios
 
-const command = "--setup setup --state state"
-
-// ## The fake services
-
-data Seen { service: Text, value: Text, at: Moment }
-
-// Each takes a second to answer, and judges a name by how it begins.
-shared type FakeServices { seen: List<Seen> = [] }
-
-FakeServices is Peers {
-  fn respond(edit self, request: PeerRequest) -> FakeResponse {
-    ["GET", _, value] = request.route else panic("only lookups are sent")
-    @seen.push(Seen { service: request.peer, value, at: request.at })
-
-    // Nothing confidential arrives, and no quota is exceeded.
-    expect not value.contains("corp.test") and not value.contains("secret")
-    expect @seen.count(call => call.service == request.peer and request.at - call.at < 1h) <= 5
-    expect request.header("authorization")
-      == if request.peer == "alpha" { some("Bearer placeholder") } else { none }
-
-    verdict = if value.starts_with("evil") { "malicious" } else { "harmless" }
-    FakeResponse { body: `{"verdict":"` + verdict + `"}`, delay_ms: 1000 }
-  }
-}
-
 with Peers = FakeServices {}
-
-fn asked() -> List<Text> {
-  Peers.seen.map(call => "{call.service} {call.value}").sorted()
-}
-
-// ## Running the worker
-
-const config = `
-  {
-    "internal": ["corp.test"],
-    "lists": [{"name": "blocked", "file": "blocked.txt", "says": "malicious", "trust": 1000}],
-    "services": [
-      {"name": "beta", "url": "BETA", "trust": 50, "kinds": ["domain"],
-       "quota": {"calls": 5, "per_seconds": 3600}},
-      {"name": "alpha", "url": "ALPHA", "trust": 200, "token_file": "alpha.token",
-       "quota": {"calls": 5, "per_seconds": 3600, "reserved_for_urgent": 2}}
-    ]
-  }
-  `
-
-fn with_worker(scene: fn()) { with_config(config, scene) }
-
-fn with_config(text: Str, scene: fn()) {
-  addressed = text.replace("ALPHA", peer_address("alpha")).replace("BETA", peer_address("beta"))
-  files: [(Str, [u8])] = [
-    ("setup/config.json", addressed),
-    ("setup/blocked.txt", "listed.test\n"),
-    ("setup/alpha.token", "placeholder\n"),
-  ]
-  scenarios.run(main, autostart: false, files: files, scene)
-}
-
-// `more` has any other fields, each after a comma.
-fn case_line(id: Str, text: Str, seconds: Int = 60, more: Str = "") -> Text {
-  "\{\"id\":\"{id}\",\"deadline_seconds\":{seconds},\"text\":\"{text}\"{more}}\n"
-}
-
-const urgent = `,"priority":"urgent"`
-
-fn messages_in(output: Str) -> List<reports.Message> {
-  output.lines()
-    .map(line => json.decode<reports.Message>(line) catch e { panic("bad output: {e}") })
-}
-
-fn digest(output: Str) -> List<Text> {
-  messages_in(output).map(message => match message {
-    :report(report) => "{report.case} {report.verdict}"
-    :supplement(late) => "{late.case} now {late.verdict}"
-    :summary(summary) =>
-      "{summary.case} {summary.ended else panic("it says why")} {summary.verdict}"
-    :rejection(rejected) => "line {rejected.line} rejected"
-  })
-}
 
 // ## Tests
 
 test "cases share their lookups, which run at the same time" {
-  with_worker(() => {
+  with_setup(two_services, () => {
     process = start_command(command)
     process.type_text(
       case_line("C-1", "evil.test 192.0.2.1 listed.test") + case_line("C-2", "good.test 192.0.2.1")
@@ -107,16 +32,16 @@ test "cases share their lookups, which run at the same time" {
 }
 
 test "a mark keeps a name inside, for the other cases too" {
-  with_worker(() => {
+  with_setup(two_services, () => {
     input = case_line("C-1", "www.secret.test DB.corp[.]test 10.0.0.1 evil.test")
-      + case_line("C-2", "secret.test listed.test", more: `,"confidential":true`)
+      + case_line("C-2", "secret.test listed.test", more: confidential)
     expect digest(run_command(command, input: input).stdout) == ["C-2 malicious", "C-1 malicious"]
     expect asked() == ["alpha evil.test"]
   })
 }
 
 test "a slow answer misses the deadline, and comes as a supplement" {
-  with_worker(() => {
+  with_setup(two_services, () => {
     set_peer("alpha", :slow(5s))
     process = start_command(command)
     process.type_text(case_line("C-1", "evil.test", seconds: 4))
@@ -131,7 +56,7 @@ test "a slow answer misses the deadline, and comes as a supplement" {
 }
 
 test "a service that hangs is unknown, and its retries use up the routine calls" {
-  with_worker(() => {
+  with_setup(two_services, () => {
     set_peer("alpha", :stall)
     process = start_command(command)
     process.type_text(case_line("C-1", "good.test"))
@@ -150,7 +75,7 @@ test "a service that hangs is unknown, and its retries use up the routine calls"
 }
 
 test "a service that fails is retried and shown as failed, and the log names no indicator" {
-  with_worker(() => {
+  with_setup(two_services, () => {
     set_peer("alpha", each(:drop, :down, :status(500)))
     run = run_command(command, input: case_line("C-1", "192.0.2.1"))
     expect digest(run.stdout) == ["C-1 unknown"] and run.stdout.contains(`"why":"failed"`)
@@ -160,14 +85,15 @@ test "a service that fails is retried and shown as failed, and the log names no 
 }
 
 test "of two services with the same trust, the quicker is asked first" {
-  with_config(config.replace(`"trust": 50`, `"trust": 200, "delay_seconds": 0.5`), () => {
+  quicker = Service { ..beta, trust: 200, delay_seconds: 0.5 }
+  with_setup(Setup { ..two_services, services: [quicker, alpha] }, () => {
     expect run_command(command, input: case_line("C-1", "evil.test")).exit_code == 0
     expect Peers.seen.map(call => call.service) == ["beta", "alpha"]
   })
 }
 
 test "the setup says how long an answer is reused" {
-  with_config(config.replace(`"lists"`, `"remember_seconds": 60, "lists"`), () => {
+  with_setup(Setup { ..two_services, remember_seconds: 60 }, () => {
     process = start_command(command)
     for expected_calls in [1, 1, 2] {
       process.type_text(case_line("C-1", "192.0.2.1"))
@@ -178,7 +104,7 @@ test "the setup says how long an answer is reused" {
 }
 
 test "an answer is reused after a restart, until it's too old" {
-  with_worker(() => {
+  with_setup(two_services, () => {
     for expected_calls in [1, 1, 2] {
       run = run_command(command, input: case_line("C-1", "evil.test"))
       expect digest(run.stdout) == ["C-1 malicious"] and asked().size == expected_calls
@@ -188,29 +114,23 @@ test "an answer is reused after a restart, until it's too old" {
   })
 }
 
-fn edit_config(from: Str, to: Str) {
-  text = read_file("setup/config.json") else panic("there's a config")
-  expect text.contains(from)
-  write_file("setup/config.json", text.replace(from, to))
-}
-
 test "a saved answer counts under its service's name, with the present trust" {
-  with_worker(() => {
+  with_setup(two_services, () => {
     line = case_line("C-1", "192.0.2.1")
     expect digest(run_command(command, input: line).stdout) == ["C-1 harmless"]
     set_peer("alpha", :down)
-    edit_config(`"name": "alpha"`, `"name": "gamma"`)
+    renamed = Service { ..alpha, name: "gamma", url: peer_address("alpha") }
+    set_up(Setup { ..two_services, services: [beta, renamed] })
     expect run_command(command, input: line).stdout
       .contains(`[{"source":"gamma","says":"unknown","why":"failed"}]`)
-    edit_config(`"name": "gamma"`, `"name": "alpha"`)
-    edit_config(`"trust": 200`, `"trust": 20`)
+    set_up(Setup { ..two_services, services: [beta, Service { ..alpha, trust: 20 }] })
     expect run_command(command, input: line).stdout
       .contains(`"unknown","evidence":[{"source":"alpha","says":"harmless"}]`)
   })
 }
 
 test "an answer that's dated in the future isn't reused" {
-  with_worker(() => {
+  with_setup(two_services, () => {
     for change in [1000h, -1000h] {
       move_clock(change)
       expect run_command(command, input: case_line("C-1", "evil.test")).exit_code == 0
@@ -221,7 +141,8 @@ test "an answer that's dated in the future isn't reused" {
 }
 
 test "the setup says how long a call may take" {
-  with_config(config.replace(`"trust": 200`, `"trust": 200, "timeout_seconds": 30`), () => {
+  patient = Service { ..alpha, timeout_seconds: 30 }
+  with_setup(Setup { ..two_services, services: [beta, patient] }, () => {
     set_peer("alpha", :slow(20s))
     expect digest(run_command(command, input: case_line("C-1", "192.0.2.1")).stdout)
       == ["C-1 harmless"]
@@ -229,7 +150,7 @@ test "the setup says how long a call may take" {
 }
 
 test "a bad line is rejected, and the rest are served" {
-  with_worker(() => {
+  with_setup(two_services, () => {
     run = run_command(
       command,
       input: "nonsense\n\n" + case_line("C-1", "listed.test") + `{"id":"C-2"}`,
@@ -240,7 +161,7 @@ test "a bad line is rejected, and the rest are served" {
 }
 
 test "the input may have a byte-order mark, CR LF, and no break after its last line" {
-  with_worker(() => {
+  with_setup(two_services, () => {
     line = case_line("C-1", "listed.test").trim_end()
     input = "\u{feff}\r\n{line}\r\nnonsense\n{line}"
     expect digest(run_command(command, input: input).stdout).sorted()
@@ -249,7 +170,7 @@ test "the input may have a byte-order mark, CR LF, and no break after its last l
 }
 
 test "the worker stops when nobody reads its reports" {
-  with_worker(() => {
+  with_setup(two_services, () => {
     process = start_command(command)
     process.close_output()
     process.type_text(case_line("C-1", "listed.test"))
@@ -258,7 +179,7 @@ test "the worker stops when nobody reads its reports" {
 }
 
 test "a restart forgets no mark and no call, and the quota still refills" {
-  with_worker(() => {
+  with_setup(two_services, () => {
     marking = case_line(
       "C-1",
       "192.0.2.1 192.0.2.2 192.0.2.3",
@@ -281,7 +202,7 @@ test "a restart forgets no mark and no call, and the quota still refills" {
 }
 
 test "a clock that's set back doesn't lock the quota up for longer than its period" {
-  with_worker(() => {
+  with_setup(two_services, () => {
     move_clock(1000h)
     expect run_command(command, input: case_line("C-1", "192.0.2.1 192.0.2.2 192.0.2.3")).exit_code
       == 0
@@ -296,7 +217,7 @@ test "a clock that's set back doesn't lock the quota up for longer than its peri
 }
 
 test "a date that's corrected while the worker runs doesn't refill the quota at the next start" {
-  with_worker(() => {
+  with_setup(two_services, () => {
     process = start_command(command)
     wait(1s)
     move_clock(1000h)
@@ -310,7 +231,7 @@ test "a date that's corrected while the worker runs doesn't refill the quota at 
 }
 
 test "whatever fails, no quota is exceeded and no reported case's mark is lost" {
-  with_worker(() => {
+  with_setup(two_services, () => {
     first = case_line("C-1", "192.0.2.1 192.0.2.2", more: `,"confidential_names":["secret.test"]`)
     output = simulate(() => run_command(command, input: first).stdout)
     mentions = if output.contains("C-1") { "secret.test" } else { "" }
@@ -328,12 +249,12 @@ test "whatever fails, no quota is exceeded and no reported case's mark is lost" 
 }
 
 test "if the state can't be saved, no call is made and no case is reported" {
-  with_worker(() => {
+  with_setup(two_services, () => {
     process = start_command(command)
     wait(1s)
     set_disk_fault(:full)
     process.type_text(
-      case_line("C-1", "evil.test") + case_line("C-2", "secret.test", more: `,"confidential":true`)
+      case_line("C-1", "evil.test") + case_line("C-2", "secret.test", more: confidential)
     )
     expect process.wait_for_exit(1m) == 3 and process.stderr().contains("can't save the state")
     expect asked().is_empty() and process.stdout() == ""
@@ -341,7 +262,7 @@ test "if the state can't be saved, no call is made and no case is reported" {
 }
 
 test "at a signal, the open cases get what's known" {
-  with_worker(() => {
+  with_setup(two_services, () => {
     set_peer("alpha", :stall)
     process = start_command(command)
     process.type_text(case_line("C-1", "listed.test good.test") + case_line("C-2", "good.test"))
@@ -353,7 +274,7 @@ test "at a signal, the open cases get what's known" {
 }
 
 test "a second worker can't share the state" {
-  with_worker(() => {
+  with_setup(two_services, () => {
     _ = start_command(command)
     wait(1s)
     expect run_command(command) == CommandResult {
@@ -364,7 +285,7 @@ test "a second worker can't share the state" {
 }
 
 test "a damaged state file stops the worker, and is left as it is" {
-  with_worker(() => {
+  with_setup(two_services, () => {
     file = each("state/marks.json", "state/calls.json", "state/archive.json", "state/changes.json")
     write_file(file, `{"mar`)
     run = run_command(command, input: case_line("C-1", "evil.test"))
@@ -384,8 +305,9 @@ test "a mistake in the setup is explained, and nothing runs" {
   list = `"name":"alpha","says":"malicious","trust":100`
   service = `"name":"alpha","trust":100,"url":"https://alpha.example"`
   quota = `"quota":{"calls":1,"per_seconds":60}`
-  files: [(Str, [u8])] = [("setup/good.txt", "a.test\n"), ("setup/bad.txt", "a.test\nb test\n")]
-  scenarios.run(main, autostart: false, files: files, () => {
+  with_setup(Setup {}, () => {
+    write_file("setup/good.txt", "a.test\n")
+    write_file("setup/bad.txt", "a.test\nb test\n")
     start = `{"internal":["corp.test"],`
     expect complaint(start + `"services":[{` + "{service},{quota}}]}") == ""
     for (text, expected) in [
@@ -429,19 +351,11 @@ test "a mistake in the setup is explained, and nothing runs" {
 
 // ## Follow-ups
 
-const for_a_day = `,"follow_seconds":86400`
-
 // Only alpha takes addresses, and it has three routine calls an hour.
 const five_addresses = "192.0.2.1 192.0.2.2 192.0.2.3 192.0.2.4 192.0.2.5"
 
-fn news(input: Str = "") -> List<Text> {
-  run = run_command(command, input: input)
-  expect run.exit_code == 0
-  digest(run.stdout)
-}
-
 test "a run with no input works off what it can, and a follow-up keeps its old answers" {
-  with_worker(() => {
+  with_setup(two_services, () => {
     expect news(case_line("F", "Ann saw {five_addresses}", more: for_a_day)) == ["F unknown"]
     expect news() == [] and asked().size == 3
     for file in ["archive", "changes"] {
@@ -455,7 +369,7 @@ test "a run with no input works off what it can, and a follow-up keeps its old a
 }
 
 test "a follow-up's time runs on between runs, however long it is" {
-  with_worker(() => {
+  with_setup(two_services, () => {
     input = case_line("F", five_addresses, more: for_a_day)
       + case_line("G", "192.0.2.5", more: `,"follow_seconds":1e12`)
       + case_line("H", "192.0.2.1 192.0.2.2 192.0.2.3", more: urgent)
@@ -467,13 +381,13 @@ test "a follow-up's time runs on between runs, however long it is" {
 }
 
 test "after a restart, the cases and marks that are already in the input come first" {
-  with_worker(() => {
+  with_setup(two_services, () => {
     expect news(case_line("F", five_addresses, more: for_a_day)) == ["F unknown"]
     wait(2h)
     marking = `,"confidential_names":["192.0.2.4"]`
     expect news(case_line("N", "192.0.2.7 192.0.2.8 192.0.2.9", more: marking)) == ["N harmless"]
     wait(2h)
-    edit_config(`["corp.test"]`, `["corp.test", "192.0.2.5/32"]`)
+    set_up(Setup { ..two_services, internal: ["corp.test", "192.0.2.5/32"] })
     expect news() == ["F settled unknown"]
     expect asked()[3..] == ["alpha 192.0.2.7", "alpha 192.0.2.8", "alpha 192.0.2.9"]
   })
@@ -488,7 +402,7 @@ fn leave_follow_up() {
 const marking_both = `,"confidential_names":["192.0.2.4","192.0.2.5"]`
 
 test "after a restart, a mark comes first even at the end of a long input" {
-  with_worker(() => {
+  with_setup(two_services, () => {
     leave_follow_up()
     input = case_line("A", "")
       + case_line("B", "nothing here ".repeat(5500))
@@ -509,7 +423,7 @@ table Filler | text: Str {
 test "after a restart, no follow-up's call starts while input keeps coming" (
   feed: List<(Filler, Pause)>,
 ) {
-  with_worker(() => {
+  with_setup(two_services, () => {
     leave_follow_up()
     process = start_command(command)
     for (filler, pause) in feed {
@@ -536,7 +450,7 @@ fn keep_typing(process: HostProcess, time: Duration) {
 }
 
 test "a busy feed holds follow-ups back for a minute, and new cases not at all" {
-  with_worker(() => {
+  with_setup(two_services, () => {
     leave_follow_up()
     process = start_command(command)
     process.type_text(case_line("N", "192.0.2.4"))
@@ -550,7 +464,7 @@ test "a busy feed holds follow-ups back for a minute, and new cases not at all" 
 }
 
 test "a busy feed holds nothing back if no follow-up was saved" {
-  with_worker(() => {
+  with_setup(two_services, () => {
     set_peer("alpha", :down)
     process = start_command(command)
     process.type_text(case_line("F", "192.0.2.1", seconds: 1, more: for_a_day))
@@ -562,7 +476,8 @@ test "a busy feed holds nothing back if no follow-up was saved" {
 }
 
 test "a follow-up outlasts a signal, and the call that's cut short isn't a failure" {
-  with_config(config.replace(`"trust": 200`, `"trust": 200, "max_attempts": 1`), () => {
+  tried_once = Service { ..alpha, max_attempts: 1 }
+  with_setup(Setup { ..two_services, services: [beta, tried_once] }, () => {
     set_peer("alpha", :stall)
     process = start_command(command)
     process.type_text(case_line("F", "192.0.2.1", seconds: each(1, 60), more: for_a_day))
@@ -576,10 +491,8 @@ test "a follow-up outlasts a signal, and the call that's cut short isn't a failu
 
 test "enough attempts take a follow-up through an outage" {
   attempts = each(3, 20)
-  roomy = config
-    .replace(`"trust": 200`, "\"trust\": 200, \"max_attempts\": {attempts}")
-    .replace(`"calls": 5`, `"calls": 50`)
-  with_config(roomy, () => {
+  roomy = Service { ..alpha, max_attempts: attempts, quota: Quota { ..alpha.quota, calls: 50 } }
+  with_setup(Setup { ..two_services, services: [beta, roomy] }, () => {
     set_peer("alpha", :down)
     process = start_command(command)
     process.type_text(case_line("F", "192.0.2.1", seconds: 1, more: for_a_day))
@@ -592,7 +505,7 @@ test "enough attempts take a follow-up through an outage" {
 }
 
 test "the worker doesn't stay for a follow-up's retry" {
-  with_worker(() => {
+  with_setup(two_services, () => {
     set_peer("alpha", :stall)
     began = Clock.now()
     expect news(case_line("F", "192.0.2.1", seconds: 1, more: for_a_day)) == ["F unknown"]
@@ -617,7 +530,7 @@ fn beliefs(output: Str) -> List<Text> {
 
 test "whatever fails, a reported case gets its summary and every change of its verdicts" {
   faulty_run = each(0, 1)
-  with_worker(() => {
+  with_setup(two_services, () => {
     var output = ""
     for run, input in [case_line("F", five_addresses, seconds: 1, more: for_a_day), "", "", ""] {
       printed = if run == faulty_run {
@@ -641,7 +554,7 @@ test "whatever fails, a reported case gets its summary and every change of its v
 }
 
 test "what can't be written is written by the next run" {
-  with_worker(() => {
+  with_setup(two_services, () => {
     expect news(case_line("F", five_addresses, more: for_a_day)) == ["F unknown"]
     process = start_command(command)
     process.close_output()
@@ -653,7 +566,7 @@ test "what can't be written is written by the next run" {
 
 test "a verdict that changes back after a crash is told again" {
   syncs = each(0..8)
-  with_worker(() => {
+  with_setup(two_services, () => {
     var output = run_command(command, input: case_line("F", five_addresses, more: for_a_day)).stdout
     reported = beliefs(output)
     write_file("setup/blocked.txt", "192.0.2.5\n")
@@ -667,7 +580,7 @@ test "a verdict that changes back after a crash is told again" {
 }
 
 test "an archive whose numbers have run out stops the worker" {
-  with_worker(() => {
+  with_setup(two_services, () => {
     archive = `{"answers":[],"follow_ups":[],"last_number":9223372036854775807}`
     write_file("state/archive.json", `{"edition":0,"archive":` + "{archive}}")
     run = run_command(command, input: case_line("C-1", "evil.test"))
@@ -676,7 +589,7 @@ test "an archive whose numbers have run out stops the worker" {
 }
 
 test "an archive that has a number beyond its last stops the worker" {
-  with_worker(() => {
+  with_setup(two_services, () => {
     leave_follow_up()
     saved = read_file("state/archive.json") else panic("there's an archive")
     (start, some(_)) = saved.cut_text(`"last_number":`) else panic("it has a last number")
@@ -690,7 +603,7 @@ test "an archive that has a number beyond its last stops the worker" {
 test "changes without their archive stop the worker" {
   changes =
     each(`{"edition":1,"entries":[]}`, `{"edition":0,"entries":[{"receipt":{"summary":1}}]}`)
-  with_worker(() => {
+  with_setup(two_services, () => {
     write_file("state/changes.json", changes)
     run = run_command(command)
     expect run.exit_code == 2
@@ -702,23 +615,21 @@ test "changes without their archive stop the worker" {
 
 // ## Parents
 
-const with_parents = `,"parents":true`
-
 test "no piece of a secret is sent as a parent, whenever and however it's marked" {
   marking = each(
-    case_line("M", "deal.secret.test", more: `,"confidential":true`),
+    case_line("M", "deal.secret.test", more: confidential),
     case_line("M", "", more: `,"confidential_names":["deal.secret.test"]`),
   )
   asking = case_line("P", "www.deal.secret.test corp.test.evil.test", more: with_parents)
   input = each(marking + asking, asking + marking)
-  with_worker(() => {
+  with_setup(two_services, () => {
     expect news(input) == ["M unknown", "P malicious"] and asked() == ["alpha evil.test"]
   })
 }
 
 test "a confidential case's parent stays inside after a restart" {
-  with_worker(() => {
-    expect news(case_line("M", "deal.secret.test", more: with_parents + `,"confidential":true`))
+  with_setup(two_services, () => {
+    expect news(case_line("M", "deal.secret.test", more: with_parents + confidential))
       == ["M unknown"]
     expect news(case_line("N", "secret.test")) == ["N unknown"] and asked().is_empty()
   })
@@ -726,109 +637,67 @@ test "a confidential case's parent stays inside after a restart" {
 
 // ## Private URLs
 
-// The service has no quota, so `quota_exhausted` shows what would have been sent.
-fn with_no_quota(scene: fn()) {
-  service = `{"name":"rep","url":"http://127.0.0.1:9/rep","trust":100,`
-    + `"quota":{"calls":0,"per_seconds":86400}}`
-  no_quota = `{"internal":["corp.example"],"services":[` + service + "]}"
-  files: [(Str, [u8])] = [("setup/config.json", no_quota)]
-  scenarios.run(main, autostart: false, files: files, scene)
-}
-
-// Returns each report's indicators, such as "a.example withheld, b.example quota_exhausted".
-fn fates(input: Str) -> List<Text> {
-  run = run_command(command, input: input)
-  expect run.exit_code == 0
-  messages_in(run.stdout).map(message => {
-    :report(report) = message else panic("only reports are expected")
-    report.indicators.map(each => "{each.value} {each.evidence[0].why?.name else ""}").join(", ")
-  })
-}
-
 test "nothing is taken from a private URL but its host" {
-  with_no_quota(() => {
+  with_setup(Setup {}, () => {
     session = "https://wiki.corp.example/login;jsessionid=44d88612fea8a8f36de82e1278abb02f"
-    expect fates(case_line("A", session)) == ["wiki.corp.example withheld"]
+    expect fate_of(session) == "unknown: wiki.corp.example withheld"
 
     search = "See https://siem.corp.example/app#/?cols=a,b&query='ann.lee' about evil.example"
-    expect fates(case_line("B", search))
-      == ["siem.corp.example withheld, evil.example quota_exhausted"]
+    expect fate_of(search) == "unknown: siem.corp.example withheld, evil.example"
 
     fragments =
       "https://wiki.corp.example#secret.project https://evil.example#@good.example 203.0.113.9#53"
-    expect fates(case_line("C", fragments))
-      == ["wiki.corp.example withheld, evil.example quota_exhausted, 203.0.113.9 quota_exhausted"]
+    expect fate_of(fragments) == "unknown: wiki.corp.example withheld, evil.example, 203.0.113.9"
   })
 }
 
 test "a mark makes a URL private in its own case, and after a restart" {
-  with_no_quota(() => {
+  with_setup(Setup {}, () => {
     own = "hxxps://deal.merger[.]example/a,price.list http://10.0.0.5:8080/a|ann.lee"
       + " hr.corp.example?who=a;bob.smith"
-    expect fates(case_line("D", own, more: `,"confidential_names":["merger.example"]`))
-      == ["deal.merger.example withheld, 10.0.0.5 withheld, hr.corp.example withheld"]
+    expect fate_of(own, `,"confidential_names":["merger.example"]`)
+      == "unknown: deal.merger.example withheld, 10.0.0.5 withheld, hr.corp.example withheld"
 
-    later = `{\"url\":\"https://merger.example/a,price.list\",\"dst\":\"evil.example\"}`
+    later = `{"url":"https://merger.example/a,price.list","dst":"evil.example"}`
       + " <https://go.corp.example/r;ann.lee?to=https://bad.example/x,bob.smith>203.0.113.9"
-    expect fates(case_line("E", later)) == [
-      "merger.example withheld, evil.example quota_exhausted, go.corp.example withheld, "
-        + "bad.example quota_exhausted, 203.0.113.9 quota_exhausted",
-    ]
+    expect fate_of(later)
+      == "unknown: merger.example withheld, evil.example, go.corp.example withheld, "
+        + "bad.example, 203.0.113.9"
   })
 }
 
 test "outside a private URL, a log's columns are still divided" {
-  with_no_quota(() => {
+  with_setup(Setup {}, () => {
     columns = "https://good.example/a,evil.example pc-7.corp.example,bad.example"
       + " 10.0.0.5/51234,203.0.113.9/443 https://wiki.corp.example;192.0.2.7"
-    expect fates(case_line("F", columns)) == [
-      "good.example quota_exhausted, evil.example quota_exhausted, pc-7.corp.example withheld, "
-        + "bad.example quota_exhausted, 10.0.0.5 withheld, 203.0.113.9 quota_exhausted, "
-        + "wiki.corp.example withheld, 192.0.2.7 quota_exhausted",
-    ]
+    expect fate_of(columns)
+      == "unknown: good.example, evil.example, pc-7.corp.example withheld, "
+        + "bad.example, 10.0.0.5 withheld, 203.0.113.9, "
+        + "wiki.corp.example withheld, 192.0.2.7"
   })
 }
 
 test "a confidential case marks even what follows a private URL's comma" {
-  with_no_quota(() => {
-    input = case_line(
-      "G",
-      "https://wiki.corp.example/a,secret.example",
-      more: `,"confidential":true`,
-    ) + case_line("H", "secret.example")
-    expect fates(input)
-      == ["wiki.corp.example withheld, secret.example withheld", "secret.example withheld"]
+  with_setup(Setup {}, () => {
+    input = case_line("G", "https://wiki.corp.example/a,secret.example", more: confidential)
+      + case_line("H", "secret.example")
+    expect fates(output_of(input)) == [
+      "unknown: wiki.corp.example withheld, secret.example withheld",
+      "unknown: secret.example withheld",
+    ]
   })
 }
 
 // ## Unread links
 
-const listing_config = `
-  {
-    "internal": ["corp.example"],
-    "lists": [
-      {"name": "known", "file": "known.txt", "says": "harmless", "trust": 1000},
-      {"name": "blocked", "file": "blocked.txt", "says": "malicious", "trust": 1000}
-    ],
-    "services": [
-      {"name": "rep", "url": "http://127.0.0.1:9/rep", "trust": 100,
-       "quota": {"calls": 0, "per_seconds": 86400}}
-    ]
-  }
-  `
-
 const bad_hash = "e3b0c44298fc1c149afbf4c8996fb92427ae41e4649b934ca495991b7852b855"
 
-fn with_lists(scene: fn()) {
-  files: [(Str, [u8])] = [
-    ("setup/config.json", listing_config),
-    ("setup/known.txt", "good.example\n"),
-    ("setup/blocked.txt", "blocked.example\nevil.example\n203.0.113.9\n{bad_hash}\n"),
-  ]
-  scenarios.run(main, autostart: false, files: files, scene)
+const two_lists = Setup {
+  lists: [
+    harmless_list("good.example\n"),
+    malicious_list("blocked.example\nevil.example\n203.0.113.9\n{bad_hash}\n"),
+  ],
 }
-
-fn output_for(text: Str) -> Text { run_command(command, input: case_line("C", text)).stdout }
 
 const only_good = `"indicators":[{"kind":"domain","value":"good.example","verdict":"harmless",`
   + `"evidence":[{"source":"known","says":"harmless"},`
@@ -837,22 +706,22 @@ const only_good = `"indicators":[{"kind":"domain","value":"good.example","verdic
 test "a case with an unread link is unknown, and its report says why" {
   text = each(
     "https://good.example.恶意.cn/",
-    `hxxps://evil[.]example\\@good.example/`,
+    `hxxps://evil[.]example\@good.example/`,
     "http://3405803785/ https://good.example/",
   )
-  with_lists(() => {
-    expect output_for(text)
+  with_setup(two_lists, () => {
+    expect output_of(case_line("C", text))
       == `{"type":"report","case":"C","verdict":"unknown",` + "{only_good},\"unread_link\":true}\n"
   })
 }
 
 test "a report mentions an unread link just when there is one, whatever its verdict" {
-  with_lists(() => {
+  with_setup(two_lists, () => {
     all_read = "https://good.example/恶意 (https://good.example). See https://good.example."
       + " 请访问good.example了解 https://ann:p%5Cw@good.example:8443 file:///a.txt"
-    expect output_for(all_read)
+    expect output_of(case_line("C", all_read))
       == `{"type":"report","case":"C","verdict":"harmless",` + "{only_good}}\n"
-    expect output_for("https://恶意.cn/ blocked.example")
+    expect output_of(case_line("C", "https://恶意.cn/ blocked.example"))
       == `{"type":"report","case":"C","verdict":"malicious","indicators":[`
         + `{"kind":"domain","value":"blocked.example","verdict":"malicious","evidence":[`
         + `{"source":"blocked","says":"malicious"},`
@@ -862,7 +731,7 @@ test "a report mentions an unread link just when there is one, whatever its verd
 }
 
 test "a late answer doesn't make a case with an unread link harmless" {
-  with_worker(() => {
+  with_setup(two_services, () => {
     set_peer("alpha", :slow(5s))
     input = case_line("C-1", "http://192.0.2.1.恶意.cn/", seconds: 2)
       + case_line("C-2", "http://192.0.2.1/", seconds: 3)
@@ -875,161 +744,142 @@ test "a late answer doesn't make a case with an unread link harmless" {
 // ## Names that have to stay inside
 
 test "a withheld name is read whole in raw mail, and other text as it stands" {
-  with_no_quota(() => {
-    mail = `<a href=3D\"https://payroll.corp.exa=\nmple/a,ann.lee\"> host=3Dcorp.example`
-      + ` db.prod=2Ecorp=2Eexample hr.co=\r\nrp.example to=3dprint.example key=xyz=\nevil.example`
-    expect fates(case_line("N", mail)) == [
-      "payroll.corp.example withheld, corp.example withheld, db.prod.corp.example withheld, "
-        + "hr.corp.example withheld, 3dprint.example quota_exhausted, evil.example quota_exhausted",
-    ]
+  with_setup(Setup {}, () => {
+    mail = "<a href=3D\"https://payroll.corp.exa=\nmple/a,ann.lee\"> host=3Dcorp.example"
+      + " db.prod=2Ecorp=2Eexample hr.co=\r\nrp.example to=3dprint.example key=xyz=\nevil.example"
+    expect fate_of(mail)
+      == "unknown: payroll.corp.example withheld, corp.example withheld, db.prod.corp.example withheld, "
+        + "hr.corp.example withheld, 3dprint.example, evil.example"
   })
 }
 
 test "a confidential case marks what's in its URLs and in any script, but doesn't list it" {
-  with_no_quota(() => {
+  with_setup(Setup {}, () => {
     md5 = "44d88612fea8a8f36de82e1278abb02f"
     secret = "https://a.example/file/{md5}?ip=203.0.113.9#d=merger.example 中文.test"
-    expect fates(case_line("O", secret, more: `,"confidential":true`)) == ["a.example withheld"]
-    expect fates(case_line("P", "{md5} 203.0.113.9 merger.example xn--fiq228c.test 203.0.113.10"))
-      == [
-        "{md5} withheld, 203.0.113.9 withheld, merger.example withheld, "
-          + "xn--fiq228c.test withheld, 203.0.113.10 quota_exhausted",
-      ]
+    expect fate_of(secret, confidential) == "unknown: a.example withheld"
+    expect fate_of("{md5} 203.0.113.9 merger.example xn--fiq228c.test 203.0.113.10")
+      == "unknown: {md5} withheld, 203.0.113.9 withheld, merger.example withheld, "
+        + "xn--fiq228c.test withheld, 203.0.113.10"
   })
 }
 
 test "a password's dividers don't get its user's name sent" {
-  with_no_quota(() => {
+  with_setup(Setup {}, () => {
     text = "https://ann.lee:[REDACTED]@wiki.corp.example/ ftp://bob.lee:p;w@files.example"
       + " https://evil.example,ann@a.example https://bad.example:8080,ann@b.example"
-    expect fates(case_line("Q", text)) == [
-      "wiki.corp.example withheld, files.example quota_exhausted, evil.example quota_exhausted, "
-        + "a.example quota_exhausted, bad.example quota_exhausted, b.example quota_exhausted",
-    ]
+    expect fate_of(text)
+      == "unknown: wiki.corp.example withheld, files.example, evil.example, "
+        + "a.example, bad.example, b.example"
   })
 }
 
 test "an IPv4-compatible address counts as its IPv4 one" {
-  with_no_quota(() => {
-    expect fates(case_line("R", "::10.0.0.5 ::a00:6 ::1"))
-      == ["10.0.0.5 withheld, 10.0.0.6 withheld, ::1 withheld"]
+  with_setup(Setup {}, () => {
+    expect fate_of("::10.0.0.5 ::a00:6 ::1")
+      == "unknown: 10.0.0.5 withheld, 10.0.0.6 withheld, ::1 withheld"
   })
 }
 
 test "an address that was saved as a mark in its compatible spelling is withheld in both" {
   mark = each(`{"name":"::cb00:7109"}`, `{"network":"::cb00:7100/120"}`)
-  with_no_quota(() => {
+  with_setup(Setup {}, () => {
     write_file("state/marks.json", `{"marks":[` + "{mark}]}")
-    expect fates(case_line("S", "::203.0.113.9 203.0.113.9 ::cb00:7109:443 203.0.114.9"))
-      == ["203.0.113.9 withheld, ::cb00:7109:443 withheld, 203.0.114.9 quota_exhausted"]
+    expect fate_of("::203.0.113.9 203.0.113.9 ::cb00:7109:443 203.0.114.9")
+      == "unknown: 203.0.113.9 withheld, ::cb00:7109:443 withheld, 203.0.114.9"
   })
 }
 
 test "a mark that hides only an address's compatible spelling keeps that inside" {
   marking = `,"confidential_names":["` + each("::/0", "::/96", "cb00") + `"]`
-  with_no_quota(() => {
-    expect fates(case_line("T", "http://[::203.0.113.9]/a,ann.lee 203.0.113.10", more: marking))
-      == ["::cb00:7109 withheld, 203.0.113.10 quota_exhausted"]
+  with_setup(Setup {}, () => {
+    expect fate_of("http://[::203.0.113.9]/a,ann.lee 203.0.113.10", marking)
+      == "unknown: ::cb00:7109 withheld, 203.0.113.10"
   })
 }
 
 // ## Indicators that are easily missed
 
-// Returns a case's verdict and indicators, such as "unknown: a.example, 10.0.0.5 withheld".
-fn outcome_of(text: Str, more: Str = "") -> Text {
-  line = `{"id":"C","deadline_seconds":5,"text":` + "{json.quote(text)}{more}}"
-  [:report(report)] =
-    messages_in(run_command(command, input: line).stdout) else panic("a case gets one report")
-  listed = report.indicators.map(each => {
-    is_withheld = each.evidence.any(source => source.why == :withheld)
-    if is_withheld { "{each.value} withheld" } else { copy each.value }
-  })
-
-  "{report.verdict}: {listed.join(", ")}"
-}
-
-const confidential = `,"confidential":true`
-
 test "an address is found before a dot and a port" {
-  with_lists(() => {
-    expect outcome_of("IP 203.0.113.9.4444 > 192.0.2.7.53: A? good.example.")
-      == "malicious: 203.0.113.9, 192.0.2.7, good.example"
+  with_setup(two_lists, () => {
+    expect fate_of("IP 203.0.113.9.4444 > 192.0.2.7.53: A? good.example.")
+      == "malicious: 203.0.113.9 not_needed, 192.0.2.7, good.example not_needed"
 
     trace = "IP 10.0.0.5.51234 > 192.0.2.8.443: oid 1.3.6.1.4.1.311 build 1.2.3.4.70000"
       + " IP6 2001:db8::7.443 > fd00::5.51234: UDP"
-    expect outcome_of(trace)
-      == "unknown: 10.0.0.5 withheld, 192.0.2.8, 2001:db8::7, fd00::5 withheld"
+    expect fate_of(trace) == "unknown: 10.0.0.5 withheld, 192.0.2.8, 2001:db8::7, fd00::5 withheld"
   })
 }
 
 test "a hash is found before a dotted ending" {
   (first, second, md5) = ("ab".repeat(32), "cd".repeat(32), "44d88612fea8a8f36de82e1278abb02f")
-  with_lists(() => {
-    expect outcome_of("good.example {bad_hash}.zip") == "malicious: good.example, {bad_hash}"
-    expect outcome_of("{first}.apk {second}.tar.gz {md5}.corp.example")
+  with_setup(two_lists, () => {
+    expect fate_of("good.example {bad_hash}.zip")
+      == "malicious: good.example not_needed, {bad_hash} not_needed"
+    expect fate_of("{first}.apk {second}.tar.gz {md5}.corp.example")
       == "unknown: {first}, {second}, {md5}.corp.example withheld"
-    expect outcome_of("{md5}.zip") == "unknown: {md5}, {md5}.zip"
+    expect fate_of("{md5}.zip") == "unknown: {md5}, {md5}.zip"
   })
 }
 
 test "a confidential case marks an address or a hash that has a dotted ending" {
   hash = "ab".repeat(32)
-  with_lists(() => {
+  with_setup(two_lists, () => {
     marked = "unknown: 192.0.2.8 withheld, {hash} withheld"
-    expect outcome_of("IP 192.0.2.8.4444 > gw {hash}.zip", confidential) == marked
-    expect outcome_of("192.0.2.8 {hash} other.example") == "{marked}, other.example"
+    expect fate_of("IP 192.0.2.8.4444 > gw {hash}.zip", confidential) == marked
+    expect fate_of("192.0.2.8 {hash} other.example") == "{marked}, other.example"
   })
 }
 
 test "a confidential case marks what stands before a full stop, and lists what it did" {
-  with_lists(() => {
-    expect outcome_of("目标是 merger.example。CEO已知情", confidential)
+  with_setup(two_lists, () => {
+    expect fate_of("目标是 merger.example。CEO已知情", confidential)
       == "unknown: merger.example.ceo withheld"
-    expect outcome_of("目标是deal.example。3天后公布 连接到192.0.2.7。5分钟后断开", confidential)
+    expect fate_of("目标是deal.example。3天后公布 连接到192.0.2.7。5分钟后断开", confidential)
       == "unknown: "
-    expect outcome_of("merger.example deal.example 192.0.2.7 other.example")
+    expect fate_of("merger.example deal.example 192.0.2.7 other.example")
       == "unknown: merger.example withheld, deal.example withheld, 192.0.2.7 withheld, other.example"
-    expect outcome_of("bad.example。EDR") == "unknown: bad.example.edr"
+    expect fate_of("bad.example。EDR") == "unknown: bad.example.edr"
   })
 }
 
 test "an IPv6 address is read the same with a colon after its port" {
-  with_lists(() => {
-    expect outcome_of("connect to fd12:3456:789a:1:a:b:c:5:443: Connection refused")
+  with_setup(two_lists, () => {
+    expect fate_of("connect to fd12:3456:789a:1:a:b:c:5:443: Connection refused")
       == "unknown: fd12:3456:789a:1:a:b:c:5 withheld"
 
     public =
       "connect to 2001:db8:1:2:3:4:5:6:443: refused, and to 2001:db8:1:2:3:4:5:7:51234: reset"
-    expect outcome_of(public) == "unknown: 2001:db8:1:2:3:4:5:6, 2001:db8:1:2:3:4:5:7"
+    expect fate_of(public) == "unknown: 2001:db8:1:2:3:4:5:6, 2001:db8:1:2:3:4:5:7"
 
     marked = "unknown: 2001:db8:1:2:3:4:5:6 withheld"
-    expect outcome_of("connect to 2001:db8:1:2:3:4:5:6:443: refused", confidential) == marked
-    expect outcome_of("2001:db8:1:2:3:4:5:6") == marked
+    expect fate_of("connect to 2001:db8:1:2:3:4:5:6:443: refused", confidential) == marked
+    expect fate_of("2001:db8:1:2:3:4:5:6") == marked
   })
 }
 
 test "no piece of a private IPv6 address is taken from after a Windows path" {
-  with_lists(() => { expect outcome_of(`C:\x\a.exe\nfd12:3456::1`) == "unknown: " })
+  with_setup(two_lists, () => { expect fate_of(`C:\x\a.exe\nfd12:3456::1`) == "unknown: " })
 }
 
 test "an indicator is found in front of a mail address" {
-  with_lists(() => {
+  with_setup(two_lists, () => {
     for text in [
       "ip=203.0.113.9&user=bob@good.example", "攻击者从203.0.113.9登录了bob@good.example的邮箱",
     ] {
-      expect outcome_of(text) == "malicious: 203.0.113.9, good.example"
+      expect fate_of(text) == "malicious: 203.0.113.9 not_needed, good.example not_needed"
     }
 
     for text in [
       "from=ann@evil.example&to=bob@good.example", "ann@evil.example、bob@good.example",
     ] {
-      expect outcome_of(text) == "malicious: evil.example, good.example"
+      expect fate_of(text) == "malicious: evil.example not_needed, good.example not_needed"
     }
   })
 }
 
 test "an indicator is found after a slash that begins no path" {
-  with_lists(() => {
+  with_setup(two_lists, () => {
     for text in [
       "background:url(//evil.example/a.png)",
       "<script src=//evil.example/a.js>",
@@ -1037,29 +887,30 @@ test "an indicator is found after a slash that begins no path" {
       "2027/01/08にevil.exampleへ接続",
       "https:/evil.example/a",
     ] {
-      expect outcome_of("good.example {text}") == "malicious: good.example, evil.example"
+      expect fate_of("good.example {text}")
+        == "malicious: good.example not_needed, evil.example not_needed"
     }
 
-    expect outcome_of(`good.example \\203.0.113.9@80\a\b.dll`)
-      == "malicious: good.example, 203.0.113.9"
+    expect fate_of(`good.example \\203.0.113.9@80\a\b.dll`)
+      == "malicious: good.example not_needed, 203.0.113.9 not_needed"
   })
 }
 
 test "a URL's path isn't sent if it's written with backslashes" {
-  with_lists(() => {
-    expect outcome_of(`https://wiki.corp.example\people\ann.lee src=//hr.corp.example/a,bob.lee`)
+  with_setup(two_lists, () => {
+    expect fate_of(`https://wiki.corp.example\people\ann.lee src=//hr.corp.example/a,bob.lee`)
       == "unknown: wiki.corp.example withheld, hr.corp.example withheld"
   })
 }
 
 test "users' names, passwords and paths stay unsent" {
-  with_lists(() => {
+  with_setup(two_lists, () => {
     users = "x=1&user=ann.lee@a.example 登录了bob.lee@b.example的邮箱"
       + " bounce+ann.lee=corp.example@c.example https://ann.lee:p&w=x@d.example/"
-    expect outcome_of(users) == "unknown: a.example, b.example, c.example, d.example"
+    expect fate_of(users) == "unknown: a.example, b.example, c.example, d.example"
 
     paths = "/home/ann.lee/notes /var/www//ann.lee/a https://e.example/a//ann.lee?cn=bob.lee"
       + " https://f.example/?ip=192.0.2.7&user=bob@a.example"
-    expect outcome_of(paths) == "unknown: e.example, f.example"
+    expect fate_of(paths) == "unknown: e.example, f.example"
   })
 }
