@@ -329,11 +329,11 @@ The rest is only tested, by examples and in these ways:
 | What | How |
 |-|-|
 | Sharing, lists, the order of usefulness, retries, deadlines, evidence, supplements, old answers, parents, and follow-ups with and without restarts | A referee works out every call and checks every report in generated stories (src/desk_model.tests) |
-| That no part of a secret is sent, in the spellings and mail breaks that the worker can read | Drawn spellings go through the whole program to a fake service (src/spellings.tests) |
+| That no part of a secret is sent, in the spellings and mail breaks that the worker can read | Drawn spellings go through the whole program to a fake service (src/end_to_end/spellings.tests) |
 | That a mark is refused or holds in full, even on a damaged line | Marks put together into lists and ranges (src/secrecy.tests), and drawn slips (src/cases.tests) |
 | That no call is made for a secret's parent, however late its mark comes | Generated stories (src/desk.tests) |
 | What a confidential case marks | Each kind of name in each kind of place (src/cases.tests) |
-| The rules for URLs and unread links | Generated texts whose parts are known (src/text/private_urls.tests, src/unread_links.tests) |
+| The rules for URLs and unread links | Generated texts whose parts are known (src/text/private_urls.tests, src/end_to_end/unread_links.tests) |
 | What's found beside a port, a dotted ending, a mail address or a slash | Generated texts whose parts are known (src/text/extraction.tests, src/text/neighbors.tests) |
 | That a restart's waiting input comes first | Input in drawn pieces (src/end_to_end/), and 20,000 cases from a file and a pipe (test/run.py) |
 | What outlasts a restart | Generated runs (src/ledger.tests), and simulated crashes and failing disks (src/end_to_end/) |

@@ -1,8 +1,7 @@
 // Builds links from parts whose meaning is known, and follows them through the real main. A list
 // calls all that's found harmless, so only an unread link can make a case anything else.
-import json
-import server/scenarios { run_command }
-import ./main
+import server/scenarios
+import ./harness { ListFile, Setup, case_line, harmless_list, output_of, with_setup }
 
 with scenarios
 
@@ -76,16 +75,10 @@ table Frame | before: Str                    | after: Str {
 }
 
 fn reports_on(texts: [Text]) -> List<Text> {
-  config = `{"internal":["corp.test"],`
-    + `"lists":[{"name":"known","file":"known.txt","says":"harmless","trust":100}]}`
-  files: [(Str, [u8])] = [
-    ("setup/config.json", config),
-    ("setup/known.txt", "*.test\n192.0.2.1\n2001:db8::1\n"),
-  ]
-  lines = texts.map(text => `{"id":"C","deadline_seconds":5,"text":` + "{json.quote(text)}}\n")
+  known = ListFile { ..harmless_list("*.test\n192.0.2.1\n2001:db8::1\n"), trust: 100 }
   var output = ""
-  scenarios.run(main.main, autostart: false, files: files, () => {
-    output = run_command("--setup setup --state state", input: lines.join("")).stdout
+  with_setup(Setup { internal: ["corp.test"], lists: [known], services: [] }, () => {
+    output = output_of(texts.map(text => case_line("C", text)).join(""))
   })
 
   output.lines().map(line => copy line)

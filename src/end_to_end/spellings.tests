@@ -2,8 +2,8 @@
 // from a case's text to the requests that a service gets.
 import json
 import unicode
-import server/scenarios { FakeResponse, PeerRequest, Peers, peer_address, run_command }
-import ./main
+import server/scenarios { FakeResponse, PeerRequest, Peers }
+import ./harness { Quota, Service, Setup, case_line, command, confidential, output_of, with_setup }
 
 with scenarios
 
@@ -156,20 +156,14 @@ fn every_mention(dot: Dot) -> List<Mention> {
 
 // ## Running the worker
 
-fn with_worker(internal: [Text], scene: fn()) {
-  service = "\{\"name\":\"alpha\",\"url\":\"{peer_address("alpha")}\",\"trust\":100,"
-    + `"quota":{"calls":10000,"per_seconds":60}}`
-  config = "\{\"internal\":{json.encode(copy internal)},\"services\":[{service}]}"
-  files: [(Str, [u8])] = [("setup/config.json", config)]
-  scenarios.run(main.main, autostart: false, files: files, scene)
-}
+// Runs the worker once for each input, and returns all that the service has heard.
+fn heard(internal: [Text], inputs: [Text], exit_code: Int = 0) -> List<Text> {
+  listener = Service { name: "alpha", quota: Quota { calls: 10_000, per_seconds: 60 } }
+  with_setup(Setup { internal, services: [listener] }, () => {
+    for input in inputs { _ = output_of(input, exit_code) }
+  })
 
-fn serve(input: Str, exit_code: Int = 0) {
-  expect run_command("--setup setup --state state", input: input).exit_code == exit_code
-}
-
-fn case_line(text: Str, more: Str = "") -> Text {
-  "\{\"id\":\"C\",\"deadline_seconds\":60,\"text\":{json.quote(text)}{more}}\n"
+  Peers.heard.keys()
 }
 
 // A public name follows the mentions, and has to be sent.
@@ -184,18 +178,16 @@ fn heard_of(mentions: [Mention], way: Way, spelling: Spelling) -> List<Text> {
   marks = Secret.all.filter(secret => secret.mark != "").map(secret => spelling.of(secret.mark))
   marking = ",\"confidential_names\":{json.encode(marks)}"
   text = text_of(mentions)
-  with_worker(if way is :internal { marks } else { [] }, () => match way {
-    :internal => serve(case_line(text))
-    :own_case => serve(case_line(text, marking))
-    :earlier_case => serve(case_line("", marking) + case_line(text))
-    :rejected_case => serve(case_line("", marking + `,"extra":1`) + case_line(text), exit_code: 1)
-    :earlier_run => {
-      serve(case_line("", marking))
-      serve(case_line(text))
+  match way {
+    :internal => heard(marks, [case_line("C", text)])
+    :own_case => heard([], [case_line("C", text, more: marking)])
+    :earlier_case => heard([], [case_line("C", "", more: marking) + case_line("C", text)])
+    :rejected_case => {
+      rejected = case_line("C", "", more: marking + `,"extra":1`)
+      heard([], [rejected + case_line("C", text)], exit_code: 1)
     }
-  })
-
-  Peers.heard.keys()
+    :earlier_run => heard([], [case_line("C", "", more: marking), case_line("C", text)])
+  }
 }
 
 // ## Tests
@@ -219,19 +211,15 @@ test "a confidential case's spelling hides every other" (
   later: List<Spelling>,
   frame: Frame,
 ) {
-  with_worker([], () => {
-    marking = case_line(Mention { secret, spelling: first, frame }.text(), `,"confidential":true`)
-    serve(marking + case_line(text_of(later.map(spelling => Mention { secret, spelling, frame }))))
-  })
-
-  expect Peers.heard.keys() == ["public.test"]
+  marking = case_line("C", Mention { secret, spelling: first, frame }.text(), more: confidential)
+  asking = case_line("C", text_of(later.map(spelling => Mention { secret, spelling, frame })))
+  expect heard([], [marking + asking]) == ["public.test"]
 }
 
 // Without this, the tests above would pass if these spellings simply weren't found.
 test "with no mark, each spelling is sent as the one name" (mentions: List<Mention>) {
-  with_worker([], () => serve(case_line(text_of(mentions))))
   values = mentions.map(mention => copy mention.secret.value).filter(value => value != "")
-  expect Peers.heard == Set.of(values + ["public.test"])
+  expect Set.of(heard([], [case_line("C", text_of(mentions))])) == Set.of(values + ["public.test"])
 }
 
 // ## Names that are broken up
@@ -267,8 +255,8 @@ test "no part of a pattern for secret names is sent" {
   }
 
   marks = secrets.map(secret => copy secret.mark)
-  with_worker(marks, () => serve(case_line(patterns.join(" and ") + " and public.test")))
-  expect Peers.heard.keys() == ["public.test"]
+  input = case_line("C", patterns.join(" and ") + " and public.test")
+  expect heard(marks, [input]) == ["public.test"]
 }
 
 test "a name beside a pattern for secret ones is still sent" {
@@ -282,8 +270,8 @@ test "a name beside a pattern for secret ones is still sent" {
     }
   }
 
-  with_worker(["corp.test"], () => serve(case_line(texts.join(" and "))))
-  expect Peers.heard == expected
+  input = case_line("C", texts.join(" and "))
+  expect Set.of(heard(["corp.test"], [input])) == expected
 }
 
 test "no hash or address is cut from a secret name" {
@@ -296,8 +284,8 @@ test "no hash or address is cut from a secret name" {
 
   texts = Frame.all.flat_map(frame => names.map(name => frame.before + name + frame.after))
     + hashes.map(hash => "{hash}.fal=\ncon")
-  with_worker(marks, () => serve(case_line(texts.join(" and ") + " and public.test")))
-  expect Peers.heard.keys() == ["public.test"]
+  input = case_line("C", texts.join(" and ") + " and public.test")
+  expect heard(marks, [input]) == ["public.test"]
 }
 
 test "no piece of a secret IPv6 address is sent, whatever is joined to it" {
@@ -312,8 +300,8 @@ test "no piece of a secret IPv6 address is sent, whatever is joined to it" {
     }
   }
 
-  with_worker(["2001:4860::/32"], () => serve(case_line(texts.join(" and ") + " and public.test")))
-  expect Peers.heard.keys() == ["public.test"]
+  input = case_line("C", texts.join(" and ") + " and public.test")
+  expect heard(["2001:4860::/32"], [input]) == ["public.test"]
 }
 
 test "a backslash takes no letter from a secret name" (spelling: Spelling) {
@@ -321,8 +309,8 @@ test "a backslash takes no letter from a secret name" (spelling: Spelling) {
   rest = spelling.of("okyo.test")
   text = letters.map(letter => `CORP\` + "{letter}{rest}").join(" and ")
   marks = letters.map(letter => "{letter}okyo.test")
-  with_worker(marks, () => serve(case_line(text + ` and last\npublic.test`)))
-  expect Peers.heard.keys() == ["public.test"]
+  input = case_line("C", text + ` and last\npublic.test`)
+  expect heard(marks, [input]) == ["public.test"]
 }
 
 // ## Raw mail
@@ -367,8 +355,8 @@ test "no part of a secret is sent if mail breaks its disguise or its wildcard" {
 
 fn heard_of_mail(texts: [Text]) -> List<Text> {
   marks = Secret.all.filter(secret => secret.mark != "").map(secret => copy secret.mark)
-  with_worker(marks, () => serve(case_line(texts.join(" and ") + " and public.test")))
-  Peers.heard.keys()
+  input = case_line("C", texts.join(" and ") + " and public.test")
+  heard(marks, [input])
 }
 
 test "mail's codes are left in a name that isn't secret, even beside one that is" {
