@@ -6,8 +6,8 @@ import server/scenarios {
 import ./fake_services { FakeServices, alpha, asked, beta, two_services }
 import ./harness {
   Quota, Service, Setup, case_line, command, confidential, digest, fate_of, fates, for_a_day,
-  harmless_list, malicious_list, messages_in, news, output_of, set_up, urgent, with_parents,
-  with_setup,
+  harmless_list, malicious_list, messages_in, news, output_of, set_up, unfollow_line, urgent,
+  with_parents, with_setup,
 }
 
 with scenarios
@@ -558,7 +558,7 @@ test "what can't be written is written by the next run" {
     expect news(case_line("F", five_addresses, more: for_a_day)) == ["F unknown"]
     process = start_command(command)
     process.close_output()
-    process.type_text(`{"unfollow":"F"}` + "\n")
+    process.type_text(unfollow_line("F"))
     expect process.wait_for_exit(1m) == 3
     expect news() == ["F stopped unknown"] and news() == []
   })

@@ -36,10 +36,16 @@ pub data Quota {
   reserved_for_new: Int? = none,
 }
 
+// If it's given a quota, each of its lookups fails after one call.
 pub const unreachable = Service {
   name: "rep",
   url: "http://127.0.0.1:9/rep",
   quota: Quota { calls: 0 },
+  max_attempts: 1,
+}
+
+pub fn Setup.with_quota(self, quota: Quota) -> Setup {
+  Setup { ..self, services: @services.map(service => Service { ..service, quota }) }
 }
 
 // Every service that has a token file has this in it.
@@ -105,6 +111,8 @@ pub const urgent = `,"priority":"urgent"`
 pub const confidential = `,"confidential":true`
 pub const for_a_day = `,"follow_seconds":86400`
 pub const with_parents = `,"parents":true`
+
+pub fn unfollow_line(id: Str) -> Text { "\{\"unfollow\":{json.quote(id)}}\n" }
 
 // ## Running the worker
 
