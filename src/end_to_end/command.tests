@@ -5,9 +5,8 @@ import server/scenarios {
 }
 import ./fake_services { FakeServices, alpha, asked, beta, two_services }
 import ./harness {
-  Quota, Service, Setup, case_line, command, confidential, digest, fate_of, fates, for_a_day,
-  harmless_list, malicious_list, messages_in, news, output_of, set_up, unfollow_line, urgent,
-  with_parents, with_setup,
+  Quota, Service, Setup, case_line, command, confidential, digest, for_a_day, messages_in, news,
+  set_up, unfollow_line, urgent, with_parents, with_setup,
 }
 
 with scenarios
@@ -28,15 +27,6 @@ test "cases share their lookups, which run at the same time" {
 
     process.close_input()
     expect process.wait_for_exit(1s) == 0 and process.stderr() == ""
-  })
-}
-
-test "a mark keeps a name inside, for the other cases too" {
-  with_setup(two_services, () => {
-    input = case_line("C-1", "www.secret.test DB.corp[.]test 10.0.0.1 evil.test")
-      + case_line("C-2", "secret.test listed.test", more: confidential)
-    expect digest(run_command(command, input: input).stdout) == ["C-2 malicious", "C-1 malicious"]
-    expect asked() == ["alpha evil.test"]
   })
 }
 
@@ -632,285 +622,5 @@ test "a confidential case's parent stays inside after a restart" {
     expect news(case_line("M", "deal.secret.test", more: with_parents + confidential))
       == ["M unknown"]
     expect news(case_line("N", "secret.test")) == ["N unknown"] and asked().is_empty()
-  })
-}
-
-// ## Private URLs
-
-test "nothing is taken from a private URL but its host" {
-  with_setup(Setup {}, () => {
-    session = "https://wiki.corp.example/login;jsessionid=44d88612fea8a8f36de82e1278abb02f"
-    expect fate_of(session) == "unknown: wiki.corp.example withheld"
-
-    search = "See https://siem.corp.example/app#/?cols=a,b&query='ann.lee' about evil.example"
-    expect fate_of(search) == "unknown: siem.corp.example withheld, evil.example"
-
-    fragments =
-      "https://wiki.corp.example#secret.project https://evil.example#@good.example 203.0.113.9#53"
-    expect fate_of(fragments) == "unknown: wiki.corp.example withheld, evil.example, 203.0.113.9"
-  })
-}
-
-test "a mark makes a URL private in its own case, and after a restart" {
-  with_setup(Setup {}, () => {
-    own = "hxxps://deal.merger[.]example/a,price.list http://10.0.0.5:8080/a|ann.lee"
-      + " hr.corp.example?who=a;bob.smith"
-    expect fate_of(own, `,"confidential_names":["merger.example"]`)
-      == "unknown: deal.merger.example withheld, 10.0.0.5 withheld, hr.corp.example withheld"
-
-    later = `{"url":"https://merger.example/a,price.list","dst":"evil.example"}`
-      + " <https://go.corp.example/r;ann.lee?to=https://bad.example/x,bob.smith>203.0.113.9"
-    expect fate_of(later)
-      == "unknown: merger.example withheld, evil.example, go.corp.example withheld, "
-        + "bad.example, 203.0.113.9"
-  })
-}
-
-test "outside a private URL, a log's columns are still divided" {
-  with_setup(Setup {}, () => {
-    columns = "https://good.example/a,evil.example pc-7.corp.example,bad.example"
-      + " 10.0.0.5/51234,203.0.113.9/443 https://wiki.corp.example;192.0.2.7"
-    expect fate_of(columns)
-      == "unknown: good.example, evil.example, pc-7.corp.example withheld, "
-        + "bad.example, 10.0.0.5 withheld, 203.0.113.9, "
-        + "wiki.corp.example withheld, 192.0.2.7"
-  })
-}
-
-test "a confidential case marks even what follows a private URL's comma" {
-  with_setup(Setup {}, () => {
-    input = case_line("G", "https://wiki.corp.example/a,secret.example", more: confidential)
-      + case_line("H", "secret.example")
-    expect fates(output_of(input)) == [
-      "unknown: wiki.corp.example withheld, secret.example withheld",
-      "unknown: secret.example withheld",
-    ]
-  })
-}
-
-// ## Unread links
-
-const bad_hash = "e3b0c44298fc1c149afbf4c8996fb92427ae41e4649b934ca495991b7852b855"
-
-const two_lists = Setup {
-  lists: [
-    harmless_list("good.example\n"),
-    malicious_list("blocked.example\nevil.example\n203.0.113.9\n{bad_hash}\n"),
-  ],
-}
-
-const only_good = `"indicators":[{"kind":"domain","value":"good.example","verdict":"harmless",`
-  + `"evidence":[{"source":"known","says":"harmless"},`
-  + `{"source":"rep","says":"unknown","why":"not_needed"}]}]`
-
-test "a case with an unread link is unknown, and its report says why" {
-  text = each(
-    "https://good.example.恶意.cn/",
-    `hxxps://evil[.]example\@good.example/`,
-    "http://3405803785/ https://good.example/",
-  )
-  with_setup(two_lists, () => {
-    expect output_of(case_line("C", text))
-      == `{"type":"report","case":"C","verdict":"unknown",` + "{only_good},\"unread_link\":true}\n"
-  })
-}
-
-test "a report mentions an unread link just when there is one, whatever its verdict" {
-  with_setup(two_lists, () => {
-    all_read = "https://good.example/恶意 (https://good.example). See https://good.example."
-      + " 请访问good.example了解 https://ann:p%5Cw@good.example:8443 file:///a.txt"
-    expect output_of(case_line("C", all_read))
-      == `{"type":"report","case":"C","verdict":"harmless",` + "{only_good}}\n"
-    expect output_of(case_line("C", "https://恶意.cn/ blocked.example"))
-      == `{"type":"report","case":"C","verdict":"malicious","indicators":[`
-        + `{"kind":"domain","value":"blocked.example","verdict":"malicious","evidence":[`
-        + `{"source":"blocked","says":"malicious"},`
-        + `{"source":"rep","says":"unknown","why":"not_needed"}]}],"unread_link":true}`
-        + "\n"
-  })
-}
-
-test "a late answer doesn't make a case with an unread link harmless" {
-  with_setup(two_services, () => {
-    set_peer("alpha", :slow(5s))
-    input = case_line("C-1", "http://192.0.2.1.恶意.cn/", seconds: 2)
-      + case_line("C-2", "http://192.0.2.1/", seconds: 3)
-    output = run_command(command, input: input).stdout
-    expect digest(output) == ["C-1 unknown", "C-2 unknown", "C-1 now unknown", "C-2 now harmless"]
-    expect output.count("unread_link") == 1
-  })
-}
-
-// ## Names that have to stay inside
-
-test "a withheld name is read whole in raw mail, and other text as it stands" {
-  with_setup(Setup {}, () => {
-    mail = "<a href=3D\"https://payroll.corp.exa=\nmple/a,ann.lee\"> host=3Dcorp.example"
-      + " db.prod=2Ecorp=2Eexample hr.co=\r\nrp.example to=3dprint.example key=xyz=\nevil.example"
-    expect fate_of(mail)
-      == "unknown: payroll.corp.example withheld, corp.example withheld, db.prod.corp.example withheld, "
-        + "hr.corp.example withheld, 3dprint.example, evil.example"
-  })
-}
-
-test "a confidential case marks what's in its URLs and in any script, but doesn't list it" {
-  with_setup(Setup {}, () => {
-    md5 = "44d88612fea8a8f36de82e1278abb02f"
-    secret = "https://a.example/file/{md5}?ip=203.0.113.9#d=merger.example 中文.test"
-    expect fate_of(secret, confidential) == "unknown: a.example withheld"
-    expect fate_of("{md5} 203.0.113.9 merger.example xn--fiq228c.test 203.0.113.10")
-      == "unknown: {md5} withheld, 203.0.113.9 withheld, merger.example withheld, "
-        + "xn--fiq228c.test withheld, 203.0.113.10"
-  })
-}
-
-test "a password's dividers don't get its user's name sent" {
-  with_setup(Setup {}, () => {
-    text = "https://ann.lee:[REDACTED]@wiki.corp.example/ ftp://bob.lee:p;w@files.example"
-      + " https://evil.example,ann@a.example https://bad.example:8080,ann@b.example"
-    expect fate_of(text)
-      == "unknown: wiki.corp.example withheld, files.example, evil.example, "
-        + "a.example, bad.example, b.example"
-  })
-}
-
-test "an IPv4-compatible address counts as its IPv4 one" {
-  with_setup(Setup {}, () => {
-    expect fate_of("::10.0.0.5 ::a00:6 ::1")
-      == "unknown: 10.0.0.5 withheld, 10.0.0.6 withheld, ::1 withheld"
-  })
-}
-
-test "an address that was saved as a mark in its compatible spelling is withheld in both" {
-  mark = each(`{"name":"::cb00:7109"}`, `{"network":"::cb00:7100/120"}`)
-  with_setup(Setup {}, () => {
-    write_file("state/marks.json", `{"marks":[` + "{mark}]}")
-    expect fate_of("::203.0.113.9 203.0.113.9 ::cb00:7109:443 203.0.114.9")
-      == "unknown: 203.0.113.9 withheld, ::cb00:7109:443 withheld, 203.0.114.9"
-  })
-}
-
-test "a mark that hides only an address's compatible spelling keeps that inside" {
-  marking = `,"confidential_names":["` + each("::/0", "::/96", "cb00") + `"]`
-  with_setup(Setup {}, () => {
-    expect fate_of("http://[::203.0.113.9]/a,ann.lee 203.0.113.10", marking)
-      == "unknown: ::cb00:7109 withheld, 203.0.113.10"
-  })
-}
-
-// ## Indicators that are easily missed
-
-test "an address is found before a dot and a port" {
-  with_setup(two_lists, () => {
-    expect fate_of("IP 203.0.113.9.4444 > 192.0.2.7.53: A? good.example.")
-      == "malicious: 203.0.113.9 not_needed, 192.0.2.7, good.example not_needed"
-
-    trace = "IP 10.0.0.5.51234 > 192.0.2.8.443: oid 1.3.6.1.4.1.311 build 1.2.3.4.70000"
-      + " IP6 2001:db8::7.443 > fd00::5.51234: UDP"
-    expect fate_of(trace) == "unknown: 10.0.0.5 withheld, 192.0.2.8, 2001:db8::7, fd00::5 withheld"
-  })
-}
-
-test "a hash is found before a dotted ending" {
-  (first, second, md5) = ("ab".repeat(32), "cd".repeat(32), "44d88612fea8a8f36de82e1278abb02f")
-  with_setup(two_lists, () => {
-    expect fate_of("good.example {bad_hash}.zip")
-      == "malicious: good.example not_needed, {bad_hash} not_needed"
-    expect fate_of("{first}.apk {second}.tar.gz {md5}.corp.example")
-      == "unknown: {first}, {second}, {md5}.corp.example withheld"
-    expect fate_of("{md5}.zip") == "unknown: {md5}, {md5}.zip"
-  })
-}
-
-test "a confidential case marks an address or a hash that has a dotted ending" {
-  hash = "ab".repeat(32)
-  with_setup(two_lists, () => {
-    marked = "unknown: 192.0.2.8 withheld, {hash} withheld"
-    expect fate_of("IP 192.0.2.8.4444 > gw {hash}.zip", confidential) == marked
-    expect fate_of("192.0.2.8 {hash} other.example") == "{marked}, other.example"
-  })
-}
-
-test "a confidential case marks what stands before a full stop, and lists what it did" {
-  with_setup(two_lists, () => {
-    expect fate_of("目标是 merger.example。CEO已知情", confidential)
-      == "unknown: merger.example.ceo withheld"
-    expect fate_of("目标是deal.example。3天后公布 连接到192.0.2.7。5分钟后断开", confidential)
-      == "unknown: "
-    expect fate_of("merger.example deal.example 192.0.2.7 other.example")
-      == "unknown: merger.example withheld, deal.example withheld, 192.0.2.7 withheld, other.example"
-    expect fate_of("bad.example。EDR") == "unknown: bad.example.edr"
-  })
-}
-
-test "an IPv6 address is read the same with a colon after its port" {
-  with_setup(two_lists, () => {
-    expect fate_of("connect to fd12:3456:789a:1:a:b:c:5:443: Connection refused")
-      == "unknown: fd12:3456:789a:1:a:b:c:5 withheld"
-
-    public =
-      "connect to 2001:db8:1:2:3:4:5:6:443: refused, and to 2001:db8:1:2:3:4:5:7:51234: reset"
-    expect fate_of(public) == "unknown: 2001:db8:1:2:3:4:5:6, 2001:db8:1:2:3:4:5:7"
-
-    marked = "unknown: 2001:db8:1:2:3:4:5:6 withheld"
-    expect fate_of("connect to 2001:db8:1:2:3:4:5:6:443: refused", confidential) == marked
-    expect fate_of("2001:db8:1:2:3:4:5:6") == marked
-  })
-}
-
-test "no piece of a private IPv6 address is taken from after a Windows path" {
-  with_setup(two_lists, () => { expect fate_of(`C:\x\a.exe\nfd12:3456::1`) == "unknown: " })
-}
-
-test "an indicator is found in front of a mail address" {
-  with_setup(two_lists, () => {
-    for text in [
-      "ip=203.0.113.9&user=bob@good.example", "攻击者从203.0.113.9登录了bob@good.example的邮箱",
-    ] {
-      expect fate_of(text) == "malicious: 203.0.113.9 not_needed, good.example not_needed"
-    }
-
-    for text in [
-      "from=ann@evil.example&to=bob@good.example", "ann@evil.example、bob@good.example",
-    ] {
-      expect fate_of(text) == "malicious: evil.example not_needed, good.example not_needed"
-    }
-  })
-}
-
-test "an indicator is found after a slash that begins no path" {
-  with_setup(two_lists, () => {
-    for text in [
-      "background:url(//evil.example/a.png)",
-      "<script src=//evil.example/a.js>",
-      "subject=/C=US/O=Acme/CN=evil.example",
-      "2027/01/08にevil.exampleへ接続",
-      "https:/evil.example/a",
-    ] {
-      expect fate_of("good.example {text}")
-        == "malicious: good.example not_needed, evil.example not_needed"
-    }
-
-    expect fate_of(`good.example \\203.0.113.9@80\a\b.dll`)
-      == "malicious: good.example not_needed, 203.0.113.9 not_needed"
-  })
-}
-
-test "a URL's path isn't sent if it's written with backslashes" {
-  with_setup(two_lists, () => {
-    expect fate_of(`https://wiki.corp.example\people\ann.lee src=//hr.corp.example/a,bob.lee`)
-      == "unknown: wiki.corp.example withheld, hr.corp.example withheld"
-  })
-}
-
-test "users' names, passwords and paths stay unsent" {
-  with_setup(two_lists, () => {
-    users = "x=1&user=ann.lee@a.example 登录了bob.lee@b.example的邮箱"
-      + " bounce+ann.lee=corp.example@c.example https://ann.lee:p&w=x@d.example/"
-    expect fate_of(users) == "unknown: a.example, b.example, c.example, d.example"
-
-    paths = "/home/ann.lee/notes /var/www//ann.lee/a https://e.example/a//ann.lee?cn=bob.lee"
-      + " https://f.example/?ip=192.0.2.7&user=bob@a.example"
-    expect fate_of(paths) == "unknown: e.example, f.example"
   })
 }

@@ -59,6 +59,15 @@ pub fn malicious_list(entries: Str) -> ListFile {
   ListFile { name: "blocked", says: "malicious", entries }
 }
 
+pub const bad_hash = "e3b0c44298fc1c149afbf4c8996fb92427ae41e4649b934ca495991b7852b855"
+
+pub const two_lists = Setup {
+  lists: [
+    harmless_list("good.example\n"),
+    malicious_list("blocked.example\nevil.example\n203.0.113.9\n{bad_hash}\n"),
+  ],
+}
+
 data Config is Json {
   internal: List<Text>,
   lists: List<ListEntry>,

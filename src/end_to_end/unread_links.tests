@@ -1,9 +1,56 @@
-// Builds links from parts whose meaning is known, and follows them through the real main. A list
-// calls all that's found harmless, so only an unread link can make a case anything else.
-import server/scenarios
-import ./harness { ListFile, Setup, case_line, harmless_list, output_of, with_setup }
+// What the worker says of a link that it may not have read as a browser would.
+import server/scenarios { Peers, run_command, set_peer }
+import ./fake_services { FakeServices, two_services }
+import ./harness {
+  ListFile, Setup, case_line, command, digest, harmless_list, output_of, two_lists, with_setup,
+}
 
 with scenarios
+with Peers = FakeServices {}
+
+const only_good = `"indicators":[{"kind":"domain","value":"good.example","verdict":"harmless",`
+  + `"evidence":[{"source":"known","says":"harmless"},`
+  + `{"source":"rep","says":"unknown","why":"not_needed"}]}]`
+
+test "a case with an unread link is unknown, and its report says why" {
+  text = each(
+    "https://good.example.恶意.cn/",
+    `hxxps://evil[.]example\@good.example/`,
+    "http://3405803785/ https://good.example/",
+  )
+  with_setup(two_lists, () => {
+    expect output_of(case_line("C", text))
+      == `{"type":"report","case":"C","verdict":"unknown",` + "{only_good},\"unread_link\":true}\n"
+  })
+}
+
+test "a report mentions an unread link just when there is one, whatever its verdict" {
+  with_setup(two_lists, () => {
+    all_read = "https://good.example/恶意 (https://good.example). See https://good.example."
+      + " 请访问good.example了解 https://ann:p%5Cw@good.example:8443 file:///a.txt"
+    expect output_of(case_line("C", all_read))
+      == `{"type":"report","case":"C","verdict":"harmless",` + "{only_good}}\n"
+    expect output_of(case_line("C", "https://恶意.cn/ blocked.example"))
+      == `{"type":"report","case":"C","verdict":"malicious","indicators":[`
+        + `{"kind":"domain","value":"blocked.example","verdict":"malicious","evidence":[`
+        + `{"source":"blocked","says":"malicious"},`
+        + `{"source":"rep","says":"unknown","why":"not_needed"}]}],"unread_link":true}`
+        + "\n"
+  })
+}
+
+test "a late answer doesn't make a case with an unread link harmless" {
+  with_setup(two_services, () => {
+    set_peer("alpha", :slow(5s))
+    input = case_line("C-1", "http://192.0.2.1.恶意.cn/", seconds: 2)
+      + case_line("C-2", "http://192.0.2.1/", seconds: 3)
+    output = run_command(command, input: input).stdout
+    expect digest(output) == ["C-1 unknown", "C-2 unknown", "C-1 now unknown", "C-2 now harmless"]
+    expect output.count("unread_link") == 1
+  })
+}
+
+// ## Generated links
 
 table Scheme | text: Str                    | is_link: Bool {
   http       | "http://"                    | true
@@ -74,6 +121,7 @@ table Frame | before: Str                    | after: Str {
   private   | "https://go.corp.test/a,b?to=" | "&x=1"
 }
 
+// A list calls all that's found harmless, so only an unread link can make a case anything else.
 fn reports_on(texts: [Text]) -> List<Text> {
   known = ListFile { ..harmless_list("*.test\n192.0.2.1\n2001:db8::1\n"), trust: 100 }
   var output = ""
