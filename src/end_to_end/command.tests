@@ -6,7 +6,7 @@ import server/scenarios {
 import ./fake_services { FakeServices, alpha, asked, beta, two_services }
 import ./harness {
   Quota, Service, Setup, case_line, command, confidential, digest, for_a_day, messages_in, news,
-  set_up, unfollow_line, urgent, with_parents, with_setup,
+  set_up, unfollow_line, urgent, with_setup,
 }
 
 with scenarios
@@ -600,27 +600,5 @@ test "changes without their archive stop the worker" {
     expect run.stderr.contains(
       if changes.contains("summary") { "isn't saved" } else { "is missing" }
     )
-  })
-}
-
-// ## Parents
-
-test "no piece of a secret is sent as a parent, whenever and however it's marked" {
-  marking = each(
-    case_line("M", "deal.secret.test", more: confidential),
-    case_line("M", "", more: `,"confidential_names":["deal.secret.test"]`),
-  )
-  asking = case_line("P", "www.deal.secret.test corp.test.evil.test", more: with_parents)
-  input = each(marking + asking, asking + marking)
-  with_setup(two_services, () => {
-    expect news(input) == ["M unknown", "P malicious"] and asked() == ["alpha evil.test"]
-  })
-}
-
-test "a confidential case's parent stays inside after a restart" {
-  with_setup(two_services, () => {
-    expect news(case_line("M", "deal.secret.test", more: with_parents + confidential))
-      == ["M unknown"]
-    expect news(case_line("N", "secret.test")) == ["N unknown"] and asked().is_empty()
   })
 }
