@@ -1,6 +1,6 @@
 // Two services that answer, and that fail any test which sends a secret or exceeds a quota.
-import server/scenarios { FakeResponse, PeerRequest, Peers }
-import ./harness { Quota, Service, Setup, malicious_list, token }
+import server/scenarios { FakeResponse, PeerRequest, Peers, wait }
+import ./harness { Quota, Service, Setup, case_line, for_a_day, malicious_list, news, token }
 
 with scenarios
 
@@ -49,4 +49,13 @@ pub const two_services = Setup {
   internal: ["corp.test"],
   lists: [malicious_list("listed.test\n")],
   services: [beta, alpha],
+}
+
+// Only alpha takes addresses, and it has three routine calls an hour.
+pub const five_addresses = "192.0.2.1 192.0.2.2 192.0.2.3 192.0.2.4 192.0.2.5"
+
+// Leaves a follow-up that will have quota for 192.0.2.4 and 192.0.2.5 at the next start.
+pub fn leave_follow_up() {
+  expect news(case_line("F", five_addresses, more: for_a_day)) == ["F unknown"]
+  wait(2h)
 }
