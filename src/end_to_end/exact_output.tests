@@ -1,5 +1,6 @@
 // Spells out the lines that a run should write, so that a test can check every byte. It doesn't use
-// the worker's own types or its encoder.
+// the worker's own types.
+import json
 import ./harness { output_of }
 
 pub fn check_run(input: [Text], output: [Text], exit_code: Int = 0) {
@@ -38,6 +39,10 @@ pub fn supplement(case: Str, verdict: Str, indicator: Str) -> Text {
   )
 }
 
+pub fn rejection(line: Int, case: Str, reason: Str) -> Text {
+  `{"type":"rejection",` + "\"line\":{line},\"case\":\"{case}\",\"reason\":{json.quote(reason)}}"
+}
+
 // ## Indicators
 
 pub fn finding(value: Str, verdict: Str, evidence: [Text], kind: Str = "domain") -> Text {
@@ -54,6 +59,8 @@ fn silence(why: Str) -> Text { object("'source':'rep','says':'unknown','why':'{w
 pub fn unknown(value: Str, why: Str = "quota_exhausted", kind: Str = "domain") -> Text {
   finding(value, "unknown", [silence(why)], kind)
 }
+
+pub fn withheld(value: Str) -> Text { unknown(value, "withheld") }
 
 pub fn known(value: Str) -> Text {
   finding(value, "harmless", [opinion("known", "harmless"), silence("not_needed")])

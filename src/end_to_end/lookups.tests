@@ -1,7 +1,11 @@
-// Which services the worker asks, and what it makes of their answers and failures.
+// Which services the worker asks, and what it makes of their answers, their failures and the lists.
 import server/scenarios { Peers, run_command, set_peer, start_command, wait }
+import ./exact_output { check_run, finding, opinion, report, unknown }
 import ./fake_services { FakeServices, alpha, asked, beta, two_services }
-import ./harness { Service, Setup, case_line, command, digest, urgent, with_setup }
+import ./harness {
+  ListFile, Quota, Service, Setup, case_line, command, digest, set_up, unreachable, urgent,
+  with_setup,
+}
 
 with scenarios
 with Peers = FakeServices {}
@@ -90,5 +94,58 @@ test "a service that fails is retried and shown as failed, and the log names no 
     expect digest(run.stdout) == ["C-1 unknown"] and run.stdout.contains(`"why":"failed"`)
     expect run.stderr.count("no answer from alpha") == 3 and run.stderr.count("\n") == 3
     expect not run.stderr.contains("192.0.2.1")
+  })
+}
+
+test "retries leave the reserve to an urgent case, even in a later run" {
+  quota = Quota { calls: 3, reserved_for_urgent: 1 }
+  with_setup(Setup { services: [Service { ..unreachable, quota, max_attempts: 3 }] }, () => {
+    check_run([case_line("BY", "retried.example", 5)], [report("BY", [unknown("retried.example")])])
+
+    set_up(Setup {}.with_quota(quota))
+    check_run(
+      [case_line("BZ", "routine.example", 2), case_line("CA", "urgent.example", 5, urgent)],
+      [
+        report("CA", [unknown("urgent.example", "failed")]),
+        report("BZ", [unknown("routine.example")]),
+      ],
+    )
+  })
+}
+
+test "with no services, the lists' trust adds up to each verdict" {
+  entries =
+    "# this week's\na.example\n*.b.example\n203.0.113.0/24  # a bad host's range\nc.example\n"
+  lists: List<ListFile> = [
+    ListFile { name: "feed", says: "malicious", trust: 60, entries },
+    ListFile { name: "tips", says: "malicious", trust: 40, entries: "A.example\n" },
+    ListFile { name: "known", says: "harmless", trust: 100, entries: "c.example\nd.example\n" },
+  ]
+  in_feed = opinion("feed", "malicious")
+  in_tips = opinion("tips", "malicious")
+  in_known = opinion("known", "harmless")
+  on_two_lists = [
+    finding("a.example", "malicious", [in_feed, in_tips]),
+    finding("c.example", "unknown", [in_feed, in_known]),
+  ]
+  on_fewer = [
+    finding("x.b.example", "suspicious", [in_feed]),
+    finding("b.example", "unknown", []),
+    finding("203.0.113.9", "suspicious", [in_feed], kind: "address"),
+    finding("d.example", "harmless", [in_known]),
+  ]
+  with_setup(Setup { internal: [], lists, services: [] }, () => {
+    check_run(
+      [
+        case_line("BT", "a.example c.example", 0.5),
+        case_line("BU", "x.b.example b.example 203.0.113.9 d.example", 0.5),
+        case_line("BV", "nothing here", 0.5),
+      ],
+      [
+        report("BT", on_two_lists, "malicious"),
+        report("BU", on_fewer, "suspicious"),
+        report("BV", []),
+      ],
+    )
   })
 }

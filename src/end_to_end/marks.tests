@@ -1,5 +1,6 @@
 // What a mark or a confidential case keeps inside. spellings.tests tries many more spellings.
 import server/scenarios { Peers, run_command, write_file }
+import ./exact_output { check_run, rejection, report, unknown, withheld }
 import ./fake_services { FakeServices, asked, two_services }
 import ./harness {
   Setup, case_line, command, confidential, digest, fate_of, fates, output_of, two_lists, with_setup,
@@ -14,6 +15,29 @@ test "a mark keeps a name inside, for the other cases too" {
       + case_line("C-2", "secret.test listed.test", more: confidential)
     expect digest(run_command(command, input: input).stdout) == ["C-2 malicious", "C-1 malicious"]
     expect asked() == ["alpha evil.test"]
+  })
+}
+
+test "a rejected line's marks hold" {
+  with_setup(Setup {}, () => {
+    check_run(
+      [
+        "\n",
+        case_line("CB", "merger.example", 0, confidential),
+        case_line("CC", "", 0.5, `,"confidential_names":["deal.example","two words"]`),
+        case_line("CD", "merger.example www.deal.example other.example", 1),
+      ],
+      [
+        rejection(2, "CB", `"deadline_seconds": must be more than 0`),
+        rejection(3, "CC", `"two words" isn't a name, an address, a network or a hash`),
+        report("CD", [
+          withheld("merger.example"),
+          withheld("www.deal.example"),
+          unknown("other.example"),
+        ]),
+      ],
+      exit_code: 1,
+    )
   })
 }
 

@@ -1,6 +1,8 @@
 // Cases that ask for their domains' parents.
 import server/scenarios { Peers, write_file }
-import ./exact_output { blocked, check_run, known, report, summary, supplement, unknown }
+import ./exact_output {
+  blocked, check_run, known, rejection, report, summary, supplement, unknown, withheld,
+}
 import ./fake_services { FakeServices, asked, two_services }
 import ./harness {
   Quota, Setup, case_line, confidential, for_a_day, harmless_list, malicious_list, news, set_up,
@@ -27,7 +29,7 @@ test "only a case that asks for parents gets them" {
         case_line("AH", "x7f3.login.evil.example", 1.5, `,"parents":false`),
       ],
       [
-        `{"type":"rejection","line":1,"case":"AQ","reason":"\"parents\": must be true or false"}`,
+        rejection(1, "AQ", `"parents": must be true or false`),
         report("AF", [unknown("x7f3.login.evil.example"), blocked("evil.example")], "malicious"),
         report("AG", [unknown("x7f3.login.evil.example")]),
         report("AH", [unknown("x7f3.login.evil.example")]),
@@ -132,13 +134,29 @@ test "a parent is followed up after a restart" {
 
 test "a secret's parent is withheld, but still judged by the lists" {
   marking = each(confidential, `,"confidential_names":["ann.evil.example"]`)
-  inside =
-    ["ann.evil.example", "db.corp.example", "corp.example"].map(name => unknown(name, "withheld"))
+  inside = ["ann.evil.example", "db.corp.example", "corp.example"].map(name => withheld(name))
   evil = blocked("evil.example", "withheld")
   with_setup(parents_listed, () => {
     check_run(
       [case_line("S", "ann.evil.example db.corp.example", 0.5, with_parents + marking)],
       [report("S", [inside[0], evil, inside[1], inside[2]], "malicious")],
+    )
+  })
+}
+
+test "a secret's parent is sent only for a case that has it openly" {
+  marking = with_parents + `,"confidential_names":["deal.merger.example"]`
+  inside = ["x.deal.merger.example", "merger.example", "corp.example.evil.example"]
+  with_setup(Setup {}, () => {
+    check_run(
+      [
+        case_line("CE", "x.deal.merger.example corp.example.evil.example", 0.5, marking),
+        case_line("CF", "www.merger.example", 1, with_parents),
+      ],
+      [
+        report("CE", inside.map(name => withheld(name)) + [unknown("evil.example")]),
+        report("CF", [unknown("www.merger.example"), unknown("merger.example")]),
+      ],
     )
   })
 }
@@ -155,7 +173,7 @@ test "a follow-up doesn't send the parent of a name that has since been made int
       calls: 9,
     }))
 
-    check_run([], [summary("S", "settled", names.map(name => unknown(name, "withheld")))])
+    check_run([], [summary("S", "settled", names.map(name => withheld(name)))])
   })
 }
 

@@ -4,6 +4,27 @@ import ./harness { Setup, bad_hash, confidential, fate_of, two_lists, with_setup
 
 with scenarios
 
+// ## Names
+
+test "each indicator is reported in its one spelling" {
+  text = "Bücher.example ｅｖｉｌ．example a%2Eb&#46;example 203.000.113.009 ::ffff:192.0.2.1"
+    + " 2001:0DB8:0:0:0:0:0:1 payroll.xlsx bad.example-related 44D88612FEA8A8F36DE82E1278ABB02F"
+  with_setup(Setup {}, () => {
+    expect fate_of(text)
+      == "unknown: xn--bcher-kva.example, evil.example, a.b.example, 203.0.113.9, 192.0.2.1, "
+        + "2001:db8::1, bad.example, 44d88612fea8a8f36de82e1278abb02f"
+  })
+}
+
+test "a name is withheld if it has an internal one or a private address between punctuation" {
+  text = "ip-10-0-0-5.ec2.internal db.prod.*.corp.example notcorp.example corp.example.evil.example"
+  with_setup(Setup {}, () => {
+    expect fate_of(text)
+      == "unknown: ip-10-0-0-5.ec2.internal withheld, corp.example withheld, notcorp.example, "
+        + "corp.example.evil.example withheld"
+  })
+}
+
 // ## Addresses and hashes
 
 test "an address is found before a dot and a port" {
@@ -14,6 +35,12 @@ test "an address is found before a dot and a port" {
     trace = "IP 10.0.0.5.51234 > 192.0.2.8.443: oid 1.3.6.1.4.1.311 build 1.2.3.4.70000"
       + " IP6 2001:db8::7.443 > fd00::5.51234: UDP"
     expect fate_of(trace) == "unknown: 10.0.0.5 withheld, 192.0.2.8, 2001:db8::7, fd00::5 withheld"
+  })
+}
+
+test "an address isn't found if its port makes it spell out a private one" {
+  with_setup(Setup {}, () => {
+    expect fate_of("203.10.113.8.80 203.10.113.9.443") == "unknown: 203.10.113.9"
   })
 }
 
@@ -158,6 +185,14 @@ test "users' names, passwords and paths stay unsent" {
     paths = "/home/ann.lee/notes /var/www//ann.lee/a https://e.example/a//ann.lee?cn=bob.lee"
       + " https://f.example/?ip=192.0.2.7&user=bob@a.example"
     expect fate_of(paths) == "unknown: e.example, f.example"
+  })
+}
+
+test "a name that could be a person's is sent, unless its key shows it to be a user or a password" {
+  text = "name=ann.lee&to=bob@a.example user=bob.lee&pass=pass.word&to=bob@b.example"
+    + " /O=Acme/CN=carl.lee"
+  with_setup(Setup {}, () => {
+    expect fate_of(text) == "unknown: ann.lee, a.example, b.example, carl.lee"
   })
 }
 

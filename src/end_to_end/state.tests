@@ -3,9 +3,11 @@ import server/scenarios {
   CommandResult, Peers, move_clock, peer_address, power_loss, read_file, run_command,
   set_disk_fault, set_peer, start_command, wait, write_file,
 }
+import ./exact_output { check_run, finding, opinion, report, summary, unknown, unread, withheld }
 import ./fake_services { FakeServices, alpha, asked, beta, leave_follow_up, two_services }
 import ./harness {
-  Service, Setup, case_line, command, confidential, digest, set_up, urgent, with_setup,
+  Service, Setup, case_line, command, confidential, digest, set_up, unfollow_line, urgent,
+  with_setup,
 }
 
 with scenarios
@@ -119,6 +121,36 @@ test "whatever fails, no quota is exceeded and no reported case's mark is lost" 
     last = case_line("C-3", "192.0.2.6 192.0.2.7 192.0.2.8", more: urgent)
     expect run_command(command, input: last).exit_code == 0
     expect asked().count(call => call >= "alpha 192.0.2.6") >= 2
+  })
+}
+
+// ## Earlier versions
+
+// The worker wrote these files, so don't edit them. They have marks, a spent call, and a follow-up
+// with an old answer, a secret's parent and an unread link.
+const earlier_state = embed "earlier_state/"
+
+test "a folder that an earlier version wrote still opens" {
+  followed = [
+    finding("evil.example", "malicious", [opinion("rep", "malicious")]),
+    withheld("x.deal.merger.example"),
+    withheld("merger.example"),
+    unknown("wait.example"),
+  ]
+  fresh = [
+    withheld("www.deal.merger.example"),
+    unknown("198.51.100.7", "withheld", kind: "address"),
+    unknown("evil.example"),
+  ]
+  with_setup(Setup {}, () => {
+    for (name, contents) in earlier_state { write_file("state/{name}", contents) }
+    check_run(
+      [
+        unfollow_line("CI"),
+        case_line("CJ", "www.deal.merger.example 198.51.100.7 evil.example", 0.5),
+      ],
+      [summary("CI", "stopped", followed, "malicious", unread), report("CJ", fresh)],
+    )
   })
 }
 

@@ -1,6 +1,8 @@
 // Follows cases through a series of runs, and checks every byte that's written.
 import server/scenarios
-import ./exact_output { blocked, check_run, known, report, summary, supplement, unknown, unread }
+import ./exact_output {
+  blocked, check_run, known, rejection, report, summary, supplement, unknown, unread, withheld,
+}
 import ./harness {
   Quota, Setup, case_line, for_a_day, harmless_list, malicious_list, set_up, unfollow_line, urgent,
   with_setup,
@@ -53,10 +55,7 @@ test "follow-ups end as the lists, the marks and the quota change" {
 
     check_run(
       [unfollow_line("S"), unfollow_line("U")],
-      [
-        `{"type":"rejection","line":1,"case":"S","reason":"no such follow-up"}`,
-        summary("U", "stopped", [unknown("drop.example")]),
-      ],
+      [rejection(1, "S", "no such follow-up"), summary("U", "stopped", [unknown("drop.example")])],
       exit_code: 1,
     )
 
@@ -64,9 +63,9 @@ test "follow-ups end as the lists, the marks and the quota change" {
     check_run(
       [case_line("Y", "deal.example other.example", 1, `,"confidential_names":["deal.example"]`)],
       [
-        summary("V", "settled", [unknown("www.bought.example", "withheld")]),
-        summary("W", "settled", [unknown("deal.example", "withheld")]),
-        report("Y", [unknown("deal.example", "withheld"), unknown("other.example")]),
+        summary("V", "settled", [withheld("www.bought.example")]),
+        summary("W", "settled", [withheld("deal.example")]),
+        report("Y", [withheld("deal.example"), unknown("other.example")]),
       ],
     )
 
@@ -92,7 +91,7 @@ test "a follow-up may be refused, end at once or expire" {
         case_line("AE", "c.example", 2.5),
       ],
       [
-        `{"type":"rejection","line":1,"case":"AA","reason":"\"follow_seconds\": must be more than 0"}`,
+        rejection(1, "AA", `"follow_seconds": must be more than 0`),
         report("AB", [blocked("blocked.example")], "malicious"),
         summary("AB", "settled", [blocked("blocked.example")], "malicious"),
         report("AC", [unknown("brief.example")]),
