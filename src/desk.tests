@@ -25,27 +25,17 @@ fn Bench.add(
   priority: Priority = :routine,
   time_allowed: Duration = 1m,
   follow_for: Duration? = none,
-) {
-  indicators = extraction.extract(text)
-  @desk.accept(Case { id, priority, time_allowed, indicators, has_unread_link: false, follow_for })
-}
-
-fn Bench.add_with_parents(
-  edit self,
-  id: Str,
-  text: Str,
-  priority: Priority = :routine,
-  follow_for: Duration? = none,
+  has_parents: Bool = false,
 ) {
   found = extraction.extract(text)
   @desk.accept(Case {
     id,
     priority,
-    time_allowed: 1m,
-    indicators: parents.add_to(found),
+    time_allowed,
+    indicators: if has_parents { parents.add_to(found) } else { found },
     has_unread_link: false,
     follow_for,
-    parents: parents.origins(found),
+    parents: if has_parents { parents.origins(found) } else { Map() },
   })
 }
 
@@ -428,8 +418,8 @@ test "a follow-up that ends when its marked name's turn comes is forgotten in th
 
 test "cases share a parent's lookup, and its late answer brings each a supplement" {
   var bench = Bench([service("alpha", 100, hourly)])
-  bench.add_with_parents("P", "a.evil.test")
-  bench.add_with_parents("Q", "b.evil.test")
+  bench.add("P", "a.evil.test", has_parents: true)
+  bench.add("Q", "b.evil.test", has_parents: true)
   bench.add("plain", "a.evil.test")
   bench.add("named", "evil.test")
   expect bench.step() + bench.wait(1m) == "alpha evil.test" and bench.news().count("unknown") == 4
@@ -442,7 +432,7 @@ test "a harmless parent doesn't stop the asking about the name under it" {
   var bench = Bench([service("alpha", 100)])
   bench.add("named", "good.test")
   expect bench.step() + bench.reply("alpha good.test", :answer(:harmless)) == "alpha good.test"
-  bench.add_with_parents("P", "new.good.test")
+  bench.add("P", "new.good.test", has_parents: true)
   expect bench.step() + bench.reply("alpha new.good.test", :refused) == "alpha new.good.test"
   expect bench.news() == "named harmless (harmless), P unknown (failed harmless)"
 }
@@ -450,7 +440,7 @@ test "a harmless parent doesn't stop the asking about the name under it" {
 test "a parent that's cut from a secret is sent only for a case that has it openly" {
   var bench = Bench([service("alpha", 100)])
   bench.desk.mark(:name("deal.merger.test"))
-  bench.add_with_parents("S", "deal.merger.test", follow_for: 1h)
+  bench.add("S", "deal.merger.test", follow_for: 1h, has_parents: true)
   expect bench.step() == ""
   expect bench.news() == "S unknown (withheld withheld), S settled: unknown (withheld withheld)"
 
@@ -463,7 +453,7 @@ test "a parent that's cut from a secret is sent only for a case that has it open
 test "a follow-up goes on without a parent that's cut from a secret" {
   var bench = Bench([service("alpha", 100)])
   bench.desk.mark(:name("deal.merger.test"))
-  bench.add_with_parents("S", "deal.merger.test corp.test.evil.test", follow_for: 1h)
+  bench.add("S", "deal.merger.test corp.test.evil.test", follow_for: 1h, has_parents: true)
   expect bench.step() + bench.wait(2m) + bench.reply("alpha evil.test", :refused)
     == "alpha evil.test"
   expect bench.news().ends_with("S settled: unknown (withheld withheld withheld failed)")
@@ -471,7 +461,7 @@ test "a follow-up goes on without a parent that's cut from a secret" {
 
 test "a parent isn't sent once the name under it is marked, by a case or by its follow-up" {
   var bench = Bench([Profile { ..service("alpha", 100), max_parallel: 1 }])
-  bench.add_with_parents("S", "a.test deal.merger.test", follow_for: 1h)
+  bench.add("S", "a.test deal.merger.test", follow_for: 1h, has_parents: true)
   expect bench.step() + bench.wait(each(0s, 2m)) == "alpha a.test"
   bench.desk.mark(:name("deal.merger.test"))
   expect bench.reply("alpha a.test", :refused) == ""
@@ -482,7 +472,7 @@ test "a parent isn't sent once the name under it is marked, by a case or by its 
 test "an urgent case whose name is marked doesn't get a routine one's call out of the reserve" {
   var bench = Bench([service("alpha", 100, only_for_urgent)])
   bench.add("N", "merger.test", time_allowed: 1s)
-  bench.add_with_parents("S", "deal.merger.test", :urgent)
+  bench.add("S", "deal.merger.test", :urgent, has_parents: true)
   bench.desk.mark(:name("deal.merger.test"))
   expect bench.step() + bench.wait(1s) == ""
   expect bench.news() == "S unknown (withheld withheld), N unknown (quota_exhausted)"
@@ -517,12 +507,8 @@ test "however marks and cases come, each call for a parent is one that an open n
     match rng.below(8) {
       0..=2 => {
         asker = Asker { name, priority: Priority.all[rng.below(2)], is_followed: rng.below(2) == 0 }
-        bench.add_with_parents(
-          "{turn}",
-          name,
-          asker.priority,
-          if asker.is_followed { 1h } else { none },
-        )
+        follow_for: Duration? = if asker.is_followed { 1h } else { none }
+        bench.add("{turn}", name, asker.priority, follow_for: follow_for, has_parents: true)
         askers["{turn}"] = asker
         continue
       }
