@@ -929,20 +929,35 @@ test "every story keeps the rules" (steps: List<Step>, memory: Memory) {
   play_story(steps, memory.time)
 }
 
+test "a secret's parent may be shown as pending in the step that starts its call" {
+  // The first case keeps alpha busy. The third has a.test only as a secret's parent, so it waits
+  // for nothing but c.test, which is then marked.
+  story: List<Step> = [
+    :add(:b, :b, :routine, 40, has_unread_link: false, follow_for: none, has_parents: false),
+    :add(:a, :a, :routine, 9, has_unread_link: false, follow_for: none, has_parents: false),
+    :add(:lab, :c, :routine, 9, has_unread_link: false, follow_for: none, has_parents: true),
+    :mark(:domain),
+  ]
+  play_story(story, Memory.short.time)
+
+  // After 2 s gamma stops waiting its turn. It takes a.test, and then withholding c.test settles
+  // the third case.
+  var referee = Referee(Memory.short.time)
+  for step in story { referee.play(step) }
+  referee.desk.advance(start + 2s)
+  actions = referee.desk.step()
+  expect actions.calls is [call] and call.permit.indicator.value == "a.test"
+  expect actions.messages is [:report(report)] and report.indicators.any(each => {
+    each.value == "a.test" and each.evidence.any(source => source.why == :pending)
+  })
+}
+
 fn one_of<T: Copy>(edit rng: random.Rng, choices: [T]) -> T { choices[rng.below(choices.size)] }
 
 fn draw_seconds(edit rng: random.Rng, most: Int) -> Seconds { Seconds(1 + rng.below(most)) }
 
 // Generated lists are short and full of marks, so they seldom have lookups compete for a call.
 test "a long and busy story keeps the rules" (seed: u64, memory: Memory) {
-  play_long_story(seed, memory)
-}
-
-test "a secret's parent may be shown as pending in the step that starts its call" {
-  play_long_story(3918665169718013163, :short)
-}
-
-fn play_long_story(seed: u64, memory: Memory) {
   var rng = random.new(seed), steps = List<Step>()
   names = Name.all.filter(_ => rng.below(2) == 0) + [Name.a]
   failures: List<Reply> = [:timed_out, :unavailable, :refused, :over_quota(8s)]
