@@ -128,7 +128,7 @@ type Step =
   | wait(Seconds)
   | mark(Secret)
   | crash(downtime: Seconds)
-  | catch_up  // with the input that was waiting
+  | end_of_hold  // The input that was waiting has been taken in.
 
 // ## One name's search
 
@@ -345,7 +345,7 @@ unique type Referee {
   now: MonotonicTime = start,
   secrets: List<Secret> = [:internal, :private, :lab],
   saved: Archive = Archive(),
-  is_input_waiting: Bool = false,  // since a restart that had follow-ups
+  holds_follow_ups: Bool = false,  // since a restart that had follow-ups
   cases: List<Submitted> = [],
   reported: List<Int> = [],
   searches: List<Search> = [],
@@ -420,7 +420,7 @@ fn Referee.most_useful(self, service: Int) -> Int? {
       search.is_turn_of(service, @now)
         and not @is_hidden(search.name)
         and @has_room(service, search)
-        and not ((is_last_free or @is_input_waiting) and search.waiters.is_empty())
+        and not ((is_last_free or @holds_follow_ups) and search.waiters.is_empty())
     })
     .min_by(at => {
       search = @searches[at]
@@ -716,7 +716,7 @@ fn Referee.crash(edit self, downtime: Duration) {
     @go_on_asking(number)
   }
 
-  @is_input_waiting = @cases.any(case => case.is_followed_up())
+  @holds_follow_ups = @cases.any(case => case.is_followed_up())
   @restart_desk()
 }
 
@@ -895,9 +895,9 @@ fn Referee.play(edit self, step: Step) {
     :answer(choice, opinion) => @reply(choice, :answer(opinion))
     :reply(choice, reply) => @reply(choice, reply)
     :crash(seconds) => @crash(1s * seconds)
-    :catch_up => {
-      @desk.release_follow_ups()
-      @is_input_waiting = false
+    :end_of_hold => {
+      @desk.end_hold()
+      @holds_follow_ups = false
     }
     :wait(seconds) => @wait(1s * seconds)
     :mark(secret) => {
@@ -913,7 +913,7 @@ fn play_story(steps: [Step], memory: Duration) {
   var referee = Referee(memory)
   for step in steps { referee.play(step) }
 
-  referee.play(:catch_up)
+  referee.play(:end_of_hold)
   referee.wait(240s)
   while not referee.running.is_empty() { referee.play(:answer(0, :malicious)) }
   expect referee.desk.is_idle()
@@ -981,7 +981,7 @@ test "a long and busy story keeps the rules" (seed: u64, memory: Memory) {
       39 => :unfollow(call)
       40 => :mark(one_of(edit rng, Secret.all))
       41..=42 => :crash(draw_seconds(edit rng, 40))
-      else => :catch_up
+      else => :end_of_hold
     })
   }
 

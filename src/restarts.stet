@@ -1,8 +1,8 @@
 // What a desk leaves for the next run, and how it picks up what the last one left.
 part of desk
 
-// Call this once, before any input. It starts no calls. If there are follow-ups to take up, no
-// follow-up gets one until `release_follow_ups`.
+// Call this once, before any input. It starts no calls. If there are follow-ups to take up, it
+// holds every follow-up's calls back until `end_hold`.
 pub fn Desk.resume(edit self, saved: Archive) -> Actions {
   claim result.calls.is_empty()
 
@@ -25,7 +25,7 @@ pub fn Desk.resume(edit self, saved: Archive) -> Actions {
 }
 
 // Call this once the input that was waiting at the start has been taken in.
-pub fn Desk.release_follow_ups(edit self) { @holds_follow_ups = false }
+pub fn Desk.end_hold(edit self) { @holds_follow_ups = false }
 
 fn Desk.recall(self, indicator: Indicator, saved: Answers?) -> Inquiry {
   fresh = Inquiry(indicator, @known, @services)

@@ -1,26 +1,20 @@
-// Does several things at once: one task reads cases, one for each call waits for its service, and
-// one owns the desk and hears from the others.
+// Does several things at once. One task reads the input, one times the hold on follow-ups after a
+// restart, and one for each call waits for its service. They all send events to the task that owns
+// the desk.
 import io
 import json
 import queue
-import streams
-import system
 import tasks
 import ./cases { Rejection }
 import ./desk { Actions, Call, Desk, Outcome }
+import ./input
 import ./ledger { Ledger }
 import ./reports { Message, Rejected }
 import ./services { Endpoint }
 
-// Input that's waiting at the start may have a new case or a mark, so it gets a head start on the
-// follow-ups. That's over when there has been nothing to read for a while, or else at a limit.
-const quiet_time = 100ms
-const longest_head_start = 1m
-const tick = 10ms
-
 type Event =
   | line(number: Int, List<u8>)
-  | end_of_head_start
+  | end_of_hold
   | end_of_input(problem: Text?)
   | outcome(Outcome)
 
@@ -31,15 +25,6 @@ shared port Calls = queue.Queue<Call> { handle }
 
 fn events(take request: queue.Request<Event>) -> queue.Response<Event> { Events.handle(request) }
 fn calls(take request: queue.Request<Call>) -> queue.Response<Call> { Calls.handle(request) }
-
-type Progress { has_read: Bool = false }
-
-shared port Input = Progress { note_progress, take_progress }
-
-fn Progress.note_progress(edit self) { @has_read = true }
-
-// Returns whether anything has been read since the last call.
-fn Progress.take_progress(edit self) -> Bool { replace(edit @has_read, false) }
 
 pub data Summary { rejected: Int = 0, input_problem: Text? = none }
 
@@ -57,13 +42,10 @@ unique type Worker {
 pub fn run(take desk: Desk, take ledger: Ledger, endpoints: [Endpoint]) -> Summary {
   var worker = Worker { desk, ledger }
   with Events = queue.Queue<Event>.new(tasks.unlimited),
-      Calls = queue.Queue<Call>.new(tasks.unlimited),
-      Input = Progress {} {
+      Calls = queue.Queue<Call>.new(tasks.unlimited) {
     tasks.cancel_when(
       () => worker.coordinate(),
-      () => {
-        _ = tasks.all(read_input, time_head_start, () => make_calls(endpoints))
-      },
+      () => { _ = tasks.all(read_input, () => make_calls(endpoints)) },
     )
   }
 
@@ -74,44 +56,11 @@ pub fn run(take desk: Desk, take ledger: Ledger, endpoints: [Endpoint]) -> Summa
 fn announce(take event: Event) { _ = queue.put(events, event) }
 
 fn read_input() {
-  announce_lines() catch e {
-    return announce(:end_of_input(match e {
-      io.Error(problem) => "{problem.unquoted()}"
-      streams.LineTooLong(_) => panic("a line has no limit")
-    }))
-  }
-
-  announce(:end_of_input(none))
-}
-
-// Each chunk counts as progress too, since a long line may take a while to arrive.
-fn announce_lines() {
-  var lines = streams.LineReader.new_fail_fast(system.no_limit)
-  while lines.next(next_chunk) {
-    Input.note_progress()
-    whole = lines.line()
-    line = if lines.number == 1 { whole.strip_prefix("\u{feff}") else whole } else { whole }
-    if not line.trim().is_empty() { announce(:line(lines.number, copy line)) }
-  }
-}
-
-fn next_chunk() -> List<u8>? {
-  chunk = io.read_stdin_chunk()
-  Input.note_progress()
-  chunk
-}
-
-// This counts ticks and not the clock's time. While another task is busy nothing is read, and that
-// mustn't pass for a quiet input. A file is never quiet, however slow its disk is.
-fn time_head_start() {
-  (end, is_file) = (Clock.monotonic() + longest_head_start, Stdin.stat_file() is :ok(_))
-  var quiet = 0s
-  while quiet <= quiet_time and Clock.monotonic() < end {
-    if tasks.sleep(min(tick, end - Clock.monotonic())) is not :woke { return }
-    quiet = if Input.take_progress() or is_file { 0s } else { quiet + tick }
-  }
-
-  announce(:end_of_head_start)
+  input.read(
+    on_line: (number, line) => announce(:line(number, copy line)),
+    on_end_of_input: problem => announce(:end_of_input(problem)),
+    on_end_of_hold: () => announce(:end_of_hold),
+  )
 }
 
 fn make_calls(endpoints: [Endpoint]) {
@@ -211,10 +160,10 @@ fn Worker.take_in(edit self, take event: Event, edit rejections: List<Message>) 
 
   match take event {
     :outcome(outcome) => @desk.record(outcome)
-    :end_of_head_start => @desk.release_follow_ups()
+    :end_of_hold => @desk.end_hold()
     :end_of_input(problem) => {
       (@has_more_input, @summary.input_problem) = (false, problem)
-      @desk.release_follow_ups()
+      @desk.end_hold()
     }
     :line(number, line) => {
       arrival = cases.parse(line, @desk.gate.secrets)
