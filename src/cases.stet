@@ -18,12 +18,10 @@ pub data Case {
   parents: parents.Origins = Map(),
 }
 
-pub data Rejection { case: Text?, reason: Text }
-
 // What a line of input comes to. Its marks hold even if its case is rejected.
 pub data Arrival { marks: List<Mark>, outcome: Outcome }
 
-pub type Outcome = accepted(Case) | unfollow(id: Text) | rejected(Rejection)
+pub type Outcome = accepted(Case) | unfollow(id: Text) | rejected(case: Text?, reason: Text)
 
 type TimeAllowed = time.Seconds where it > 0s, "must be more than 0"
 
@@ -114,10 +112,7 @@ fn marks_of(found: [Indicator]) -> List<Mark> {
 }
 
 fn reject(line: [u8], reason: Str) -> Arrival {
-  Arrival {
-    marks: salvage.marks_in(line),
-    outcome: :rejected(Rejection { case: id_in(line), reason }),
-  }
+  Arrival { marks: salvage.marks_in(line), outcome: :rejected(id_in(line), reason) }
 }
 
 fn id_in(line: [u8]) -> Text? {

@@ -33,8 +33,7 @@ test "a case with a mistake is rejected by its id" {
     `"deadline_seconds":5,"confidential":null}`,
     `"deadline_seconds":5,"confidential_names":["two words"]}`,
   )
-  expect read(`{"id":"C-1","text":"a.test",` + rest).outcome is :rejected(rejection)
-    and rejection.case == "C-1"
+  expect read(`{"id":"C-1","text":"a.test",` + rest).outcome is :rejected(case, _) and case == "C-1"
 }
 
 test "a follow-up's time is checked as a deadline is" {
@@ -45,22 +44,22 @@ test "a follow-up's time is checked as a deadline is" {
     :accepted(plain) => expect followed
       == :accepted(Case { ..plain, time_allowed: 5s, follow_for: plain.time_allowed })
     :unfollow(_) => panic("the line is a case")
-    :rejected(plain) => expect followed
-      == :rejected(Rejection { ..plain, reason: plain.reason.replace("deadline", "follow") })
+    :rejected(case, reason) =>
+      expect followed == :rejected(case, reason.replace("deadline", "follow"))
   }
 }
 
 test "a line that unfollows has an id and nothing else" {
   expect read(`{"unfollow":"C-1"}`).outcome == :unfollow("C-1")
-  expect read(each(`{"unfollow":7}`, `{"unfollow":null}`)).outcome is :rejected(_)
+  expect read(each(`{"unfollow":7}`, `{"unfollow":null}`)).outcome is :rejected(_, _)
 
   marking = `{"unfollow":"C-1","confidential_names":["b.test"]}`
-  expect read(marking).outcome is :rejected(_) and marked(marking) == ["b.test"]
+  expect read(marking).outcome is :rejected(_, _) and marked(marking) == ["b.test"]
 }
 
 test "a line that isn't a case is rejected without one" {
   line = each("[]", `{"id":`, `{"confidential":true,"confidential":false}`)
-  expect read(line).outcome is :rejected(rejection) and rejection.case is none
+  expect read(line).outcome is :rejected(none, _)
 }
 
 test "a rejected case's marks still hold" {
@@ -263,7 +262,7 @@ fn line_with(text: Str, more: Str) -> Text {
 test "`parents` is true or false" {
   value = each("null", "1", `"true"`, "[]", "\{}")
   expect read(line_with("a.test", `,"parents":` + value)).outcome
-    == :rejected(Rejection { case: "C-1", reason: `"parents": must be true or false` })
+    == :rejected("C-1", `"parents": must be true or false`)
 }
 
 test "a confidential case marks its parents just if it asks for them, even if it's rejected" {

@@ -20,7 +20,7 @@ import ./waiters { CaseNumber }
 
 pub unique data Call { inquiry: InquiryId, permit: Permit }
 
-pub data Outcome { inquiry: InquiryId, service: Size, reply: Reply }
+pub data CallResult { inquiry: InquiryId, service: Size, reply: Reply }
 
 // The changes have to be saved before the rest is done, and the receipts after it.
 pub unique data Actions {
@@ -132,20 +132,20 @@ pub fn Desk.accept(edit self, case: Case) {
   for id in changed { @review(id) }
 }
 
-pub fn Desk.record(edit self, outcome: Outcome) {
-  @gate.finish(outcome.service)
-  if outcome.reply is :over_quota(pause) { @gate.pause(outcome.service, pause) }
+pub fn Desk.record(edit self, call: CallResult) {
+  @gate.finish(call.service)
+  if call.reply is :over_quota(pause) { @gate.pause(call.service, pause) }
 
   var sharers =
-    @under_way.swap_remove((outcome.inquiry, outcome.service)) else panic("a call ends just once")
+    @under_way.swap_remove((call.inquiry, call.service)) else panic("a call ends just once")
 
   // A follow-up takes a missing answer from whichever case gets it.
-  if outcome.reply is :answer(_) { sharers.extend(@followed_elsewhere(outcome.inquiry)) }
+  if call.reply is :answer(_) { sharers.extend(@followed_elsewhere(call.inquiry)) }
 
   // One that took its answer from another call may have been dropped since.
-  for id in @same_indicator(outcome.inquiry).filter(id => sharers.has(id)) {
+  for id in @same_indicator(call.inquiry).filter(id => sharers.has(id)) {
     was = @verdict(id)
-    if not @finish(id, outcome.service, outcome.reply) { continue }
+    if not @finish(id, call.service, call.reply) { continue }
 
     // This comes first, so that a case that the review reports isn't told the same thing twice.
     @supplement(id, was)

@@ -54,7 +54,7 @@ fn Bench.label(self, call: Call) -> Text {
 
 fn Bench.reply(edit self, to: Str, reply: Reply) -> Text {
   call = @running.remove(@running.find_where(call => @label(call) == to) else panic("no such call"))
-  @desk.record(Outcome { inquiry: call.inquiry, service: call.permit.service, reply })
+  @desk.record(CallResult { inquiry: call.inquiry, service: call.permit.service, reply })
   @step()
 }
 
@@ -519,7 +519,7 @@ test "however marks and cases come, each call for a parent is one that an open n
       4 | 5 if not bench.running.is_empty() => {
         call = bench.running.remove(0)
         reply: Reply = if rng.below(3) == 0 { :answer(:malicious) } else { :timed_out }
-        bench.desk.record(Outcome { inquiry: call.inquiry, service: call.permit.service, reply })
+        bench.desk.record(CallResult { inquiry: call.inquiry, service: call.permit.service, reply })
       }
       else => bench.desk.advance(bench.desk.now + [2s, 40s, memory][rng.below(3)])
     }

@@ -4,7 +4,7 @@ import json
 import random
 import ./archive { Archive }
 import ./cases { Case }
-import ./desk { Actions, Call, Desk, Outcome }
+import ./desk { Actions, Call, Desk, CallResult }
 import ./gate { Gate }
 import ./indicators { Indicator, Kind }
 import ./inquiries { Profile, Reply }
@@ -350,8 +350,8 @@ unique type Referee {
   reported: List<Int> = [],
   searches: List<Search> = [],
   sent: List<Sent> = [],
-  starting: List<(Int, Text)> = [],    // the service and the name of each call in this step
-  running: List<(Int, Outcome)> = [],  // each with its position in `sent`
+  starting: List<(Int, Text)> = [],       // the service and the name of each call in this step
+  running: List<(Int, CallResult)> = [],  // each with its position in `sent`
 }
 
 fn new_desk(take gate: Gate, memory: Duration, now: MonotonicTime) -> Desk {
@@ -409,7 +409,7 @@ fn Referee.has_room(self, service: Int, search: Search) -> Bool {
 
 // Returns the search that the service has to be asked about now, if there is one.
 fn Referee.most_useful(self, service: Int) -> Int? {
-  running = @running.count(((_, outcome)) => outcome.service == service)
+  running = @running.count(((_, call)) => call.service == service)
   if running == services[service].max_parallel { return none }
 
   is_last_free = running > 0 and running + 1 == services[service].max_parallel
@@ -467,7 +467,7 @@ fn Referee.start_call(edit self, at: Int, call: Call) {
   expect earlier.all(other => other.ended is not none and not other.is_answered)
   expect @searches[at].score(:harmless) < 100 and @searches[at].score(:malicious) > -100
 
-  @running.push((@sent.size, Outcome { inquiry: call.inquiry, service, reply: :refused }))
+  @running.push((@sent.size, CallResult { inquiry: call.inquiry, service, reply: :refused }))
   @sent.push(Sent { service, search: at })
   (name, position) = (@searches[at].name, @sent.size - 1)
   for other, edit search in @searches {
@@ -543,9 +543,9 @@ fn Referee.begin_follow_up(edit self, number: Int, end: MonotonicTime) {
     }
 
     // Of two calls that are under way, it shares the older search's.
-    for (position, outcome) in @running.sorted_by(((call, _)) => @sent[call].search) {
+    for (position, call) in @running.sorted_by(((other, _)) => @sent[other].search) {
       if @searches[@sent[position].search].name == name {
-        @searches[at].share(outcome.service, position)
+        @searches[at].share(call.service, position)
       }
     }
   }
@@ -862,7 +862,7 @@ fn Referee.wait(edit self, time: Duration) {
 fn Referee.reply(edit self, choice: u8, reply: Reply) {
   if @running.is_empty() { return }
 
-  (position, outcome) = @running.remove(Int(choice) % @running.size)
+  (position, call) = @running.remove(Int(choice) % @running.size)
   (@sent[position].ended, @sent[position].is_answered) = (@now, reply is :answer(_))
   if reply is :over_quota(pause) { @sent[position].paused_until = @now + pause }
 
@@ -870,15 +870,15 @@ fn Referee.reply(edit self, choice: u8, reply: Reply) {
   for edit search in @searches {
     if search.name != name { continue }
 
-    ask = search.ask(outcome.service)
+    ask = search.ask(call.service)
     is_taken = reply is :answer(_) and ask.says() is none and search.follow_ups.size > 0
     if ask.standing != :running(position) and not is_taken { continue }
 
-    search.ask(outcome.service).end(reply, now)
+    search.ask(call.service).end(reply, now)
     if reply is :answer(_) { search.first_answer_at = search.first_answer_at else now }
   }
 
-  @desk.record(Outcome { ..outcome, reply })
+  @desk.record(CallResult { ..call, reply })
 }
 
 fn Referee.play(edit self, step: Step) {

@@ -36,7 +36,7 @@ fn serve(take ready: Setup, state: Path) -> u8 {
   desk = Desk(take ready.known, ready.profiles, gate, ready.memory, Clock.monotonic())
 
   // The client's own log would have the indicators in it.
-  summary = with Http = client.new_pool(quiet: true) {
+  problems = with Http = client.new_pool(quiet: true) {
     worker.run(desk, ledger, ready.endpoints) catch e {
       return match e {
         OutputLost(lost) => report_error(3, "output was lost: {lost.reason}")
@@ -45,9 +45,9 @@ fn serve(take ready: Setup, state: Path) -> u8 {
     }
   }
 
-  if summary.input_problem is some(problem) { return report_error(3, "input was lost: {problem}") }
-  if summary.rejected > 0 {
-    return report_error(1, "rejected {summary.rejected.with_noun("line", "lines")}")
+  if problems.read_failure is some(reason) { return report_error(3, "input was lost: {reason}") }
+  if problems.rejected_lines > 0 {
+    return report_error(1, "rejected {problems.rejected_lines.with_noun("line", "lines")}")
   }
 
   0

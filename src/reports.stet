@@ -4,7 +4,7 @@ import ./indicators { Kind }
 import ./inquiries { Inquiry, Lookup }
 import ./verdicts { Opinion, Verdict }
 
-pub type Message = report(Report) | supplement(Supplement) | summary(Report) | rejection(Rejected)
+pub type Message = report(Report) | supplement(Supplement) | summary(Report) | rejection(Rejection)
 
 pub Message is Json { tag = :member("type") }
 
@@ -25,7 +25,7 @@ pub type Ending = settled | expired | stopped
 // `verdict` is the case's as it now stands, and `was` is the indicator's before the late answer.
 pub data Supplement { case: Text, verdict: Verdict, was: Verdict, indicator: Finding }
 
-pub data Rejected { line: Int, case: Text?, reason: Text }
+pub data Rejection { line: Int, case: Text?, reason: Text }
 
 pub data Finding { kind: Kind, value: Text, verdict: Verdict, evidence: List<Evidence> }
 

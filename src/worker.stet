@@ -5,18 +5,18 @@ import io
 import json
 import queue
 import tasks
-import ./cases { Rejection }
-import ./desk { Actions, Call, Desk, Outcome }
+import ./cases
+import ./desk { Actions, Call, Desk, CallResult }
 import ./input
 import ./ledger { Ledger }
-import ./reports { Message, Rejected }
+import ./reports { Message, Rejection }
 import ./services { Endpoint }
 
 type Event =
   | line(number: Int, List<u8>)
   | end_of_hold
-  | end_of_input(problem: Text?)
-  | outcome(Outcome)
+  | end_of_input(failure: Text?)
+  | end_of_call(CallResult)
 
 // Neither queue has a limit. Reading ahead lets a mark or an urgent case take effect soonest, and
 // the desk already limits the calls.
@@ -26,20 +26,20 @@ shared port Calls = queue.Queue<Call> { handle }
 fn events(take request: queue.Request<Event>) -> queue.Response<Event> { Events.handle(request) }
 fn calls(take request: queue.Request<Call>) -> queue.Response<Call> { Calls.handle(request) }
 
-pub data Summary { rejected: Int = 0, input_problem: Text? = none }
+pub data InputProblems { rejected_lines: Int = 0, read_failure: Text? = none }
 
 pub data OutputLost { reason: Text }
 
 unique type Worker {
   desk: Desk,
   ledger: Ledger,
-  summary: Summary = Summary {},
+  problems: InputProblems = InputProblems {},
   has_more_input: Bool = true,
 }
 
 // Returns once the input has ended, every case has been reported and no call is under way or can
 // start. If it's canceled, it first reports the open cases with what's known.
-pub fn run(take desk: Desk, take ledger: Ledger, endpoints: [Endpoint]) -> Summary {
+pub fn run(take desk: Desk, take ledger: Ledger, endpoints: [Endpoint]) -> InputProblems {
   var worker = Worker { desk, ledger }
   with Events = queue.Queue<Event>.new(tasks.unlimited),
       Calls = queue.Queue<Call>.new(tasks.unlimited) {
@@ -49,7 +49,7 @@ pub fn run(take desk: Desk, take ledger: Ledger, endpoints: [Endpoint]) -> Summa
     )
   }
 
-  worker.summary
+  worker.problems
 }
 
 // A put fails only when the worker is stopping, and then nobody needs the event.
@@ -58,7 +58,7 @@ fn announce(take event: Event) { _ = queue.put(events, event) }
 fn read_input() {
   input.read(
     on_line: (number, line) => announce(:line(number, copy line)),
-    on_end_of_input: problem => announce(:end_of_input(problem)),
+    on_end_of_input: failure => announce(:end_of_input(failure)),
     on_end_of_hold: () => announce(:end_of_hold),
   )
 }
@@ -70,7 +70,8 @@ fn make_calls(endpoints: [Endpoint]) {
     call => {
       Call { inquiry, permit } = take call
       service = permit.service
-      announce(:outcome(Outcome { inquiry, service, reply: services.ask(endpoints, permit) }))
+      reply = services.ask(endpoints, permit)
+      announce(:end_of_call(CallResult { inquiry, service, reply }))
     },
   )
 }
@@ -159,10 +160,10 @@ fn Worker.take_in(edit self, take event: Event, edit rejections: List<Message>) 
   }
 
   match take event {
-    :outcome(outcome) => @desk.record(outcome)
+    :end_of_call(call) => @desk.record(call)
     :end_of_hold => @desk.end_hold()
-    :end_of_input(problem) => {
-      (@has_more_input, @summary.input_problem) = (false, problem)
+    :end_of_input(failure) => {
+      (@has_more_input, @problems.read_failure) = (false, failure)
       @desk.end_hold()
     }
     :line(number, line) => {
@@ -176,17 +177,13 @@ fn Worker.take_in(edit self, take event: Event, edit rejections: List<Message>) 
         :accepted(case) => return @desk.accept(case)
         :unfollow(id) => {
           if @desk.unfollow(id) { return }
-          Rejection { case: id, reason: "no such follow-up" }
+          Rejection { line: number, case: id, reason: "no such follow-up" }
         }
-        :rejected(mistake) => mistake
+        :rejected(case, reason) => Rejection { line: number, case, reason }
       }
 
-      @summary.rejected += 1
-      rejections.push(:rejection(Rejected {
-        line: number,
-        case: rejection.case,
-        reason: rejection.reason,
-      }))
+      @problems.rejected_lines += 1
+      rejections.push(:rejection(rejection))
     }
   }
 }
