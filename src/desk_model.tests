@@ -4,7 +4,7 @@ import json
 import random
 import ./archive { Archive }
 import ./cases { Case }
-import ./desk { Actions, Call, Desk, CallResult }
+import ./desk { Actions, Call, CallResult, Desk }
 import ./gate { Gate }
 import ./indicators { Indicator, Kind }
 import ./inquiries { Profile, Reply }

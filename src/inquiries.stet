@@ -275,14 +275,15 @@ pub fn Inquiry.has_running_call(self) -> Bool {
 pub fn Inquiry.next_change(self, now: MonotonicTime) -> MonotonicTime? {
   if not @is_awaited() { return none }
 
-  var times = List<MonotonicTime>()
+  var next: MonotonicTime? = none
   for service, lookup in @lookups {
-    if lookup.progress is :waiting(not_before) {
-      times.extend([not_before, @deciding_waiters().hurry_at(service)])
+    :waiting(not_before) = lookup.progress else continue
+    for time in [not_before, @deciding_waiters().hurry_at(service)] {
+      if time > now { next = min(next else time, time) }
     }
   }
 
-  times.filter(time => time > now).min()
+  next
 }
 
 // ## What happens to a lookup

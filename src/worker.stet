@@ -6,7 +6,7 @@ import json
 import queue
 import tasks
 import ./cases
-import ./desk { Actions, Call, Desk, CallResult }
+import ./desk { Actions, Call, CallResult, Desk }
 import ./input
 import ./ledger { Ledger }
 import ./reports { Message, Rejection }

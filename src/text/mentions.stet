@@ -14,13 +14,7 @@ pub fn mentions(text: Str) -> List<Indicator> {
   for reading in Set.of([copy text, undo_codes(text, mail_codes(text))]) {
     found.extend(extract(reading))
     each_line(normalize(reading), joins_passwords: false, possible_lines, line => {
-      sentences = decode_keeping_stops(line.text)
-      found.extend(mentions_in_line(with_dots(sentences)))
-
-      // Each full stop may be a dot, or may end a sentence.
-      if not sentences.contains(full_stop) { return }
-      found.extend(mentions_in_line(sentences))
-      for name in dotted_before_stops(sentences) { found.extend(mentions_in_line(name)) }
+      found.extend(mentions_in_sentences(decode_keeping_stops(line.text)))
     })
   }
 
@@ -35,6 +29,15 @@ fn possible_lines(column: Str) -> List<Text> {
   }
 
   lines
+}
+
+// Each full stop may be a dot, or may end a sentence.
+fn mentions_in_sentences(line: Str) -> List<Indicator> {
+  if not line.contains(full_stop) { return mentions_in_line(line) }
+
+  var found = Set.of(mentions_in_line(with_dots(line)) + mentions_in_line(line))
+  for name in dotted_before_stops(line) { found.extend(mentions_in_line(name)) }
+  found.keys()
 }
 
 fn mentions_in_line(line: Str) -> List<Indicator> {
