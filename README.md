@@ -266,9 +266,9 @@ The rest is only tested, by examples and in these ways:
 | What outlasts a restart | Generated runs (src/ledger.tests), simulated crashes and failing disks (src/end_to_end/state.tests, src/end_to_end/follow_ups.tests), and a folder that an earlier version wrote |
 | Load | test/run.py sends the built worker 20,000 cases at once, with and without parents, and times new cases while 20,000 follow-ups wait |
 
-That no more of a service's calls end than have started, and that a case, an inquiry or a saved
-follow-up is kept while something refers to it, are checked at run time. The worker stops if either
-is false.
+Three things are checked at run time, and the worker stops if one is false. No more of a service's
+calls end than have started, no case is reported twice, and a case, an inquiry or a saved follow-up is
+kept while something refers to it.
 
 ## Limits
 In these examples `corp.example` is internal. [How text is read](#how-text-is-read) has further limits
@@ -333,8 +333,8 @@ A case is judged only by what's found in it, and none of these brings a warning.
 - **If nobody reads standard error, the reports stop** once failed calls have filled its pipe.
 - **A huge case delays the others' reports,** since none is written while it's being read. Its size has
   no limit, but tens of megabytes can make them seconds late.
-- **Following up a large case is slow.** One with 10,000 names takes about 5 s, and one with 80,000
-  takes about 150 s.
+- **Following up a large case is slow.** One with tens of thousands of names can take minutes, though
+  the same calls take seconds before its report.
 - **Many internal networks make reports late.** A burst of 20,000 cases with ten addresses each takes
   about 7 s with 2,000 networks, and two minutes with 50,000.
 - **A calls.json that's damaged to a huge count uses up memory** at the start, and isn't refused.
